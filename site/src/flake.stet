@@ -1,0 +1,45 @@
+// One tiny mirror, and the only way in which it can change.
+import ./chart { Pane, Spot, pane_at }
+
+// A flake with this much slope is tipped up by 45 degrees, which is as far as one goes.
+pub const full_slope = 4096
+pub type Slope = i32 where -full_slope <= it <= full_slope
+
+// A flake's angle. Its face looks along (x, y, full_slope), where x is to the right, y is down and
+// z is toward the viewer. So one that lies flat has no lean.
+pub data Lean { x: Slope, y: Slope }
+
+// `color` is packed as by `Rgba.to_packed`. `serial` tells a flake from the others, and is the seed
+// for its size and shape.
+pub data Flake { serial: u32, color: u32, spot: Spot, lean: Lean, is_cured: Bool = false }
+
+// What the tools and the flow would like to do to a flake. They may ask for anything.
+pub data Push { spot: Spot, lean: Lean, cures: Bool }
+
+// Gives way to a push as far as the rules allow. A flake that meets the lead slides along it.
+pub fn Flake.pushed(self, push: Push, panes: [Pane]) -> Flake {
+  require panes.size == chart.cell_count
+  claim pane_at(panes, result.spot) == pane_at(panes, @spot)
+  claim if @is_cured { result == self }
+  claim result.serial == @serial and result.color == @color
+
+  // Nothing else holds a flake back.
+  claim if not @is_cured { result.lean == push.lean and result.is_cured == push.cures }
+  claim if not @is_cured and pane_at(panes, push.spot) == pane_at(panes, @spot) {
+    result.spot == push.spot
+  }
+
+  if @is_cured { return self }
+  Flake { ..self, spot: slide(@spot, push.spot, panes), lean: push.lean, is_cured: push.cures }
+}
+
+fn slide(from: Spot, to: Spot, panes: [Pane]) -> Spot {
+  require panes.size == chart.cell_count
+
+  home = pane_at(panes, from)
+  (sideways, upright) = (Spot { x: to.x, y: from.y }, Spot { x: from.x, y: to.y })
+  if pane_at(panes, to) == home { return to }
+  if pane_at(panes, sideways) == home { return sideways }
+  if pane_at(panes, upright) == home { return upright }
+  from
+}

@@ -1,0 +1,45 @@
+// All the flakes in all the panes. They're kept on the GPU, and other modules can only change them
+// by `Glaze.push`, so what's claimed of that holds whatever the tools do.
+import gpu
+import ./chart { Pane, pane_at }
+import ./flake { Flake, Push }
+
+pub type Glaze { pub readonly panes: gpu.Buffer<Pane>, pub readonly flakes: gpu.Buffer<Flake> }
+  where panes.size == chart.cell_count
+
+pub fn Glaze.new(panes: [Pane], flakes: [Flake]) -> Glaze {
+  require panes.size == chart.cell_count
+  claim result.panes.items() == panes and result.flakes.items() == flakes
+
+  Glaze { panes: gpu.Buffer.of(panes), flakes: gpu.Buffer.of(flakes) }
+}
+
+// Gives each flake the push that has the same position in the list.
+pub fn Glaze.push(edit self, pushes: gpu.Buffer<Push>) {
+  require pushes.size == @flakes.size
+  claim keeps_every_count(old self, self)
+  claim keeps_what_is_cured(old self, self)
+  claim every k in 0..@flakes.size {
+    @flakes.items()[k] == (old @flakes).items()[k].pushed(pushes.items()[k], @panes.items())
+  }
+
+  @flakes.each((k, edit flake) => { flake = flake.pushed(pushes.items()[k], @panes.items()) })
+}
+
+// The panes are where they were, and each has as many flakes lying in it as it had.
+pub spec fn keeps_every_count(before: Glaze, after: Glaze) -> Bool {
+  after.panes.items() == before.panes.items()
+    and after.flakes.size == before.flakes.size
+    and every pane: Pane { count_in(after, pane) == count_in(before, pane) }
+}
+
+spec fn count_in(glaze: Glaze, pane: Pane) -> Int {
+  glaze.flakes.items().count(flake => pane_at(glaze.panes.items(), flake.spot) == pane)
+}
+
+// Each flake that was cured is still cured, in the same place and at the same angle.
+pub spec fn keeps_what_is_cured(before: Glaze, after: Glaze) -> Bool {
+  every k, flake in before.flakes.items() {
+    if flake.is_cured { after.flakes.items().get(k) == flake }
+  }
+}
