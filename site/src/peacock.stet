@@ -1,0 +1,149 @@
+// How the peacock is cut into panes. The same functions make the chart on the CPU and draw the lead
+// on the GPU, so the two agree.
+import shading { Vec2, cos, sin, vec2 }
+import ./chart { Pane }
+import ./plane
+import ./shapes { blend, circle, limb, oval }
+
+// Half the width of a strip of lead.
+pub const lead_reach: F32 = 0.0052
+
+// Flakes may go this near to the middle of the lead, so that they tuck under its edge.
+const flake_margin: F32 = 0.0046
+
+pub type Part = outside | vane | eye | scale | body | wing | cheek | beak | crest
+
+// What's at a point. A `piece` is a whole feather with its eye, or one part of the bird. `depth` is
+// the distance to the middle of the nearest lead. In a feather, `axis` is the bearing of its shaft,
+// and `local` is measured across and along that, from the eye, in widths of the feather.
+pub data Place {
+  part: Part = :outside,
+  piece: u32 = 0,
+  depth: F32,
+  row: u32 = 0,
+  axis: F32 = 0,
+  local: Vec2 = Vec2.zero(),
+}
+
+pub fn Place.pane(self) -> Pane {
+  if @part == :outside or @depth < flake_margin { return chart.no_pane }
+  @piece *% 2 +% (if @part == :eye { 1 } else { 0 })
+}
+
+pub fn piece_of(pane: Pane) -> u32 { pane / 2 }
+
+pub fn place_at(point: Vec2) -> Place {
+  var found = Place { depth: 1 }
+  add_bird(edit found, point)
+  (bearing, radius) = (plane.bearing_of(point), point.length())
+  for row in rows { found.add_behind(feather(row, bearing, radius)) }
+  found
+}
+
+// Pieces are laid from front to back. Until one covers the point, `depth` is the gap to the
+// nearest.
+fn Place.add_behind(edit self, piece: Place) {
+  if @part != :outside { return }
+  depth = min(@depth, piece.depth.abs())
+  if piece.depth > 0 { self = piece }
+  @depth = depth
+}
+
+// ## The fan
+
+// A row of feathers, each `spacing` radians wide. They're widest at the radius `shoulder`.
+data Row { number: u32, count: F32, spacing: F32, shoulder: F32, tip: F32, has_eyes: Bool }
+
+const rows = [
+  Row { number: 0, count: 11, spacing: 0.39, shoulder: 0.235, tip: 0.315, has_eyes: false },
+  Row { number: 1, count: 15, spacing: 0.262, shoulder: 0.425, tip: 0.515, has_eyes: true },
+  Row { number: 2, count: 14, spacing: 0.262, shoulder: 0.62, tip: 0.745, has_eyes: true },
+  Row { number: 3, count: 13, spacing: 0.262, shoulder: 0.845, tip: 1.01, has_eyes: true },
+]
+
+// The feather of this row that's nearest to a point.
+fn feather(row: Row, bearing: F32, radius: F32) -> Place {
+  middle = (row.count - 1) / 2
+  index = (bearing / row.spacing + middle).round().clamp(0, row.count - 1)
+  axis = (index - middle) * row.spacing
+  (across, along) = (radius * sin(bearing - axis), radius * cos(bearing - axis))
+
+  half_width = row.shoulder * (row.spacing / 2).tan()
+  from_shoulder = vec2(across, along - row.shoulder)
+  in_wedge = along * sin(row.spacing / 2) - across.abs() * cos(row.spacing / 2)
+  depth = min(in_wedge, shapes.pointed_arch(from_shoulder, half_width, row.tip - row.shoulder))
+
+  local = from_shoulder / half_width - vec2(0, 0.12)
+  in_eye = if row.has_eyes { oval(local, eye_radii) * half_width } else { -1 }
+  Place {
+    part: if in_eye > 0 { :eye } else if row.has_eyes { :vane } else { :scale },
+    piece: 20 +% row.number *% 20 +% u32(index.to_int_clamped(0, 19)),
+    depth: min(depth, in_eye.abs()),
+    row: row.number,
+    axis,
+    local,
+  }
+}
+
+pub const eye_radii = vec2(0.6, 0.72)
+
+// ## The bird
+
+pub const head = vec2(0.012, -0.335)
+
+fn add_bird(edit found: Place, point: Vec2) {
+  mirrored = vec2(point.x.abs(), point.y)
+  side: u32 = if point.x < 0 { 0 } else { 1 }
+  cheek = limb(point, head + vec2(-0.012, 0.002), 0.015, head + vec2(0.034, 0.004), 0.021)
+  beak = limb(point, head + vec2(0.05, 0.012), 0.024, head + vec2(0.122, 0.04), 0.002)
+  wing = blend(
+    limb(mirrored, vec2(0.115, 0.11), 0.072, vec2(0.135, 0.22), 0.062),
+    limb(mirrored, vec2(0.135, 0.22), 0.062, vec2(0.115, 0.385), 0.004),
+    0.01,
+  )
+
+  found.add_behind(Place { part: :cheek, piece: 1, depth: cheek })
+  found.add_behind(Place { part: :body, piece: 2, depth: body(point) })
+  found.add_behind(Place { part: :beak, piece: 3, depth: beak })
+  found.add_behind(Place { part: :wing, piece: 4 + side, depth: wing })
+  add_crest(edit found, point)
+  add_wire(edit found, mirrored, vec2(0.035, 0.3), vec2(0.048, 0.435))
+  add_wire(edit found, mirrored, vec2(0.048, 0.425), vec2(0.085, 0.445))
+  add_wire(edit found, mirrored, vec2(0.048, 0.425), vec2(0.018, 0.445))
+}
+
+fn body(point: Vec2) -> F32 {
+  skull = limb(point, head, 0.05, head + vec2(0.03, 0.008), 0.037)
+  nape = limb(point, head + vec2(-0.012, 0.01), 0.036, vec2(-0.016, -0.22), 0.033)
+  throat = limb(point, vec2(-0.016, -0.22), 0.033, vec2(0.014, -0.03), 0.056)
+  breast = oval(point - vec2(0, 0.15), vec2(0.122, 0.185))
+  blend(blend(skull, max(nape, throat), 0.02), breast, 0.09)
+}
+
+// Five jewels on stalks, of which only the nearest matters.
+fn add_crest(edit found: Place, point: Vec2) {
+  (root, spacing, first) = (head + vec2(0, -0.02), F32(0.36), F32(-0.9))
+  index = ((plane.bearing_of(point - root) - first) / spacing).round().clamp(0, 4)
+  jewel = root + plane.heading(first + index * spacing) * 0.125
+  piece = 6 + u32(index.to_int_clamped(0, 4))
+  found.add_behind(Place { part: :crest, piece, depth: circle(point, jewel, 0.021) })
+  add_wire(edit found, point, root, jewel)
+}
+
+// A strip of lead with no glass of its own.
+fn add_wire(edit found: Place, point: Vec2, from: Vec2, to: Vec2) {
+  found.add_behind(Place { depth: limb(point, from, 0, to, 0) })
+}
+
+// ## The chart
+
+pub fn cell_center(cell: Int) -> Vec2 {
+  position = vec2(F32(cell % chart.columns), F32(cell / chart.columns)) + 0.5
+  plane.chart_corner + position / vec2(chart.columns, chart.rows) * plane.chart_size
+}
+
+pub fn panes() -> List<Pane> {
+  claim result.size == chart.cell_count
+
+  List.filled_by(chart.cell_count, cell => place_at(cell_center(cell)).pane())
+}
