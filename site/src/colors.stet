@@ -1,0 +1,81 @@
+// The colors of the mirrors, by where they're poured. Each pane has a few that go well together, so
+// that stirring marbles it and doesn't turn it gray.
+import shading { Rgb, Vec2, cos, fract, noise, rgb, sin, smoothstep, vec2 }
+import ./peacock { Place }
+
+const midnight = rgb(0.012, 0.012, 0.2)
+const cobalt = rgb(0.015, 0.1, 0.95)
+const turquoise = rgb(0.01, 0.68, 0.85)
+const teal = rgb(0.0, 0.36, 0.34)
+const emerald = rgb(0.015, 0.56, 0.15)
+const lime = rgb(0.36, 0.68, 0.04)
+const gold = rgb(1.0, 0.62, 0.08)
+const copper = rgb(0.82, 0.22, 0.035)
+const violet = rgb(0.36, 0.06, 0.8)
+const pearl = rgb(0.95, 0.9, 0.8)
+
+pub fn at(place: Place, point: Vec2) -> Rgb {
+  match place.part {
+    :vane => vane(place)
+    :eye => eye(place.local)
+    :scale => gold
+      .mix(lime, smoothstep(0.6, -0.8, place.local.y))
+      .mix(emerald, smoothstep(-0.8, -2.6, place.local.y))
+    :body => body(point)
+    :wing => wing(point)
+    :cheek => pearl * smoothstep(0.009, 0.012, (point - peacock.head - vec2(0.018, 0)).length())
+    :beak => gold
+    :crest => turquoise
+    :outside => shading.black
+  }
+}
+
+// How far out from the middle of its eye a point of a feather is, where the eye's rim is 1.
+pub fn from_eye(local: Vec2) -> F32 { (local / peacock.eye_radii).length() }
+
+// The barbs slant away from the shaft, and this counts them from the tip toward the quill.
+pub fn barb(local: Vec2) -> F32 { (local.x.abs() * 1.3 - local.y) * 2.2 }
+
+fn vane(place: Place) -> Rgb {
+  (light, dark) = match place.row {
+    1 => (lime, emerald)
+    2 => (emerald.mix(lime, 0.25), teal)
+    else => (emerald, teal.mix(cobalt, 0.2))
+  }
+
+  ring = from_eye(place.local)
+  shaft = smoothstep(0.07, 0.03, place.local.x.abs()) * smoothstep(0, -0.3, place.local.y)
+  dark
+    .mix(light, smoothstep(-0.5, 0.5, sin(barb(place.local) * 6.28)))
+    .mix(violet, smoothstep(1.52, 1.44, ring))
+    .mix(lime.mix(gold, 0.5), smoothstep(1.32, 1.25, ring))
+    .mix(gold, shaft)
+}
+
+// The pupil sits low in the eye, and has a notch toward the quill.
+fn eye(local: Vec2) -> Rgb {
+  offset = local + vec2(0, 0.13)
+  notch = smoothstep(0.16, 0, offset.x.abs()) * smoothstep(0, -0.15, offset.y) * 0.1
+  ring = (offset * vec2(1, 1.08)).length()
+  gold
+    .mix(copper, smoothstep(0.78, 0.52, ring))
+    .mix(turquoise, smoothstep(0.44, 0.41, ring))
+    .mix(cobalt, smoothstep(0.31, 0.27, ring + notch))
+    .mix(midnight, smoothstep(0.23, 0.17, ring + notch))
+}
+
+// How far a point of the body is from the top of the small feather that it's in, from 0 to 1.
+pub fn scallop(point: Vec2) -> F32 { fract(point.y * 19 - cos(point.x * 62).abs() * 0.6) }
+
+fn body(point: Vec2) -> Rgb {
+  sheen = smoothstep(0.6, 1, scallop(point)) * smoothstep(-0.3, -0.1, point.y)
+  cobalt.mix(violet, smoothstep(0.1, 0.45, point.y)).mix(turquoise, sheen * 0.55)
+}
+
+fn wing(point: Vec2) -> Rgb {
+  bars = sin((point.y + point.x.abs() * 0.9) * 150 + noise(point * 40) * 3)
+  pearl
+    .mix(gold, 0.5)
+    .mix(copper * 0.4, smoothstep(-0.5, 0.1, bars))
+    .mix(copper, smoothstep(0.22, 0.3, point.y))
+}
