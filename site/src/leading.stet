@@ -1,0 +1,55 @@
+// The lead that holds the panes, and the smoked glass behind the flakes. Their outlines are slow to
+// work out and only change with the view, so they're drawn once into a texture, the stencil.
+import graphics { Fragment, Texture }
+import shading { Rgb, Rgba, Vec2, Vec3, rgb, saturate, sqrt, vec2 }
+import ./colors
+import ./leaning
+import ./peacock { lead_reach }
+import ./sky { Sky }
+import ./view { View }
+
+const bronze = rgb(0.62, 0.42, 0.2)
+
+// Each pixel has the glass's tint, and its distance from the middle of the nearest lead. That's
+// negative outside the peacock.
+pub fn draw_stencil(view: View, width: graphics.Extent, height: graphics.Extent) -> Texture {
+  graphics.create_texture_by_drawing(
+    width,
+    height,
+    shading.transparent,
+    (edit pass) => pass.fill_with_alpha(:replace, pixel => stencil_at(view.point_at(pixel.uv))),
+    sampler: graphics.Sampler { repeats: false, mipmaps: false },
+  )
+}
+
+fn stencil_at(point: Vec2) -> Rgba {
+  place = peacock.place_at(point)
+  colors.at(place, point)
+    .with_alpha(if place.part == :outside { -place.depth } else { place.depth })
+}
+
+// The color behind the flakes, or none outside the peacock. It never flashes.
+pub fn backing(pixel: Fragment, stencil: Texture, sky: Sky) -> Rgb? {
+  here = stencil.load(pixel.column(), pixel.row())
+  if here.a > 0 { here.rgb() * sky.ambient * 0.3 } else { none }
+}
+
+// A strip of lead is rounded, and has a line of light on the side that faces the sun.
+pub fn color_at(pixel: Fragment, stencil: Texture, view: View, sky: Sky) -> Rgba {
+  (x, y) = (pixel.column(), pixel.row())
+  gap = gap_at(stencil, x, y)
+  if gap > lead_reach + view.pixel { return shading.transparent }
+
+  outward = vec2(
+    gap_at(stencil, x + 1, y) - gap_at(stencil, x - 1, y),
+    gap_at(stencil, x, y + 1) - gap_at(stencil, x, y - 1),
+  ).normalize_or_zero()
+  side = saturate(gap / lead_reach) * 0.9
+  face = Vec3.of(outward * side, sqrt(1 - side * side))
+  facing =
+    saturate(face.dot(Vec3.of(leaning.slope_of(sky.catch_lean) * 1.6, 1).normalize_or_zero()))
+  lit = sky.ambient * (face.z * face.z * 0.4) + sky.beam * (facing.powi(14) * 0.42)
+  (bronze * lit).with_alpha(view.coverage(lead_reach - gap))
+}
+
+fn gap_at(stencil: Texture, x: Int, y: Int) -> F32 { stencil.load(x, y).a.abs() }

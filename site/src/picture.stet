@@ -1,0 +1,86 @@
+// Puts a frame together: the scene, the glow around what's bright in it, and then the screen.
+import browser
+import graphics { Frame, RenderPass, Texture }
+import math { tau }
+import shading { Rgb, Vec2, black, direction, exp, gray, smoothstep, transparent, vec2 }
+import ./glaze { Glaze }
+import ./glitter
+import ./leading
+import ./sky { Sky }
+import ./view { View }
+
+// Keeps the stencil from frame to frame, with the view that it was drawn for.
+pub type Painter { stencil: (View, Texture)? = none }
+
+pub fn Painter.new() -> Painter { Painter {} }
+
+pub fn Painter.draw(edit self, canvas: HTMLCanvasElement, view: View, glaze: Glaze, sky: Sky) {
+  var frame = Frame.new(canvas)
+  stencil = @stencil_for(view, frame)
+  scene = frame.render_to_texture(frame.width, frame.height, transparent, (edit pass) => {
+    draw_scene(edit pass, stencil, view, glaze, sky)
+  })
+
+  glow = draw_glow(edit frame, scene)
+  frame.render_to_screen(black, (edit pass) => pass.fill(pixel => {
+    develop((scene.sample(pixel.uv) + glow.sample(pixel.uv)).rgb())
+  }))
+}
+
+fn Painter.stencil_for(edit self, view: View, frame: Frame) -> Texture {
+  if @stencil is some((drawn_for, stencil)) and drawn_for == view { return stencil }
+  fresh = leading.draw_stencil(view, frame.width, frame.height)
+  @stencil = (view, fresh)
+  fresh
+}
+
+fn draw_scene(edit pass: RenderPass, stencil: Texture, view: View, glaze: Glaze, sky: Sky) {
+  pass.camera = view.camera
+  pass.fill(pixel => leading.backing(pixel, stencil, sky) else sky.ambient * 0.2)
+  glitter.draw_flakes(edit pass, glaze.flakes, view, sky)
+  pass.fill_with_alpha(:alpha, pixel => leading.color_at(pixel, stencil, view, sky))
+  glitter.draw_stars(edit pass, glaze.flakes, view, sky)
+}
+
+// The highlights are shrunk to a fixed size, so that the glow is as wide on any screen. Then
+// they're blurred by reading rings of their mipmaps.
+fn draw_glow(edit frame: Frame, scene: Texture) -> Texture {
+  aspect = F32(frame.width) / F32(frame.height)
+  width = (aspect.sqrt() * 400).to_int_clamped(1, 2048)
+  height = (400 / aspect.sqrt()).to_int_clamped(1, 2048)
+  texel = vec2(1 / F32(width), 1 / F32(height))
+  highlights = frame.render_to_texture(
+    width,
+    height,
+    transparent,
+    sampler: graphics.Sampler { repeats: false },
+    (edit pass) => pass.fill(pixel => {
+      color = ring_mean(scene, pixel.uv, texel * 0.4, 0)
+      color * smoothstep(0.5, 2.2, color.r + color.g + color.b)
+    }),
+  )
+
+  frame.render_to_texture(width, height, transparent, (edit pass) => pass.fill(pixel => {
+    ring_mean(highlights, pixel.uv, texel * 1.6, 1) * 0.13
+      + ring_mean(highlights, pixel.uv, texel * 6, 2.8) * 0.12
+      + ring_mean(highlights, pixel.uv, texel * 20, 4.5) * 0.12
+  }))
+}
+
+const ring_samples = 6
+
+fn ring_mean(texture: Texture, uv: Vec2, radius: Vec2, mip_level: F32) -> Rgb {
+  var sum = black
+  for k in 0..ring_samples {
+    offset = direction(F32(k) * tau / ring_samples + 0.3) * radius
+    sum += texture.sample(uv + offset, mip_level).rgb()
+  }
+
+  sum / ring_samples
+}
+
+// Lets bright colors fade gently toward white, as they do on film.
+fn develop(light: Rgb) -> Rgb {
+  spill = gray((light.r + light.g + light.b) * 0.012)
+  (light + spill).map(amount => 1 - exp(-amount * 1.15))
+}

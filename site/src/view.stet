@@ -1,0 +1,31 @@
+// The part of the window that the canvas shows.
+import shading { Camera2d, Vec2, saturate, vec2 }
+
+// The canvas always shows at least this much, around this point.
+const least_size = vec2(2.56, 1.92)
+const middle = vec2(0, -0.31)
+
+// `pixel` is the size of one of the canvas's pixels, in the plane's units.
+pub data View { camera: Camera2d, pixel: F32 }
+
+pub fn View.new(width: Int, height: Int) -> View {
+  pixels = vec2(F32(max(width, 1)), F32(max(height, 1)))
+  pixel = (least_size / pixels).max_abs_component()
+  size = pixels * pixel
+  View { camera: Camera2d { top_left: middle - size / 2, size }, pixel }
+}
+
+// `uv` runs from (0, 0) to (1, 1) across the canvas.
+pub fn View.point_at(self, uv: Vec2) -> Vec2 { @camera.top_left + uv * @camera.size }
+
+pub fn View.uv_of(self, point: Vec2) -> Vec2 { (point - @camera.top_left) / @camera.size }
+
+// How much of a pixel a shape covers, when the pixel's center is this far inside it.
+pub fn View.coverage(self, inside: F32) -> F32 { saturate(inside / @pixel + 0.5) }
+
+test "the whole fan fits a canvas of any shape" {
+  (width, height) = each((1600, 700), (390, 800))
+  view = View(width, height)
+  expect view.uv_of(vec2(-1, -1)).x > 0 and view.uv_of(vec2(-1, -1)).y > 0
+  expect view.uv_of(vec2(1, 0.5)).x < 1 and view.uv_of(vec2(1, 0.5)).y < 1
+}

@@ -1,0 +1,42 @@
+// Helpers for the tests that look at the page. Places are in the plane's units, as in plane.stet.
+import test_tabs { BrowserTab, TestColor, css, open_blank_tab, wait }
+
+// Opens the page and lets it draw once. Drawing in software is slow, so after that it's off except
+// in `show`.
+pub fn open_window() -> BrowserTab {
+  tab = open_blank_tab()
+  tab.add_gpu()
+  tab.resize(720, 480)
+  tab.set_frame_rate(10)
+  tab.visit("/")
+  wait(200ms)
+  tab.set_gpu_drawing(false)
+  tab
+}
+
+pub fn show(tab: BrowserTab) {
+  tab.set_gpu_drawing(true)
+  wait(100ms)
+  tab.set_gpu_drawing(false)
+}
+
+// This is worked out apart from view.stet, so that a mistake there shows.
+fn pixel_of(tab: BrowserTab, x: F64, y: F64) -> (F64, F64) {
+  box = tab.bounding_box(css("canvas"))
+  scale = min(box.width / 2.56, box.height / 1.92)
+  (box.width / 2 + x * scale, box.height / 2 + (y + 0.31) * scale)
+}
+
+// The mean of nine pixels, which evens out the glitter.
+pub fn mean_color(tab: BrowserTab, x: F64, y: F64) -> TestColor {
+  (column, row) = pixel_of(tab, x, y)
+  colors = List.filled_by(9, k => {
+    tab.color_at(css("canvas"), column + F64(k % 3 - 1) * 2, row + F64(k / 3 - 1) * 2)
+  })
+
+  TestColor {
+    r: colors.sum(it => it.r) / 9,
+    g: colors.sum(it => it.g) / 9,
+    b: colors.sum(it => it.b) / 9,
+  }
+}
