@@ -9,7 +9,7 @@ const turquoise = rgb(0.01, 0.68, 0.85)
 const teal = rgb(0.0, 0.36, 0.34)
 const emerald = rgb(0.015, 0.56, 0.15)
 const lime = rgb(0.36, 0.68, 0.04)
-const gold = rgb(1.0, 0.62, 0.08)
+const gold = rgb(1.0, 0.56, 0.05)
 const copper = rgb(0.82, 0.22, 0.035)
 const violet = rgb(0.36, 0.06, 0.8)
 const pearl = rgb(0.95, 0.9, 0.8)
@@ -23,8 +23,8 @@ pub fn at(place: Place, point: Vec2) -> Rgb {
       .mix(emerald, smoothstep(-0.8, -2.6, place.local.y))
     :body => body(point)
     :wing => wing(point)
-    :cheek => pearl * smoothstep(0.009, 0.012, (point - peacock.head - vec2(0.018, 0)).length())
-    :beak => gold
+    :iris => midnight
+    :beak => pearl
     :crest => turquoise
     :outside => shading.black
   }
@@ -40,15 +40,15 @@ fn vane(place: Place) -> Rgb {
   (light, dark) = match place.row {
     1 => (lime, emerald)
     2 => (emerald.mix(lime, 0.25), teal)
-    else => (emerald, teal.mix(cobalt, 0.2))
+    else => (emerald.mix(turquoise, 0.3), teal.mix(cobalt, 0.15))
   }
 
   ring = from_eye(place.local)
   shaft = smoothstep(0.07, 0.03, place.local.x.abs()) * smoothstep(0, -0.3, place.local.y)
   dark
     .mix(light, smoothstep(-0.5, 0.5, sin(barb(place.local) * 6.28)))
-    .mix(violet, smoothstep(1.52, 1.44, ring))
-    .mix(lime.mix(gold, 0.5), smoothstep(1.32, 1.25, ring))
+    .mix(violet.mix(cobalt, 0.3), smoothstep(1.42, 1.35, ring))
+    .mix(lime, smoothstep(1.27, 1.22, ring))
     .mix(gold, shaft)
 }
 
@@ -59,7 +59,7 @@ fn eye(local: Vec2) -> Rgb {
   ring = (offset * vec2(1, 1.08)).length()
   gold
     .mix(copper, smoothstep(0.78, 0.52, ring))
-    .mix(turquoise, smoothstep(0.44, 0.41, ring))
+    .mix(turquoise, smoothstep(0.48, 0.45, ring))
     .mix(cobalt, smoothstep(0.31, 0.27, ring + notch))
     .mix(midnight, smoothstep(0.23, 0.17, ring + notch))
 }
@@ -69,7 +69,17 @@ pub fn scallop(point: Vec2) -> F32 { fract(point.y * 19 - cos(point.x * 62).abs(
 
 fn body(point: Vec2) -> Rgb {
   sheen = smoothstep(0.6, 1, scallop(point)) * smoothstep(-0.3, -0.1, point.y)
-  cobalt.mix(violet, smoothstep(0.1, 0.45, point.y)).mix(turquoise, sheen * 0.55)
+  cobalt
+    .mix(violet, smoothstep(0.1, 0.45, point.y))
+    .mix(turquoise, sheen * 0.55)
+    .mix(pearl, face_stripes(point))
+}
+
+// One white stripe curves over the bird's eye, and another under it.
+fn face_stripes(point: Vec2) -> F32 {
+  offset = point - peacock.pupil
+  ring = (offset * vec2(0.62, 1)).length()
+  smoothstep(0.028, 0.024, ring) * smoothstep(0.004, 0.008, offset.y.abs())
 }
 
 fn wing(point: Vec2) -> Rgb {

@@ -60,7 +60,8 @@ fn resting_color(flake: Flake, sky: Sky) -> Rgb {
 // says otherwise. The very middle of a flash is so bright that it loses its color.
 fn flash_color(flake: Flake, sky: Sky) -> Rgb {
   flash = flash_share(flake, sky)
-  sky.beam * (tint(flake) * (flash * 1.5 + flash.powi(12) * 2.4) + gray(flash.powi(70) * 0.6))
+  sky.beam
+    * (tint(flake) * (flash * flash * 2.2 + flash.powi(14) * 3.5) + gray(flash.powi(90) * 0.7))
 }
 
 fn flash_share(flake: Flake, sky: Sky) -> F32 {
@@ -88,7 +89,7 @@ pub fn draw_stars(edit pass: RenderPass, flakes: gpu.Buffer<Flake>, view: View, 
 }
 
 fn star_corner(flake: Flake, corner: Vec2, view: View, sky: Sky) -> (Vec4, Star)? {
-  strength = smoothstep(0.975, 1, flash_share(flake, sky))
+  strength = smoothstep(0.98, 1, flash_share(flake, sky))
   if strength == 0 { return none }
   radius = strength * (0.012 + chance.share(flake.serial, 7).powi(7) * 0.05)
   point = plane.point_of(flake.spot) + corner.rotate(vec2(0.96, 0.28)) * radius

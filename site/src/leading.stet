@@ -2,6 +2,7 @@
 // work out and only change with the view, so they're drawn once into a texture, the stencil.
 import graphics { Fragment, Texture }
 import shading { Rgb, Rgba, Vec2, Vec3, rgb, saturate, sqrt, vec2 }
+import ./arch
 import ./colors
 import ./leaning
 import ./peacock { lead_reach }
@@ -24,8 +25,8 @@ pub fn draw_stencil(view: View, width: graphics.Extent, height: graphics.Extent)
 
 fn stencil_at(point: Vec2) -> Rgba {
   place = peacock.place_at(point)
-  colors.at(place, point)
-    .with_alpha(if place.part == :outside { -place.depth } else { place.depth })
+  if place.part != :outside { return colors.at(place, point).with_alpha(place.depth) }
+  shading.black.with_alpha(-min(place.depth, arch.gap_to_lead(point)))
 }
 
 // The color behind the flakes, or none outside the peacock. It never flashes.
@@ -47,8 +48,8 @@ pub fn color_at(pixel: Fragment, stencil: Texture, view: View, sky: Sky) -> Rgba
   side = saturate(gap / lead_reach) * 0.9
   face = Vec3.of(outward * side, sqrt(1 - side * side))
   facing =
-    saturate(face.dot(Vec3.of(leaning.slope_of(sky.catch_lean) * 1.6, 1).normalize_or_zero()))
-  lit = sky.ambient * (face.z * face.z * 0.4) + sky.beam * (facing.powi(14) * 0.42)
+    saturate(face.dot(Vec3.of(leaning.slope_of(sky.catch_lean) * 2.4, 1).normalize_or_zero()))
+  lit = sky.ambient * (face.z * face.z * 0.14) + sky.beam * (facing.powi(22) * 0.5)
   (bronze * lit).with_alpha(view.coverage(lead_reach - gap))
 }
 

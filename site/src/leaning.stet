@@ -4,9 +4,9 @@ import shading { Vec2, vec2 }
 import ./flake { Lean, Slope, full_slope }
 import ./plane
 
-// The light circles the window at about 45 degrees to the glass, so a flake has to be tipped up by
+// The light circles the window at about 33 degrees to the glass, so a flake has to be tipped up by
 // half of that to catch it. Which way it faces then decides the hour at which it flashes.
-pub const catching_tilt: F32 = 0.42
+pub const catching_tilt: F32 = 0.3
 
 // The slope that flashes when the light is at this bearing.
 pub fn toward(bearing: F32) -> Vec2 { plane.heading(bearing) * catching_tilt }

@@ -20,19 +20,19 @@ pub fn Pattern.slope_at(self, place: Place, point: Vec2) -> Vec2 {
     :ripple => leaning.toward(point.length() * 11 + grain(place, point))
     :spiral =>
       leaning.toward(plane.bearing_of(point) * 3 + point.length() * 7 + grain(place, point))
-    :uncombed => leaning.toward(shading.noise(point * 9) * 14) * 0.36
+    :uncombed => leaning.toward(shading.noise(point * 9) * 14) * 0.3
   }
 }
 
 fn display(place: Place, point: Vec2) -> F32 {
-  sweep = if place.row % 2 == 1 { place.axis } else { -place.axis }
+  sweep = if place.row % 2 == 1 { place.axis * 2.5 } else { place.axis * -2.5 + pi }
   match place.part {
-    :vane => sweep * 2.5 + place.local.y * 0.55 + grain(place, point)
-    :eye => sweep + colors.from_eye(place.local) * tau
+    :vane => sweep + place.local.y * 0.3 + grain(place, point) - 0.4
+    :eye => sweep + colors.from_eye(place.local) * 2.6 - 2
     :scale => place.axis.abs() * 3 + place.local.y * 0.9
-    :body => point.y * 15 + point.x.abs() * 16 + colors.scallop(point) * 1.4
+    :body => point.y * 11 + point.x.abs() * 12 - 0.6 + colors.scallop(point) * 1.4
     :wing => point.y * -22 + point.x.abs() * 30
-    :cheek | :beak | :crest | :outside => point.x * 70 + pi
+    :iris | :beak | :crest | :outside => point.x * 70 + pi
   }
 }
 
@@ -42,6 +42,6 @@ fn grain(place: Place, point: Vec2) -> F32 {
     :vane => sin(colors.barb(place.local) * tau) * 0.22 + place.local.x.abs() * 0.5
     :eye => smoothstep(1, 0, colors.from_eye(place.local)) * 2
     :body => colors.scallop(point) * 0.8
-    :scale | :wing | :cheek | :beak | :crest | :outside => 0
+    :scale | :wing | :iris | :beak | :crest | :outside => 0
   }
 }

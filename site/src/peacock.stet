@@ -11,7 +11,7 @@ pub const lead_reach: F32 = 0.0052
 // Flakes may go this near to the middle of the lead, so that they tuck under its edge.
 const flake_margin: F32 = 0.0046
 
-pub type Part = outside | vane | eye | scale | body | wing | cheek | beak | crest
+pub type Part = outside | vane | eye | scale | body | wing | iris | beak | crest
 
 // What's at a point. A `piece` is a whole feather with its eye, or one part of the bird. `depth` is
 // the distance to the middle of the nearest lead. In a feather, `axis` is the bearing of its shaft,
@@ -52,13 +52,13 @@ fn Place.add_behind(edit self, piece: Place) {
 // ## The fan
 
 // A row of feathers, each `spacing` radians wide. They're widest at the radius `shoulder`.
-data Row { number: u32, count: F32, spacing: F32, shoulder: F32, tip: F32, has_eyes: Bool }
+data Row { number: u32, count: F32, spacing: F32, shoulder: F32, tip: F32 }
 
 const rows = [
-  Row { number: 0, count: 11, spacing: 0.39, shoulder: 0.235, tip: 0.315, has_eyes: false },
-  Row { number: 1, count: 15, spacing: 0.262, shoulder: 0.425, tip: 0.515, has_eyes: true },
-  Row { number: 2, count: 14, spacing: 0.262, shoulder: 0.62, tip: 0.745, has_eyes: true },
-  Row { number: 3, count: 13, spacing: 0.262, shoulder: 0.845, tip: 1.01, has_eyes: true },
+  Row { number: 0, count: 11, spacing: 0.39, shoulder: 0.235, tip: 0.315 },
+  Row { number: 1, count: 15, spacing: 0.262, shoulder: 0.425, tip: 0.515 },
+  Row { number: 2, count: 14, spacing: 0.262, shoulder: 0.62, tip: 0.745 },
+  Row { number: 3, count: 13, spacing: 0.262, shoulder: 0.845, tip: 1.01 },
 ]
 
 // The feather of this row that's nearest to a point.
@@ -74,9 +74,12 @@ fn feather(row: Row, bearing: F32, radius: F32) -> Place {
   depth = min(in_wedge, shapes.pointed_arch(from_shoulder, half_width, row.tip - row.shoulder))
 
   local = from_shoulder / half_width - vec2(0, 0.12)
-  in_eye = if row.has_eyes { oval(local, eye_radii) * half_width } else { -1 }
+
+  // The feathers behind the head are plain, so that it stands out.
+  has_eye = row.number > 0 and (row.number > 1 or axis.abs() > 0.4)
+  in_eye = if has_eye { oval(local, eye_radii) * half_width } else { -1 }
   Place {
-    part: if in_eye > 0 { :eye } else if row.has_eyes { :vane } else { :scale },
+    part: if in_eye > 0 { :eye } else if has_eye { :vane } else { :scale },
     piece: 20 +% row.number *% 20 +% u32(index.to_int_clamped(0, 19)),
     depth: min(depth, in_eye.abs()),
     row: row.number,
@@ -89,33 +92,33 @@ pub const eye_radii = vec2(0.6, 0.72)
 
 // ## The bird
 
-pub const head = vec2(0.012, -0.335)
+const head = vec2(0.008, -0.315)
+pub const pupil = head + vec2(0.018, -0.004)
 
 fn add_bird(edit found: Place, point: Vec2) {
   mirrored = vec2(point.x.abs(), point.y)
   side: u32 = if point.x < 0 { 0 } else { 1 }
-  cheek = limb(point, head + vec2(-0.012, 0.002), 0.015, head + vec2(0.034, 0.004), 0.021)
-  beak = limb(point, head + vec2(0.05, 0.012), 0.024, head + vec2(0.122, 0.04), 0.002)
+  beak = limb(point, head + vec2(0.055, 0.012), 0.028, head + vec2(0.135, 0.042), 0.002)
   wing = blend(
     limb(mirrored, vec2(0.115, 0.11), 0.072, vec2(0.135, 0.22), 0.062),
     limb(mirrored, vec2(0.135, 0.22), 0.062, vec2(0.115, 0.385), 0.004),
     0.01,
   )
 
-  found.add_behind(Place { part: :cheek, piece: 1, depth: cheek })
+  found.add_behind(Place { part: :iris, piece: 1, depth: circle(point, pupil, 0.014) })
   found.add_behind(Place { part: :body, piece: 2, depth: body(point) })
   found.add_behind(Place { part: :beak, piece: 3, depth: beak })
   found.add_behind(Place { part: :wing, piece: 4 + side, depth: wing })
   add_crest(edit found, point)
-  add_wire(edit found, mirrored, vec2(0.035, 0.3), vec2(0.048, 0.435))
-  add_wire(edit found, mirrored, vec2(0.048, 0.425), vec2(0.085, 0.445))
-  add_wire(edit found, mirrored, vec2(0.048, 0.425), vec2(0.018, 0.445))
+  add_wire(edit found, mirrored, vec2(0.035, 0.3), vec2(0.048, 0.412))
+  add_wire(edit found, mirrored, vec2(0.048, 0.408), vec2(0.085, 0.425))
+  add_wire(edit found, mirrored, vec2(0.048, 0.408), vec2(0.018, 0.425))
 }
 
 fn body(point: Vec2) -> F32 {
-  skull = limb(point, head, 0.05, head + vec2(0.03, 0.008), 0.037)
-  nape = limb(point, head + vec2(-0.012, 0.01), 0.036, vec2(-0.016, -0.22), 0.033)
-  throat = limb(point, vec2(-0.016, -0.22), 0.033, vec2(0.014, -0.03), 0.056)
+  skull = limb(point, head, 0.055, head + vec2(0.036, 0.01), 0.038)
+  nape = limb(point, head + vec2(-0.012, 0.01), 0.04, vec2(-0.022, -0.2), 0.037)
+  throat = limb(point, vec2(-0.022, -0.2), 0.037, vec2(0.012, -0.03), 0.06)
   breast = oval(point - vec2(0, 0.15), vec2(0.122, 0.185))
   blend(blend(skull, max(nape, throat), 0.02), breast, 0.09)
 }
@@ -124,9 +127,9 @@ fn body(point: Vec2) -> F32 {
 fn add_crest(edit found: Place, point: Vec2) {
   (root, spacing, first) = (head + vec2(0, -0.02), F32(0.36), F32(-0.9))
   index = ((plane.bearing_of(point - root) - first) / spacing).round().clamp(0, 4)
-  jewel = root + plane.heading(first + index * spacing) * 0.125
+  jewel = root + plane.heading(first + index * spacing) * 0.132
   piece = 6 + u32(index.to_int_clamped(0, 4))
-  found.add_behind(Place { part: :crest, piece, depth: circle(point, jewel, 0.021) })
+  found.add_behind(Place { part: :crest, piece, depth: circle(point, jewel, 0.022) })
   add_wire(edit found, point, root, jewel)
 }
 

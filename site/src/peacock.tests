@@ -24,7 +24,7 @@ test "no two panes touch without lead between them, and none reaches the chart's
   }
 }
 
-// There are 42 feathers with eyes, 11 scales and 10 parts of the bird.
+// There are 39 feathers with eyes, 14 plain ones and 10 parts of the bird.
 test "the chart has every pane" {
-  expect Set.of(panes().filter(pane => pane != chart.no_pane)).size == 42 * 2 + 11 + 10
+  expect Set.of(panes().filter(pane => pane != chart.no_pane)).size == 39 * 2 + 14 + 10
 }

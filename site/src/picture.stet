@@ -3,9 +3,11 @@ import browser
 import graphics { Frame, RenderPass, Texture }
 import math { tau }
 import shading { Rgb, Vec2, black, direction, exp, gray, smoothstep, transparent, vec2 }
+import ./arch
 import ./glaze { Glaze }
 import ./glitter
 import ./leading
+import ./pool
 import ./sky { Sky }
 import ./view { View }
 
@@ -23,7 +25,7 @@ pub fn Painter.draw(edit self, canvas: HTMLCanvasElement, view: View, glaze: Gla
 
   glow = draw_glow(edit frame, scene)
   frame.render_to_screen(black, (edit pass) => pass.fill(pixel => {
-    develop((scene.sample(pixel.uv) + glow.sample(pixel.uv)).rgb())
+    develop(pool.over(scene, view.point_at(pixel.uv), view, sky) + glow.sample(pixel.uv).rgb())
   }))
 }
 
@@ -36,7 +38,9 @@ fn Painter.stencil_for(edit self, view: View, frame: Frame) -> Texture {
 
 fn draw_scene(edit pass: RenderPass, stencil: Texture, view: View, glaze: Glaze, sky: Sky) {
   pass.camera = view.camera
-  pass.fill(pixel => leading.backing(pixel, stencil, sky) else sky.ambient * 0.2)
+  pass.fill(
+    pixel => leading.backing(pixel, stencil, sky) else arch.color_at(pixel.position_2d(), view, sky)
+  )
   glitter.draw_flakes(edit pass, glaze.flakes, view, sky)
   pass.fill_with_alpha(:alpha, pixel => leading.color_at(pixel, stencil, view, sky))
   glitter.draw_stars(edit pass, glaze.flakes, view, sky)
@@ -61,9 +65,9 @@ fn draw_glow(edit frame: Frame, scene: Texture) -> Texture {
   )
 
   frame.render_to_texture(width, height, transparent, (edit pass) => pass.fill(pixel => {
-    ring_mean(highlights, pixel.uv, texel * 1.6, 1) * 0.13
-      + ring_mean(highlights, pixel.uv, texel * 6, 2.8) * 0.12
-      + ring_mean(highlights, pixel.uv, texel * 20, 4.5) * 0.12
+    ring_mean(highlights, pixel.uv, texel * 1.6, 1) * 0.16
+      + ring_mean(highlights, pixel.uv, texel * 6, 2.8) * 0.14
+      + ring_mean(highlights, pixel.uv, texel * 20, 4.5) * 0.16
   }))
 }
 

@@ -21,6 +21,6 @@ test "a combed pattern has something to show at every hour" {
   poured = flakes(peacock.panes(), each(Pattern.display, Pattern.ripple, Pattern.spiral))
   for hour in 0..24 {
     light = leaning.lean_of(leaning.toward(F32(hour * 15).to_radians()))
-    expect 8000 < poured.count(flake => mirror.flash(flake.lean, light) > 0) < 25_000
+    expect 12_000 < poured.count(flake => mirror.flash(flake.lean, light) > 0) < 35_000
   }
 }

@@ -29,16 +29,16 @@ pub data Sky {
   ambient: Rgb,
 }
 
-pub const flame = rgb(1, 0.62, 0.3)
+pub const flame = rgb(1, 0.66, 0.38)
 
 // `bearing` is where the light is, from -pi to pi, and `time` is how long the clouds have drifted.
 pub fn Sky.new(bearing: F32, time: F32) -> Sky {
   from_noon = bearing.abs()
   day = smoothstep(2.05, 1.15, from_noon)
   lantern = smoothstep(nightfall - 0.08, nightfall + 0.12, from_noon)
-  sun_color = rgb(1, 0.5, 0.24).mix(rgb(1, 0.94, 0.82), smoothstep(1.8, 1.0, from_noon))
+  sun_color = rgb(1, 0.5, 0.24).mix(rgb(1, 0.92, 0.76), smoothstep(1.8, 1.0, from_noon))
   sunshine = smoothstep(nightfall + 0.04, nightfall - 0.14, from_noon)
-    * mix(1, 0.2, cloud_cover(sun_at(bearing), time))
+    * mix(1, 0.2, cloud_cover(cloud_depth(sun_at(bearing), time)))
   Sky {
     bearing,
     time,
@@ -48,8 +48,8 @@ pub fn Sky.new(bearing: F32, time: F32) -> Sky {
     sun_color,
     lantern_at: lantern_at(bearing),
     catch_lean: leaning.lean_of(leaning.toward(bearing)),
-    beam: sun_color * sunshine + flame * (lantern * (0.72 + noise(vec2(time * 5, 0)) * 0.14)),
-    ambient: rgb(0.05, 0.07, 0.12).mix(rgb(0.17, 0.18, 0.19), day),
+    beam: sun_color * sunshine + flame * (lantern * (0.85 + noise(vec2(time * 5, 0)) * 0.14)),
+    ambient: rgb(0.035, 0.055, 0.11).mix(rgb(0.17, 0.2, 0.24), day),
   }
 }
 
@@ -79,10 +79,8 @@ pub fn cloud_depth(point: Vec2, time: F32) -> F32 {
     + noise(drifted.rotate(vec2(15, -11))) * 0.07
 }
 
-// How much of the sky the clouds hide at a point, from 0 to 1.
-pub fn cloud_cover(point: Vec2, time: F32) -> F32 {
-  smoothstep(0.52, 0.7, cloud_depth(point, time))
-}
+// How much a cloud of this depth hides, from 0 to 1.
+pub fn cloud_cover(depth: F32) -> F32 { smoothstep(0.52, 0.7, depth) }
 
 // ## The clock
 

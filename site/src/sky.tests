@@ -19,7 +19,7 @@ test "the light is always seen at the bearing that it shines from" {
 test "a flake flashes only if it bounces the light to the viewer" (lean: Lean) {
   for hour in 0..24 {
     bearing = bearing_at(hour * 60)
-    to_light = Vec3.of(light_at(bearing).normalize_or_zero() * 1.02, 1).normalize_or_zero()
+    to_light = Vec3.of(light_at(bearing).normalize_or_zero() * 0.66, 1).normalize_or_zero()
     face = vec3(F32(lean.x), F32(lean.y), 4096).normalize_or_zero()
     bounced = face * (2 * face.dot(to_light)) - to_light
     flashes = mirror.flash(lean, Sky(bearing, 0).catch_lean) > 0
