@@ -1,0 +1,73 @@
+// The work in hand: the glaze, its flow, and the step that moves them. The light isn't known here.
+import gpu
+import shading { Vec2 }
+import ./chart { Pane }
+import ./flake { Flake, Push }
+import ./flow { Flow }
+import ./glaze { Glaze, keeps_every_count, keeps_what_is_cured }
+import ./leaning
+import ./plane
+import ./pour
+import ./touch { Touch }
+
+// The glaze is quite still this many steps after the last touch.
+pub const settling_steps = 90
+
+// `pushes` is only kept so that each step needn't make a new one.
+pub type Studio {
+  pub readonly glaze: Glaze,
+  flow: Flow,
+  pushes: gpu.Buffer<Push>,
+  steps_to_settle: Int where 0 <= it <= settling_steps = 0,
+} where pushes.size == glaze.flakes.size
+
+pub fn Studio.new(panes: [Pane], flakes: [Flake]) -> Studio {
+  require panes.size == chart.cell_count
+
+  pushes = flakes.map(flake => Push { spot: flake.spot, lean: flake.lean, cures: false })
+  Studio { glaze: Glaze(panes, flakes), flow: Flow(panes), pushes: gpu.Buffer.of(pushes) }
+}
+
+pub fn Studio.is_still(self) -> Bool { @steps_to_settle == 0 }
+
+// Moves the work on by a sixtieth of a second.
+pub fn Studio.step(edit self, touch: Touch?) {
+  claim keeps_every_count(old @glaze, @glaze)
+  claim keeps_what_is_cured(old @glaze, @glaze)
+  claim if touch is none and old @is_still() { identical(self, old self) }
+
+  if touch is none and @is_still() { return }
+  @steps_to_settle = if touch is none { @steps_to_settle - 1 } else { settling_steps }
+
+  // The flow dies away smoothly, and is gone altogether at the last step.
+  @flow.step(touch, min(0.95, F32(@steps_to_settle) / F32(@steps_to_settle + 1)))
+  @pushes.each((k, edit push) => {
+    flake = @glaze.flakes.items()[k]
+    push = propose(flake, chart.pane_at(@glaze.panes.items(), flake.spot), @flow, touch)
+  })
+
+  @glaze.push(@pushes)
+}
+
+fn propose(flake: Flake, pane: Pane, flow: Flow, touch: Touch?) -> Push {
+  (point, slope) = (plane.point_of(flake.spot), leaning.slope_of(flake.lean))
+  drift = flow.drift(point)
+  var turn = turn_with_flow(slope, drift)
+  if touch is some(seen) {
+    (goal, share) = seen.pull(point)
+    turn += (goal + pour.waywardness(flake.serial) - slope) * (share * seen.grip(point, pane))
+  }
+
+  Push {
+    spot: plane.moved(flake.spot, drift),
+    lean: leaning.turned(flake.lean, turn),
+    cures: false,
+  }
+}
+
+// A long flake swings into line with the flow, by whichever end is nearer, as a log does in a
+// river.
+fn turn_with_flow(slope: Vec2, drift: Vec2) -> Vec2 {
+  (facing, heading) = (slope.normalize_or_zero(), drift.normalize_or_zero())
+  slope.perpendicular() * (facing.cross(heading) * facing.dot(heading) * drift.length() * 30)
+}

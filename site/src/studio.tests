@@ -1,0 +1,107 @@
+import shading { vec2 }
+import ./mirror
+import ./patterns { Pattern }
+import ./peacock
+import ./sky { Sky }
+import ./touch { Tool }
+
+// The middle of the bird's breast, which is the widest pane.
+const breast = vec2(0, 0.15)
+
+fn new_studio(pattern: Pattern) -> Studio {
+  panes = peacock.panes()
+  Studio(panes, pour.flakes(panes, pattern))
+}
+
+fn stroke(edit studio: Studio, tool: Tool, from: Vec2, to: Vec2, only_piece: u32? = none) {
+  for k in 0..12 {
+    (start, end) = (from.mix(to, F32(k) / 12), from.mix(to, F32(k + 1) / 12))
+    studio.step(Touch { tool, from: start, to: end, radius: 0.08, only_piece })
+  }
+}
+
+fn settle(edit studio: Studio) {
+  for _ in 0..settling_steps { studio.step(none) }
+}
+
+fn flakes_of(studio: Studio) -> List<Flake> { studio.glaze.flakes.items() }
+
+fn is_near(flake: Flake, point: Vec2, radius: F32) -> Bool {
+  (plane.point_of(flake.spot) - point).length() < radius
+}
+
+// Of the flakes near a point, how many in a hundred flash at this hour.
+fn percent_flashing(studio: Studio, point: Vec2, hour: Int) -> Int {
+  light = Sky(sky.bearing_at(hour * 60), 0).catch_lean
+  near = flakes_of(studio).filter(flake => is_near(flake, point, 0.03))
+  near.count(flake => mirror.flash(flake.lean, light) > 0) * 100 / near.size
+}
+
+test "combed flakes flash when the light is where the comb was going, and not otherwise" {
+  set_time_limit(2m)
+  (hour, heading) = each((6, vec2(-1, 0)), (15, vec2(0.7, -0.7)), (0, vec2(0, 1)))
+  var studio = new_studio(:display)
+  stroke(edit studio, :comb, breast - heading * 0.15, breast + heading * 0.15)
+  settle(edit studio)
+  expect percent_flashing(studio, breast, hour) > 80
+  expect percent_flashing(studio, breast, hour + 6) < 10
+  expect percent_flashing(studio, breast, hour + 12) < 10
+}
+
+test "the flakes drift with the comb and come back along the lead, and far ones stay put" {
+  set_time_limit(2m)
+  var studio = new_studio(:display)
+  before = flakes_of(studio)
+  stroke(edit studio, :comb, breast + vec2(0, 0.1), breast - vec2(0, 0.1))
+  settle(edit studio)
+  expect studio.is_still()
+
+  for k, flake in flakes_of(studio) {
+    rise = plane.point_of(before[k].spot).y - plane.point_of(flake.spot).y
+    if is_near(before[k], breast, 0.02) { expect rise > 0.01 }
+    if is_near(before[k], breast + vec2(0.085, 0), 0.01) {
+      expect rise < 0 and flake.lean != before[k].lean
+    }
+
+    if not is_near(before[k], breast, 0.55) { expect flake == before[k] }
+  }
+}
+
+test "a comb that's held still does nothing" {
+  var studio = new_studio(:display)
+  before = flakes_of(studio)
+  stroke(edit studio, :comb, breast, breast)
+  expect flakes_of(studio) == before
+}
+
+test "with a mask, only one feather is combed" {
+  set_time_limit(2m)
+  var studio = new_studio(:display)
+  (before, panes) = (flakes_of(studio), peacock.panes())
+  piece = peacock.place_at(vec2(0, -0.86)).piece
+  stroke(edit studio, :comb, vec2(-0.4, -0.8), vec2(0.4, -0.8), only_piece: piece)
+  var changed = Set<u32>()
+  for k, flake in flakes_of(studio) {
+    if flake != before[k] {
+      changed.add(peacock.piece_of(chart.pane_at(panes, flake.spot)))
+    }
+  }
+
+  expect changed == Set.of([piece])
+}
+
+test "long stirring leaves the flakes evenly spread" {
+  set_time_limit(3m)
+  var studio = new_studio(:display)
+  for _ in 0..40 {
+    stroke(edit studio, :comb, breast + vec2(0, 0.15), breast - vec2(0, 0.15))
+  }
+
+  // About 160 flakes belong in a circle of this size.
+  for x in -2..=2 {
+    for y in -2..=2 {
+      point = breast + vec2(F32(x) * 0.03, F32(y) * 0.05)
+      expect 110 < flakes_of(studio).count(flake => is_near(flake, point, 0.03)) < 220
+    }
+  }
+}
