@@ -1,6 +1,6 @@
 // How the glaze flows. It's kept as a stream function, whose contours are the lines that the glaze
 // runs along. Such a flow can't bunch the flakes up or leave holes. The function is held at zero in
-// the lead, so the glaze turns back there and circles inside its pane.
+// the lead and wherever it's been cured, so the glaze turns back there and circles inside its pane.
 import gpu
 import graphics { Grid }
 import math { tau }
@@ -73,6 +73,8 @@ fn Cell.feel(edit self, touch: Touch, point: Vec2) {
   grip = touch.grip(point, @pane)
   match touch.tool {
     :comb => @stream = mix(@stream, wake(touch, point) * smoothstep(0, shore_width, @room), grip * 0.5)
+    :magnet => {}
+    :lamp => if touch.cures(point, @pane) { (@stream, @room) = (0, 0) }
   }
 }
 

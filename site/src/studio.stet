@@ -52,17 +52,14 @@ pub fn Studio.step(edit self, touch: Touch?) {
 fn propose(flake: Flake, pane: Pane, flow: Flow, touch: Touch?) -> Push {
   (point, slope) = (plane.point_of(flake.spot), leaning.slope_of(flake.lean))
   drift = flow.drift(point)
-  var turn = turn_with_flow(slope, drift)
+  var turn = turn_with_flow(slope, drift), cures = false
   if touch is some(seen) {
     (goal, share) = seen.pull(point)
     turn += (goal + pour.waywardness(flake.serial) - slope) * (share * seen.grip(point, pane))
+    cures = seen.cures(point, pane)
   }
 
-  Push {
-    spot: plane.moved(flake.spot, drift),
-    lean: leaning.turned(flake.lean, turn),
-    cures: false,
-  }
+  Push { spot: plane.moved(flake.spot, drift), lean: leaning.turned(flake.lean, turn), cures }
 }
 
 // A long flake swings into line with the flow, by whichever end is nearer, as a log does in a

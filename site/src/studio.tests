@@ -16,7 +16,7 @@ fn new_studio(pattern: Pattern) -> Studio {
 fn stroke(edit studio: Studio, tool: Tool, from: Vec2, to: Vec2, only_piece: u32? = none) {
   for k in 0..12 {
     (start, end) = (from.mix(to, F32(k) / 12), from.mix(to, F32(k + 1) / 12))
-    studio.step(Touch { tool, from: start, to: end, radius: 0.08, only_piece })
+    studio.step(Touch { tool, from: start, to: end, radius: tool.reach, only_piece })
   }
 }
 
@@ -104,4 +104,50 @@ test "long stirring leaves the flakes evenly spread" {
       expect 110 < flakes_of(studio).count(flake => is_near(flake, point, 0.03)) < 220
     }
   }
+}
+
+test "the magnet tips flat flakes up in arcs from pole to pole, and moves none" {
+  var studio = new_studio(:uncombed)
+  before = flakes_of(studio)
+  for _ in 0..3 { stroke(edit studio, :magnet, breast, breast) }
+  expect flakes_of(studio).map(flake => flake.spot) == before.map(flake => flake.spot)
+
+  // From the circle through both poles, they're a quarter turn apart, so it all flashes at noon.
+  // The arc that's halfway in toward the middle is dark then.
+  noon = Sky(0, 0).catch_lean
+  for flake in flakes_of(studio) {
+    offset = (plane.point_of(flake.spot) - breast) / (Tool.magnet.reach * touch.pole_offset)
+    if pour.waywardness(flake.serial).length() > 0.07 { continue }
+    flashes = mirror.flash(flake.lean, noon) > 0
+    if offset.length().is_near(1, 0.02) and offset.y.abs() > 0.5 { expect flashes }
+    if (offset - vec2(0, 0.41)).length() < 0.08 { expect not flashes }
+  }
+}
+
+test "the lamp cures what it shines on and nothing else" {
+  var studio = new_studio(:display)
+  before = flakes_of(studio)
+  stroke(edit studio, :lamp, breast, breast)
+  for k, flake in flakes_of(studio) {
+    expect flake == Flake { ..before[k], is_cured: is_near(flake, breast, Tool.lamp.reach) }
+  }
+}
+
+test "a cured patch keeps its hour while the rest is reworked, and the glaze flows around it" {
+  set_time_limit(2m)
+  var studio = new_studio(:display)
+  stroke(edit studio, :comb, breast + vec2(0.15, 0), breast - vec2(0.15, 0))
+  stroke(edit studio, :lamp, breast, breast)
+  cured = flakes_of(studio).filter(flake => flake.is_cured)
+  stroke(edit studio, :magnet, breast, breast)
+  for _ in 0..4 {
+    stroke(edit studio, :comb, breast + vec2(0, 0.15), breast - vec2(0, 0.25))
+  }
+
+  expect flakes_of(studio)
+    .filter(flake => is_near(flake, breast, 0.06))
+    .all(flake => flake.is_cured)
+  expect flakes_of(studio).filter(flake => flake.is_cured) == cured
+  expect percent_flashing(studio, breast, 6) > 80
+  expect percent_flashing(studio, breast - vec2(0, 0.12), 12) > 80
 }

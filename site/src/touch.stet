@@ -1,14 +1,17 @@
 // The tools, and what one of them does to a flake in one step. It only proposes, and flake.stet
 // decides.
 import math { tau }
-import shading { Vec2, exp, sin, smoothstep }
+import shading { Vec2, exp, sin, smoothstep, vec2 }
 import ./chart { Pane }
 import ./leaning
 import ./peacock
 import ./plane
 
-pub table Tool | label: Str | hint: Str {
-  comb | "Comb" | "Stroke the glaze. The flakes will flash when the light is where you stroked toward."
+// `reach` is the tool's radius at its usual size.
+pub table Tool | label: Str | reach: F32 | hint: Str {
+  comb | "Comb" | 0.085 | "Stroke toward the sun, or toward where it will be. That's when the flakes will flash."
+  magnet | "Magnet" | 0.19 | "Hold or drag the magnet to tip the flakes up in curved bands."
+  lamp | "Lamp" | 0.07 | "The lamp cures the glaze for good. What it has shone on will never move again."
 }
 
 // A tool's move in one step. If there's an `only_piece`, the rest of the peacock is masked off.
@@ -24,8 +27,13 @@ pub fn Touch.grip(self, point: Vec2, pane: Pane) -> F32 {
 pub fn Touch.pull(self, point: Vec2) -> (Vec2, F32) {
   match @tool {
     :comb => @comb_pull(point)
+    :magnet => @magnet_pull(point)
+    :lamp => (Vec2.zero(), 0)
   }
 }
+
+// The lamp's beam has a sharp edge, at the tool's radius.
+pub fn Touch.cures(self, point: Vec2, pane: Pane) -> Bool { @tool == :lamp and @grip(point, pane) > 0 }
 
 // ## The comb
 
@@ -42,4 +50,21 @@ fn Touch.comb_pull(self, point: Vec2) -> (Vec2, F32) {
   travel = @to - @from
   groove = sin(@sideways(point) * (tau / tooth_spacing)) * 0.14
   (leaning.toward(plane.bearing_of(travel) + groove), 1 - exp(travel.length() * -4.5 / @radius))
+}
+
+// ## The magnet
+
+// A bar magnet's poles are this share of its reach to either side.
+pub const pole_offset: F32 = 0.36
+
+// The lines of the field are arcs from one pole to the other, and from anywhere on one arc the poles
+// are the same angle apart. Each arc tips its flakes a different way, so the light picks out a few
+// arcs at a time.
+pub fn field_bearing(offset: Vec2, radius: F32) -> F32 {
+  pole = vec2(radius * pole_offset, 0)
+  (plane.bearing_of(offset - pole) - plane.bearing_of(offset + pole)) * 4
+}
+
+fn Touch.magnet_pull(self, point: Vec2) -> (Vec2, F32) {
+  (leaning.toward(field_bearing(point - @to, @radius)), 0.16)
 }
