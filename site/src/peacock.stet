@@ -11,6 +11,8 @@ pub const lead_reach: F32 = 0.0052
 // Flakes may go this near to the middle of the lead, so that they tuck under its edge.
 const flake_margin: F32 = 0.0046
 
+pub const no_piece: u32 = 0
+
 pub type Part = outside | vane | eye | scale | body | wing | iris | beak | crest
 
 // What's at a point. A `piece` is a whole feather with its eye, or one part of the bird. `depth` is
@@ -18,7 +20,7 @@ pub type Part = outside | vane | eye | scale | body | wing | iris | beak | crest
 // and `local` is measured across and along that, from the eye, in widths of the feather.
 pub data Place {
   part: Part = :outside,
-  piece: u32 = 0,
+  piece: u32 = no_piece,
   depth: F32,
   row: u32 = 0,
   axis: F32 = 0,

@@ -1,0 +1,75 @@
+// The work and the light together, and what a person can do to each.
+import shading { Vec2 }
+import ./glaze { keeps_every_count, keeps_what_is_cured }
+import ./plane
+import ./sky { Sky }
+import ./stroke { Kit, Stroke }
+import ./studio { Studio }
+import ./touch { Touch }
+
+pub const step_seconds = 1.0 / 60.0
+
+// A press this near to the sun or the lantern takes hold of it.
+const light_reach: F32 = 0.1
+
+pub type Order = press(Vec2, Kit) | drag(Vec2) | lift | move_light(bearing: F32)
+
+pub type World {
+  pub readonly studio: Studio,
+  pub readonly stroke: Stroke? = none,
+  pub readonly bearing: F32,
+  is_light_held: Bool = false,
+  time: F64 = 0.0,
+}
+
+pub fn World.new(take studio: Studio, bearing: F32) -> World { World { studio, bearing } }
+
+pub fn World.sky(self) -> Sky { Sky(@bearing, F32(@time)) }
+
+pub fn World.is_on_light(self, point: Vec2) -> Bool {
+  @is_light_held or (point - sky.light_at(@bearing)).length() < light_reach
+}
+
+// No tool is in the glaze, and it has stopped flowing.
+pub fn World.is_at_rest(self) -> Bool { @stroke is none and @studio.is_still() }
+
+pub fn World.obey(edit self, order: Order) {
+  claim identical(@studio, old @studio)
+
+  // The only order that puts a tool to the glaze is a press away from the light.
+  claim if old @is_at_rest() and not @is_at_rest() {
+    order is :press(point, _) and not (old self).is_on_light(point)
+  }
+
+  claim if order is :move_light(_) { identical(@stroke, old @stroke) }
+
+  match order {
+    :press(point, _) if @is_on_light(point) => @is_light_held = true
+    :press(point, kit) => @stroke = Stroke(kit, point)
+    :drag(point) if @is_light_held => @bearing = plane.bearing_of(point)
+    :drag(point) => if edit @stroke is some(stroke) { stroke.aim_at(point) }
+    :lift => {
+      @is_light_held = false
+      if edit @stroke is some(stroke) { stroke.lift() }
+    }
+    :move_light(bearing) => @bearing = bearing
+  }
+}
+
+pub fn World.step(edit self, is_day_passing: Bool) {
+  claim keeps_every_count(old @studio.glaze, @studio.glaze)
+  claim keeps_what_is_cured(old @studio.glaze, @studio.glaze)
+  claim if old @is_at_rest() { identical(@studio, old @studio) and @is_at_rest() }
+
+  @time += step_seconds
+  if is_day_passing and not @is_light_held { @bearing = sky.later(@bearing, step_seconds) }
+  touch = @next_touch()
+  @studio.step(touch)
+}
+
+fn World.next_touch(edit self) -> Touch? {
+  var stroke = try @stroke.take()
+  touch = stroke.advance()
+  if not stroke.is_over() { @stroke = stroke }
+  touch
+}

@@ -1,0 +1,56 @@
+import shading { vec2 }
+import ./flake { Flake }
+import ./peacock
+import ./pour
+import ./touch { Tool }
+
+// A tenth of the flakes are enough here.
+fn new_world() -> World {
+  panes = peacock.panes()
+  World(Studio(panes, pour.flakes(panes, :display)[..10_000]), 0)
+}
+
+fn flakes_of(world: World) -> List<Flake> { world.studio.glaze.flakes.items() }
+
+test "dragging the sun over the peacock moves the light and leaves the flakes alone" {
+  var world = new_world()
+  before = flakes_of(world)
+  for order in [
+    Order.press(vec2(0.03, -1.1), Kit {}),
+    :drag(vec2(0.5, -0.5)),
+    :drag(vec2(0.5, 0)),
+  ] {
+    world.obey(order)
+    world.step(true)
+  }
+
+  expect world.bearing.is_near(1.571, 0.001) and flakes_of(world) == before
+  world.obey(:lift)
+  world.step(true)
+  expect world.bearing > 1.571
+}
+
+test "the same strokes leave the same flakes, whatever the light does meanwhile" {
+  var calm = new_world(), hectic = new_world()
+  for tool in Tool.all {
+    for order in [Order.press(vec2(-0.5, -0.3), Kit { tool }), :drag(vec2(0.4, -0.6)), :lift] {
+      calm.obey(order)
+      hectic.obey(order)
+      for k in 0..5 {
+        hectic.obey(:move_light(F32(k) - 2))
+        calm.step(false)
+        hectic.step(true)
+      }
+    }
+  }
+
+  expect flakes_of(calm) == flakes_of(hectic) and flakes_of(calm) != flakes_of(new_world())
+}
+
+test "a tap that's over before the next step still counts" {
+  var world = new_world()
+  world.obey(:press(vec2(0, 0.15), Kit { tool: :lamp }))
+  world.obey(:lift)
+  world.step(true)
+  expect flakes_of(world).any(flake => flake.is_cured) and world.stroke is none
+}
