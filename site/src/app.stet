@@ -1,13 +1,17 @@
-// The page: it moves the light on, and draws the window on each frame.
+// The page: it passes on what the person does, steps the world 60 times a second, and draws it.
 import browser
 import gpu
 import graphics
-import ./glaze { Glaze }
+import widgets/tooltips
+import ./bench
+import ./controls { Controls }
 import ./peacock
-import ./picture { Painter }
+import ./picture { Painter, Sight }
 import ./pour
-import ./sky { Sky }
+import ./sky
+import ./studio { Studio }
 import ./view { View }
+import ./world { World, step_seconds }
 
 var screen: HTMLCanvasElement? = none
 var has_gpu: Bool? = none
@@ -29,24 +33,51 @@ task play {
   run while @has_gpu == true and @screen is some(canvas)
 
   panes = peacock.panes()
-  glaze = Glaze(panes, pour.flakes(panes, :display))
-  var painter = Painter(), bearing = sky.bearing_at(9 * 60), time: F32 = 0
-  var last_frame = await Window.next_frame()
+  var world = World(Studio(panes, pour.flakes(panes, :display)), sky.bearing_at(bench.minute))
+  var painter = Painter()
+  var last_frame = await Window.next_frame(), unspent = step_seconds / 4.0
   loop {
     now = await Window.next_frame()
 
-    // A hidden tab gets no frames, so the gap is limited.
-    seconds = F32(min(now - last_frame, 100.0) / 1000.0)
+    // Steps are all the same length. A hidden tab gets no frames, so the gap is limited.
+    unspent = min(unspent + (now - last_frame) / 1000.0, 6.25 * step_seconds)
     last_frame = now
-    (bearing, time) = (sky.later(bearing, seconds), time + seconds)
+    for order in bench.take_orders() { world.obey(order) }
+    while unspent >= step_seconds {
+      world.step(bench.is_day_passing)
+      unspent -= step_seconds
+    }
+
+    bench.follow(world)
     graphics.resize_to_display(canvas)
-    painter.draw(canvas, View(canvas.width, canvas.height), glaze, Sky(bearing, time))
+    sight = Sight {
+      view: View(canvas.width, canvas.height),
+      sky: world.sky(),
+      cursor: bench.cursor(world),
+    }
+
+    painter.draw(canvas, world.studio.glaze, sight)
   }
 }
 
 view Page() {
-  <main>
-    <canvas role="img" aria-label="A glass peacock" on.mount={@screen = element}></canvas>
-    if @has_gpu == false { <p>"This page needs WebGPU."</p> }
+  <main class="dark">
+    <div class="stage">
+      <canvas
+        role="img"
+        aria-label="A glass peacock in an arched window. Its feathers are full of tiny mirrors, which flash as the sun goes by."
+        class.on-light={bench.is_on_light}
+        on.mount={@screen = element}
+        on.pointerdown={bench.press(event)}
+        on.pointermove={bench.move(event)}
+        on.pointerup={bench.lift()}
+        on.pointercancel={bench.lift()}
+        on.pointerleave={bench.leave()}
+      ></canvas>
+      <header class="title"><h1>"A Peacock" <br/> "of Flakes"</h1></header>
+      if @has_gpu == false { <p class="notice">"This page needs WebGPU."</p> }
+    </div>
+    <Controls/>
+    <tooltips.Tooltips/>
   </main>
 }

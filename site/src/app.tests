@@ -1,5 +1,5 @@
-import test_tabs
-import ./viewer { mean_color, open_window, show }
+import test_tabs { css, wait }
+import ./viewer { brightness, drag_through, mean_color, open_window, point_to, show, show_at }
 
 with test_tabs
 
@@ -29,4 +29,74 @@ test "the sun is in a blue sky, over dark hills and a pool that mirrors the bird
   expect hill.g > hill.r and hill.g < 70
   (mirrored_bird, mirrored_fan) = (mean_color(tab, 0, 0.52), mean_color(tab, 0.22, 0.576))
   expect mirrored_bird.b > mirrored_bird.g + 15 and mirrored_fan.g > mirrored_fan.b
+}
+
+test "two combed feathers light up in turn, each when the sun is where it was combed toward" {
+  set_time_limit(3m)
+  tab = open_window()
+  drag_through(tab, [(-0.62, 0.06), (-1.05, 0.06)])
+  drag_through(tab, [(0.62, 0.06), (1.05, 0.06)])
+  show_at(tab, 6)
+  (left_at_dawn, right_at_dawn) = (brightness(tab, -0.76, 0.04), brightness(tab, 0.76, 0.04))
+  show_at(tab, 18)
+  (left_at_dusk, right_at_dusk) = (brightness(tab, -0.76, 0.04), brightness(tab, 0.76, 0.04))
+  expect left_at_dawn > left_at_dusk + 80 and right_at_dusk > right_at_dawn + 80
+}
+
+test "at night the sky is dark, and the lantern lights what was combed downward" {
+  set_time_limit(3m)
+  tab = open_window()
+  drag_through(tab, [(-0.08, 0.25), (-0.08, 0.0)])
+  drag_through(tab, [(0.08, 0.0), (0.08, 0.25)])
+  show_at(tab, 0)
+  lantern = mean_color(tab, 0, 0.545)
+  expect lantern.r > 240 and lantern.r > lantern.b
+  expect brightness(tab, -0.8, -0.84) < 150
+  expect mean_color(tab, 0.07, 0.13).b > mean_color(tab, -0.07, 0.13).b + 70
+}
+
+test "the magnet is drawn in hand, and leaves bright and dark bands" {
+  set_time_limit(3m)
+  tab = open_window()
+  tab.click("Magnet")
+  expect tab.has_text(css(".hint"), "curved bands")
+  drag_through(tab, [(0.0, 0.15), (0.0, 0.15)])
+  point_to(tab, 0.6, -0.4)
+  show_at(tab, 12)
+  pole = mean_color(tab, 0.57, -0.4)
+  expect pole.r > pole.g + 50
+  expect brightness(tab, 0, 0.217) > brightness(tab, 0, 0.271) + 60
+  expect brightness(tab, 0, 0.083) > brightness(tab, 0, 0.029) + 60
+}
+
+test "a cured patch goes on flashing after the rest is combed away, and the lamp shows it" {
+  set_time_limit(3m)
+  tab = open_window()
+  drag_through(tab, [(0.0, 0.3), (0.0, -0.1)])
+  tab.click("Lamp")
+  drag_through(tab, [(0.0, 0.05)])
+  tab.click("Comb")
+  drag_through(tab, [(0.0, -0.1), (0.0, 0.35)])
+  show_at(tab, 12)
+  expect brightness(tab, 0, 0.05) > brightness(tab, 0, 0.2) + 100
+
+  tab.click("Lamp")
+  point_to(tab, 0.6, -0.4)
+  show_at(tab, 18)
+  expect mean_color(tab, 0, 0.05).r > mean_color(tab, 0, 0.14).r + 40
+}
+
+test "the clock runs until it's held, and dragging the sun sets it" {
+  set_time_limit(3m)
+  tab = open_window()
+  expect tab.texts(css("time")) == ["09:00"]
+  wait(5s)
+  tab.click("Hold the light still")
+  wait(2s)
+  expect tab.texts(css("time")) == ["10:00"]
+
+  drag_through(tab, [(-0.56, -1.0), (0.51, -0.5)])
+  expect tab.texts(css("time")) == ["15:00"]
+  show(tab)
+  expect brightness(tab, 0.82, -0.81) > 700 and brightness(tab, -0.56, -1.0) < 500
 }

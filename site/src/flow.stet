@@ -19,8 +19,8 @@ const shore_width = 4
 
 // The glaze is thick, so it follows a comb at a share of its speed, and only up to a limit. Speeds
 // are in the plane's units for each step.
-const drag: F32 = 0.3
-const top_speed: F32 = 0.002
+const drag: F32 = 0.4
+const top_speed: F32 = 0.003
 
 // `room` counts the cells to the nearest solid one, up to `shore_width`.
 data Cell { stream: F32 = 0, room: F32, pane: Pane }
@@ -58,7 +58,9 @@ pub fn Flow.step(edit self, touch: Touch?, kept: F32) {
   swap(edit @cells, edit @spare)
 }
 
-fn center_of(x: Int, y: Int) -> Vec2 { plane.chart_corner + (vec2(F32(x), F32(y)) + 0.5) * cell_size }
+fn center_of(x: Int, y: Int) -> Vec2 {
+  plane.chart_corner + (vec2(F32(x), F32(y)) + 0.5) * cell_size
+}
 
 fn spread(cells: Grid<Cell>, x: Int, y: Int, kept: F32) -> Cell {
   here = cells.at(x, y)
@@ -72,7 +74,8 @@ fn spread(cells: Grid<Cell>, x: Int, y: Int, kept: F32) -> Cell {
 fn Cell.feel(edit self, touch: Touch, point: Vec2) {
   grip = touch.grip(point, @pane)
   match touch.tool {
-    :comb => @stream = mix(@stream, wake(touch, point) * smoothstep(0, shore_width, @room), grip * 0.5)
+    :comb =>
+      @stream = mix(@stream, wake(touch, point) * smoothstep(0, shore_width, @room), grip * 0.5)
     :magnet => {}
     :lamp => if touch.cures(point, @pane) { (@stream, @room) = (0, 0) }
   }

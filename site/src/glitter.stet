@@ -3,6 +3,7 @@ import gpu
 import graphics { RenderPass }
 import shading { Quad, Rgb, Rgba, Vec2, Vec4, exp, gray, saturate, smoothstep, vec2 }
 import ./chance
+import ./cursor { Cursor, ultraviolet }
 import ./flake { Flake }
 import ./leaning
 import ./mirror
@@ -15,13 +16,23 @@ data Facet { color: Rgb, offset: Vec2, half_size: Vec2 }
 
 // The flakes are one long list of triangles. As 100,000 instances of a quad, they take some GPUs
 // many times longer.
-pub fn draw_flakes(edit pass: RenderPass, flakes: gpu.Buffer<Flake>, view: View, sky: Sky) {
+pub fn draw_flakes(
+  edit pass: RenderPass,
+  flakes: gpu.Buffer<Flake>,
+  view: View,
+  sky: Sky,
+  cursor: Cursor?,
+) {
   pass.draw(
     :triangles,
     flakes.size * 6,
     1,
     :alpha,
-    (number, _) => flake_corner(try flakes.items().get(number / 6), corner(number), view, sky),
+    (number, _) => {
+      flake = try flakes.items().get(number / 6)
+      color = resting_color(flake, sky, cursor) + flash_color(flake, sky)
+      flake_corner(flake, color, corner(number), view)
+    },
     (_, facet, _) => facet.color.with_alpha(view.coverage(inside_hexagon(facet))),
   )
 }
@@ -34,13 +45,12 @@ fn corner(number: Size) -> Vec2 {
 
 // A flake is a long hexagon, and lies with its length along the way that it faces. Its quad has
 // half a pixel to spare, for a smooth edge.
-fn flake_corner(flake: Flake, corner: Vec2, view: View, sky: Sky) -> (Vec4, Facet) {
+fn flake_corner(flake: Flake, color: Rgb, corner: Vec2, view: View) -> (Vec4, Facet) {
   slope = leaning.slope_of(flake.lean)
   foreshortening = 1 / (1 + slope.length_squared())
   half_size = vec2(0.0045 * foreshortening, 0.0019) * (0.7 + chance.share(flake.serial, 6) * 0.45)
   offset = corner * (half_size + view.pixel / 2)
   point = plane.point_of(flake.spot) + offset.rotate((slope + vec2(0.0001, 0)).normalize_or_zero())
-  color = resting_color(flake, sky) + flash_color(flake, sky)
   (view.camera.project(point), Facet { color, offset, half_size })
 }
 
@@ -49,11 +59,19 @@ fn inside_hexagon(facet: Facet) -> F32 {
   min(room.y, (room.x - facet.offset.y.abs() * 0.7) * 0.82)
 }
 
-// With no flash, a flake only mirrors its surroundings, which are brighter above than below.
-fn resting_color(flake: Flake, sky: Sky) -> Rgb {
+// With no flash, a flake only mirrors its surroundings, which are brighter above than below. Near a
+// tool, a cured one is tinged with the lamp's violet.
+fn resting_color(flake: Flake, sky: Sky, cursor: Cursor?) -> Rgb {
   slope = leaning.slope_of(flake.lean)
   polish = 0.55 + chance.share(flake.serial, 8).powi(3) * 1.3
-  tint(flake) * sky.ambient * (polish * max(1 - slope.y * 0.7 - slope.length_squared() * 0.5, 0.2))
+  color = tint(flake) * sky.ambient * max(1 - slope.y * 0.7 - slope.length_squared() * 0.5, 0.2)
+  marking = if flake.is_cured and cursor is some(near) {
+    near.reveals(plane.point_of(flake.spot))
+  } else {
+    0
+  }
+
+  color.mix(ultraviolet * 0.6, marking * 0.6) * polish
 }
 
 // This is all that the sun or the lantern adds to a flake, and it's black unless `mirror.flash`
@@ -61,7 +79,7 @@ fn resting_color(flake: Flake, sky: Sky) -> Rgb {
 fn flash_color(flake: Flake, sky: Sky) -> Rgb {
   flash = flash_share(flake, sky)
   sky.beam
-    * (tint(flake) * (flash * flash * 2.2 + flash.powi(14) * 3.5) + gray(flash.powi(90) * 0.7))
+    * (tint(flake) * (flash * flash * 1.7 + flash.powi(24) * 3) + gray(flash.powi(200) * 0.7))
 }
 
 fn flash_share(flake: Flake, sky: Sky) -> F32 {
@@ -91,7 +109,7 @@ pub fn draw_stars(edit pass: RenderPass, flakes: gpu.Buffer<Flake>, view: View, 
 fn star_corner(flake: Flake, corner: Vec2, view: View, sky: Sky) -> (Vec4, Star)? {
   strength = smoothstep(0.98, 1, flash_share(flake, sky))
   if strength == 0 { return none }
-  radius = strength * (0.012 + chance.share(flake.serial, 7).powi(7) * 0.05)
+  radius = strength * (0.016 + chance.share(flake.serial, 7).powi(6) * 0.065)
   point = plane.point_of(flake.spot) + corner.rotate(vec2(0.96, 0.28)) * radius
   color = sky.beam * (tint(flake) + 0.4) * (strength * 3)
   (view.camera.project(point), Star { color, offset: corner })

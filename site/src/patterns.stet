@@ -17,7 +17,7 @@ pub table Pattern | label: Str | about: Str {
 pub fn Pattern.slope_at(self, place: Place, point: Vec2) -> Vec2 {
   match self {
     :display => leaning.toward(display(place, point))
-    :ripple => leaning.toward(point.length() * 11 + grain(place, point))
+    :ripple => leaning.toward(point.length() * 15 + grain(place, point))
     :spiral =>
       leaning.toward(plane.bearing_of(point) * 3 + point.length() * 7 + grain(place, point))
     :uncombed => leaning.toward(shading.noise(point * 9) * 14) * 0.3

@@ -4,6 +4,7 @@ import graphics { Frame, RenderPass, Texture }
 import math { tau }
 import shading { Rgb, Vec2, black, direction, exp, gray, smoothstep, transparent, vec2 }
 import ./arch
+import ./cursor { Cursor }
 import ./glaze { Glaze }
 import ./glitter
 import ./leading
@@ -11,21 +12,27 @@ import ./pool
 import ./sky { Sky }
 import ./view { View }
 
+// All that's needed to draw a frame, apart from the flakes.
+pub data Sight { view: View, sky: Sky, cursor: Cursor? }
+
 // Keeps the stencil from frame to frame, with the view that it was drawn for.
 pub type Painter { stencil: (View, Texture)? = none }
 
 pub fn Painter.new() -> Painter { Painter {} }
 
-pub fn Painter.draw(edit self, canvas: HTMLCanvasElement, view: View, glaze: Glaze, sky: Sky) {
+pub fn Painter.draw(edit self, canvas: HTMLCanvasElement, glaze: Glaze, sight: Sight) {
+  (view, sky) = (sight.view, sight.sky)
   var frame = Frame.new(canvas)
   stencil = @stencil_for(view, frame)
   scene = frame.render_to_texture(frame.width, frame.height, transparent, (edit pass) => {
-    draw_scene(edit pass, stencil, view, glaze, sky)
+    draw_scene(edit pass, stencil, glaze, sight)
   })
 
   glow = draw_glow(edit frame, scene)
   frame.render_to_screen(black, (edit pass) => pass.fill(pixel => {
-    develop(pool.over(scene, view.point_at(pixel.uv), view, sky) + glow.sample(pixel.uv).rgb())
+    point = view.point_at(pixel.uv)
+    light = pool.over(scene, point, view, sky) + glow.sample(pixel.uv).rgb()
+    develop(if sight.cursor is some(cursor) { cursor.over(light, point, view) } else { light })
   }))
 }
 
@@ -36,12 +43,13 @@ fn Painter.stencil_for(edit self, view: View, frame: Frame) -> Texture {
   fresh
 }
 
-fn draw_scene(edit pass: RenderPass, stencil: Texture, view: View, glaze: Glaze, sky: Sky) {
+fn draw_scene(edit pass: RenderPass, stencil: Texture, glaze: Glaze, sight: Sight) {
+  (view, sky) = (sight.view, sight.sky)
   pass.camera = view.camera
   pass.fill(
     pixel => leading.backing(pixel, stencil, sky) else arch.color_at(pixel.position_2d(), view, sky)
   )
-  glitter.draw_flakes(edit pass, glaze.flakes, view, sky)
+  glitter.draw_flakes(edit pass, glaze.flakes, view, sky, sight.cursor)
   pass.fill_with_alpha(:alpha, pixel => leading.color_at(pixel, stencil, view, sky))
   glitter.draw_stars(edit pass, glaze.flakes, view, sky)
 }
@@ -83,8 +91,12 @@ fn ring_mean(texture: Texture, uv: Vec2, radius: Vec2, mip_level: F32) -> Rgb {
   sum / ring_samples
 }
 
-// Lets bright colors fade gently toward white, as they do on film.
+// Bright colors keep some of their hue, and only the very brightest fade to white.
 fn develop(light: Rgb) -> Rgb {
   spill = gray((light.r + light.g + light.b) * 0.012)
-  (light + spill).map(amount => 1 - exp(-amount * 1.15))
+  peak = max(max(light.r, light.g), max(light.b, 0.0001))
+  same_hue = light * (film_curve(peak) / peak)
+  (light + spill).map(film_curve).mix(same_hue, 0.45 * exp(peak * -0.12))
 }
+
+fn film_curve(amount: F32) -> F32 { 1 - exp(-amount * 1.15) }

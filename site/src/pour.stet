@@ -52,5 +52,5 @@ fn somewhere_in(column_or_row: Int, share: F32) -> i32 {
 // No flake settles at quite the slope of its neighbors, and a few are far out. That's what makes
 // the glaze glitter.
 pub fn waywardness(serial: u32) -> Vec2 {
-  chance.offset(serial, 4) * (0.045 + chance.share(serial, 5).powi(12) * 0.45)
+  chance.offset(serial, 4) * (0.06 + chance.share(serial, 5).powi(12) * 0.45)
 }

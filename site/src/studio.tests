@@ -31,9 +31,9 @@ fn is_near(flake: Flake, point: Vec2, radius: F32) -> Bool {
 }
 
 // Of the flakes near a point, how many in a hundred flash at this hour.
-fn percent_flashing(studio: Studio, point: Vec2, hour: Int) -> Int {
+fn percent_flashing(studio: Studio, point: Vec2, hour: Int, radius: F32 = 0.03) -> Int {
   light = Sky(sky.bearing_at(hour * 60), 0).catch_lean
-  near = flakes_of(studio).filter(flake => is_near(flake, point, 0.03))
+  near = flakes_of(studio).filter(flake => is_near(flake, point, radius))
   near.count(flake => mirror.flash(flake.lean, light) > 0) * 100 / near.size
 }
 
@@ -97,30 +97,37 @@ test "long stirring leaves the flakes evenly spread" {
     stroke(edit studio, :comb, breast + vec2(0, 0.15), breast - vec2(0, 0.15))
   }
 
-  // About 160 flakes belong in a circle of this size.
+  // About 200 flakes are poured into a circle of this size, and chance alone varies that by 14.
   for x in -2..=2 {
     for y in -2..=2 {
       point = breast + vec2(F32(x) * 0.03, F32(y) * 0.05)
-      expect 110 < flakes_of(studio).count(flake => is_near(flake, point, 0.03)) < 220
+      expect 150 < flakes_of(studio).count(flake => is_near(flake, point, 0.03)) < 250
     }
   }
 }
 
-test "the magnet tips flat flakes up in arcs from pole to pole, and moves none" {
+test "the magnet tips flat flakes up in bands around it, and moves none" {
   var studio = new_studio(:uncombed)
   before = flakes_of(studio)
   for _ in 0..3 { stroke(edit studio, :magnet, breast, breast) }
   expect flakes_of(studio).map(flake => flake.spot) == before.map(flake => flake.spot)
 
-  // From the circle through both poles, they're a quarter turn apart, so it all flashes at noon.
-  // The arc that's halfway in toward the middle is dark then.
-  noon = Sky(0, 0).catch_lean
-  for flake in flakes_of(studio) {
-    offset = (plane.point_of(flake.spot) - breast) / (Tool.magnet.reach * touch.pole_offset)
-    if pour.waywardness(flake.serial).length() > 0.07 { continue }
-    flashes = mirror.flash(flake.lean, noon) > 0
-    if offset.length().is_near(1, 0.02) and offset.y.abs() > 0.5 { expect flashes }
-    if (offset - vec2(0, 0.41)).length() < 0.08 { expect not flashes }
+  // One oval crosses the axes at these distances, and the next one out is dark.
+  for offset in [vec2(0, 0.067), vec2(0, -0.067), vec2(0.108, 0), vec2(-0.108, 0)] {
+    expect percent_flashing(studio, breast + offset, 12, radius: 0.007) > 70
+  }
+
+  for offset in [vec2(0, 0.121), vec2(0, -0.121), vec2(0.147, 0), vec2(-0.147, 0)] {
+    expect percent_flashing(studio, breast + offset, 12, radius: 0.007) < 15
+  }
+}
+
+test "a dragged magnet leaves bands along its path" {
+  var studio = new_studio(:uncombed)
+  stroke(edit studio, :magnet, breast - vec2(0.3, 0), breast + vec2(0.3, 0))
+  for x in [vec2(-0.06, 0), vec2(0, 0), vec2(0.06, 0)] {
+    expect percent_flashing(studio, breast + x + vec2(0, 0.067), 12, radius: 0.007) > 70
+    expect percent_flashing(studio, breast + x + vec2(0, 0.121), 12, radius: 0.007) < 15
   }
 }
 

@@ -9,9 +9,9 @@ import ./plane
 
 // `reach` is the tool's radius at its usual size.
 pub table Tool | label: Str | reach: F32 | hint: Str {
-  comb | "Comb" | 0.085 | "Stroke toward the sun, or toward where it will be. That's when the flakes will flash."
-  magnet | "Magnet" | 0.19 | "Hold or drag the magnet to tip the flakes up in curved bands."
-  lamp | "Lamp" | 0.07 | "The lamp cures the glaze for good. What it has shone on will never move again."
+  comb         | "Comb"     | 0.085      | "Stroke toward the sun, or toward where it will be. That's when the flakes will flash."
+  magnet       | "Magnet"   | 0.27       | "Hold or drag the magnet to tip the flakes up in curved bands."
+  lamp         | "Lamp"     | 0.07       | "The lamp cures the glaze for good. What it has shone on will never move again."
 }
 
 // A tool's move in one step. If there's an `only_piece`, the rest of the peacock is masked off.
@@ -20,7 +20,8 @@ pub data Touch { tool: Tool, from: Vec2, to: Vec2, radius: F32, only_piece: u32?
 // How firmly a point is touched, from 0 to 1.
 pub fn Touch.grip(self, point: Vec2, pane: Pane) -> F32 {
   if @only_piece is some(piece) and peacock.piece_of(pane) != piece { return 0 }
-  smoothstep(@radius, @radius * 0.55, plane.offset_from_line(point, @from, @to).length())
+  core: F32 = if @tool == :comb { 0.55 } else { 0.85 }
+  smoothstep(@radius, @radius * core, plane.offset_from_line(point, @from, @to).length())
 }
 
 // The slope that a flake is turned toward, and how much of the way it goes if it's fully gripped.
@@ -33,7 +34,9 @@ pub fn Touch.pull(self, point: Vec2) -> (Vec2, F32) {
 }
 
 // The lamp's beam has a sharp edge, at the tool's radius.
-pub fn Touch.cures(self, point: Vec2, pane: Pane) -> Bool { @tool == :lamp and @grip(point, pane) > 0 }
+pub fn Touch.cures(self, point: Vec2, pane: Pane) -> Bool {
+  @tool == :lamp and @grip(point, pane) > 0
+}
 
 // ## The comb
 
@@ -55,16 +58,19 @@ fn Touch.comb_pull(self, point: Vec2) -> (Vec2, F32) {
 // ## The magnet
 
 // A bar magnet's poles are this share of its reach to either side.
-pub const pole_offset: F32 = 0.36
+pub const pole_offset: F32 = 0.22
 
-// The lines of the field are arcs from one pole to the other, and from anywhere on one arc the poles
-// are the same angle apart. Each arc tips its flakes a different way, so the light picks out a few
-// arcs at a time.
-pub fn field_bearing(offset: Vec2, radius: F32) -> F32 {
+// The field is equally strong along ovals, which pinch in between the poles. Each oval tips its
+// flakes a different way, so the light picks out a few of them at a time.
+fn field_bearing(offset: Vec2, radius: F32) -> F32 {
   pole = vec2(radius * pole_offset, 0)
-  (plane.bearing_of(offset - pole) - plane.bearing_of(offset + pole)) * 4
+  ((offset - pole).length() * (offset + pole).length()).sqrt() / radius * (tau * 3)
 }
 
+// A moving magnet lets go of each flake as it passes, and so leaves bands that follow its path.
 fn Touch.magnet_pull(self, point: Vec2) -> (Vec2, F32) {
-  (leaning.toward(field_bearing(point - @to, @radius)), 0.16)
+  travel = @to - @from
+  bearing = field_bearing(plane.offset_from_line(point, @from, @to), @radius)
+  is_passed = travel.length() > 0.0003 and (point - @from).dot(travel) < 0
+  (leaning.toward(bearing), if is_passed { 0 } else { min(0.16 + travel.length() * 100, 1) })
 }

@@ -40,3 +40,31 @@ pub fn mean_color(tab: BrowserTab, x: F64, y: F64) -> TestColor {
     b: colors.sum(it => it.b) / 9,
   }
 }
+
+pub fn brightness(tab: BrowserTab, x: F64, y: F64) -> Int {
+  color = mean_color(tab, x, y)
+  color.r + color.g + color.b
+}
+
+pub fn point_to(tab: BrowserTab, x: F64, y: F64) {
+  (column, row) = pixel_of(tab, x, y)
+  tab.point_at(css("canvas"), column, row)
+}
+
+// Presses at the first place, goes through the rest, and takes the pointer off the canvas.
+pub fn drag_through(tab: BrowserTab, places: [(F64, F64)]) {
+  for k, (x, y) in places {
+    point_to(tab, x, y)
+    if k == 0 { tab.pointer_down() }
+    wait(300ms)
+  }
+
+  tab.pointer_up()
+  tab.hover(css("time"))
+  wait(100ms)
+}
+
+pub fn show_at(tab: BrowserTab, hour: Int) {
+  tab.type("Time of day", "{hour * 60}")
+  show(tab)
+}

@@ -1,5 +1,6 @@
 // The work and the light together, and what a person can do to each.
 import shading { Vec2 }
+import ./cursor { Cursor }
 import ./glaze { keeps_every_count, keeps_what_is_cured }
 import ./plane
 import ./sky { Sky }
@@ -25,6 +26,13 @@ pub type World {
 pub fn World.new(take studio: Studio, bearing: F32) -> World { World { studio, bearing } }
 
 pub fn World.sky(self) -> Sky { Sky(@bearing, F32(@time)) }
+
+// The tool that's in the glaze, if any.
+pub fn World.cursor(self) -> Cursor? {
+  stroke = try @stroke
+  (tool, radius) = (stroke.kit.tool, stroke.kit.radius())
+  Cursor { tool, at: stroke.at, radius, heading: stroke.heading, is_down: true }
+}
 
 pub fn World.is_on_light(self, point: Vec2) -> Bool {
   @is_light_held or (point - sky.light_at(@bearing)).length() < light_reach

@@ -1,0 +1,81 @@
+// The bar of controls below the window.
+import icons { Icon }
+import ./bench
+import ./sky
+import ./touch { Tool }
+
+pub view Controls() {
+  <footer class="bar">
+    <div class="groups">
+      <Tools/>
+      <Clock/>
+    </div>
+    <p class="hint">{bench.kit.tool.hint}</p>
+  </footer>
+}
+
+view Tools() {
+  <div class="group">
+    <div class="segmented" role="group" aria-label="Tool">
+      for tool in Tool.all {
+        <button aria-pressed={bench.kit.tool == tool} on.click={bench.pick(tool)}>
+          <Icon name={icon_of(tool)}/>
+          {tool.label}
+        </button>
+      }
+    </div>
+    <input
+      type="range"
+      class="size"
+      aria-label="Tool size"
+      data-tip="Tool size"
+      min="0.3"
+      max="2.5"
+      step="0.1"
+      value={F64(bench.kit.size)}
+      on.input={bench.resize_tool(F32(value))}
+    />
+    <button
+      class="ghost"
+      aria-label="One feather"
+      aria-pressed={bench.kit.is_masked}
+      data-tip="Work only on the first feather that a stroke meets"
+      on.click={bench.toggle_mask()}
+    >
+      <Icon name={icons.feather}/>
+      <span class="wide-only">"One feather"</span>
+    </button>
+  </div>
+}
+
+table icon_of(tool: Tool) -> icons.Drawing {
+  :comb   => icons.brush_cleaning
+  :magnet => icons.magnet
+  :lamp   => icons.flashlight
+}
+
+view Clock() {
+  live label = if bench.is_day_passing { "Hold the light still" } else { "Let the day pass" }
+
+  <div class="group clock">
+    <button class="ghost icon" aria-label={@label} data-tip={@label} on.click={bench.toggle_day()}>
+      <Icon name={if bench.is_day_passing { icons.pause } else { icons.play }}/>
+    </button>
+    <input
+      type="range"
+      class="hours"
+      aria-label="Time of day"
+      aria-valuetext={clock_face(bench.minute)}
+      min="0"
+      max={sky.minutes_in_day - 1}
+      value={bench.minute}
+      on.input={bench.set_clock(value)}
+    />
+    <time>{clock_face(bench.minute)}</time>
+  </div>
+}
+
+// The minutes go by too quickly to read, so they're shown in tens.
+fn clock_face(minute: Int) -> Text { "{(minute / 60).zero_pad(2)}:{minute % 60 / 10}0" }
+
+expect clock_face(9 * 60 + 7) == "09:00" and clock_face(1439) == "23:50"
