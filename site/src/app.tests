@@ -65,8 +65,8 @@ test "the magnet is drawn in hand, and leaves bright and dark bands" {
   show_at(tab, 12)
   pole = mean_color(tab, 0.57, -0.4)
   expect pole.r > pole.g + 50
-  expect brightness(tab, 0, 0.217) > brightness(tab, 0, 0.271) + 60
-  expect brightness(tab, 0, 0.083) > brightness(tab, 0, 0.029) + 60
+  expect brightness(tab, 0, 0.271) > brightness(tab, 0, 0.182) + 60
+  expect brightness(tab, 0, 0.029) > brightness(tab, 0, 0.118) + 60
 }
 
 test "a cured patch goes on flashing after the rest is combed away, and the lamp shows it" {

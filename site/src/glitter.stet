@@ -40,15 +40,18 @@ pub fn draw_flakes(
 // Each six vertices are the two triangles of a square that runs from -1 to 1.
 fn corner(number: Size) -> Vec2 {
   of_six = u32.wrap(number) % 6
-  vec2(if of_six % 2 == 0 { -1 } else { 1 }, if of_six is 0 | 1 | 4 { -1 } else { 1 })
+  vec2(if of_six % 2 == 0 { -1 } else { 1 }, if of_six is 0 | 1 | 5 { -1 } else { 1 })
 }
+
+expect [0, 1, 2].map(corner) == [vec2(-1, -1), vec2(1, -1), vec2(-1, 1)]
+expect [9, 10, 11].map(corner) == [vec2(1, 1), vec2(-1, 1), vec2(1, -1)]
 
 // A flake is a long hexagon, and lies with its length along the way that it faces. Its quad has
 // half a pixel to spare, for a smooth edge.
 fn flake_corner(flake: Flake, color: Rgb, corner: Vec2, view: View) -> (Vec4, Facet) {
   slope = leaning.slope_of(flake.lean)
   foreshortening = 1 / (1 + slope.length_squared())
-  half_size = vec2(0.0045 * foreshortening, 0.0019) * (0.7 + chance.share(flake.serial, 6) * 0.45)
+  half_size = vec2(0.0042 * foreshortening, 0.0018) * (0.7 + chance.share(flake.serial, 6) * 0.45)
   offset = corner * (half_size + view.pixel / 2)
   point = plane.point_of(flake.spot) + offset.rotate((slope + vec2(0.0001, 0)).normalize_or_zero())
   (view.camera.project(point), Facet { color, offset, half_size })

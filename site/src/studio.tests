@@ -112,12 +112,12 @@ test "the magnet tips flat flakes up in bands around it, and moves none" {
   for _ in 0..3 { stroke(edit studio, :magnet, breast, breast) }
   expect flakes_of(studio).map(flake => flake.spot) == before.map(flake => flake.spot)
 
-  // One oval crosses the axes at these distances, and the next one out is dark.
-  for offset in [vec2(0, 0.067), vec2(0, -0.067), vec2(0.108, 0), vec2(-0.108, 0)] {
+  // One oval crosses the axes at these distances, and the next one in is dark.
+  for offset in [vec2(0, 0.121), vec2(0, -0.121), vec2(0.147, 0), vec2(-0.147, 0)] {
     expect percent_flashing(studio, breast + offset, 12, radius: 0.007) > 70
   }
 
-  for offset in [vec2(0, 0.121), vec2(0, -0.121), vec2(0.147, 0), vec2(-0.147, 0)] {
+  for offset in [vec2(0, 0.032), vec2(0, -0.032), vec2(0.09, 0), vec2(-0.09, 0)] {
     expect percent_flashing(studio, breast + offset, 12, radius: 0.007) < 15
   }
 }
@@ -126,8 +126,8 @@ test "a dragged magnet leaves bands along its path" {
   var studio = new_studio(:uncombed)
   stroke(edit studio, :magnet, breast - vec2(0.3, 0), breast + vec2(0.3, 0))
   for x in [vec2(-0.06, 0), vec2(0, 0), vec2(0.06, 0)] {
-    expect percent_flashing(studio, breast + x + vec2(0, 0.067), 12, radius: 0.007) > 70
-    expect percent_flashing(studio, breast + x + vec2(0, 0.121), 12, radius: 0.007) < 15
+    expect percent_flashing(studio, breast + x + vec2(0, 0.121), 12, radius: 0.007) > 70
+    expect percent_flashing(studio, breast + x + vec2(0, 0.032), 12, radius: 0.007) < 15
   }
 }
 

@@ -64,7 +64,7 @@ pub const pole_offset: F32 = 0.22
 // flakes a different way, so the light picks out a few of them at a time.
 fn field_bearing(offset: Vec2, radius: F32) -> F32 {
   pole = vec2(radius * pole_offset, 0)
-  ((offset - pole).length() * (offset + pole).length()).sqrt() / radius * (tau * 3)
+  ((offset - pole).length() * (offset + pole).length()).sqrt() / radius * (tau * 2)
 }
 
 // A moving magnet lets go of each flake as it passes, and so leaves bands that follow its path.
