@@ -11,7 +11,8 @@ canvas { position: absolute; inset: 0; width: 100%; height: 100%; touch-action: 
 canvas.on-light { cursor: grab; }
 .notice { position: absolute; inset: 45% 1rem auto; text-align: center; }
 
-.title { position: absolute; top: 1rem; left: 1.25rem; pointer-events: none; text-shadow: 0 1px 6px black; }
+.title { position: absolute; top: 1rem; left: 1.25rem; pointer-events: none; text-shadow: 0 1px 6px black; transition: opacity 0.3s; }
+.title.away { opacity: 0; }
 .title h1 { margin: 0; font-size: 1.45rem; font-weight: 400; line-height: 1.15; color: #efd9a8; }
 .title p { margin: 0.2rem 0 0; font-size: 0.85rem; color: #b9ad97; font-variant-numeric: tabular-nums; }
 

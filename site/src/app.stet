@@ -2,11 +2,13 @@
 import browser
 import gpu
 import graphics
+import extra/zoomable/buttons
 import widgets/tooltips
 import ./bench
 import ./controls { Controls }
 import ./peacock
 import ./picture { Painter, Sight }
+import ./pointer
 import ./pour
 import ./sky
 import ./studio { Studio }
@@ -48,12 +50,12 @@ task play {
       unspent -= step_seconds
     }
 
-    bench.follow(world)
+    bench.follow(world, pointer.at)
     graphics.resize_to_display(canvas)
     sight = Sight {
-      view: View(canvas.width, canvas.height),
+      view: View(canvas.width, canvas.height, pointer.zoom),
       sky: world.sky(),
-      cursor: bench.cursor(world),
+      cursor: bench.cursor(world, pointer.at),
     }
 
     painter.draw(canvas, world.studio.glaze, sight)
@@ -68,13 +70,22 @@ view Page() {
         aria-label="A glass peacock in an arched window. Its feathers are full of tiny mirrors, which flash as the sun goes by."
         class.on-light={bench.is_on_light}
         on.mount={@screen = element}
-        on.pointerdown={bench.press(event)}
-        on.pointermove={bench.move(event)}
-        on.pointerup={bench.lift()}
-        on.pointercancel={bench.lift()}
-        on.pointerleave={bench.leave()}
+        on.pointerdown={pointer.press(event)}
+        on.pointermove={pointer.move(event)}
+        on.pointerup={pointer.lift(event)}
+        on.pointercancel={pointer.cancel(event)}
+        on.pointerleave={pointer.leave()}
+        on.wheel={pointer.turn_wheel(event)}
+        on.contextmenu={event.prevent_default()}
       ></canvas>
-      <header class="title"><h1>"A Peacock" <br/> "of Flakes"</h1></header>
+      <buttons.Buttons
+        can_zoom_in={pointer.zoom.scale < pointer.most_zoom}
+        can_zoom_out={pointer.zoom.scale > 1.0}
+        on.zoom={pointer.zoom_by(value)}
+      />
+      <header class="title" class.away={pointer.zoom.scale > 1.2}>
+        <h1>"A Peacock" <br/> "of Flakes"</h1>
+      </header>
       if @has_gpu == false { <p class="notice">"This page needs WebGPU."</p> }
     </div>
     <Controls/>

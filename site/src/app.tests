@@ -1,5 +1,7 @@
 import test_tabs { css, wait }
-import ./viewer { brightness, drag_through, mean_color, open_window, point_to, show, show_at }
+import ./viewer {
+  brightness, drag_through, mean_color, open_window, pixel_of, point_to, show, show_at,
+}
 
 with test_tabs
 
@@ -99,4 +101,36 @@ test "the clock runs until it's held, and dragging the sun sets it" {
   expect tab.texts(css("time")) == ["15:00"]
   show(tab)
   expect brightness(tab, 0.82, -0.81) > 700 and brightness(tab, -0.56, -1.0) < 500
+}
+
+test "zooming in enlarges the peacock about the middle, and the tools follow" {
+  set_time_limit(3m)
+  tab = open_window()
+  tab.click("Zoom in")
+  tab.click("Lamp")
+
+  // The breast is now where the pool was, and the top eye is off the canvas.
+  drag_through(tab, [(0.0, 0.55)])
+  point_to(tab, 1, -1)
+  show_at(tab, 18)
+  (cured, wet) = (mean_color(tab, 0, 0.55), mean_color(tab, 0, 0.3))
+  expect cured.r > wet.r + 40 and wet.b > wet.g + 30
+}
+
+test "a pinch zooms, and doesn't use the tool" {
+  set_time_limit(3m)
+  tab = open_window()
+  tab.click("Lamp")
+  (x, y) = pixel_of(tab, 0, 0.1)
+  tab.finger_down(css("canvas"), x, y)
+  wait(100ms)
+  tab.finger_down(css("canvas"), x + 40, y, finger: 2)
+  tab.finger_move(css("canvas"), x + 120, y, finger: 2)
+  wait(500ms)
+  tab.finger_up(finger: 2)
+  tab.finger_up()
+  tab.click("Show all")
+  point_to(tab, 1, -1)
+  show_at(tab, 18)
+  expect mean_color(tab, 0, 0.1).r < mean_color(tab, 0, 0.2).r + 20
 }

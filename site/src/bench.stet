@@ -1,10 +1,10 @@
 // What the person has chosen and asked for. The frame loop in app.stet collects it from here.
 import shading { Vec2, vec2 }
+import shading { Vec2 }
 import ./cursor { Cursor }
 import ./sky
 import ./stroke { Kit }
 import ./touch { Tool }
-import ./view { View }
 import ./world { Order, World }
 
 pub var kit = Kit {}
@@ -14,24 +14,24 @@ pub var is_day_passing = true
 pub var minute = 9 * 60
 pub var is_on_light = false
 
-// Where the pointer is, while it's over the canvas.
-var pointer: Vec2? = none
 var orders: List<Order> = []
+
+pub fn ask(order: Order) { @orders.push(order) }
 
 pub fn take_orders() -> List<Order> { replace(edit @orders, []) }
 
-pub fn follow(world: World) {
+pub fn follow(world: World, pointer: Vec2?) {
   @minute = sky.minute_at(world.bearing)
-  @is_on_light = world.stroke is none and @pointer is some(point) and world.is_on_light(point)
+  @is_on_light = world.stroke is none and pointer is some(point) and world.is_on_light(point)
 }
 
 // The tool that's at work, or else the one that's waiting under the pointer.
-pub fn cursor(world: World) -> Cursor? {
+pub fn cursor(world: World, pointer: Vec2?) -> Cursor? {
   if world.cursor() is some(working) { return working }
   if @is_on_light {
     none
   } else {
-    Cursor { tool: @kit.tool, at: try @pointer, radius: @kit.radius() }
+    Cursor { tool: @kit.tool, at: try pointer, radius: @kit.radius() }
   }
 }
 
@@ -47,26 +47,5 @@ pub fn toggle_day() { @is_day_passing = not @is_day_passing }
 
 pub fn set_clock(to_minute: Int) {
   @minute = to_minute.floor_mod(sky.minutes_in_day)
-  @orders.push(:move_light(sky.bearing_at(@minute)))
+  ask(:move_light(sky.bearing_at(@minute)))
 }
-
-// ## The pointer
-
-fn point_of(event: PointerEvent) -> Vec2 {
-  uv = vec2(F32(event.x / max(event.width, 1.0)), F32(event.y / max(event.height, 1.0)))
-  View(event.width.to_int_clamped(), event.height.to_int_clamped()).point_at(uv)
-}
-
-pub fn press(event: PointerEvent) {
-  @pointer = point_of(event)
-  @orders.push(:press(point_of(event), @kit))
-}
-
-pub fn move(event: PointerEvent) {
-  @pointer = point_of(event)
-  @orders.push(:drag(point_of(event)))
-}
-
-pub fn lift() { @orders.push(:lift) }
-
-pub fn leave() { @pointer = none }

@@ -1,6 +1,6 @@
 // The lead that holds the panes, and the smoked glass behind the flakes. Their outlines are slow to
-// work out and only change with the view, so they're drawn once into a texture, the stencil.
-import graphics { Fragment, Texture }
+// work out and only change with the view, so they're kept in a texture, the stencil.
+import graphics { Extent, Fragment, Texture }
 import shading { Rgb, Rgba, Vec2, Vec3, rgb, saturate, sqrt, vec2 }
 import ./arch
 import ./colors
@@ -11,15 +11,15 @@ import ./view { View }
 
 const bronze = rgb(0.62, 0.42, 0.2)
 
-// Each pixel has the glass's tint, and its distance from the middle of the nearest lead. That's
+pub fn blank_stencil(width: Extent, height: Extent) -> Texture {
+  graphics.create_writable_texture(width, height)
+}
+
+// Each pixel gets the glass's tint, and its distance from the middle of the nearest lead. That's
 // negative outside the peacock.
-pub fn draw_stencil(view: View, width: graphics.Extent, height: graphics.Extent) -> Texture {
-  graphics.create_texture_by_drawing(
-    width,
-    height,
-    shading.transparent,
-    (edit pass) => pass.fill_with_alpha(:replace, pixel => stencil_at(view.point_at(pixel.uv))),
-    sampler: graphics.Sampler { repeats: false, mipmaps: false },
+pub fn cut_stencil(stencil: Texture, view: View) {
+  stencil.fill(
+    (x, y) => stencil_at(view.camera.top_left + (vec2(F32(x), F32(y)) + 0.5) * view.pixel)
   )
 }
 

@@ -15,10 +15,10 @@ import ./view { View }
 // All that's needed to draw a frame, apart from the flakes.
 pub data Sight { view: View, sky: Sky, cursor: Cursor? }
 
-// Keeps the stencil from frame to frame, with the view that it was drawn for.
-pub type Painter { stencil: (View, Texture)? = none }
+// Keeps the stencil from frame to frame, with the view that it was cut for.
+pub type Painter { stencil: Texture, cut_for: View? = none }
 
-pub fn Painter.new() -> Painter { Painter {} }
+pub fn Painter.new() -> Painter { Painter { stencil: leading.blank_stencil(1, 1) } }
 
 pub fn Painter.draw(edit self, canvas: HTMLCanvasElement, glaze: Glaze, sight: Sight) {
   (view, sky) = (sight.view, sight.sky)
@@ -37,10 +37,13 @@ pub fn Painter.draw(edit self, canvas: HTMLCanvasElement, glaze: Glaze, sight: S
 }
 
 fn Painter.stencil_for(edit self, view: View, frame: Frame) -> Texture {
-  if @stencil is some((drawn_for, stencil)) and drawn_for == view { return stencil }
-  fresh = leading.draw_stencil(view, frame.width, frame.height)
-  @stencil = (view, fresh)
-  fresh
+  if @stencil.width != frame.width or @stencil.height != frame.height {
+    (@stencil, @cut_for) = (leading.blank_stencil(frame.width, frame.height), none)
+  }
+
+  if @cut_for != view { leading.cut_stencil(@stencil, view) }
+  @cut_for = view
+  @stencil
 }
 
 fn draw_scene(edit pass: RenderPass, stencil: Texture, glaze: Glaze, sight: Sight) {

@@ -1,18 +1,20 @@
 // The part of the window that the canvas shows.
 import shading { Camera2d, Vec2, saturate, vec2 }
+import extra/zoomable/zoom { Zoom }
 
-// The canvas always shows at least this much, around this point.
+// The canvas shows at least this much, around this point, until it's zoomed in.
 const least_size = vec2(2.56, 1.92)
 const middle = vec2(0, -0.31)
 
 // `pixel` is the size of one of the canvas's pixels, in the plane's units.
 pub data View { camera: Camera2d, pixel: F32 }
 
-pub fn View.new(width: Int, height: Int) -> View {
+pub fn View.new(width: Int, height: Int, zoom: Zoom = Zoom.new()) -> View {
   pixels = vec2(F32(max(width, 1)), F32(max(height, 1)))
-  pixel = (least_size / pixels).max_abs_component()
-  size = pixels * pixel
-  View { camera: Camera2d { top_left: middle - size / 2, size }, pixel }
+  whole = pixels * (least_size / pixels).max_abs_component()
+  center = middle + (vec2(F32(zoom.x), F32(zoom.y)) - 0.5) * whole
+  size = whole / F32(zoom.scale)
+  View { camera: Camera2d { top_left: center - size / 2, size }, pixel: size.y / pixels.y }
 }
 
 // `uv` runs from (0, 0) to (1, 1) across the canvas.

@@ -1,16 +1,15 @@
 // Helpers for the tests that look at the page. Places are in the plane's units, as in plane.stet.
 import test_tabs { BrowserTab, TestColor, css, open_blank_tab, wait }
 
-// Opens the page and lets it draw once. Drawing in software is slow, so after that it's off except
-// in `show`.
+// Drawing in software is slow, so it's off except in `show`.
 pub fn open_window() -> BrowserTab {
   tab = open_blank_tab()
   tab.add_gpu()
   tab.resize(720, 480)
   tab.set_frame_rate(10)
+  tab.set_gpu_drawing(false)
   tab.visit("/")
   wait(200ms)
-  tab.set_gpu_drawing(false)
   tab
 }
 
@@ -21,7 +20,7 @@ pub fn show(tab: BrowserTab) {
 }
 
 // This is worked out apart from view.stet, so that a mistake there shows.
-fn pixel_of(tab: BrowserTab, x: F64, y: F64) -> (F64, F64) {
+pub fn pixel_of(tab: BrowserTab, x: F64, y: F64) -> (F64, F64) {
   box = tab.bounding_box(css("canvas"))
   scale = min(box.width / 2.56, box.height / 1.92)
   (box.width / 2 + x * scale, box.height / 2 + (y + 0.31) * scale)

@@ -1,0 +1,106 @@
+// The mouse, the pen and the fingers on the canvas. They work the tools, and move the view.
+import extra/gestures { Motion }
+import extra/zoomable/zoom { Extent, Zoom }
+import shading { Vec2, vec2 }
+import ./bench
+import ./view { View }
+
+// Where the pointer is, while it's over the canvas.
+pub var at: Vec2? = none
+pub var zoom = Zoom.new()
+var pointers = gestures.Pointers.new()
+
+// Two fingers move the view, and so does a drag with Shift or with another button.
+var is_moving_view = false
+
+// A finger's press is held back until it moves, lifts or lingers. If a second finger comes first,
+// it's a pinch, which mustn't leave a cured spot behind.
+var waiting_press: Vec2? = none
+
+fn point_of(event: PointerEvent) -> Vec2 {
+  uv = vec2(F32(event.x / max(event.width, 1.0)), F32(event.y / max(event.height, 1.0)))
+  View(event.width.to_int_clamped(), event.height.to_int_clamped(), @zoom).point_at(uv)
+}
+
+pub fn press(event: PointerEvent) {
+  @pointers.press(event)
+  @is_moving_view = @pointers.count() > 1 or event.button != 0 or event.shift
+  if @is_moving_view {
+    drop_tool()
+    return
+  }
+
+  (@at, @waiting_press) = (point_of(event), point_of(event))
+  if event.touch { linger() } else { put_tool_down() }
+}
+
+action linger() {
+  restart if running
+
+  await sleep(250ms)
+  put_tool_down()
+}
+
+fn put_tool_down() {
+  if @waiting_press.take() is some(point) { bench.ask(:press(point, bench.kit)) }
+}
+
+fn drop_tool() {
+  (@at, @waiting_press) = (none, none)
+  bench.ask(:lift)
+}
+
+pub fn move(event: PointerEvent) {
+  motion = @pointers.move(event)
+  if @is_moving_view {
+    if motion is some(seen) { move_view(seen, event) }
+    return
+  }
+
+  if motion is not none { put_tool_down() }
+  @at = point_of(event)
+  if @pointers.count() > 0 { bench.ask(:drag(point_of(event))) }
+}
+
+pub fn lift(event: PointerEvent) {
+  @pointers.lift(event)
+  put_tool_down()
+  bench.ask(:lift)
+  if @pointers.count() == 0 { @is_moving_view = false }
+}
+
+pub fn cancel(event: PointerEvent) {
+  @pointers.cancel(event)
+  drop_tool()
+  if @pointers.count() == 0 { @is_moving_view = false }
+}
+
+pub fn leave() { @at = none }
+
+// ## The view
+
+pub const most_zoom = 12.0
+
+pub fn zoom_by(factor: F64) {
+  @zoom.follow(
+    Motion { x: 0.5, y: 0.5, scale: factor },
+    Extent(1.0, 1.0),
+    Extent(1.0, 1.0),
+    most_zoom,
+  )
+}
+
+fn move_view(motion: Motion, event: PointerEvent) {
+  @zoom.follow(
+    motion,
+    Extent(event.width, event.width),
+    Extent(event.height, event.height),
+    most_zoom,
+  )
+}
+
+pub fn turn_wheel(event: PointerEvent) {
+  event.prevent_default()
+  move_view(gestures.wheel(event, always_zooms: true), event)
+  @at = point_of(event)
+}
