@@ -27,6 +27,10 @@ canvas.on-light { cursor: grab; }
 /* The hint has a fixed height, so that the canvas doesn't jump when it changes. */
 .hint { height: 1.4em; margin: 0.35rem 0 0; line-height: 1.4; font-size: 0.85rem; text-align: center; color: #a99f8c; }
 
+.patterns { display: grid; gap: 0.5rem; margin-block: 1rem; }
+.patterns button { display: grid; justify-content: start; gap: 0; height: auto; padding: 0.6rem 0.8rem; text-align: start; white-space: normal; }
+.patterns small { color: #a99f8c; font-weight: 400; }
+
 @media (max-width: 640px) {
   .groups { column-gap: 0.5rem; }
   .group { gap: 0.3rem; }

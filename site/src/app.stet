@@ -3,13 +3,16 @@ import browser
 import gpu
 import graphics
 import extra/zoomable/buttons
+import widgets/toasts
 import widgets/tooltips
 import ./bench
+import ./chart { Pane }
 import ./controls { Controls }
 import ./peacock
 import ./picture { Painter, Sight }
 import ./pointer
 import ./pour
+import ./shelf
 import ./sky
 import ./studio { Studio }
 import ./view { View }
@@ -35,8 +38,10 @@ task play {
   run while @has_gpu == true and @screen is some(canvas)
 
   panes = peacock.panes()
-  var world = World(Studio(panes, pour.flakes(panes, :display)), sky.bearing_at(bench.minute))
-  var painter = Painter()
+  flakes = (await shelf.fetch(panes)) else pour.flakes(panes, :display)
+  var world = World(Studio(panes, flakes), sky.bearing_at(bench.minute)), painter = Painter()
+  bench.count_cured(world.studio.glaze.flakes)
+
   var last_frame = await Window.next_frame(), unspent = step_seconds / 4.0
   loop {
     now = await Window.next_frame()
@@ -44,22 +49,42 @@ task play {
     // Steps are all the same length. A hidden tab gets no frames, so the gap is limited.
     unspent = min(unspent + (now - last_frame) / 1000.0, 6.25 * step_seconds)
     last_frame = now
-    for order in bench.take_orders() { world.obey(order) }
+    take_input(edit world, panes)
     while unspent >= step_seconds {
-      world.step(bench.is_day_passing)
+      step(edit world)
       unspent -= step_seconds
     }
 
-    bench.follow(world, pointer.at)
-    graphics.resize_to_display(canvas)
-    sight = Sight {
-      view: View(canvas.width, canvas.height, pointer.zoom),
-      sky: world.sky(),
-      cursor: bench.cursor(world, pointer.at),
-    }
-
-    painter.draw(canvas, world.studio.glaze, sight)
+    draw(edit painter, canvas, world)
   }
+}
+
+fn take_input(edit world: World, panes: [Pane]) {
+  require panes.size == chart.cell_count
+
+  for order in bench.take_orders() { world.obey(order) }
+  if bench.take_fresh_pattern() is some(pattern) {
+    world.start_over(Studio(panes, pour.flakes(panes, pattern)))
+    bench.count_cured(world.studio.glaze.flakes)
+    shelf.keep(world.studio.glaze.flakes)
+  }
+}
+
+// The work is kept whenever it comes to rest, and at once after the lamp, since that's for good.
+fn step(edit world: World) {
+  (was_at_rest, was_curing) = (world.is_at_rest(), world.is_curing())
+  world.step(bench.is_day_passing)
+  has_cured = was_curing and not world.is_curing()
+  if has_cured { bench.count_cured(world.studio.glaze.flakes) }
+  if has_cured or (world.is_at_rest() and not was_at_rest) { shelf.keep(world.studio.glaze.flakes) }
+}
+
+fn draw(edit painter: Painter, canvas: HTMLCanvasElement, world: World) {
+  bench.follow(world, pointer.at)
+  graphics.resize_to_display(canvas)
+  view = View(canvas.width, canvas.height, pointer.zoom)
+  sight = Sight { view, sky: world.sky(), cursor: bench.cursor(world, pointer.at) }
+  painter.draw(canvas, world.studio.glaze, sight)
 }
 
 view Page() {
@@ -85,10 +110,14 @@ view Page() {
       />
       <header class="title" class.away={pointer.zoom.scale > 1.2}>
         <h1>"A Peacock" <br/> "of Flakes"</h1>
+        <p>
+          "{pour.flake_count.with_commas()} flakes" <br/> "{bench.cured_count.with_commas()} cured"
+        </p>
       </header>
       if @has_gpu == false { <p class="notice">"This page needs WebGPU."</p> }
     </div>
     <Controls/>
     <tooltips.Tooltips/>
+    <toasts.ToastList/>
   </main>
 }

@@ -1,6 +1,6 @@
-import test_tabs { css, wait }
+import test_tabs { becomes_true, css, wait }
 import ./viewer {
-  brightness, drag_through, mean_color, open_window, pixel_of, point_to, show, show_at,
+  brightness, cured_count, drag_through, mean_color, open_window, pixel_of, point_to, show, show_at,
 }
 
 with test_tabs
@@ -130,7 +130,60 @@ test "a pinch zooms, and doesn't use the tool" {
   tab.finger_up(finger: 2)
   tab.finger_up()
   tab.click("Show all")
-  point_to(tab, 1, -1)
-  show_at(tab, 18)
-  expect mean_color(tab, 0, 0.1).r < mean_color(tab, 0, 0.2).r + 20
+  expect cured_count(tab) == 0
+
+  tab.finger_down(css("canvas"), x, y)
+  tab.finger_up()
+  wait(300ms)
+  expect cured_count(tab) > 0
+}
+
+// The lamp's circle is 0.0154 of the 1.42 that the panes cover, which is about 1,080 flakes.
+test "the work outlasts a reload and the loss of the GPU, until a new peacock is poured" {
+  set_time_limit(4m)
+  tab = open_window()
+  tab.click("Lamp")
+  drag_through(tab, [(0.0, 0.15)])
+  cured = cured_count(tab)
+  expect 1000 < cured < 1160
+
+  tab.lose_gpu(missing_for: 1s)
+  wait(3s)
+  expect cured_count(tab) == cured
+  tab.reload()
+  expect becomes_true(2s, () => cured_count(tab) == cured)
+
+  tab.click("New peacock")
+  tab.click("Keep this one")
+  wait(200ms)
+  expect cured_count(tab) == cured
+  tab.click("New peacock")
+  tab.click("Uncombed")
+  expect becomes_true(2s, () => cured_count(tab) == 0)
+}
+
+test "a day of moving light leaves every flake on the GPU as it was" {
+  set_time_limit(4m)
+  tab = open_window()
+  drag_through(tab, [(0.0, 0.3), (0.2, -0.5)])
+  wait(2s)
+  before = tab.stored_file("peacock") else panic("the work wasn't kept")
+  tab.store_file("peacock", none)
+
+  tab.type("Time of day", "720")
+  drag_through(tab, [(0.0, -1.125), (0.5, -0.3), (0.0, 0.2), (-0.5, -0.3)])
+  wait(90s)
+
+  // A touch on the wall reaches no flake, and has the page keep them again.
+  drag_through(tab, [(1.5, -1.1)])
+  wait(2s)
+  expect tab.stored_file("peacock")?.body == before.body
+}
+
+test "a peacock that can't be read is replaced, and the person is told" {
+  set_time_limit(2m)
+  tab = open_window()
+  tab.store_file("peacock", "scraps".bytes)
+  tab.reload()
+  expect becomes_true(2s, () => tab.has_text(css("body"), "couldn't be read"))
 }

@@ -1,7 +1,11 @@
 // What the person has chosen and asked for. The frame loop in app.stet collects it from here.
+import gpu
+import gpu
 import shading { Vec2, vec2 }
 import shading { Vec2 }
 import ./cursor { Cursor }
+import ./flake { Flake }
+import ./patterns { Pattern }
 import ./sky
 import ./stroke { Kit }
 import ./touch { Tool }
@@ -10,19 +14,31 @@ import ./world { Order, World }
 pub var kit = Kit {}
 pub var is_day_passing = true
 
-// These two follow the world, for the controls to show.
+// These follow the world, for the controls to show.
 pub var minute = 9 * 60
 pub var is_on_light = false
+pub var cured_count = 0
 
 var orders: List<Order> = []
+var fresh_pattern: Pattern? = none
 
 pub fn ask(order: Order) { @orders.push(order) }
+
+pub fn ask_for_fresh_glaze(pattern: Pattern) { @fresh_pattern = pattern }
+
+pub fn take_fresh_pattern() -> Pattern? { @fresh_pattern.take() }
 
 pub fn take_orders() -> List<Order> { replace(edit @orders, []) }
 
 pub fn follow(world: World, pointer: Vec2?) {
   @minute = sky.minute_at(world.bearing)
   @is_on_light = world.stroke is none and pointer is some(point) and world.is_on_light(point)
+}
+
+pub action count_cured(flakes: gpu.Buffer<Flake>) {
+  restart if running
+
+  @cured_count = await flakes.count(flake => flake.is_cured).read()
 }
 
 // The tool that's at work, or else the one that's waiting under the pointer.

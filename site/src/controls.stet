@@ -1,6 +1,8 @@
 // The bar of controls below the window.
 import icons { Icon }
+import widgets/dialog
 import ./bench
+import ./patterns { Pattern }
 import ./sky
 import ./touch { Tool }
 
@@ -9,6 +11,7 @@ pub view Controls() {
     <div class="groups">
       <Tools/>
       <Clock/>
+      <div class="group"><FreshGlaze/></div>
     </div>
     <p class="hint">{bench.kit.tool.hint}</p>
   </footer>
@@ -79,3 +82,37 @@ view Clock() {
 fn clock_face(minute: Int) -> Text { "{(minute / 60).zero_pad(2)}:{minute % 60 / 10}0" }
 
 expect clock_face(9 * 60 + 7) == "09:00" and clock_face(1439) == "23:50"
+
+view FreshGlaze() {
+  var is_choosing = false
+
+  fn choose(pattern: Pattern) {
+    bench.ask_for_fresh_glaze(pattern)
+    @is_choosing = false
+  }
+
+  <button
+    class="ghost"
+    aria-label="New peacock"
+    data-tip="Start a new peacock"
+    on.click={@is_choosing = true}
+  >
+    <Icon name={icons.paint_bucket}/>
+    <span class="wide-only">"New"</span>
+  </button>
+  if @is_choosing {
+    <dialog.Dialog aria-label="Start a new peacock" on.close={@is_choosing = false}>
+      <h2>"Start a new peacock"</h2>
+      <p>"It takes the place of this one, cured parts and all. How should it come?"</p>
+      <div class="patterns">
+        for pattern in Pattern.all {
+          <button aria-label={pattern.label} on.click={choose(pattern)}>
+            <strong>{pattern.label}</strong>
+            <small>{pattern.about}</small>
+          </button>
+        }
+      </div>
+      <button autofocus on.click={@is_choosing = false}>"Keep this one"</button>
+    </dialog.Dialog>
+  }
+}

@@ -6,6 +6,7 @@ import graphics { Grid }
 import math { tau }
 import shading { Vec2, floor, mix, sin, smoothstep, vec2 }
 import ./chart { Pane }
+import ./flake { Flake }
 import ./plane
 import ./touch { Touch, tooth_spacing }
 
@@ -28,17 +29,29 @@ data Cell { stream: F32 = 0, room: F32, pane: Pane }
 // Each step works out the new cells from the old, so the two grids take turns.
 pub type Flow { cells: Grid<Cell>, spare: Grid<Cell> }
 
-pub fn Flow.new(panes: [Pane]) -> Flow {
+pub fn Flow.new(panes: [Pane], flakes: [Flake]) -> Flow {
   require panes.size == chart.cell_count
 
-  cells = List.filled_by(columns * rows, k => new_cell(panes, k % columns, k / columns))
+  var cells = List.filled_by(columns * rows, k => new_cell(panes, k % columns, k / columns))
+  for flake in flakes {
+    if flake.is_cured { harden_around(edit cells, plane.point_of(flake.spot)) }
+  }
+
   var grid = Grid.filled(columns, rows, cells[0])
   grid.cells = gpu.Buffer.of(cells)
   var flow = Flow { cells: grid, spare: grid }
 
-  // Each step carries `room` one cell further from the lead.
+  // Each step carries `room` one cell further from what's solid.
   for _ in 0..shore_width { flow.step(none, 0) }
   flow
+}
+
+// Some cells have no flake of their own, so this takes the nearest four, and leaves no holes.
+fn harden_around(edit cells: [Cell], point: Vec2) {
+  (x, y, _) = square_around(point)
+  for cell in [y * columns + x, (y + 1) * columns + x] {
+    (cells[cell].room, cells[cell + 1].room) = (0, 0)
+  }
 }
 
 fn new_cell(panes: [Pane], x: Int, y: Int) -> Cell {
@@ -93,13 +106,17 @@ fn wake(touch: Touch, point: Vec2) -> F32 {
 // flake from spiraling out of an eddy.
 pub fn Flow.drift(self, point: Vec2) -> Vec2 { @velocity(point + @velocity(point) / 2) }
 
-fn Flow.velocity(self, point: Vec2) -> Vec2 {
+// The top left of the four cells whose centers surround a point, and where it is between them.
+fn square_around(point: Vec2) -> (Size, Size, Vec2) {
   position = (point - plane.chart_corner) / cell_size - 0.5
   corner = position.map(floor)
-  (x, y) = (corner.x.to_int_clamped(0, columns), corner.y.to_int_clamped(0, rows))
+  (corner.x.to_int_clamped(0, columns - 2), corner.y.to_int_clamped(0, rows - 2), position - corner)
+}
+
+fn Flow.velocity(self, point: Vec2) -> Vec2 {
+  (x, y, share) = square_around(point)
   (top_left, top_right) = (@cells.at(x, y).stream, @cells.at(x + 1, y).stream)
   (bottom_left, bottom_right) = (@cells.at(x, y + 1).stream, @cells.at(x + 1, y + 1).stream)
-  share = position - corner
   rise_across = mix(top_right - top_left, bottom_right - bottom_left, share.y)
   rise_down = mix(bottom_left - top_left, bottom_right - top_right, share.x)
   vec2(rise_down, -rise_across) / cell_size

@@ -1,7 +1,7 @@
 // The mouse, the pen and the fingers on the canvas. They work the tools, and move the view.
+import shading { Vec2, vec2 }
 import extra/gestures { Motion }
 import extra/zoomable/zoom { Extent, Zoom }
-import shading { Vec2, vec2 }
 import ./bench
 import ./view { View }
 

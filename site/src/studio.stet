@@ -25,7 +25,7 @@ pub fn Studio.new(panes: [Pane], flakes: [Flake]) -> Studio {
   require panes.size == chart.cell_count
 
   pushes = flakes.map(flake => Push { spot: flake.spot, lean: flake.lean, cures: false })
-  Studio { glaze: Glaze(panes, flakes), flow: Flow(panes), pushes: gpu.Buffer.of(pushes) }
+  Studio { glaze: Glaze(panes, flakes), flow: Flow(panes, flakes), pushes: gpu.Buffer.of(pushes) }
 }
 
 pub fn Studio.is_still(self) -> Bool { @steps_to_settle == 0 }

@@ -146,6 +146,9 @@ test "a cured patch keeps its hour while the rest is reworked, and the glaze flo
   stroke(edit studio, :comb, breast + vec2(0.15, 0), breast - vec2(0.15, 0))
   stroke(edit studio, :lamp, breast, breast)
   cured = flakes_of(studio).filter(flake => flake.is_cured)
+
+  // It's the same when the work is taken up again on another visit.
+  if each(false, true) { studio = Studio(peacock.panes(), flakes_of(studio)) }
   stroke(edit studio, :magnet, breast, breast)
   for _ in 0..4 {
     stroke(edit studio, :comb, breast + vec2(0, 0.15), breast - vec2(0, 0.25))

@@ -67,3 +67,8 @@ pub fn show_at(tab: BrowserTab, hour: Int) {
   tab.type("Time of day", "{hour * 60}")
   show(tab)
 }
+
+pub fn cured_count(tab: BrowserTab) -> Int {
+  (_, some(rest)) = tab.texts(css(".title p"))[0].cut_text("100,000 flakes ") else panic("no count")
+  rest.replace(",", "").replace(" cured", "").to_int() else panic("no number")
+}

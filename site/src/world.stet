@@ -25,6 +25,9 @@ pub type World {
 
 pub fn World.new(take studio: Studio, bearing: F32) -> World { World { studio, bearing } }
 
+// Sets this peacock aside for another, under the same sky.
+pub fn World.start_over(edit self, take studio: Studio) { (@studio, @stroke) = (studio, none) }
+
 pub fn World.sky(self) -> Sky { Sky(@bearing, F32(@time)) }
 
 // The tool that's in the glaze, if any.
@@ -37,6 +40,8 @@ pub fn World.cursor(self) -> Cursor? {
 pub fn World.is_on_light(self, point: Vec2) -> Bool {
   @is_light_held or (point - sky.light_at(@bearing)).length() < light_reach
 }
+
+pub fn World.is_curing(self) -> Bool { @stroke?.kit.tool == :lamp }
 
 // No tool is in the glaze, and it has stopped flowing.
 pub fn World.is_at_rest(self) -> Bool { @stroke is none and @studio.is_still() }
