@@ -27,6 +27,8 @@ canvas.on-light { cursor: grab; }
 /* The hint has a fixed height, so that the canvas doesn't jump when it changes. */
 .hint { height: 1.4em; margin: 0.35rem 0 0; line-height: 1.4; font-size: 0.85rem; text-align: center; color: #a99f8c; }
 
+.hint em { color: #efd9a8; }
+
 .patterns { display: grid; gap: 0.5rem; margin-block: 1rem; }
 .patterns button { display: grid; justify-content: start; gap: 0; height: auto; padding: 0.6rem 0.8rem; text-align: start; white-space: normal; }
 .patterns small { color: #a99f8c; font-weight: 400; }
@@ -36,5 +38,5 @@ canvas.on-light { cursor: grab; }
   .group { gap: 0.3rem; }
   .size { width: 3.5rem; }
   .hours { width: 7rem; }
-  .hint { height: 2.8em; }
+  .hint { height: 4.2em; }
 }

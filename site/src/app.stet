@@ -38,8 +38,12 @@ task play {
   run while @has_gpu == true and @screen is some(canvas)
 
   panes = peacock.panes()
-  flakes = (await shelf.fetch(panes)) else pour.flakes(panes, :display)
-  var world = World(Studio(panes, flakes), sky.bearing_at(bench.minute)), painter = Painter()
+  kept = await shelf.fetch(panes)
+  is_first_visit = kept is none
+  var world =
+    World(Studio(panes, kept else pour.flakes(panes, :display)), sky.bearing_at(bench.minute))
+  var painter = Painter()
+  if is_first_visit { world.obey(:call_artist) }
   bench.count_cured(world.studio.glaze.flakes)
 
   var last_frame = await Window.next_frame(), unspent = step_seconds / 4.0

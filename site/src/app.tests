@@ -1,6 +1,7 @@
 import test_tabs { becomes_true, css, wait }
 import ./viewer {
-  brightness, cured_count, drag_through, mean_color, open_window, pixel_of, point_to, show, show_at,
+  brightness, cured_count, drag_through, mean_color, open_first_visit, open_window, pixel_of,
+  point_to, show, show_at,
 }
 
 with test_tabs
@@ -186,4 +187,24 @@ test "a peacock that can't be read is replaced, and the person is told" {
   tab.store_file("peacock", "scraps".bytes)
   tab.reload()
   expect becomes_true(2s, () => tab.has_text(css("body"), "couldn't be read"))
+}
+
+test "on a first visit the artist comes with her comb, and a touch sends her away" {
+  set_time_limit(3m)
+  tab = open_first_visit()
+  wait(1900ms)
+  expect tab.has_text(css(".hint"), "The artist combs each feather outward")
+
+  // Her comb is about to go down at the left, and its brass spine is toward the tips.
+  show(tab)
+  (x, y) = pixel_of(tab, -0.579, 0)
+  spine = tab.color_at(css("canvas"), x, y)
+  expect spine.r > 130 and spine.r > spine.b + 30
+
+  drag_through(tab, [(0.0, 0.15)])
+  expect tab.has_text(css(".hint"), "Stroke toward the sun")
+  wait(2s)
+  tab.reload()
+  wait(500ms)
+  expect tab.has_text(css(".hint"), "Stroke toward the sun")
 }

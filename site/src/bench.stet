@@ -6,6 +6,7 @@ import shading { Vec2 }
 import ./cursor { Cursor }
 import ./flake { Flake }
 import ./patterns { Pattern }
+import ./routine { Stage }
 import ./sky
 import ./stroke { Kit }
 import ./touch { Tool }
@@ -18,6 +19,7 @@ pub var is_day_passing = true
 pub var minute = 9 * 60
 pub var is_on_light = false
 pub var cured_count = 0
+pub var artist_stage: Stage? = none
 
 var orders: List<Order> = []
 var fresh_pattern: Pattern? = none
@@ -32,7 +34,10 @@ pub fn take_orders() -> List<Order> { replace(edit @orders, []) }
 
 pub fn follow(world: World, pointer: Vec2?) {
   @minute = sky.minute_at(world.bearing)
-  @is_on_light = world.stroke is none and pointer is some(point) and world.is_on_light(point)
+  @artist_stage = world.artist.map(artist => artist.stage())
+  @is_on_light = (world.stroke is none or world.artist is not none)
+    and pointer is some(point)
+    and world.is_on_light(point)
 }
 
 pub action count_cured(flakes: gpu.Buffer<Flake>) {
@@ -53,7 +58,14 @@ pub fn cursor(world: World, pointer: Vec2?) -> Cursor? {
 
 // ## The controls
 
-pub fn pick(tool: Tool) { @kit.tool = tool }
+pub fn pick(tool: Tool) {
+  @kit.tool = tool
+  ask(:dismiss_artist)
+}
+
+pub fn toggle_artist() {
+  ask(if @artist_stage is none { :call_artist } else { :dismiss_artist })
+}
 
 pub fn resize_tool(size: F32) { @kit.size = size.clamp(0.3, 2.5) }
 

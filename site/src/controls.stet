@@ -11,9 +11,19 @@ pub view Controls() {
     <div class="groups">
       <Tools/>
       <Clock/>
-      <div class="group"><FreshGlaze/></div>
+      <div class="group">
+        <ArtistSwitch/>
+        <FreshGlaze/>
+      </div>
     </div>
-    <p class="hint">{bench.kit.tool.hint}</p>
+    <p class="hint" role="status">
+      if bench.artist_stage is some(stage) {
+        {stage.caption}
+        <em>" Touch the glass to take over."</em>
+      } else {
+        {bench.kit.tool.hint}
+      }
+    </p>
   </footer>
 }
 
@@ -82,6 +92,19 @@ view Clock() {
 fn clock_face(minute: Int) -> Text { "{(minute / 60).zero_pad(2)}:{minute % 60 / 10}0" }
 
 expect clock_face(9 * 60 + 7) == "09:00" and clock_face(1439) == "23:50"
+
+view ArtistSwitch() {
+  <button
+    class="ghost"
+    aria-label="Artist"
+    aria-pressed={bench.artist_stage is not none}
+    data-tip="Watch the artist rework this peacock. She cures three of its eyes."
+    on.click={bench.toggle_artist()}
+  >
+    <Icon name={icons.hand}/>
+    <span class="wide-only">"Artist"</span>
+  </button>
+}
 
 view FreshGlaze() {
   var is_choosing = false

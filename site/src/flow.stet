@@ -16,12 +16,12 @@ const rows = chart.rows / 2
 const cell_size = plane.chart_size.x / columns
 
 // The glaze is slowed within this many cells of anything solid.
-const shore_width = 4
+const shore_width = 3
 
 // The glaze is thick, so it follows a comb at a share of its speed, and only up to a limit. Speeds
 // are in the plane's units for each step.
-const drag: F32 = 0.4
-const top_speed: F32 = 0.003
+const drag: F32 = 0.13
+const top_speed: F32 = 0.0014
 
 // `room` counts the cells to the nearest solid one, up to `shore_width`.
 data Cell { stream: F32 = 0, room: F32, pane: Pane }
@@ -99,7 +99,7 @@ fn Cell.feel(edit self, touch: Touch, point: Vec2) {
 fn wake(touch: Touch, point: Vec2) -> F32 {
   speed = min((touch.to - touch.from).length() * drag, top_speed)
   (sideways, pitch) = (touch.sideways(point), tooth_spacing / tau)
-  (sideways + sin(sideways / pitch) * pitch) * speed
+  (sideways + sin(sideways / pitch) * pitch * 0.7) * speed
 }
 
 // How far the glaze carries a point in one step. Taking the velocity from halfway along keeps a

@@ -51,7 +51,7 @@ expect [9, 10, 11].map(corner) == [vec2(1, 1), vec2(-1, 1), vec2(1, -1)]
 fn flake_corner(flake: Flake, color: Rgb, corner: Vec2, view: View) -> (Vec4, Facet) {
   slope = leaning.slope_of(flake.lean)
   foreshortening = 1 / (1 + slope.length_squared())
-  half_size = vec2(0.0042 * foreshortening, 0.0018) * (0.7 + chance.share(flake.serial, 6) * 0.45)
+  half_size = vec2(0.0038 * foreshortening, 0.0016) * (0.7 + chance.share(flake.serial, 6) * 0.45)
   offset = corner * (half_size + view.pixel / 2)
   point = plane.point_of(flake.spot) + offset.rotate((slope + vec2(0.0001, 0)).normalize_or_zero())
   (view.camera.project(point), Facet { color, offset, half_size })
@@ -66,7 +66,6 @@ fn inside_hexagon(facet: Facet) -> F32 {
 // tool, a cured one is tinged with the lamp's violet.
 fn resting_color(flake: Flake, sky: Sky, cursor: Cursor?) -> Rgb {
   slope = leaning.slope_of(flake.lean)
-  polish = 0.55 + chance.share(flake.serial, 8).powi(3) * 1.3
   color = tint(flake) * sky.ambient * max(1 - slope.y * 0.7 - slope.length_squared() * 0.5, 0.2)
   marking = if flake.is_cured and cursor is some(near) {
     near.reveals(plane.point_of(flake.spot))
@@ -74,27 +73,31 @@ fn resting_color(flake: Flake, sky: Sky, cursor: Cursor?) -> Rgb {
     0
   }
 
-  color.mix(ultraviolet * 0.6, marking * 0.6) * polish
+  color.mix(ultraviolet * 0.6, marking * 0.6) * polish(flake)
 }
 
 // This is all that the sun or the lantern adds to a flake, and it's black unless `mirror.flash`
 // says otherwise. The very middle of a flash is so bright that it loses its color.
 fn flash_color(flake: Flake, sky: Sky) -> Rgb {
   flash = flash_share(flake, sky)
-  sky.beam
-    * (tint(flake) * (flash * flash * 1.7 + flash.powi(24) * 3) + gray(flash.powi(200) * 0.7))
+  sky.beam * (
+    tint(flake) * (flash * flash * 1.9 * polish(flake) + flash.powi(24) * 3.2)
+      + gray(flash.powi(200) * 0.7)
+  )
 }
 
 fn flash_share(flake: Flake, sky: Sky) -> F32 {
   F32(mirror.flash(flake.lean, sky.catch_lean)) / mirror.full_flash
 }
 
+fn polish(flake: Flake) -> F32 { 0.6 + chance.share(flake.serial, 8).powi(3) * 1.6 }
+
 fn tint(flake: Flake) -> Rgb { Rgba.from_packed(flake.color).rgb() }
 
 // ## Stars
 
 // The first few flakes are perfect mirrors, and throw a star when they catch the light exactly.
-const perfect_count = 9000
+const perfect_count = 15_000
 
 data Star { color: Rgb, offset: Vec2 }
 
@@ -110,7 +113,7 @@ pub fn draw_stars(edit pass: RenderPass, flakes: gpu.Buffer<Flake>, view: View, 
 }
 
 fn star_corner(flake: Flake, corner: Vec2, view: View, sky: Sky) -> (Vec4, Star)? {
-  strength = smoothstep(0.98, 1, flash_share(flake, sky))
+  strength = smoothstep(0.975, 1, flash_share(flake, sky))
   if strength == 0 { return none }
   radius = strength * (0.016 + chance.share(flake.serial, 7).powi(6) * 0.065)
   point = plane.point_of(flake.spot) + corner.rotate(vec2(0.96, 0.28)) * radius

@@ -2,7 +2,7 @@
 import test_tabs { BrowserTab, TestColor, css, open_blank_tab, wait }
 
 // Drawing in software is slow, so it's off except in `show`.
-pub fn open_window() -> BrowserTab {
+pub fn open_first_visit() -> BrowserTab {
   tab = open_blank_tab()
   tab.add_gpu()
   tab.resize(720, 480)
@@ -10,6 +10,14 @@ pub fn open_window() -> BrowserTab {
   tab.set_gpu_drawing(false)
   tab.visit("/")
   wait(200ms)
+  tab
+}
+
+// The page with the artist sent away before she has begun.
+pub fn open_window() -> BrowserTab {
+  tab = open_first_visit()
+  tab.click("Artist")
+  wait(100ms)
   tab
 }
 

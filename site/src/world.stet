@@ -1,5 +1,6 @@
 // The work and the light together, and what a person can do to each.
 import shading { Vec2 }
+import ./artist { Artist }
 import ./cursor { Cursor }
 import ./glaze { keeps_every_count, keeps_what_is_cured }
 import ./plane
@@ -13,11 +14,18 @@ pub const step_seconds = 1.0 / 60.0
 // A press this near to the sun or the lantern takes hold of it.
 const light_reach: F32 = 0.1
 
-pub type Order = press(Vec2, Kit) | drag(Vec2) | lift | move_light(bearing: F32)
+pub type Order =
+  | press(Vec2, Kit)
+  | drag(Vec2)
+  | lift
+  | move_light(bearing: F32)
+  | call_artist
+  | dismiss_artist
 
 pub type World {
   pub readonly studio: Studio,
   pub readonly stroke: Stroke? = none,
+  pub readonly artist: Artist? = none,
   pub readonly bearing: F32,
   is_light_held: Bool = false,
   time: F64 = 0.0,
@@ -26,13 +34,15 @@ pub type World {
 pub fn World.new(take studio: Studio, bearing: F32) -> World { World { studio, bearing } }
 
 // Sets this peacock aside for another, under the same sky.
-pub fn World.start_over(edit self, take studio: Studio) { (@studio, @stroke) = (studio, none) }
+pub fn World.start_over(edit self, take studio: Studio) {
+  (@studio, @stroke, @artist) = (studio, none, none)
+}
 
 pub fn World.sky(self) -> Sky { Sky(@bearing, F32(@time)) }
 
-// The tool that's in the glaze, if any.
+// The tool that's in the glaze or in the artist's hand, if any.
 pub fn World.cursor(self) -> Cursor? {
-  stroke = try @stroke
+  stroke = @stroke else return @artist.map(artist => artist.cursor())
   (tool, radius) = (stroke.kit.tool, stroke.kit.radius())
   Cursor { tool, at: stroke.at, radius, heading: stroke.heading, is_down: true }
 }
@@ -43,29 +53,31 @@ pub fn World.is_on_light(self, point: Vec2) -> Bool {
 
 pub fn World.is_curing(self) -> Bool { @stroke?.kit.tool == :lamp }
 
-// No tool is in the glaze, and it has stopped flowing.
-pub fn World.is_at_rest(self) -> Bool { @stroke is none and @studio.is_still() }
+// Nobody is working on the glaze, and it has stopped flowing.
+pub fn World.is_at_rest(self) -> Bool { @stroke is none and @artist is none and @studio.is_still() }
 
 pub fn World.obey(edit self, order: Order) {
   claim identical(@studio, old @studio)
 
-  // The only order that puts a tool to the glaze is a press away from the light.
+  // Work only begins with a press away from the light, or when the artist is called.
   claim if old @is_at_rest() and not @is_at_rest() {
-    order is :press(point, _) and not (old self).is_on_light(point)
+    order is :call_artist or (order is :press(point, _) and not (old self).is_on_light(point))
   }
 
-  claim if order is :move_light(_) { identical(@stroke, old @stroke) }
+  claim if order is :move_light(_) { identical(self, World { ..old self, bearing: @bearing }) }
 
   match order {
     :press(point, _) if @is_on_light(point) => @is_light_held = true
-    :press(point, kit) => @stroke = Stroke(kit, point)
+    :press(point, kit) => (@stroke, @artist) = (Stroke(kit, point), none)
     :drag(point) if @is_light_held => @bearing = plane.bearing_of(point)
-    :drag(point) => if edit @stroke is some(stroke) { stroke.aim_at(point) }
+    :drag(point) => if @artist is none and edit @stroke is some(stroke) { stroke.aim_at(point) }
     :lift => {
       @is_light_held = false
-      if edit @stroke is some(stroke) { stroke.lift() }
+      if @artist is none and edit @stroke is some(stroke) { stroke.lift() }
     }
     :move_light(bearing) => @bearing = bearing
+    :call_artist => (@stroke, @artist) = (none, Artist())
+    :dismiss_artist => if @artist is not none { (@stroke, @artist) = (none, none) }
   }
 }
 
@@ -76,6 +88,7 @@ pub fn World.step(edit self, is_day_passing: Bool) {
 
   @time += step_seconds
   if is_day_passing and not @is_light_held { @bearing = sky.later(@bearing, step_seconds) }
+  if edit @artist is some(artist) and not artist.step(edit @stroke) { @artist = none }
   touch = @next_touch()
   @studio.step(touch)
 }

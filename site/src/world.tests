@@ -54,3 +54,30 @@ test "a tap that's over before the next step still counts" {
   world.step(true)
   expect flakes_of(world).any(flake => flake.is_cured) and world.stroke is none
 }
+
+test "the artist works on while the sun is dragged, and gives way to a press on the glass" {
+  var world = new_world(), undisturbed = new_world()
+  world.obey(:call_artist)
+  undisturbed.obey(:call_artist)
+  for k in 0..180 {
+    if k == 160 {
+      for order in [
+        Order.press(vec2(0, -1.125), Kit {}),
+        :drag(vec2(1, 0)),
+        :lift,
+        :drag(vec2(0, 0)),
+      ] {
+        world.obey(order)
+      }
+    }
+
+    world.step(false)
+    undisturbed.step(false)
+  }
+
+  expect world.bearing > 1.5
+    and world.stroke is not none
+    and flakes_of(world) == flakes_of(undisturbed)
+  world.obey(:press(vec2(0, 0), Kit { tool: :magnet }))
+  expect world.artist is none and world.stroke?.kit.tool == :magnet
+}
