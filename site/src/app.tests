@@ -93,7 +93,9 @@ test "the clock runs until it's held, and dragging the sun sets it" {
   set_time_limit(3m)
   tab = open_window()
   expect tab.texts(css("time")) == ["09:00"]
-  wait(5s)
+
+  // An hour takes 4.5 seconds, and 0.3 have gone.
+  wait(4600ms)
   tab.click("Hold the light still")
   wait(2s)
   expect tab.texts(css("time")) == ["10:00"]

@@ -17,7 +17,8 @@ const pearl = rgb(0.95, 0.9, 0.8)
 pub fn at(place: Place, point: Vec2) -> Rgb {
   match place.part {
     :vane => vane(place)
-    :eye => eye(place.local)
+    :eye => gold.mix(copper, smoothstep(0.8, 0.5, (place.local - peacock.pupil_center).length()))
+    :pupil => pupil(place.local - peacock.pupil_center)
     :scale => gold
       .mix(lime, smoothstep(0.6, -0.8, place.local.y))
       .mix(emerald, smoothstep(-0.8, -2.6, place.local.y))
@@ -52,16 +53,11 @@ fn vane(place: Place) -> Rgb {
     .mix(gold, shaft)
 }
 
-// The pupil sits low in the eye, and has a notch toward the quill.
-fn eye(local: Vec2) -> Rgb {
-  offset = local + vec2(0, 0.13)
+// The dark middle has a notch toward the quill.
+fn pupil(offset: Vec2) -> Rgb {
   notch = smoothstep(0.16, 0, offset.x.abs()) * smoothstep(0, -0.15, offset.y) * 0.1
-  ring = (offset * vec2(1, 1.08)).length()
-  gold
-    .mix(copper, smoothstep(0.78, 0.52, ring))
-    .mix(turquoise, smoothstep(0.48, 0.45, ring))
-    .mix(cobalt, smoothstep(0.31, 0.27, ring + notch))
-    .mix(midnight, smoothstep(0.23, 0.17, ring + notch))
+  ring = offset.length() + notch
+  turquoise.mix(cobalt, smoothstep(0.3, 0.26, ring)).mix(midnight, smoothstep(0.21, 0.15, ring))
 }
 
 // How far a point of the body is from the top of the small feather that it's in, from 0 to 1.
@@ -77,7 +73,7 @@ fn body(point: Vec2) -> Rgb {
 
 // One white stripe curves over the bird's eye, and another under it.
 fn face_stripes(point: Vec2) -> F32 {
-  offset = point - peacock.pupil
+  offset = point - peacock.birds_eye
   ring = (offset * vec2(0.62, 1)).length()
   smoothstep(0.028, 0.024, ring) * smoothstep(0.004, 0.008, offset.y.abs())
 }

@@ -25,8 +25,12 @@ pub fn cut_stencil(stencil: Texture, view: View) {
 
 fn stencil_at(point: Vec2) -> Rgba {
   place = peacock.place_at(point)
-  if place.part != :outside { return colors.at(place, point).with_alpha(place.depth) }
-  shading.black.with_alpha(-min(place.depth, arch.gap_to_lead(point)))
+  if place.part == :outside {
+    return shading.black.with_alpha(-min(place.depth, arch.gap_to_lead(point)))
+  }
+
+  // A wire is drawn as a lead that's a little farther away, which makes it thinner.
+  colors.at(place, point).with_alpha(min(place.depth, place.to_wire + 0.0036))
 }
 
 // The color behind the flakes, or none outside the peacock. It never flashes.

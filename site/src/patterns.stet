@@ -28,7 +28,7 @@ fn display(place: Place, point: Vec2) -> F32 {
   sweep = if place.row % 2 == 1 { place.axis * 2.5 } else { place.axis * -2.5 + pi }
   match place.part {
     :vane => sweep + place.local.y * 0.3 + grain(place, point) - 0.4
-    :eye => sweep + colors.from_eye(place.local) * 2.6 - 2
+    :eye | :pupil => sweep + colors.from_eye(place.local) * 2.6 - 2
     :scale => place.axis.abs() * 3 + place.local.y * 0.9
     :body => point.y * 11 + point.x.abs() * 12 - 0.6 + colors.scallop(point) * 1.4
     :wing => point.y * -22 + point.x.abs() * 30
@@ -40,7 +40,7 @@ fn display(place: Place, point: Vec2) -> F32 {
 fn grain(place: Place, point: Vec2) -> F32 {
   match place.part {
     :vane => sin(colors.barb(place.local) * tau) * 0.22 + place.local.x.abs() * 0.5
-    :eye => smoothstep(1, 0, colors.from_eye(place.local)) * 2
+    :eye | :pupil => smoothstep(1, 0, colors.from_eye(place.local)) * 2
     :body => colors.scallop(point) * 0.8
     :scale | :wing | :iris | :beak | :crest | :outside => 0
   }

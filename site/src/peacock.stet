@@ -13,26 +13,32 @@ const flake_margin: F32 = 0.0046
 
 pub const no_piece: u32 = 0
 
-pub type Part = outside | vane | eye | scale | body | wing | iris | beak | crest
+pub type Part = outside | vane | eye | pupil | scale | body | wing | iris | beak | crest
 
 // What's at a point. A `piece` is a whole feather with its eye, or one part of the bird. `depth` is
-// the distance to the middle of the nearest lead. In a feather, `axis` is the bearing of its shaft,
+// the distance to the middle of the nearest lead, and `to_wire` to the fine wire that rings a
+// pupil. In a feather, `axis` is the bearing of its shaft,
 // and `local` is measured across and along that, from the eye, in widths of the feather.
 pub data Place {
   part: Part = :outside,
   piece: u32 = no_piece,
   depth: F32,
+  to_wire: F32 = 1,
   row: u32 = 0,
   axis: F32 = 0,
   local: Vec2 = Vec2.zero(),
 }
 
 pub fn Place.pane(self) -> Pane {
-  if @part == :outside or @depth < flake_margin { return chart.no_pane }
-  @piece *% 2 +% (if @part == :eye { 1 } else { 0 })
+  if @part == :outside or min(@depth, @to_wire) < flake_margin { return chart.no_pane }
+  @piece *% 3 +% match @part {
+    :eye => 1
+    :pupil => 2
+    else => 0
+  }
 }
 
-pub fn piece_of(pane: Pane) -> u32 { pane / 2 }
+pub fn piece_of(pane: Pane) -> u32 { pane / 3 }
 
 pub fn place_at(point: Vec2) -> Place {
   var found = Place { depth: 1 }
@@ -80,22 +86,34 @@ fn feather(row: Row, bearing: F32, radius: F32) -> Place {
   // The feathers behind the head are plain, so that it stands out.
   has_eye = row.number > 0 and (row.number > 1 or axis.abs() > 0.4)
   in_eye = if has_eye { oval(local, eye_radii) * half_width } else { -1 }
+  in_pupil = if has_eye { circle(local, pupil_center, pupil_radius) * half_width } else { -1 }
   Place {
-    part: if in_eye > 0 { :eye } else if has_eye { :vane } else { :scale },
+    part: feather_part(has_eye, in_eye > 0, in_pupil > 0),
     piece: 20 +% row.number *% 20 +% u32(index.to_int_clamped(0, 19)),
     depth: min(depth, in_eye.abs()),
+    to_wire: in_pupil.abs(),
     row: row.number,
     axis,
     local,
   }
 }
 
-pub const eye_radii = vec2(0.6, 0.72)
+table feather_part(has_eye: Bool, is_in_eye: Bool, is_in_pupil: Bool) -> Part {
+  false | _     | _     => :scale
+  true  | _     | true  => :pupil
+  true  | true  | false => :eye
+  true  | false | false => :vane
+}
+
+// The blue of an eye has a pane to itself, so that no amount of stirring mixes it with the copper.
+pub const eye_radii = vec2(0.62, 0.74)
+pub const pupil_center = vec2(0, -0.12)
+const pupil_radius: F32 = 0.43
 
 // ## The bird
 
 const head = vec2(0.008, -0.315)
-pub const pupil = head + vec2(0.018, -0.004)
+pub const birds_eye = head + vec2(0.018, -0.004)
 
 fn add_bird(edit found: Place, point: Vec2) {
   mirrored = vec2(point.x.abs(), point.y)
@@ -107,7 +125,7 @@ fn add_bird(edit found: Place, point: Vec2) {
     0.01,
   )
 
-  found.add_behind(Place { part: :iris, piece: 1, depth: circle(point, pupil, 0.014) })
+  found.add_behind(Place { part: :iris, piece: 1, depth: circle(point, birds_eye, 0.014) })
   found.add_behind(Place { part: :body, piece: 2, depth: body(point) })
   found.add_behind(Place { part: :beak, piece: 3, depth: beak })
   found.add_behind(Place { part: :wing, piece: 4 + side, depth: wing })

@@ -1,5 +1,6 @@
 test "each part of the peacock is where it belongs" {
-  expect place_at(vec2(0, -0.86)).part == :eye
+  expect place_at(vec2(0, -0.86)).part == :pupil
+  expect place_at(vec2(0, -0.92)).part == :eye
   expect place_at(vec2(0, -0.97)).part == :vane
   expect place_at(vec2(0, 0.15)).part == :body
   expect place_at(vec2(-0.16, 0.2)).part == :wing
@@ -7,9 +8,9 @@ test "each part of the peacock is where it belongs" {
   expect place_at(vec2(0.9, -0.9)).part == :outside
 }
 
-test "an eye is a pane of its own, in the same piece as its feather" {
-  (eye, vane) = (place_at(vec2(0, -0.86)).pane(), place_at(vec2(0, -0.97)).pane())
-  expect eye != vane and piece_of(eye) == piece_of(vane)
+test "an eye and its pupil are panes of their own, in the same piece as their feather" {
+  found = [vec2(0, -0.86), vec2(0, -0.92), vec2(0, -0.97)].map(point => place_at(point).pane())
+  expect Set.of(found).size == 3 and Set.of(found.map(piece_of)).size == 1
 }
 
 test "no two panes touch without lead between them, and none reaches the chart's edge" {
@@ -26,5 +27,5 @@ test "no two panes touch without lead between them, and none reaches the chart's
 
 // There are 39 feathers with eyes, 14 plain ones and 10 parts of the bird.
 test "the chart has every pane" {
-  expect Set.of(panes().filter(pane => pane != chart.no_pane)).size == 39 * 2 + 14 + 10
+  expect Set.of(panes().filter(pane => pane != chart.no_pane)).size == 39 * 3 + 14 + 10
 }
