@@ -33,10 +33,18 @@ canvas.on-light { cursor: grab; }
 .patterns button { display: grid; justify-content: start; gap: 0; height: auto; padding: 0.6rem 0.8rem; text-align: start; white-space: normal; }
 .patterns small { color: #a99f8c; font-weight: 400; }
 
-@media (max-width: 640px) {
+.help { width: min(38rem, 100vw - 2rem); }
+.help h2 { outline: none; }
+.help p, .help dl { margin-block: 0.7rem; color: inherit; }
+
+@media (max-width: 800px) {
   .groups { column-gap: 0.5rem; }
   .group { gap: 0.3rem; }
   .size { width: 3.5rem; }
   .hours { width: 7rem; }
+  .hint { height: 2.8em; }
+}
+
+@media (max-width: 480px) {
   .hint { height: 4.2em; }
 }

@@ -8,6 +8,7 @@ import widgets/tooltips
 import ./bench
 import ./chart { Pane }
 import ./controls { Controls }
+import ./help
 import ./peacock
 import ./picture { Painter, Sight }
 import ./pointer
@@ -92,7 +93,7 @@ fn draw(edit painter: Painter, canvas: HTMLCanvasElement, world: World) {
 }
 
 view Page() {
-  <main class="dark">
+  <main class="dark" on.keydown={help.press_key(event)}>
     <div class="stage">
       <canvas
         role="img"

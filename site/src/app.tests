@@ -17,6 +17,27 @@ test "the peacock has a blue body and a green fan, and the rim of an eye is copp
   expect rim.r > rim.g > rim.b
 }
 
+test "the keys work the controls, and the help lists them" {
+  tab = test_tabs.open_tab("/")
+  for key in ["l", "f", "p", "]", ",", ","] { tab.press(key) }
+  expect tab.texts(css("[aria-pressed=true]")) == ["Lamp", "One feather"]
+  expect tab.has_text(css(".hint"), "The lamp cures") and tab.is_visible("Let the day pass")
+  expect tab.value("Tool size").to_float()?.is_near(1.2, 0.001) == true
+  expect tab.texts(css("time")) == ["08:20"]
+
+  tab.press("?")
+  expect tab.has_text(css("dialog"), "One feather at a time")
+}
+
+test "the controls fit a phone" {
+  set_time_limit(2m)
+  tab = test_tabs.open_tab("/")
+  tab.resize(360, 700)
+  expect tab.bounding_boxes(css(".bar button, .bar input"))
+    .all(box => 0 <= box.x <= 360 - box.width)
+  expect tab.bounding_box(css("canvas")).height > 480
+}
+
 test "a browser with no GPU is told so" {
   expect test_tabs.open_tab("/").is_visible("This page needs WebGPU.")
 }

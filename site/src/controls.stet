@@ -2,6 +2,7 @@
 import icons { Icon }
 import widgets/dialog
 import ./bench
+import ./help { Help }
 import ./patterns { Pattern }
 import ./sky
 import ./touch { Tool }
@@ -14,6 +15,7 @@ pub view Controls() {
       <div class="group">
         <ArtistSwitch/>
         <FreshGlaze/>
+        <Help/>
       </div>
     </div>
     <p class="hint" role="status">

@@ -1,0 +1,58 @@
+// The keyboard's shortcuts, and the sheet that explains the window and lists them.
+import icons { Icon }
+import widgets/dialog
+import widgets/shortcuts { Command }
+import ./bench
+import ./touch { Tool }
+
+type Action = pick(Tool) | resize(by: F32) | mask | hold_light | move_light(minutes: Int) | help
+
+const commands: List<Command<Action>> = [
+  Command { id: :pick(:comb), label: "Comb", keys: "c" },
+  Command { id: :pick(:magnet), label: "Magnet", keys: "m" },
+  Command { id: :pick(:lamp), label: "Lamp", keys: "l" },
+  Command { id: :resize(-0.2), label: "Smaller tool", keys: "[" },
+  Command { id: :resize(0.2), label: "Larger tool", keys: "]" },
+  Command { id: :mask, label: "One feather at a time", keys: "f" },
+  Command { id: :hold_light, label: "Hold or release the light", keys: "p" },
+  Command { id: :move_light(-20), label: "Earlier", keys: "," },
+  Command { id: :move_light(20), label: "Later", keys: "." },
+  Command { id: :help, label: "Help", keys: "?" },
+]
+
+var listener = shortcuts.Listener()
+var is_open = false
+
+pub fn press_key(event: KeyEvent) {
+  chosen = @listener.press(event, commands) else return
+  match chosen {
+    :pick(tool) => bench.pick(tool)
+    :resize(by) => bench.resize_tool(bench.kit.size + by)
+    :mask => bench.toggle_mask()
+    :hold_light => bench.toggle_day()
+    :move_light(minutes) => bench.set_clock(bench.minute + minutes)
+    :help => @is_open = true
+  }
+}
+
+pub view Help() {
+  <button class="ghost icon" aria-label="Help" data-tip="Help" on.click={@is_open = true}>
+    <Icon name={icons.circle_question_mark}/>
+  </button>
+  if @is_open {
+    <dialog.Dialog class="help" aria-label="How it works" on.close={@is_open = false}>
+      <h2 tabindex="-1" autofocus>"How it works"</h2>
+      <p>
+        "Each flake is a tiny mirror, and only flashes when it faces the light. Comb a feather to the left and it will shine at dawn, upward for noon, to the right for dusk, and downward for the lantern at night. While you comb, a gold ring shows where the light will have to be."
+      </p>
+      <p>
+        "The magnet makes bands that ripple as the light moves. The lamp cures flakes for good, so that you can rework the rest. Cured flakes look violet while a tool is near."
+      </p>
+      <p>
+        "Drag the sun or the lantern to try your work. Scroll or pinch to look closer, and drag with Shift or two fingers to move about."
+      </p>
+      <shortcuts.Sheet commands={commands}/>
+      <button on.click={@is_open = false}>"Close"</button>
+    </dialog.Dialog>
+  }
+}
