@@ -3,6 +3,7 @@ import browser
 import gpu
 import graphics
 import extra/zoomable/buttons
+import widgets/dialog
 import widgets/toasts
 import widgets/tooltips
 import ./bench
@@ -46,6 +47,9 @@ task play {
   var painter = Painter()
   if is_first_visit { world.obey(:call_artist) }
   bench.count_cured(world.studio.glaze.flakes)
+
+  // Whatever was done while there was no picture to see is dropped.
+  _ = bench.take_orders()
 
   var last_frame = await Window.next_frame(), unspent = step_seconds / 4.0
   loop {
@@ -124,5 +128,6 @@ view Page() {
     <Controls/>
     <tooltips.Tooltips/>
     <toasts.ToastList/>
+    <dialog.ConfirmDialog/>
   </main>
 }

@@ -172,6 +172,7 @@ test "the work outlasts a reload and the loss of the GPU, until a new peacock is
   expect 1000 < cured < 1160
 
   tab.lose_gpu(missing_for: 1s)
+  drag_through(tab, [(0.0, -0.86)])
   wait(3s)
   expect cured_count(tab) == cured
   tab.reload()
@@ -230,4 +231,8 @@ test "on a first visit the artist comes with her comb, and a touch sends her awa
   tab.reload()
   wait(500ms)
   expect tab.has_text(css(".hint"), "Stroke toward the sun")
+
+  tab.click("Artist")
+  tab.click("Let her")
+  expect becomes_true(1s, () => tab.has_text(css(".hint"), "The artist combs"))
 }

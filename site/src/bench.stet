@@ -63,10 +63,6 @@ pub fn pick(tool: Tool) {
   ask(:dismiss_artist)
 }
 
-pub fn toggle_artist() {
-  ask(if @artist_stage is none { :call_artist } else { :dismiss_artist })
-}
-
 pub fn resize_tool(size: F32) { @kit.size = size.clamp(0.3, 2.5) }
 
 pub fn toggle_mask() { @kit.is_masked = not @kit.is_masked }

@@ -95,13 +95,28 @@ fn clock_face(minute: Int) -> Text { "{(minute / 60).zero_pad(2)}:{minute % 60 /
 
 expect clock_face(9 * 60 + 7) == "09:00" and clock_face(1439) == "23:50"
 
+// There's no undoing her work, so the person is asked first.
+action toggle_artist() {
+  skip if running
+
+  if bench.artist_stage is not none {
+    bench.ask(:dismiss_artist)
+    return
+  }
+
+  detail = "She'll comb over much of what isn't cured, and cure three of its eyes."
+  if await dialog.confirm("Let the artist rework this peacock?", detail: detail, accept: "Let her") {
+    bench.ask(:call_artist)
+  }
+}
+
 view ArtistSwitch() {
   <button
     class="ghost"
     aria-label="Artist"
     aria-pressed={bench.artist_stage is not none}
-    data-tip="Watch the artist rework this peacock. She cures three of its eyes."
-    on.click={bench.toggle_artist()}
+    data-tip="Watch the artist at work"
+    on.click={toggle_artist()}
   >
     <Icon name={icons.hand}/>
     <span class="wide-only">"Artist"</span>
