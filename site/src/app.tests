@@ -55,6 +55,31 @@ test "the sun is in a blue sky, over dark hills and a pool that mirrors the bird
   expect mirrored_bird.b > mirrored_bird.g + 15 and mirrored_fan.g > mirrored_fan.b
 }
 
+test "clouds drift over the sky, and the window has a colored border in a dark wall" {
+  set_time_limit(2m)
+  tab = open_window()
+  show(tab)
+  (cloud, tile) = (mean_color(tab, -1.1, -0.56), mean_color(tab, 1.494, 0))
+  expect cloud.r > 110 and cloud.b - cloud.r < 40
+  expect tile.r > tile.b + 40 and brightness(tab, 1.7, -0.9) < 120
+
+  wait(20s)
+  show(tab)
+  expect mean_color(tab, -1.1, -0.56).r < cloud.r - 30
+}
+
+test "while the comb moves, a gold ring shows where the light will have to be" {
+  set_time_limit(2m)
+  tab = open_window()
+  point_to(tab, -0.3, -0.3)
+  tab.pointer_down()
+  point_to(tab, 0.3, -0.3)
+  wait(200ms)
+  show(tab)
+  (ring, middle) = (mean_color(tab, 1.2, -0.045), mean_color(tab, 1.2, 0))
+  expect ring.r > middle.r + 40
+}
+
 test "two combed feathers light up in turn, each when the sun is where it was combed toward" {
   set_time_limit(3m)
   tab = open_window()
@@ -139,6 +164,11 @@ test "zooming in enlarges the peacock about the middle, and the tools follow" {
   show_at(tab, 18)
   (cured, wet) = (mean_color(tab, 0, 0.55), mean_color(tab, 0, 0.3))
   expect cured.r > wet.r + 40 and wet.b > wet.g + 30
+
+  // The lead at the side of the breast is a dull bronze.
+  (x, y) = pixel_of(tab, -0.244, 0.61)
+  lead = tab.color_at(css("canvas"), x, y)
+  expect lead.b < lead.g < lead.r < 90
 }
 
 test "a pinch zooms, and doesn't use the tool" {

@@ -105,7 +105,11 @@ action toggle_artist() {
   }
 
   detail = "She'll comb over much of what isn't cured, and cure three of its eyes."
-  if await dialog.confirm("Let the artist rework this peacock?", detail: detail, accept: "Let her") {
+  if await dialog.confirm(
+    "Let the artist rework this peacock?",
+    detail: detail,
+    accept: "Let her",
+  ) {
     bench.ask(:call_artist)
   }
 }

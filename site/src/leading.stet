@@ -1,7 +1,7 @@
 // The lead that holds the panes, and the smoked glass behind the flakes. Their outlines are slow to
 // work out and only change with the view, so they're kept in a texture, the stencil.
 import graphics { Extent, Fragment, Texture }
-import shading { Rgb, Rgba, Vec2, Vec3, rgb, saturate, sqrt, vec2 }
+import shading { Rgb, Rgba, Vec2, Vec3, mix, rgb, saturate, sqrt, vec2 }
 import ./arch
 import ./colors
 import ./leaning
@@ -45,15 +45,19 @@ pub fn color_at(pixel: Fragment, stencil: Texture, view: View, sky: Sky) -> Rgba
   gap = gap_at(stencil, x, y)
   if gap > lead_reach + view.pixel { return shading.transparent }
 
+  // This shrinks to nothing along the ridge, which keeps a thin lead from sparkling.
   outward = vec2(
     gap_at(stencil, x + 1, y) - gap_at(stencil, x - 1, y),
     gap_at(stencil, x, y + 1) - gap_at(stencil, x, y - 1),
-  ).normalize_or_zero()
-  side = saturate(gap / lead_reach) * 0.9
-  face = Vec3.of(outward * side, sqrt(1 - side * side))
+  ) / (2 * view.pixel)
+  side = outward * (saturate(gap / lead_reach) * 0.9)
+  face = Vec3.of(side, sqrt(saturate(1 - side.length_squared())))
   facing =
     saturate(face.dot(Vec3.of(leaning.slope_of(sky.catch_lean) * 2.4, 1).normalize_or_zero()))
-  lit = sky.ambient * (face.z * face.z * 0.14) + sky.beam * (facing.powi(22) * 0.5)
+
+  // From far off, the line of light is spread thinly over the whole strip.
+  shine = mix(facing.powi(22) * 0.5, 0.05, saturate(view.pixel / lead_reach * 1.6 - 0.5))
+  lit = sky.ambient * (face.z * face.z * 0.14) + sky.beam * shine
   (bronze * lit).with_alpha(view.coverage(lead_reach - gap))
 }
 

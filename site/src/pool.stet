@@ -5,8 +5,6 @@ import ./shapes
 import ./sky { Sky, flame, waterline }
 import ./view { View }
 
-// The water is seen from low down, so it mirrors this much of the window in each unit of its own.
-const squeeze: F32 = 3.4
 const lantern_radii = vec2(0.04, 0.036)
 
 // Adds the pool and the lantern to a point of the scene.
@@ -18,14 +16,16 @@ pub fn over(scene: Texture, point: Vec2, view: View, sky: Sky) -> Rgb {
 }
 
 fn water(scene: Texture, point: Vec2, view: View, sky: Sky) -> Rgb {
+  // The reflection is squeezed to fit the pool, of which a wide canvas shows only a strip.
+  squeeze = (view.camera.size.x / view.camera.size.y * 2.4).clamp(1.5, 3.4)
   out = max(point.y - waterline, 0)
-  sway = ripple(point, sky) * (0.006 + out * 0.16)
+  sway = ripple(point, sky) * (0.006 + min(out, 0.25) * 0.16)
   mirrored = view.uv_of(vec2(point.x + sway, waterline - out * squeeze + sway * 0.6))
 
   // What's off the canvas wasn't drawn, so its reflection fades away.
   streak = vec2(0, view.pixel * 1.2) / view.camera.size
   seen = (scene.sample(mirrored + streak) + scene.sample(mirrored - streak)).rgb()
-  strength = 0.2 * exp(out * -3.2) * smoothstep(0, 0.1, mirrored.y)
+  strength = 0.2 * exp(out * -squeeze * 0.9) * smoothstep(0, 0.1, mirrored.y)
   sky.ambient * rgb(0.01, 0.03, 0.04) + seen * rgb(0.8, 0.95, 1) * strength
 }
 
