@@ -1,4 +1,9 @@
+import shading { vec2 }
 import test_tabs { becomes_true, css, wait }
+import ./chance
+import ./flake { Flake, Lean }
+import ./keepsake
+import ./plane
 import ./viewer {
   brightness, cured_count, drag_through, mean_color, open_first_visit, open_window, pixel_of,
   point_to, show, show_at,
@@ -265,4 +270,54 @@ test "on a first visit the artist comes with her comb, and a touch sends her awa
   tab.click("Artist")
   tab.click("Let her")
   expect becomes_true(1s, () => tab.has_text(css(".hint"), "The artist combs"))
+}
+
+test "the tool's size and the mask limit what the lamp cures" {
+  set_time_limit(2m)
+  tab = open_window()
+  tab.click("Lamp")
+  tab.type("Tool size", "0.5")
+  drag_through(tab, [(0.0, 0.15)])
+  small = cured_count(tab)
+  expect 240 < small < 320
+
+  // This circle would cover 6,800 flakes, but the feather at its middle has under 2,500.
+  tab.type("Tool size", "2.5")
+  tab.click("One feather")
+  drag_through(tab, [(0.62, 0.07)])
+  expect 800 < cured_count(tab) - small < 2500
+}
+
+test "the wheel zooms in" {
+  set_time_limit(2m)
+  tab = open_window()
+  expect tab.is_disabled("Zoom out")
+  tab.scroll_by(css("canvas"), 0, -600)
+  expect tab.is_enabled("Zoom out")
+}
+
+// Every flake lies flat but one, which is turned to the noon sun and throws a large star.
+fn peacock_with_one_tipped_flake() -> List<u8> {
+  var flakes = pour.flakes(peacock.panes(), :uncombed)
+  for edit flake in flakes { flake.lean = Lean { x: 0, y: 0 } }
+  var serial: u32 = 0
+  while chance.share(serial, 7) < 0.99 { serial += 1 }
+  spot = plane.spot_of(vec2(0, 0.15))
+  flakes[0] = Flake { serial, color: 0xffff_ffff, spot, lean: Lean { x: 0, y: -1229 } }
+  keepsake.encode(flakes)
+}
+
+test "one flake among dark neighbors flashes at its own hour alone" {
+  set_time_limit(3m)
+  tab = open_window()
+  tab.store_file("peacock", peacock_with_one_tipped_flake())
+  tab.reload()
+  wait(300ms)
+  show_at(tab, 12)
+  expect mean_color(tab, 0, 0.15).r > 150 and mean_color(tab, 0, 0.28).r < 70
+
+  // The star's rays lie along and across the direction (0.96, 0.28).
+  expect mean_color(tab, 0.029, 0.158).r > mean_color(tab, 0.015, 0.177).r + 20
+  show_at(tab, 16)
+  expect mean_color(tab, 0, 0.15).r < 70
 }

@@ -56,7 +56,7 @@ pub fn color_at(pixel: Fragment, stencil: Texture, view: View, sky: Sky) -> Rgba
     saturate(face.dot(Vec3.of(leaning.slope_of(sky.catch_lean) * 2.4, 1).normalize_or_zero()))
 
   // From far off, the line of light is spread thinly over the whole strip.
-  shine = mix(facing.powi(22) * 0.5, 0.05, saturate(view.pixel / lead_reach * 1.6 - 0.5))
+  shine = mix(facing.powi(22) * 0.5, 0.02, saturate(view.pixel / lead_reach * 1.6 - 0.5))
   lit = sky.ambient * (face.z * face.z * 0.14) + sky.beam * shine
   (bronze * lit).with_alpha(view.coverage(lead_reach - gap))
 }

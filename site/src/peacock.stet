@@ -42,7 +42,7 @@ pub fn piece_of(pane: Pane) -> u32 { pane / 3 }
 
 pub fn place_at(point: Vec2) -> Place {
   var found = Place { depth: 1 }
-  add_bird(edit found, point)
+  if point.x.abs() < bird_reach { add_bird(edit found, point) }
   (bearing, radius) = (plane.bearing_of(point), point.length())
   for row in rows { found.add_behind(feather(row, bearing, radius)) }
   found
@@ -111,6 +111,9 @@ pub const pupil_center = vec2(0, -0.12)
 const pupil_radius: F32 = 0.43
 
 // ## The bird
+
+// No part of the bird is this far to either side, which saves a good deal of time at the start.
+const bird_reach: F32 = 0.23
 
 const head = vec2(0.008, -0.315)
 pub const birds_eye = head + vec2(0.018, -0.004)
