@@ -74,8 +74,7 @@ fn take_input(edit world: World, panes: [Pane]) {
   for order in bench.take_orders() { world.obey(order) }
   if bench.take_fresh_pattern() is some(pattern) {
     world.start_over(Studio(panes, pour.flakes(panes, pattern)))
-    bench.count_cured(world.studio.glaze.flakes)
-    shelf.keep(world.studio.glaze.flakes)
+    take_stock(world)
   }
 }
 
@@ -84,8 +83,12 @@ fn step(edit world: World) {
   (was_at_rest, was_curing) = (world.is_at_rest(), world.is_curing())
   world.step(bench.is_day_passing)
   has_cured = was_curing and not world.is_curing()
-  if has_cured { bench.count_cured(world.studio.glaze.flakes) }
-  if has_cured or (world.is_at_rest() and not was_at_rest) { shelf.keep(world.studio.glaze.flakes) }
+  if has_cured or (world.is_at_rest() and not was_at_rest) { take_stock(world) }
+}
+
+fn take_stock(world: World) {
+  bench.count_cured(world.studio.glaze.flakes)
+  shelf.keep(world.studio.glaze.flakes)
 }
 
 fn draw(edit painter: Painter, canvas: HTMLCanvasElement, world: World) {

@@ -321,3 +321,13 @@ test "one flake among dark neighbors flashes at its own hour alone" {
   show_at(tab, 16)
   expect mean_color(tab, 0, 0.15).r < 70
 }
+
+test "what the artist has cured is counted, even if she's sent away in the middle" {
+  set_time_limit(6m)
+  tab = open_first_visit()
+  expect becomes_true(30s, () => tab.has_text(css(".hint"), "She cures three eyes"))
+  wait(900ms)
+  tab.click("Artist")
+  wait(2s)
+  expect 600 < cured_count(tab) < 1000
+}

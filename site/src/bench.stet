@@ -1,7 +1,5 @@
 // What the person has chosen and asked for. The frame loop in app.stet collects it from here.
 import gpu
-import gpu
-import shading { Vec2, vec2 }
 import shading { Vec2 }
 import ./cursor { Cursor }
 import ./flake { Flake }

@@ -17,8 +17,8 @@ pub type Part = outside | vane | eye | pupil | scale | body | wing | iris | beak
 
 // What's at a point. A `piece` is a whole feather with its eye, or one part of the bird. `depth` is
 // the distance to the middle of the nearest lead, and `to_wire` to the fine wire that rings a
-// pupil. In a feather, `axis` is the bearing of its shaft,
-// and `local` is measured across and along that, from the eye, in widths of the feather.
+// pupil. In a feather, `axis` is the bearing of its shaft, and `local` is measured across and along
+// that, from the eye, in half widths of the feather.
 pub data Place {
   part: Part = :outside,
   piece: u32 = no_piece,

@@ -8,6 +8,7 @@ import ./view { View }
 // Where the pointer is, while it's over the canvas.
 pub var at: Vec2? = none
 pub var zoom = Zoom.new()
+
 var pointers = gestures.Pointers.new()
 
 // Two fingers move the view, and so does a drag with Shift or with another button.
