@@ -68,6 +68,11 @@ test "clouds drift over the sky, and the window has a colored border in a dark w
   expect cloud.r > 110 and cloud.b - cloud.r < 40
   expect tile.r > tile.b + 40 and brightness(tab, 1.7, -0.9) < 120
 
+  // A thin bar of lead crosses the clear sky here.
+  (x, y) = pixel_of(tab, 1.3, -0.171)
+  blues = [-2.0, -1.0, 0.0, 1.0, 2.0].map(down => tab.color_at(css("canvas"), x, y + down).b)
+  expect blues.any(blue => blue < mean_color(tab, 1.3, -0.1).b - 40)
+
   wait(20s)
   show(tab)
   expect mean_color(tab, -1.1, -0.56).r < cloud.r - 30
