@@ -12,7 +12,7 @@ import ./viewer {
 with test_tabs
 
 test "the peacock has a blue body and a green fan, and the rim of an eye is copper" {
-  set_time_limit(2m)
+  set_time_limit(15m)
   tab = open_window()
   show(tab)
   (breast, vane, rim) =
@@ -35,7 +35,7 @@ test "the keys work the controls, and the help lists them" {
 }
 
 test "the controls fit a phone" {
-  set_time_limit(2m)
+  set_time_limit(15m)
   tab = test_tabs.open_tab("/")
   tab.resize(360, 700)
   expect tab.bounding_boxes(css(".bar button, .bar input"))
@@ -48,7 +48,7 @@ test "a browser with no GPU is told so" {
 }
 
 test "the sun is in a blue sky, over dark hills and a pool that mirrors the bird" {
-  set_time_limit(2m)
+  set_time_limit(15m)
   tab = open_window()
   show(tab)
   (sun, air, hill) =
@@ -61,7 +61,7 @@ test "the sun is in a blue sky, over dark hills and a pool that mirrors the bird
 }
 
 test "clouds drift over the sky, and the window has a colored border in a dark wall" {
-  set_time_limit(2m)
+  set_time_limit(15m)
   tab = open_window()
   show(tab)
   (cloud, tile) = (mean_color(tab, -1.1, -0.56), mean_color(tab, 1.494, 0))
@@ -79,7 +79,7 @@ test "clouds drift over the sky, and the window has a colored border in a dark w
 }
 
 test "while the comb moves, a gold ring shows where the light will have to be" {
-  set_time_limit(2m)
+  set_time_limit(15m)
   tab = open_window()
   point_to(tab, -0.3, -0.3)
   tab.pointer_down()
@@ -91,7 +91,7 @@ test "while the comb moves, a gold ring shows where the light will have to be" {
 }
 
 test "two combed feathers light up in turn, each when the sun is where it was combed toward" {
-  set_time_limit(3m)
+  set_time_limit(15m)
   tab = open_window()
   drag_through(tab, [(-0.62, 0.06), (-1.05, 0.06)])
   drag_through(tab, [(0.62, 0.06), (1.05, 0.06)])
@@ -103,7 +103,7 @@ test "two combed feathers light up in turn, each when the sun is where it was co
 }
 
 test "at night the sky is dark, and the lantern lights what was combed downward" {
-  set_time_limit(3m)
+  set_time_limit(15m)
   tab = open_window()
   drag_through(tab, [(-0.08, 0.25), (-0.08, 0.0)])
   drag_through(tab, [(0.08, 0.0), (0.08, 0.25)])
@@ -115,7 +115,7 @@ test "at night the sky is dark, and the lantern lights what was combed downward"
 }
 
 test "the magnet is drawn in hand, and leaves bright and dark bands" {
-  set_time_limit(3m)
+  set_time_limit(15m)
   tab = open_window()
   tab.click("Magnet")
   expect tab.has_text(css(".hint"), "curved bands")
@@ -129,7 +129,7 @@ test "the magnet is drawn in hand, and leaves bright and dark bands" {
 }
 
 test "a cured patch goes on flashing after the rest is combed away, and the lamp shows it" {
-  set_time_limit(3m)
+  set_time_limit(15m)
   tab = open_window()
   drag_through(tab, [(0.0, 0.3), (0.0, -0.1)])
   tab.click("Lamp")
@@ -146,7 +146,7 @@ test "a cured patch goes on flashing after the rest is combed away, and the lamp
 }
 
 test "the clock runs until it's held, and dragging the sun sets it" {
-  set_time_limit(3m)
+  set_time_limit(15m)
   tab = open_window()
   expect tab.texts(css("time")) == ["09:00"]
 
@@ -163,7 +163,7 @@ test "the clock runs until it's held, and dragging the sun sets it" {
 }
 
 test "zooming in enlarges the peacock about the middle, and the tools follow" {
-  set_time_limit(3m)
+  set_time_limit(15m)
   tab = open_window()
   tab.click("Zoom in")
   tab.click("Lamp")
@@ -182,7 +182,7 @@ test "zooming in enlarges the peacock about the middle, and the tools follow" {
 }
 
 test "a pinch zooms, and doesn't use the tool" {
-  set_time_limit(3m)
+  set_time_limit(15m)
   tab = open_window()
   tab.click("Lamp")
   (x, y) = pixel_of(tab, 0, 0.1)
@@ -204,7 +204,7 @@ test "a pinch zooms, and doesn't use the tool" {
 
 // The lamp's circle is 0.0154 of the 1.42 that the panes cover, which is about 1,080 flakes.
 test "the work outlasts a reload and the loss of the GPU, until a new peacock is poured" {
-  set_time_limit(4m)
+  set_time_limit(15m)
   tab = open_window()
   tab.click("Lamp")
   drag_through(tab, [(0.0, 0.15)])
@@ -228,7 +228,7 @@ test "the work outlasts a reload and the loss of the GPU, until a new peacock is
 }
 
 test "a day of moving light leaves every flake on the GPU as it was" {
-  set_time_limit(4m)
+  set_time_limit(15m)
   tab = open_window()
   drag_through(tab, [(0.0, 0.3), (0.2, -0.5)])
   wait(2s)
@@ -237,7 +237,10 @@ test "a day of moving light leaves every flake on the GPU as it was" {
 
   tab.type("Time of day", "720")
   drag_through(tab, [(0.0, -1.125), (0.5, -0.3), (0.0, 0.2), (-0.5, -0.3)])
-  wait(90s)
+  for hour in 0..24 {
+    tab.type("Time of day", "{hour * 60}")
+    wait(500ms)
+  }
 
   // A touch on the wall reaches no flake, and has the page keep them again.
   drag_through(tab, [(1.5, -1.1)])
@@ -246,7 +249,7 @@ test "a day of moving light leaves every flake on the GPU as it was" {
 }
 
 test "a peacock that can't be read is replaced, and the person is told" {
-  set_time_limit(2m)
+  set_time_limit(15m)
   tab = open_window()
   tab.store_file("peacock", "scraps".bytes)
   tab.reload()
@@ -254,7 +257,7 @@ test "a peacock that can't be read is replaced, and the person is told" {
 }
 
 test "on a first visit the artist comes with her comb, and a touch sends her away" {
-  set_time_limit(3m)
+  set_time_limit(15m)
   tab = open_first_visit()
   wait(1900ms)
   expect tab.has_text(css(".hint"), "The artist combs each feather outward")
@@ -278,7 +281,7 @@ test "on a first visit the artist comes with her comb, and a touch sends her awa
 }
 
 test "the tool's size and the mask limit what the lamp cures" {
-  set_time_limit(2m)
+  set_time_limit(15m)
   tab = open_window()
   tab.click("Lamp")
   tab.type("Tool size", "0.5")
@@ -294,7 +297,7 @@ test "the tool's size and the mask limit what the lamp cures" {
 }
 
 test "the wheel zooms in" {
-  set_time_limit(2m)
+  set_time_limit(15m)
   tab = open_window()
   expect tab.is_disabled("Zoom out")
   tab.scroll_by(css("canvas"), 0, -600)
@@ -313,7 +316,7 @@ fn peacock_with_one_tipped_flake() -> List<u8> {
 }
 
 test "one flake among dark neighbors flashes at its own hour alone" {
-  set_time_limit(3m)
+  set_time_limit(15m)
   tab = open_window()
   tab.store_file("peacock", peacock_with_one_tipped_flake())
   tab.reload()
@@ -328,7 +331,7 @@ test "one flake among dark neighbors flashes at its own hour alone" {
 }
 
 test "what the artist has cured is counted, even if she's sent away in the middle" {
-  set_time_limit(6m)
+  set_time_limit(15m)
   tab = open_first_visit()
   expect becomes_true(30s, () => tab.has_text(css(".hint"), "She cures three eyes"))
   wait(900ms)

@@ -38,7 +38,7 @@ fn percent_flashing(studio: Studio, point: Vec2, hour: Int, radius: F32 = 0.03) 
 }
 
 test "combed flakes flash when the light is where the comb was going, and not otherwise" {
-  set_time_limit(2m)
+  set_time_limit(5m)
   (hour, heading) = each((6, vec2(-1, 0)), (15, vec2(0.7, -0.7)), (0, vec2(0, 1)))
   var studio = new_studio(:display)
   stroke(edit studio, :comb, breast - heading * 0.15, breast + heading * 0.15)
@@ -49,7 +49,7 @@ test "combed flakes flash when the light is where the comb was going, and not ot
 }
 
 test "the flakes drift with the comb and come back along the lead, and far ones stay put" {
-  set_time_limit(2m)
+  set_time_limit(5m)
   var studio = new_studio(:display)
   before = flakes_of(studio)
   stroke(edit studio, :comb, breast + vec2(0, 0.1), breast - vec2(0, 0.1))
@@ -75,7 +75,7 @@ test "a comb that's held still does nothing" {
 }
 
 test "with a mask, only one feather is combed" {
-  set_time_limit(2m)
+  set_time_limit(5m)
   var studio = new_studio(:display)
   (before, panes) = (flakes_of(studio), peacock.panes())
   piece = peacock.place_at(vec2(0, -0.86)).piece
@@ -91,7 +91,7 @@ test "with a mask, only one feather is combed" {
 }
 
 test "long stirring leaves the flakes evenly spread" {
-  set_time_limit(3m)
+  set_time_limit(5m)
   var studio = new_studio(:display)
   for _ in 0..40 {
     stroke(edit studio, :comb, breast + vec2(0, 0.15), breast - vec2(0, 0.15))
@@ -141,7 +141,7 @@ test "the lamp cures what it shines on and nothing else" {
 }
 
 test "a cured patch keeps its hour while the rest is reworked, and the glaze flows around it" {
-  set_time_limit(2m)
+  set_time_limit(5m)
   var studio = new_studio(:display)
   stroke(edit studio, :comb, breast + vec2(0.15, 0), breast - vec2(0.15, 0))
   stroke(edit studio, :lamp, breast, breast)

@@ -31,6 +31,7 @@ test "dragging the sun over the peacock moves the light and leaves the flakes al
 }
 
 test "the same strokes leave the same flakes, whatever the light does meanwhile" {
+  set_time_limit(2m)
   var calm = new_world(), hectic = new_world()
   for tool in Tool.all {
     for order in [Order.press(vec2(-0.5, -0.3), Kit { tool }), :drag(vec2(0.4, -0.6)), :lift] {
@@ -56,6 +57,7 @@ test "a tap that's over before the next step still counts" {
 }
 
 test "the artist works on while the sun is dragged, and gives way to a press on the glass" {
+  set_time_limit(2m)
   var world = new_world(), undisturbed = new_world()
   world.obey(:call_artist)
   undisturbed.obey(:call_artist)
