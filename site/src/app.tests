@@ -90,7 +90,7 @@ test "while the comb moves, a gold ring shows where the light will have to be" {
   expect ring.r > middle.r + 40
 }
 
-test "two combed feathers light up in turn, each when the sun is where it was combed toward" {
+test "two combed feathers light up in turn, each at the hour that it was combed for" {
   set_time_limit(15m)
   tab = open_window()
   drag_through(tab, [(-0.62, 0.06), (-1.05, 0.06)])
@@ -269,11 +269,11 @@ test "on a first visit the artist comes with her comb, and a touch sends her awa
   expect spine.r > 130 and spine.r > spine.b + 30
 
   drag_through(tab, [(0.0, 0.15)])
-  expect tab.has_text(css(".hint"), "Stroke toward the sun")
+  expect tab.has_text(css(".hint"), "up is noon")
   wait(2s)
   tab.reload()
   wait(500ms)
-  expect tab.has_text(css(".hint"), "Stroke toward the sun")
+  expect tab.has_text(css(".hint"), "up is noon")
 
   tab.click("Artist")
   tab.click("Let her")

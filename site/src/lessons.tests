@@ -23,7 +23,9 @@ fn is_near(flake: Flake, point: Vec2, radius: F32) -> Bool {
 fn combed_through(point: Vec2, heading: Vec2) -> List<Flake> {
   panes = peacock.panes()
   nearby = pour.flakes(panes, :display).filter(flake => is_near(flake, point, 0.1))
-  var world = World(Studio(panes, nearby), 0)
+
+  // The light is kept ahead of the stroke, since a press on it would drag it and comb nothing.
+  var world = World(Studio(panes, nearby), plane.bearing_of(heading))
   world.obey(:press(point - heading * 0.15, Kit {}))
   world.obey(:drag(point + heading * 0.15))
   world.obey(:lift)

@@ -4,7 +4,7 @@ import ./plane
 import ./stroke { Kit }
 
 pub table Stage | caption: Str {
-  sundial       | "The artist combs each feather outward, so that it will flash when the sun is behind it."
+  sundial       | "The artist combs each feather outward: left for dawn, up for noon and right for dusk."
   curing        | "She cures three eyes with the lamp. Nothing can move those flakes now."
   reworking     | "She reworks the feathers around them with the magnet, and the cured eyes stay as they were."
   banding       | "A long sweep of the magnet leaves bands, which will ripple as the light moves."

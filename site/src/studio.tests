@@ -37,7 +37,7 @@ fn percent_flashing(studio: Studio, point: Vec2, hour: Int, radius: F32 = 0.03) 
   near.count(flake => mirror.flash(flake.lean, light) > 0) * 100 / near.size
 }
 
-test "combed flakes flash when the light is where the comb was going, and not otherwise" {
+test "combed flakes flash at the hour of the stroke's direction, and not otherwise" {
   set_time_limit(5m)
   (hour, heading) = each((6, vec2(-1, 0)), (15, vec2(0.7, -0.7)), (0, vec2(0, 1)))
   var studio = new_studio(:display)
