@@ -83,3 +83,14 @@ test "the artist works on while the sun is dragged, and gives way to a press on 
   world.obey(:press(vec2(0, 0), Kit { tool: :magnet }))
   expect world.artist is none and world.stroke?.kit.tool == :magnet
 }
+
+test "the gold ring is at midnight while the comb goes slowly down" {
+  var world = new_world()
+  world.obey(:press(vec2(0, 0), Kit {}))
+  for k in 1..=40 {
+    world.obey(:drag(vec2(0, F32(k) * 0.005)))
+    world.step(false)
+  }
+
+  expect world.cursor().map(cursor => sky.minute_at(plane.bearing_of(cursor.heading))) == 0
+}
