@@ -2,46 +2,32 @@
 import shading { Vec2, vec2 }
 import test_tabs { css }
 import ./flake { Flake }
-import ./mirror
-import ./peacock
+import ./hand {
+  Anywhere, CombSize, Minute, Pace, brightest_minute, flakes_near, minutes_apart, percent_flashing,
+  point_of, world_around,
+}
 import ./plane
-import ./pour
 import ./routine { Stage }
-import ./sky { Sky }
+import ./sky
 import ./stroke { Kit }
-import ./studio { Studio }
 import ./touch { Tool }
-import ./world { World }
 
 const leftmost_eye = vec2(-0.858, 0)
 
-fn is_near(flake: Flake, point: Vec2, radius: F32) -> Bool {
-  (plane.point_of(flake.spot) - point).length() < radius
-}
-
 // The flakes along the middle of a straight stroke through a point, once the comb has gone.
 fn combed_through(point: Vec2, heading: Vec2) -> List<Flake> {
-  panes = peacock.panes()
-  nearby = pour.flakes(panes, :display).filter(flake => is_near(flake, point, 0.1))
-
-  // The light is kept ahead of the stroke, since a press on it would drag it and comb nothing.
-  var world = World(Studio(panes, nearby), plane.bearing_of(heading))
+  var world = world_around(point, heading)
   world.obey(:press(point - heading * 0.15, Kit {}))
   world.obey(:drag(point + heading * 0.15))
   world.obey(:lift)
   while world.stroke is not none { world.step(false) }
-  world.studio.glaze.flakes.items().filter(flake => is_near(flake, point, 0.03))
-}
-
-fn percent_flashing(flakes: [Flake], hour: Int) -> Int {
-  light = Sky(sky.bearing_at(hour * 60), 0).catch_lean
-  flakes.count(flake => mirror.flash(flake.lean, light) > 0) * 100 / flakes.size
+  flakes_near(world, point, 0.03)
 }
 
 test "a stroke at the morning sun sets the leftmost eye for noon, so the hint doesn't ask for one" {
   to_sun = (sky.light_at(sky.bearing_at(9 * 60)) - leftmost_eye).normalize_or_zero()
   flakes = combed_through(leftmost_eye, to_sun)
-  expect percent_flashing(flakes, 9) < 20 and percent_flashing(flakes, 12) > 80
+  expect percent_flashing(flakes, 9 * 60) < 20 and percent_flashing(flakes, 12 * 60) > 80
   expect not Tool.comb.hint.contains("toward the sun")
 }
 
@@ -53,13 +39,6 @@ table Lesson | words: Str         | heading: Vec2 | hour: Int {
   down       | "down is midnight" | vec2(0, 1)    | 0
 }
 
-// Any place on the glass, as the number of a flake that's poured there.
-type Anywhere = Int where 0 <= it < pour.flake_count
-
-fn point_of(place: Anywhere) -> Vec2 {
-  plane.point_of(pour.flakes(peacock.panes(), :display)[place].spot)
-}
-
 test "the hint teaches directions that hold anywhere on the glass" (
   lesson: Lesson,
   place: Anywhere,
@@ -67,7 +46,7 @@ test "the hint teaches directions that hold anywhere on the glass" (
   set_time_limit(5m)
   expect Tool.comb.hint.contains(lesson.words)
   flakes = combed_through(point_of(place), lesson.heading)
-  expect percent_flashing(flakes, lesson.hour) >= 80
+  expect percent_flashing(flakes, lesson.hour * 60) >= 80
 }
 
 // The light lies in a different direction from each feather, so it can't be what a stroke aims at.
@@ -96,4 +75,24 @@ test "the help teaches the same directions, and none by where the light is" with
   help = tab.texts(css("dialog p")).join(" ")
   expect sentences_that_aim_at_the_light(help) == []
   expect Lesson.all.all(lesson => help.contains(lesson.words))
+}
+
+test "the gold ring shows when the flakes behind the comb will be brightest" (
+  way: Minute,
+  size: CombSize,
+  pace: Pace,
+) {
+  set_time_limit(5m)
+  (breast, heading, kit) =
+    (vec2(0, 0.15), plane.heading(sky.bearing_at(way)), Kit { size: F32(size) / 10 })
+  var world = world_around(breast, heading)
+  world.obey(:press(breast - heading * kit.radius(), kit))
+  for k in 1..=pace + 10 {
+    world.obey(:drag(breast + heading * (kit.radius() * (min(F32(k) / F32(pace), 1) * 1.3 - 1))))
+    world.step(false)
+  }
+
+  cursor = world.cursor() else panic("the comb is down")
+  ring = sky.minute_at(plane.bearing_of(cursor.heading))
+  expect minutes_apart(ring, brightest_minute(flakes_near(world, breast, kit.radius() * 0.4))) <= 20
 }

@@ -1,0 +1,63 @@
+// Helpers for the tests that draw strokes of the comb, and look at the flakes afterward.
+import shading { Vec2 }
+import ./flake { Flake }
+import ./mirror
+import ./peacock
+import ./plane
+import ./pour
+import ./sky { Sky }
+import ./studio { Studio }
+import ./world { World }
+
+// Any place on the glass, as the number of a flake that's poured there.
+pub type Anywhere = Int where 0 <= it < pour.flake_count
+
+pub type Minute = Int where 0 <= it < sky.minutes_in_day
+
+// The comb's size in tenths, as the slider gives it.
+pub type CombSize = Int where 3 <= it <= 25
+
+// How many steps a hand takes over a straight line.
+pub type Pace = Int where 1 <= it <= 40
+
+pub fn point_of(place: Anywhere) -> Vec2 {
+  plane.point_of(pour.flakes(peacock.panes(), :display)[place].spot)
+}
+
+fn is_near(flake: Flake, point: Vec2, radius: F32) -> Bool {
+  (plane.point_of(flake.spot) - point).length() < radius
+}
+
+// This has only the flakes near a point, which is much quicker. The light is kept ahead of a stroke
+// with this heading, since a press on the light would drag it and comb nothing.
+pub fn world_around(point: Vec2, heading: Vec2, radius: F32 = 0.2) -> World {
+  panes = peacock.panes()
+  nearby = pour.flakes(panes, :display).filter(flake => is_near(flake, point, radius))
+  World(Studio(panes, nearby), plane.bearing_of(heading))
+}
+
+pub fn flakes_near(world: World, point: Vec2, radius: F32) -> List<Flake> {
+  world.studio.glaze.flakes.items().filter(flake => is_near(flake, point, radius))
+}
+
+pub fn percent_flashing(flakes: [Flake], minute: Int) -> Int {
+  light = Sky(sky.bearing_at(minute), 0).catch_lean
+  flakes.count(flake => mirror.flash(flake.lean, light) > 0) * 100 / flakes.size
+}
+
+// Tries every minute of the day. A flake is drawn as bright as the square of its flash.
+pub fn brightest_minute(flakes: [Flake]) -> Int {
+  var best = 0, most = 0
+  for minute in 0..sky.minutes_in_day {
+    light = Sky(sky.bearing_at(minute), 0).catch_lean
+    brightness = flakes.sum(flake => Int(mirror.flash(flake.lean, light)).pow(2))
+    if brightness > most { (best, most) = (minute, brightness) }
+  }
+
+  best
+}
+
+pub fn minutes_apart(one: Int, other: Int) -> Int {
+  later = (one - other).floor_mod(sky.minutes_in_day)
+  min(later, sky.minutes_in_day - later)
+}
