@@ -47,12 +47,14 @@ pub fn Touch.sideways(self, point: Vec2) -> F32 {
   (@to - @from).normalize_or_zero().cross(point - @to)
 }
 
+// How much of the way round the comb brings a flake. It's the distance that turns them, so a comb
+// that's held still does nothing.
+pub fn Touch.comb_share(self) -> F32 { 1 - exp((@to - @from).length() * -4.5 / @radius) }
+
 // The flakes are turned to face the way that the comb goes, with a slight groove for each tooth.
-// It's the distance that turns them, so a comb that's held still does nothing.
 fn Touch.comb_pull(self, point: Vec2) -> (Vec2, F32) {
-  travel = @to - @from
   groove = sin(@sideways(point) * (tau / tooth_spacing)) * 0.14
-  (leaning.toward(plane.bearing_of(travel) + groove), 1 - exp(travel.length() * -4.5 / @radius))
+  (leaning.toward(plane.bearing_of(@to - @from) + groove), @comb_share())
 }
 
 // ## The magnet

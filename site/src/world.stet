@@ -44,7 +44,7 @@ pub fn World.sky(self) -> Sky { Sky(@bearing, F32(@time)) }
 pub fn World.cursor(self) -> Cursor? {
   stroke = @stroke else return @artist.map(artist => artist.cursor())
   (tool, radius) = (stroke.kit.tool, stroke.kit.radius())
-  Cursor { tool, at: stroke.at, radius, heading: stroke.heading, is_down: true }
+  Cursor { tool, at: stroke.at, radius, heading: stroke.heading(), is_down: true }
 }
 
 pub fn World.is_on_light(self, point: Vec2) -> Bool {
