@@ -5,8 +5,8 @@ import ./flake { Flake, Lean }
 import ./keepsake
 import ./plane
 import ./viewer {
-  brightness, cured_count, drag_through, mean_color, open_first_visit, open_window, pixel_of,
-  point_to, show, show_at,
+  arrow_bearings, brightness, cured_count, drag_through, mean_color, open_first_visit, open_window,
+  pixel_of, point_to, show, show_at,
 }
 
 with test_tabs
@@ -88,6 +88,34 @@ test "while the comb moves, a gold ring shows where the light will have to be" {
   show(tab)
   (ring, middle) = (mean_color(tab, 1.2, -0.045), mean_color(tab, 1.2, 0))
   expect ring.r > middle.r + 40
+}
+
+test "the arrow follows the clock round the waiting comb, by day and night, wherever that is" {
+  set_time_limit(15m)
+  tab = open_window()
+  tab.click("Hold the light still")
+  for (hour, x, y, degrees) in [
+    (9, -0.858, 0.0, 315), (12, 0.743, -0.429, 0), (6, 0.0, 0.15, 270), (12, 0.0, 0.15, 0),
+    (18, 0.0, 0.15, 90), (0, 0.0, 0.15, 180),
+  ] {
+    point_to(tab, x, y)
+    show_at(tab, hour)
+    expect arrow_bearings(tab, x, y) == [degrees]
+  }
+
+  tab.press("l")
+  show(tab)
+  expect arrow_bearings(tab, 0, 0.15) == []
+}
+
+test "the arrow shows at the closest zoom, where the comb's rim is off the canvas" {
+  set_time_limit(15m)
+  tab = open_window()
+  while tab.is_enabled("Zoom in") { tab.click("Zoom in") }
+  point_to(tab, 0, -0.31)
+  show_at(tab, 0)
+  quarter = tab.bounding_box(css("canvas")).height / 4
+  expect arrow_bearings(tab, 0, -0.31, pixels: quarter) == [180]
 }
 
 test "two combed feathers light up in turn, each at the hour that it was combed for" {

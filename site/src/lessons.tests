@@ -1,6 +1,8 @@
 // What the page teaches about the comb, and whether it's true.
 import shading { Vec2, vec2 }
 import test_tabs { css }
+import ./arrow
+import ./cursor { Cursor }
 import ./flake { Flake }
 import ./hand {
   Anywhere, CombSize, Minute, Pace, brightest_minute, flakes_near, minutes_apart, percent_flashing,
@@ -11,16 +13,17 @@ import ./routine { Stage }
 import ./sky
 import ./stroke { Kit }
 import ./touch { Tool }
+import ./view { View }
 
 const leftmost_eye = vec2(-0.858, 0)
 
-// The flakes along the middle of a straight stroke through a point, once the comb has gone.
+// The flakes along the middle of a straight stroke through a point, once the glaze is still.
 fn combed_through(point: Vec2, heading: Vec2) -> List<Flake> {
   var world = world_around(point, heading)
   world.obey(:press(point - heading * 0.15, Kit {}))
   world.obey(:drag(point + heading * 0.15))
   world.obey(:lift)
-  while world.stroke is not none { world.step(false) }
+  while not world.is_at_rest() { world.step(false) }
   flakes_near(world, point, 0.03)
 }
 
@@ -47,6 +50,17 @@ test "the hint teaches directions that hold anywhere on the glass" (
   expect Tool.comb.hint.contains(lesson.words)
   flakes = combed_through(point_of(place), lesson.heading)
   expect percent_flashing(flakes, lesson.hour * 60) >= 80
+}
+
+test "a stroke the way that the arrow points flashes now, anywhere on the glass" (
+  now: Minute,
+  place: Anywhere,
+) {
+  set_time_limit(5m)
+  comb = Cursor { tool: :comb, at: point_of(place), radius: Tool.comb.reach }
+  mark = arrow.on_rim(comb, sky.bearing_at(now), View(720, 400)) else panic("no arrow")
+  flakes = combed_through(comb.at, (mark.at - comb.at).normalize_or_zero())
+  expect percent_flashing(flakes, now) >= 80
 }
 
 // The light lies in a different direction from each feather, so it can't be what a stroke aims at.

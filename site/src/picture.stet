@@ -4,6 +4,7 @@ import graphics { Frame, RenderPass, Texture }
 import math { tau }
 import shading { Rgb, Vec2, black, direction, exp, gray, smoothstep, transparent, vec2 }
 import ./arch
+import ./arrow
 import ./cursor { Cursor }
 import ./glaze { Glaze }
 import ./glitter
@@ -29,10 +30,13 @@ pub fn Painter.draw(edit self, canvas: HTMLCanvasElement, glaze: Glaze, sight: S
   })
 
   glow = draw_glow(edit frame, scene)
+  mark = if sight.cursor is some(cursor) { arrow.on_rim(cursor, sky.bearing, view) } else { none }
   frame.render_to_screen(black, (edit pass) => pass.fill(pixel => {
     point = view.point_at(pixel.uv)
-    light = pool.over(scene, point, view, sky) + glow.sample(pixel.uv).rgb()
-    develop(if sight.cursor is some(cursor) { cursor.over(light, point, view) } else { light })
+    var light = pool.over(scene, point, view, sky) + glow.sample(pixel.uv).rgb()
+    if sight.cursor is some(cursor) { light = cursor.over(light, point, view) }
+    if mark is some(seen) { light = seen.over(light, point, view) }
+    develop(light)
   }))
 }
 

@@ -9,7 +9,7 @@ import ./plane
 
 // `reach` is the tool's radius at its usual size.
 pub table Tool | label: Str | reach: F32 | hint: Str {
-  comb         | "Comb"     | 0.085      | "A stroke's direction sets the hour. On any feather, left is dawn, up is noon, right is dusk and down is midnight."
+  comb         | "Comb"     | 0.085      | "Stroke the way the arrow points to flash now. On any feather, left is dawn, up is noon, right is dusk and down is midnight."
   magnet       | "Magnet"   | 0.27       | "Hold or drag the magnet to tip the flakes up in curved bands."
   lamp         | "Lamp"     | 0.07       | "The lamp cures the glaze for good. What it has shone on will never move again."
 }

@@ -1,5 +1,5 @@
 // The part of the window that the canvas shows.
-import shading { Camera2d, Vec2, saturate, vec2 }
+import shading { Camera2d, Vec2, saturate, sign, vec2 }
 import extra/zoomable/zoom { Zoom }
 
 // The canvas shows at least this much, around this point, until it's zoomed in.
@@ -21,6 +21,18 @@ pub fn View.new(width: Int, height: Int, zoom: Zoom = Zoom.new()) -> View {
 pub fn View.point_at(self, uv: Vec2) -> Vec2 { @camera.top_left + uv * @camera.size }
 
 pub fn View.uv_of(self, point: Vec2) -> Vec2 { (point - @camera.top_left) / @camera.size }
+
+// The nearest point that's on the canvas, and at least `margin` from its edges.
+pub fn View.nearest_to(self, point: Vec2, margin: F32 = 0) -> Vec2 {
+  point.max(@camera.top_left + margin).min(@camera.top_left + @camera.size - margin)
+}
+
+// How far it is from a point to the canvas's edge, going by this heading.
+pub fn View.room_ahead(self, point: Vec2, heading: Vec2) -> F32 {
+  from_middle = point - @point_at(vec2(0.5, 0.5))
+  room = (@camera.size / 2 - from_middle * heading.map(sign)) / (heading.abs() + 1e-6)
+  min(room.x, room.y)
+}
 
 // How much of a pixel a shape covers, when the pixel's center is this far inside it.
 pub fn View.coverage(self, inside: F32) -> F32 { saturate(inside / @pixel + 0.5) }

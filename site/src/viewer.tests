@@ -80,3 +80,14 @@ pub fn cured_count(tab: BrowserTab) -> Int {
   (_, some(rest)) = tab.texts(css(".title p"))[0].cut_text("100,000 flakes ") else panic("no count")
   rest.replace(",", "").replace(" cured", "").to_int() else panic("no number")
 }
+
+// The bearings in degrees, out of eight, at which the arrow's yellow lies this many pixels from a
+// place on the canvas.
+pub fn arrow_bearings(tab: BrowserTab, x: F64, y: F64, pixels: F64 = 24.0) -> List<Int> {
+  (column, row) = pixel_of(tab, x, y)
+  List.filled_by(8, k => k * 45).filter(degrees => {
+    angle = F64(degrees).to_radians()
+    color = tab.color_at(css("canvas"), column + angle.sin() * pixels, row - angle.cos() * pixels)
+    color.r > 245 and 215 < color.g < 245 and color.b < 100
+  })
+}
