@@ -45,12 +45,17 @@ pub fn percent_flashing(flakes: [Flake], minute: Int) -> Int {
   flakes.count(flake => mirror.flash(flake.lean, light) > 0) * 100 / flakes.size
 }
 
-// Tries every minute of the day. A flake is drawn as bright as the square of its flash.
+// A flake is drawn about as bright as the square of its flash.
+pub fn shine(flakes: [Flake], minute: Int) -> Int {
+  light = Sky(sky.bearing_at(minute), 0).catch_lean
+  flakes.sum(flake => Int(mirror.flash(flake.lean, light)).pow(2))
+}
+
+// Tries every minute of the day.
 pub fn brightest_minute(flakes: [Flake]) -> Int {
   var best = 0, most = 0
   for minute in 0..sky.minutes_in_day {
-    light = Sky(sky.bearing_at(minute), 0).catch_lean
-    brightness = flakes.sum(flake => Int(mirror.flash(flake.lean, light)).pow(2))
+    brightness = shine(flakes, minute)
     if brightness > most { (best, most) = (minute, brightness) }
   }
 

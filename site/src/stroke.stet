@@ -14,7 +14,7 @@ pub fn Kit.radius(self) -> F32 { @tool.reach * @size }
 pub type Stroke {
   pub readonly kit: Kit,
   pub readonly at: Vec2,
-  course: Vec2 = Vec2.zero(),
+  pub readonly course: Vec2 = Vec2.zero(),
   aim: Vec2,
   piece: u32 = peacock.no_piece,
   is_held: Bool = true,

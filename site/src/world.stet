@@ -1,6 +1,7 @@
 // The work and the light together, and what a person can do to each.
 import shading { Vec2 }
 import ./artist { Artist }
+import ./combing { Combing }
 import ./cursor { Cursor }
 import ./glaze { keeps_every_count, keeps_what_is_cured }
 import ./plane
@@ -22,10 +23,12 @@ pub type Order =
   | call_artist
   | dismiss_artist
 
+// `combing` is the move that a comb made in the last step, if one did.
 pub type World {
   pub readonly studio: Studio,
   pub readonly stroke: Stroke? = none,
   pub readonly artist: Artist? = none,
+  pub readonly combing: Combing? = none,
   pub readonly bearing: F32,
   is_light_held: Bool = false,
   time: F64 = 0.0,
@@ -94,8 +97,10 @@ pub fn World.step(edit self, is_day_passing: Bool) {
 }
 
 fn World.next_touch(edit self) -> Touch? {
+  @combing = none
   var stroke = try @stroke.take()
   touch = stroke.advance()
+  if touch.tool == :comb and touch.to != touch.from { @combing = Combing { touch, course: stroke.course } }
   if not stroke.is_over() { @stroke = stroke }
   touch
 }
