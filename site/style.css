@@ -16,6 +16,9 @@ canvas.on-light { cursor: grab; }
 .title h1 { margin: 0; font-size: 1.45rem; font-weight: 400; line-height: 1.15; color: #efd9a8; }
 .title p { margin: 0.2rem 0 0; font-size: 0.85rem; color: #b9ad97; font-variant-numeric: tabular-nums; }
 
+.combed { position: absolute; top: 1rem; right: 1rem; margin: 0; padding: 0.25rem 0.7rem; border-radius: 1rem; pointer-events: none; color: #d8cdb6; background: #07090cb0; }
+.combed strong { color: #efd9a8; font-variant-numeric: tabular-nums; }
+
 .bar { padding: 0.55rem 0.75rem 0.45rem; background: #07090c; border-top: 1px solid #2a2417; }
 .groups { display: flex; flex-wrap: wrap; justify-content: center; gap: 0.4rem 2rem; }
 .group { display: flex; align-items: center; gap: 0.5rem; }

@@ -8,7 +8,7 @@ import widgets/toasts
 import widgets/tooltips
 import ./bench
 import ./chart { Pane }
-import ./controls { Controls }
+import ./controls { Controls, clock_face }
 import ./help
 import ./peacock
 import ./picture { Painter, Sight }
@@ -50,6 +50,7 @@ task play {
 
   // Whatever was done while there was no picture to see is dropped.
   _ = bench.take_orders()
+  bench.forget_hour()
 
   var last_frame = await Window.next_frame(), unspent = step_seconds / 4.0
   loop {
@@ -74,6 +75,7 @@ fn take_input(edit world: World, panes: [Pane]) {
   for order in bench.take_orders() { world.obey(order) }
   if bench.take_fresh_pattern() is some(pattern) {
     world.start_over(Studio(panes, pour.flakes(panes, pattern)))
+    bench.forget_hour()
     take_stock(world)
   }
 }
@@ -82,6 +84,7 @@ fn take_input(edit world: World, panes: [Pane]) {
 fn step(edit world: World) {
   (was_at_rest, was_curing) = (world.is_at_rest(), world.is_curing())
   world.step(bench.is_day_passing)
+  if world.combing is some(move) { bench.name_hour(move.sample(world.studio.glaze)) }
   has_cured = was_curing and not world.is_curing()
   if has_cured or (world.is_at_rest() and not was_at_rest) { take_stock(world) }
 }
@@ -126,6 +129,9 @@ view Page() {
           "{pour.flake_count.with_commas()} flakes" <br/> "{bench.cured_count.with_commas()} cured"
         </p>
       </header>
+      if bench.combed_minute is some(minute) {
+        <p class="combed">"Combed for " <strong>{clock_face(minute)}</strong></p>
+      }
       if @has_gpu == false { <p class="notice">"This page needs WebGPU."</p> }
     </div>
     <Controls/>

@@ -5,8 +5,8 @@ import ./flake { Flake, Lean }
 import ./keepsake
 import ./plane
 import ./viewer {
-  arrow_bearings, brightness, cured_count, drag_through, mean_color, open_first_visit, open_window,
-  pixel_of, point_to, show, show_at,
+  arrow_bearings, brightness, cured_count, drag_through, mean_color, named_hours, open_first_visit,
+  open_window, pixel_of, point_to, show, show_at,
 }
 
 with test_tabs
@@ -116,6 +116,106 @@ test "the arrow shows at the closest zoom, where the comb's rim is off the canva
   show_at(tab, 0)
   quarter = tab.bounding_box(css("canvas")).height / 4
   expect arrow_bearings(tab, 0, -0.31, pixels: quarter) == [180]
+}
+
+test "at 09:00 the leftmost eye is lit by a stroke along the arrow, and one straight up names noon" {
+  set_time_limit(15m)
+  tab = open_window()
+  tab.click("Hold the light still")
+  drag_through(tab, [(-0.858, 0.12), (-0.858, -0.12)])
+  expect named_hours(tab) == ["12:00"]
+  show_at(tab, 9)
+  dark = brightness(tab, -0.858, 0)
+  show_at(tab, 12)
+  expect brightness(tab, -0.858, 0) > dark + 100
+
+  drag_through(tab, [(-0.758, 0.1), (-0.958, -0.1)])
+  expect named_hours(tab) == ["09:00"]
+  show_at(tab, 9)
+  expect brightness(tab, -0.858, 0) > dark + 100
+}
+
+test "the hour is named during a stroke, and stays until the comb next moves through the glaze" {
+  set_time_limit(15m)
+  tab = open_window()
+  drag_through(tab, [(0.0, 0.15)])
+  expect named_hours(tab) == []
+
+  point_to(tab, 0, 0)
+  tab.pointer_down()
+  point_to(tab, 0, 0.2)
+  wait(300ms)
+  expect named_hours(tab) == ["00:00"]
+  point_to(tab, -0.3, 0.2)
+  wait(300ms)
+  tab.pointer_up()
+  expect named_hours(tab) == ["06:00"]
+
+  // A still press, a stroke through the sky, the clock and picking the comb again all leave it.
+  drag_through(tab, [(0.5, -0.5)])
+  drag_through(tab, [(1.3, -0.2), (1.3, -0.6)])
+  tab.type("Time of day", "720")
+  tab.click("Comb")
+  wait(200ms)
+  expect named_hours(tab) == ["06:00"]
+}
+
+test "the hour goes when another tool is picked, even in the middle of a stroke" {
+  set_time_limit(15m)
+  tab = open_window()
+  drag_through(tab, [(0.0, 0.0), (0.0, 0.2)])
+  expect named_hours(tab) == ["00:00"]
+  for key in ["m", "c"] { tab.press(key) }
+  expect named_hours(tab) == []
+
+  point_to(tab, 0, 0.2)
+  tab.pointer_down()
+  point_to(tab, 0, -0.2)
+  wait(100ms)
+  tab.press("l")
+  tab.pointer_up()
+  wait(500ms)
+  expect named_hours(tab) == []
+}
+
+test "the hour goes with its peacock, or with the GPU in the middle of a stroke" {
+  set_time_limit(15m)
+  tab = open_window()
+  drag_through(tab, [(0.0, 0.0), (0.0, 0.2)])
+  expect named_hours(tab) == ["00:00"]
+  for label in ["New peacock", "Uncombed"] { tab.click(label) }
+  wait(200ms)
+  expect named_hours(tab) == []
+
+  point_to(tab, 0, 0.2)
+  tab.pointer_down()
+  point_to(tab, 0, -0.2)
+  wait(200ms)
+  expect named_hours(tab) == ["12:00"]
+  tab.lose_gpu(missing_for: 1s)
+  tab.pointer_up()
+  wait(3s)
+  expect named_hours(tab) == []
+  drag_through(tab, [(0.0, 0.0), (0.0, 0.2)])
+  expect named_hours(tab) == ["00:00"]
+}
+
+test "on a phone, zoomed in on the head at 18:00, the arrow and the hour both show" {
+  set_time_limit(15m)
+  tab = open_window()
+  tab.resize(360, 700)
+  tab.click("Hold the light still")
+  for _ in 0..2 { tab.click("Zoom in") }
+  drag_through(tab, [(-0.3, -0.31), (0.3, -0.31)])
+  expect named_hours(tab) == ["18:00"]
+  box = tab.bounding_box(css(".combed"))
+  expect 0 <= box.x <= 360 - box.width and not box.overlaps(tab.bounding_box(css(".title")))
+
+  // The arrow is there while the comb is down, too.
+  point_to(tab, 0, -0.31)
+  tab.pointer_down()
+  show_at(tab, 18)
+  expect arrow_bearings(tab, 0, -0.31, pixels: 56.0) == [90]
 }
 
 test "two combed feathers light up in turn, each at the hour that it was combed for" {
@@ -358,10 +458,12 @@ test "one flake among dark neighbors flashes at its own hour alone" {
   expect mean_color(tab, 0, 0.15).r < 70
 }
 
-test "what the artist has cured is counted, even if she's sent away in the middle" {
+test "the artist's hours are named, and what she has cured is counted even if she's sent away" {
   set_time_limit(15m)
   tab = open_first_visit()
+  expect becomes_true(5s, () => named_hours(tab) == ["06:00"])
   expect becomes_true(30s, () => tab.has_text(css(".hint"), "She cures three eyes"))
+  expect named_hours(tab) == []
   wait(900ms)
   tab.click("Artist")
   wait(2s)

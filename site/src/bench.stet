@@ -1,6 +1,7 @@
 // What the person has chosen and asked for. The frame loop in app.stet collects it from here.
 import gpu
 import shading { Vec2 }
+import ./combing { Sample }
 import ./cursor { Cursor }
 import ./flake { Flake }
 import ./patterns { Pattern }
@@ -18,6 +19,7 @@ pub var minute = 9 * 60
 pub var is_on_light = false
 pub var cured_count = 0
 pub var artist_stage: Stage? = none
+pub var combed_minute: Int? = none
 
 var orders: List<Order> = []
 var fresh_pattern: Pattern? = none
@@ -36,6 +38,21 @@ pub fn follow(world: World, pointer: Vec2?) {
   @is_on_light = (world.stroke is none or world.artist is not none)
     and pointer is some(point)
     and world.is_on_light(point)
+
+  // The tool in hand may not be the one that's picked, as when it's the artist's.
+  if (world.cursor()?.tool else @kit.tool) != :comb { forget_hour() }
+}
+
+// No sample is skipped, since a quick stroke may only be in the glaze for one step.
+pub action name_hour(take sample: Sample) {
+  overlap if running
+
+  if await sample.minute() is some(found) { @combed_minute = found }
+}
+
+pub fn forget_hour() {
+  name_hour.stop()
+  @combed_minute = none
 }
 
 pub action count_cured(flakes: gpu.Buffer<Flake>) {
@@ -58,6 +75,7 @@ pub fn cursor(world: World, pointer: Vec2?) -> Cursor? {
 
 pub fn pick(tool: Tool) {
   @kit.tool = tool
+  if tool != :comb { forget_hour() }
   ask(:dismiss_artist)
 }
 

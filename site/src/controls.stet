@@ -91,7 +91,7 @@ view Clock() {
 }
 
 // The minutes go by too quickly to read, so they're shown in tens.
-fn clock_face(minute: Int) -> Text { "{(minute / 60).zero_pad(2)}:{minute % 60 / 10}0" }
+pub fn clock_face(minute: Int) -> Text { "{(minute / 60).zero_pad(2)}:{minute % 60 / 10}0" }
 
 expect clock_face(9 * 60 + 7) == "09:00" and clock_face(1439) == "23:50"
 

@@ -46,7 +46,7 @@ pub view Help() {
         "Each flake is a tiny mirror, and its angle decides the hour when it flashes. The direction of a stroke sets that hour, and means the same all over the peacock: left is dawn, up is noon, right is dusk and down is midnight, when the lantern shines."
       </p>
       <p>
-        "The yellow arrow at the comb's rim shows which way to stroke for the present hour. While you comb, a gold ring shows where the light will have to be."
+        "The yellow arrow at the comb's rim shows which way to stroke for the present hour. While you comb, the page names the hour that you're setting, and a gold ring shows where the light will have to be."
       </p>
       <p>
         "The magnet makes bands that ripple as the light moves. The lamp cures flakes for good, so that you can rework the rest. Cured flakes look violet while a tool is near."

@@ -91,3 +91,5 @@ pub fn arrow_bearings(tab: BrowserTab, x: F64, y: F64, pixels: F64 = 24.0) -> Li
     color.r > 245 and 215 < color.g < 245 and color.b < 100
   })
 }
+
+pub fn named_hours(tab: BrowserTab) -> List<Text> { tab.texts(css(".combed strong")) }
