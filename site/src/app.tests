@@ -365,6 +365,9 @@ test "a day of moving light leaves every flake on the GPU as it was" {
 
   tab.type("Time of day", "720")
   drag_through(tab, [(0.0, -1.125), (0.5, -0.3), (0.0, 0.2), (-0.5, -0.3)])
+
+  // The comb waits over the glass meanwhile, and its arrow goes round.
+  point_to(tab, 0, 0.15)
   for hour in 0..24 {
     tab.type("Time of day", "{hour * 60}")
     wait(500ms)

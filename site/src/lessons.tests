@@ -63,6 +63,14 @@ test "a stroke the way that the arrow points flashes now, anywhere on the glass"
   expect percent_flashing(flakes, now) >= 80
 }
 
+test "one direction lights the breast and the outer feathers alike" {
+  (hour, heading) = each((9, vec2(-0.707, -0.707)), (12, vec2(0, -1)), (0, vec2(0, 1)))
+  place = each(leftmost_eye, vec2(0, 0.15), vec2(0.743, -0.429))
+  flakes = combed_through(place, heading)
+  expect percent_flashing(flakes, hour * 60) >= 80
+  expect minutes_apart(brightest_minute(flakes), hour * 60) <= 20
+}
+
 // The light lies in a different direction from each feather, so it can't be what a stroke aims at.
 fn sentences_that_aim_at_the_light(text: Str) -> List<Text> {
   var found = List<Text>()

@@ -100,7 +100,10 @@ fn World.next_touch(edit self) -> Touch? {
   @combing = none
   var stroke = try @stroke.take()
   touch = stroke.advance()
-  if touch.tool == :comb and touch.to != touch.from { @combing = Combing { touch, course: stroke.course } }
+  if touch.tool == :comb and touch.to != touch.from {
+    @combing = Combing { touch, course: stroke.course }
+  }
+
   if not stroke.is_over() { @stroke = stroke }
   touch
 }
