@@ -29,7 +29,9 @@ pub data Place {
   local: Vec2 = Vec2.zero(),
 }
 
-pub fn Place.pane(self) -> Pane {
+// Which outline a point is in: a vane, an eye, a pupil or a part of the bird. What lies in front
+// may cut an outline into several panes.
+pub fn Place.outline(self) -> u32 {
   if @part == :outside or min(@depth, @to_wire) < flake_margin { return chart.no_pane }
   @piece *% 3 +% match @part {
     :eye => 1
@@ -38,7 +40,12 @@ pub fn Place.pane(self) -> Pane {
   }
 }
 
-pub fn piece_of(pane: Pane) -> u32 { pane / 3 }
+// An outline's first pane has the outline's own number, and each further one adds this.
+const outline_limit: u32 = 512
+
+pub fn outline_of(pane: Pane) -> u32 { pane % outline_limit }
+
+pub fn piece_of(pane: Pane) -> u32 { outline_of(pane) / 3 }
 
 pub fn place_at(point: Vec2) -> Place {
   var found = Place { depth: 1 }
@@ -171,5 +178,30 @@ pub fn cell_center(cell: Int) -> Vec2 {
 pub fn panes() -> List<Pane> {
   claim result.size == chart.cell_count
 
-  List.filled_by(chart.cell_count, cell => place_at(cell_center(cell)).pane())
+  outlines = List.filled_by(chart.cell_count, cell => place_at(cell_center(cell)).outline())
+  var found = List.filled(chart.cell_count, chart.no_pane), panes_in = Map<u32, u32>()
+  for cell, outline in outlines {
+    if outline == chart.no_pane or found[cell] != chart.no_pane { continue }
+    edit earlier = panes_in.get_or_insert(outline, 0)
+    flood(edit found, outlines, cell, outline + earlier * outline_limit)
+    earlier += 1
+  }
+
+  found
+}
+
+// Gives this number to all the glass that's joined to a cell. Corners count, since a thin rim of an
+// eye crosses the grid that way. No glass reaches the chart's edge.
+fn flood(edit found: [Pane], outlines: [u32], start: Int, pane: Pane) {
+  var to_visit: List<Int> = [start]
+  found[start] = pane
+  while to_visit.pop() is some(cell) {
+    for middle in [cell - chart.columns, cell, cell + chart.columns] {
+      for next in middle - 1..=middle + 1 {
+        if outlines[next] != outlines[start] or found[next] != chart.no_pane { continue }
+        found[next] = pane
+        to_visit.push(next)
+      }
+    }
+  }
 }

@@ -1,19 +1,28 @@
 import ./mirror
 
-test "every pane gets its share of the flakes, and none lands in the lead" {
+test "every outline gets its share of the flakes, and none lands in the lead" {
   panes = peacock.panes()
-  var counts = Map<Pane, Int>(), areas = Map<Pane, Int>()
-  for flake in flakes(panes, :display) {
-    counts.get_or_insert(chart.pane_at(panes, flake.spot), 0) += 1
-  }
+  outlines = panes.map(peacock.outline_of)
+  var counts = Map<u32, Int>(), areas = Map<u32, Int>()
+  for flake in flakes(panes, :display) { counts.get_or_insert(outlines[flake.spot.cell()], 0) += 1 }
 
-  for pane in panes.filter(pane => pane != chart.no_pane) { areas.get_or_insert(pane, 0) += 1 }
+  for outline in outlines.filter(it => it != chart.no_pane) { areas.get_or_insert(outline, 0) += 1 }
 
   expect not counts.has(chart.no_pane) and counts.size == areas.size
   whole_area = areas.values().sum()
-  for pane, area in areas {
+  for outline, area in areas {
     fair = area * flake_count / whole_area
-    expect fair * 3 / 4 <= (counts.get(pane) else 0) <= fair * 5 / 4
+    expect fair * 3 / 4 <= (counts.get(outline) else 0) <= fair * 5 / 4
+  }
+}
+
+// Some panes are a single cell, so their share can't be within a quarter of their area's.
+test "every cell of glass gets a flake or two, so that no pane is empty" {
+  panes = peacock.panes()
+  var counts = List.filled(panes.size, 0)
+  for flake in flakes(panes, :display) { counts[flake.spot.cell()] += 1 }
+  for cell, count in counts {
+    expect if panes[cell] == chart.no_pane { count == 0 } else { count is 1 | 2 }
   }
 }
 

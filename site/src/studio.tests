@@ -90,6 +90,22 @@ test "with a mask, only one feather is combed" {
   expect changed == Set.of([piece])
 }
 
+// The crest's stalks cut the feather behind it into several panes.
+test "a mask takes in all the panes of its feather" {
+  var studio = new_studio(:display)
+  (panes, piece) = (peacock.panes(), peacock.place_at(vec2(0, -0.49)).piece)
+  at = vec2(0, -0.43)
+  studio.step(Touch { tool: :lamp, from: at, to: at, radius: 0.17, only_piece: piece })
+  var cured_in = Set<Pane>()
+  for flake in flakes_of(studio) {
+    place = peacock.place_at(peacock.cell_center(flake.spot.cell()))
+    expect flake.is_cured == (place.piece == piece)
+    if flake.is_cured { cured_in.add(chart.pane_at(panes, flake.spot)) }
+  }
+
+  expect cured_in.size == 7
+}
+
 test "long stirring leaves the flakes evenly spread" {
   set_time_limit(5m)
   var studio = new_studio(:display)
