@@ -437,11 +437,16 @@ test "the wheel zooms in" {
 
 // Every flake lies flat but one, which is turned to the noon sun and throws a large star.
 fn peacock_with_one_tipped_flake() -> List<u8> {
-  var flakes = pour.flakes(peacock.panes(), :uncombed)
+  panes = peacock.panes()
+  var flakes = pour.flakes(panes, :uncombed)
   for edit flake in flakes { flake.lean = Lean { x: 0, y: 0 } }
   var serial: u32 = 0
   while chance.share(serial, 7) < 0.99 { serial += 1 }
   spot = plane.spot_of(vec2(0, 0.15))
+
+  // Only the first flakes throw stars, and the breast has to keep its count.
+  in_breast = flakes.find_where(it => chart.pane_at(panes, it.spot) == chart.pane_at(panes, spot))
+  flakes.swap(0, in_breast else panic("the breast is empty"))
   flakes[0] = Flake { serial, color: 0xffff_ffff, spot, lean: Lean { x: 0, y: -1229 } }
   keepsake.encode(flakes)
 }

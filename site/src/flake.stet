@@ -13,6 +13,10 @@ pub data Lean { x: Slope, y: Slope }
 // for its size and shape.
 pub data Flake { serial: u32, color: u32, spot: Spot, lean: Lean, is_cured: Bool = false }
 
+pub spec fn count_in(flakes: [Flake], panes: [Pane], pane: Pane) -> Int {
+  flakes.count(flake => panes.get(flake.spot.cell()) == pane)
+}
+
 // What the tools and the flow would like to do to a flake. They may ask for anything.
 pub data Push { spot: Spot, lean: Lean, cures: Bool }
 

@@ -1,7 +1,7 @@
 // All the flakes in all the panes. They're kept on the GPU, and other modules can only change them
 // by `Glaze.push`, so what's claimed of that holds whatever the tools do.
 import gpu
-import ./chart { Pane, pane_at }
+import ./chart { Pane }
 import ./flake { Flake, Push }
 
 pub type Glaze { pub readonly panes: gpu.Buffer<Pane>, pub readonly flakes: gpu.Buffer<Flake> }
@@ -30,11 +30,11 @@ pub fn Glaze.push(edit self, pushes: gpu.Buffer<Push>) {
 pub spec fn keeps_every_count(before: Glaze, after: Glaze) -> Bool {
   after.panes.items() == before.panes.items()
     and after.flakes.size == before.flakes.size
-    and every pane: Pane { count_in(after, pane) == count_in(before, pane) }
+    and every pane: Pane { after.count_in(pane) == before.count_in(pane) }
 }
 
-spec fn count_in(glaze: Glaze, pane: Pane) -> Int {
-  glaze.flakes.items().count(flake => pane_at(glaze.panes.items(), flake.spot) == pane)
+spec fn Glaze.count_in(self, pane: Pane) -> Int {
+  flake.count_in(@flakes.items(), @panes.items(), pane)
 }
 
 // Each flake that was cured is still cured, in the same place and at the same angle.

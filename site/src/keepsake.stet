@@ -23,19 +23,15 @@ pub fn encode(flakes: [Flake]) -> List<u8> {
   bytes
 }
 
-// This is none unless the bytes are a full peacock, with every flake in a pane.
+// This is none unless the bytes are a full peacock, in which each pane has its exact count.
 pub fn decode(bytes: [u8], panes: [Pane]) -> List<Flake>? {
   require panes.size == chart.cell_count
+  claim if result is some(flakes) { pour.has_every_share(flakes, panes) }
 
   if bytes.le32(0) != version or bytes.size != 4 + pour.flake_count * flake_bytes { return none }
   var flakes = List<Flake>()
-  for at in 4..bytes.size by flake_bytes {
-    flake = try decode_flake(bytes, at)
-    if chart.pane_at(panes, flake.spot) == chart.no_pane { return none }
-    flakes.push(flake)
-  }
-
-  flakes
+  for k in 0..pour.flake_count { flakes.push(try decode_flake(bytes, 4 + k * flake_bytes)) }
+  if pour.are_shared_out(flakes, panes) { flakes } else { none }
 }
 
 fn decode_flake(bytes: [u8], at: Size) -> Flake? {

@@ -1,4 +1,6 @@
+import shading { vec2 }
 import ./peacock
+import ./plane
 
 test "any flake comes back exactly as it was" (flake: Flake) {
   expect decode_flake(encode([flake]), 4) == flake
@@ -14,4 +16,27 @@ test "a whole peacock comes back, and a damaged one is refused" {
 
   stray = Flake { ..flakes[0], spot: Spot { x: 0, y: 0 } }
   expect decode(encode([stray] + flakes[1..]), panes) is none
+}
+
+test "a copy with all of its flakes in one pane is refused" {
+  panes = peacock.panes()
+  spot = plane.spot_of(vec2(0, 0.15))
+  heaped = pour.flakes(panes, :spiral).map(flake => Flake { ..flake, spot })
+  expect decode(encode(heaped), panes) is none
+}
+
+test "a copy is refused if one flake has crossed the lead, even within its own feather" {
+  panes = peacock.panes()
+  var flakes = pour.flakes(panes, :spiral)
+
+  // These are either side of a stalk of the crest.
+  (here, there) = (plane.spot_of(vec2(0.012, -0.425)), plane.spot_of(vec2(-0.022, -0.42)))
+  (home, other) = (chart.pane_at(panes, here), chart.pane_at(panes, there))
+  expect home != other and peacock.outline_of(home) == peacock.outline_of(other)
+
+  k = flakes.find_where(flake => chart.pane_at(panes, flake.spot) == home) else panic("it's empty")
+  flakes[k].spot = here
+  expect decode(encode(flakes), panes) == flakes
+  flakes[k].spot = there
+  expect decode(encode(flakes), panes) is none
 }
