@@ -1,9 +1,10 @@
+import codec
 import shading { vec2 }
 import ./peacock
 import ./plane
 
 test "any flake comes back exactly as it was" (flake: Flake) {
-  expect decode_flake(encode([flake]), 4) == flake
+  expect flake_at(encode([flake]), 0) == flake
 }
 
 test "a whole peacock comes back, and a damaged one is refused" {
@@ -39,4 +40,19 @@ test "a copy is refused if one flake has crossed the lead, even within its own f
   expect decode(encode(flakes), panes) == flakes
   flakes[k].spot = there
   expect decode(encode(flakes), panes) is none
+}
+
+// The proofs would let the layout or the chart change, and then no kept peacock could be read.
+test "a flake's bytes are the same as in the peacocks that people have kept" {
+  (spot, lean) = (Spot { x: 0x1_0203, y: 0x405 }, Lean { x: -4096, y: 1 })
+  flake = Flake { serial: 7, color: 0xaabb_ccdd, spot, lean, is_cured: true }
+  expect codec.hex(encode([flake])) == "0100000007000000ddccbbaa030201000504008000000110"
+}
+
+test "the glass and its shares are the same as in the peacocks that people have kept" {
+  panes = peacock.panes()
+  var digest: u32 = 0
+  for pane in panes { digest = digest *% 31 +% peacock.outline_of(pane) }
+  for flake in pour.flakes(panes, :display) { digest +%= u32(flake.spot.cell()) }
+  expect digest == 224_368_756
 }
