@@ -17,7 +17,7 @@ pub type Stroke {
   pub readonly course: Vec2 = Vec2.zero(),
   aim: Vec2,
   piece: u32 = peacock.no_piece,
-  is_held: Bool = true,
+  pub readonly is_held: Bool = true,
 }
 
 pub fn Stroke.new(kit: Kit, at: Vec2) -> Stroke { Stroke { kit, at, aim: at } }

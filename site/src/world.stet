@@ -69,6 +69,15 @@ pub fn World.obey(edit self, order: Order) {
 
   claim if order is :move_light(_) { identical(self, World { ..old self, bearing: @bearing }) }
 
+  // A press on the light holds it until the next lift, and all that drag leaves the work alone.
+  claim @is_light_held == match order {
+    :press(point, _) => (old self).is_on_light(point)
+    :lift => false
+    else => old @is_light_held
+  }
+
+  claim if (old self).is_for_light(order) { have_same_work(self, old self) }
+
   match order {
     :press(point, _) if @is_on_light(point) => @is_light_held = true
     :press(point, kit) => (@stroke, @artist) = (Stroke(kit, point), none)
@@ -84,26 +93,63 @@ pub fn World.obey(edit self, order: Order) {
   }
 }
 
+// A lift lets go of all that's in hand, so it would also end a stroke that the person was holding.
+spec fn World.is_for_light(self, order: Order) -> Bool {
+  match order {
+    :move_light(_) => true
+    :press(point, _) => @is_on_light(point)
+    :drag(_) => @is_light_held
+    :lift => @is_light_held and (@artist is not none or @stroke?.is_held != true)
+    :call_artist | :dismiss_artist => false
+  }
+}
+
+// The two worlds differ in nothing but the sky.
+spec fn have_same_work(one: World, other: World) -> Bool {
+  identical(one, World {
+    ..other,
+    bearing: one.bearing,
+    is_light_held: one.is_light_held,
+    time: one.time,
+  })
+}
+
 pub fn World.step(edit self, is_day_passing: Bool) {
   claim keeps_every_count(old @studio.glaze, @studio.glaze)
   claim keeps_what_is_cured(old @studio.glaze, @studio.glaze)
   claim if old @is_at_rest() { identical(@studio, old @studio) and @is_at_rest() }
 
+  // The stroke and the artist go on in the same way under any sky. The studio, which knows nothing
+  // of the light, takes one step, with the touch that they make.
+  spec hands = next_move(old @stroke, old @artist)
+  claim identical((@stroke, @artist), (hands.stroke, hands.artist))
+  claim before Studio.step(_, touch) { identical(touch, hands.touch) }
+  claim Studio.step.calls.size == 1 and @is_light_held == old @is_light_held
+
   @time += step_seconds
   if is_day_passing and not @is_light_held { @bearing = sky.later(@bearing, step_seconds) }
-  if edit @artist is some(artist) and not artist.step(edit @stroke) { @artist = none }
-  touch = @next_touch()
+  Move { stroke, artist, touch, combing } = next_move(@stroke.take(), @artist.take())
+  (@stroke, @artist, @combing) = (stroke, artist, combing)
   @studio.step(touch)
 }
 
-fn World.next_touch(edit self) -> Touch? {
-  @combing = none
-  var stroke = try @stroke.take()
-  touch = stroke.advance()
-  if touch.tool == :comb and touch.to != touch.from {
-    @combing = Combing { touch, course: stroke.course }
-  }
+// What's done to the glaze in one step, and the stroke and the artist after it.
+data Move {
+  stroke: Stroke? = none,
+  artist: Artist?,
+  touch: Touch? = none,
+  combing: Combing? = none,
+}
 
-  if not stroke.is_over() { @stroke = stroke }
-  touch
+fn next_move(take stroke: Stroke?, take artist: Artist?) -> Move {
+  if edit artist is some(working) and not working.step(edit stroke) { artist = none }
+  var going = stroke else return Move { artist }
+  touch = going.advance()
+  is_combing = touch.tool == :comb and touch.to != touch.from
+  Move {
+    stroke: if going.is_over() { none } else { going },
+    artist,
+    touch,
+    combing: if is_combing { Combing { touch, course: going.course } } else { none },
+  }
 }

@@ -84,6 +84,24 @@ test "the artist works on while the sun is dragged, and gives way to a press on 
   expect world.artist is none and world.stroke?.kit.tool == :magnet
 }
 
+test "a flick goes on to its end while the sun is dragged" {
+  set_time_limit(2m)
+  var world = new_world(), undisturbed = new_world()
+  for order in [Order.press(vec2(-0.5, -0.3), Kit {}), :drag(vec2(0.4, -0.6)), :lift] {
+    world.obey(order)
+    undisturbed.obey(order)
+  }
+
+  for order in [Order.press(vec2(0, -1.125), Kit { tool: :lamp }), :drag(vec2(0.5, 0)), :lift] {
+    world.obey(order)
+    world.step(true)
+    undisturbed.step(false)
+  }
+
+  expect world.bearing > 1.5 and world.stroke is not none and world.stroke == undisturbed.stroke
+  expect flakes_of(world) == flakes_of(undisturbed)
+}
+
 test "the gold ring is at midnight while the comb goes slowly down" {
   var world = new_world()
   world.obey(:press(vec2(0, 0), Kit {}))
