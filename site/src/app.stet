@@ -72,7 +72,9 @@ task play {
 fn take_input(edit world: World, panes: [Pane]) {
   require panes.size == chart.cell_count
 
+  was_curing = world.is_curing()
   for order in bench.take_orders() { world.obey(order) }
+  if was_curing and not world.is_curing() { take_stock(world) }
   if bench.take_fresh_pattern() is some(pattern) {
     world.start_over(Studio(panes, pour.flakes(panes, pattern)))
     bench.forget_hour()

@@ -1,4 +1,4 @@
-// One tiny mirror, and the only way in which it can change.
+// One tiny mirror, and the only way in which it can move or turn.
 import ./chart { Pane, Spot, pane_at }
 
 // A flake with this much slope is tipped up by 45 degrees, which is as far as one goes.
@@ -17,24 +17,24 @@ pub spec fn count_in(flakes: [Flake], panes: [Pane], pane: Pane) -> Int {
   flakes.count(flake => panes.get(flake.spot.cell()) == pane)
 }
 
-// What the tools and the flow would like to do to a flake. They may ask for anything.
-pub data Push { spot: Spot, lean: Lean, cures: Bool }
+// Where the tools and the flow would like a flake to be. They may ask for anything.
+pub data Push { spot: Spot, lean: Lean }
 
 // Gives way to a push as far as the rules allow. A flake that meets the lead slides along it.
 pub fn Flake.pushed(self, push: Push, panes: [Pane]) -> Flake {
   require panes.size == chart.cell_count
   claim pane_at(panes, result.spot) == pane_at(panes, @spot)
   claim if @is_cured { result == self }
-  claim result.serial == @serial and result.color == @color
+  claim result.serial == @serial and result.color == @color and result.is_cured == @is_cured
 
   // Nothing else holds a flake back.
-  claim if not @is_cured { result.lean == push.lean and result.is_cured == push.cures }
+  claim if not @is_cured { result.lean == push.lean }
   claim if not @is_cured and pane_at(panes, push.spot) == pane_at(panes, @spot) {
     result.spot == push.spot
   }
 
   if @is_cured { return self }
-  Flake { ..self, spot: slide(@spot, push.spot, panes), lean: push.lean, is_cured: push.cures }
+  Flake { ..self, spot: slide(@spot, push.spot, panes), lean: push.lean }
 }
 
 fn slide(from: Spot, to: Spot, panes: [Pane]) -> Spot {

@@ -1,5 +1,5 @@
 // All the flakes in all the panes. They're kept on the GPU, and other modules can only change them
-// by `Glaze.push`, so what's claimed of that holds whatever the tools do.
+// by `Glaze.push` and `Glaze.cure`, so what's claimed of those holds whatever the tools do.
 import gpu
 import ./chart { Pane }
 import ./flake { Flake, Push }
@@ -19,11 +19,24 @@ pub fn Glaze.push(edit self, pushes: gpu.Buffer<Push>) {
   require pushes.size == @flakes.size
   claim keeps_every_count(old self, self)
   claim keeps_what_is_cured(old self, self)
+  claim cures_nothing(old self, self)
   claim every k in 0..@flakes.size {
     @flakes.items()[k] == (old @flakes).items()[k].pushed(pushes.items()[k], @panes.items())
   }
 
   @flakes.each((k, edit flake) => { flake = flake.pushed(pushes.items()[k], @panes.items()) })
+}
+
+// Cures each flake that's marked at the same position in the list.
+pub fn Glaze.cure(edit self, marks: gpu.Buffer<Bool>) {
+  require marks.size == @flakes.size
+  claim keeps_every_count(old self, self)
+  claim keeps_what_is_cured(old self, self)
+  claim every k, flake in (old @flakes).items() {
+    @flakes.items()[k] == Flake { ..flake, is_cured: flake.is_cured or marks.items()[k] }
+  }
+
+  @flakes.each((k, edit flake) => { flake.is_cured = flake.is_cured or marks.items()[k] })
 }
 
 // The panes are where they were, and each has as many flakes lying in it as it had.
@@ -41,5 +54,18 @@ spec fn Glaze.count_in(self, pane: Pane) -> Int {
 pub spec fn keeps_what_is_cured(before: Glaze, after: Glaze) -> Bool {
   every k, flake in before.flakes.items() {
     if flake.is_cured { after.flakes.items().get(k) == flake }
+  }
+}
+
+// Every flake is in the same place and at the same angle, though more of them may be cured.
+pub spec fn moves_nothing(before: Glaze, after: Glaze) -> Bool {
+  every k, flake in before.flakes.items() {
+    after.flakes.items().get(k) is some(now) and now.spot == flake.spot and now.lean == flake.lean
+  }
+}
+
+pub spec fn cures_nothing(before: Glaze, after: Glaze) -> Bool {
+  every k, flake in before.flakes.items() {
+    after.flakes.items().get(k)?.is_cured == flake.is_cured
   }
 }

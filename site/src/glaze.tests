@@ -26,16 +26,21 @@ fn after_pushes(flake: Flake, pushes: [Push]) -> Flake {
 }
 
 test "a flake goes where it's pushed within its pane" {
-  push = Push { spot: Spot { x: 2559, y: 900 }, lean: tipped, cures: false }
+  push = Push { spot: Spot { x: 2559, y: 900 }, lean: tipped }
   expect after_pushes(resting, [push]) == Flake { ..resting, spot: push.spot, lean: tipped }
 }
 
 test "a flake that's pushed into the lead, or over it, slides along it" (x: u16) {
-  push = Push { spot: Spot { x: 2560 + i32(x), y: 900 }, lean: tipped, cures: false }
+  push = Push { spot: Spot { x: 2560 + i32(x), y: 900 }, lean: tipped }
   expect after_pushes(resting, [push]).spot == Spot { x: 2000, y: 900 }
 }
 
-test "a cured flake ignores every later push" (pushes: List<Push>) {
-  cure = Push { spot: resting.spot, lean: tipped, cures: true }
-  expect after_pushes(resting, [cure] + pushes) == Flake { ..resting, lean: tipped, is_cured: true }
+test "a cured flake ignores every later push, and stays cured when it's no longer marked" (
+  pushes: List<Push>,
+) {
+  var glaze = Glaze.new(two_panes(), [resting])
+  glaze.push(gpu.Buffer.of([Push { spot: resting.spot, lean: tipped }]))
+  for is_marked in [true, false] { glaze.cure(gpu.Buffer.of([is_marked])) }
+  for push in pushes { glaze.push(gpu.Buffer.of([push])) }
+  expect glaze.flakes.items()[0] == Flake { ..resting, lean: tipped, is_cured: true }
 }

@@ -4,7 +4,7 @@ import shading { Vec2 }
 import ./chart { Pane }
 import ./flake { Flake, Push }
 import ./flow { Flow }
-import ./glaze { Glaze, keeps_every_count, keeps_what_is_cured }
+import ./glaze { Glaze, cures_nothing, keeps_every_count, keeps_what_is_cured, moves_nothing }
 import ./leaning
 import ./plane
 import ./pour
@@ -13,19 +13,25 @@ import ./touch { Touch }
 // The glaze is quite still this many steps after the last touch.
 pub const settling_steps = 90
 
-// `pushes` is only kept so that each step needn't make a new one.
+// `pushes` and `marks` are only kept so that each step needn't make new ones.
 pub type Studio {
   pub readonly glaze: Glaze,
   flow: Flow,
   pushes: gpu.Buffer<Push>,
+  marks: gpu.Buffer<Bool>,
   steps_to_settle: Int where 0 <= it <= settling_steps = 0,
-} where pushes.size == glaze.flakes.size
+} where pushes.size == glaze.flakes.size and marks.size == glaze.flakes.size
 
 pub fn Studio.new(panes: [Pane], flakes: [Flake]) -> Studio {
   require panes.size == chart.cell_count
 
-  pushes = flakes.map(flake => Push { spot: flake.spot, lean: flake.lean, cures: false })
-  Studio { glaze: Glaze(panes, flakes), flow: Flow(panes, flakes), pushes: gpu.Buffer.of(pushes) }
+  pushes = flakes.map(flake => Push { spot: flake.spot, lean: flake.lean })
+  Studio {
+    glaze: Glaze(panes, flakes),
+    flow: Flow(panes, flakes),
+    pushes: gpu.Buffer.of(pushes),
+    marks: gpu.Buffer.filled(flakes.size, false),
+  }
 }
 
 pub fn Studio.is_still(self) -> Bool { @steps_to_settle == 0 }
@@ -36,7 +42,33 @@ pub fn Studio.step(edit self, touch: Touch?) {
   claim keeps_what_is_cured(old @glaze, @glaze)
   claim if touch is none and old @is_still() { identical(self, old self) }
 
-  if touch is none and @is_still() { return }
+  // Only the lamp cures, and nothing moves while it shines.
+  claim if touch?.tool == :lamp {
+    moves_nothing(old @glaze, @glaze) and @is_still()
+  } else {
+    cures_nothing(old @glaze, @glaze)
+  }
+
+  if touch is some(lamp) and lamp.tool == :lamp {
+    @shine(lamp)
+  } else if touch is not none or not @is_still() {
+    @stir(touch)
+  }
+}
+
+// The lamp stills the glaze, so that its touches cure the same flakes if they're made again.
+fn Studio.shine(edit self, lamp: Touch) {
+  @steps_to_settle = 0
+  @flow.step(lamp, 0)
+  @marks.each((k, edit mark) => {
+    spot = @glaze.flakes.items()[k].spot
+    mark = lamp.cures(plane.point_of(spot), chart.pane_at(@glaze.panes.items(), spot))
+  })
+
+  @glaze.cure(@marks)
+}
+
+fn Studio.stir(edit self, touch: Touch?) {
   @steps_to_settle = if touch is none { @steps_to_settle - 1 } else { settling_steps }
 
   // The flow dies away smoothly, and is gone altogether at the last step.
@@ -52,14 +84,13 @@ pub fn Studio.step(edit self, touch: Touch?) {
 fn propose(flake: Flake, pane: Pane, flow: Flow, touch: Touch?) -> Push {
   (point, slope) = (plane.point_of(flake.spot), leaning.slope_of(flake.lean))
   drift = flow.drift(point)
-  var turn = turn_with_flow(slope, drift), cures = false
+  var turn = turn_with_flow(slope, drift)
   if touch is some(seen) {
     (goal, share) = seen.pull(point)
     turn += (goal + pour.waywardness(flake.serial) - slope) * (share * seen.grip(point, pane))
-    cures = seen.cures(point, pane)
   }
 
-  Push { spot: plane.moved(flake.spot, drift), lean: leaning.turned(flake.lean, turn), cures }
+  Push { spot: plane.moved(flake.spot, drift), lean: leaning.turned(flake.lean, turn) }
 }
 
 // A long flake swings into line with the flow, by whichever end is nearer, as a log does in a

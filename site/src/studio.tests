@@ -156,6 +156,15 @@ test "the lamp cures what it shines on and nothing else" {
   }
 }
 
+test "the lamp stills the flow, and the next touch doesn't set the old flow going again" {
+  var studio = new_studio(:display)
+  stroke(edit studio, :comb, breast + vec2(0.15, 0), breast - vec2(0.15, 0))
+  before = flakes_of(studio)
+  studio.step(Touch { tool: :lamp, from: breast, to: breast, radius: 0.02 })
+  stroke(edit studio, :comb, vec2(1.5, -1), vec2(1.5, -1))
+  expect flakes_of(studio).map(flake => Flake { ..flake, is_cured: false }) == before
+}
+
 test "a cured patch keeps its hour while the rest is reworked, and the glaze flows around it" {
   set_time_limit(5m)
   var studio = new_studio(:display)
