@@ -39,11 +39,14 @@ task find_gpu {
 task play {
   run while @has_gpu == true and @screen is some(canvas)
 
+  // A copy that's on its way from a lost GPU will never come.
+  _stop_keeping = on_exit(() => shelf.keep.stop())
+
   panes = peacock.panes()
   kept = await shelf.fetch(panes)
   is_first_visit = kept is none
   var world =
-    World(Studio(panes, kept else pour.flakes(panes, :display)), sky.bearing_at(bench.minute))
+    World(kept else Studio(panes, pour.flakes(panes, :display)), sky.bearing_at(bench.minute))
   var painter = Painter()
   if is_first_visit { world.obey(:call_artist) }
   bench.count_cured(world.studio.glaze.flakes)
@@ -60,11 +63,12 @@ task play {
     unspent = min(unspent + (now - last_frame) / 1000.0, 6.25 * step_seconds)
     last_frame = now
     take_input(edit world, panes)
-    while unspent >= step_seconds {
+    while unspent >= step_seconds and prepare_step(world) {
       step(edit world)
       unspent -= step_seconds
     }
 
+    if world.is_at_rest() and shelf.is_behind { take_stock(world) }
     draw(edit painter, canvas, world)
   }
 }
@@ -72,9 +76,7 @@ task play {
 fn take_input(edit world: World, panes: [Pane]) {
   require panes.size == chart.cell_count
 
-  was_curing = world.is_curing()
   for order in bench.take_orders() { world.obey(order) }
-  if was_curing and not world.is_curing() { take_stock(world) }
   if bench.take_fresh_pattern() is some(pattern) {
     world.start_over(Studio(panes, pour.flakes(panes, pattern)))
     bench.forget_hour()
@@ -82,13 +84,22 @@ fn take_input(edit world: World, panes: [Pane]) {
   }
 }
 
-// The work is kept whenever it comes to rest, and at once after the lamp, since that's for good.
+// Tells the shelf what the next step will do, and returns false if that has to wait.
+fn prepare_step(world: World) -> Bool {
+  touch = world.next_touch()
+  if touch is some(lamp) and lamp.tool == :lamp {
+    return shelf.keep_ahead(lamp, world.studio.glaze.flakes)
+  }
+
+  if touch is not none or not world.studio.is_still() { shelf.note_stirring() }
+  true
+}
+
 fn step(edit world: World) {
-  (was_at_rest, was_curing) = (world.is_at_rest(), world.is_curing())
+  was_curing = world.is_curing()
   world.step(bench.is_day_passing)
   if world.combing is some(move) { bench.name_hour(move.sample(world.studio.glaze)) }
-  has_cured = was_curing and not world.is_curing()
-  if has_cured or (world.is_at_rest() and not was_at_rest) { take_stock(world) }
+  if was_curing and not world.is_curing() { take_stock(world) }
 }
 
 fn take_stock(world: World) {

@@ -2,8 +2,8 @@
 import test_tabs { BrowserTab, TestColor, css, open_blank_tab, wait }
 
 // Drawing in software is slow, so it's off except in `show`.
-pub fn open_first_visit() -> BrowserTab {
-  tab = open_blank_tab()
+pub fn open_first_visit(browser: Str = "tab") -> BrowserTab {
+  tab = open_blank_tab(browser: browser)
   tab.add_gpu()
   tab.resize(720, 480)
   tab.set_frame_rate(10)
@@ -14,8 +14,8 @@ pub fn open_first_visit() -> BrowserTab {
 }
 
 // The page with the artist sent away before she has begun.
-pub fn open_window() -> BrowserTab {
-  tab = open_first_visit()
+pub fn open_window(browser: Str = "tab") -> BrowserTab {
+  tab = open_first_visit(browser: browser)
   tab.click("Artist")
   wait(100ms)
   tab

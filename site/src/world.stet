@@ -114,6 +114,9 @@ spec fn have_same_work(one: World, other: World) -> Bool {
   })
 }
 
+// The touch that the next step will make, if any.
+pub fn World.next_touch(self) -> Touch? { next_move(@stroke, @artist).touch }
+
 pub fn World.step(edit self, is_day_passing: Bool) {
   claim keeps_every_count(old @studio.glaze, @studio.glaze)
   claim keeps_what_is_cured(old @studio.glaze, @studio.glaze)
@@ -123,7 +126,7 @@ pub fn World.step(edit self, is_day_passing: Bool) {
   // of the light, takes one step, with the touch that they make.
   spec hands = next_move(old @stroke, old @artist)
   claim identical((@stroke, @artist), (hands.stroke, hands.artist))
-  claim before Studio.step(_, touch) { identical(touch, hands.touch) }
+  claim before Studio.step(_, touch) { identical(touch, (old self).next_touch()) }
   claim Studio.step.calls.size == 1 and @is_light_held == old @is_light_held
 
   @time += step_seconds

@@ -1,0 +1,96 @@
+// What's cured has to stay as it is through reloads, lost GPUs and storage that fails.
+import test_tabs { BrowserTab, becomes_true, css, wait }
+import ./peacock
+import ./viewer { cured_count, drag_through, open_window, point_to }
+
+with test_tabs
+
+fn stored_cured(tab: BrowserTab) -> List<Flake> {
+  file = tab.stored_file(file_key) else panic("nothing is kept")
+  flakes = keepsake.decode(file.body, peacock.panes()) else panic("it can't be read")
+  flakes.filter(flake => flake.is_cured)
+}
+
+// The cured flakes on the tab's GPU. The lamp reaches none from the wall, and has them all kept.
+fn cured_flakes(tab: BrowserTab) -> List<Flake> {
+  tab.click("Lamp")
+  drag_through(tab, [(1.5, -1.1)])
+  stored_cured(tab)
+}
+
+type Mishap = lost_gpu | reload
+
+fn suffer(tab: BrowserTab, mishap: Mishap) {
+  match mishap {
+    :lost_gpu => tab.lose_gpu(missing_for: 1s)
+    :reload => tab.reload()
+  }
+
+  tab.pointer_up()
+  wait(2500ms)
+}
+
+// The lamp goes down on glaze that's still flowing, and isn't lifted.
+fn comb_and_hold_lamp(tab: BrowserTab) {
+  drag_through(tab, [(0.0, 0.3), (0.0, 0.0)])
+  tab.press("l")
+  for k, (x, y) in [(0.0, 0.25), (0.0, 0.0), (0.4, -0.3), (0.0, -0.6)] {
+    point_to(tab, x, y)
+    if k == 0 { tab.pointer_down() }
+    wait(1s)
+  }
+}
+
+test "a lamp stroke that's cut short after four seconds leaves the flakes that it would if lifted" {
+  set_time_limit(15m)
+  calm = open_window(browser: "calm")
+  comb_and_hold_lamp(calm)
+  calm.pointer_up()
+  expected = cured_flakes(calm)
+  expect expected.size > 9000
+  calm.close()
+
+  for mishap in Mishap.all {
+    tab = open_window(browser: mishap.name)
+    comb_and_hold_lamp(tab)
+    suffer(tab, mishap)
+    expect cured_count(tab) == expected.size
+    expect cured_flakes(tab) == expected
+    expect tab.stored(:local, trail_key) is none
+    tab.close()
+  }
+}
+
+test "a lamp that has only just gone down is kept, through one mishap after another" {
+  set_time_limit(15m)
+  (tab, calm) = (open_window(), open_window(browser: "calm"))
+  expect cured_flakes(tab) == [] and cured_flakes(calm) == []
+  for (x, mishap) in [(0.4, Mishap.reload), (0.6, :lost_gpu), (0.8, :reload)] {
+    tab.click("Lamp")
+    point_to(tab, x, -0.2)
+    tab.pointer_down()
+    wait(200ms)
+    suffer(tab, mishap)
+    drag_through(calm, [(x, -0.2)])
+    expect cured_count(tab) == cured_count(calm) > 0
+  }
+}
+
+test "an old trail cures nothing in a new peacock" {
+  set_time_limit(15m)
+  tab = open_window()
+  tab.click("Lamp")
+  point_to(tab, 0, 0.15)
+  tab.pointer_down()
+  wait(500ms)
+  old_trail = tab.stored(:local, trail_key) else panic("the lamp left no trail")
+  tab.pointer_up()
+  for label in ["New peacock", "Uncombed"] { tab.click(label) }
+  wait(300ms)
+
+  // It's as if the page had closed before it could remove that.
+  tab.store(:local, trail_key, old_trail)
+  tab.reload()
+  wait(300ms)
+  expect cured_flakes(tab) == []
+}
