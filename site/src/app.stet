@@ -17,6 +17,7 @@ import ./pour
 import ./shelf
 import ./sky
 import ./studio { Studio }
+import ./turn
 import ./view { View }
 import ./world { World, step_seconds }
 
@@ -40,11 +41,15 @@ task play {
   run while @has_gpu == true and @screen is some(canvas)
 
   // A copy that's on its way from a lost GPU will never come.
-  _stop_keeping = on_exit(() => shelf.keep.stop())
+  _leave = on_exit(() => {
+    shelf.keep.stop()
+    turn.give_way()
+  })
 
+  turn.listen()
   panes = peacock.panes()
   kept = await shelf.fetch(panes)
-  is_first_visit = kept is none
+  var is_first_visit = kept is none
   var world =
     World(kept else Studio(panes, pour.flakes(panes, :display)), sky.bearing_at(bench.minute))
   var painter = Painter()
@@ -57,7 +62,19 @@ task play {
 
   var last_frame = await Window.next_frame(), unspent = step_seconds / 4.0
   loop {
-    now = await Window.next_frame()
+    now = await next_frame() else {
+      give_way(edit world)
+      continue
+    }
+
+    if shelf.may_be_stale and await shelf.fetch_newer(panes) is some(studio) {
+      world.take_up(studio)
+      bench.count_cured(world.studio.glaze.flakes)
+
+      // The artist came unasked, and this is no longer a fresh peacock.
+      if is_first_visit { world.obey(:dismiss_artist) }
+      is_first_visit = false
+    }
 
     // Steps are all the same length. A hidden tab gets no frames, so the gap is limited.
     unspent = min(unspent + (now - last_frame) / 1000.0, 6.25 * step_seconds)
@@ -73,11 +90,27 @@ task play {
   }
 }
 
+// The time of the next frame, or none if the tab has to give way first. A hidden one gets no frames.
+fn next_frame() -> F64? {
+  await race(() => some(await Window.next_frame()), () => {
+    await until turn.must_give_way
+    none
+  })
+}
+
+// A tab that's only hidden will go on with its work when it's next shown.
+fn give_way(edit world: World) {
+  if turn.is_claimed { world.stop_work() }
+  if shelf.is_behind { take_stock(world) }
+  turn.give_way()
+}
+
 fn take_input(edit world: World, panes: [Pane]) {
   require panes.size == chart.cell_count
 
   for order in bench.take_orders() { world.obey(order) }
-  if bench.take_fresh_pattern() is some(pattern) {
+  if not world.is_at_rest() or bench.fresh_pattern is not none { turn.ask() }
+  if turn.is_ours() and bench.take_fresh_pattern() is some(pattern) {
     world.start_over(Studio(panes, pour.flakes(panes, pattern)))
     bench.forget_hour()
     take_stock(world)
@@ -86,6 +119,8 @@ fn take_input(edit world: World, panes: [Pane]) {
 
 // Tells the shelf what the next step will do, and returns false if that has to wait.
 fn prepare_step(world: World) -> Bool {
+  if world.is_at_rest() { return true }
+  if not turn.is_ours() { return false }
   touch = world.next_touch()
   if touch is some(lamp) and lamp.tool == :lamp {
     return shelf.keep_ahead(lamp, world.studio.glaze.flakes)

@@ -22,7 +22,7 @@ pub var artist_stage: Stage? = none
 pub var combed_minute: Int? = none
 
 var orders: List<Order> = []
-var fresh_pattern: Pattern? = none
+pub var fresh_pattern: Pattern? = none
 
 pub fn ask(order: Order) { @orders.push(order) }
 

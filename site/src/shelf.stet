@@ -2,6 +2,7 @@
 // is a copy of the flakes and the lamp's trail since, so nothing is ever cured on the GPU alone.
 import gpu
 import page
+import storage
 import widgets/toasts
 import ./chart { Pane }
 import ./flake { Flake }
@@ -30,20 +31,52 @@ pub live is_busy = keep.running or store.running
 // peacock that couldn't be fetched isn't replaced.
 var can_store = true
 
+// Whether another tab may have kept its work since this one looked. None can during this one's turn.
+pub var may_be_stale = false
+var is_our_turn = false
+live other_tabs = storage.watch(file_key, on.outside_change: hear_of_change())
+
+// The name of a stored copy that couldn't be read, so that it's only reported once.
+var unreadable: Text? = none
+
+fn hear_of_change() {
+  if not @is_our_turn { @may_be_stale = true }
+}
+
+// News from another tab may be late, or be missed, so each turn begins with a look.
+pub fn begin_turn() { (@is_our_turn, @may_be_stale) = (true, true) }
+
+pub fn end_turn() { @is_our_turn = false }
+
 // The work as it was last kept, or none on a first visit.
 pub fn fetch(panes: [Pane]) -> Studio? {
   require panes.size == chart.cell_count
 
   (@is_stirred, @is_shone_on) = (false, false)
-  if @latest is some(kept) { return rebuild(kept, panes) }
-  kept = try await read_stored()
-  studio = rebuild(kept, panes) else {
-    toasts.show("Your last peacock couldn't be read, so this is a new one.", kind: :warning)
-    return none
+  await fetch_newer(panes) else rebuild(try @latest, panes)
+}
+
+// The stored work, or none if there's none that this tab hasn't got.
+pub fn fetch_newer(panes: [Pane]) -> Studio? {
+  require panes.size == chart.cell_count
+
+  await until not @is_busy
+  @may_be_stale = false
+  if not @can_store { return none }
+  kept = try await read_if_newer()
+  if rebuild(kept, panes) is some(studio) {
+    @latest = kept
+    return studio
   }
 
-  @latest = kept
-  studio
+  @unreadable = kept.name
+  if @latest is none {
+    toasts.show("Your last peacock couldn't be read, so this is a new one.", kind: :warning)
+  } else {
+    give_up_storing()
+  }
+
+  none
 }
 
 fn rebuild(kept: Kept, panes: [Pane]) -> Studio? {
@@ -54,19 +87,28 @@ fn rebuild(kept: Kept, panes: [Pane]) -> Studio? {
   studio
 }
 
-fn read_stored() -> Kept? {
+// The trail is read first, since another tab removes that after it has stored a copy.
+fn read_if_newer() -> Kept? {
   text = Storage.get(:local, trail_key) else ""
-  match await Storage.get_file(file_key) {
-    :found(file) => if await Files.read_bytes(file) is some(bytes) {
-      name = Files.name(file)
-      return Kept { name, bytes, trail: Trail.read(text, name) }
-    }
+  file = match await Storage.get_file(file_key) {
+    :found(stored) => stored
     :missing => return none
-    :failed(_) => {}
+    :failed(_) => {
+      give_up_storing()
+      return none
+    }
   }
 
-  give_up_storing()
-  none
+  name = Files.name(file)
+  trail = Trail.read(text, name)
+  is_known = @latest is some(kept) and kept.name == name and kept.trail.text.size >= trail.text.size
+  if is_known or @unreadable == name { return none }
+  bytes = await Files.read_bytes(file) else {
+    give_up_storing()
+    return none
+  }
+
+  Kept { name, bytes, trail }
 }
 
 pub fn note_stirring() { @is_stirred = true }
@@ -113,7 +155,8 @@ action store(file: File) {
   }
 }
 
-fn give_up_storing() {
+pub fn give_up_storing() {
+  if not @can_store { return }
   @can_store = false
   toasts.show(
     "This browser can't keep your work, so it will be lost when you leave.",

@@ -1,22 +1,8 @@
 // What's cured has to stay as it is through reloads, lost GPUs and storage that fails.
 import test_tabs { BrowserTab, becomes_true, css, wait }
-import ./peacock
-import ./viewer { cured_count, drag_through, open_window, point_to }
+import ./viewer { cured_count, cured_flakes, drag_through, open_window, point_to }
 
 with test_tabs
-
-fn stored_cured(tab: BrowserTab) -> List<Flake> {
-  file = tab.stored_file(file_key) else panic("nothing is kept")
-  flakes = keepsake.decode(file.body, peacock.panes()) else panic("it can't be read")
-  flakes.filter(flake => flake.is_cured)
-}
-
-// The cured flakes on the tab's GPU. The lamp reaches none from the wall, and has them all kept.
-fn cured_flakes(tab: BrowserTab) -> List<Flake> {
-  tab.click("Lamp")
-  drag_through(tab, [(1.5, -1.1)])
-  stored_cured(tab)
-}
 
 type Mishap = lost_gpu | reload
 

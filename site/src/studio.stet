@@ -36,6 +36,14 @@ pub fn Studio.new(panes: [Pane], flakes: [Flake]) -> Studio {
 
 pub fn Studio.is_still(self) -> Bool { @steps_to_settle == 0 }
 
+// Stops the flow, and leaves each flake where it is.
+pub fn Studio.make_still(edit self) {
+  claim identical(@glaze, old @glaze) and @is_still()
+
+  @steps_to_settle = 0
+  @flow.step(none, 0)
+}
+
 // Moves the work on by a sixtieth of a second.
 pub fn Studio.step(edit self, touch: Touch?) {
   claim keeps_every_count(old @glaze, @glaze)

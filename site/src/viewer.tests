@@ -1,5 +1,8 @@
 // Helpers for the tests that look at the page. Places are in the plane's units, as in plane.stet.
 import test_tabs { BrowserTab, TestColor, css, open_blank_tab, wait }
+import ./flake { Flake }
+import ./keepsake
+import ./peacock
 
 // Drawing in software is slow, so it's off except in `show`.
 pub fn open_first_visit(browser: Str = "tab") -> BrowserTab {
@@ -93,3 +96,15 @@ pub fn arrow_bearings(tab: BrowserTab, x: F64, y: F64, pixels: F64 = 24.0) -> Li
 }
 
 pub fn named_hours(tab: BrowserTab) -> List<Text> { tab.texts(css(".combed strong")) }
+
+pub fn stored_flakes(tab: BrowserTab) -> List<Flake> {
+  file = tab.stored_file("peacock") else panic("nothing is kept")
+  keepsake.decode(file.body, peacock.panes()) else panic("it can't be read")
+}
+
+// The cured flakes on the tab's GPU. The lamp reaches none from the wall, and has them all kept.
+pub fn cured_flakes(tab: BrowserTab) -> List<Flake> {
+  tab.click("Lamp")
+  drag_through(tab, [(1.5, -1.1)])
+  stored_flakes(tab).filter(flake => flake.is_cured)
+}

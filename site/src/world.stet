@@ -41,6 +41,17 @@ pub fn World.start_over(edit self, take studio: Studio) {
   (@studio, @stroke, @artist) = (studio, none, none)
 }
 
+// Goes on with the same stroke, if there is one, on the glaze as another tab has left it.
+pub fn World.take_up(edit self, take studio: Studio) { @studio = studio }
+
+// Lets go of the tools, since the work has moved to another tab.
+pub fn World.stop_work(edit self) {
+  claim identical(@studio.glaze, old @studio.glaze) and @is_at_rest()
+
+  (@stroke, @artist) = (none, none)
+  @studio.make_still()
+}
+
 pub fn World.sky(self) -> Sky { Sky(@bearing, F32(@time)) }
 
 // The tool that's in the glaze or in the artist's hand, if any.

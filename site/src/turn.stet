@@ -1,0 +1,55 @@
+// Only one tab works on the peacock at a time, or one could move what another had cured. The turn
+// is a lock of the browser's, which goes with a tab that's closed. The last tab to ask gets it.
+import browser
+import tab
+import ./shelf
+
+const name = "peacock"
+
+var is_wanted = false
+var is_locked = false
+var other_tabs: BroadcastChannel? = none
+
+// Whether another tab has asked since this one last gave way.
+pub var is_claimed = false
+
+// A hidden tab may be frozen, and then couldn't hand the turn over.
+pub live must_give_way = @is_claimed or (@is_wanted and not tab.visible)
+
+// Whether this tab may change the glaze: no other can, and it has the work that they left.
+pub fn is_ours() -> Bool { @is_wanted and @is_locked and not shelf.may_be_stale }
+
+// Listens for as long as the calling task lasts.
+pub fn listen() {
+  channel = BroadcastChannel(name)
+  channel.on_message(_ => @is_claimed = true)
+  @other_tabs = channel
+}
+
+pub fn ask() {
+  if not @is_wanted and @other_tabs is some(channel) { channel.post_message("wanted") }
+  @is_wanted = true
+}
+
+pub fn give_way() { (@is_wanted, @is_claimed) = (false, false) }
+
+task lock {
+  loop {
+    await until @is_wanted
+    _ = await navigator.locks.request(name, _ => await hold()) catch _ {
+      // With no lock it isn't safe to store anything, so the tab goes on by itself.
+      shelf.give_up_storing()
+      await hold()
+    }
+  }
+}
+
+// The lock isn't let go until the work is on disk.
+fn hold() {
+  @is_locked = true
+  shelf.begin_turn()
+  await until not @is_wanted
+  @is_locked = false
+  await until not shelf.is_busy
+  shelf.end_turn()
+}
