@@ -21,6 +21,14 @@ import ./turn
 import ./view { View }
 import ./world { World, step_seconds }
 
+// Each pane has its exact count in whatever is drawn or kept, whether it was poured or fetched.
+claim before Painter.draw(_, _, glaze, _) { glaze.has_every_share() }
+claim before shelf.keep(glaze) { glaze.has_every_share() }
+
+// Nothing goes round the two functions that claim when the work may change.
+claim never uses World.step except [step]
+claim never uses World.start_over except [pour_if_asked]
+
 var screen: HTMLCanvasElement? = none
 var has_gpu: Bool? = none
 
@@ -49,10 +57,9 @@ task play {
   turn.listen()
   panes = peacock.panes()
   kept = await shelf.fetch(panes)
-  var is_first_visit = kept is none
+  is_first_visit = kept is none
   var world =
     World(kept else Studio(panes, pour.flakes(panes, :display)), sky.bearing_at(bench.minute))
-  var painter = Painter()
   if is_first_visit { world.obey(:call_artist) }
   bench.count_cured(world.studio.glaze.flakes)
 
@@ -60,8 +67,23 @@ task play {
   _ = bench.take_orders()
   bench.forget_hour()
 
+  await run_frames(world, panes, canvas, is_first_visit)
+}
+
+fn run_frames(
+  take world: World,
+  panes: [Pane],
+  canvas: HTMLCanvasElement,
+  take is_first_visit: Bool,
+) {
+  require panes.size == chart.cell_count
+  proved require world.studio.glaze.has_every_share()
+
+  var painter = Painter()
   var last_frame = await Window.next_frame(), unspent = step_seconds / 4.0
   loop {
+    invariant world.studio.glaze.has_every_share()
+
     now = await next_frame() else {
       give_way(edit world)
       continue
@@ -79,9 +101,16 @@ task play {
     // Steps are all the same length. A hidden tab gets no frames, so the gap is limited.
     unspent = min(unspent + (now - last_frame) / 1000.0, 6.25 * step_seconds)
     last_frame = now
-    take_input(edit world, panes)
-    while unspent >= step_seconds and prepare_step(world) {
-      step(edit world)
+    take_input(edit world)
+    if pour_if_asked(edit world, panes) {
+      bench.forget_hour()
+      take_stock(world)
+    }
+
+    while unspent >= step_seconds {
+      invariant world.studio.glaze.has_every_share()
+
+      if not step(edit world) { break }
       unspent -= step_seconds
     }
 
@@ -90,12 +119,16 @@ task play {
   }
 }
 
-// The time of the next frame, or none if the tab has to give way first. A hidden one gets no frames.
+// The time of the next frame, or none if the tab has to give way first. A hidden one gets no
+// frames.
 fn next_frame() -> F64? {
-  await race(() => some(await Window.next_frame()), () => {
-    await until turn.must_give_way
-    none
-  })
+  await race(
+    () => some(await Window.next_frame()),
+    () => {
+      await until turn.must_give_way
+      none
+    },
+  )
 }
 
 // A tab that's only hidden will go on with its work when it's next shown.
@@ -105,16 +138,26 @@ fn give_way(edit world: World) {
   turn.give_way()
 }
 
-fn take_input(edit world: World, panes: [Pane]) {
-  require panes.size == chart.cell_count
+fn take_input(edit world: World) {
+  claim identical(world.studio, old world.studio)
 
   for order in bench.take_orders() { world.obey(order) }
   if not world.is_at_rest() or bench.fresh_pattern is not none { turn.ask() }
-  if turn.is_ours() and bench.take_fresh_pattern() is some(pattern) {
-    world.start_over(Studio(panes, pour.flakes(panes, pattern)))
-    bench.forget_hour()
-    take_stock(world)
+}
+
+fn pour_if_asked(edit world: World, panes: [Pane]) -> Bool {
+  require panes.size == chart.cell_count
+  claim if (old world).studio.glaze.has_every_share() { world.studio.glaze.has_every_share() }
+
+  // A new peacock is only poured when the person has asked for one, and it's this tab's turn.
+  claim before World.start_over(_, _) {
+    last turn.is_ours returned true and last bench.take_fresh_pattern returned some(_)
   }
+
+  if not turn.is_ours() { return false }
+  pattern = bench.take_fresh_pattern() else return false
+  world.start_over(Studio(panes, pour.flakes(panes, pattern)))
+  true
 }
 
 // Tells the shelf what the next step will do, and returns false if that has to wait.
@@ -123,23 +166,35 @@ fn prepare_step(world: World) -> Bool {
   if not turn.is_ours() { return false }
   touch = world.next_touch()
   if touch is some(lamp) and lamp.tool == :lamp {
-    return shelf.keep_ahead(lamp, world.studio.glaze.flakes)
+    return shelf.keep_ahead(lamp, world.studio.glaze)
   }
 
   if touch is not none or not world.studio.is_still() { shelf.note_stirring() }
   true
 }
 
-fn step(edit world: World) {
+// Returns false if the step has to wait.
+fn step(edit world: World) -> Bool {
+  // The work only goes on during this tab's turn, and the lamp only once the shelf has its touch.
+  claim before World.step(stepped, _) { stepped.is_at_rest() or last turn.is_ours returned true }
+
+  claim before World.step(stepped, _) {
+    if stepped.next_touch() is some(touch) and touch.tool == :lamp {
+      last shelf.keep_ahead(lamp, _) returned true and identical(lamp, touch)
+    }
+  }
+
+  if not prepare_step(world) { return false }
   was_curing = world.is_curing()
   world.step(bench.is_day_passing)
   if world.combing is some(move) { bench.name_hour(move.sample(world.studio.glaze)) }
   if was_curing and not world.is_curing() { take_stock(world) }
+  true
 }
 
 fn take_stock(world: World) {
   bench.count_cured(world.studio.glaze.flakes)
-  shelf.keep(world.studio.glaze.flakes)
+  shelf.keep(world.studio.glaze)
 }
 
 fn draw(edit painter: Painter, canvas: HTMLCanvasElement, world: World) {

@@ -3,6 +3,7 @@
 import gpu
 import ./chart { Pane }
 import ./flake { Flake, Push }
+import ./pour
 
 pub type Glaze { pub readonly panes: gpu.Buffer<Pane>, pub readonly flakes: gpu.Buffer<Flake> }
   where panes.size == chart.cell_count
@@ -37,6 +38,10 @@ pub fn Glaze.cure(edit self, marks: gpu.Buffer<Bool>) {
   }
 
   @flakes.each((k, edit flake) => { flake.is_cured = flake.is_cured or marks.items()[k] })
+}
+
+pub spec fn Glaze.has_every_share(self) -> Bool {
+  pour.has_every_share(@flakes.items(), @panes.items())
 }
 
 // The panes are where they were, and each has as many flakes lying in it as it had.

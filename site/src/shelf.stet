@@ -1,11 +1,10 @@
 // Keeps the work in the browser, so that it outlasts a reload or the loss of the GPU. What's kept
 // is a copy of the flakes and the lamp's trail since, so nothing is ever cured on the GPU alone.
-import gpu
 import page
 import storage
 import widgets/toasts
 import ./chart { Pane }
-import ./flake { Flake }
+import ./glaze { Glaze }
 import ./keepsake
 import ./studio { Studio }
 import ./touch { Touch }
@@ -31,7 +30,8 @@ pub live is_busy = keep.running or store.running
 // peacock that couldn't be fetched isn't replaced.
 var can_store = true
 
-// Whether another tab may have kept its work since this one looked. None can during this one's turn.
+// Whether another tab may have kept its work since this one looked. None can during this one's
+// turn.
 pub var may_be_stale = false
 var is_our_turn = false
 live other_tabs = storage.watch(file_key, on.outside_change: hear_of_change())
@@ -51,6 +51,7 @@ pub fn end_turn() { @is_our_turn = false }
 // The work as it was last kept, or none on a first visit.
 pub fn fetch(panes: [Pane]) -> Studio? {
   require panes.size == chart.cell_count
+  claim if result is some(studio) { studio.glaze.has_every_share() }
 
   (@is_stirred, @is_shone_on) = (false, false)
   await fetch_newer(panes) else rebuild(try @latest, panes)
@@ -59,6 +60,7 @@ pub fn fetch(panes: [Pane]) -> Studio? {
 // The stored work, or none if there's none that this tab hasn't got.
 pub fn fetch_newer(panes: [Pane]) -> Studio? {
   require panes.size == chart.cell_count
+  claim if result is some(studio) { studio.glaze.has_every_share() }
 
   await until not @is_busy
   @may_be_stale = false
@@ -81,9 +83,15 @@ pub fn fetch_newer(panes: [Pane]) -> Studio? {
 
 fn rebuild(kept: Kept, panes: [Pane]) -> Studio? {
   require panes.size == chart.cell_count
+  claim if result is some(studio) { studio.glaze.has_every_share() }
 
   var studio = Studio(panes, try keepsake.decode(kept.bytes, panes))
-  for lamp in kept.trail.touches() { studio.step(lamp) }
+  for lamp in kept.trail.touches() {
+    invariant studio.glaze.has_every_share()
+
+    studio.step(lamp)
+  }
+
   studio
 }
 
@@ -115,12 +123,12 @@ pub fn note_stirring() { @is_stirred = true }
 
 // Keeps a touch of the lamp before it's made. That takes a copy in which the flakes lie as they do
 // now, so until there is one this returns false, and the lamp has to wait.
-pub fn keep_ahead(lamp: Touch, flakes: gpu.Buffer<Flake>) -> Bool {
+pub fn keep_ahead(lamp: Touch, glaze: Glaze) -> Bool {
   require lamp.tool == :lamp
 
   if @is_busy { return false }
   if @is_stirred or @latest is none {
-    keep(flakes)
+    keep(glaze)
     return false
   }
 
@@ -134,11 +142,11 @@ pub fn keep_ahead(lamp: Touch, flakes: gpu.Buffer<Flake>) -> Bool {
   true
 }
 
-pub action keep(flakes: gpu.Buffer<Flake>) {
+pub action keep(glaze: Glaze) {
   restart if running
 
   (@is_stirred, @is_shone_on) = (false, false)
-  (name, bytes) = (page.uuid(), keepsake.encode(await flakes.read()))
+  (name, bytes) = (page.uuid(), keepsake.encode(await glaze.flakes.read()))
   store(Files.from_bytes(name, "application/octet-stream", bytes))
   @latest = Kept { name, bytes, trail: Trail(name) }
 }

@@ -24,6 +24,7 @@ pub type Studio {
 
 pub fn Studio.new(panes: [Pane], flakes: [Flake]) -> Studio {
   require panes.size == chart.cell_count
+  claim result.glaze.panes.items() == panes and result.glaze.flakes.items() == flakes
 
   pushes = flakes.map(flake => Push { spot: flake.spot, lean: flake.lean })
   Studio {
