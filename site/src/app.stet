@@ -21,6 +21,8 @@ import ./turn
 import ./view { View }
 import ./world { World, step_seconds }
 
+with shelf.StoredCopy = shelf.BrowserCopy {}
+
 // Each pane has its exact count in whatever is drawn or kept, whether it was poured or fetched.
 claim before Painter.draw(_, _, glaze, _) { glaze.has_every_share() }
 claim before shelf.keep(glaze) { glaze.has_every_share() }

@@ -13,6 +13,23 @@ import ./trail { Trail }
 const file_key = "peacock"
 const trail_key = "lamp"
 
+// Finds the stored copy. It's a port so that a test can have that fail.
+pub port StoredCopy {
+  find() within 1m -> found(File) | missing | failed
+}
+
+pub data BrowserCopy {}
+
+pub BrowserCopy is StoredCopy {
+  fn find(self) -> StoredCopy.find {
+    match await Storage.get_file(file_key) {
+      :found(file) => :found(file)
+      :missing => :missing
+      :failed(_) => :failed
+    }
+  }
+}
+
 // Each copy has a name of its own, which is stored as its file's.
 data Kept { name: Text, bytes: List<u8>, trail: Trail }
 
@@ -98,10 +115,10 @@ fn rebuild(kept: Kept, panes: [Pane]) -> Studio? {
 // The trail is read first, since another tab removes that after it has stored a copy.
 fn read_if_newer() -> Kept? {
   text = Storage.get(:local, trail_key) else ""
-  file = match await Storage.get_file(file_key) {
+  file = match await StoredCopy.find() {
     :found(stored) => stored
     :missing => return none
-    :failed(_) => {
+    else => {
       give_up_storing()
       return none
     }

@@ -1,5 +1,10 @@
 // What's cured has to stay as it is through reloads, lost GPUs and storage that fails.
+import shading { vec2 }
 import test_tabs { BrowserTab, becomes_true, css, wait }
+import ./flake { Flake }
+import ./peacock
+import ./plane
+import ./pour
 import ./viewer { cured_count, cured_flakes, drag_through, open_window, point_to }
 
 with test_tabs
@@ -79,4 +84,83 @@ test "an old trail cures nothing in a new peacock" {
   tab.reload()
   wait(300ms)
   expect cured_flakes(tab) == []
+}
+
+fn warnings(tab: BrowserTab) -> Int {
+  tab.screen().split_text("can't keep your work").list().size - 1
+}
+
+test "with full storage the person is told once, and what's cured still outlasts the GPU" {
+  set_time_limit(15m)
+  tab = open_window()
+  tab.click("Lamp")
+  drag_through(tab, [(0.0, -0.86)])
+  (stored, stored_count) = (tab.stored_file(file_key), cured_count(tab))
+  expect warnings(tab) == 0
+
+  tab.set_storage_full(true)
+  for x in [0.6, -0.6] { drag_through(tab, [(x, -0.2)]) }
+  expect warnings(tab) == 1
+  before = cured_count(tab)
+  point_to(tab, 0, 0.15)
+  tab.pointer_down()
+  wait(300ms)
+  suffer(tab, :lost_gpu)
+  expect before > stored_count and 1000 < cured_count(tab) - before < 1160
+
+  // The copy that was stored before is still whole.
+  expect tab.stored_file(file_key) == stored
+  tab.reload()
+  expect becomes_true(2s, () => cured_count(tab) == stored_count)
+}
+
+test "the lamp works on a first visit though nothing can be stored" {
+  set_time_limit(15m)
+  tab = open_window()
+  tab.set_storage_full(true)
+  tab.click("Lamp")
+  drag_through(tab, [(0.0, 0.15)])
+  expect 1000 < cured_count(tab) < 1160 and warnings(tab) == 1
+  expect tab.stored_file(file_key) is none
+}
+
+test "a copy with all of its flakes in one pane is refused, and a whole peacock is poured" {
+  set_time_limit(15m)
+  tab = open_window()
+  spot = plane.spot_of(vec2(0, 0.15))
+  heaped = pour.flakes(peacock.panes(), :display).map(it => Flake { ..it, spot, is_cured: true })
+  tab.store_file(file_key, keepsake.encode(heaped))
+  tab.reload()
+  expect becomes_true(2s, () => tab.has_text(css("body"), "couldn't be read"))
+  expect cured_flakes(tab) == []
+}
+
+test "a copy that another tab stores, and this one can't read, is left alone" {
+  set_time_limit(15m)
+  tab = open_window()
+  tab.click("Lamp")
+  drag_through(tab, [(0.0, -0.86)])
+  before = cured_count(tab)
+  tab.hide()
+  tab.store_file(file_key, "from a later version".bytes)
+  tab.show()
+  drag_through(tab, [(0.0, 0.15)])
+  expect warnings(tab) == 1 and 1000 < cured_count(tab) - before < 1160
+  expect tab.stored_file(file_key)?.text() == "from a later version"
+}
+
+data BusyDisk {}
+
+BusyDisk is StoredCopy {
+  fn find(self) -> StoredCopy.find { :failed }
+}
+
+test "a peacock that couldn't be fetched isn't replaced" with StoredCopy = BusyDisk {} {
+  set_time_limit(15m)
+  tab = open_window()
+  tab.store_file(file_key, "a peacock".bytes)
+  tab.click("Lamp")
+  drag_through(tab, [(0.0, 0.15)])
+  expect 1000 < cured_count(tab) < 1160 and warnings(tab) == 1
+  expect tab.stored_file(file_key)?.text() == "a peacock" and tab.stored(:local, trail_key) is none
 }

@@ -70,7 +70,7 @@ pub fn drag_through(tab: BrowserTab, places: [(F64, F64)]) {
   }
 
   tab.pointer_up()
-  tab.hover(css("time"))
+  tab.hover("Comb")
   wait(100ms)
 }
 

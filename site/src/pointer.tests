@@ -1,0 +1,85 @@
+// There's no undo, so a press that isn't meant for the tool must cure nothing.
+import test_tabs { BrowserTab, css, wait }
+import ./viewer { cured_count, cured_flakes, drag_through, open_window, pixel_of, point_to }
+
+with test_tabs
+
+fn open_with_lamp() -> BrowserTab {
+  tab = open_window()
+  tab.click("Lamp")
+  tab
+}
+
+fn touch_at(tab: BrowserTab, x: F64, y: F64) {
+  (column, row) = pixel_of(tab, x, y)
+  tab.finger_down(css("canvas"), column, row)
+}
+
+// Nothing is cured, though the lamp does work, and the next press cures its own circle alone.
+fn expect_nothing_cured(tab: BrowserTab) {
+  wait(500ms)
+  expect cured_flakes(tab) == []
+  drag_through(tab, [(0.0, 0.15)])
+  expect 1000 < cured_count(tab) < 1160
+}
+
+test "a drag with Shift cures nothing, even if Shift is let go on the way" {
+  set_time_limit(15m)
+  tab = open_with_lamp()
+  tab.key_down("shift")
+  point_to(tab, 0, -0.86)
+  tab.pointer_down()
+  point_to(tab, 0.3, -0.6)
+  wait(400ms)
+  tab.key_up("shift")
+  point_to(tab, 0.6, -0.3)
+  wait(400ms)
+  tab.pointer_up()
+  expect_nothing_cured(tab)
+}
+
+test "a press of the right button cures nothing" {
+  set_time_limit(15m)
+  tab = open_with_lamp()
+  point_to(tab, 0, -0.86)
+  tab.right_click(css("canvas"))
+  expect_nothing_cured(tab)
+}
+
+test "a touch that's canceled before it has lingered cures nothing" {
+  set_time_limit(15m)
+  tab = open_with_lamp()
+  touch_at(tab, 0, -0.86)
+  wait(200ms)
+  tab.cancel_touch()
+  expect_nothing_cured(tab)
+}
+
+test "a touch that's canceled later keeps what it has cured, and lifts the lamp" {
+  set_time_limit(15m)
+  tab = open_with_lamp()
+  touch_at(tab, 0, 0.15)
+  wait(800ms)
+  tab.cancel_touch()
+  point_to(tab, 0, -0.86)
+  wait(500ms)
+  expect 1000 < cured_count(tab) < 1160 and cured_flakes(tab).size == cured_count(tab)
+}
+
+test "dragging the sun over the glass cures nothing, by mouse or by finger" {
+  set_time_limit(15m)
+  tab = open_with_lamp()
+  tab.click("Hold the light still")
+  tab.type("Time of day", "720")
+  wait(100ms)
+  drag_through(tab, [(0.0, -1.125), (0.0, -0.5), (0.5, 0.0)])
+  expect tab.texts(css("time")) == ["18:00"]
+
+  touch_at(tab, 1.2, 0)
+  (column, row) = pixel_of(tab, -0.5, -0.49)
+  tab.finger_move(css("canvas"), column, row)
+  wait(400ms)
+  tab.finger_up()
+  expect tab.texts(css("time")) == ["08:50"]
+  expect_nothing_cured(tab)
+}
