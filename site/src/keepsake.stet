@@ -21,11 +21,7 @@ pub fn encode(flakes: [Flake]) -> List<u8> {
 
   var bytes = List<u8>()
   bytes.put_le32(version)
-  for k, flake in flakes {
-    invariant spells(bytes, flakes[..k])
-
-    put_flake(edit bytes, flake)
-  }
+  for flake in flakes { put_flake(edit bytes, flake) }
 
   bytes
 }

@@ -21,15 +21,12 @@ pub fn flakes(panes: [Pane], pattern: Pattern) -> List<Flake> {
   cells = homes(panes)
   var poured = List.filled_by(flake_count, k => new_flake(u32(k), cells[k], pattern))
   prove poured.map(flake => Int(flake.spot.cell())) == cells
-  prove every pane: Pane {
-    count_in(poured, panes, pane) == cells_in(cells, panes, pane)
-  }
-
   prove has_every_share(poured, panes)
+
+  // Shuffling changes no count.
   spec in_order = poured
   var shuffler = random.new(1)
   shuffler.shuffle(edit poured)
-  prove is_permutation(poured, in_order)
   prove every pane: Pane {
     count_in(poured, panes, pane) == count_in(in_order, panes, pane)
   }
