@@ -129,3 +129,23 @@ test "the artist waits in a hidden tab, ignores the sun in another, and gives wa
   drag_through(second, [(0.0, 0.0), (0.0, 0.2)])
   expect not has_artist(first) and viewer.named_hours(second) == ["00:00"]
 }
+
+test "combing that hasn't come to rest is kept when its tab is hidden, or gives way to another" {
+  set_time_limit(15m)
+  (first, second) = (open_window(), open_window())
+  expect cured_flakes(first) == []
+  first.click("Comb")
+  poured = stored_flakes(first)
+  drag_through(first, [(0.0, 0.3), (0.0, -0.1)])
+  expect stored_flakes(first) == poured
+  first.hide()
+  wait(200ms)
+  combed = stored_flakes(second)
+  expect combed != poured
+
+  first.show()
+  drag_through(first, [(0.4, -0.6), (0.7, -0.3)])
+  expect stored_flakes(first) == combed and cured_flakes(second) == []
+  expect stored_flakes(second).count(flake => flake.lean.x > 700 and flake.lean.y > 700)
+    > combed.count(flake => flake.lean.x > 700 and flake.lean.y > 700) + 1000
+}
