@@ -1,5 +1,8 @@
 // There's no undo, so a press that isn't meant for the tool must cure nothing.
+import shading { vec2 }
 import test_tabs { BrowserTab, css, wait }
+import ./flake { Flake }
+import ./plane
 import ./viewer { cured_count, cured_flakes, drag_through, open_window, pixel_of, point_to }
 
 with test_tabs
@@ -82,4 +85,25 @@ test "dragging the sun over the glass cures nothing, by mouse or by finger" {
   tab.finger_up()
   expect tab.texts(css("time")) == ["08:50"]
   expect_nothing_cured(tab)
+}
+
+fn has_one_at(flakes: [Flake], x: F32, y: F32) -> Bool {
+  flakes.any(flake => (plane.point_of(flake.spot) - vec2(x, y)).length() < 0.03)
+}
+
+// No time passes for the page here, as when it's waiting for its turn or for the shelf.
+test "a lamp that's held up still cures each tap, and goes round a corner and not across it" {
+  set_time_limit(15m)
+  tab = open_with_lamp()
+  point_to(tab, 0, 0.15)
+  tab.pointer_down()
+  tab.pointer_up()
+  point_to(tab, -0.6, -0.2)
+  tab.pointer_down()
+  for (x, y) in [(0.0, -0.8), (0.6, -0.2)] { point_to(tab, x, y) }
+  tab.pointer_up()
+  wait(1s)
+  cured = cured_flakes(tab)
+  expect not has_one_at(cured, 0.3, -0.2)
+  expect has_one_at(cured, 0, -0.8) and has_one_at(cured, 0, 0.15)
 }
