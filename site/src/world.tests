@@ -1,8 +1,10 @@
 import shading { vec2 }
 import ./flake { Flake }
+import ./hand
 import ./peacock
 import ./pour
 import ./touch { Tool }
+import ./chart
 
 // A tenth of the flakes are enough here.
 fn new_world() -> World {
@@ -111,4 +113,60 @@ test "the gold ring is at midnight while the comb goes slowly down" {
   }
 
   expect world.cursor().map(cursor => sky.minute_at(plane.bearing_of(cursor.heading))) == 0
+}
+
+// A place on a coarse grid or just beside one, and how many steps the world gets once it's reached.
+type Notch = Int where -5 <= it <= 5
+type Steps = Int where 0 <= it <= 3
+data Stop { x: Notch, y: Notch, nudge: Notch, steps: Steps }
+data Gesture { tool: Tool, size: hand.CombSize, first: Stop, rest: List<Stop> where it.size <= 6 }
+type Gestures = List<Gesture> where it.size <= 3
+
+fn Stop.point(self) -> Vec2 {
+  vec2(F32(@x) * 0.1 + F32(@nudge) * 0.004, F32(@y) * 0.1 - 0.3)
+}
+
+fn Gesture.kit(self) -> Kit { Kit { tool: @tool, size: F32(@size) / 10 } }
+
+// The lines that the hand drew, as if each were one touch.
+fn Gesture.lines(self) -> List<Touch> {
+  points = [@first.point()] + @rest.map(stop => stop.point())
+  List.filled_by(points.size, k => {
+    Touch { tool: @tool, from: points[max(k - 1, 0)], to: points[k], radius: @kit().radius() }
+  })
+}
+
+fn step_noting(edit world: World, edit touches: List<Touch>) {
+  if world.next_touch() is some(touch) { touches.push(touch) }
+  world.step(false)
+}
+
+// All of this line is within a quarter of its radius of one of the others, with the same tool.
+fn is_along(line: Touch, others: [Touch]) -> Bool {
+  List.filled_by(21, k => line.from.mix(line.to, F32(k) / 20)).all(point => others.any(other => {
+    (other.tool, other.radius) == (line.tool, line.radius)
+      and plane.offset_from_line(point, other.from, other.to).length() <= line.radius / 4
+  }))
+}
+
+test "the tools go where the hand went and nowhere else, however few steps they get meanwhile" (
+  gestures: Gestures,
+) {
+  set_time_limit(10m)
+  no_glass = List.filled(chart.cell_count, chart.no_pane)
+  var world = World(Studio(no_glass, []), 0), touches = List<Touch>()
+  for gesture in gestures {
+    world.obey(:press(gesture.first.point(), gesture.kit()))
+    for stop in [gesture.first] + gesture.rest {
+      world.obey(:drag(stop.point()))
+      for _ in 0..stop.steps { step_noting(edit world, edit touches) }
+    }
+
+    world.obey(:lift)
+  }
+
+  while world.stroke is not none { step_noting(edit world, edit touches) }
+  drawn = gestures.flat_map(gesture => gesture.lines())
+  for touch in touches { expect is_along(touch, drawn) }
+  for line in drawn { expect is_along(line, touches) }
 }
