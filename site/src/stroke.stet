@@ -1,6 +1,7 @@
 // One stroke of a tool, from when it's put down until it's lifted.
 import shading { Vec2, vec2 }
 import ./peacock
+import ./plane
 import ./touch { Tool, Touch }
 
 // A tool as it's been set up. `size` multiplies its reach. If it `is_masked`, it only works on the
@@ -9,38 +10,70 @@ pub data Kit { tool: Tool = :comb, size: F32 = 1, is_masked: Bool = false }
 
 pub fn Kit.radius(self) -> F32 { @tool.reach * @size }
 
-// The tool trails a little behind `aim`, which smooths a shaky hand. `course` is the way that it
-// has been going lately. That starts from nothing, and comes round just as a combed flake does.
+// The tool trails a little behind the hand, which smooths a shaky one. `route` has the places that
+// the hand has been to and the tool hasn't yet passed, and ends where the hand is. `course` is the
+// way that the tool has been going lately. That starts from nothing, and comes round just as a
+// combed flake does.
 pub type Stroke {
   pub readonly kit: Kit,
   pub readonly at: Vec2,
   pub readonly course: Vec2 = Vec2.zero(),
-  aim: Vec2,
+  route: List<Vec2> where it.size > 0,
   piece: u32 = peacock.no_piece,
   pub readonly is_held: Bool = true,
 }
 
-pub fn Stroke.new(kit: Kit, at: Vec2) -> Stroke { Stroke { kit, at, aim: at } }
+// In each step, the tool makes up this share of the way that it's behind.
+const keenness: F32 = 0.3
+
+// It may cut a corner by this share of its radius.
+const leeway: F32 = 0.2
+
+pub fn Stroke.new(kit: Kit, at: Vec2) -> Stroke { Stroke { kit, at, route: [at] } }
 
 pub fn Stroke.heading(self) -> Vec2 { @course.normalize() else vec2(0, -1) }
 
 pub fn Stroke.aim_at(edit self, point: Vec2) {
-  if @is_held { @aim = point }
+  if @is_held { @route.push(point) }
 }
 
 pub fn Stroke.lift(edit self) { @is_held = false }
 
 // A quick flick goes on after it's been lifted, until the tool has caught up.
-pub fn Stroke.is_over(self) -> Bool { not @is_held and (@aim - @at).length() < 0.002 }
+pub fn Stroke.is_over(self) -> Bool {
+  not @is_held and @route.size == 1 and (@route[0] - @at).length() < 0.002
+}
 
 pub fn Stroke.advance(edit self) -> Touch {
   from = @at
-  @at = from.mix(@aim, 0.3)
+  @follow_route()
   if @piece == peacock.no_piece { @piece = peacock.place_at(from).piece }
   only_piece = if @kit.is_masked { some(@piece) } else { none }
   touch = Touch { tool: @kit.tool, from, to: @at, radius: @kit.radius(), only_piece }
   @course = @course.mix((@at - from).normalize_or_zero(), touch.comb_share())
   touch
+}
+
+// The tool goes straight for the farthest place that it can without missing an earlier one.
+fn Stroke.follow_route(edit self) {
+  (from, last) = (@at, @route.size - 1)
+  var aim = 0
+  while aim < last and @route[..=aim].all(place => @passes(place, from, @route[aim + 1])) {
+    aim += 1
+  }
+
+  var beyond: F32 = 0
+  for k in aim..last { beyond += (@route[k + 1] - @route[k]).length() }
+  haste = 1 + beyond / max((@route[aim] - from).length(), 1e-6)
+  @at = from.mix(@route[aim], min(keenness * haste, 1))
+
+  var passed = 0
+  while passed < min(aim + 1, last) and @passes(@route[passed], from, @at) { passed += 1 }
+  @route.remove_range(0, passed)
+}
+
+fn Stroke.passes(self, place: Vec2, from: Vec2, to: Vec2) -> Bool {
+  plane.offset_from_line(place, from, to).length() <= @kit.radius() * leeway
 }
 
 test "a flick reaches its end, and a masked one keeps to the first feather that it meets" {

@@ -23,22 +23,25 @@ pub type Order =
   | call_artist
   | dismiss_artist
 
-// `combing` is the move that a comb made in the last step, if one did.
+// `waiting` has the strokes that were begun before this one was over, in order. `combing` is the
+// move that a comb made in the last step, if one did.
 pub type World {
   pub readonly studio: Studio,
   pub readonly stroke: Stroke? = none,
+  waiting: List<Stroke> = [],
   pub readonly artist: Artist? = none,
   pub readonly combing: Combing? = none,
   pub readonly bearing: F32,
   is_light_held: Bool = false,
   time: F64 = 0.0,
 }
+  claim @waiting.is_empty() or (@stroke is not none and @artist is none)
 
 pub fn World.new(take studio: Studio, bearing: F32) -> World { World { studio, bearing } }
 
 // Sets this peacock aside for another, under the same sky.
 pub fn World.start_over(edit self, take studio: Studio) {
-  (@studio, @stroke, @artist) = (studio, none, none)
+  (@studio, @stroke, @waiting, @artist) = (studio, none, [], none)
 }
 
 // Goes on with the same stroke, if there is one, on the glaze as another tab has left it.
@@ -48,7 +51,7 @@ pub fn World.take_up(edit self, take studio: Studio) { @studio = studio }
 pub fn World.stop_work(edit self) {
   claim identical(@studio.glaze, old @studio.glaze) and @is_at_rest()
 
-  (@stroke, @artist) = (none, none)
+  (@stroke, @waiting, @artist) = (none, [], none)
   @studio.make_still()
 }
 
@@ -91,17 +94,34 @@ pub fn World.obey(edit self, order: Order) {
 
   match order {
     :press(point, _) if @is_on_light(point) => @is_light_held = true
-    :press(point, kit) => (@stroke, @artist) = (Stroke(kit, point), none)
+    :press(point, kit) => @begin(Stroke(kit, point))
     :drag(point) if @is_light_held => @bearing = plane.bearing_of(point)
-    :drag(point) => if @artist is none and edit @stroke is some(stroke) { stroke.aim_at(point) }
+    :drag(point) => if edit @last_begun() is some(stroke) { stroke.aim_at(point) }
     :lift => {
       @is_light_held = false
-      if @artist is none and edit @stroke is some(stroke) { stroke.lift() }
+      if edit @last_begun() is some(stroke) { stroke.lift() }
     }
     :move_light(bearing) => @bearing = bearing
-    :call_artist => (@stroke, @artist) = (none, Artist())
+    :call_artist => (@stroke, @waiting, @artist) = (none, [], Artist())
     :dismiss_artist => if @artist is not none { (@stroke, @artist) = (none, none) }
   }
+}
+
+// The artist gives way at once, but the person's own strokes are each made in full.
+fn World.begin(edit self, take stroke: Stroke) {
+  if edit @last_begun() is some(earlier) {
+    earlier.lift()
+    @waiting.push(stroke)
+  } else {
+    (@stroke, @artist) = (stroke, none)
+  }
+}
+
+// The person's latest stroke, which is the only one that they may still be holding.
+fn World.last_begun(self) -> edit Stroke? {
+  if @artist is not none { return none }
+  if not @waiting.is_empty() { return @waiting[@waiting.size - 1] }
+  if edit @stroke is some(only) { only } else { none }
 }
 
 // A lift lets go of all that's in hand, so it would also end a stroke that the person was holding.
@@ -110,7 +130,8 @@ spec fn World.is_for_light(self, order: Order) -> Bool {
     :move_light(_) => true
     :press(point, _) => @is_on_light(point)
     :drag(_) => @is_light_held
-    :lift => @is_light_held and (@artist is not none or @stroke?.is_held != true)
+    :lift =>
+      @is_light_held and (@artist is not none or (@waiting.last() else @stroke)?.is_held != true)
     :call_artist | :dismiss_artist => false
   }
 }
@@ -126,7 +147,7 @@ spec fn have_same_work(one: World, other: World) -> Bool {
 }
 
 // The touch that the next step will make, if any.
-pub fn World.next_touch(self) -> Touch? { next_move(@stroke, @artist).touch }
+pub fn World.next_touch(self) -> Touch? { next_move(@stroke, @waiting, @artist).touch }
 
 pub fn World.step(edit self, is_day_passing: Bool) {
   claim keeps_every_count(old @studio.glaze, @studio.glaze)
@@ -135,35 +156,37 @@ pub fn World.step(edit self, is_day_passing: Bool) {
 
   // The stroke and the artist go on in the same way under any sky. The studio, which knows nothing
   // of the light, takes one step, with the touch that they make.
-  spec hands = next_move(old @stroke, old @artist)
-  claim identical((@stroke, @artist), (hands.stroke, hands.artist))
+  spec hands = next_move(old @stroke, old @waiting, old @artist)
+  claim identical((@stroke, @waiting, @artist), (hands.stroke, hands.waiting, hands.artist))
   claim before Studio.step(_, touch) { identical(touch, (old self).next_touch()) }
   claim Studio.step.calls.size == 1 and @is_light_held == old @is_light_held
 
   @time += step_seconds
   if is_day_passing and not @is_light_held { @bearing = sky.later(@bearing, step_seconds) }
-  Move { stroke, artist, touch, combing } = next_move(@stroke.take(), @artist.take())
-  (@stroke, @artist, @combing) = (stroke, artist, combing)
+  Move { stroke, waiting, artist, touch, combing } = next_move(@stroke, @waiting, @artist)
+  (@stroke, @waiting, @artist, @combing) = (stroke, waiting, artist, combing)
   @studio.step(touch)
 }
 
-// What's done to the glaze in one step, and the stroke and the artist after it.
+// What's done to the glaze in one step, and the strokes and the artist after it.
 data Move {
   stroke: Stroke? = none,
+  waiting: List<Stroke> = [],
   artist: Artist?,
   touch: Touch? = none,
   combing: Combing? = none,
 }
 
-fn next_move(take stroke: Stroke?, take artist: Artist?) -> Move {
+fn next_move(take stroke: Stroke?, take waiting: List<Stroke>, take artist: Artist?) -> Move {
   if edit artist is some(working) and not working.step(edit stroke) { artist = none }
   var going = stroke else return Move { artist }
   touch = going.advance()
   is_combing = touch.tool == :comb and touch.to != touch.from
-  Move {
-    stroke: if going.is_over() { none } else { going },
-    artist,
-    touch,
-    combing: if is_combing { Combing { touch, course: going.course } } else { none },
+  combing = if is_combing { some(Combing { touch, course: going.course }) } else { none }
+  if not going.is_over() {
+    return Move { stroke: going, waiting, artist, touch, combing }
   }
+
+  next = if waiting.is_empty() { none } else { some(waiting.remove(0)) }
+  Move { stroke: next, waiting, artist, touch, combing }
 }
