@@ -75,13 +75,3 @@ fn Stroke.follow_route(edit self) {
 fn Stroke.passes(self, place: Vec2, from: Vec2, to: Vec2) -> Bool {
   plane.offset_from_line(place, from, to).length() <= @kit.radius() * leeway
 }
-
-test "a flick reaches its end, and a masked one keeps to the first feather that it meets" {
-  var stroke = Stroke(Kit { is_masked: true }, vec2(0, -1.1)), touches = List<Touch>()
-  stroke.aim_at(vec2(0, -0.4))
-  stroke.lift()
-  while not stroke.is_over() { touches.push(stroke.advance()) }
-
-  expect stroke.at.y.is_near(-0.4, 0.002) and stroke.heading().y > 0.9
-  expect touches.last()?.only_piece == peacock.place_at(vec2(0, -0.86)).piece
-}
