@@ -1,3 +1,6 @@
+import ./hand
+import ./sky
+
 test "a flick reaches its end, and a masked one keeps to the first feather that it meets" {
   var stroke = Stroke(Kit { is_masked: true }, vec2(0, -1.1)), touches = List<Touch>()
   stroke.aim_at(vec2(0, -0.4))
@@ -21,4 +24,31 @@ fn last_touch(from: Vec2, to: Vec2) -> Touch {
 test "a masked flick that's past the top feather in one step still keeps to it" {
   top_feather = peacock.place_at(vec2(0, -0.86)).piece
   expect last_touch(vec2(0, -1.1), vec2(0.3, 0.4)).only_piece == top_feather
+}
+
+// Glass that's met for less than this, at the very edge of a feather, is under its lead.
+const graze: F32 = 0.005
+
+test "a masked stroke from the sky crosses no other feather before its own" (
+  way: hand.Minute,
+  across: i8,
+  down: i8,
+) {
+  from = plane.heading(sky.bearing_at(way)) * 1.1
+  to = vec2(F32(across), F32(down)) / 128
+  mask = last_touch(from, to).only_piece else panic("it's masked")
+  var crossed: F32 = 0
+  for k in 0..=4000 {
+    piece = peacock.place_at(from.mix(to, F32(k) / 4000)).piece
+    if piece == peacock.no_piece {
+      crossed = 0
+      continue
+    }
+
+    if piece == mask { return }
+    crossed += (to - from).length() / 4000
+    expect crossed < graze
+  }
+
+  expect mask == peacock.no_piece
 }
