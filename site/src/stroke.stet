@@ -1,5 +1,6 @@
 // One stroke of a tool, from when it's put down until it's lifted.
 import shading { Vec2, vec2 }
+import ./chart
 import ./peacock
 import ./plane
 import ./touch { Tool, Touch }
@@ -19,7 +20,7 @@ pub type Stroke {
   pub readonly at: Vec2,
   pub readonly course: Vec2 = Vec2.zero(),
   route: List<Vec2> where it.size > 0,
-  piece: u32 = peacock.no_piece,
+  piece: u32,
   pub readonly is_held: Bool = true,
 }
 
@@ -29,7 +30,9 @@ const keenness: F32 = 0.3
 // It may cut a corner by this share of its radius.
 const leeway: F32 = 0.2
 
-pub fn Stroke.new(kit: Kit, at: Vec2) -> Stroke { Stroke { kit, at, route: [at] } }
+pub fn Stroke.new(kit: Kit, at: Vec2) -> Stroke {
+  Stroke { kit, at, route: [at], piece: peacock.place_at(at).piece }
+}
 
 pub fn Stroke.heading(self) -> Vec2 { @course.normalize() else vec2(0, -1) }
 
@@ -47,7 +50,7 @@ pub fn Stroke.is_over(self) -> Bool {
 pub fn Stroke.advance(edit self) -> Touch {
   from = @at
   @follow_route()
-  if @piece == peacock.no_piece { @piece = peacock.place_at(from).piece }
+  if @kit.is_masked and @piece == peacock.no_piece { @piece = first_glass(from, @at) }
   only_piece = if @kit.is_masked { some(@piece) } else { none }
   touch = Touch { tool: @kit.tool, from, to: @at, radius: @kit.radius(), only_piece }
   @course = @course.mix((@at - from).normalize_or_zero(), touch.comb_share())
@@ -74,4 +77,15 @@ fn Stroke.follow_route(edit self) {
 
 fn Stroke.passes(self, place: Vec2, from: Vec2, to: Vec2) -> Bool {
   plane.offset_from_line(place, from, to).length() <= @kit.radius() * leeway
+}
+
+// The first piece whose glass a line meets. A quick stroke may cross a whole feather in one step.
+fn first_glass(from: Vec2, to: Vec2) -> u32 {
+  looks = ((to - from).length() / 0.002).to_int_clamped(1, 10_000)
+  for k in 0..=looks {
+    place = peacock.place_at(from.mix(to, F32(k) / F32(looks)))
+    if place.outline() != chart.no_pane { return place.piece }
+  }
+
+  peacock.no_piece
 }

@@ -26,8 +26,8 @@ test "a masked flick that's past the top feather in one step still keeps to it" 
   expect last_touch(vec2(0, -1.1), vec2(0.3, 0.4)).only_piece == top_feather
 }
 
-// Glass that's met for less than this, at the very edge of a feather, is under its lead.
-const graze: F32 = 0.005
+// A line that gets no further than this from the middle of a lead has only grazed a feather.
+const graze: F32 = 0.008
 
 test "a masked stroke from the sky crosses no other feather before its own" (
   way: hand.Minute,
@@ -37,18 +37,9 @@ test "a masked stroke from the sky crosses no other feather before its own" (
   from = plane.heading(sky.bearing_at(way)) * 1.1
   to = vec2(F32(across), F32(down)) / 128
   mask = last_touch(from, to).only_piece else panic("it's masked")
-  var crossed: F32 = 0
-  for k in 0..=4000 {
-    piece = peacock.place_at(from.mix(to, F32(k) / 4000)).piece
-    if piece == peacock.no_piece {
-      crossed = 0
-      continue
-    }
-
-    if piece == mask { return }
-    crossed += (to - from).length() / 4000
-    expect crossed < graze
-  }
-
-  expect mask == peacock.no_piece
+  on_peacock = List
+    .filled_by(4001, k => peacock.place_at(from.mix(to, F32(k) / 4000)))
+    .filter(place => place.piece != peacock.no_piece)
+  met_at = on_peacock.find_where(place => place.piece == mask) else on_peacock.size
+  expect on_peacock[..met_at].all(place => place.depth < graze)
 }
