@@ -43,3 +43,14 @@ test "a masked stroke from the sky crosses no other feather before its own" (
   met_at = on_peacock.find_where(place => place.piece == mask) else on_peacock.size
   expect on_peacock[..met_at].all(place => place.depth < graze)
 }
+
+// The place that's passed on the way is just as far to one side as the tool may miss it by.
+test "a stroke ends, even if it only just passes a place" (size: hand.CombSize, x: i8, y: i8) {
+  kit = Kit { tool: :lamp, size: F32(size) / 10 }
+  end = vec2(F32(x), F32(y)) / 128
+  var stroke = Stroke(kit, end - vec2(0.5, 0))
+  for point in [end + vec2(kit.radius() * leeway, 0), end] { stroke.aim_at(point) }
+  stroke.lift()
+  for _ in 0..60 { _ = stroke.advance() }
+  expect stroke.is_over()
+}
