@@ -27,7 +27,7 @@ pub type Stroke {
 // In each step, the tool makes up this share of the way that it's behind.
 const keenness: F32 = 0.3
 
-// It may cut a corner by this share of its radius.
+// It may cut a corner by about this share of its radius.
 const leeway: F32 = 0.2
 
 pub fn Stroke.new(kit: Kit, at: Vec2) -> Stroke {
@@ -59,9 +59,9 @@ pub fn Stroke.advance(edit self) -> Touch {
 
 // The tool goes straight for the farthest place that it can without missing an earlier one.
 fn Stroke.follow_route(edit self) {
-  (from, last) = (@at, @route.size - 1)
+  (from, last, slack) = (@at, @route.size - 1, @kit.radius() * leeway)
   var aim = 0
-  while aim < last and @route[..=aim].all(place => @passes(place, from, @route[aim + 1])) {
+  while aim < last and @route[..=aim].all(place => gap(place, from, @route[aim + 1]) <= slack) {
     aim += 1
   }
 
@@ -70,13 +70,17 @@ fn Stroke.follow_route(edit self) {
   haste = 1 + beyond / max((@route[aim] - from).length(), 1e-6)
   @at = from.mix(@route[aim], min(keenness * haste, 1))
 
+  // The tool may never quite reach its aim, so passing a place is easier than skipping it.
   var passed = 0
-  while passed < min(aim + 1, last) and @passes(@route[passed], from, @at) { passed += 1 }
+  while passed < min(aim + 1, last) and gap(@route[passed], from, @at) <= slack * 1.1 {
+    passed += 1
+  }
+
   @route.remove_range(0, passed)
 }
 
-fn Stroke.passes(self, place: Vec2, from: Vec2, to: Vec2) -> Bool {
-  plane.offset_from_line(place, from, to).length() <= @kit.radius() * leeway
+fn gap(place: Vec2, from: Vec2, to: Vec2) -> F32 {
+  plane.offset_from_line(place, from, to).length()
 }
 
 // The first piece whose glass a line meets. A quick stroke may cross a whole feather in one step.

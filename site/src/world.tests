@@ -138,6 +138,7 @@ fn Gesture.lines(self) -> List<Touch> {
 
 fn step_noting(edit world: World, edit touches: List<Touch>) {
   if world.next_touch() is some(touch) { touches.push(touch) }
+  expect touches.size < 400
   world.step(false)
 }
 
