@@ -107,3 +107,27 @@ test "a lamp that's held up still cures each tap, and goes round a corner and no
   expect not has_one_at(cured, 0.3, -0.2)
   expect has_one_at(cured, 0, -0.8) and has_one_at(cured, 0, 0.15)
 }
+
+test "a mouse that passes over the glass doesn't carry off the lamp that a finger is holding" {
+  set_time_limit(15m)
+  tab = open_with_lamp()
+  touch_at(tab, 0, 0.15)
+  wait(500ms)
+  point_to(tab, 0, -0.86)
+  wait(500ms)
+  tab.finger_up()
+  expect 1000 < cured_flakes(tab).size < 1160
+}
+
+test "zooming while the lamp is down doesn't drag it across the glass" {
+  set_time_limit(15m)
+  tab = open_with_lamp()
+  point_to(tab, 0.6, -0.3)
+  tab.pointer_down()
+  wait(300ms)
+  tab.press_in("Zoom in", "enter")
+  point_to(tab, 0.61, -0.3)
+  wait(300ms)
+  tab.pointer_up()
+  expect 700 < cured_flakes(tab).size < 1300
+}
