@@ -131,3 +131,39 @@ test "zooming while the lamp is down doesn't drag it across the glass" {
   tab.pointer_up()
   expect 700 < cured_flakes(tab).size < 1300
 }
+
+type Distraction = hover | wheel_in | wheel_out | zoom_button | resize | clock | other_tool
+
+fn distract(tab: BrowserTab, distraction: Distraction) {
+  match distraction {
+    :hover => point_to(tab, -0.5, -0.5)
+    :wheel_in => tab.scroll_by(css("canvas"), 0, -300)
+    :wheel_out => tab.scroll_by(css("canvas"), 0, 600)
+    :zoom_button => tab.press_in("Zoom in", "enter")
+    :resize => tab.resize(600, 480)
+    :clock => tab.press(".")
+    :other_tool => for key in ["m", "]", "[", "l"] { tab.press(key) }
+  }
+}
+
+// The view starts at twice the size, where the finger is over (0.3, -0.45).
+test "a lamp that a finger holds in one place cures only there, whatever else goes on" {
+  set_time_limit(15m)
+  tab = open_with_lamp()
+  for distraction in Distraction.all {
+    tab.resize(720, 480)
+    for label in ["Zoom in", "Show all", "Zoom in"] { tab.click(label) }
+    (column, row) = pixel_of(tab, 0.6, -0.59)
+    tab.finger_down(css("canvas"), column, row)
+    wait(400ms)
+    distract(tab, distraction)
+    tab.finger_move(css("canvas"), column + 1, row)
+    wait(300ms)
+    tab.finger_up()
+    wait(300ms)
+    reaches = viewer.stored_flakes(tab)
+      .filter(flake => flake.is_cured)
+      .map(flake => (plane.point_of(flake.spot) - vec2(0.3, -0.45)).length())
+    expect (distraction, reaches.max()?.is_near(0.07, 0.005)) == (distraction, true)
+  }
+}
