@@ -18,9 +18,28 @@ var is_moving_view = false
 // it's a pinch, which mustn't leave a cured spot behind.
 var waiting_press: Vec2? = none
 
+// The one pointer that has hold of the tool or the light. When it was last heard from, it was at
+// the canvas's pixel (x, y), and over `point`.
+data Grip { id: Int, x: F64, y: F64, point: Vec2 }
+var grip: Grip? = none
+
+fn view_of(event: PointerEvent) -> View {
+  View(event.width.to_int_clamped(), event.height.to_int_clamped(), @zoom)
+}
+
 fn point_of(event: PointerEvent) -> Vec2 {
   uv = vec2(F32(event.x / max(event.width, 1.0)), F32(event.y / max(event.height, 1.0)))
-  View(event.width.to_int_clamped(), event.height.to_int_clamped(), @zoom).point_at(uv)
+  view_of(event).point_at(uv)
+}
+
+fn grip_of(event: PointerEvent) -> Grip {
+  Grip { id: event.id, x: event.x, y: event.y, point: point_of(event) }
+}
+
+// Whether a zoom or a resize has moved the glass under the pointer since then.
+fn Grip.has_slipped(self, event: PointerEvent) -> Bool {
+  now_over = point_of(PointerEvent { ..event, x: @x, y: @y })
+  (now_over - @point).length() > view_of(event).pixel * 3
 }
 
 pub fn press(event: PointerEvent) {
@@ -31,7 +50,7 @@ pub fn press(event: PointerEvent) {
     return
   }
 
-  (@at, @waiting_press) = (point_of(event), point_of(event))
+  (@at, @waiting_press, @grip) = (point_of(event), point_of(event), grip_of(event))
   if event.touch { linger() } else { put_tool_down() }
 }
 
@@ -47,7 +66,7 @@ fn put_tool_down() {
 }
 
 fn drop_tool() {
-  (@at, @waiting_press) = (none, none)
+  (@at, @waiting_press, @grip) = (none, none, none)
   bench.ask(:lift)
 }
 
@@ -58,16 +77,22 @@ pub fn move(event: PointerEvent) {
     return
   }
 
-  if motion is not none { put_tool_down() }
+  if @grip is some(held) and held.id != event.id { return }
+  if @grip?.has_slipped(event) == true { drop_tool() }
   @at = point_of(event)
-  if @pointers.count() > 0 { bench.ask(:drag(point_of(event))) }
+  if @grip is none { return }
+  @grip = grip_of(event)
+  if motion is not none { put_tool_down() }
+  bench.ask(:drag(point_of(event)))
 }
 
 pub fn lift(event: PointerEvent) {
   @pointers.lift(event)
+  if @pointers.count() == 0 { @is_moving_view = false }
+  if @grip?.id != event.id { return }
+  @grip = none
   put_tool_down()
   bench.ask(:lift)
-  if @pointers.count() == 0 { @is_moving_view = false }
 }
 
 pub fn cancel(event: PointerEvent) {
