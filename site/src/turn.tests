@@ -149,3 +149,18 @@ test "combing that hasn't come to rest is kept when its tab is hidden, or gives 
   expect stored_flakes(second).count(flake => flake.lean.x > 700 and flake.lean.y > 700)
     > combed.count(flake => flake.lean.x > 700 and flake.lean.y > 700) + 1000
 }
+
+test "a new peacock that was asked for with no GPU isn't poured over another tab's later work" {
+  set_time_limit(15m)
+  first = open_window()
+  first.lose_gpu(missing_for: 1s)
+  for label in ["New peacock", "Uncombed"] { first.click(label) }
+  first.hide()
+  wait(2500ms)
+  second = open_window()
+  second.click("Lamp")
+  drag_through(second, [(0.0, 0.15)])
+  first.show()
+  wait(1s)
+  expect cured_count(first) == cured_count(second) and cured_flakes(first).size > 1000
+}
