@@ -144,7 +144,7 @@ fn take_input(edit world: World) {
   claim identical(world.studio, old world.studio)
 
   for order in bench.take_orders() { world.obey(order) }
-  if not world.is_at_rest() or bench.fresh_pattern is not none { turn.ask() }
+  if not world.is_at_rest() or world.fresh_pattern is not none { turn.ask() }
 }
 
 fn pour_if_asked(edit world: World, panes: [Pane]) -> Bool {
@@ -152,12 +152,12 @@ fn pour_if_asked(edit world: World, panes: [Pane]) -> Bool {
   claim if (old world).studio.glaze.has_every_share() { world.studio.glaze.has_every_share() }
 
   // A new peacock is only poured when the person has asked for one, and it's this tab's turn.
-  claim before World.start_over(_, _) {
-    last turn.is_ours returned true and last bench.take_fresh_pattern returned some(_)
+  claim before World.start_over(asked, _) {
+    last turn.is_ours returned true and asked.fresh_pattern is not none
   }
 
   if not turn.is_ours() { return false }
-  pattern = bench.take_fresh_pattern() else return false
+  pattern = world.fresh_pattern else return false
   world.start_over(Studio(panes, pour.flakes(panes, pattern)))
   true
 }

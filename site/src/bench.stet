@@ -4,7 +4,6 @@ import shading { Vec2 }
 import ./combing { Sample }
 import ./cursor { Cursor }
 import ./flake { Flake }
-import ./patterns { Pattern }
 import ./routine { Stage }
 import ./sky
 import ./stroke { Kit }
@@ -22,13 +21,8 @@ pub var artist_stage: Stage? = none
 pub var combed_minute: Int? = none
 
 var orders: List<Order> = []
-pub var fresh_pattern: Pattern? = none
 
 pub fn ask(order: Order) { @orders.push(order) }
-
-pub fn ask_for_fresh_glaze(pattern: Pattern) { @fresh_pattern = pattern }
-
-pub fn take_fresh_pattern() -> Pattern? { @fresh_pattern.take() }
 
 pub fn take_orders() -> List<Order> { replace(edit @orders, []) }
 

@@ -131,7 +131,7 @@ view FreshGlaze() {
   var is_choosing = false
 
   fn choose(pattern: Pattern) {
-    bench.ask_for_fresh_glaze(pattern)
+    bench.ask(:pour(pattern))
     @is_choosing = false
   }
 

@@ -4,6 +4,7 @@ import ./artist { Artist }
 import ./combing { Combing }
 import ./cursor { Cursor }
 import ./glaze { keeps_every_count, keeps_what_is_cured }
+import ./patterns { Pattern }
 import ./plane
 import ./sky { Sky }
 import ./stroke { Kit, Stroke }
@@ -22,26 +23,40 @@ pub type Order =
   | move_light(bearing: F32)
   | call_artist
   | dismiss_artist
+  | pour(Pattern)
 
 // `waiting` has the strokes that were begun before this one was over, in order. `combing` is the
-// move that a comb made in the last step, if one did.
+// move that a comb made in the last step, if one did. `fresh_pattern` is that of a new peacock
+// that's been asked for, and is yet to be poured.
 pub type World {
   pub readonly studio: Studio,
   pub readonly stroke: Stroke? = none,
   waiting: List<Stroke> = [],
   pub readonly artist: Artist? = none,
   pub readonly combing: Combing? = none,
+  pub readonly fresh_pattern: Pattern? = none,
   pub readonly bearing: F32,
   is_light_held: Bool = false,
   time: F64 = 0.0,
 }
   claim @waiting.is_empty() or (@stroke is not none and @artist is none)
 
-pub fn World.new(take studio: Studio, bearing: F32) -> World { World { studio, bearing } }
+pub fn World.new(take studio: Studio, bearing: F32) -> World {
+  claim identical(result.studio, studio) and result.has_no_plans()
+
+  World { studio, bearing }
+}
+
+// Nothing more will be done to the glaze until the next order.
+spec fn World.has_no_plans(self) -> Bool {
+  @stroke is none and @artist is none and @fresh_pattern is none
+}
 
 // Sets this peacock aside for another, under the same sky.
 pub fn World.start_over(edit self, take studio: Studio) {
-  (@studio, @stroke, @waiting, @artist) = (studio, none, [], none)
+  claim identical(@studio, studio) and @has_no_plans()
+
+  (@studio, @stroke, @waiting, @artist, @fresh_pattern) = (studio, none, [], none, none)
 }
 
 // Goes on with the same stroke, if there is one, on the glaze as another tab has left it.
@@ -49,7 +64,7 @@ pub fn World.take_up(edit self, take studio: Studio) { @studio = studio }
 
 // Lets go of the tools, since the work has moved to another tab.
 pub fn World.stop_work(edit self) {
-  claim identical(@studio.glaze, old @studio.glaze) and @is_at_rest()
+  claim identical(@studio.glaze, old @studio.glaze) and @is_at_rest() and @has_no_plans()
 
   (@stroke, @waiting, @artist) = (none, [], none)
   @studio.make_still()
@@ -75,6 +90,7 @@ pub fn World.is_at_rest(self) -> Bool { @stroke is none and @artist is none and 
 
 pub fn World.obey(edit self, order: Order) {
   claim identical(@studio, old @studio)
+  claim @fresh_pattern == if order is :pour(pattern) { some(pattern) } else { old @fresh_pattern }
 
   // Work only begins with a press away from the light, or when the artist is called.
   claim if old @is_at_rest() and not @is_at_rest() {
@@ -104,6 +120,7 @@ pub fn World.obey(edit self, order: Order) {
     :move_light(bearing) => @bearing = bearing
     :call_artist => (@stroke, @waiting, @artist) = (none, [], Artist())
     :dismiss_artist => if @artist is not none { (@stroke, @artist) = (none, none) }
+    :pour(pattern) => @fresh_pattern = pattern
   }
 }
 
@@ -132,7 +149,7 @@ spec fn World.is_for_light(self, order: Order) -> Bool {
     :drag(_) => @is_light_held
     :lift =>
       @is_light_held and (@artist is not none or (@waiting.last() else @stroke)?.is_held != true)
-    :call_artist | :dismiss_artist => false
+    :call_artist | :dismiss_artist | :pour(_) => false
   }
 }
 
@@ -160,6 +177,7 @@ pub fn World.step(edit self, is_day_passing: Bool) {
   claim identical((@stroke, @waiting, @artist), (hands.stroke, hands.waiting, hands.artist))
   claim before Studio.step(_, touch) { identical(touch, (old self).next_touch()) }
   claim Studio.step.calls.size == 1 and @is_light_held == old @is_light_held
+  claim @fresh_pattern == old @fresh_pattern
 
   @time += step_seconds
   if is_day_passing and not @is_light_held { @bearing = sky.later(@bearing, step_seconds) }
