@@ -103,7 +103,8 @@ fn run_frames(
     // Steps are all the same length. A hidden tab gets no frames, so the gap is limited.
     unspent = min(unspent + (now - last_frame) / 1000.0, 6.25 * step_seconds)
     last_frame = now
-    take_input(edit world)
+    obey_orders(edit world)
+    if not world.is_at_rest() or world.fresh_pattern is not none { turn.ask() }
     if pour_if_asked(edit world, panes) {
       bench.forget_hour()
       take_stock(world)
@@ -135,16 +136,19 @@ fn next_frame() -> F64? {
 
 // A tab that's only hidden will go on with its work when it's next shown.
 fn give_way(edit world: World) {
-  if turn.is_claimed { world.stop_work() }
+  if turn.is_claimed {
+    obey_orders(edit world)
+    world.stop_work()
+  }
+
   if shelf.is_behind { take_stock(world) }
   turn.give_way()
 }
 
-fn take_input(edit world: World) {
+fn obey_orders(edit world: World) {
   claim identical(world.studio, old world.studio)
 
   for order in bench.take_orders() { world.obey(order) }
-  if not world.is_at_rest() or world.fresh_pattern is not none { turn.ask() }
 }
 
 fn pour_if_asked(edit world: World, panes: [Pane]) -> Bool {

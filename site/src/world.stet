@@ -62,11 +62,11 @@ pub fn World.start_over(edit self, take studio: Studio) {
 // Goes on with the same stroke, if there is one, on the glaze as another tab has left it.
 pub fn World.take_up(edit self, take studio: Studio) { @studio = studio }
 
-// Lets go of the tools, since the work has moved to another tab.
+// Drops all that was under way, since the work has moved to another tab.
 pub fn World.stop_work(edit self) {
   claim identical(@studio.glaze, old @studio.glaze) and @is_at_rest() and @has_no_plans()
 
-  (@stroke, @waiting, @artist) = (none, [], none)
+  (@stroke, @waiting, @artist, @fresh_pattern) = (none, [], none, none)
   @studio.make_still()
 }
 
