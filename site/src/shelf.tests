@@ -164,3 +164,24 @@ test "a peacock that couldn't be fetched isn't replaced" with StoredCopy = BusyD
   expect 1000 < cured_count(tab) < 1160 and warnings(tab) == 1
   expect tab.stored_file(file_key)?.text() == "a peacock" and tab.stored(:local, trail_key) is none
 }
+
+// Opens the page on this copy, and expects the browser to have it still once some work is done.
+fn expect_to_outlast_a_visit(tab: BrowserTab, copy_bytes: [u8], is_full_at_first: Bool = false) {
+  tab.store_file(file_key, copy_bytes)
+  name = tab.stored_file(file_key)?.name else panic("it was just stored")
+  tab.set_storage_full(is_full_at_first)
+  tab.reload()
+  wait(300ms)
+  tab.set_storage_full(false)
+  tab.click("Lamp")
+  drag_through(tab, [(0.0, 0.15)])
+  expect 1000 < cured_count(tab) < 1160
+  expect [file_key, "unread {name}"].any(key => tab.stored_file(key)?.body == copy_bytes)
+}
+
+test "a peacock from a later version of the page isn't destroyed by this one" {
+  set_time_limit(15m)
+  var later = keepsake.encode(pour.flakes(peacock.panes(), :spiral))
+  later[0] += 1
+  expect_to_outlast_a_visit(open_window(), later)
+}
