@@ -185,3 +185,20 @@ test "a peacock from a later version of the page isn't destroyed by this one" {
   later[0] += 1
   expect_to_outlast_a_visit(open_window(), later)
 }
+
+type Damage = empty | cut_short | flake_astray
+
+test "no copy that's refused is lost, even if there's no room to set it aside" {
+  set_time_limit(15m)
+  var flakes = pour.flakes(peacock.panes(), :spiral)
+  damage = each(Damage.all)
+  if damage == :flake_astray { flakes[0].spot = plane.spot_of(vec2(1, -1)) }
+  var bytes = keepsake.encode(flakes)
+  bytes.truncate(match damage {
+    :empty => 0
+    :cut_short => 1000
+    :flake_astray => bytes.size
+  })
+
+  expect_to_outlast_a_visit(open_window(), bytes, is_full_at_first: each(false, true))
+}
