@@ -88,14 +88,23 @@ pub fn fetch_newer(panes: [Pane]) -> Studio? {
     return studio
   }
 
-  @unreadable = kept.name
-  if @latest is none {
+  if @latest is none and await set_aside(kept) {
     toasts.show("Your last peacock couldn't be read, so this is a new one.", kind: :warning)
   } else {
     give_up_storing()
   }
 
+  @unreadable = kept.name
   none
+}
+
+// Another version of the page may be able to read it.
+fn set_aside(kept: Kept) -> Bool {
+  await Storage.set_file("unread {kept.name}", file_of(kept.name, kept.bytes))
+}
+
+fn file_of(name: Str, bytes: [u8]) -> File {
+  Files.from_bytes(name, "application/octet-stream", bytes)
 }
 
 fn rebuild(kept: Kept, panes: [Pane]) -> Studio? {
@@ -164,7 +173,7 @@ pub action keep(glaze: Glaze) {
 
   (@is_stirred, @is_shone_on) = (false, false)
   (name, bytes) = (page.uuid(), keepsake.encode(await glaze.flakes.read()))
-  store(Files.from_bytes(name, "application/octet-stream", bytes))
+  store(file_of(name, bytes))
   @latest = Kept { name, bytes, trail: Trail(name) }
 }
 
