@@ -21,6 +21,13 @@ fn suffer(tab: BrowserTab, mishap: Mishap) {
   wait(2500ms)
 }
 
+fn hold_lamp_on_breast(tab: BrowserTab) {
+  tab.click("Lamp")
+  point_to(tab, 0, 0.15)
+  tab.pointer_down()
+  wait(500ms)
+}
+
 // The lamp goes down on glaze that's still flowing, and isn't lifted.
 fn comb_and_hold_lamp(tab: BrowserTab) {
   drag_through(tab, [(0.0, 0.3), (0.0, 0.0)])
@@ -70,10 +77,7 @@ test "a lamp that has only just gone down is kept, through one mishap after anot
 test "an old trail cures nothing in a new peacock" {
   set_time_limit(15m)
   tab = open_window()
-  tab.click("Lamp")
-  point_to(tab, 0, 0.15)
-  tab.pointer_down()
-  wait(500ms)
+  hold_lamp_on_breast(tab)
   old_trail = tab.stored(:local, trail_key) else panic("the lamp left no trail")
   tab.pointer_up()
   for label in ["New peacock", "Uncombed"] { tab.click(label) }
@@ -201,4 +205,14 @@ test "no copy that's refused is lost, even if there's no room to set it aside" {
   })
 
   expect_to_outlast_a_visit(open_window(), bytes, is_full_at_first: each(false, true))
+}
+
+// A browser that's killed may lose the last minute of what was stored in `:local`.
+test "a lamp stroke outlasts a crash of the browser" {
+  set_time_limit(15m)
+  tab = open_window()
+  hold_lamp_on_breast(tab)
+  for key in tab.stored_keys(:local) { tab.store(:local, key, none, is_heard: false) }
+  suffer(tab, :reload)
+  expect 1000 < cured_count(tab) < 1160
 }
