@@ -121,9 +121,14 @@ fn rebuild(kept: Kept, panes: [Pane]) -> Studio? {
   studio
 }
 
+// The area `:unsent` outlasts a crash. An earlier version of the page left its trail in `:local`.
+fn stored_trail() -> Text {
+  Storage.get(:unsent, trail_key) else Storage.get(:local, trail_key) else ""
+}
+
 // The trail is read first, since another tab removes that after it has stored a copy.
 fn read_if_newer() -> Kept? {
-  text = Storage.get(:local, trail_key) else ""
+  text = stored_trail()
   file = match await StoredCopy.find() {
     :found(stored) => stored
     :missing => return none
@@ -161,7 +166,7 @@ pub fn keep_ahead(lamp: Touch, glaze: Glaze) -> Bool {
   // Text is stored at once, so this outlasts a reload. If there's no room for it, the stroke is
   // still kept when it ends.
   if edit @latest is some(kept) and kept.trail.add(lamp) and @can_store {
-    _ = Storage.set(:local, trail_key, kept.trail.text)
+    _ = Storage.set(:unsent, trail_key, kept.trail.text)
   }
 
   @is_shone_on = true
@@ -183,7 +188,7 @@ action store(file: File) {
 
   if not @can_store { return }
   if await Storage.set_file(file_key, file) {
-    _ = Storage.set(:local, trail_key, none)
+    _ = Storage.set(:unsent, trail_key, none)
   } else {
     give_up_storing()
   }

@@ -54,7 +54,7 @@ test "a lamp stroke that's cut short after four seconds leaves the flakes that i
     suffer(tab, mishap)
     expect cured_count(tab) == expected.size
     expect cured_flakes(tab) == expected
-    expect tab.stored(:local, trail_key) is none
+    expect tab.stored(:unsent, trail_key) is none
     tab.close()
   }
 }
@@ -78,13 +78,13 @@ test "an old trail cures nothing in a new peacock" {
   set_time_limit(15m)
   tab = open_window()
   hold_lamp_on_breast(tab)
-  old_trail = tab.stored(:local, trail_key) else panic("the lamp left no trail")
+  old_trail = tab.stored(:unsent, trail_key) else panic("the lamp left no trail")
   tab.pointer_up()
   for label in ["New peacock", "Uncombed"] { tab.click(label) }
   wait(300ms)
 
   // It's as if the page had closed before it could remove that.
-  tab.store(:local, trail_key, old_trail)
+  tab.store(:unsent, trail_key, old_trail)
   tab.reload()
   wait(300ms)
   expect cured_flakes(tab) == []
@@ -166,7 +166,7 @@ test "a peacock that couldn't be fetched isn't replaced" with StoredCopy = BusyD
   tab.click("Lamp")
   drag_through(tab, [(0.0, 0.15)])
   expect 1000 < cured_count(tab) < 1160 and warnings(tab) == 1
-  expect tab.stored_file(file_key)?.text() == "a peacock" and tab.stored(:local, trail_key) is none
+  expect tab.stored_file(file_key)?.text() == "a peacock" and tab.stored(:unsent, trail_key) is none
 }
 
 // Opens the page on this copy, and expects the browser to have it still once some work is done.
@@ -213,6 +213,16 @@ test "a lamp stroke outlasts a crash of the browser" {
   tab = open_window()
   hold_lamp_on_breast(tab)
   for key in tab.stored_keys(:local) { tab.store(:local, key, none, is_heard: false) }
+  suffer(tab, :reload)
+  expect 1000 < cured_count(tab) < 1160
+}
+
+test "a trail that the last version of the page left is still followed" {
+  set_time_limit(15m)
+  tab = open_window()
+  hold_lamp_on_breast(tab)
+  tab.store(:local, trail_key, tab.stored(:unsent, trail_key))
+  tab.store(:unsent, trail_key, none)
   suffer(tab, :reload)
   expect 1000 < cured_count(tab) < 1160
 }
