@@ -226,3 +226,17 @@ test "a trail that the last version of the page left is still followed" {
   suffer(tab, :reload)
   expect 1000 < cured_count(tab) < 1160
 }
+
+// A site's texts share 5 MB, and its files have room of their own.
+test "with no room for the trail, cures that came back after a lost GPU outlast a reload too" {
+  set_time_limit(15m)
+  tab = open_window()
+  tab.store(:local, "filler", "x".repeat(5 * 1024 * 1024 - 20))
+  hold_lamp_on_breast(tab)
+  expect tab.stored(:unsent, trail_key) is none
+  suffer(tab, :lost_gpu)
+  expect 1000 < cured_count(tab) < 1160
+  tab.reload()
+  wait(300ms)
+  expect 1000 < cured_count(tab) < 1160
+}
