@@ -104,7 +104,7 @@ fn run_frames(
     unspent = min(unspent + (now - last_frame) / 1000.0, 6.25 * step_seconds)
     last_frame = now
     obey_orders(edit world)
-    if not world.is_at_rest() or world.fresh_pattern is not none { turn.ask() }
+    if not world.is_at_rest() or world.fresh_pattern is not none or shelf.is_behind { turn.ask() }
     if pour_if_asked(edit world, panes) {
       bench.forget_hour()
       take_stock(world)
@@ -183,6 +183,7 @@ fn prepare_step(world: World) -> Bool {
 fn step(edit world: World) -> Bool {
   // The work only goes on during this tab's turn, and the lamp only once the shelf has its touch.
   claim before World.step(stepped, _) { stepped.is_at_rest() or last turn.is_ours returned true }
+  claim before shelf.keep(_) { last turn.is_ours returned true }
 
   claim before World.step(stepped, _) {
     if stepped.next_touch() is some(touch) and touch.tool == :lamp {
@@ -199,6 +200,10 @@ fn step(edit world: World) -> Bool {
 }
 
 fn take_stock(world: World) {
+  // A copy is only taken in this tab's turn, or it could replace another's later work.
+  claim before shelf.keep(_) { last turn.is_ours returned true }
+
+  if not turn.is_ours() { return }
   bench.count_cured(world.studio.glaze.flakes)
   shelf.keep(world.studio.glaze)
 }

@@ -71,7 +71,12 @@ pub fn fetch(panes: [Pane]) -> Studio? {
   claim if result is some(studio) { studio.glaze.has_every_share() }
 
   (@is_stirred, @is_shone_on) = (false, false)
-  await fetch_newer(panes) else rebuild(try @latest, panes)
+  if await fetch_newer(panes) is some(studio) { return studio }
+  kept = try @latest
+
+  // There may have been no room for all of the trail.
+  @is_shone_on = Trail.read(stored_trail(), kept.name) != kept.trail
+  rebuild(kept, panes)
 }
 
 // The stored work, or none if there's none that this tab hasn't got.
