@@ -2,6 +2,7 @@
 import shading { vec2 }
 import test_tabs { BrowserTab, becomes_true, css, wait }
 import ./flake { Flake }
+import ./hand
 import ./peacock
 import ./plane
 import ./pour
@@ -239,4 +240,29 @@ test "with no room for the trail, cures that came back after a lost GPU outlast 
   tab.reload()
   wait(300ms)
   expect 1000 < cured_count(tab) < 1160
+}
+
+test "combing that never pauses is kept all the same, apart from its last ten seconds" {
+  set_time_limit(15m)
+  tab = open_window()
+  drag_through(tab, [(0.0, 0.3), (0.0, 0.0)])
+
+  // These strokes are on the wall, and only keep the glaze from coming to rest.
+  for _ in 0..15 { drag_through(tab, [(1.5, -1.1), (1.5, -1.0)]) }
+  tab.lose_gpu(missing_for: 1s)
+  wait(2500ms)
+  expect not tab.has_text(css(".hint"), "The artist") and cured_flakes(tab) == []
+  breast = viewer.stored_flakes(tab)
+    .filter(flake => (plane.point_of(flake.spot) - vec2(0, 0.15)).length() < 0.03)
+  expect hand.percent_flashing(breast, 12 * 60) > 80
+}
+
+test "the warning that nothing can be stored stays until it's dismissed" {
+  set_time_limit(15m)
+  tab = open_window()
+  tab.set_storage_full(true)
+  tab.click("Lamp")
+  drag_through(tab, [(0.0, 0.15)])
+  wait(15s)
+  expect warnings(tab) == 1
 }
