@@ -6,6 +6,7 @@ import ./hand
 import ./peacock
 import ./plane
 import ./pour
+import ./touch { Tool }
 import ./viewer { cured_count, cured_flakes, drag_through, open_window, point_to }
 
 with test_tabs
@@ -265,4 +266,27 @@ test "the warning that nothing can be stored stays until it's dismissed" {
   drag_through(tab, [(0.0, 0.15)])
   wait(15s)
   expect warnings(tab) == 1
+}
+
+type Phase = held | just_lifted | at_rest
+
+test "whenever the page is left, either the work is kept or the browser asks first" {
+  set_time_limit(15m)
+  (tool, is_full) =
+    each((Tool.comb, false), (Tool.magnet, true), (Tool.lamp, false), (Tool.lamp, true))
+  phase = each(Phase.all)
+  tab = open_window()
+  tab.set_storage_full(is_full)
+  tab.click(tool.label)
+  point_to(tab, 0, 0.3)
+  tab.pointer_down()
+  point_to(tab, 0, 0)
+  wait(300ms)
+  if phase != :held { tab.pointer_up() }
+  if phase == :at_rest { wait(2s) }
+  tab.reload()
+  is_kept = tab.stored_file(file_key) is not none
+  was_asked = tab.browser_messages() == ["Leave site?"]
+  expect is_kept or was_asked
+  if phase == :at_rest { expect (is_kept, was_asked) == (not is_full, is_full) }
 }
