@@ -2,6 +2,7 @@
 import browser
 import gpu
 import graphics
+import router
 import extra/zoomable/buttons
 import widgets/dialog
 import widgets/toasts
@@ -45,6 +46,13 @@ task find_gpu {
 
     await sleep(2s)
   }
+}
+
+// Nobody is asked to stay for the artist.
+task guard_work {
+  run while shelf.has_unstored_work and bench.artist_stage is none
+
+  await router.ask_before_leaving("Your latest work hasn't been kept. Leave all the same?")
 }
 
 task play {
@@ -117,7 +125,7 @@ fn run_frames(
       unspent -= step_seconds
     }
 
-    if world.is_at_rest() and shelf.is_behind { take_stock(world) }
+    if shelf.is_overdue or (world.is_at_rest() and shelf.is_behind) { take_stock(world) }
     draw(edit painter, canvas, world)
   }
 }

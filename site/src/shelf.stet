@@ -40,8 +40,17 @@ var latest: Kept? = none
 var is_stirred = false
 var is_shone_on = false
 
+// Work that never comes to rest is copied after this many steps, which is ten seconds.
+const most_steps_behind = 600
+var steps_behind = 0
+
 pub live is_behind = @is_stirred or @is_shone_on
+pub live is_overdue = @is_behind and @steps_behind >= most_steps_behind
 pub live is_busy = keep.running or store.running
+
+// Whether some work would be lost if the page were left now.
+pub live has_unstored_work = @is_behind or @is_busy or @has_missed_a_copy
+var has_missed_a_copy = false
 
 // This turns false if the browser's storage fails, so that it's only reported once, and so that a
 // peacock that couldn't be fetched isn't replaced.
@@ -94,7 +103,7 @@ pub fn fetch_newer(panes: [Pane]) -> Studio? {
   }
 
   if @latest is none and await set_aside(kept) {
-    toasts.show("Your last peacock couldn't be read, so this is a new one.", kind: :warning)
+    warn("Your last peacock couldn't be read, so this is a new one.")
   } else {
     give_up_storing()
   }
@@ -155,7 +164,7 @@ fn read_if_newer() -> Kept? {
   Kept { name, bytes, trail }
 }
 
-pub fn note_stirring() { @is_stirred = true }
+pub fn note_stirring() { (@is_stirred, @steps_behind) = (true, @steps_behind + 1) }
 
 // Keeps a touch of the lamp before it's made. That takes a copy in which the flakes lie as they do
 // now, so until there is one this returns false, and the lamp has to wait.
@@ -174,14 +183,14 @@ pub fn keep_ahead(lamp: Touch, glaze: Glaze) -> Bool {
     _ = Storage.set(:unsent, trail_key, kept.trail.text)
   }
 
-  @is_shone_on = true
+  (@is_shone_on, @steps_behind) = (true, @steps_behind + 1)
   true
 }
 
 pub action keep(glaze: Glaze) {
   restart if running
 
-  (@is_stirred, @is_shone_on) = (false, false)
+  (@is_stirred, @is_shone_on, @steps_behind) = (false, false, 0)
   (name, bytes) = (page.uuid(), keepsake.encode(await glaze.flakes.read()))
   store(file_of(name, bytes))
   @latest = Kept { name, bytes, trail: Trail(name) }
@@ -191,10 +200,10 @@ pub action keep(glaze: Glaze) {
 action store(file: File) {
   queue if running
 
-  if not @can_store { return }
-  if await Storage.set_file(file_key, file) {
+  if @can_store and await Storage.set_file(file_key, file) {
     _ = Storage.set(:unsent, trail_key, none)
   } else {
+    @has_missed_a_copy = true
     give_up_storing()
   }
 }
@@ -202,8 +211,8 @@ action store(file: File) {
 pub fn give_up_storing() {
   if not @can_store { return }
   @can_store = false
-  toasts.show(
-    "This browser can't keep your work, so it will be lost when you leave.",
-    kind: :warning,
-  )
+  warn("This browser can't keep your work, so it will be lost when you leave.")
 }
+
+// It stays until it's dismissed, since the person may be looking elsewhere.
+fn warn(text: Str) { toasts.show(text, kind: :warning, duration: 0s) }
