@@ -1,0 +1,157 @@
+#!/usr/bin/env python3
+"""Tries what a page test can't stage: a browser that's killed, and a tab that hangs in its turn.
+
+Run it from the project's top. It takes about a minute, and needs `chromium` and a free port 8080.
+"""
+import contextlib
+import fcntl
+import json
+import os
+import re
+import signal
+import subprocess
+import tempfile
+import time
+import urllib.request
+
+ADDRESS = "http://127.0.0.1:8080/"
+TIME_LIMIT = ["timeout", "300"]
+SOFTWARE_GPU = [
+    "--enable-unsafe-webgpu", "--use-webgpu-adapter=swiftshader", "--use-angle=swiftshader",
+    "--enable-features=Vulkan", "--use-vulkan=swiftshader",
+]
+
+# Places in the window, in pixels.
+BREAST, LEFT_FEATHER, RIGHT_FEATHER = (260, 190), (200, 120), (320, 120)
+
+
+def wait_until(what, is_so, seconds=60):
+    end = time.monotonic() + seconds
+    while not is_so():
+        assert time.monotonic() < end, f"expected {what}"
+        time.sleep(0.5)
+
+
+@contextlib.contextmanager
+def running(command, **options):
+    """Kills the command and its children at the end, with no chance to tidy up."""
+    process = subprocess.Popen(
+        TIME_LIMIT + command, start_new_session=True, stderr=subprocess.DEVNULL, **options
+    )
+    try:
+        yield
+    finally:
+        os.killpg(process.pid, signal.SIGKILL)
+        process.wait()
+
+
+class Page:
+    """The page in a tab of Chromium, which is driven by its DevTools protocol."""
+
+    def __init__(self, commands, replies):
+        self.commands, self.replies, self.count, self.unread = commands, replies, 0, b""
+        self.session = {}
+        target = self.call("Target.createTarget", url="about:blank")
+        self.session = self.call("Target.attachToTarget", flatten=True, **target)
+        self.call(
+            "Emulation.setDeviceMetricsOverride",
+            width=520, height=400, deviceScaleFactor=0.25, mobile=False,
+        )
+        self.call("Page.navigate", url=ADDRESS)
+        wait_until("the day to begin", lambda: re.search(r"09:[1-5]0", self.text()))
+        self.call("Input.dispatchKeyEvent", type="keyDown", key="l")
+
+    def call(self, method, **params):
+        self.count += 1
+        message = {"id": self.count, "method": method, "params": params, **self.session}
+        os.write(self.commands, json.dumps(message).encode() + b"\0")
+        while True:
+            while b"\0" not in self.unread:
+                more = os.read(self.replies, 1 << 20)
+                assert more, "Chromium has gone"
+                self.unread += more
+            reply, self.unread = self.unread.split(b"\0", 1)
+            if json.loads(reply).get("id") == self.count:
+                return json.loads(reply)["result"]
+
+    def run(self, script):
+        return self.call("Runtime.evaluate", expression=script)["result"].get("value")
+
+    def text(self):
+        return self.run("document.body?.innerText") or ""
+
+    def cured_count(self):
+        return int(re.search(r"([\d,]+) cured", self.text())[1].replace(",", ""))
+
+    def mouse(self, event, place):
+        self.call(
+            "Input.dispatchMouseEvent",
+            type=event, x=place[0], y=place[1], button="left", clickCount=1,
+        )
+
+    def tap(self, place):
+        for event in ["mousePressed", "mouseReleased"]:
+            self.mouse(event, place)
+
+
+@contextlib.contextmanager
+def page_with_lamp(profile):
+    (commands_in, commands), (replies, replies_out) = os.pipe(), os.pipe()
+
+    def connect_pipes():
+        ends = [fcntl.fcntl(end, fcntl.F_DUPFD, 20) for end in (commands_in, replies_out)]
+        os.dup2(ends[0], 3)
+        os.dup2(ends[1], 4)
+
+    command = [
+        "chromium", "--headless", "--no-sandbox", "--remote-debugging-pipe",
+        "--disable-background-networking", f"--user-data-dir={profile}", *SOFTWARE_GPU,
+    ]
+    with running(command, preexec_fn=connect_pipes, close_fds=False):
+        os.close(replies_out)
+        yield Page(commands, replies)
+
+
+def a_killed_browser_keeps_a_lamp_stroke(profile):
+    with page_with_lamp(profile) as page:
+        page.mouse("mousePressed", BREAST)
+        time.sleep(5)
+    with page_with_lamp(profile) as page:
+        wait_until("the stroke to be back", lambda: page.cured_count() > 900, seconds=10)
+
+
+def a_hung_tab_is_reported_and_nothing_is_saved_up(profile):
+    with page_with_lamp(profile) as page:
+        page.tap(BREAST)
+        wait_until("the lamp to work", lambda: page.cured_count() > 900)
+        one_tap = page.cured_count()
+
+        # This takes the turn as another tab would, and then doesn't listen.
+        page.run("""
+          new BroadcastChannel("peacock").postMessage("wanted");
+          navigator.locks.request("peacock", () => new Promise(done => window.recover = done));
+        """)
+        wait_until("the turn to pass", lambda: page.run("'recover' in window"))
+        page.tap(LEFT_FEATHER)
+        wait_until("a warning", lambda: "isn't answering" in page.text(), seconds=15)
+
+        page.run("recover()")
+        time.sleep(5)
+        assert page.cured_count() == one_tap
+        page.tap(RIGHT_FEATHER)
+        wait_until("the lamp to work again", lambda: page.cured_count() > one_tap)
+
+
+def is_served():
+    with contextlib.suppress(OSError), urllib.request.urlopen(ADDRESS):
+        return True
+
+
+with running(["stet", "run"], stdout=subprocess.DEVNULL):
+    wait_until("the page to be served", is_served)
+    for test in [
+        a_killed_browser_keeps_a_lamp_stroke, a_hung_tab_is_reported_and_nothing_is_saved_up,
+    ]:
+        with tempfile.TemporaryDirectory(ignore_cleanup_errors=True) as folder:
+            test(folder)
+        print("ok:", test.__name__.replace("_", " "))
