@@ -219,6 +219,18 @@ test "a lamp stroke outlasts a crash of the browser" {
   expect 1000 < cured_count(tab) < 1160
 }
 
+test "a trail that's put back a moment after the page opens is shown" {
+  set_time_limit(15m)
+  tab = open_window()
+  hold_lamp_on_breast(tab)
+  text = tab.stored(:unsent, trail_key)
+  tab.store(:unsent, trail_key, none)
+  suffer(tab, :reload)
+  expect cured_count(tab) == 0
+  tab.store(:unsent, trail_key, text)
+  expect becomes_true(2s, () => 1000 < cured_count(tab) < 1160)
+}
+
 test "a trail that the last version of the page left is still followed" {
   set_time_limit(15m)
   tab = open_window()
