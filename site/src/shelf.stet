@@ -61,12 +61,22 @@ var can_store = true
 pub var may_be_stale = false
 var is_our_turn = false
 live other_tabs = storage.watch(file_key, on.outside_change: hear_of_change())
+live other_trails = storage.watch(trail_key, on.outside_change: hear_of_trail())
 
 // The name of a stored copy that couldn't be read, so that it's only reported once.
 var unreadable: Text? = none
 
 fn hear_of_change() {
   if not @is_our_turn { @may_be_stale = true }
+}
+
+// After a crash, the trail is put back a moment after the page opens. Another tab's lamp changes it
+// at every step, so this waits for a pause.
+action hear_of_trail() {
+  restart if running
+
+  await sleep(500ms)
+  hear_of_change()
 }
 
 // News from another tab may be late, or be missed, so each turn begins with a look.
