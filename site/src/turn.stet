@@ -2,6 +2,7 @@
 // is a lock of the browser's, which goes with a tab that's closed. The last tab to ask gets it.
 import browser
 import tab
+import widgets/toasts
 import ./shelf
 
 const name = "peacock"
@@ -10,7 +11,7 @@ var is_wanted = false
 var is_locked = false
 var other_tabs: BroadcastChannel? = none
 
-// Whether another tab has asked since this one last gave way.
+// Whether another tab has asked since this one last gave way, or won't let go.
 pub var is_claimed = false
 
 // A hidden tab may be frozen, and then couldn't hand the turn over.
@@ -42,6 +43,15 @@ task lock {
       await hold()
     }
   }
+}
+
+// Strokes that were made long after the hand drew them would be a surprise, and there's no undo.
+task give_up_waiting {
+  run while @is_wanted and not @is_locked
+
+  await sleep(5s)
+  toasts.show("Another tab has the peacock, and isn't answering. Close it, and try again.")
+  @is_claimed = true
 }
 
 // The lock isn't let go until the work is on disk.
