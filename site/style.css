@@ -8,6 +8,7 @@ main { position: fixed; inset: 0; display: grid; grid-template: minmax(0, 1fr) a
 
 .stage { position: relative; }
 canvas { position: absolute; inset: 0; width: 100%; height: 100%; touch-action: none; cursor: crosshair; }
+canvas:focus-visible { outline: 2px solid #d9a441; outline-offset: -2px; }
 canvas.on-light { cursor: grab; }
 .notice { position: absolute; inset: 45% 1rem auto; text-align: center; }
 

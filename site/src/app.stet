@@ -11,6 +11,7 @@ import ./bench
 import ./chart { Pane }
 import ./controls { Controls, clock_face }
 import ./help
+import ./keys
 import ./peacock
 import ./picture { Painter, Sight }
 import ./pointer
@@ -228,8 +229,9 @@ view Page() {
   <main class="dark" on.keydown={help.press_key(event)}>
     <div class="stage">
       <canvas
-        role="img"
-        aria-label="A glass peacock in an arched window. Its feathers are full of tiny mirrors, which flash as the sun goes by."
+        role="application"
+        tabindex="0"
+        aria-label="A glass peacock in an arched window. Its feathers are full of tiny mirrors, which flash as the sun goes by. The arrow keys move the tool, and Space holds it down."
         class.on-light={bench.is_on_light}
         on.mount={@screen = element}
         on.pointerdown={pointer.press(event)}
@@ -238,6 +240,9 @@ view Page() {
         on.pointercancel={pointer.cancel(event)}
         on.pointerleave={pointer.leave()}
         on.wheel={pointer.turn_wheel(event)}
+        on.keydown={keys.press(event)}
+        on.keyup={keys.lift(event)}
+        on.blur={keys.let_go()}
         on.contextmenu={event.prevent_default()}
       ></canvas>
       <buttons.Buttons

@@ -54,6 +54,9 @@ pub view Help() {
       <p>
         "Drag the sun or the lantern to try your work. Scroll or pinch to look closer, and drag with Shift or two fingers to move about."
       </p>
+      <p>
+        "With a keyboard, Tab to the glass. The arrow keys move the tool, Enter moves it the way of the yellow arrow, and Space holds it down."
+      </p>
       <shortcuts.Sheet commands={commands}/>
       <button on.click={@is_open = false}>"Close"</button>
     </dialog.Dialog>

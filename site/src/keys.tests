@@ -25,8 +25,7 @@ fn hold(tab: BrowserTab, keys: [Str], time: Duration) {
 }
 
 fn cured_points(tab: BrowserTab) -> List<Vec2> {
-  wait(300ms)
-  viewer.stored_flakes(tab).filter(flake => flake.is_cured).map(flake => plane.point_of(flake.spot))
+  cured_flakes(tab).map(flake => plane.point_of(flake.spot))
 }
 
 test "the arrow keys move the lamp, and it only shines while Space is held" {
@@ -38,4 +37,57 @@ test "the arrow keys move the lamp, and it only shines while Space is held" {
   hold(tab, ["up"], 500ms)
   points = cured_points(tab)
   expect points.size > 800 and points.all(point => (point - middle - vec2(0.58, 0)).length() < 0.15)
+}
+
+test "the keys comb for the hour of their direction, and Enter for the present one" {
+  set_time_limit(15m)
+  tab = open_on_glass("Comb")
+  hold(tab, ["space", "down", "right"], 500ms)
+  expect named_hours(tab) == ["21:00"]
+
+  tab.click("Hold the light still")
+  tab.type("Time of day", "{10 * 60 + 20}")
+  tab.focus(css("canvas"))
+  hold(tab, ["space", "enter"], 700ms)
+  expect named_hours(tab) == ["10:20"]
+}
+
+test "a tool that the keys hold is lifted when the focus goes, and isn't moved by the mouse" {
+  set_time_limit(15m)
+  tab = open_on_glass("Lamp")
+  tab.key_down("space")
+  viewer.point_to(tab, 0, 0.15)
+  tab.scroll_by(css("canvas"), 0, 300)
+  tab.hover("Comb")
+  hold(tab, ["up"], 100ms)
+  tab.focus("Tool size")
+  tab.key_up("space")
+  tab.focus(css("canvas"))
+  hold(tab, ["left"], 1s)
+  points = cured_points(tab)
+  expect points.size > 500 and points.all(point => (point - middle).length() < 0.15)
+}
+
+// At four times the size, the canvas reaches down to -0.07, and the breast is below that.
+test "the keys reach what's off the canvas when it's zoomed in" {
+  set_time_limit(15m)
+  tab = open_window()
+  for label in ["Lamp", "Zoom in", "Zoom in"] { tab.click(label) }
+  tab.focus(css("canvas"))
+  hold(tab, ["down"], 3300ms)
+  hold(tab, ["space"], 200ms)
+  tab.click("Show all")
+  points = cured_points(tab)
+  expect points.size > 1000 and points.all(point => (point - vec2(0, 0.15)).length() < 0.1)
+}
+
+test "Space cures nothing until the lamp can be seen" {
+  set_time_limit(15m)
+  tab = open_window()
+  tab.click("Lamp")
+  tab.focus(css("canvas"))
+  hold(tab, ["space"], 200ms)
+  expect cured_count(tab) == 0
+  hold(tab, ["space"], 200ms)
+  expect cured_count(tab) > 500
 }

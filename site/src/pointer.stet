@@ -23,7 +23,7 @@ var waiting_press: Vec2? = none
 data Grip { id: Int, x: F64, y: F64, point: Vec2 }
 var grip: Grip? = none
 
-fn view_of(event: PointerEvent) -> View {
+pub fn view_of(event: PointerEvent) -> View {
   View(event.width.to_int_clamped(), event.height.to_int_clamped(), @zoom)
 }
 
@@ -101,7 +101,10 @@ pub fn cancel(event: PointerEvent) {
   if @pointers.count() == 0 { @is_moving_view = false }
 }
 
-pub fn leave() { @at = none }
+// A tool that's down stays with the pointer that has it.
+pub fn leave() {
+  if @grip is none { @at = none }
+}
 
 // ## The view
 
@@ -125,8 +128,13 @@ fn move_view(motion: Motion, event: PointerEvent) {
   )
 }
 
+// Shows what's beyond the edge that a pointer has run into by `dx` and `dy`.
+pub fn push_view(event: PointerEvent) {
+  move_view(Motion { x: event.x, y: event.y, dx: -event.dx, dy: -event.dy }, event)
+}
+
 pub fn turn_wheel(event: PointerEvent) {
   event.prevent_default()
   move_view(gestures.wheel(event, always_zooms: true), event)
-  @at = point_of(event)
+  if @grip is none { @at = point_of(event) }
 }
