@@ -29,9 +29,11 @@ with shelf.StoredCopy = shelf.BrowserCopy {}
 claim before Painter.draw(_, _, glaze, _) { glaze.has_every_share() }
 claim before shelf.keep(glaze) { glaze.has_every_share() }
 
-// Nothing goes round the two functions that claim when the work may change.
+// Nothing goes round the functions that claim when the work may change.
 claim never uses World.step except [step]
 claim never uses World.start_over except [pour_if_asked]
+claim never uses World.take_up except [take_up_newer]
+claim never uses pour.flakes except [pour_if_asked, pour_unless_kept]
 
 var screen: HTMLCanvasElement? = none
 var has_gpu: Bool? = none
@@ -69,8 +71,7 @@ task play {
   panes = peacock.panes()
   kept = await shelf.fetch(panes)
   is_first_visit = kept is none
-  var world =
-    World(kept else Studio(panes, pour.flakes(panes, :display)), sky.bearing_at(bench.minute))
+  var world = World(pour_unless_kept(kept, panes), sky.bearing_at(bench.minute))
   if is_first_visit { world.obey(:call_artist) }
   bench.count_cured(world.studio.glaze.flakes)
 
@@ -79,6 +80,17 @@ task play {
   bench.forget_hour()
 
   await run_frames(world, panes, canvas, is_first_visit)
+}
+
+fn pour_unless_kept(take kept: Studio?, panes: [Pane]) -> Studio {
+  require panes.size == chart.cell_count
+  claim if old kept is some(studio) {
+    identical(result, studio)
+  } else {
+    result.glaze.has_every_share()
+  }
+
+  kept else Studio(panes, pour.flakes(panes, :display))
 }
 
 fn run_frames(
@@ -100,8 +112,7 @@ fn run_frames(
       continue
     }
 
-    if shelf.may_be_stale and await shelf.fetch_newer(panes) is some(studio) {
-      world.take_up(studio)
+    if shelf.may_be_stale and await take_up_newer(edit world, panes) {
       bench.count_cured(world.studio.glaze.flakes)
 
       // The artist came unasked, and this is no longer a fresh peacock.
@@ -129,6 +140,19 @@ fn run_frames(
     if shelf.is_overdue or (world.is_at_rest() and shelf.is_behind) { take_stock(world) }
     draw(edit painter, canvas, world)
   }
+}
+
+fn take_up_newer(edit world: World, panes: [Pane]) -> Bool {
+  require panes.size == chart.cell_count
+  claim if (old world).studio.glaze.has_every_share() { world.studio.glaze.has_every_share() }
+
+  // Only stored work takes the place of this tab's.
+  claim before World.take_up(_, studio) {
+    last shelf.fetch_newer returned some(found) and identical(found, studio)
+  }
+
+  world.take_up(await shelf.fetch_newer(panes) else return false)
+  true
 }
 
 // The time of the next frame, or none if the tab has to give way first. A hidden one gets no
