@@ -48,9 +48,11 @@ pub live is_behind = @is_stirred or @is_shone_on
 pub live is_overdue = @is_behind and @steps_behind >= most_steps_behind
 pub live is_busy = keep.running or store.running
 
-// Whether some work would be lost if the page were left now.
-pub live has_unstored_work = @is_behind or @is_busy or @has_missed_a_copy
+// Whether a copy has been taken that the browser didn't store.
 var has_missed_a_copy = false
+
+// Whether some work might be lost if the page were left now.
+pub live has_unstored_work = @is_behind or @is_busy or @has_missed_a_copy
 
 // This turns false if the browser's storage fails, so that it's only reported once, and so that a
 // peacock that couldn't be fetched isn't replaced.
