@@ -3,15 +3,9 @@ import shading { vec2 }
 import test_tabs { BrowserTab, css, wait }
 import ./flake { Flake }
 import ./plane
-import ./viewer { cured_count, cured_flakes, drag_through, open_window, pixel_of, point_to }
+import ./viewer { cured_count, cured_flakes, drag_through, open_with_lamp, pixel_of, point_to }
 
 with test_tabs
-
-fn open_with_lamp() -> BrowserTab {
-  tab = open_window()
-  tab.click("Lamp")
-  tab
-}
 
 fn touch_at(tab: BrowserTab, x: F64, y: F64) {
   (column, row) = pixel_of(tab, x, y)

@@ -7,7 +7,7 @@ import ./peacock
 import ./plane
 import ./pour
 import ./touch { Tool }
-import ./viewer { cured_count, cured_flakes, drag_through, open_window, point_to }
+import ./viewer { cured_count, cured_flakes, drag_through, open_window, point_to, warnings }
 
 with test_tabs
 
@@ -90,10 +90,6 @@ test "an old trail cures nothing in a new peacock" {
   tab.reload()
   wait(300ms)
   expect cured_flakes(tab) == []
-}
-
-fn warnings(tab: BrowserTab) -> Int {
-  tab.screen().split_text("can't keep your work").list().size - 1
 }
 
 test "with full storage the person is told once, and what's cured still outlasts the GPU" {

@@ -24,6 +24,12 @@ pub fn open_window(browser: Str = "tab") -> BrowserTab {
   tab
 }
 
+pub fn open_with_lamp(browser: Str = "tab") -> BrowserTab {
+  tab = open_window(browser: browser)
+  tab.click("Lamp")
+  tab
+}
+
 pub fn show(tab: BrowserTab) {
   tab.set_gpu_drawing(true)
   wait(100ms)
@@ -74,6 +80,14 @@ pub fn drag_through(tab: BrowserTab, places: [(F64, F64)]) {
   wait(100ms)
 }
 
+// Few frames are drawn meanwhile, which is quicker, but too few for a tool to keep up.
+pub fn idle(tabs: [BrowserTab], time: Duration) {
+  for tab in tabs { tab.set_frame_rate(1) }
+  wait(time - 1s)
+  for tab in tabs { tab.set_frame_rate(10) }
+  wait(1s)
+}
+
 pub fn show_at(tab: BrowserTab, hour: Int) {
   tab.type("Time of day", "{hour * 60}")
   show(tab)
@@ -107,4 +121,8 @@ pub fn cured_flakes(tab: BrowserTab) -> List<Flake> {
   tab.click("Lamp")
   drag_through(tab, [(1.5, -1.1)])
   stored_flakes(tab).filter(flake => flake.is_cured)
+}
+
+pub fn warnings(tab: BrowserTab) -> Int {
+  tab.screen().split_text("can't keep your work").list().size - 1
 }
