@@ -1,7 +1,8 @@
 // After storing has failed, the page tries again, and never at the cost of what's been kept.
 import test_tabs { BrowserTab, wait }
+import ./shelf { StoredCopy }
 import ./viewer {
-  cured_count, cured_flakes, drag_through, idle, open_with_lamp, point_to, warnings,
+  cured_count, cured_flakes, drag_through, idle, open_with_lamp, point_to, stored_flakes, warnings,
 }
 
 with test_tabs
@@ -66,4 +67,76 @@ test "once the work is kept again, so is each touch of the lamp" {
   hold(tab, breast)
   reload(tab)
   expect cured_count(tab) == 2754
+}
+
+// What's stored is just what's on the GPU, which a touch of the lamp on the wall then has stored.
+fn expect_all_kept(tab: BrowserTab) {
+  (name, kept) = (tab.stored_file("peacock")?.name, stored_flakes(tab))
+  expect kept.count(flake => flake.is_cured) == cured_count(tab)
+  tab.press("l")
+  tap(tab, (1.5, -1.1))
+  expect tab.stored_file("peacock")?.name != name and stored_flakes(tab) == kept
+  reload(tab)
+  expect tab.browser_messages() == []
+}
+
+type Start = first_visit | kept_work | unreadable_copy
+type Meanwhile = nothing | combing | new_peacock | lost_gpu | hidden
+
+test "whatever went on while storage was full, it's all kept ten seconds after there's room" {
+  set_time_limit(15m)
+  (start, meanwhile) = each(
+    (Start.first_visit, Meanwhile.combing),
+    (Start.unreadable_copy, Meanwhile.nothing),
+    (Start.kept_work, Meanwhile.new_peacock),
+    (Start.kept_work, Meanwhile.lost_gpu),
+    (Start.kept_work, Meanwhile.hidden),
+  )
+
+  tab = open_with_lamp()
+  if start == :kept_work { tap(tab, top_eye) }
+  if start == :unreadable_copy { tab.store_file("peacock", "scraps".bytes) }
+  tab.set_storage_full(true)
+  if start == :unreadable_copy { reload(tab) }
+  tab.press("l")
+  tap(tab, right)
+  expect warnings(tab) == 1
+
+  tab.click("Dismiss")
+  match meanwhile {
+    :nothing => {}
+    :combing => {
+      tab.press("c")
+      drag_through(tab, [(0.0, 0.3), (0.0, 0.0)])
+      wait(2s)
+    }
+    :new_peacock => for label in ["New peacock", "Uncombed"] { tab.click(label) }
+    :lost_gpu => tab.lose_gpu(missing_for: 1s)
+    :hidden => tab.hide()
+  }
+
+  idle([tab], 6s)
+  tab.set_storage_full(false)
+  tab.show()
+  idle([tab], 10s)
+  expect_all_kept(tab)
+}
+
+data FlakyDisk { is_down: Bool = true }
+
+FlakyDisk is StoredCopy {
+  fn find(self) -> StoredCopy.find {
+    if @is_down { :failed } else { :missing }
+  }
+}
+
+test "work is kept once a look that failed finds nothing stored" with StoredCopy = FlakyDisk {} {
+  set_time_limit(15m)
+  tab = open_with_lamp()
+  tap(tab, top_eye)
+  idle([tab], 10s)
+  expect warnings(tab) == 1 and tab.stored_file("peacock") is none
+  StoredCopy.is_down = false
+  idle([tab], 10s)
+  expect_all_kept(tab)
 }
