@@ -9,6 +9,7 @@ with test_tabs
 
 const top_eye = (0.0, -0.86)
 const right = (0.6, -0.2)
+const left = (-0.6, -0.2)
 const breast = (0.0, 0.15)
 
 fn tap(tab: BrowserTab, place: (F64, F64)) { drag_through(tab, [place]) }
@@ -139,4 +140,34 @@ test "work is kept once a look that failed finds nothing stored" with StoredCopy
   StoredCopy.is_down = false
   idle([tab], 10s)
   expect_all_kept(tab)
+}
+
+// ## Two tabs
+
+type Rival = taps | is_closed_with_lamp_down | pours | has_later_version
+
+test "trying again never stores over anything that another tab has kept" {
+  set_time_limit(15m)
+  (first, second) = (open_with_lamp(), open_with_lamp())
+  miss_one_tap(first)
+  match each(Rival.all) {
+    :taps => tap(second, left)
+    :is_closed_with_lamp_down => hold(second, left)
+    :pours => for label in ["New peacock", "Uncombed"] { second.click(label) }
+    :has_later_version => second.store_file("peacock", "from a later version".bytes)
+  }
+
+  wait(500ms)
+  second.close()
+  kept = (first.stored_file("peacock"), first.stored(:unsent, "lamp"))
+  idle([first], 6s)
+  tap(first, breast)
+  idle([first], 6s)
+  expect cured_count(first) == 2754
+  expect (first.stored_file("peacock"), first.stored(:unsent, "lamp")) == kept
+
+  // The browser may have asked about the second tab too.
+  messages = first.browser_messages()
+  reload(first)
+  expect first.browser_messages() == messages + ["Leave site?"]
 }

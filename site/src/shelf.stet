@@ -36,6 +36,9 @@ data Kept { name: Text, bytes: List<u8>, trail: Trail }
 // The last copy that was taken, which is at hand even if the browser won't store it.
 var latest: Kept? = none
 
+// The trail of the copy that this tab last fetched or stored. Anything more is another tab's work.
+var last_stored: Trail? = none
+
 // Whether the glaze has been stirred, or has been shone on, since a copy was last asked for.
 var is_stirred = false
 var is_shone_on = false
@@ -54,9 +57,13 @@ var has_missed_a_copy = false
 // Whether some work might be lost if the page were left now.
 pub live has_unstored_work = @is_behind or @is_busy or @has_missed_a_copy
 
-// This turns false if the browser's storage fails, so that it's only reported once, and so that a
-// peacock that couldn't be fetched isn't replaced.
-var can_store = true
+// Once the browser's storage has failed, only `try_again` stores anything, so that a peacock that
+// this tab hasn't fetched isn't replaced. If that finds one, the tab is on its own for good.
+type Standing = in_step | failed | on_its_own
+var standing = Standing.in_step
+
+live can_store = @standing == :in_step
+pub live should_try_again = @standing == :failed
 
 // Whether another tab may have kept its work since this one looked. None can during this one's
 // turn.
@@ -67,6 +74,9 @@ live other_trails = storage.watch(trail_key, on.outside_change: hear_of_trail())
 
 // The name of a stored copy that couldn't be read, so that it's only reported once.
 var unreadable: Text? = none
+
+// Such a copy, while there's been no room to set it aside.
+var to_set_aside: Kept? = none
 
 fn hear_of_change() {
   if not @is_our_turn { @may_be_stale = true }
@@ -110,23 +120,27 @@ pub fn fetch_newer(panes: [Pane]) -> Studio? {
   if not @can_store { return none }
   kept = try await read_if_newer()
   if rebuild(kept, panes) is some(studio) {
-    @latest = kept
+    (@latest, @last_stored) = (kept, kept.trail)
     return studio
   }
 
-  if @latest is none and await set_aside(kept) {
-    warn("Your last peacock couldn't be read, so this is a new one.")
-  } else {
-    give_up_storing()
-  }
-
+  if @latest is none { (@to_set_aside, @last_stored) = (kept, kept.trail) }
+  if @latest is not none or not await set_aside() { note_failure() }
   @unreadable = kept.name
   none
 }
 
-// Another version of the page may be able to read it.
-fn set_aside(kept: Kept) -> Bool {
-  await Storage.set_file("unread {kept.name}", file_of(kept.name, kept.bytes))
+// Returns false if a copy that couldn't be read is still in the way. Another version of the page
+// may be able to read it.
+fn set_aside() -> Bool {
+  kept = @to_set_aside else return true
+  if not await Storage.set_file("unread {kept.name}", file_of(kept.name, kept.bytes)) {
+    return false
+  }
+
+  @to_set_aside = none
+  warn("Your last peacock couldn't be read, so this is a new one.")
+  true
 }
 
 fn file_of(name: Str, bytes: [u8]) -> File {
@@ -159,22 +173,23 @@ fn read_if_newer() -> Kept? {
     :found(stored) => stored
     :missing => return none
     else => {
-      give_up_storing()
+      note_failure()
       return none
     }
   }
 
   name = Files.name(file)
   trail = Trail.read(text, name)
-  is_known = @latest is some(kept) and kept.name == name and kept.trail.text.size >= trail.text.size
-  if is_known or @unreadable == name { return none }
+  if has_got(trail) or @unreadable == name { return none }
   bytes = await Files.read_bytes(file) else {
-    give_up_storing()
+    note_failure()
     return none
   }
 
   Kept { name, bytes, trail }
 }
+
+fn has_got(stored: Trail) -> Bool { @last_stored?.has_all_of(stored) == true }
 
 pub fn note_stirring() { (@is_stirred, @steps_behind) = (true, @steps_behind + 1) }
 
@@ -191,9 +206,7 @@ pub fn keep_ahead(lamp: Touch, glaze: Glaze) -> Bool {
 
   // Text is stored at once, so this outlasts a reload. If there's no room for it, the stroke is
   // still kept when it ends.
-  if edit @latest is some(kept) and kept.trail.add(lamp) and @can_store {
-    _ = Storage.set(:unsent, trail_key, kept.trail.text)
-  }
+  if edit @latest is some(kept) and kept.trail.add(lamp) and @can_store { store_trail(kept.trail) }
 
   (@is_shone_on, @steps_behind) = (true, @steps_behind + 1)
   true
@@ -213,17 +226,64 @@ action store(file: File) {
   queue if running
 
   if @can_store and await Storage.set_file(file_key, file) {
-    _ = Storage.set(:unsent, trail_key, none)
+    store_trail(Trail(Files.name(file)))
   } else {
     @has_missed_a_copy = true
-    give_up_storing()
+    note_failure()
   }
 }
 
-pub fn give_up_storing() {
+fn store_trail(trail: Trail) {
+  _ = Storage.set(:unsent, trail_key, if trail.is_empty() { none } else { some(trail.text) })
+  @last_stored = trail
+}
+
+// ## After a failure
+
+pub fn note_failure() {
   if not @can_store { return }
-  @can_store = false
+  @standing = :failed
   warn("This browser can't keep your work, so it will be lost when you leave.")
+}
+
+// The caller holds the lock until this ends. The tools don't wait for it, so the work may go on.
+pub action try_again() {
+  queue if running
+
+  if not @should_try_again or not await has_got_all_that_is_stored() { return }
+  if not await set_aside() { return }
+  await copy_any_stirring()
+  while @latest is some(kept) and kept.name != @last_stored?.copy_name() {
+    name = kept.name
+    if not await Storage.set_file(file_key, file_of(name, kept.bytes)) { return }
+    @last_stored = Trail(name)
+  }
+
+  if @latest is some(kept) { store_trail(kept.trail) }
+  (@standing, @has_missed_a_copy) = (:in_step, false)
+}
+
+fn has_got_all_that_is_stored() -> Bool {
+  text = stored_trail()
+  file = match await StoredCopy.find() {
+    :found(stored) => stored
+    :missing => return true
+    else => return false
+  }
+
+  if has_got(Trail.read(text, Files.name(file))) { return true }
+  @standing = :on_its_own
+  false
+}
+
+// The frame loop takes a copy that's overdue, unless it has stopped for want of a GPU.
+fn copy_any_stirring() {
+  if @is_stirred {
+    @steps_behind = most_steps_behind
+    await race(() => await until not @is_overdue, () => await sleep(1s))
+  }
+
+  await until not @is_busy
 }
 
 // It stays until it's dismissed, since the person may be looking elsewhere.

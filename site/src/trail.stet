@@ -20,6 +20,15 @@ pub fn Trail.read(text: Str, copy_name: Str) -> Trail {
   trail
 }
 
+pub fn Trail.copy_name(self) -> Str { @text.cut('\n').0 }
+
+pub fn Trail.is_empty(self) -> Bool { @last is none }
+
+// Whether the other trail follows the same copy, and is this one or its beginning.
+pub fn Trail.has_all_of(self, other: Trail) -> Bool {
+  @copy_name() == other.copy_name() and @text.starts_with(other.text)
+}
+
 // Returns false if the lamp hasn't moved, since it then cures nothing more.
 pub fn Trail.add(edit self, lamp: Touch) -> Bool {
   require lamp.tool == :lamp

@@ -23,3 +23,22 @@ test "a trail is only for its own copy, and ends where it's damaged" {
   torn = trail.text.first_bytes(trail.text.size - 4)
   expect Trail.read(torn, "first").touches() == [lamp_at(1, 5, none)]
 }
+
+fn trail_of(name: Str, xs: [Bool]) -> Trail {
+  var trail = Trail(name)
+  for x in xs {
+    _ = trail.add(lamp_at(if x { 1 } else { 2 }, 5, none))
+  }
+
+  trail
+}
+
+test "a trail has all of another only if it began with the same copy and touches" (
+  ours: List<Bool>,
+  theirs: List<Bool>,
+) {
+  (one, other) = (trail_of("first", ours), trail_of("first", theirs))
+  (made, wanted) = (one.touches(), other.touches())
+  expect one.has_all_of(other) == (wanted.size <= made.size and made[..wanted.size] == wanted)
+  for name in ["second", "firs", ""] { expect not one.has_all_of(trail_of(name, theirs)) }
+}

@@ -9,6 +9,7 @@ const name = "peacock"
 
 var is_wanted = false
 var is_locked = false
+var is_retry_due = false
 var other_tabs: BroadcastChannel? = none
 
 // Whether another tab has asked since this one last gave way, or won't let go.
@@ -36,12 +37,25 @@ pub fn give_way() { (@is_wanted, @is_claimed) = (false, false) }
 
 task lock {
   loop {
-    await until @is_wanted
-    _ = await navigator.locks.request(name, _ => await hold()) catch _ {
-      // With no lock it isn't safe to store anything, so the tab goes on by itself.
-      shelf.give_up_storing()
-      await hold()
+    await until @is_wanted or @is_retry_due
+    _ = await navigator.locks.request(name, _ => await hold(has_lock: true)) catch _ {
+      // With no lock it isn't safe to store anything, so the tab goes on by itself until a retry.
+      shelf.note_failure()
+      @is_retry_due = false
+      await hold(has_lock: false)
     }
+  }
+}
+
+// A retry needs the lock too, but doesn't ask for the turn, since that would stop another tab's
+// work.
+task retry {
+  run while shelf.should_try_again
+
+  loop {
+    await sleep(5s)
+    await until tab.visible
+    @is_retry_due = true
   }
 }
 
@@ -55,10 +69,17 @@ task give_up_waiting {
 }
 
 // The lock isn't let go until the work is on disk.
-fn hold() {
+fn hold(has_lock: Bool) {
   @is_locked = true
   shelf.begin_turn()
-  await until not @is_wanted
+  loop {
+    await until @is_retry_due or not @is_wanted
+    if not (@is_retry_due and has_lock) { break }
+    shelf.try_again()
+    await until not shelf.try_again.running
+    @is_retry_due = false
+  }
+
   @is_locked = false
   await until not shelf.is_busy
   shelf.end_turn()
