@@ -279,6 +279,7 @@ view Page() {
         <p>
           "{pour.flake_count.with_commas()} flakes" <br/> "{bench.cured_count.with_commas()} cured"
         </p>
+        if not shelf.can_store { <strong class="badge unkept">"Not kept"</strong> }
       </header>
       if bench.combed_minute is some(minute) {
         <p class="combed">"Combed for " <strong>{clock_face(minute)}</strong></p>

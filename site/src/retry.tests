@@ -1,5 +1,8 @@
 // After storing has failed, the page tries again, and never at the cost of what's been kept.
-import test_tabs { BrowserTab, wait }
+import shading { vec2 }
+import test_tabs { BrowserTab, becomes_true, css, wait }
+import ./hand
+import ./plane
 import ./shelf { StoredCopy }
 import ./viewer {
   cured_count, cured_flakes, drag_through, idle, open_with_lamp, point_to, stored_flakes, warnings,
@@ -25,13 +28,15 @@ fn reload(tab: BrowserTab) {
   wait(500ms)
 }
 
+fn is_unkept(tab: BrowserTab) -> Bool { tab.is_visible("Not kept") }
+
 // The top eye is kept and the right isn't, and room has just been made.
 fn miss_one_tap(tab: BrowserTab) {
   tap(tab, top_eye)
-  expect cured_count(tab) == 846 and warnings(tab) == 0
+  expect cured_count(tab) == 846 and warnings(tab) == 0 and not is_unkept(tab)
   tab.set_storage_full(true)
   tap(tab, right)
-  expect cured_count(tab) == 1637 and warnings(tab) == 1
+  expect cured_count(tab) == 1637 and warnings(tab) == 1 and is_unkept(tab)
   tab.set_storage_full(false)
 }
 
@@ -56,6 +61,7 @@ test "once there's room, the work is kept though nothing is touched" {
   tab = open_with_lamp()
   miss_one_tap(tab)
   idle([tab], 12s)
+  expect warnings(tab) == 0 and not is_unkept(tab)
   reload(tab)
   expect cured_count(tab) == 1637
 }
@@ -70,10 +76,45 @@ test "once the work is kept again, so is each touch of the lamp" {
   expect cured_count(tab) == 2754
 }
 
+test "a failure is shown for as long as it lasts, and only a new one is warned of again" {
+  set_time_limit(15m)
+  tab = open_with_lamp()
+  tab.set_storage_full(true)
+  tap(tab, top_eye)
+  tab.click("Dismiss")
+  for step in ["Zoom in", "Show all"] {
+    tab.click(step)
+    always(() => is_unkept(tab) and warnings(tab) == 0, () => idle([tab], 30s))
+  }
+
+  tab.set_storage_full(false)
+  idle([tab], 12s)
+  expect not is_unkept(tab)
+  tab.set_storage_full(true)
+  tap(tab, right)
+  expect warnings(tab) == 1 and is_unkept(tab)
+}
+
+test "on a phone that's zoomed in, the words stand clear of the rest, just under the count" {
+  set_time_limit(15m)
+  tab = open_with_lamp()
+  tab.set_storage_full(true)
+  tap(tab, top_eye)
+  tab.resize(360, 700)
+  tab.press("c")
+  tab.click("OK")
+  for _ in 0..2 { tab.click("Zoom in") }
+  drag_through(tab, [(-0.3, -0.31), (0.3, -0.31)])
+  (words, count) = (tab.bounding_box(css(".unkept")), tab.bounding_box(css(".title p")))
+  expect is_unkept(tab) and warnings(tab) == 0 and 0 <= words.x <= 360 - words.width
+  expect 0 <= words.y - (count.y + count.height) < 20
+  expect not words.overlaps(tab.bounding_box(css(".combed")))
+}
+
 // What's stored is just what's on the GPU, which a touch of the lamp on the wall then has stored.
 fn expect_all_kept(tab: BrowserTab) {
   (name, kept) = (tab.stored_file("peacock")?.name, stored_flakes(tab))
-  expect kept.count(flake => flake.is_cured) == cured_count(tab)
+  expect kept.count(flake => flake.is_cured) == cured_count(tab) and not is_unkept(tab)
   tab.press("l")
   tap(tab, (1.5, -1.1))
   expect tab.stored_file("peacock")?.name != name and stored_flakes(tab) == kept
@@ -97,6 +138,7 @@ test "whatever went on while storage was full, it's all kept ten seconds after t
   tab = open_with_lamp()
   if start == :kept_work { tap(tab, top_eye) }
   if start == :unreadable_copy { tab.store_file("peacock", "scraps".bytes) }
+  old_name = tab.stored_file("peacock")?.name else ""
   tab.set_storage_full(true)
   if start == :unreadable_copy { reload(tab) }
   tab.press("l")
@@ -117,10 +159,45 @@ test "whatever went on while storage was full, it's all kept ten seconds after t
   }
 
   idle([tab], 6s)
+  expect is_unkept(tab)
   tab.set_storage_full(false)
   tab.show()
   idle([tab], 10s)
+  if start == :unreadable_copy {
+    expect tab.has_text(css("body"), "couldn't be read")
+    expect tab.stored_file("unread {old_name}")?.text() == "scraps"
+  }
+
   expect_all_kept(tab)
+}
+
+test "combing that hasn't come to rest is stored before the page says that the work is kept" {
+  set_time_limit(15m)
+  tab = open_with_lamp()
+  miss_one_tap(tab)
+  idle([tab], 3s)
+  tab.press("c")
+  point_to(tab, 0, 0.3)
+  tab.pointer_down()
+  point_to(tab, 0, 0)
+  expect becomes_true(7s, () => not is_unkept(tab))
+  combed =
+    stored_flakes(tab).filter(flake => (plane.point_of(flake.spot) - vec2(0, 0.15)).length() < 0.03)
+  expect hand.percent_flashing(combed, 12 * 60) > 80
+
+  // The comb is still down.
+  point_to(tab, -0.3, 0)
+  wait(300ms)
+  expect viewer.named_hours(tab) == ["06:00"]
+}
+
+test "a retry needs no GPU" {
+  set_time_limit(15m)
+  tab = open_with_lamp()
+  miss_one_tap(tab)
+  tab.lose_gpu(missing_for: 1m)
+  idle([tab], 10s)
+  expect not is_unkept(tab) and stored_flakes(tab).count(flake => flake.is_cured) == 1637
 }
 
 data FlakyDisk { is_down: Bool = true }
@@ -163,7 +240,7 @@ test "trying again never stores over anything that another tab has kept" {
   idle([first], 6s)
   tap(first, breast)
   idle([first], 6s)
-  expect cured_count(first) == 2754
+  expect cured_count(first) == 2754 and is_unkept(first)
   expect (first.stored_file("peacock"), first.stored(:unsent, "lamp")) == kept
 
   // The browser may have asked about the second tab too.

@@ -62,7 +62,7 @@ pub live has_unstored_work = @is_behind or @is_busy or @has_missed_a_copy
 type Standing = in_step | failed | on_its_own
 var standing = Standing.in_step
 
-live can_store = @standing == :in_step
+pub live can_store = @standing == :in_step
 pub live should_try_again = @standing == :failed
 
 // Whether another tab may have kept its work since this one looked. None can during this one's
@@ -241,9 +241,15 @@ fn store_trail(trail: Trail) {
 // ## After a failure
 
 pub fn note_failure() {
-  if not @can_store { return }
-  @standing = :failed
-  warn("This browser can't keep your work, so it will be lost when you leave.")
+  if @can_store { @standing = :failed }
+}
+
+// Only a toast that has a button goes when its task stops.
+task warn_of_failure {
+  run while not @can_store
+
+  text = "This browser can't keep your work, so it will be lost when you leave."
+  _ = await toasts.show_with_button(text, "OK", kind: :warning, duration: 0s)
 }
 
 // The caller holds the lock until this ends. The tools don't wait for it, so the work may go on.
