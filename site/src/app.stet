@@ -124,7 +124,8 @@ fn run_frames(
     unspent = min(unspent + (now - last_frame) / 1000.0, 6.25 * step_seconds)
     last_frame = now
     obey_orders(edit world)
-    if not world.is_at_rest() or world.fresh_pattern is not none or shelf.is_behind { turn.ask() }
+    has_work = not world.is_at_rest() or world.fresh_pattern is not none or shelf.is_behind
+    if has_work { turn.ask() } else { turn.rest() }
     if pour_if_asked(edit world, panes) {
       bench.forget_hour()
       take_stock(world)

@@ -221,6 +221,115 @@ test "work is kept once a look that failed finds nothing stored" with StoredCopy
 
 // ## Two tabs
 
+fn times_told(tab: BrowserTab) -> Int {
+  tab.count(css(".toast"), showing: "Another tab has kept a different peacock")
+}
+
+test "the first work to be kept wins, and the other tab says so once" {
+  set_time_limit(15m)
+  (first, second) = (open_with_lamp(), open_with_lamp())
+  miss_one_tap(first)
+  tap(second, left)
+  idle([first, second], 30s)
+  expect cured_count(first) == 1637 and is_unkept(first) and times_told(first) == 1
+  expect not is_unkept(second) and times_told(second) == 0
+  for tab in [first, second] {
+    reload(tab)
+    expect cured_count(tab) == 1640
+  }
+}
+
+test "one touch of a lamp that's still down in another tab is enough, and the lamp stays down" {
+  set_time_limit(15m)
+  (first, second) = (open_with_lamp(), open_with_lamp())
+  miss_one_tap(first)
+  hold(second, left)
+  idle([first, second], 6s)
+  expect is_unkept(first) and times_told(first) == 1
+  point_to(second, 0, -0.2)
+  wait(500ms)
+  reload(second)
+  expect cured_count(second) > 3000
+}
+
+test "a lamp that's held in one tab stays down while both of them try again" {
+  set_time_limit(15m)
+  (first, second) = (open_with_lamp(), open_with_lamp())
+  first.set_storage_full(true)
+  tap(first, top_eye)
+  hold(second, breast)
+  idle([first, second], 25s)
+  point_to(second, left.0, left.1)
+  wait(1s)
+  second.pointer_up()
+  expect is_unkept(first) and is_unkept(second)
+  expect not first.has_text(css("body"), "isn't answering")
+
+  // The first tab would be kept in its place.
+  first.close()
+  second.set_storage_full(false)
+  idle([second], 10s)
+  cured = stored_flakes(second).filter(flake => flake.is_cured)
+  for k in 0..=4 {
+    place = vec2(0, 0.15).mix(vec2(-0.6, -0.2), F32(k) / 4)
+    expect cured.any(flake => (plane.point_of(flake.spot) - place).length() < 0.03)
+  }
+}
+
+test "a tab at rest lets another try again, and then takes up its work" {
+  set_time_limit(15m)
+  first = open_with_lamp()
+  first.set_storage_full(true)
+  tap(first, top_eye)
+
+  // The second tab takes the turn for its artist, and keeps nothing.
+  second = open_with_lamp()
+  first.set_storage_full(false)
+  idle([first, second], 10s)
+  expect not is_unkept(first) and cured_count(second) == 846
+  tap(second, right)
+  expect becomes_true(1s, () => cured_count(first) == 1637) and not is_unkept(second)
+}
+
+test "the artist works on while her own tab and another both try again" {
+  set_time_limit(15m)
+  first = open_with_lamp()
+  first.set_storage_full(true)
+  tap(first, top_eye)
+  second = viewer.open_first_visit()
+
+  // Hiding her tab has it try to keep her first stroke.
+  wait(3s)
+  second.hide()
+  wait(200ms)
+  second.show()
+  expect is_unkept(second)
+  idle([first, second], 6s)
+  first.set_storage_full(false)
+  idle([first, second], 10s)
+  expect not is_unkept(second) and second.has_text(css(".hint"), "Touch the glass to take over")
+  expect is_unkept(first) and cured_count(first) == 846
+}
+
+test "of three tabs that all have work to keep, one is kept and the others are told" {
+  set_time_limit(15m)
+  tabs = [open_with_lamp(), open_with_lamp(), open_with_lamp()]
+  tabs[0].set_storage_full(true)
+  for k, place in [top_eye, right, breast] { tap(tabs[k], place) }
+
+  // They're all shown at one moment, with a retry overdue.
+  for tab in tabs { tab.hide() }
+  wait(6s)
+  tabs[0].set_storage_full(false)
+  for tab in tabs { tab.show() }
+  idle(tabs, 10s)
+  expect tabs.map(cured_count) == [846, 791, 1117] and tabs.count(is_unkept) == 2
+  kept = stored_flakes(tabs[0]).count(flake => flake.is_cured)
+  for tab in tabs {
+    expect is_unkept(tab) == (cured_count(tab) != kept) and is_unkept(tab) == (times_told(tab) == 1)
+  }
+}
+
 type Rival = taps | is_closed_with_lamp_down | pours | has_later_version
 
 test "trying again never stores over anything that another tab has kept" {
@@ -240,7 +349,7 @@ test "trying again never stores over anything that another tab has kept" {
   idle([first], 6s)
   tap(first, breast)
   idle([first], 6s)
-  expect cured_count(first) == 2754 and is_unkept(first)
+  expect cured_count(first) == 2754 and is_unkept(first) and times_told(first) == 1
   expect (first.stored_file("peacock"), first.stored(:unsent, "lamp")) == kept
 
   // The browser may have asked about the second tab too.

@@ -252,12 +252,13 @@ task warn_of_failure {
   _ = await toasts.show_with_button(text, "OK", kind: :warning, duration: 0s)
 }
 
-// The caller holds the lock until this ends. The tools don't wait for it, so the work may go on.
-pub action try_again() {
+// Without the lock, this only looks for another tab's work. With it, the caller has to hold that
+// until this ends. The tools don't wait, so the work may go on meanwhile.
+pub action try_again(has_lock: Bool) {
   queue if running
 
   if not @should_try_again or not await has_got_all_that_is_stored() { return }
-  if not await set_aside() { return }
+  if not has_lock or not await set_aside() { return }
   await copy_any_stirring()
   while @latest is some(kept) and kept.name != @last_stored?.copy_name() {
     name = kept.name
@@ -279,6 +280,7 @@ fn has_got_all_that_is_stored() -> Bool {
 
   if has_got(Trail.read(text, Files.name(file))) { return true }
   @standing = :on_its_own
+  warn("Another tab has kept a different peacock, so this one won't be kept.")
   false
 }
 

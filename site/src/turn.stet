@@ -7,9 +7,15 @@ import ./shelf
 
 const name = "peacock"
 
+// A retry has a channel of its own, since any message on the other one stops a tab's work.
+const retry_name = "peacock retry"
+
 var is_wanted = false
 var is_locked = false
 var is_retry_due = false
+
+// Whether another tab is waiting for the lock, to try again.
+var is_awaited = false
 var other_tabs: BroadcastChannel? = none
 
 // Whether another tab has asked since this one last gave way, or won't let go.
@@ -26,6 +32,7 @@ pub fn listen() {
   channel = BroadcastChannel(name)
   channel.on_message(_ => @is_claimed = true)
   @other_tabs = channel
+  BroadcastChannel(retry_name).on_message(_ => @is_awaited = true)
 }
 
 pub fn ask() {
@@ -34,6 +41,11 @@ pub fn ask() {
 }
 
 pub fn give_way() { (@is_wanted, @is_claimed) = (false, false) }
+
+// A tab that has nothing to do keeps its turn, unless another is waiting to try again.
+pub fn rest() {
+  if @is_awaited { (@is_wanted, @is_awaited) = (false, false) }
+}
 
 task lock {
   loop {
@@ -47,16 +59,26 @@ task lock {
   }
 }
 
-// A retry needs the lock too, but doesn't ask for the turn, since that would stop another tab's
-// work.
+// A retry needs the lock too, but waits until the tab that has it is at rest.
 task retry {
   run while shelf.should_try_again
 
+  channel = BroadcastChannel(retry_name)
   loop {
     await sleep(5s)
     await until tab.visible
+    if not @is_locked {
+      await try_again(has_lock: false)
+      channel.post_message("waiting")
+    }
+
     @is_retry_due = true
   }
+}
+
+fn try_again(has_lock: Bool) {
+  shelf.try_again(has_lock)
+  await until not shelf.try_again.running
 }
 
 // Strokes that were made long after the hand drew them would be a surprise, and there's no undo.
@@ -75,8 +97,7 @@ fn hold(has_lock: Bool) {
   loop {
     await until @is_retry_due or not @is_wanted
     if not (@is_retry_due and has_lock) { break }
-    shelf.try_again()
-    await until not shelf.try_again.running
+    await try_again(has_lock: true)
     @is_retry_due = false
   }
 
