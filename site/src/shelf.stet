@@ -257,9 +257,21 @@ task warn_of_failure {
 pub action try_again(has_lock: Bool) {
   queue if running
 
+  // Nothing is stored over work that this tab hasn't got, or a copy that hasn't been set aside.
+  claim before store_latest() {
+    has_lock and last has_got_all_that_is_stored returned true and last set_aside returned true
+  }
+
+  claim never uses Storage.set except [store_latest, set_aside]
+
   if not @should_try_again or not await has_got_all_that_is_stored() { return }
   if not has_lock or not await set_aside() { return }
   await copy_any_stirring()
+  await store_latest()
+}
+
+// A later copy may be taken while one is being stored.
+fn store_latest() {
   while @latest is some(kept) and kept.name != @last_stored?.copy_name() {
     name = kept.name
     if not await Storage.set_file(file_key, file_of(name, kept.bytes)) { return }
@@ -271,6 +283,10 @@ pub action try_again(has_lock: Bool) {
 }
 
 fn has_got_all_that_is_stored() -> Bool {
+  claim if result {
+    last StoredCopy.find returned :missing or last has_got returned true
+  }
+
   text = stored_trail()
   file = match await StoredCopy.find() {
     :found(stored) => stored
