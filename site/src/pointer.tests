@@ -81,6 +81,22 @@ test "dragging the sun over the glass cures nothing, by mouse or by finger" {
   expect_nothing_cured(tab)
 }
 
+// The lantern floats along one line of the pool, as far across as its bearing takes it.
+test "dragging the lantern over the glass cures nothing, at midnight or any hour of the night" {
+  set_time_limit(15m)
+  tab = open_with_lamp()
+  tab.click("Hold the light still")
+  for hour in [0, 1, 2, 3, 4, 20, 21, 22, 23] {
+    tab.type("Time of day", "{hour * 60}")
+    wait(100ms)
+    across = F64(hour * -15).to_radians().tan() * 0.545
+    drag_through(tab, [(across, 0.545), (0.0, 0.15), (0.6, 0.0)])
+    expect (hour, tab.texts(css("time")), cured_count(tab)) == (hour, ["18:00"], 0)
+  }
+
+  expect_nothing_cured(tab)
+}
+
 fn has_one_at(flakes: [Flake], x: F32, y: F32) -> Bool {
   flakes.any(flake => (plane.point_of(flake.spot) - vec2(x, y)).length() < 0.03)
 }

@@ -32,6 +32,37 @@ test "dragging the sun over the peacock moves the light and leaves the flakes al
   expect world.bearing > 1.571
 }
 
+// The places of the lights that are drawn in this sky.
+fn lights_in(seen: Sky) -> List<Vec2> {
+  var places = List<Vec2>()
+  if seen.sun_at.y < sky.horizon + 0.08 { places.push(seen.sun_at) }
+  if seen.lantern > 0.5 { places.push(seen.lantern_at) }
+  places
+}
+
+test "at every minute, a drag from any part of the sun or the lantern moves it and uses no tool" {
+  set_time_limit(2m)
+  var world = World(Studio(List.filled(chart.cell_count, chart.no_pane), []), 0)
+  offsets = [Vec2.zero()] + List.filled_by(4, k => plane.heading(F32(k) * 1.571) * 0.05)
+  var missed = Set<Int>()
+  for minute in 0..sky.minutes_in_day {
+    bearing = sky.bearing_at(minute)
+    for place in lights_in(Sky(bearing, 0)).flat_map(light => offsets.map(it => light + it)) {
+      for tool in Tool.all {
+        for order in [Order.move_light(bearing), :press(place, Kit { tool }), :drag(vec2(0.6, 0))] {
+          world.obey(order)
+        }
+
+        if not world.is_at_rest() or sky.minute_at(world.bearing) != 18 * 60 { missed.add(minute) }
+        world.obey(:lift)
+        if not world.is_at_rest() { world.stop_work() }
+      }
+    }
+  }
+
+  expect missed == Set()
+}
+
 test "the same strokes leave the same flakes, whatever the light does meanwhile" {
   set_time_limit(2m)
   var calm = new_world(), hectic = new_world()
