@@ -97,6 +97,18 @@ test "dragging the lantern over the glass cures nothing, at midnight or any hour
   expect_nothing_cured(tab)
 }
 
+test "on a wide screen, the lantern that's lit as the sun sets can be dragged too" {
+  set_time_limit(15m)
+  tab = open_with_lamp()
+  tab.resize(1100, 480)
+  tab.click("Hold the light still")
+  tab.type("Time of day", "{19 * 60 + 5}")
+  viewer.show(tab)
+  expect viewer.mean_color(tab, 1.87, 0.545).r > 200
+  drag_through(tab, [(1.87, 0.545), (0.0, 0.15), (0.6, 0.0)])
+  expect cured_count(tab) == 0 and tab.texts(css("time")) == ["18:00"]
+}
+
 fn has_one_at(flakes: [Flake], x: F32, y: F32) -> Bool {
   flakes.any(flake => (plane.point_of(flake.spot) - vec2(x, y)).length() < 0.03)
 }
