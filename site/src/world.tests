@@ -36,7 +36,7 @@ test "dragging the sun over the peacock moves the light and leaves the flakes al
 fn lights_in(seen: Sky) -> List<Vec2> {
   var places = List<Vec2>()
   if seen.sun_at.y < sky.horizon + 0.08 { places.push(seen.sun_at) }
-  if seen.lantern > 0.5 { places.push(seen.lantern_at) }
+  if seen.lantern > 0 { places.push(seen.lantern_at) }
   places
 }
 
