@@ -35,7 +35,7 @@ pub const flame = rgb(1, 0.66, 0.38)
 pub fn Sky.new(bearing: F32, time: F32) -> Sky {
   from_noon = bearing.abs()
   day = smoothstep(2.05, 1.15, from_noon)
-  lantern = smoothstep(nightfall - 0.08, nightfall + 0.12, from_noon)
+  lantern = lantern_glow(bearing)
   sun_color = rgb(1, 0.5, 0.24).mix(rgb(1, 0.92, 0.76), smoothstep(1.8, 1.0, from_noon))
   sunshine = smoothstep(nightfall + 0.04, nightfall - 0.14, from_noon)
     * mix(1, 0.2, cloud_cover(cloud_depth(sun_at(bearing), time)))
@@ -57,6 +57,8 @@ fn sun_at(bearing: F32) -> Vec2 {
   plane.heading(bearing) / (plane.heading(bearing) / orbit_radii).length()
 }
 
+fn lantern_glow(bearing: F32) -> F32 { smoothstep(nightfall - 0.08, nightfall + 0.12, bearing.abs()) }
+
 fn lantern_at(bearing: F32) -> Vec2 {
   heading = plane.heading(bearing)
   vec2(heading.x / max(heading.y, 0.1), 1) * lantern_level
@@ -65,6 +67,11 @@ fn lantern_at(bearing: F32) -> Vec2 {
 // Where the light is seen when it's at this bearing.
 pub fn light_at(bearing: F32) -> Vec2 {
   if bearing.abs() < nightfall { sun_at(bearing) } else { lantern_at(bearing) }
+}
+
+// At dusk and dawn the lantern is alight for a while when the sun is still the light.
+pub fn twilight_lantern_at(bearing: F32) -> Vec2? {
+  if bearing.abs() < nightfall and lantern_glow(bearing) > 0 { lantern_at(bearing) } else { none }
 }
 
 // ## Clouds

@@ -80,7 +80,9 @@ pub fn World.cursor(self) -> Cursor? {
 }
 
 pub fn World.is_on_light(self, point: Vec2) -> Bool {
-  @is_light_held or (point - sky.light_at(@bearing)).length() < light_reach
+  @is_light_held
+    or (point - sky.light_at(@bearing)).length() < light_reach
+    or (sky.twilight_lantern_at(@bearing) is some(place) and (point - place).length() < light_reach)
 }
 
 pub fn World.is_curing(self) -> Bool { @stroke?.kit.tool == :lamp }
