@@ -1,7 +1,7 @@
 #!/usr/bin/env python3
-"""Tries what a page test can't stage: a browser that's killed, and a tab that hangs in its turn.
+"""Tries what a page test can't stage: a killed browser, a hung tab, a real quota, a refused lock.
 
-Run it from the project's top. It takes about a minute, and needs `chromium` and a free port 8080.
+Run it from the project's top. It takes over a minute, and needs `chromium` and a free port 8080.
 """
 import contextlib
 import fcntl
@@ -142,6 +142,41 @@ def a_hung_tab_is_reported_and_nothing_is_saved_up(profile):
         wait_until("the lamp to work again", lambda: page.cured_count() > one_tap)
 
 
+def expect_a_tap_to_be_kept_later(profile, fail, recover):
+    with page_with_lamp(profile) as page:
+        fail(page)
+        page.tap(BREAST)
+        wait_until("a failure", lambda: "Not kept" in page.text() and page.cured_count() > 900)
+        time.sleep(12)
+        assert "Not kept" in page.text()
+        recover(page)
+        wait_until("the work to be kept", lambda: "Not kept" not in page.text(), seconds=10)
+        assert "can't keep" not in page.text()
+        cured = page.cured_count()
+    with page_with_lamp(profile) as page:
+        wait_until("the tap to be back", lambda: page.cured_count() == cured, seconds=10)
+
+
+def work_is_kept_once_the_quota_has_room(profile):
+    def set_quota(page, **size):
+        page.call("Storage.overrideQuotaForOrigin", origin=ADDRESS.rstrip("/"), **size)
+
+    expect_a_tap_to_be_kept_later(profile, lambda page: set_quota(page, quotaSize=1), set_quota)
+
+
+def work_is_kept_once_the_lock_is_granted(profile):
+    def refuse(page):
+        page.run("""
+          navigator.locks.request = () => Promise.reject(new DOMException("", "SecurityError"));
+          new BroadcastChannel("peacock").postMessage("wanted");
+        """)
+        time.sleep(2)
+
+    expect_a_tap_to_be_kept_later(
+        profile, refuse, lambda page: page.run("delete navigator.locks.request")
+    )
+
+
 def is_served():
     with contextlib.suppress(OSError), urllib.request.urlopen(ADDRESS):
         return True
@@ -151,6 +186,7 @@ with running(["stet", "run"], stdout=subprocess.DEVNULL):
     wait_until("the page to be served", is_served)
     for test in [
         a_killed_browser_keeps_a_lamp_stroke, a_hung_tab_is_reported_and_nothing_is_saved_up,
+        work_is_kept_once_the_quota_has_room, work_is_kept_once_the_lock_is_granted,
     ]:
         with tempfile.TemporaryDirectory(ignore_cleanup_errors=True) as folder:
             test(folder)
