@@ -57,7 +57,9 @@ fn sun_at(bearing: F32) -> Vec2 {
   plane.heading(bearing) / (plane.heading(bearing) / orbit_radii).length()
 }
 
-fn lantern_glow(bearing: F32) -> F32 { smoothstep(nightfall - 0.08, nightfall + 0.12, bearing.abs()) }
+fn lantern_glow(bearing: F32) -> F32 {
+  smoothstep(nightfall - 0.08, nightfall + 0.12, bearing.abs())
+}
 
 fn lantern_at(bearing: F32) -> Vec2 {
   heading = plane.heading(bearing)
