@@ -12,15 +12,11 @@ canvas:focus-visible { outline: 2px solid #d9a441; outline-offset: -2px; }
 canvas.on-light { cursor: grab; }
 .notice { position: absolute; inset: 45% 1rem auto; text-align: center; }
 
-.title { position: absolute; top: 1rem; left: 1.25rem; pointer-events: none; text-shadow: 0 1px 6px black; }
-.title, .title h1 { transition: opacity 0.3s; }
-
-/* The count stays at any zoom while the work isn't kept. */
-.title.away:not(:has(.unkept)), .title.away h1 { opacity: 0; }
-
+.title { position: absolute; top: 1rem; left: 1.25rem; pointer-events: none; text-shadow: 0 1px 6px black; transition: opacity 0.3s; }
+.title.away { opacity: 0; }
 .title h1 { margin: 0; font-size: 1.45rem; font-weight: 400; line-height: 1.15; color: #efd9a8; }
 .title p { margin: 0.2rem 0 0; font-size: 0.85rem; color: #b9ad97; font-variant-numeric: tabular-nums; }
-.title.away p { border-radius: 0.3rem; background: #07090cb0; box-shadow: 0 0 0 0.2rem #07090cb0; }
+.title:has(.unkept) { border-radius: 0.3rem; background: #07090cb0; box-shadow: 0 0 0 0.5rem #07090cb0; }
 .unkept { margin-top: 0.3rem; font-size: 0.85rem; color: #1b1304; background: #f0b45a; text-shadow: none; }
 
 .combed { position: absolute; top: 1rem; right: 1rem; margin: 0; padding: 0.25rem 0.7rem; border-radius: 1rem; pointer-events: none; color: #d8cdb6; background: #07090cb0; }

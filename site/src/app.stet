@@ -275,7 +275,7 @@ view Page() {
         can_zoom_out={pointer.zoom.scale > 1.0}
         on.zoom={pointer.zoom_by(value)}
       />
-      <header class="title" class.away={pointer.zoom.scale > 1.2}>
+      <header class="title" class.away={pointer.zoom.scale > 1.2 and shelf.can_store}>
         <h1>"A Peacock" <br/> "of Flakes"</h1>
         <p>
           "{pour.flake_count.with_commas()} flakes" <br/> "{bench.cured_count.with_commas()} cured"

@@ -28,7 +28,10 @@ fn reload(tab: BrowserTab) {
   wait(500ms)
 }
 
-fn is_unkept(tab: BrowserTab) -> Bool { tab.is_visible("Not kept") }
+// A title that has faded away still counts as visible.
+fn is_unkept(tab: BrowserTab) -> Bool {
+  tab.is_visible("Not kept") and tab.count(css(".away")) == 0
+}
 
 // The top eye is kept and the right isn't, and room has just been made.
 fn miss_one_tap(tab: BrowserTab) {
@@ -109,6 +112,10 @@ test "on a phone that's zoomed in, the words stand clear of the rest, just under
   expect is_unkept(tab) and warnings(tab) == 0 and 0 <= words.x <= 360 - words.width
   expect 0 <= words.y - (count.y + count.height) < 20
   expect not words.overlaps(tab.bounding_box(css(".combed")))
+
+  tab.set_storage_full(false)
+  idle([tab], 10s)
+  expect tab.count(css(".away")) == 1
 }
 
 // What's stored is just what's on the GPU, which a touch of the lamp on the wall then has stored.
