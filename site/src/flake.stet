@@ -1,4 +1,4 @@
-// One tiny mirror, and the only way in which it can move or turn.
+// One tiny mirror, and the only ways in which it can move, turn or be replaced.
 import ./chart { Pane, Spot, pane_at }
 
 // A flake with this much slope is tipped up by 45 degrees, which is as far as one goes.
@@ -46,4 +46,19 @@ fn slide(from: Spot, to: Spot, panes: [Pane]) -> Spot {
   if pane_at(panes, sideways) == home { return sideways }
   if pane_at(panes, upright) == home { return upright }
   from
+}
+
+// What a fill would put in a flake's place.
+pub data Fresh { color: u32, lean: Lean }
+
+// A fresh flake is wet, and lies just where the wet one did. A cured one stays.
+pub fn Flake.replaced(self, fresh: Fresh, keeps_combing: Bool) -> Flake {
+  claim if @is_cured { result == self }
+  claim result.spot == @spot and result.is_cured == @is_cured
+  claim if not @is_cured {
+    result.color == fresh.color and result.lean == if keeps_combing { @lean } else { fresh.lean }
+  }
+
+  if @is_cured { return self }
+  Flake { ..self, color: fresh.color, lean: if keeps_combing { @lean } else { fresh.lean } }
 }

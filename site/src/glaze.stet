@@ -1,9 +1,11 @@
 // All the flakes in all the panes. They're kept on the GPU, and other modules can only change them
-// by `Glaze.push` and `Glaze.cure`, so what's claimed of those holds whatever the tools do.
+// by `Glaze.push`, `Glaze.cure` and `Glaze.fill`, so what's claimed of those holds whatever the
+// tools do.
 import gpu
 import ./chart { Pane }
 import ./flake { Flake, Push }
 import ./pour
+import ./recipe { Fill }
 
 pub type Glaze { pub readonly panes: gpu.Buffer<Pane>, pub readonly flakes: gpu.Buffer<Flake> }
   where panes.size == chart.cell_count
@@ -38,6 +40,19 @@ pub fn Glaze.cure(edit self, marks: gpu.Buffer<Bool>) {
   }
 
   @flakes.each((k, edit flake) => { flake.is_cured = flake.is_cured or marks.items()[k] })
+}
+
+// Replaces the wet flakes of the marked panes.
+pub fn Glaze.fill(edit self, fill: Fill) {
+  claim keeps_every_count(old self, self)
+  claim keeps_what_is_cured(old self, self)
+  claim cures_nothing(old self, self)
+
+  @flakes.each((_, edit flake) => {
+    if fill.marks.has(chart.pane_at(@panes.items(), flake.spot)) {
+      flake = flake.replaced(fill.recipe.fresh_for(flake), fill.recipe.keeps_combing)
+    }
+  })
 }
 
 pub spec fn Glaze.has_every_share(self) -> Bool {

@@ -41,7 +41,7 @@ pub fn Place.outline(self) -> u32 {
 }
 
 // An outline's first pane has the outline's own number, and each further one adds this.
-const outline_limit: u32 = 512
+pub const outline_limit = 512
 
 pub fn outline_of(pane: Pane) -> u32 { pane % outline_limit }
 

@@ -1,13 +1,13 @@
 // Filling the panes with fresh glaze.
 import random
-import shading { Vec2 }
+import shading { Rgb, Vec2 }
 import ./chance
 import ./chart { Pane, Spot }
 import ./colors
-import ./flake { Flake, count_in }
+import ./flake { Flake, Lean, count_in }
 import ./leaning
 import ./patterns { Pattern }
-import ./peacock
+import ./peacock { Place }
 import ./plane
 
 pub const flake_count = 100_000
@@ -116,9 +116,17 @@ fn new_flake(serial: u32, cell: Int, pattern: Pattern) -> Flake {
 
   point = plane.point_of(spot)
   place = peacock.place_at(point)
-  color = colors.at(place, point) * (0.7 + chance.share(serial, 3) * 0.3)
-  lean = leaning.lean_of(pattern.slope_at(place, point) + waywardness(serial))
-  Flake { serial, color: color.opaque().to_packed(), spot, lean }
+  color = shaded(colors.at(place, point), serial)
+  Flake { serial, color, spot, lean: lean_in(pattern, place, point, serial) }
+}
+
+// Each flake has a shade of its own.
+pub fn shaded(color: Rgb, serial: u32) -> u32 {
+  (color * (0.7 + chance.share(serial, 3) * 0.3)).opaque().to_packed()
+}
+
+pub fn lean_in(pattern: Pattern, place: Place, point: Vec2, serial: u32) -> Lean {
+  leaning.lean_of(pattern.slope_at(place, point) + waywardness(serial))
 }
 
 fn somewhere_in(column_or_row: Int, share: F32) -> i32 {

@@ -8,6 +8,7 @@ import ./glaze { Glaze, cures_nothing, keeps_every_count, keeps_what_is_cured, m
 import ./leaning
 import ./plane
 import ./pour
+import ./recipe { Fill }
 import ./touch { Touch }
 
 // The glaze is quite still this many steps after the last touch.
@@ -43,6 +44,16 @@ pub fn Studio.make_still(edit self) {
 
   @steps_to_settle = 0
   @flow.step(none, 0)
+}
+
+// A fill stills the glaze, or what was left of the flow would smear the fresh colors.
+pub fn Studio.fill(edit self, fill: Fill) {
+  claim keeps_every_count(old @glaze, @glaze)
+  claim keeps_what_is_cured(old @glaze, @glaze)
+  claim cures_nothing(old @glaze, @glaze) and @is_still()
+
+  @make_still()
+  @glaze.fill(fill)
 }
 
 // Moves the work on by a sixtieth of a second.
