@@ -1,5 +1,5 @@
 import ./peacock
-import ./touch { Touch }
+import ./touch { Tool, Touch }
 
 fn all_touches() -> List<Touch> {
   var artist = Artist(), stroke: Stroke? = none, touches = List<Touch>()
@@ -11,9 +11,10 @@ fn all_touches() -> List<Touch> {
   touches
 }
 
-test "the artist uses every tool, finishes, and only cures the three top eyes" {
+test "the artist uses every tool but Fill, finishes, and only cures the three top eyes" {
   touches = all_touches()
-  expect Set.of(touches.map(touch => touch.tool)).size == 3 and touches.size < 60 * 60
+  expect Set.of(touches.map(touch => touch.tool)) == Set.of([Tool.comb, :magnet, :lamp])
+  expect touches.size < 60 * 60
 
   cured = touches.filter(touch => touch.tool == :lamp).map(touch => peacock.place_at(touch.to))
   expect cured.all(

@@ -67,6 +67,7 @@ table icon_of(tool: Tool) -> icons.Drawing {
   :comb   => icons.brush_cleaning
   :magnet => icons.magnet
   :lamp   => icons.flashlight
+  :fill   => icons.palette
 }
 
 view Clock() {

@@ -19,9 +19,13 @@ pub data Cursor {
 }
 
 // How clearly the cured flakes at a point are marked, from 0 to 1. The lamp shows them all, and the
-// other tools only the ones that they can't move.
+// comb and the magnet only the ones that they can't move. Fill leaves them their true colors.
 pub fn Cursor.reveals(self, point: Vec2) -> F32 {
-  if @tool == :lamp { 1 } else { smoothstep(@radius * 1.5, @radius, (point - @at).length()) }
+  match @tool {
+    :comb | :magnet => smoothstep(@radius * 1.5, @radius, (point - @at).length())
+    :lamp => 1
+    :fill => 0
+  }
 }
 
 pub fn Cursor.over(self, behind: Rgb, point: Vec2, view: View) -> Rgb {
@@ -32,6 +36,7 @@ pub fn Cursor.over(self, behind: Rgb, point: Vec2, view: View) -> Rgb {
     :comb => @with_comb(ringed, offset, view) + @hour_mark(point, view)
     :magnet => @with_magnet(ringed, offset, view)
     :lamp => ringed + @lamplight(offset, view)
+    :fill => with_tip(behind, offset, view)
   }
 }
 
@@ -66,4 +71,11 @@ fn Cursor.lamplight(self, offset: Vec2, view: View) -> Rgb {
   beyond = offset.length() - @radius
   beam = view.coverage(-beyond) * 0.4 + exp(beyond.abs() * -60) * 0.6
   ultraviolet * (beam * (if @is_down { 2.2 } else { 0.2 }))
+}
+
+// A small ring round the tip, which is the same size at every zoom.
+fn with_tip(behind: Rgb, offset: Vec2, view: View) -> Rgb {
+  radius = min(view.camera.size.x, view.camera.size.y) * 0.012
+  inside = max(radius * 0.15, view.pixel * 0.6) - (offset.length() - radius).abs()
+  behind.mix(shading.black, view.coverage(inside + view.pixel)).mix(brass, view.coverage(inside))
 }

@@ -89,7 +89,7 @@ fn Cell.feel(edit self, touch: Touch, point: Vec2) {
   match touch.tool {
     :comb =>
       @stream = mix(@stream, wake(touch, point) * smoothstep(0, shore_width, @room), grip * 0.5)
-    :magnet => {}
+    :magnet | :fill => {}
     :lamp => if touch.cures(point, @pane) { (@stream, @room) = (0, 0) }
   }
 }

@@ -47,6 +47,19 @@ pub fn outline_of(pane: Pane) -> u32 { pane % outline_limit }
 
 pub fn piece_of(pane: Pane) -> u32 { outline_of(pane) / 3 }
 
+// The outlines of every part of this kind, or just this one if there's none like it.
+pub fn Place.outlines_alike(self) -> List<u32> {
+  match @part {
+    :vane => feathers(has_eye: true).map(piece => piece * 3)
+    :eye => feathers(has_eye: true).map(piece => piece * 3 + 1)
+    :pupil => feathers(has_eye: true).map(piece => piece * 3 + 2)
+    :scale => feathers(has_eye: false).map(piece => piece * 3)
+    :wing => List.filled_by(2, side => (first_wing + u32(side)) * 3)
+    :crest => List.filled_by(5, index => (first_jewel + u32(index)) * 3)
+    :body | :iris | :beak | :outside => [@outline()]
+  }
+}
+
 pub fn place_at(point: Vec2) -> Place {
   var found = Place { depth: 1 }
   if point.x.abs() < bird_reach { add_bird(edit found, point) }
@@ -75,6 +88,19 @@ const rows = [
   Row { number: 2, count: 14, spacing: 0.262, shoulder: 0.62, tip: 0.745 },
   Row { number: 3, count: 13, spacing: 0.262, shoulder: 0.845, tip: 1.01 },
 ]
+
+// The pieces of the fan that have an eye, or those that are plain.
+fn feathers(has_eye: Bool) -> List<u32> {
+  var pieces = List<u32>()
+  for row in rows {
+    for index in 0..row.count.to_int_clamped() {
+      place = feather(row, (F32(index) - (row.count - 1) / 2) * row.spacing, row.shoulder)
+      if (place.part != :scale) == has_eye { pieces.push(place.piece) }
+    }
+  }
+
+  pieces
+}
 
 // The feather of this row that's nearest to a point.
 fn feather(row: Row, bearing: F32, radius: F32) -> Place {
@@ -122,6 +148,9 @@ const pupil_radius: F32 = 0.43
 // No part of the bird is this far to either side, which saves a good deal of time at the start.
 const bird_reach: F32 = 0.23
 
+const first_wing: u32 = 4
+const first_jewel: u32 = 6
+
 const head = vec2(0.008, -0.315)
 pub const birds_eye = head + vec2(0.018, -0.004)
 
@@ -138,7 +167,7 @@ fn add_bird(edit found: Place, point: Vec2) {
   found.add_behind(Place { part: :iris, piece: 1, depth: circle(point, birds_eye, 0.014) })
   found.add_behind(Place { part: :body, piece: 2, depth: body(point) })
   found.add_behind(Place { part: :beak, piece: 3, depth: beak })
-  found.add_behind(Place { part: :wing, piece: 4 + side, depth: wing })
+  found.add_behind(Place { part: :wing, piece: first_wing + side, depth: wing })
   add_crest(edit found, point)
   add_wire(edit found, mirrored, vec2(0.035, 0.3), vec2(0.048, 0.412))
   add_wire(edit found, mirrored, vec2(0.048, 0.408), vec2(0.085, 0.425))
@@ -158,7 +187,7 @@ fn add_crest(edit found: Place, point: Vec2) {
   (root, spacing, first) = (head + vec2(0, -0.02), F32(0.36), F32(-0.9))
   index = ((plane.bearing_of(point - root) - first) / spacing).round().clamp(0, 4)
   jewel = root + plane.heading(first + index * spacing) * 0.132
-  piece = 6 + u32(index.to_int_clamped(0, 4))
+  piece = first_jewel + u32(index.to_int_clamped(0, 4))
   found.add_behind(Place { part: :crest, piece, depth: circle(point, jewel, 0.022) })
   add_wire(edit found, point, root, jewel)
 }

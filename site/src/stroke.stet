@@ -1,20 +1,29 @@
 // One stroke of a tool, from when it's put down until it's lifted.
 import shading { Vec2, vec2 }
 import ./chart
-import ./peacock
+import ./marks { Marks }
+import ./peacock { Place }
 import ./plane
+import ./recipe { Fill, Recipe }
 import ./touch { Tool, Touch }
 
 // A tool as it's been set up. `size` multiplies its reach. If it `is_masked`, it only works on the
-// first feather that it meets.
-pub data Kit { tool: Tool = :comb, size: F32 = 1, is_masked: Bool = false }
+// first feather that it meets. `marks_alike` and `recipe` are for Fill.
+pub data Kit {
+  tool: Tool = :comb,
+  size: F32 = 1,
+  is_masked: Bool = false,
+  marks_alike: Bool = false,
+  recipe: Recipe = Recipe {},
+}
 
 pub fn Kit.radius(self) -> F32 { @tool.reach * @size }
 
 // The tool trails a little behind the hand, which smooths a shaky one. `route` has the places that
 // the hand has been to and the tool hasn't yet passed, and ends where the hand is. `course` is the
 // way that the tool has been going lately. That starts from nothing, and comes round just as a
-// combed flake does.
+// combed flake does. Only a stroke of Fill has `marks`, if it began on a pane and hasn't been
+// called off.
 pub type Stroke {
   pub readonly kit: Kit,
   pub readonly at: Vec2,
@@ -22,6 +31,7 @@ pub type Stroke {
   route: List<Vec2> where it.size > 0,
   piece: u32,
   pub readonly is_held: Bool = true,
+  pub readonly marks: Marks? = none,
 }
 
 // In each step, the tool makes up this share of the way that it's behind.
@@ -31,13 +41,21 @@ const keenness: F32 = 0.3
 const leeway: F32 = 0.2
 
 pub fn Stroke.new(kit: Kit, at: Vec2) -> Stroke {
-  Stroke { kit, at, route: [at], piece: peacock.place_at(at).piece }
+  place = peacock.place_at(at)
+  var stroke = Stroke { kit, at, route: [at], piece: place.piece }
+  if kit.tool == :fill and place.outline() != chart.no_pane {
+    stroke.marks = Marks.of([])
+    stroke.mark(place)
+  }
+
+  stroke
 }
 
 pub fn Stroke.heading(self) -> Vec2 { @course.normalize() else vec2(0, -1) }
 
 pub fn Stroke.aim_at(edit self, point: Vec2) {
-  if @is_held { @route.push(point) }
+  if not @is_held { return }
+  if @kit.tool == :fill { @mark_up_to(point) } else { @route.push(point) }
 }
 
 pub fn Stroke.lift(edit self) { @is_held = false }
@@ -92,4 +110,38 @@ fn first_glass(from: Vec2, to: Vec2) -> u32 {
   }
 
   peacock.no_piece
+}
+
+// ## Fill
+
+// A pane reaches 0.0006 under the lead on every side, so a line that crosses any of its glass that
+// shows is in it for longer than this.
+const marking_step: F32 = 0.001
+
+// Fill doesn't trail behind the hand, and marks at once, even while it waits for earlier strokes.
+fn Stroke.mark_up_to(edit self, point: Vec2) {
+  looks = ((point - @at).length() / marking_step).to_int_clamped() + 1
+  for k in 1..=looks { @mark(peacock.place_at(@at.mix(point, F32(k) / F32(looks)))) }
+  (@at, @route) = (point, [point])
+}
+
+fn Stroke.mark(edit self, place: Place) {
+  outline = place.outline()
+  if outline == chart.no_pane or (@kit.is_masked and place.piece != @piece) { return }
+  if edit @marks is some(marks) and not marks.has(outline) {
+    marks.add(outline)
+    if @kit.marks_alike and not @kit.is_masked {
+      for alike in place.outlines_alike() { marks.add(alike) }
+    }
+  }
+}
+
+// Once a stroke of Fill has been let go, it's too late for this. Other tools take no notice.
+pub fn Stroke.call_off_fill(edit self) {
+  if @kit.tool == :fill and @is_held { (@marks, @is_held) = (none, false) }
+}
+
+// The fill that this stroke has asked for, by being let go.
+pub fn Stroke.fill(self) -> Fill? {
+  if @is_held { none } else { Fill { marks: try @marks, recipe: @kit.recipe } }
 }

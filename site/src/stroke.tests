@@ -54,3 +54,68 @@ test "a stroke ends, even if it only just passes a place" (size: hand.CombSize, 
   for _ in 0..60 { _ = stroke.advance() }
   expect stroke.is_over()
 }
+
+// ## Fill
+
+fn marked_by(kit: Kit, points: [Vec2]) -> List<u32> {
+  var stroke = Stroke(Kit { ..kit, tool: :fill }, points[0])
+  for point in points[1..] { stroke.aim_at(point) }
+  stroke.lift()
+  fill = stroke.fill() else return []
+  List.filled_by(peacock.outline_limit, k => u32(k)).filter(outline => fill.marks.has(outline))
+}
+
+test "Fill marks all the glass that its tip crosses in one move, and no more, at any size" (
+  start: hand.Anywhere,
+  across: i8,
+  down: i8,
+  size: hand.CombSize,
+  is_masked: Bool,
+) {
+  set_time_limit(5m)
+  (from, to) = (hand.point_of(start), vec2(F32(across), F32(down)) / 100)
+  marked = marked_by(Kit { size: F32(size) / 10, is_masked }, [from, to])
+  first = peacock.place_at(from)
+  if first.outline() == chart.no_pane {
+    expect marked == []
+    return
+  }
+
+  crossed = List
+    .filled_by(20_001, k => peacock.place_at(from.mix(to, F32(k) / 20_000)))
+    .filter(place => place.part != :outside and (not is_masked or place.piece == first.piece))
+  for place in crossed {
+    if min(place.depth, place.to_wire) > peacock.lead_reach { expect marked.has(place.outline()) }
+  }
+
+  // A look may fall between two of these, just under the lead.
+  met = Set.of(crossed.map(place => Place { ..place, depth: 1, to_wire: 1 }.outline()))
+  expect marked.all(outline => met.has(outline))
+}
+
+test "a press of Fill on the sky, the wall or the lead marks nothing, wherever it goes" {
+  from = each(vec2(0.11, -1.125), vec2(1.5, -1.1), vec2(0.122, 0.15))
+  expect marked_by(Kit { marks_alike: each(false, true) }, [from, vec2(0, 0.15)]) == []
+}
+
+test "with All alike, each pane marks all of its own kind, unless there's a mask" {
+  set_time_limit(2m)
+  var place_of = Map<u32, (Vec2, peacock.Part)>()
+  for cell, pane in peacock.panes() {
+    if pane == chart.no_pane or place_of.has(peacock.outline_of(pane)) { continue }
+    point = peacock.cell_center(cell)
+    place_of[peacock.outline_of(pane)] = (point, peacock.place_at(point).part)
+  }
+
+  expect place_of.size == 141
+  for outline, (point, part) in place_of {
+    alike = place_of.keys().filter(other => place_of.get(other)?.1 == part).sorted()
+    expect marked_by(Kit { marks_alike: true }, [point]) == alike
+    expect marked_by(Kit { marks_alike: true, is_masked: true }, [point]) == [outline]
+    expect marked_by(Kit {}, [point]) == [outline]
+  }
+}
+
+test "with All alike, a drag marks every pane of each kind that it crosses" {
+  expect marked_by(Kit { marks_alike: true }, [vec2(0, -0.86), vec2(0, -0.92)]).size == 39 * 2
+}

@@ -6,6 +6,7 @@ import ./cursor { Cursor }
 import ./glaze { keeps_every_count, keeps_what_is_cured }
 import ./patterns { Pattern }
 import ./plane
+import ./recipe { Fill }
 import ./sky { Sky }
 import ./stroke { Kit, Stroke }
 import ./studio { Studio }
@@ -20,6 +21,7 @@ pub type Order =
   | press(Vec2, Kit)
   | drag(Vec2)
   | lift
+  | call_off_fill
   | move_light(bearing: F32)
   | call_artist
   | dismiss_artist
@@ -116,9 +118,11 @@ pub fn World.obey(edit self, order: Order) {
     :drag(point) if @is_light_held => @bearing = plane.bearing_of(point)
     :drag(point) => if edit @last_begun() is some(stroke) { stroke.aim_at(point) }
     :lift => {
+      if @is_light_held { @call_off_fill() }
       @is_light_held = false
       if edit @last_begun() is some(stroke) { stroke.lift() }
     }
+    :call_off_fill => @call_off_fill()
     :move_light(bearing) => @bearing = bearing
     :call_artist => (@stroke, @waiting, @artist) = (none, [], Artist())
     :dismiss_artist => if @artist is not none { (@stroke, @artist) = (none, none) }
@@ -129,11 +133,16 @@ pub fn World.obey(edit self, order: Order) {
 // The artist gives way at once, but the person's own strokes are each made in full.
 fn World.begin(edit self, take stroke: Stroke) {
   if edit @last_begun() is some(earlier) {
+    earlier.call_off_fill()
     earlier.lift()
     @waiting.push(stroke)
   } else {
     (@stroke, @artist) = (stroke, none)
   }
+}
+
+fn World.call_off_fill(edit self) {
+  if edit @last_begun() is some(stroke) { stroke.call_off_fill() }
 }
 
 // The person's latest stroke, which is the only one that they may still be holding.
@@ -151,7 +160,7 @@ spec fn World.is_for_light(self, order: Order) -> Bool {
     :drag(_) => @is_light_held
     :lift =>
       @is_light_held and (@artist is not none or (@waiting.last() else @stroke)?.is_held != true)
-    :call_artist | :dismiss_artist | :pour(_) => false
+    :call_off_fill | :call_artist | :dismiss_artist | :pour(_) => false
   }
 }
 
@@ -168,6 +177,9 @@ spec fn have_same_work(one: World, other: World) -> Bool {
 // The touch that the next step will make, if any.
 pub fn World.next_touch(self) -> Touch? { next_move(@stroke, @waiting, @artist).touch }
 
+// The fill that the next step will make, if any. It then makes no touch.
+pub fn World.next_fill(self) -> Fill? { next_move(@stroke, @waiting, @artist).fill }
+
 pub fn World.step(edit self, is_day_passing: Bool) {
   claim keeps_every_count(old @studio.glaze, @studio.glaze)
   claim keeps_what_is_cured(old @studio.glaze, @studio.glaze)
@@ -183,8 +195,9 @@ pub fn World.step(edit self, is_day_passing: Bool) {
 
   @time += step_seconds
   if is_day_passing and not @is_light_held { @bearing = sky.later(@bearing, step_seconds) }
-  Move { stroke, waiting, artist, touch, combing } = next_move(@stroke, @waiting, @artist)
+  Move { stroke, waiting, artist, touch, combing, fill } = next_move(@stroke, @waiting, @artist)
   (@stroke, @waiting, @artist, @combing) = (stroke, waiting, artist, combing)
+  if fill is some(asked) { @studio.fill(asked) }
   @studio.step(touch)
 }
 
@@ -195,18 +208,27 @@ data Move {
   artist: Artist?,
   touch: Touch? = none,
   combing: Combing? = none,
+  fill: Fill? = none,
 }
 
 fn next_move(take stroke: Stroke?, take waiting: List<Stroke>, take artist: Artist?) -> Move {
   if edit artist is some(working) and not working.step(edit stroke) { artist = none }
   var going = stroke else return Move { artist }
-  touch = going.advance()
-  is_combing = touch.tool == :comb and touch.to != touch.from
-  combing = if is_combing { some(Combing { touch, course: going.course }) } else { none }
-  if not going.is_over() {
-    return Move { stroke: going, waiting, artist, touch, combing }
+  var move = Move { waiting, artist }
+  if going.kit.tool == :fill {
+    move.fill = going.fill()
+  } else {
+    touch = going.advance()
+    move.touch = touch
+    is_combing = touch.tool == :comb and touch.to != touch.from
+    if is_combing { move.combing = Combing { touch, course: going.course } }
   }
 
-  next = if waiting.is_empty() { none } else { some(waiting.remove(0)) }
-  Move { stroke: next, waiting, artist, touch, combing }
+  if not going.is_over() {
+    move.stroke = going
+  } else if not move.waiting.is_empty() {
+    move.stroke = move.waiting.remove(0)
+  }
+
+  move
 }

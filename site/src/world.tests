@@ -1,8 +1,9 @@
-import shading { vec2 }
+import shading { rgb, vec2 }
 import ./flake { Flake }
 import ./hand
 import ./peacock
 import ./pour
+import ./recipe { Recipe }
 import ./touch { Tool }
 import ./chart
 
@@ -198,7 +199,70 @@ test "the tools go where the hand went and nowhere else, however few steps they 
   }
 
   while world.stroke is not none { step_noting(edit world, edit touches) }
-  drawn = gestures.flat_map(gesture => gesture.lines())
+
+  // Fill makes no touches.
+  drawn = gestures.filter(gesture => gesture.tool != :fill).flat_map(gesture => gesture.lines())
   for touch in touches { expect is_along(touch, drawn) }
   for line in drawn { expect is_along(line, touches) }
+}
+
+// ## Fill
+
+const breast = vec2(0, 0.15)
+const red_fill = Kit { tool: :fill, recipe: Recipe { first: rgb(1, 0, 0) } }
+const blue_fill = Kit { tool: :fill, recipe: Recipe { first: rgb(0, 0, 1) } }
+
+fn finish(edit world: World) {
+  while world.stroke is not none { world.step(false) }
+}
+
+test "fills and strokes that pile up are made in order, as if each had been waited for" {
+  set_time_limit(2m)
+  var patient = new_world(), hasty = new_world()
+  for kit in [Kit {}, red_fill, Kit { tool: :lamp }, blue_fill, Kit { tool: :magnet }] {
+    for order in [Order.press(breast, kit), :drag(breast + vec2(0, 0.02)), :lift] {
+      patient.obey(order)
+      hasty.obey(order)
+    }
+
+    finish(edit patient)
+  }
+
+  finish(edit hasty)
+  expect flakes_of(hasty) == flakes_of(patient)
+  near = hand.flakes_near(hasty, breast, 0.11)
+  expect 100 < near.count(flake => flake.is_cured) < near.size - 100
+  expect near.all(flake => flake.color & (if flake.is_cured { 0xff_ff00 } else { 0xffff }) == 0)
+}
+
+test "nothing is filled before the stroke is let go, or if anything else ends it" {
+  var world = new_world()
+  before = flakes_of(world)
+  world.obey(:press(breast, red_fill))
+  for _ in 0..3 { world.step(false) }
+  expect flakes_of(world) == before and not world.is_at_rest()
+
+  ending = each(
+    Order.call_off_fill,
+    Order.press(vec2(1.5, -1), red_fill),
+    Order.press(vec2(0, -1.125), red_fill),
+    Order.call_artist,
+  )
+
+  for order in [ending, :drag(breast), :lift, :dismiss_artist] { world.obey(order) }
+  for _ in 0..3 { world.step(false) }
+  expect flakes_of(world) == before and world.is_at_rest()
+
+  // It's too late once the stroke has been let go.
+  for order in [Order.press(breast, red_fill), :lift, :call_off_fill] { world.obey(order) }
+  world.step(false)
+  expect flakes_of(world) != before and world.is_at_rest()
+}
+
+test "calling off a fill does nothing to another tool" {
+  var world = new_world()
+  world.obey(:press(breast, Kit { tool: each(Tool.comb, Tool.magnet, Tool.lamp) }))
+  stroke = world.stroke
+  world.obey(:call_off_fill)
+  expect world.stroke == stroke
 }
