@@ -28,6 +28,17 @@ canvas.on-light { cursor: grab; }
 .bar [aria-pressed="true"] { color: #1b1304; background: #d9a441; }
 .size { width: 5.5rem; }
 .hours { width: 11rem; }
+.choices { margin-bottom: 0.45rem; padding-bottom: 0.45rem; border-bottom: 1px solid #2a2417; }
+.choices .group { max-width: 100%; }
+.choices select { width: auto; min-width: 0; padding-inline: 0.5rem 1.8rem; }
+.mix { font-weight: inherit; white-space: nowrap; }
+.mix input { width: 7rem; }
+.share { width: 2.3rem; font-variant-numeric: tabular-nums; }
+
+/* "Painted" is no one color, so its swatch has the peacock's. */
+.swatch { position: relative; display: flex; }
+.swatch input { width: 2rem; }
+.swatch.painted::after { content: ""; position: absolute; inset: 3px; border-radius: 3px; pointer-events: none; background: conic-gradient(#2059f9, #19d7ed, #20c56c, #ffc53f, #ea8135, #a245e7, #2059f9); }
 .bar time { width: 2.6rem; font-variant-numeric: tabular-nums; }
 
 /* The hint has a fixed height, so that the canvas doesn't jump when it changes. */
@@ -47,10 +58,18 @@ canvas.on-light { cursor: grab; }
   .groups { column-gap: 0.5rem; }
   .group { gap: 0.3rem; }
   .size { width: 3.5rem; }
-  .hours { width: 7rem; }
+  .hours { width: 6rem; }
+  .mix input { width: 5.5rem; }
+  .tools .segmented button { padding-inline: 0.35rem; }
   .hint { height: 2.8em; }
 }
 
 @media (max-width: 480px) {
+  /* The tool's size and the mask wrap by themselves, if they don't fit beside the tools. */
+  .tools { display: contents; }
+  .tools .segmented svg { display: none; }
+  .tools .segmented button { padding-inline: 0.5rem; }
+  .bar { padding-inline: 0.35rem; }
+  .groups { align-items: center; column-gap: 0.3rem; }
   .hint { height: 4.2em; }
 }

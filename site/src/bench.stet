@@ -1,8 +1,10 @@
 // What the person has chosen and asked for. The frame loop in app.stet collects it from here.
 import gpu
 import shading { Vec2 }
+import storage
 import ./combing { Sample }
 import ./cursor { Cursor }
+import ./dyes { Dyes }
 import ./flake { Flake }
 import ./routine { Stage }
 import ./sky
@@ -12,6 +14,10 @@ import ./world { Order, World }
 
 pub var kit = Kit {}
 pub var is_day_passing = true
+pub var keeps_combing = true
+
+live saved_dyes = storage.slot("dyes", Dyes {}, shows_notice: false)
+pub live dyes = @saved_dyes.value
 
 // These follow the world, for the controls to show.
 pub var minute = 9 * 60
@@ -23,6 +29,9 @@ pub var combed_minute: Int? = none
 var orders: List<Order> = []
 
 pub fn ask(order: Order) { @orders.push(order) }
+
+// The kit, with the glaze that Fill would use now.
+pub fn kit_in_hand() -> Kit { Kit { ..@kit, recipe: @dyes.recipe(@keeps_combing) } }
 
 pub fn take_orders() -> List<Order> { replace(edit @orders, []) }
 
@@ -76,6 +85,12 @@ pub fn pick(tool: Tool) {
 pub fn resize_tool(size: F32) { @kit.size = size.clamp(0.3, 2.5) }
 
 pub fn toggle_mask() { @kit.is_masked = not @kit.is_masked }
+
+pub fn toggle_alike() { @kit.marks_alike = not @kit.marks_alike }
+
+pub fn toggle_combing() { @keeps_combing = not @keeps_combing }
+
+pub fn choose_dyes(chosen: Dyes) { @saved_dyes.set(chosen) }
 
 pub fn toggle_day() { @is_day_passing = not @is_day_passing }
 

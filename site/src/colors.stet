@@ -3,16 +3,16 @@
 import shading { Rgb, Vec2, cos, fract, noise, rgb, sin, smoothstep, vec2 }
 import ./peacock { Place }
 
-const midnight = rgb(0.012, 0.012, 0.2)
-const cobalt = rgb(0.015, 0.1, 0.95)
-const turquoise = rgb(0.01, 0.68, 0.85)
-const teal = rgb(0.0, 0.36, 0.34)
-const emerald = rgb(0.015, 0.56, 0.15)
-const lime = rgb(0.36, 0.68, 0.04)
-const gold = rgb(1.0, 0.56, 0.05)
-const copper = rgb(0.82, 0.22, 0.035)
-const violet = rgb(0.36, 0.06, 0.8)
-const pearl = rgb(0.95, 0.9, 0.8)
+pub const midnight = rgb(0.012, 0.012, 0.2)
+pub const cobalt = rgb(0.015, 0.1, 0.95)
+pub const turquoise = rgb(0.01, 0.68, 0.85)
+pub const teal = rgb(0.0, 0.36, 0.34)
+pub const emerald = rgb(0.015, 0.56, 0.15)
+pub const lime = rgb(0.36, 0.68, 0.04)
+pub const gold = rgb(1.0, 0.56, 0.05)
+pub const copper = rgb(0.82, 0.22, 0.035)
+pub const violet = rgb(0.36, 0.06, 0.8)
+pub const pearl = rgb(0.95, 0.9, 0.8)
 
 pub fn at(place: Place, point: Vec2) -> Rgb {
   match place.part {

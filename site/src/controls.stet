@@ -2,6 +2,7 @@
 import icons { Icon }
 import widgets/dialog
 import ./bench
+import ./filling { FillChoices }
 import ./help { Help }
 import ./patterns { Pattern }
 import ./sky
@@ -9,6 +10,7 @@ import ./touch { Tool }
 
 pub view Controls() {
   <footer class="bar">
+    if bench.kit.tool == :fill { <FillChoices/> }
     <div class="groups">
       <Tools/>
       <Clock/>
@@ -30,7 +32,7 @@ pub view Controls() {
 }
 
 view Tools() {
-  <div class="group">
+  <div class="group tools">
     <div class="segmented" role="group" aria-label="Tool">
       for tool in Tool.all {
         <button aria-pressed={bench.kit.tool == tool} on.click={bench.pick(tool)}>

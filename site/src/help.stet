@@ -11,6 +11,7 @@ const commands: List<Command<Action>> = [
   Command { id: :pick(:comb), label: "Comb", keys: "c" },
   Command { id: :pick(:magnet), label: "Magnet", keys: "m" },
   Command { id: :pick(:lamp), label: "Lamp", keys: "l" },
+  Command { id: :pick(:fill), label: "Fill", keys: "g" },
   Command { id: :resize(-0.2), label: "Smaller tool", keys: "[" },
   Command { id: :resize(0.2), label: "Larger tool", keys: "]" },
   Command { id: :mask, label: "One feather at a time", keys: "f" },

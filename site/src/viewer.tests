@@ -30,6 +30,14 @@ pub fn open_with_lamp(browser: Str = "tab") -> BrowserTab {
   tab
 }
 
+// Fill is picked, with red chosen.
+pub fn open_with_fill(browser: Str = "tab") -> BrowserTab {
+  tab = open_window(browser: browser)
+  tab.click("Fill")
+  tab.type("My own color", "#ff0000")
+  tab
+}
+
 pub fn show(tab: BrowserTab) {
   tab.set_gpu_drawing(true)
   wait(100ms)
