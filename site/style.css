@@ -19,8 +19,9 @@ canvas.on-light { cursor: grab; }
 .title:has(.unkept) { border-radius: 0.3rem; background: #07090cb0; box-shadow: 0 0 0 0.5rem #07090cb0; }
 .unkept { margin-top: 0.3rem; font-size: 0.85rem; color: #1b1304; background: #f0b45a; text-shadow: none; }
 
-.combed { position: absolute; top: 1rem; right: 1rem; margin: 0; padding: 0.25rem 0.7rem; border-radius: 1rem; pointer-events: none; color: #d8cdb6; background: #07090cb0; }
-.combed strong { color: #efd9a8; font-variant-numeric: tabular-nums; }
+.news { position: absolute; top: 1rem; right: 1rem; display: grid; justify-items: end; pointer-events: none; }
+.news p { margin: 0 0 0.3rem; padding: 0.25rem 0.7rem; border-radius: 1rem; color: #d8cdb6; background: #07090cb0; }
+.news strong { color: #efd9a8; font-variant-numeric: tabular-nums; }
 
 .bar { padding: 0.55rem 0.75rem 0.45rem; background: #07090c; border-top: 1px solid #2a2417; }
 .groups { display: flex; flex-wrap: wrap; justify-content: center; gap: 0.4rem 2rem; }
@@ -71,5 +72,6 @@ canvas.on-light { cursor: grab; }
   .tools .segmented button { padding-inline: 0.5rem; }
   .bar { padding-inline: 0.35rem; }
   .groups { align-items: center; column-gap: 0.3rem; }
+  .filled span { display: block; text-align: end; }
   .hint { height: 4.2em; }
 }

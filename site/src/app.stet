@@ -77,7 +77,7 @@ task play {
 
   // Whatever was done while there was no picture to see is dropped.
   _ = bench.take_orders()
-  bench.forget_hour()
+  bench.forget_work()
 
   await run_frames(world, panes, canvas, is_first_visit)
 }
@@ -127,7 +127,7 @@ fn run_frames(
     has_work = not world.is_at_rest() or world.fresh_pattern is not none or shelf.is_behind
     if has_work { turn.ask() } else { turn.rest() }
     if pour_if_asked(edit world, panes) {
-      bench.forget_hour()
+      bench.forget_work()
       take_stock(world)
     }
 
@@ -209,7 +209,10 @@ fn prepare_step(world: World) -> Bool {
     return shelf.keep_ahead(lamp, world.studio.glaze)
   }
 
-  if touch is not none or not world.studio.is_still() { shelf.note_stirring() }
+  if touch is not none or world.next_fill() is not none or not world.studio.is_still() {
+    shelf.note_stirring()
+  }
+
   true
 }
 
@@ -226,10 +229,11 @@ fn step(edit world: World) -> Bool {
   }
 
   if not prepare_step(world) { return false }
-  was_curing = world.is_curing()
+  (was_curing, fill) = (world.is_curing(), world.next_fill())
   world.step(bench.is_day_passing)
   if world.combing is some(move) { bench.name_hour(move.sample(world.studio.glaze)) }
-  if was_curing and not world.is_curing() { take_stock(world) }
+  if fill is some(made) { bench.count_fill(world.studio.glaze, made.marks) }
+  if fill is not none or (was_curing and not world.is_curing()) { take_stock(world) }
   true
 }
 
@@ -282,9 +286,19 @@ view Page() {
         </p>
         if not shelf.can_store { <strong class="badge unkept">"Not kept"</strong> }
       </header>
-      if bench.combed_minute is some(minute) {
-        <p class="combed">"Combed for " <strong>{clock_face(minute)}</strong></p>
-      }
+      <div class="news">
+        <div role="status">
+          if bench.tally is some(tally) {
+            <p class="filled">
+              <span><strong>{tally.filled.with_commas()}</strong> " filled, "</span>
+              <span><strong>{tally.left.with_commas()}</strong> " cured left"</span>
+            </p>
+          }
+        </div>
+        if bench.combed_minute is some(minute) {
+          <p class="combed">"Combed for " <strong>{clock_face(minute)}</strong></p>
+        }
+      </div>
       if @has_gpu == false { <p class="notice">"This page needs WebGPU."</p> }
     </div>
     <Controls/>

@@ -2,10 +2,13 @@
 import gpu
 import shading { Vec2 }
 import storage
+import ./chart
 import ./combing { Sample }
 import ./cursor { Cursor }
 import ./dyes { Dyes }
 import ./flake { Flake }
+import ./glaze { Glaze }
+import ./marks { Marks }
 import ./routine { Stage }
 import ./sky
 import ./stroke { Kit }
@@ -25,13 +28,19 @@ pub var is_on_light = false
 pub var cured_count = 0
 pub var artist_stage: Stage? = none
 pub var combed_minute: Int? = none
+pub var tally: Tally? = none
+
+// How many flakes a fill replaced, and how many cured ones it left in its panes.
+pub data Tally { filled: Int, left: Int }
 
 var orders: List<Order> = []
 
 pub fn ask(order: Order) { @orders.push(order) }
 
-// The kit, with the glaze that Fill would use now.
-pub fn kit_in_hand() -> Kit { Kit { ..@kit, recipe: @dyes.recipe(@keeps_combing) } }
+pub fn press(point: Vec2) {
+  @tally = none
+  ask(:press(point, Kit { ..@kit, recipe: @dyes.recipe(@keeps_combing) }))
+}
 
 pub fn take_orders() -> List<Order> { replace(edit @orders, []) }
 
@@ -64,6 +73,28 @@ pub action count_cured(flakes: gpu.Buffer<Flake>) {
   @cured_count = await flakes.count(flake => flake.is_cured).read()
 }
 
+// The old tally goes first, so that a screen reader hears the new one even if it's the same.
+pub action count_fill(glaze: Glaze, marks: Marks) {
+  restart if running
+
+  @tally = none
+  (filled, left) = (count_marked(glaze, marks, false), count_marked(glaze, marks, true))
+  @tally = Tally { filled: await filled.read(), left: await left.read() }
+}
+
+fn count_marked(glaze: Glaze, marks: Marks, is_cured: Bool) -> gpu.Value<u32> {
+  glaze.flakes.count(flake => {
+    flake.is_cured == is_cured and marks.has(chart.pane_at(glaze.panes.items(), flake.spot))
+  })
+}
+
+// What the page has said of the work goes with its peacock.
+pub fn forget_work() {
+  forget_hour()
+  count_fill.stop()
+  @tally = none
+}
+
 // The tool that's at work, or else the one that's waiting under the pointer.
 pub fn cursor(world: World, pointer: Vec2?) -> Cursor? {
   if world.cursor() is some(working) { return working }
@@ -77,7 +108,7 @@ pub fn cursor(world: World, pointer: Vec2?) -> Cursor? {
 // ## The controls
 
 pub fn pick(tool: Tool) {
-  @kit.tool = tool
+  (@kit.tool, @tally) = (tool, none)
   if tool != :comb { forget_hour() }
   ask(:dismiss_artist)
 }

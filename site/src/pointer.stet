@@ -62,7 +62,7 @@ action linger() {
 }
 
 fn put_tool_down() {
-  if @waiting_press.take() is some(point) { bench.ask(:press(point, bench.kit_in_hand())) }
+  if @waiting_press.take() is some(point) { bench.press(point) }
 }
 
 fn drop_tool() {

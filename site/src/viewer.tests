@@ -119,6 +119,9 @@ pub fn arrow_bearings(tab: BrowserTab, x: F64, y: F64, pixels: F64 = 24.0) -> Li
 
 pub fn named_hours(tab: BrowserTab) -> List<Text> { tab.texts(css(".combed strong")) }
 
+// What a screen reader has been told of the last fill.
+pub fn tallies(tab: BrowserTab) -> List<Text> { tab.texts(css("[role=status] .filled")) }
+
 pub fn stored_flakes(tab: BrowserTab) -> List<Flake> {
   file = tab.stored_file("peacock") else panic("nothing is kept")
   keepsake.decode(file.body, peacock.panes()) else panic("it can't be read")
