@@ -108,6 +108,7 @@ pub fn cursor(world: World, pointer: Vec2?) -> Cursor? {
 // ## The controls
 
 pub fn pick(tool: Tool) {
+  if tool != :fill { ask(:call_off_fill) }
   (@kit.tool, @tally) = (tool, none)
   if tool != :comb { forget_hour() }
   ask(:dismiss_artist)

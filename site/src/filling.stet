@@ -63,7 +63,7 @@ view DyePicker(label: Str, dye: Dye, on.choose: Dye) {
     <input
       type="color"
       aria-label="My own {label.lower_ascii()}"
-      data-tip="My own {label.lower_ascii()}"
+      data-tip="Pick any color"
       value={dye.css()}
       on.input={on.choose(Dye.from_css(value) else return)}
     />

@@ -3,15 +3,17 @@ import icons { Icon }
 import widgets/dialog
 import widgets/shortcuts { Command }
 import ./bench
+import ./pointer
 import ./touch { Tool }
 
-type Action = pick(Tool) | resize(by: F32) | mask | hold_light | move_light(minutes: Int) | help
+type Action = pick(Tool) | call_off_fill | resize(by: F32) | mask | hold_light | move_light(minutes: Int) | help
 
 const commands: List<Command<Action>> = [
   Command { id: :pick(:comb), label: "Comb", keys: "c" },
   Command { id: :pick(:magnet), label: "Magnet", keys: "m" },
   Command { id: :pick(:lamp), label: "Lamp", keys: "l" },
   Command { id: :pick(:fill), label: "Fill", keys: "g" },
+  Command { id: :call_off_fill, label: "Call off a fill", keys: "escape" },
   Command { id: :resize(-0.2), label: "Smaller tool", keys: "[" },
   Command { id: :resize(0.2), label: "Larger tool", keys: "]" },
   Command { id: :mask, label: "One feather at a time", keys: "f" },
@@ -28,11 +30,16 @@ pub fn press_key(event: KeyEvent) {
   chosen = @listener.press(event, commands) else return
   match chosen {
     :pick(tool) => bench.pick(tool)
+    :call_off_fill => pointer.call_off_fill()
     :resize(by) => bench.resize_tool(bench.kit.size + by)
     :mask => bench.toggle_mask()
     :hold_light => bench.toggle_day()
     :move_light(minutes) => bench.set_clock(bench.minute + minutes)
-    :help => @is_open = true
+    :help => {
+      // Escape would only close the help.
+      pointer.call_off_fill()
+      @is_open = true
+    }
   }
 }
 
@@ -50,7 +57,13 @@ pub view Help() {
         "The yellow arrow at the comb's rim shows which way to stroke for the present hour. While you comb, the page names the hour that you're setting, and a gold ring shows where the light will have to be."
       </p>
       <p>
-        "The magnet makes bands that ripple as the light moves. The lamp cures flakes for good, so that you can rework the rest. Cured flakes look violet while a tool is near."
+        "The magnet makes bands that ripple as the light moves. The lamp cures flakes for good, so that you can rework the rest. Cured flakes look violet while the comb, the magnet or the lamp is near."
+      </p>
+      <p>
+        "Fill puts fresh flakes in your own colors in place of the wet ones, and leaves those that are cured. Press on a pane or drag across several to mark them, and let go to fill them. There's no undo, but Escape calls it off before you let go."
+      </p>
+      <p>
+        "Choose a color by name, or press its swatch for any other. Painted is the color that a new peacock has at each place. You can mix in a second. All alike marks every pane of the same kind, such as every pupil. Keep the combing gives each fresh flake the old one's angle, and without it they lie almost flat."
       </p>
       <p>
         "Drag the sun or the lantern to try your work. Scroll or pinch to look closer, and drag with Shift or two fingers to move about."

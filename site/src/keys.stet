@@ -54,11 +54,13 @@ pub fn lift(event: KeyEvent) {
 // A key that's let go while the focus is elsewhere is never reported.
 pub fn let_go() {
   @held = Set()
+  if @is_tool_down { pointer.call_off_fill() }
   lift_tool()
 }
 
 fn lift_tool() {
-  if replace(edit @is_tool_down, false) { pointer.lift(PointerEvent { id }) }
+  if not replace(edit @is_tool_down, false) { return }
+  pointer.lift(event_at(Vec2.zero()) else PointerEvent { id })
 }
 
 task follow_keys {

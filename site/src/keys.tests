@@ -2,7 +2,7 @@
 import shading { Vec2, vec2 }
 import test_tabs { BrowserTab, css, wait }
 import ./plane
-import ./viewer { cured_count, cured_flakes, named_hours, open_window }
+import ./viewer { cured_count, cured_flakes, named_hours, open_window, tallies }
 
 with test_tabs
 
@@ -90,4 +90,56 @@ test "Space cures nothing until the lamp can be seen" {
   expect cured_count(tab) == 0
   hold(tab, ["space"], 200ms)
   expect cured_count(tab) > 500
+}
+
+fn tab_to(tab: BrowserTab, target: Str) {
+  for _ in 0..30 {
+    if not tab.is_focused(target) { tab.press("tab") }
+  }
+
+  expect tab.is_focused(target)
+}
+
+test "at 320 pixels wide, the keys alone choose a color and fill the body" {
+  set_time_limit(15m)
+  tab = open_window()
+  tab.resize(320, 568)
+  tab.press("g")
+  tab_to(tab, "My own color")
+  tab.type("My own color", "#0000ff")
+  tab_to(tab, css("canvas"))
+
+  // The tip begins on the head.
+  hold(tab, ["space"], 200ms)
+  expect tallies(tab) == ["7,161 filled, 0 cured left"]
+  expect viewer.stored_flakes(tab).count(flake => flake.color & 0xffff == 0) == 7161
+  news = tab.bounding_box(css(".filled"))
+  expect 0 <= news.x <= 320 - news.width and not news.overlaps(tab.bounding_box(css(".title")))
+
+  hold(tab, ["space", "left"], 300ms)
+  expect tallies(tab).size == 1 and tallies(tab) != ["7,161 filled, 0 cured left"]
+}
+
+test "a fill that Space holds is called off by Escape, a modifier, a resize or a change of focus" {
+  set_time_limit(15m)
+  tab = open_on_glass("Fill")
+  tab.type("Color", "Gold")
+  for ending in 0..4 {
+    tab.focus(css("canvas"))
+    tab.key_down("space")
+    wait(200ms)
+    match ending {
+      0 => tab.press("escape")
+      1 => tab.press("ctrl")
+      2 => tab.focus("Tool size")
+      else => tab.resize(600, 480)
+    }
+
+    tab.key_up("space")
+    wait(200ms)
+    expect (ending, tallies(tab)) == (ending, [])
+  }
+
+  tab.resize(720, 480)
+  viewer.expect_nothing_filled(tab)
 }

@@ -1,5 +1,6 @@
 // The mouse, the pen and the fingers on the canvas. They work the tools, and move the view.
 import shading { Vec2, vec2 }
+import tab
 import extra/gestures { Motion }
 import extra/zoomable/zoom { Extent, Zoom }
 import ./bench
@@ -43,6 +44,7 @@ fn Grip.has_slipped(self, event: PointerEvent) -> Bool {
 }
 
 pub fn press(event: PointerEvent) {
+  call_off_fill()
   @pointers.press(event)
   @is_moving_view = @pointers.count() > 1 or event.button != 0 or event.shift
   if @is_moving_view {
@@ -65,7 +67,21 @@ fn put_tool_down() {
   if @waiting_press.take() is some(point) { bench.press(point) }
 }
 
+// Only letting go fills, so whatever else ends a stroke calls this first. Other tools go on.
+pub fn call_off_fill() {
+  if bench.kit.tool == :fill { @waiting_press = none }
+  bench.ask(:call_off_fill)
+}
+
+// The pointer may be let go while the person is looking at another tab.
+task call_off_when_hidden {
+  run while not tab.visible
+
+  call_off_fill()
+}
+
 fn drop_tool() {
+  call_off_fill()
   (@at, @waiting_press, @grip) = (none, none, none)
   bench.ask(:lift)
 }
@@ -90,6 +106,7 @@ pub fn lift(event: PointerEvent) {
   @pointers.lift(event)
   if @pointers.count() == 0 { @is_moving_view = false }
   if @grip?.id != event.id { return }
+  if @grip?.has_slipped(event) == true { call_off_fill() }
   @grip = none
   put_tool_down()
   bench.ask(:lift)
@@ -110,22 +127,14 @@ pub fn leave() {
 
 pub const most_zoom = 12.0
 
-pub fn zoom_by(factor: F64) {
-  @zoom.follow(
-    Motion { x: 0.5, y: 0.5, scale: factor },
-    Extent(1.0, 1.0),
-    Extent(1.0, 1.0),
-    most_zoom,
-  )
-}
+pub fn zoom_by(factor: F64) { follow(Motion { x: 0.5, y: 0.5, scale: factor }, 1.0, 1.0) }
 
-fn move_view(motion: Motion, event: PointerEvent) {
-  @zoom.follow(
-    motion,
-    Extent(event.width, event.width),
-    Extent(event.height, event.height),
-    most_zoom,
-  )
+fn move_view(motion: Motion, event: PointerEvent) { follow(motion, event.width, event.height) }
+
+fn follow(motion: Motion, width: F64, height: F64) {
+  before = @zoom
+  @zoom.follow(motion, Extent(width, width), Extent(height, height), most_zoom)
+  if @zoom != before { call_off_fill() }
 }
 
 // Shows what's beyond the edge that a pointer has run into by `dx` and `dy`.

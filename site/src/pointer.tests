@@ -1,9 +1,12 @@
-// There's no undo, so a press that isn't meant for the tool must cure nothing.
+// There's no undo, so a press that isn't meant for the tool must cure and fill nothing.
 import shading { vec2 }
 import test_tabs { BrowserTab, css, wait }
 import ./flake { Flake }
 import ./plane
-import ./viewer { cured_count, cured_flakes, drag_through, open_with_lamp, pixel_of, point_to }
+import ./viewer {
+  cured_count, cured_flakes, drag_through, expect_nothing_filled, open_with_fill, open_with_lamp,
+  pixel_of, point_to, tallies,
+}
 
 with test_tabs
 
@@ -188,4 +191,131 @@ test "a lamp that a finger holds in one place cures only there, whatever else go
       .map(flake => (plane.point_of(flake.spot) - vec2(0.3, -0.45)).length())
     expect (distraction, reaches.max()?.is_near(0.07, 0.005)) == (distraction, true)
   }
+}
+
+// ## Fill
+
+type Interruption =
+  | escape
+  | escape_in_help
+  | wheel
+  | zoom_button
+  | zoom_and_back
+  | resize
+  | other_tool
+  | hidden
+  | lost_gpu
+  | canceled_touch
+  | second_finger
+
+fn interrupt(tab: BrowserTab, interruption: Interruption) {
+  match interruption {
+    :escape => tab.press("escape")
+    :escape_in_help => for key in ["?", "escape"] { tab.press(key) }
+    :wheel => tab.scroll_by(css("canvas"), 0, -100)
+    :zoom_button => tab.press_in("Zoom in", "enter")
+    :zoom_and_back => for label in ["Zoom in", "Zoom out"] { tab.press_in(label, "enter") }
+    :resize => tab.resize(600, 480)
+    :other_tool => for key in ["m", "g"] { tab.press(key) }
+    :hidden => {
+      tab.hide()
+      tab.show()
+    }
+    :lost_gpu => {
+      tab.lose_gpu(missing_for: 1s)
+      wait(2500ms)
+    }
+    :canceled_touch => tab.cancel_touch()
+    :second_finger => {
+      tab.finger_down(css("canvas"), 300, 100, finger: 2)
+      tab.finger_up(finger: 2)
+    }
+  }
+}
+
+fn show_all(tab: BrowserTab) {
+  tab.resize(720, 480)
+  for label in ["Zoom in", "Show all"] { tab.click(label) }
+}
+
+test "nothing is filled if anything but letting go ends a finger's stroke, however soon" {
+  set_time_limit(15m)
+  tab = open_with_fill()
+
+  // A finger's press is held back for a quarter of a second.
+  for time in [100ms, 1s] {
+    for interruption in Interruption.all {
+      // So soon, it isn't yet any tool's stroke, and Fill is picked again before it is.
+      if time == 100ms and interruption == :other_tool { continue }
+      touch_at(tab, 0, 0.15)
+      wait(time)
+      interrupt(tab, interruption)
+      if interruption != :canceled_touch { tab.finger_up() }
+      wait(300ms)
+      expect (time, interruption, tallies(tab)) == (time, interruption, [])
+      show_all(tab)
+    }
+  }
+
+  expect_nothing_filled(tab)
+  touch_at(tab, 0, 0.15)
+  tab.finger_up()
+  wait(300ms)
+  expect tallies(tab) == ["7,161 filled, 0 cured left"]
+}
+
+test "nor if anything else ends the mouse's stroke, though it moves on before it's let go" {
+  set_time_limit(15m)
+  tab = open_with_fill()
+  for interruption in [Interruption.escape, :escape_in_help, :wheel, :other_tool, :hidden] {
+    point_to(tab, 0, 0.15)
+    tab.pointer_down()
+    wait(100ms)
+    interrupt(tab, interruption)
+    point_to(tab, 0.3, -0.3)
+    tab.pointer_up()
+    wait(300ms)
+    expect (interruption, tallies(tab)) == (interruption, [])
+    show_all(tab)
+  }
+
+  expect_nothing_filled(tab)
+}
+
+test "nor if another tab does some work meanwhile, even one that had the last turn" {
+  set_time_limit(15m)
+  (first, second) = (open_with_fill(), open_with_lamp())
+  drag_through(second, [(1.5, -1.1)])
+  point_to(first, 0, 0.15)
+  first.pointer_down()
+  wait(300ms)
+  drag_through(second, [(1.5, -1.1)])
+  first.pointer_up()
+  expect_nothing_filled(first)
+}
+
+test "a drag from beside the sun fills nothing, and nor does one of the sun, or with Shift" {
+  set_time_limit(15m)
+  tab = open_with_fill()
+  tab.click("Hold the light still")
+  tab.type("Time of day", "720")
+  wait(100ms)
+  drag_through(tab, [(0.11, -1.125), (0.0, 0.15)])
+  expect tab.texts(css("time")) == ["12:00"]
+  drag_through(tab, [(0.0, -1.125), (0.0, 0.15)])
+  expect tab.texts(css("time")) == ["00:00"]
+  tab.key_down("shift")
+  drag_through(tab, [(0.0, 0.15), (0.3, -0.3)])
+  tab.key_up("shift")
+  expect_nothing_filled(tab)
+}
+
+test "Escape doesn't lift the lamp" {
+  set_time_limit(15m)
+  tab = open_with_lamp()
+  touch_at(tab, 0, 0.15)
+  tab.press("escape")
+  wait(500ms)
+  tab.finger_up()
+  expect cured_flakes(tab).size == 1117
 }

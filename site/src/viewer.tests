@@ -3,6 +3,7 @@ import test_tabs { BrowserTab, TestColor, css, open_blank_tab, wait }
 import ./flake { Flake }
 import ./keepsake
 import ./peacock
+import ./pour
 
 // Drawing in software is slow, so it's off except in `show`.
 pub fn open_first_visit(browser: Str = "tab") -> BrowserTab {
@@ -136,4 +137,12 @@ pub fn cured_flakes(tab: BrowserTab) -> List<Flake> {
 
 pub fn warnings(tab: BrowserTab) -> Int {
   tab.screen().split_text("can't keep your work").list().size - 1
+}
+
+// The page has told of no fill, and the flakes on its GPU are those that were poured.
+pub fn expect_nothing_filled(tab: BrowserTab) {
+  wait(300ms)
+  expect tallies(tab) == [] and cured_flakes(tab) == []
+  expect stored_flakes(tab) == pour.flakes(peacock.panes(), :display)
+  tab.click("Fill")
 }
