@@ -75,3 +75,9 @@ canvas.on-light { cursor: grab; }
   .filled span { display: block; text-align: end; }
   .hint { height: 4.2em; }
 }
+
+/* On a phone that's held sideways, a second row of choices would leave no room for the glass. */
+@media (min-width: 481px) and (max-height: 440px) {
+  .choices { flex-wrap: nowrap; justify-content: safe center; column-gap: 0.5rem; overflow-x: auto; }
+  .choices .group { flex: none; }
+}

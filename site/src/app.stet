@@ -247,10 +247,12 @@ fn take_stock(world: World) {
 }
 
 fn draw(edit painter: Painter, canvas: HTMLCanvasElement, world: World) {
+  pointer.follow_glass()
   bench.follow(world, pointer.at)
   graphics.resize_to_display(canvas)
   view = View(canvas.width, canvas.height, pointer.zoom)
-  sight = Sight { view, sky: world.sky(), cursor: bench.cursor(world, pointer.at) }
+  (cursor, marks) = (bench.cursor(world, pointer.at), bench.marks(world, pointer.would_press))
+  sight = Sight { view, sky: world.sky(), cursor, marks }
   painter.draw(canvas, world.studio.glaze, sight)
 }
 

@@ -11,7 +11,7 @@ import ./glaze { Glaze }
 import ./marks { Marks }
 import ./routine { Stage }
 import ./sky
-import ./stroke { Kit }
+import ./stroke { Kit, Stroke }
 import ./touch { Tool }
 import ./world { Order, World }
 
@@ -103,6 +103,12 @@ pub fn cursor(world: World, pointer: Vec2?) -> Cursor? {
   } else {
     Cursor { tool: @kit.tool, at: try pointer, radius: @kit.radius() }
   }
+}
+
+// The panes that are marked, or else those that a press would mark.
+pub fn marks(world: World, would_press: Vec2?) -> Marks? {
+  if world.marks() is some(marked) { return marked }
+  if @kit.tool == :fill { Stroke(@kit, try would_press).marks } else { none }
 }
 
 // ## The controls

@@ -6,7 +6,14 @@ import ./bench
 import ./pointer
 import ./touch { Tool }
 
-type Action = pick(Tool) | call_off_fill | resize(by: F32) | mask | hold_light | move_light(minutes: Int) | help
+type Action =
+  | pick(Tool)
+  | call_off_fill
+  | resize(by: F32)
+  | mask
+  | hold_light
+  | move_light(minutes: Int)
+  | help
 
 const commands: List<Command<Action>> = [
   Command { id: :pick(:comb), label: "Comb", keys: "c" },

@@ -7,7 +7,7 @@ import ./pointer
 import ./sky
 
 // No real pointer has this.
-const id = -1
+pub const id = -1
 
 // The tool crosses this share of the canvas's shorter side in a second.
 const speed: F32 = 0.3

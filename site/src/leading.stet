@@ -29,8 +29,7 @@ fn stencil_at(point: Vec2) -> Rgba {
     return shading.black.with_alpha(-min(place.depth, arch.gap_to_lead(point)))
   }
 
-  // A wire is drawn as a lead that's a little farther away, which makes it thinner.
-  colors.at(place, point).with_alpha(min(place.depth, place.to_wire + 0.0036))
+  colors.at(place, point).with_alpha(min(place.depth, place.to_wire + peacock.wire_setback))
 }
 
 // The color behind the flakes, or none outside the peacock. It never flashes.
@@ -61,4 +60,4 @@ pub fn color_at(pixel: Fragment, stencil: Texture, view: View, sky: Sky) -> Rgba
   (bronze * lit).with_alpha(view.coverage(lead_reach - gap))
 }
 
-fn gap_at(stencil: Texture, x: Int, y: Int) -> F32 { stencil.load(x, y).a.abs() }
+pub fn gap_at(stencil: Texture, x: Int, y: Int) -> F32 { stencil.load(x, y).a.abs() }

@@ -8,6 +8,9 @@ import ./shapes { blend, circle, limb, oval }
 // Half the width of a strip of lead.
 pub const lead_reach: F32 = 0.0052
 
+// A wire is drawn as a lead that's this much farther away, which makes it thinner.
+pub const wire_setback: F32 = 0.0036
+
 // Flakes may go this near to the middle of the lead, so that they tuck under its edge.
 const flake_margin: F32 = 0.0046
 
@@ -33,6 +36,11 @@ pub data Place {
 // may cut an outline into several panes.
 pub fn Place.outline(self) -> u32 {
   if @part == :outside or min(@depth, @to_wire) < flake_margin { return chart.no_pane }
+  @nearest_outline()
+}
+
+// The same for a point of the peacock that may be under the lead.
+pub fn Place.nearest_outline(self) -> u32 {
   @piece *% 3 +% match @part {
     :eye => 1
     :pupil => 2

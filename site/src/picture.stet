@@ -9,12 +9,14 @@ import ./cursor { Cursor }
 import ./glaze { Glaze }
 import ./glitter
 import ./leading
+import ./marks { Marks }
+import ./outline
 import ./pool
 import ./sky { Sky }
 import ./view { View }
 
 // All that's needed to draw a frame, apart from the flakes.
-pub data Sight { view: View, sky: Sky, cursor: Cursor? }
+pub data Sight { view: View, sky: Sky, cursor: Cursor?, marks: Marks? }
 
 // Keeps the stencil from frame to frame, with the view that it was cut for.
 pub type Painter { stencil: Texture, cut_for: View? = none }
@@ -31,13 +33,19 @@ pub fn Painter.draw(edit self, canvas: HTMLCanvasElement, glaze: Glaze, sight: S
 
   glow = draw_glow(edit frame, scene)
   mark = if sight.cursor is some(cursor) { arrow.on_rim(cursor, sky.bearing, view) } else { none }
-  frame.render_to_screen(black, (edit pass) => pass.fill(pixel => {
-    point = view.point_at(pixel.uv)
-    var light = pool.over(scene, point, view, sky) + glow.sample(pixel.uv).rgb()
-    if sight.cursor is some(cursor) { light = cursor.over(light, point, view) }
-    if mark is some(seen) { light = seen.over(light, point, view) }
-    develop(light)
-  }))
+  frame.render_to_screen(black, (edit pass) => {
+    pass.fill(pixel => {
+      point = view.point_at(pixel.uv)
+      var light = pool.over(scene, point, view, sky) + glow.sample(pixel.uv).rgb()
+      if sight.cursor is some(cursor) { light = cursor.over(light, point, view) }
+      if mark is some(seen) { light = seen.over(light, point, view) }
+      develop(light)
+    })
+
+    if sight.marks is some(marks) {
+      pass.fill_with_alpha(:alpha, pixel => outline.color_at(pixel, stencil, marks, view))
+    }
+  })
 }
 
 fn Painter.stencil_for(edit self, view: View, frame: Frame) -> Texture {

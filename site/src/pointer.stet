@@ -1,9 +1,11 @@
 // The mouse, the pen and the fingers on the canvas. They work the tools, and move the view.
 import shading { Vec2, vec2 }
+import page
 import tab
 import extra/gestures { Motion }
 import extra/zoomable/zoom { Extent, Zoom }
 import ./bench
+import ./keys
 import ./view { View }
 
 // Where the pointer is, while it's over the canvas.
@@ -24,6 +26,12 @@ var waiting_press: Vec2? = none
 data Grip { id: Int, x: F64, y: F64, point: Vec2 }
 var grip: Grip? = none
 
+// The event that last set `at`.
+var last_event: PointerEvent? = none
+
+// Where a press would be made now, or none if one has been and isn't over.
+pub live would_press = if @grip is none { @at } else { @waiting_press }
+
 pub fn view_of(event: PointerEvent) -> View {
   View(event.width.to_int_clamped(), event.height.to_int_clamped(), @zoom)
 }
@@ -31,6 +39,17 @@ pub fn view_of(event: PointerEvent) -> View {
 fn point_of(event: PointerEvent) -> Vec2 {
   uv = vec2(F32(event.x / max(event.width, 1.0)), F32(event.y / max(event.height, 1.0)))
   view_of(event).point_at(uv)
+}
+
+fn go_to(event: PointerEvent) { (@at, @last_event) = (point_of(event), event) }
+
+// Picking Fill resizes the canvas, and moves the glass under a mouse that sends no event. What's
+// outlined has to be what its press would fill. The keys keep their place on the glass instead.
+pub fn follow_glass() {
+  if bench.kit.tool != :fill or @at is none or @grip is not none { return }
+  if @last_event is some(event) and event.id != keys.id and page.rect("canvas") is some(box) {
+    @at = point_of(PointerEvent { ..event, width: box.width, height: box.height })
+  }
 }
 
 fn grip_of(event: PointerEvent) -> Grip {
@@ -52,7 +71,8 @@ pub fn press(event: PointerEvent) {
     return
   }
 
-  (@at, @waiting_press, @grip) = (point_of(event), point_of(event), grip_of(event))
+  go_to(event)
+  (@waiting_press, @grip) = (point_of(event), grip_of(event))
   if event.touch { linger() } else { put_tool_down() }
 }
 
@@ -95,7 +115,7 @@ pub fn move(event: PointerEvent) {
 
   if @grip is some(held) and held.id != event.id { return }
   if @grip?.has_slipped(event) == true { drop_tool() }
-  @at = point_of(event)
+  go_to(event)
   if @grip is none { return }
   @grip = grip_of(event)
   if motion is not none { put_tool_down() }
@@ -145,5 +165,5 @@ pub fn push_view(event: PointerEvent) {
 pub fn turn_wheel(event: PointerEvent) {
   event.prevent_default()
   move_view(gestures.wheel(event, always_zooms: true), event)
-  if @grip is none { @at = point_of(event) }
+  if @grip is none { go_to(event) }
 }

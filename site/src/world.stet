@@ -4,6 +4,7 @@ import ./artist { Artist }
 import ./combing { Combing }
 import ./cursor { Cursor }
 import ./glaze { keeps_every_count, keeps_what_is_cured }
+import ./marks { Marks }
 import ./patterns { Pattern }
 import ./plane
 import ./recipe { Fill }
@@ -80,6 +81,9 @@ pub fn World.cursor(self) -> Cursor? {
   (tool, radius) = (stroke.kit.tool, stroke.kit.radius())
   Cursor { tool, at: stroke.at, radius, heading: stroke.heading(), is_down: true }
 }
+
+// The panes that the latest stroke has marked, until they're filled.
+pub fn World.marks(self) -> Marks? { (@waiting.last() else @stroke)?.marks }
 
 pub fn World.is_on_light(self, point: Vec2) -> Bool {
   @is_light_held
