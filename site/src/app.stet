@@ -7,6 +7,7 @@ import extra/zoomable/buttons
 import widgets/dialog
 import widgets/toasts
 import widgets/tooltips
+import ./backing { Backing }
 import ./bench
 import ./chart { Pane }
 import ./controls { Controls, clock_face }
@@ -102,7 +103,7 @@ fn run_frames(
   require panes.size == chart.cell_count
   proved require world.studio.glaze.has_every_share()
 
-  var painter = Painter()
+  var painter = Painter(await backing_of(world, panes)), edition = world.edition
   var last_frame = await Window.next_frame(), unspent = step_seconds / 4.0
   loop {
     invariant world.studio.glaze.has_every_share()
@@ -139,8 +140,20 @@ fn run_frames(
     }
 
     if shelf.is_overdue or (world.is_at_rest() and shelf.is_behind) { take_stock(world) }
+    if edition != world.edition {
+      painter.set_backing(await backing_of(world, panes))
+      edition = world.edition
+    }
+
     draw(edit painter, canvas, world)
   }
+}
+
+// The frame waits for this, so that fresh flakes are never seen with the old colors between them.
+fn backing_of(world: World, panes: [Pane]) -> Backing {
+  require panes.size == chart.cell_count
+
+  Backing(await world.studio.glaze.flakes.read(), panes)
 }
 
 fn take_up_newer(edit world: World, panes: [Pane]) -> Bool {

@@ -9,8 +9,8 @@ pub type Slope = i32 where -full_slope <= it <= full_slope
 // z is toward the viewer. So one that lies flat has no lean.
 pub data Lean { x: Slope, y: Slope }
 
-// `color` is packed as by `Rgba.to_packed`. `serial` tells a flake from the others, and is the seed
-// for its size and shape.
+// `color` is packed as by `Rgba.to_packed`, with a bit for backing.stet. `serial` tells a flake
+// from the others, and is the seed for its size and shape.
 pub data Flake { serial: u32, color: u32, spot: Spot, lean: Lean, is_cured: Bool = false }
 
 pub spec fn count_in(flakes: [Flake], panes: [Pane], pane: Pane) -> Int {

@@ -1,11 +1,12 @@
 // The lead that holds the panes, and the smoked glass behind the flakes. Their outlines are slow to
-// work out and only change with the view, so they're kept in a texture, the stencil.
+// work out and only change with the view or a fill, so they're kept in a texture, the stencil.
 import graphics { Extent, Fragment, Texture }
 import shading { Rgb, Rgba, Vec2, Vec3, mix, rgb, saturate, sqrt, vec2 }
 import ./arch
-import ./colors
+import ./backing { Backing }
+import ./glaze { Glaze }
 import ./leaning
-import ./peacock { lead_reach }
+import ./peacock { Place, lead_reach }
 import ./sky { Sky }
 import ./view { View }
 
@@ -17,19 +18,18 @@ pub fn blank_stencil(width: Extent, height: Extent) -> Texture {
 
 // Each pixel gets the glass's tint, and its distance from the middle of the nearest lead. That's
 // negative outside the peacock.
-pub fn cut_stencil(stencil: Texture, view: View) {
-  stencil.fill(
-    (x, y) => stencil_at(view.camera.top_left + (vec2(F32(x), F32(y)) + 0.5) * view.pixel)
-  )
+pub fn cut_stencil(stencil: Texture, view: View, glass: Backing, glaze: Glaze) {
+  stencil.fill((x, y) => {
+    point = view.camera.top_left + (vec2(F32(x), F32(y)) + 0.5) * view.pixel
+    place = peacock.place_at(point)
+    if place.part == :outside { return shading.black.with_alpha(gap_to_lead(place, point)) }
+    glass.color_at(place, point, glaze.panes.items()).with_alpha(gap_to_lead(place, point))
+  })
 }
 
-fn stencil_at(point: Vec2) -> Rgba {
-  place = peacock.place_at(point)
-  if place.part == :outside {
-    return shading.black.with_alpha(-min(place.depth, arch.gap_to_lead(point)))
-  }
-
-  colors.at(place, point).with_alpha(min(place.depth, place.to_wire + peacock.wire_setback))
+fn gap_to_lead(place: Place, point: Vec2) -> F32 {
+  if place.part == :outside { return -min(place.depth, arch.gap_to_lead(point)) }
+  min(place.depth, place.to_wire + peacock.wire_setback)
 }
 
 // The color behind the flakes, or none outside the peacock. It never flashes.

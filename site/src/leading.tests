@@ -14,11 +14,11 @@ test "all the glass that's drawn is in a pane, and no pane crosses the middle of
   set_time_limit(5m)
   for cell, pane in peacock.panes() {
     center = peacock.cell_center(cell)
-    if stencil_at(center).a > lead_reach + 0.003 { expect pane != no_pane }
+    if gap_to_lead(peacock.place_at(center), center) > lead_reach + 0.003 { expect pane != no_pane }
     if pane == no_pane { continue }
     for corner in [vec2(-1, -1), vec2(1, -1), vec2(-1, 1), vec2(1, 1)] {
       point = center + corner * (cell_size / 2)
-      expect stencil_at(point).a > 0.001
+      expect gap_to_lead(peacock.place_at(point), point) > 0.001
       expect peacock.place_at(point).piece == peacock.piece_of(pane)
     }
   }

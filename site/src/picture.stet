@@ -5,6 +5,7 @@ import math { tau }
 import shading { Rgb, Vec2, black, direction, exp, gray, smoothstep, transparent, vec2 }
 import ./arch
 import ./arrow
+import ./backing { Backing }
 import ./cursor { Cursor }
 import ./glaze { Glaze }
 import ./glitter
@@ -19,14 +20,20 @@ import ./view { View }
 pub data Sight { view: View, sky: Sky, cursor: Cursor?, marks: Marks? }
 
 // Keeps the stencil from frame to frame, with the view that it was cut for.
-pub type Painter { stencil: Texture, cut_for: View? = none }
+pub type Painter { backing: Backing, stencil: Texture, cut_for: View? = none }
 
-pub fn Painter.new() -> Painter { Painter { stencil: leading.blank_stencil(1, 1) } }
+pub fn Painter.new(take backing: Backing) -> Painter {
+  Painter { backing, stencil: leading.blank_stencil(1, 1) }
+}
+
+pub fn Painter.set_backing(edit self, take backing: Backing) {
+  (@backing, @cut_for) = (backing, none)
+}
 
 pub fn Painter.draw(edit self, canvas: HTMLCanvasElement, glaze: Glaze, sight: Sight) {
   (view, sky) = (sight.view, sight.sky)
   var frame = Frame.new(canvas)
-  stencil = @stencil_for(view, frame)
+  stencil = @stencil_for(view, frame, glaze)
   scene = frame.render_to_texture(frame.width, frame.height, transparent, (edit pass) => {
     draw_scene(edit pass, stencil, glaze, sight)
   })
@@ -48,12 +55,12 @@ pub fn Painter.draw(edit self, canvas: HTMLCanvasElement, glaze: Glaze, sight: S
   })
 }
 
-fn Painter.stencil_for(edit self, view: View, frame: Frame) -> Texture {
+fn Painter.stencil_for(edit self, view: View, frame: Frame, glaze: Glaze) -> Texture {
   if @stencil.width != frame.width or @stencil.height != frame.height {
     (@stencil, @cut_for) = (leading.blank_stencil(frame.width, frame.height), none)
   }
 
-  if @cut_for != view { leading.cut_stencil(@stencil, view) }
+  if @cut_for != view { leading.cut_stencil(@stencil, view, @backing, glaze) }
   @cut_for = view
   @stencil
 }

@@ -7,6 +7,8 @@ import ./chart { Spot }
 const cells_per_unit = 240
 const steps_per_unit = cells_per_unit * chart.steps_per_cell
 
+pub const cell_size = F32(1) / cells_per_unit
+
 // The part of the plane that the chart covers.
 pub const chart_size = vec2(chart.columns, chart.rows) / cells_per_unit
 pub const chart_corner = vec2(-chart_size.x / 2, -1.06)

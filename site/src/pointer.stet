@@ -1,6 +1,6 @@
 // The mouse, the pen and the fingers on the canvas. They work the tools, and move the view.
-import shading { Vec2, vec2 }
 import page
+import shading { Vec2, vec2 }
 import tab
 import extra/gestures { Motion }
 import extra/zoomable/zoom { Extent, Zoom }

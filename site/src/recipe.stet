@@ -1,5 +1,6 @@
 // What fresh glaze is made of. It only proposes a flake's color and angle, and flake.stet decides.
 import shading { Rgb }
+import ./backing
 import ./chance
 import ./colors
 import ./flake { Flake, Fresh }
@@ -25,8 +26,9 @@ pub fn Recipe.fresh_for(self, flake: Flake) -> Fresh {
   point = plane.point_of(flake.spot)
   place = peacock.place_at(point)
   chosen = if chance.share(flake.serial, 9) < @second_share { @second } else { @first }
+  color = pour.shaded(chosen else colors.at(place, point), flake.serial)
   Fresh {
-    color: pour.shaded(chosen else colors.at(place, point), flake.serial),
+    color: if chosen is none { color } else { backing.as_chosen(color) },
     lean: pour.lean_in(:uncombed, place, point, flake.serial),
   }
 }

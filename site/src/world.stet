@@ -30,7 +30,8 @@ pub type Order =
 
 // `waiting` has the strokes that were begun before this one was over, in order. `combing` is the
 // move that a comb made in the last step, if one did. `fresh_pattern` is that of a new peacock
-// that's been asked for, and is yet to be poured.
+// that's been asked for, and is yet to be poured. `edition` goes up whenever the flakes' colors may
+// have changed.
 pub type World {
   pub readonly studio: Studio,
   pub readonly stroke: Stroke? = none,
@@ -38,6 +39,7 @@ pub type World {
   pub readonly artist: Artist? = none,
   pub readonly combing: Combing? = none,
   pub readonly fresh_pattern: Pattern? = none,
+  pub readonly edition: Int = 0,
   pub readonly bearing: F32,
   is_light_held: Bool = false,
   time: F64 = 0.0,
@@ -60,10 +62,13 @@ pub fn World.start_over(edit self, take studio: Studio) {
   claim identical(@studio, studio) and @has_no_plans()
 
   (@studio, @stroke, @waiting, @artist, @fresh_pattern) = (studio, none, [], none, none)
+  @edition += 1
 }
 
 // Goes on with the same stroke, if there is one, on the glaze as another tab has left it.
-pub fn World.take_up(edit self, take studio: Studio) { @studio = studio }
+pub fn World.take_up(edit self, take studio: Studio) {
+  (@studio, @edition) = (studio, @edition + 1)
+}
 
 // Drops all that was under way, since the work has moved to another tab.
 pub fn World.stop_work(edit self) {
@@ -201,7 +206,11 @@ pub fn World.step(edit self, is_day_passing: Bool) {
   if is_day_passing and not @is_light_held { @bearing = sky.later(@bearing, step_seconds) }
   Move { stroke, waiting, artist, touch, combing, fill } = next_move(@stroke, @waiting, @artist)
   (@stroke, @waiting, @artist, @combing) = (stroke, waiting, artist, combing)
-  if fill is some(asked) { @studio.fill(asked) }
+  if fill is some(asked) {
+    @studio.fill(asked)
+    @edition += 1
+  }
+
   @studio.step(touch)
 }
 

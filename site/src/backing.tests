@@ -1,0 +1,125 @@
+import shading { rgb, vec2 }
+import test_tabs { BrowserTab, TestColor, css, wait }
+import ./marks { Marks }
+import ./pour
+import ./recipe { Fill, Recipe }
+import ./studio { Studio }
+import ./touch { Touch }
+import ./viewer { drag_through, open_with_fill, pixel_of, show }
+
+const pupil = vec2(0, -0.86)
+
+// Points all over the glass that shows, with the slivers and the gaps by the wires that no flake
+// lies in.
+fn glass_points() -> List<Vec2> {
+  List
+    .filled_by(chart.cell_count, cell => peacock.cell_center(cell) + vec2(0.0013, -0.0017))
+    .filter(point => {
+      place = peacock.place_at(point)
+      place.part != :outside and place.depth > peacock.lead_reach and place.to_wire > 0.0016
+    })
+}
+
+fn fill_all(edit studio: Studio, first: Rgb?) {
+  studio.fill(Fill { marks: Marks.of(peacock.panes()), recipe: Recipe { first } })
+}
+
+fn cure_at(edit studio: Studio, point: Vec2) {
+  studio.step(Touch { tool: :lamp, from: point, to: point, radius: 0.07 })
+}
+
+fn glass_colors(studio: Studio, points: [Vec2]) -> List<Rgb> {
+  panes = peacock.panes()
+  backing = Backing(studio.glaze.flakes.items(), panes)
+  points.map(point => backing.color_at(peacock.place_at(point), point, panes))
+}
+
+test "the glass is as painted however the flakes are smeared, and again after a Painted fill" {
+  set_time_limit(2m)
+  (panes, points) = (peacock.panes(), glass_points())
+  var studio = Studio(panes, pour.flakes(panes, :display))
+  for _ in 0..10 {
+    studio.step(Touch { tool: :comb, from: pupil, to: vec2(0, -0.5), radius: 0.2 })
+  }
+
+  painted = points.map(point => colors.at(peacock.place_at(point), point))
+  expect glass_colors(studio, points) == painted
+  for color in [some(rgb(1, 0, 0)), none] { fill_all(edit studio, color) }
+  expect glass_colors(studio, points) == painted
+}
+
+test "the glass has a fill's color everywhere but behind what was cured, which stays as it was" {
+  set_time_limit(2m)
+  (panes, points, breast) = (peacock.panes(), glass_points(), vec2(0, 0.15))
+  var studio = Studio(panes, pour.flakes(panes, :display))
+  cure_at(edit studio, pupil)
+  fill_all(edit studio, rgb(1, 0, 0))
+  cure_at(edit studio, breast)
+  before = glass_colors(studio, points)
+  fill_all(edit studio, rgb(0, 0, 1))
+  for k, color in glass_colors(studio, points) {
+    point = points[k]
+    (to_pupil, to_breast) = ((point - pupil).length(), (point - breast).length())
+    if to_pupil < 0.064 { expect color == colors.at(peacock.place_at(point), point) }
+    if to_breast < 0.064 { expect color == before[k] and color.r > 0.6 and color.b == 0 }
+    if min(to_pupil, to_breast) > 0.078 { expect color.r == 0 and color.g == 0 and color.b > 0.6 }
+  }
+}
+
+fn colors_around(tab: BrowserTab, x: F64, y: F64, spacing: F64) -> List<TestColor> {
+  show(tab)
+  (column, row) = pixel_of(tab, x, y)
+  List.filled_by(100, k => {
+    (across, down) = (F64(k % 10 - 5) * spacing, F64(k / 10 - 5) * spacing)
+    tab.color_at(css("canvas"), column + across, row + down)
+  })
+}
+
+// The breast stays at the same place on the canvas.
+fn zoom_in_on_breast(tab: BrowserTab) {
+  viewer.point_to(tab, 0, 0.15)
+  (x, y) = pixel_of(tab, 0, 0.15)
+  tab.finger_down(css("canvas"), x - 4, y)
+  tab.finger_down(css("canvas"), x + 4, y, finger: 2)
+  tab.finger_move(css("canvas"), x - 60, y)
+  tab.finger_move(css("canvas"), x + 60, y, finger: 2)
+  for finger in [1, 2] { tab.finger_up(finger: finger) }
+  tab.hover("Comb")
+  expect tab.is_disabled("Zoom in")
+}
+
+test "zoomed right in, no cobalt shows between red flakes, here or in another tab" with test_tabs {
+  set_time_limit(15m)
+  (first, second) = (open_with_fill(), open_with_fill())
+  first.click("Keep the combing")
+  drag_through(first, [(0.0, 0.15)])
+  wait(300ms)
+  for tab in [first, second] {
+    zoom_in_on_breast(tab)
+    expect colors_around(tab, 0, 0.15, 7).all(color => color.r > color.b * 3)
+  }
+
+  for label in ["New peacock", "Uncombed"] { first.click(label) }
+  wait(300ms)
+  expect colors_around(first, 0, 0.15, 7).all(color => color.b > color.r)
+}
+
+test "a cured disc looks as it did when the feather is filled round it" with test_tabs {
+  set_time_limit(15m)
+  tab = open_with_fill()
+  tab.click("Hold the light still")
+  tab.type("Time of day", "0")
+  tab.click("Lamp")
+  drag_through(tab, [(0.0, -0.86)])
+  tab.click("Fill")
+  before = colors_around(tab, 0, -0.86, 1.4)
+  drag_through(tab, [(0.0, -0.86), (0.0, -0.98)])
+  for k, color in colors_around(tab, 0, -0.86, 1.4) {
+    expect [color.r - before[k].r, color.g - before[k].g, color.b - before[k].b].all(
+      change => change.abs() <= 8
+    )
+  }
+
+  around = viewer.mean_color(tab, 0, -0.97)
+  expect around.r > around.g * 2
+}
