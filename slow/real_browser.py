@@ -1,5 +1,6 @@
 #!/usr/bin/env python3
-"""Tries what a page test can't stage: a killed browser, a hung tab, a real quota, a refused lock.
+"""Tries what a page test can't stage: a killed browser, a hung tab, a real quota, a refused lock,
+and moves that the browser has joined.
 
 Run it from the project's top. It takes over a minute, and needs `chromium` and a free port 8080.
 """
@@ -177,6 +178,33 @@ def work_is_kept_once_the_lock_is_granted(profile):
     )
 
 
+def a_fill_follows_moves_that_were_joined(profile):
+    with page_with_lamp(profile) as page:
+        page.call("Input.dispatchKeyEvent", type="keyDown", key="g")
+        wait_until("Fill's choices", lambda: "All alike" in page.text())
+        width, height = page.run("""{
+          const box = document.querySelector("canvas").getBoundingClientRect();
+          `${box.width} ${box.height}`
+        }""").split()
+        scale = min(float(width) / 2.56, float(height) / 1.92)
+        pupil, vane = [
+            (float(width) / 2, float(height) / 2 + (y + 0.31) * scale) for y in (-0.86, -0.98)
+        ]
+
+        # The pointer goes up to the vane and back to the pupil in one event.
+        page.mouse("mousePressed", pupil)
+        page.run("""{
+          const move = ([clientX, clientY], coalescedEvents = []) => new PointerEvent(
+            "pointermove", {clientX, clientY, coalescedEvents, pointerId: 1, buttons: 1, bubbles: true}
+          );
+          const [pupil, vane] = %s;
+          document.querySelector("canvas").dispatchEvent(move(pupil, [move(vane), move(pupil)]));
+        }""" % json.dumps([pupil, vane]))
+        page.mouse("mouseReleased", pupil)
+        wait_until("the fill", lambda: " filled" in page.text())
+        assert "3,178 filled" in page.text(), page.text()
+
+
 def is_served():
     with contextlib.suppress(OSError), urllib.request.urlopen(ADDRESS):
         return True
@@ -187,6 +215,7 @@ with running(["stet", "run"], stdout=subprocess.DEVNULL):
     for test in [
         a_killed_browser_keeps_a_lamp_stroke, a_hung_tab_is_reported_and_nothing_is_saved_up,
         work_is_kept_once_the_quota_has_room, work_is_kept_once_the_lock_is_granted,
+        a_fill_follows_moves_that_were_joined,
     ]:
         with tempfile.TemporaryDirectory(ignore_cleanup_errors=True) as folder:
             test(folder)

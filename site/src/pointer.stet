@@ -1,4 +1,5 @@
 // The mouse, the pen and the fingers on the canvas. They work the tools, and move the view.
+import browser
 import page
 import shading { Vec2, vec2 }
 import tab
@@ -119,7 +120,22 @@ pub fn move(event: PointerEvent) {
   if @grip is none { return }
   @grip = grip_of(event)
   if motion is not none { put_tool_down() }
+  if bench.kit.tool == :fill {
+    for point in points_on_the_way(event) { bench.ask(:drag(point)) }
+  }
+
   bench.ask(:drag(point_of(event)))
+}
+
+// A browser joins the moves that come between two frames, and a straight line in their place might
+// cross other panes. An older one doesn't say what it has joined.
+fn points_on_the_way(event: PointerEvent) -> List<Vec2> {
+  raw = browser.event_of(event.handle)?.as<browser.PointerEvent>() else return []
+  joined = raw.get_coalesced_events() catch _ { return [] }
+  (left, top) = (event.client_x - event.x, event.client_y - event.y)
+  joined.map(part => {
+    point_of(PointerEvent { ..event, x: part.client_x - left, y: part.client_y - top })
+  })
 }
 
 pub fn lift(event: PointerEvent) {
