@@ -241,6 +241,13 @@ fn step(edit world: World) -> Bool {
     }
   }
 
+  // A fill is kept at once, and the shelf knows that its last copy won't do for the lamp.
+  claim before World.step(stepped, _) {
+    if stepped.next_fill() is not none { shelf.note_stirring called }
+  }
+
+  claim if result and (old world).next_fill() is not none { take_stock called }
+
   if not prepare_step(world) { return false }
   (was_curing, fill) = (world.is_curing(), world.next_fill())
   world.step(bench.is_day_passing)

@@ -32,7 +32,7 @@ test "the keys work the controls, and the help lists them" {
 
   tab.press("?")
   expect tab.has_text(css("dialog"), "One feather at a time")
-  for words in ["let go to fill them", "All alike", "Keep the combing", "Call off a fill"] {
+  for words in ["let go to fill them", "All alike", "Keep the combing", "Escape calls it off"] {
     expect tab.has_text(css("dialog"), words)
   }
 }

@@ -3,9 +3,9 @@
 // tools do.
 import gpu
 import ./chart { Pane }
-import ./flake { Flake, Push }
+import ./flake { Flake, Fresh, Push }
+import ./marks { Marks }
 import ./pour
-import ./recipe { Fill }
 
 pub type Glaze { pub readonly panes: gpu.Buffer<Pane>, pub readonly flakes: gpu.Buffer<Flake> }
   where panes.size == chart.cell_count
@@ -22,7 +22,7 @@ pub fn Glaze.push(edit self, pushes: gpu.Buffer<Push>) {
   require pushes.size == @flakes.size
   claim keeps_every_count(old self, self)
   claim keeps_what_is_cured(old self, self)
-  claim cures_nothing(old self, self)
+  claim cures_nothing(old self, self) and keeps_every_color(old self, self)
   claim every k in 0..@flakes.size {
     @flakes.items()[k] == (old @flakes).items()[k].pushed(pushes.items()[k], @panes.items())
   }
@@ -35,6 +35,7 @@ pub fn Glaze.cure(edit self, marks: gpu.Buffer<Bool>) {
   require marks.size == @flakes.size
   claim keeps_every_count(old self, self)
   claim keeps_what_is_cured(old self, self)
+  claim keeps_every_color(old self, self)
   claim every k, flake in (old @flakes).items() {
     @flakes.items()[k] == Flake { ..flake, is_cured: flake.is_cured or marks.items()[k] }
   }
@@ -42,15 +43,24 @@ pub fn Glaze.cure(edit self, marks: gpu.Buffer<Bool>) {
   @flakes.each((k, edit flake) => { flake.is_cured = flake.is_cured or marks.items()[k] })
 }
 
-// Replaces the wet flakes of the marked panes.
-pub fn Glaze.fill(edit self, fill: Fill) {
+// Replaces each wet flake of the marked panes with the fresh one at the same position in the list.
+pub fn Glaze.fill(edit self, marks: Marks, fresh: gpu.Buffer<Fresh>, keeps_combing: Bool) {
+  require fresh.size == @flakes.size
   claim keeps_every_count(old self, self)
   claim keeps_what_is_cured(old self, self)
-  claim cures_nothing(old self, self)
+  claim only_fills(old self, self, marks, keeps_combing)
 
-  @flakes.each((_, edit flake) => {
-    if fill.marks.has(chart.pane_at(@panes.items(), flake.spot)) {
-      flake = flake.replaced(fill.recipe.fresh_for(flake), fill.recipe.keeps_combing)
+  // None is missed.
+  claim every k, flake in (old @flakes).items() {
+    if (old self).would_fill(flake, marks) {
+      (now, offered) = (@flakes.items()[k], fresh.items()[k])
+      now.color == offered.color and (keeps_combing or now.lean == offered.lean)
+    }
+  }
+
+  @flakes.each((k, edit flake) => {
+    if marks.has(chart.pane_at(@panes.items(), flake.spot)) {
+      flake = flake.replaced(fresh.items()[k], keeps_combing)
     }
   })
 }
@@ -70,7 +80,8 @@ spec fn Glaze.count_in(self, pane: Pane) -> Int {
   flake.count_in(@flakes.items(), @panes.items(), pane)
 }
 
-// Each flake that was cured is still cured, in the same place and at the same angle.
+// Each flake that was cured is still cured, in the same place, at the same angle and in the same
+// color.
 pub spec fn keeps_what_is_cured(before: Glaze, after: Glaze) -> Bool {
   every k, flake in before.flakes.items() {
     if flake.is_cured { after.flakes.items().get(k) == flake }
@@ -88,4 +99,27 @@ pub spec fn cures_nothing(before: Glaze, after: Glaze) -> Bool {
   every k, flake in before.flakes.items() {
     after.flakes.items().get(k)?.is_cured == flake.is_cured
   }
+}
+
+pub spec fn keeps_every_color(before: Glaze, after: Glaze) -> Bool {
+  every k, flake in before.flakes.items() { after.flakes.items().get(k)?.color == flake.color }
+}
+
+// Only the wet flakes of the marked panes differ. Each of those is still wet and in the same place,
+// and at the same angle if the combing is kept.
+pub spec fn only_fills(before: Glaze, after: Glaze, marks: Marks, keeps_combing: Bool) -> Bool {
+  every k, flake in before.flakes.items() {
+    after.flakes.items().get(k) is some(now)
+      and if before.would_fill(flake, marks) {
+        not now.is_cured
+          and now.spot == flake.spot
+          and (now.lean == flake.lean or not keeps_combing)
+      } else {
+        now == flake
+      }
+  }
+}
+
+spec fn Glaze.would_fill(self, flake: Flake, marks: Marks) -> Bool {
+  not flake.is_cured and @panes.items().get(flake.spot.cell()) is some(pane) and marks.has(pane)
 }

@@ -6,21 +6,13 @@ import ./bench
 import ./pointer
 import ./touch { Tool }
 
-type Action =
-  | pick(Tool)
-  | call_off_fill
-  | resize(by: F32)
-  | mask
-  | hold_light
-  | move_light(minutes: Int)
-  | help
+type Action = pick(Tool) | resize(by: F32) | mask | hold_light | move_light(minutes: Int) | help
 
 const commands: List<Command<Action>> = [
   Command { id: :pick(:comb), label: "Comb", keys: "c" },
   Command { id: :pick(:magnet), label: "Magnet", keys: "m" },
   Command { id: :pick(:lamp), label: "Lamp", keys: "l" },
   Command { id: :pick(:fill), label: "Fill", keys: "g" },
-  Command { id: :call_off_fill, label: "Call off a fill", keys: "escape" },
   Command { id: :resize(-0.2), label: "Smaller tool", keys: "[" },
   Command { id: :resize(0.2), label: "Larger tool", keys: "]" },
   Command { id: :mask, label: "One feather at a time", keys: "f" },
@@ -34,10 +26,11 @@ var listener = shortcuts.Listener()
 var is_open = false
 
 pub fn press_key(event: KeyEvent) {
+  // This isn't a command, since it has to work whatever other keys are held.
+  if event.key == "Escape" { pointer.call_off_fill() }
   chosen = @listener.press(event, commands) else return
   match chosen {
     :pick(tool) => bench.pick(tool)
-    :call_off_fill => pointer.call_off_fill()
     :resize(by) => bench.resize_tool(bench.kit.size + by)
     :mask => bench.toggle_mask()
     :hold_light => bench.toggle_day()

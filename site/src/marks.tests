@@ -228,3 +228,14 @@ test "a new peacock comes in the painted colors, and the tally goes with the old
   wait(300ms)
   expect tallies(tab) == [] and stored_flakes(tab).count(is_red) == 0
 }
+
+test "with All alike, one stroke through a pane of every kind fills the whole peacock" {
+  set_time_limit(15m)
+  tab = open_with_fill()
+  tab.click("All alike")
+
+  // These are a jewel, the bird's eye, its beak and a wing.
+  bird = [(-0.016, -0.465), (0.026, -0.319), (0.09, -0.294), (0.15, 0.22)]
+  expect fill(tab, [vane, pupil] + bird) == ["100,000 filled, 0 cured left"]
+  expect stored_flakes(tab).all(is_red)
+}

@@ -197,6 +197,7 @@ test "a lamp that a finger holds in one place cures only there, whatever else go
 
 type Interruption =
   | escape
+  | shift_escape
   | escape_in_help
   | wheel
   | zoom_button
@@ -211,6 +212,7 @@ type Interruption =
 fn interrupt(tab: BrowserTab, interruption: Interruption) {
   match interruption {
     :escape => tab.press("escape")
+    :shift_escape => tab.press("shift+escape")
     :escape_in_help => for key in ["?", "escape"] { tab.press(key) }
     :wheel => tab.scroll_by(css("canvas"), 0, -100)
     :zoom_button => tab.press_in("Zoom in", "enter")

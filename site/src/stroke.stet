@@ -33,6 +33,7 @@ pub type Stroke {
   pub readonly is_held: Bool = true,
   pub readonly marks: Marks? = none,
 }
+  claim @marks is none or @kit.tool == :fill
 
 // In each step, the tool makes up this share of the way that it's behind.
 const keenness: F32 = 0.3
@@ -138,10 +139,17 @@ fn Stroke.mark(edit self, place: Place) {
 
 // Once a stroke of Fill has been let go, it's too late for this. Other tools take no notice.
 pub fn Stroke.call_off_fill(edit self) {
+  claim if old @is_held { @marks is none } else { identical(self, old self) }
+  claim if @kit.tool != :fill { identical(self, old self) }
+
   if @kit.tool == :fill and @is_held { (@marks, @is_held) = (none, false) }
 }
 
+pub spec fn Stroke.is_fill_due(self) -> Bool { @marks is not none and not @is_held }
+
 // The fill that this stroke has asked for, by being let go.
 pub fn Stroke.fill(self) -> Fill? {
+  claim (result is not none) == @is_fill_due()
+
   if @is_held { none } else { Fill { marks: try @marks, recipe: @kit.recipe } }
 }

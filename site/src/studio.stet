@@ -2,9 +2,12 @@
 import gpu
 import shading { Vec2 }
 import ./chart { Pane }
-import ./flake { Flake, Push }
+import ./flake { Flake, Fresh, Lean, Push }
 import ./flow { Flow }
-import ./glaze { Glaze, cures_nothing, keeps_every_count, keeps_what_is_cured, moves_nothing }
+import ./glaze {
+  Glaze, cures_nothing, keeps_every_color, keeps_every_count, keeps_what_is_cured, moves_nothing,
+  only_fills,
+}
 import ./leaning
 import ./plane
 import ./pour
@@ -50,16 +53,23 @@ pub fn Studio.make_still(edit self) {
 pub fn Studio.fill(edit self, fill: Fill) {
   claim keeps_every_count(old @glaze, @glaze)
   claim keeps_what_is_cured(old @glaze, @glaze)
+  claim only_fills(old @glaze, @glaze, fill.marks, fill.recipe.keeps_combing)
   claim cures_nothing(old @glaze, @glaze) and @is_still()
+  claim Glaze.fill.calls.size == 1
+  claim before Glaze.fill(_, marks, _, _) { identical(marks, fill.marks) }
 
   @make_still()
-  @glaze.fill(fill)
+  recipe = fill.recipe
+  var fresh = gpu.Buffer.filled(@glaze.flakes.size, Fresh { color: 0, lean: Lean { x: 0, y: 0 } })
+  fresh.each((k, edit offered) => { offered = recipe.fresh_for(@glaze.flakes.items()[k]) })
+  @glaze.fill(fill.marks, fresh, recipe.keeps_combing)
 }
 
 // Moves the work on by a sixtieth of a second.
 pub fn Studio.step(edit self, touch: Touch?) {
   claim keeps_every_count(old @glaze, @glaze)
   claim keeps_what_is_cured(old @glaze, @glaze)
+  claim keeps_every_color(old @glaze, @glaze)
   claim if touch is none and old @is_still() { identical(self, old self) }
 
   // Only the lamp cures, and nothing moves while it shines.

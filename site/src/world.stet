@@ -3,7 +3,7 @@ import shading { Vec2 }
 import ./artist { Artist }
 import ./combing { Combing }
 import ./cursor { Cursor }
-import ./glaze { keeps_every_count, keeps_what_is_cured }
+import ./glaze { keeps_every_color, keeps_every_count, keeps_what_is_cured, only_fills }
 import ./marks { Marks }
 import ./patterns { Pattern }
 import ./plane
@@ -110,6 +110,9 @@ pub fn World.obey(edit self, order: Order) {
     order is :call_artist or (order is :press(point, _) and not (old self).is_on_light(point))
   }
 
+  // A fill is only asked for by letting go, and never by letting go of the light.
+  claim if order is not :lift or old @is_light_held { @fills_due() <= old @fills_due() }
+
   claim if order is :move_light(_) { identical(self, World { ..old self, bearing: @bearing }) }
 
   // A press on the light holds it until the next lift, and all that drag leaves the work alone.
@@ -161,6 +164,11 @@ fn World.last_begun(self) -> edit Stroke? {
   if edit @stroke is some(only) { only } else { none }
 }
 
+spec fn World.fills_due(self) -> Int {
+  @waiting.count(stroke => stroke.is_fill_due())
+    + (if @stroke?.is_fill_due() == true { 1 } else { 0 })
+}
+
 // A lift lets go of all that's in hand, so it would also end a stroke that the person was holding.
 spec fn World.is_for_light(self, order: Order) -> Bool {
   match order {
@@ -193,6 +201,17 @@ pub fn World.step(edit self, is_day_passing: Bool) {
   claim keeps_every_count(old @studio.glaze, @studio.glaze)
   claim keeps_what_is_cured(old @studio.glaze, @studio.glaze)
   claim if old @is_at_rest() { identical(@studio, old @studio) and @is_at_rest() }
+
+  // Only a fill changes a color. It's made whole in one step, which does nothing else to the glaze.
+  claim if old @next_fill() is some(fill) {
+    only_fills(old @studio.glaze, @studio.glaze, fill.marks, fill.recipe.keeps_combing)
+      and @studio.is_still()
+      and Studio.fill.calls.size == 1
+  } else {
+    keeps_every_color(old @studio.glaze, @studio.glaze)
+  }
+
+  claim before Studio.fill(_, fill) { identical(some(fill), (old self).next_fill()) }
 
   // The stroke and the artist go on in the same way under any sky. The studio, which knows nothing
   // of the light, takes one step, with the touch that they make.
