@@ -5,11 +5,13 @@ import ./bench
 import ./filling { FillChoices }
 import ./help { Help }
 import ./patterns { Pattern }
+import ./pointer
 import ./sky
 import ./touch { Tool }
 
 pub view Controls() {
-  <footer class="bar">
+  // A second finger may land here, where the canvas doesn't hear of it.
+  <footer class="bar" on.pointerdown={pointer.call_off_fill()}>
     if bench.kit.tool == :fill { <FillChoices/> }
     <div class="groups">
       <Tools/>

@@ -208,6 +208,7 @@ type Interruption =
   | lost_gpu
   | canceled_touch
   | second_finger
+  | finger_on_bar
 
 fn interrupt(tab: BrowserTab, interruption: Interruption) {
   match interruption {
@@ -228,8 +229,9 @@ fn interrupt(tab: BrowserTab, interruption: Interruption) {
       wait(2500ms)
     }
     :canceled_touch => tab.cancel_touch()
-    :second_finger => {
-      tab.finger_down(css("canvas"), 300, 100, finger: 2)
+    :second_finger | :finger_on_bar => {
+      target = if interruption == :second_finger { css("canvas") } else { css(".hint") }
+      tab.finger_down(target, 300, 10, finger: 2)
       tab.finger_up(finger: 2)
     }
   }
