@@ -20,8 +20,11 @@ pub fn open_first_visit(browser: Str = "tab") -> BrowserTab {
 // The page with the artist sent away before she has begun.
 pub fn open_window(browser: Str = "tab") -> BrowserTab {
   tab = open_first_visit(browser: browser)
-  tab.click("Artist")
+
+  // A warning that storage has failed lies over her button.
+  if warnings(tab) > 0 { tab.press_in("Artist", "enter") } else { tab.click("Artist") }
   wait(100ms)
+  expect tab.attribute("Artist", "aria-pressed") == "false"
   tab
 }
 
