@@ -49,7 +49,9 @@ pub fn Sample.minute(self) -> Int? {
   if flakes.is_empty() { return none }
 
   // The last few flakes at an edge may all be a little wayward, so the course is surer if it holds.
-  if @combing.has_set(flakes) { nearest_minute(@combing.course) } else { brightest_minute(flakes) }
+  minutes = List.filled_by(sky.minutes_in_day / tick, k => k * tick)
+  if not @combing.has_set(flakes) { return brightest_of(minutes, flakes) }
+  brightest_of(minutes.filter(minute => is_along(minute, @combing.course)), flakes)
 }
 
 // A nudge, a sharp turn or the comb's first edge only brings flakes part of the way round.
@@ -58,12 +60,14 @@ fn Combing.has_set(self, flakes: [Flake]) -> Bool {
     and flakes.any(flake => (@touch.to - plane.point_of(flake.spot)).dot(@course) > 0)
 }
 
-fn nearest_minute(heading: Vec2) -> Int {
-  (sky.minute_at(plane.bearing_of(heading)) + tick / 2) / tick * tick % sky.minutes_in_day
+// A heading that's about halfway between two ticks is along both, and the flakes then decide.
+fn is_along(minute: Int, heading: Vec2) -> Bool {
+  later = (minute - sky.minute_at(plane.bearing_of(heading))).floor_mod(sky.minutes_in_day)
+  min(later, sky.minutes_in_day - later) <= tick / 2 + 1
 }
 
-fn brightest_minute(flakes: [Flake]) -> Int? {
-  List.filled_by(sky.minutes_in_day / tick, k => k * tick).max_by(minute => {
+fn brightest_of(minutes: [Int], flakes: [Flake]) -> Int? {
+  minutes.max_by(minute => {
     light = leaning.lean_of(leaning.toward(sky.bearing_at(minute)))
     flakes.sum(flake => mirror.flash(flake.lean, light).pow(2))
   })

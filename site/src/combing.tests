@@ -78,6 +78,17 @@ test "the hour that's named is when the flakes in the comb's wake are brightest"
   expect minutes_apart(named, hand.brightest_minute(flakes_near(world, wake, radius * 0.6))) <= 20
 }
 
+// This goes the way of 00:15, and the flow along the wing's lead then turns its flakes earlier
+// still.
+test "a stroke that's halfway between two ticks names the one that its flakes are nearer to" {
+  set_time_limit(2m)
+  stroking = Stroking { first: none, last: Line { way: 15, length: 24 }, size: 16, pace: 1 }
+  (wake, radius) = (point_of(22_497), stroking.kit().radius())
+  (named, world) = stroking.ending_at(wake + Line { way: 15, length: 6 }.offset(radius))
+  expect named == 10
+  expect minutes_apart(named, hand.brightest_minute(flakes_near(world, wake, radius * 0.6))) <= 20
+}
+
 // A nudge or a sharp turn can leave the flakes facing several ways, and about as bright at hours
 // that are far apart. So this compares how bright they are.
 test "after any stroke, the flakes under the comb are near their brightest at the hour named" (
