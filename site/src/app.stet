@@ -135,7 +135,7 @@ fn run_frames(
     while unspent >= step_seconds {
       invariant world.studio.glaze.has_every_share()
 
-      if not step(edit world) { break }
+      if not await step(edit world) { break }
       unspent -= step_seconds
     }
 
@@ -250,7 +250,7 @@ fn step(edit world: World) -> Bool {
 
   if not prepare_step(world) { return false }
   (was_curing, fill) = (world.is_curing(), world.next_fill())
-  world.step(bench.is_day_passing)
+  await world.step(bench.is_day_passing)
   if world.combing is some(move) { bench.name_hour(move.sample(world.studio.glaze)) }
   if fill is some(made) { bench.count_fill(world.studio.glaze, made.marks) }
   if fill is not none or (was_curing and not world.is_curing()) { take_stock(world) }

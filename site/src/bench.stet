@@ -2,7 +2,6 @@
 import gpu
 import shading { Vec2 }
 import storage
-import ./chart
 import ./combing { Sample }
 import ./cursor { Cursor }
 import ./dyes { Dyes }
@@ -78,14 +77,8 @@ pub action count_fill(glaze: Glaze, marks: Marks) {
   restart if running
 
   @tally = none
-  (filled, left) = (count_marked(glaze, marks, false), count_marked(glaze, marks, true))
+  (filled, left) = (glaze.count_marked(marks, false), glaze.count_marked(marks, true))
   @tally = Tally { filled: await filled.read(), left: await left.read() }
-}
-
-fn count_marked(glaze: Glaze, marks: Marks, is_cured: Bool) -> gpu.Value<u32> {
-  glaze.flakes.count(flake => {
-    flake.is_cured == is_cured and marks.has(chart.pane_at(glaze.panes.items(), flake.spot))
-  })
 }
 
 // What the page has said of the work goes with its peacock.

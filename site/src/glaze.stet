@@ -1,6 +1,6 @@
 // All the flakes in all the panes. They're kept on the GPU, and other modules can only change them
-// by `Glaze.push`, `Glaze.cure` and `Glaze.fill`, so what's claimed of those holds whatever the
-// tools do.
+// by `Glaze.push`, `Glaze.cure`, `Glaze.fill` and `Glaze.take_back`, so what's claimed of those
+// holds whatever the tools do.
 import gpu
 import ./chart { Pane }
 import ./flake { Flake, Fresh, Push }
@@ -65,6 +65,35 @@ pub fn Glaze.fill(edit self, marks: Marks, fresh: gpu.Buffer<Fresh>, keeps_combi
   })
 }
 
+// A fill that's been made, with all the flakes as it found them.
+pub data PastFill { found: gpu.Buffer<Flake>, marks: Marks, keeps_combing: Bool }
+
+// Puts back the flakes that a fill replaced, apart from any that have been cured since.
+pub fn Glaze.take_back(edit self, past: PastFill) {
+  require past.found.size == @flakes.size
+  claim keeps_every_count(old self, self)
+  claim keeps_what_is_cured(old self, self)
+  claim takes_back(old self, self, past)
+
+  @flakes.each((k, edit flake) => {
+    former = past.found.items()[k]
+    if not former.is_cured and past.marks.has(chart.pane_at(@panes.items(), former.spot)) {
+      flake = flake.replaced(Fresh { color: former.color, lean: former.lean }, past.keeps_combing)
+    }
+  })
+}
+
+// Counts either the cured flakes of the marked panes, or the wet ones.
+pub fn Glaze.count_marked(self, marks: Marks, is_cured: Bool) -> gpu.Value<u32> {
+  @flakes.count(flake => {
+    flake.is_cured == is_cured and marks.has(chart.pane_at(@panes.items(), flake.spot))
+  })
+}
+
+pub fn Glaze.has_wet_flakes(self, marks: Marks) -> Bool {
+  await @count_marked(marks, false).read() > 0
+}
+
 pub spec fn Glaze.has_every_share(self) -> Bool {
   pour.has_every_share(@flakes.items(), @panes.items())
 }
@@ -114,6 +143,21 @@ pub spec fn only_fills(before: Glaze, after: Glaze, marks: Marks, keeps_combing:
         not now.is_cured
           and now.spot == flake.spot
           and (now.lean == flake.lean or not keeps_combing)
+      } else {
+        now == flake
+      }
+  }
+}
+
+// Each flake that the fill replaced, and that's still wet, has its old color. It has its old angle
+// too, unless the combing was kept. Nothing else differs.
+pub spec fn takes_back(before: Glaze, after: Glaze, past: PastFill) -> Bool {
+  every k, flake in before.flakes.items() {
+    past.found.items().get(k) is some(former)
+      and after.flakes.items().get(k) is some(now)
+      and if before.would_fill(former, past.marks) and not flake.is_cured {
+        lean = if past.keeps_combing { flake.lean } else { former.lean }
+        now == Flake { ..flake, color: former.color, lean }
       } else {
         now == flake
       }

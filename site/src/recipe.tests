@@ -85,3 +85,58 @@ test "a fill stills the flow, and the next touch doesn't set it going again" {
   studio.step(Touch { tool: :comb, from: vec2(1.5, -1), to: vec2(1.5, -1), radius: 0.085 })
   expect flakes_of(studio).map(it => (it.spot, it.lean)) == before.map(it => (it.spot, it.lean))
 }
+
+// ## Taking back
+
+test "taking back a fill straight away leaves every flake as it was, even one of an earlier fill" {
+  var studio = new_studio()
+  studio.fill(Fill { marks: marks_at(breast), recipe: Recipe { first: blue } })
+  studio.step(Touch { tool: :lamp, from: breast, to: breast, radius: 0.04 })
+  before = flakes_of(studio)
+  recipe = Recipe { first: red, keeps_combing: each(true, false) }
+  studio.fill(Fill { marks: every_pane(), recipe })
+  expect flakes_of(studio) != before
+  for _ in 0..2 {
+    studio.take_back()
+    expect flakes_of(studio) == before and studio.last_fill is none
+  }
+}
+
+test "taking back stills the flow, and leaves what's been cured since and what wasn't filled" {
+  var studio = new_studio()
+  (poured, keeps_combing) = (flakes_of(studio), each(true, false))
+  studio.fill(Fill { marks: marks_at(breast), recipe: Recipe { first: red, keeps_combing } })
+  studio.step(Touch { tool: :lamp, from: breast, to: breast, radius: 0.07 })
+  studio.step(Touch { tool: :comb, from: vec2(0.1, 0.3), to: vec2(0.1, 0), radius: 0.2 })
+  combed = flakes_of(studio)
+  studio.take_back()
+  expect studio.is_still()
+
+  var put_back = 0
+  for k, flake in flakes_of(studio) {
+    if is_shade(combed[k], 0) and not combed[k].is_cured {
+      lean = if keeps_combing { combed[k].lean } else { poured[k].lean }
+      expect flake == Flake { ..poured[k], spot: combed[k].spot, lean }
+      put_back += 1
+    } else {
+      expect flake == combed[k]
+    }
+  }
+
+  expect put_back == 7161 - 1117
+}
+
+test "a fill of panes that are all cured doesn't count" {
+  var studio = new_studio()
+  pupil = vec2(0, -0.86)
+  studio.step(Touch { tool: :lamp, from: pupil, to: pupil, radius: 0.07 })
+  before = flakes_of(studio)
+  studio.fill(Fill { marks: marks_at(pupil), recipe: Recipe { first: red } })
+  expect studio.last_fill is none
+  for at in [breast, pupil] {
+    studio.fill(Fill { marks: marks_at(at), recipe: Recipe { first: red } })
+  }
+
+  studio.take_back()
+  expect flakes_of(studio) == before
+}

@@ -5,7 +5,7 @@ import ./chart { Pane }
 import ./flake { Flake, Fresh, Lean, Push }
 import ./flow { Flow }
 import ./glaze {
-  Glaze, cures_nothing, keeps_every_color, keeps_every_count, keeps_what_is_cured, moves_nothing,
+  Glaze, PastFill, takes_back, cures_nothing, keeps_every_color, keeps_every_count, keeps_what_is_cured, moves_nothing,
   only_fills,
 }
 import ./leaning
@@ -17,14 +17,16 @@ import ./touch { Touch }
 // The glaze is quite still this many steps after the last touch.
 pub const settling_steps = 90
 
-// `pushes` and `marks` are only kept so that each step needn't make new ones.
+// `last_fill` is the one that can be taken back. `pushes` and `marks` are only kept so that each step needn't make new ones.
 pub type Studio {
   pub readonly glaze: Glaze,
+  pub readonly last_fill: PastFill? = none,
   flow: Flow,
   pushes: gpu.Buffer<Push>,
   marks: gpu.Buffer<Bool>,
   steps_to_settle: Int where 0 <= it <= settling_steps = 0,
 } where pushes.size == glaze.flakes.size and marks.size == glaze.flakes.size
+  claim if @last_fill is some(past) { past.found.size == @glaze.flakes.size }
 
 pub fn Studio.new(panes: [Pane], flakes: [Flake]) -> Studio {
   require panes.size == chart.cell_count
@@ -62,7 +64,29 @@ pub fn Studio.fill(edit self, fill: Fill) {
   recipe = fill.recipe
   var fresh = gpu.Buffer.filled(@glaze.flakes.size, Fresh { color: 0, lean: Lean { x: 0, y: 0 } })
   fresh.each((k, edit offered) => { offered = recipe.fresh_for(@glaze.flakes.items()[k]) })
+  past = PastFill { found: @glaze.flakes, marks: fill.marks, keeps_combing: recipe.keeps_combing }
   @glaze.fill(fill.marks, fresh, recipe.keeps_combing)
+  if await @glaze.has_wet_flakes(fill.marks) { @last_fill = past }
+}
+
+// This stills the glaze as a fill does, if there's one to take back.
+pub fn Studio.take_back(edit self) {
+  claim keeps_every_count(old @glaze, @glaze)
+  claim keeps_what_is_cured(old @glaze, @glaze)
+  claim if old @last_fill is some(past) {
+    takes_back(old @glaze, @glaze, past) and @is_still() and @last_fill is none
+  } else {
+    identical(self, old self)
+  }
+
+  past = @last_fill.take() else return
+  @make_still()
+  @glaze.take_back(past)
+}
+
+// Once all of a fill's flakes are cured, there's nothing to take back.
+pub fn Studio.forget_cured_fill(edit self) {
+  if @last_fill is some(past) and not await @glaze.has_wet_flakes(past.marks) { @last_fill = none }
 }
 
 // Moves the work on by a sixtieth of a second.

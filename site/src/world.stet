@@ -226,7 +226,7 @@ pub fn World.step(edit self, is_day_passing: Bool) {
   Move { stroke, waiting, artist, touch, combing, fill } = next_move(@stroke, @waiting, @artist)
   (@stroke, @waiting, @artist, @combing) = (stroke, waiting, artist, combing)
   if fill is some(asked) {
-    @studio.fill(asked)
+    await @studio.fill(asked)
     @edition += 1
   }
 
