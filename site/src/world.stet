@@ -3,7 +3,7 @@ import shading { Vec2 }
 import ./artist { Artist }
 import ./combing { Combing }
 import ./cursor { Cursor }
-import ./glaze { keeps_every_color, keeps_every_count, keeps_what_is_cured, only_fills }
+import ./glaze { keeps_every_color, keeps_every_count, keeps_what_is_cured, only_fills, takes_back }
 import ./marks { Marks }
 import ./patterns { Pattern }
 import ./plane
@@ -23,6 +23,7 @@ pub type Order =
   | drag(Vec2)
   | lift
   | call_off_fill
+  | take_back
   | move_light(bearing: F32)
   | call_artist
   | dismiss_artist
@@ -83,12 +84,25 @@ pub fn World.sky(self) -> Sky { Sky(@bearing, F32(@time)) }
 // The tool that's in the glaze or in the artist's hand, if any.
 pub fn World.cursor(self) -> Cursor? {
   stroke = @stroke else return @artist.map(artist => artist.cursor())
+  if stroke.takes_back { return none }
   (tool, radius) = (stroke.kit.tool, stroke.kit.radius())
   Cursor { tool, at: stroke.at, radius, heading: stroke.heading(), is_down: true }
 }
 
 // The panes that the latest stroke has marked, until they're filled.
 pub fn World.marks(self) -> Marks? { (@waiting.last() else @stroke)?.marks }
+
+// Whether there will be a fill to take back, once the strokes that have been let go are made.
+pub fn World.can_take_back(self) -> Bool {
+  var can = @studio.last_fill is not none
+  if @stroke is some(first) { can = leaves_a_fill(first, can) }
+  for stroke in @waiting { can = leaves_a_fill(stroke, can) }
+  can
+}
+
+fn leaves_a_fill(stroke: Stroke, finds_one: Bool) -> Bool {
+  stroke.fill() is not none or (finds_one and not stroke.takes_back)
+}
 
 pub fn World.is_on_light(self, point: Vec2) -> Bool {
   @is_light_held
@@ -105,9 +119,12 @@ pub fn World.obey(edit self, order: Order) {
   claim identical(@studio, old @studio)
   claim @fresh_pattern == if order is :pour(pattern) { some(pattern) } else { old @fresh_pattern }
 
-  // Work only begins with a press away from the light, or when the artist is called.
+  // Work only begins with a press away from the light, when the artist is called, or when a fill is
+  // taken back.
   claim if old @is_at_rest() and not @is_at_rest() {
-    order is :call_artist or (order is :press(point, _) and not (old self).is_on_light(point))
+    order is :call_artist
+      or (order is :press(point, _) and not (old self).is_on_light(point))
+      or (order is :take_back and @studio.last_fill is not none)
   }
 
   // A fill is only asked for by letting go, and never by letting go of the light.
@@ -135,6 +152,8 @@ pub fn World.obey(edit self, order: Order) {
       if edit @last_begun() is some(stroke) { stroke.lift() }
     }
     :call_off_fill => @call_off_fill()
+    :take_back if @is_fill_held() => @call_off_fill()
+    :take_back => if @can_take_back() { @begin(Stroke.taking_back()) }
     :move_light(bearing) => @bearing = bearing
     :call_artist => (@stroke, @waiting, @artist) = (none, [], Artist())
     :dismiss_artist => if @artist is not none { (@stroke, @artist) = (none, none) }
@@ -157,6 +176,10 @@ fn World.call_off_fill(edit self) {
   if edit @last_begun() is some(stroke) { stroke.call_off_fill() }
 }
 
+fn World.is_fill_held(self) -> Bool {
+  @last_begun() is some(stroke) and stroke.kit.tool == :fill and stroke.is_held
+}
+
 // The person's latest stroke, which is the only one that they may still be holding.
 fn World.last_begun(self) -> edit Stroke? {
   if @artist is not none { return none }
@@ -177,7 +200,7 @@ spec fn World.is_for_light(self, order: Order) -> Bool {
     :drag(_) => @is_light_held
     :lift =>
       @is_light_held and (@artist is not none or (@waiting.last() else @stroke)?.is_held != true)
-    :call_off_fill | :call_artist | :dismiss_artist | :pour(_) => false
+    :call_off_fill | :take_back | :call_artist | :dismiss_artist | :pour(_) => false
   }
 }
 
@@ -197,16 +220,27 @@ pub fn World.next_touch(self) -> Touch? { next_move(@stroke, @waiting, @artist).
 // The fill that the next step will make, if any. It then makes no touch.
 pub fn World.next_fill(self) -> Fill? { next_move(@stroke, @waiting, @artist).fill }
 
+// Whether the next step will take back the last fill. It then makes no touch, and no fill.
+pub fn World.will_take_back(self) -> Bool {
+  @studio.last_fill is not none and next_move(@stroke, @waiting, @artist).takes_back
+}
+
 pub fn World.step(edit self, is_day_passing: Bool) {
   claim keeps_every_count(old @studio.glaze, @studio.glaze)
   claim keeps_what_is_cured(old @studio.glaze, @studio.glaze)
   claim if old @is_at_rest() { identical(@studio, old @studio) and @is_at_rest() }
 
-  // Only a fill changes a color. It's made whole in one step, which does nothing else to the glaze.
+  // Only a fill, or taking one back, changes a color. Each is done whole in one step, which does
+  // nothing else to the glaze.
   claim if old @next_fill() is some(fill) {
     only_fills(old @studio.glaze, @studio.glaze, fill.marks, fill.recipe.keeps_combing)
       and @studio.is_still()
       and Studio.fill.calls.size == 1
+  } else if old @will_take_back() {
+    (old @studio).last_fill is some(past)
+      and takes_back(old @studio.glaze, @studio.glaze, past)
+      and @studio.is_still()
+      and @studio.last_fill is none
   } else {
     keeps_every_color(old @studio.glaze, @studio.glaze)
   }
@@ -223,14 +257,19 @@ pub fn World.step(edit self, is_day_passing: Bool) {
 
   @time += step_seconds
   if is_day_passing and not @is_light_held { @bearing = sky.later(@bearing, step_seconds) }
-  Move { stroke, waiting, artist, touch, combing, fill } = next_move(@stroke, @waiting, @artist)
+  is_taking_back = @will_take_back()
+  Move { stroke, waiting, artist, touch, combing, fill, .. } = next_move(@stroke, @waiting, @artist)
   (@stroke, @waiting, @artist, @combing) = (stroke, waiting, artist, combing)
   if fill is some(asked) {
     await @studio.fill(asked)
     @edition += 1
+  } else if is_taking_back {
+    @studio.take_back()
+    @edition += 1
   }
 
   @studio.step(touch)
+  if touch?.tool == :lamp and not @is_curing() { await @studio.forget_cured_fill() }
 }
 
 // What's done to the glaze in one step, and the strokes and the artist after it.
@@ -241,6 +280,7 @@ data Move {
   touch: Touch? = none,
   combing: Combing? = none,
   fill: Fill? = none,
+  takes_back: Bool = false,
 }
 
 fn next_move(take stroke: Stroke?, take waiting: List<Stroke>, take artist: Artist?) -> Move {
@@ -248,7 +288,7 @@ fn next_move(take stroke: Stroke?, take waiting: List<Stroke>, take artist: Arti
   var going = stroke else return Move { artist }
   var move = Move { waiting, artist }
   if going.kit.tool == :fill {
-    move.fill = going.fill()
+    (move.fill, move.takes_back) = (going.fill(), going.takes_back)
   } else {
     touch = going.advance()
     move.touch = touch

@@ -266,3 +266,144 @@ test "calling off a fill does nothing to another tool" {
   world.obey(:call_off_fill)
   expect world.stroke == stroke
 }
+
+// ## Taking back
+
+fn tap(edit world: World, point: Vec2, kit: Kit) {
+  for order in [Order.press(point, kit), :lift] { world.obey(order) }
+}
+
+test "while a stroke of Fill is held, taking back only calls it off" {
+  var world = new_world()
+  poured = flakes_of(world)
+  tap(edit world, breast, red_fill)
+  finish(edit world)
+  red = flakes_of(world)
+  for order in [Order.press(each(breast, vec2(1.25, -0.7)), blue_fill), :take_back, :lift] {
+    world.obey(order)
+  }
+
+  finish(edit world)
+  expect flakes_of(world) == red and world.can_take_back()
+  world.obey(:take_back)
+  expect not world.can_take_back() and world.cursor() is none
+  finish(edit world)
+  expect flakes_of(world) == poured
+}
+
+test "taking back lifts another tool and sends away the artist, but not if there's no fill" {
+  var world = new_world()
+  (is_filled, work) = (each(true, false), each(Order.press(breast, Kit {}), Order.call_artist))
+  if is_filled { tap(edit world, breast, red_fill) }
+  finish(edit world)
+  for order in [work, :take_back] { world.obey(order) }
+  for _ in 0..3 { world.step(false) }
+  expect world.is_at_rest() == is_filled
+}
+
+test "there's nothing to take back once the lamp has cured the last of a fill's flakes" {
+  var world = new_world()
+  pupil = vec2(0, -0.86)
+  tap(edit world, pupil, red_fill)
+  for size in [F32(0.3), 1] {
+    expect world.can_take_back()
+    tap(edit world, pupil, Kit { tool: :lamp, size })
+    finish(edit world)
+  }
+
+  expect not world.can_take_back()
+}
+
+// The lamp reaches all of the pupil, and part of the body.
+table Target | at: Vec2 {
+  pupil      | vec2(0, -0.86)
+  body       | breast
+  sky        | vec2(1.25, -0.7)
+}
+
+type Deed =
+  | fill(Target, is_red: Bool, keeps_combing: Bool)
+  | cure(Target)
+  | comb(Target)
+  | take_back
+
+type Deeds = List<Deed> where it.size <= 10
+
+fn ask_for(edit world: World, deed: Deed) {
+  match deed {
+    :fill(target, is_red, keeps_combing) => {
+      kit = if is_red { red_fill } else { blue_fill }
+      tap(edit world, target.at, Kit { ..kit, recipe: Recipe { ..kit.recipe, keeps_combing } })
+    }
+    :cure(target) => tap(edit world, target.at, Kit { tool: :lamp })
+    :comb(target) => for order in [
+      Order.press(target.at, Kit {}),
+      :drag(target.at + vec2(0.02, 0)),
+      :lift,
+    ] {
+      world.obey(order)
+    }
+    :take_back => world.obey(:take_back)
+  }
+}
+
+// The ticket's rules, flake by flake. `replaced` has the last fill's flakes as it found them.
+data Model { replaced: Map<Int, Flake> = Map(), keeps_combing: Bool = true }
+
+fn Model.note_fill(edit self, flakes: [Flake], target: Target, keeps_combing: Bool) {
+  var replaced = Map<Int, Flake>()
+  for k, flake in flakes {
+    home = peacock.place_at(peacock.cell_center(flake.spot.cell()))
+    is_marked = home.outline() == peacock.place_at(target.at).outline()
+    if is_marked and not flake.is_cured { replaced[k] = flake }
+  }
+
+  if replaced.size > 0 { (@replaced, @keeps_combing) = (replaced, keeps_combing) }
+}
+
+fn Model.take_back(edit self, edit flakes: [Flake]) {
+  for k, former in replace(edit @replaced, Map()) {
+    if flakes[k].is_cured { continue }
+    flakes[k].color = former.color
+    if not @keeps_combing { flakes[k].lean = former.lean }
+  }
+}
+
+fn expect_as_modeled(deeds: [Deed]) {
+  var patient = new_world(), hasty = new_world(), model = Model {}
+  for deed in deeds {
+    // One that's been queued takes up a step even if it finds no fill, and the glaze flows
+    // meanwhile.
+    if deed is :take_back and hasty.can_take_back() and not patient.can_take_back() {
+      patient.step(false)
+    }
+
+    var flakes = flakes_of(patient)
+    if deed is :fill(target, _, keeps_combing) { model.note_fill(flakes, target, keeps_combing) }
+    if deed is :take_back { model.take_back(edit flakes) }
+    ask_for(edit hasty, deed)
+    ask_for(edit patient, deed)
+    finish(edit patient)
+    if deed is :take_back { expect flakes_of(patient) == flakes }
+    flakes = flakes_of(patient)
+    expect patient.can_take_back() == model.replaced.any((k, _) => not flakes[k].is_cured)
+  }
+
+  finish(edit hasty)
+  expect flakes_of(hasty) == flakes_of(patient)
+}
+
+test "taking back matches a plain model, whether the strokes are waited for or pile up" (
+  deeds: Deeds,
+) {
+  set_time_limit(10m)
+  expect_as_modeled(deeds)
+}
+
+test "a fill that's cured whole doesn't give way to the one before, and an empty one does" {
+  set_time_limit(2m)
+  (body, pupil) = (Deed.fill(:body, true, false), Deed.fill(:pupil, false, false))
+  expect_as_modeled([body, pupil, :cure(:pupil), :comb(:body), :take_back, :comb(:body)])
+  expect_as_modeled([:cure(:pupil), body, pupil, :comb(:body), :take_back, :take_back])
+  expect_as_modeled([:cure(:pupil), pupil, :comb(:body), :take_back, :comb(:body)])
+}
