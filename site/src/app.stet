@@ -65,6 +65,7 @@ task play {
   // A copy that's on its way from a lost GPU will never come.
   _leave = on_exit(() => {
     shelf.keep.stop()
+    bench.forget_fill()
     turn.give_way()
   })
 
@@ -222,9 +223,8 @@ fn prepare_step(world: World) -> Bool {
     return shelf.keep_ahead(lamp, world.studio.glaze)
   }
 
-  if touch is not none or world.next_fill() is not none or not world.studio.is_still() {
-    shelf.note_stirring()
-  }
+  is_recoloring = world.next_fill() is not none or world.will_take_back()
+  if touch is not none or is_recoloring or not world.studio.is_still() { shelf.note_stirring() }
 
   true
 }
@@ -241,19 +241,27 @@ fn step(edit world: World) -> Bool {
     }
   }
 
-  // A fill is kept at once, and the shelf knows that its last copy won't do for the lamp.
+  // A fill, or taking one back, is kept at once, and the shelf knows that its last copy won't do
+  // for the lamp.
   claim before World.step(stepped, _) {
-    if stepped.next_fill() is not none { shelf.note_stirring called }
+    if stepped.next_fill() is not none or stepped.will_take_back() { shelf.note_stirring called }
   }
 
-  claim if result and (old world).next_fill() is not none { take_stock called }
+  claim if result and ((old world).next_fill() is not none or (old world).will_take_back()) {
+    take_stock called
+  }
 
   if not prepare_step(world) { return false }
   (was_curing, fill) = (world.is_curing(), world.next_fill())
+  taken_back = if world.will_take_back() { world.studio.last_fill?.marks } else { none }
   await world.step(bench.is_day_passing)
   if world.combing is some(move) { bench.name_hour(move.sample(world.studio.glaze)) }
-  if fill is some(made) { bench.count_fill(world.studio.glaze, made.marks) }
-  if fill is not none or (was_curing and not world.is_curing()) { take_stock(world) }
+  if fill is some(made) { bench.count_change(:fill, world.studio.glaze, made.marks) }
+  if taken_back is some(marks) { bench.count_change(:take_back, world.studio.glaze, marks) }
+  if fill is not none or taken_back is not none or (was_curing and not world.is_curing()) {
+    take_stock(world)
+  }
+
   true
 }
 
@@ -312,7 +320,7 @@ view Page() {
         <div role="status">
           if bench.tally is some(tally) {
             <p class="filled">
-              <span><strong>{tally.filled.with_commas()}</strong> " filled, "</span>
+              <span><strong>{tally.changed.with_commas()}</strong> " {tally.change.label}, "</span>
               <span><strong>{tally.left.with_commas()}</strong> " cured left"</span>
             </p>
           }

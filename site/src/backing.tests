@@ -75,10 +75,10 @@ fn colors_around(tab: BrowserTab, x: F64, y: F64, spacing: F64) -> List<TestColo
   })
 }
 
-// The breast stays at the same place on the canvas.
-fn zoom_in_on_breast(tab: BrowserTab) {
-  viewer.point_to(tab, 0, 0.15)
-  (x, y) = pixel_of(tab, 0, 0.15)
+// The place stays where it is on the canvas.
+fn zoom_in_on(tab: BrowserTab, place: (F64, F64)) {
+  viewer.point_to(tab, place.0, place.1)
+  (x, y) = pixel_of(tab, place.0, place.1)
   tab.finger_down(css("canvas"), x - 4, y)
   tab.finger_down(css("canvas"), x + 4, y, finger: 2)
   tab.finger_move(css("canvas"), x - 60, y)
@@ -95,7 +95,7 @@ test "zoomed right in, no cobalt shows between red flakes, here or in another ta
   drag_through(first, [(0.0, 0.15)])
   wait(300ms)
   for tab in [first, second] {
-    zoom_in_on_breast(tab)
+    zoom_in_on(tab, (0.0, 0.15))
     expect colors_around(tab, 0, 0.15, 7).all(color => color.r > color.b * 3)
   }
 
@@ -122,4 +122,18 @@ test "a cured disc looks as it did when the feather is filled round it" with tes
 
   around = viewer.mean_color(tab, 0, -0.97)
   expect around.r > around.g * 2
+}
+
+test "once every vane is taken back, no red shows between their flakes" with test_tabs {
+  set_time_limit(15m)
+  tab = open_with_fill()
+  for label in ["All alike", "Keep the combing"] { tab.click(label) }
+  expect viewer.fill(tab, [(0.0, -0.98)]) == ["59,169 filled, 0 cured left"]
+  zoom_in_on(tab, (0.0, -0.98))
+  expect colors_around(tab, 0, -0.98, 3).all(color => color.r > color.g)
+  tab.press("ctrl+z")
+  wait(300ms)
+  expect viewer.tallies(tab) == ["59,169 put back, 0 cured left"]
+  expect viewer.stored_flakes(tab) == viewer.poured()
+  expect colors_around(tab, 0, -0.98, 3).all(color => color.g > color.r)
 }

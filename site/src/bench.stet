@@ -28,9 +28,15 @@ pub var cured_count = 0
 pub var artist_stage: Stage? = none
 pub var combed_minute: Int? = none
 pub var tally: Tally? = none
+pub var can_take_back = false
 
-// How many flakes a fill replaced, and how many cured ones it left in its panes.
-pub data Tally { filled: Int, left: Int }
+pub table Change | label: Str {
+  fill           | "filled"
+  take_back      | "put back"
+}
+
+// How many flakes were filled or put back, and how many cured ones were left in their panes.
+pub data Tally { change: Change, changed: Int, left: Int }
 
 var orders: List<Order> = []
 
@@ -45,6 +51,7 @@ pub fn take_orders() -> List<Order> { replace(edit @orders, []) }
 
 pub fn follow(world: World, pointer: Vec2?) {
   @minute = sky.minute_at(world.bearing)
+  @can_take_back = world.can_take_back()
   @artist_stage = world.artist.map(artist => artist.stage())
   @is_on_light = (world.stroke is none or world.artist is not none)
     and pointer is some(point)
@@ -73,20 +80,23 @@ pub action count_cured(flakes: gpu.Buffer<Flake>) {
 }
 
 // The old tally goes first, so that a screen reader hears the new one even if it's the same.
-pub action count_fill(glaze: Glaze, marks: Marks) {
+pub action count_change(change: Change, glaze: Glaze, marks: Marks) {
   restart if running
 
   @tally = none
-  (filled, left) = (glaze.count_marked(marks, false), glaze.count_marked(marks, true))
-  @tally = Tally { filled: await filled.read(), left: await left.read() }
+  (changed, left) = (glaze.count_marked(marks, false), glaze.count_marked(marks, true))
+  @tally = Tally { change, changed: await changed.read(), left: await left.read() }
 }
 
 // What the page has said of the work goes with its peacock.
 pub fn forget_work() {
   forget_hour()
-  count_fill.stop()
+  count_change.stop()
   @tally = none
 }
+
+// There's no world to follow while there's no GPU.
+pub fn forget_fill() { @can_take_back = false }
 
 // The tool that's at work, or else the one that's waiting under the pointer.
 pub fn cursor(world: World, pointer: Vec2?) -> Cursor? {

@@ -54,7 +54,19 @@ pub view FillChoices() {
         "All alike"
       </button>
     </div>
+    <TakeBack/>
   </div>
+}
+
+view TakeBack() {
+  <button
+    class="ghost"
+    disabled={not bench.can_take_back}
+    data-tip="Give the flakes of the last fill their old colors"
+    on.click={bench.ask(:take_back)}
+  >
+    "Take back"
+  </button>
 }
 
 // The swatch shows the color that's chosen, and opens the browser's own picker.

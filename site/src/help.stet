@@ -6,13 +6,21 @@ import ./bench
 import ./pointer
 import ./touch { Tool }
 
-type Action = pick(Tool) | resize(by: F32) | mask | hold_light | move_light(minutes: Int) | help
+type Action =
+  | pick(Tool)
+  | resize(by: F32)
+  | take_back
+  | mask
+  | hold_light
+  | move_light(minutes: Int)
+  | help
 
 const commands: List<Command<Action>> = [
   Command { id: :pick(:comb), label: "Comb", keys: "c" },
   Command { id: :pick(:magnet), label: "Magnet", keys: "m" },
   Command { id: :pick(:lamp), label: "Lamp", keys: "l" },
   Command { id: :pick(:fill), label: "Fill", keys: "g" },
+  Command { id: :take_back, label: "Take back the last fill, while Fill is picked", keys: "mod+z" },
   Command { id: :resize(-0.2), label: "Smaller tool", keys: "[" },
   Command { id: :resize(0.2), label: "Larger tool", keys: "]" },
   Command { id: :mask, label: "One feather at a time", keys: "f" },
@@ -31,6 +39,7 @@ pub fn press_key(event: KeyEvent) {
   chosen = @listener.press(event, commands) else return
   match chosen {
     :pick(tool) => bench.pick(tool)
+    :take_back => if bench.kit.tool == :fill { bench.ask(:take_back) }
     :resize(by) => bench.resize_tool(bench.kit.size + by)
     :mask => bench.toggle_mask()
     :hold_light => bench.toggle_day()

@@ -2,7 +2,7 @@
 import shading { Vec2, vec2 }
 import test_tabs { BrowserTab, css, wait }
 import ./plane
-import ./viewer { cured_count, cured_flakes, named_hours, open_window, tallies }
+import ./viewer { cured_count, cured_flakes, named_hours, open_window, tab_to, tallies }
 
 with test_tabs
 
@@ -90,14 +90,6 @@ test "Space cures nothing until the lamp can be seen" {
   expect cured_count(tab) == 0
   hold(tab, ["space"], 200ms)
   expect cured_count(tab) > 500
-}
-
-fn tab_to(tab: BrowserTab, target: Str) {
-  for _ in 0..30 {
-    if not tab.is_focused(target) { tab.press("tab") }
-  }
-
-  expect tab.is_focused(target)
 }
 
 test "at 320 pixels wide, the keys alone choose a color and fill the body" {

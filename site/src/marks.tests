@@ -8,8 +8,8 @@ import ./hand
 import ./plane
 import ./pour
 import ./viewer {
-  cured_count, cured_flakes, drag_through, open_window, open_with_fill, point_to, stored_flakes,
-  tallies,
+  cured_count, cured_flakes, drag_through, fill, home_of, is_blue, is_red, poured, open_window,
+  open_with_fill, point_to, stored_flakes, tallies,
 }
 
 with test_tabs
@@ -17,18 +17,6 @@ with test_tabs
 const pupil = (0.0, -0.86)
 const vane = (0.0, -0.98)
 const breast = (0.0, 0.15)
-
-fn poured() -> List<Flake> { pour.flakes(peacock.panes(), :display) }
-
-fn is_red(flake: Flake) -> Bool { flake.color & 0xff >= 217 and flake.color & 0xff_ff00 == 0 }
-
-fn is_blue(flake: Flake) -> Bool {
-  (flake.color >> 16) & 0xff >= 217 and flake.color & 0xffff == 0
-}
-
-fn home_of(flake: Flake) -> peacock.Place {
-  peacock.place_at(peacock.cell_center(flake.spot.cell()))
-}
 
 // The flakes that differ from those before, all of which have to be wet and in the same places.
 fn changed(before: [Flake], after: [Flake]) -> List<Flake> {
@@ -40,12 +28,6 @@ fn changed(before: [Flake], after: [Flake]) -> List<Flake> {
   }
 
   found
-}
-
-// Makes a stroke, and returns what the page then says.
-fn fill(tab: BrowserTab, places: [(F64, F64)]) -> List<Text> {
-  drag_through(tab, places)
-  tallies(tab)
 }
 
 test "a tap fills one pupil with shades of red, which outlast a reload" {

@@ -5,8 +5,8 @@ import ./chart { Pane }
 import ./flake { Flake, Fresh, Lean, Push }
 import ./flow { Flow }
 import ./glaze {
-  Glaze, PastFill, takes_back, cures_nothing, keeps_every_color, keeps_every_count, keeps_what_is_cured, moves_nothing,
-  only_fills,
+  Glaze, PastFill, takes_back, cures_nothing, keeps_every_color, keeps_every_count,
+  keeps_what_is_cured, moves_nothing, only_fills,
 }
 import ./leaning
 import ./plane
@@ -17,7 +17,8 @@ import ./touch { Touch }
 // The glaze is quite still this many steps after the last touch.
 pub const settling_steps = 90
 
-// `last_fill` is the one that can be taken back. `pushes` and `marks` are only kept so that each step needn't make new ones.
+// `last_fill` is the one that can be taken back. `pushes` and `marks` are only kept so that each
+// step needn't make new ones.
 pub type Studio {
   pub readonly glaze: Glaze,
   pub readonly last_fill: PastFill? = none,

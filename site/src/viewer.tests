@@ -123,7 +123,7 @@ pub fn arrow_bearings(tab: BrowserTab, x: F64, y: F64, pixels: F64 = 24.0) -> Li
 
 pub fn named_hours(tab: BrowserTab) -> List<Text> { tab.texts(css(".combed strong")) }
 
-// What a screen reader has been told of the last fill.
+// What a screen reader has been told of the last fill, or of taking it back.
 pub fn tallies(tab: BrowserTab) -> List<Text> { tab.texts(css("[role=status] .filled")) }
 
 pub fn stored_flakes(tab: BrowserTab) -> List<Flake> {
@@ -146,6 +146,32 @@ pub fn warnings(tab: BrowserTab) -> Int {
 pub fn expect_nothing_filled(tab: BrowserTab) {
   wait(300ms)
   expect tallies(tab) == [] and cured_flakes(tab) == []
-  expect stored_flakes(tab) == pour.flakes(peacock.panes(), :display)
+  expect stored_flakes(tab) == poured()
   tab.click("Fill")
+}
+
+pub fn poured() -> List<Flake> { pour.flakes(peacock.panes(), :display) }
+
+pub fn is_red(flake: Flake) -> Bool { flake.color & 0xff >= 217 and flake.color & 0xff_ff00 == 0 }
+
+pub fn is_blue(flake: Flake) -> Bool {
+  (flake.color >> 16) & 0xff >= 217 and flake.color & 0xffff == 0
+}
+
+pub fn home_of(flake: Flake) -> peacock.Place {
+  peacock.place_at(peacock.cell_center(flake.spot.cell()))
+}
+
+// Makes a stroke, and returns what the page then says.
+pub fn fill(tab: BrowserTab, places: [(F64, F64)]) -> List<Text> {
+  drag_through(tab, places)
+  tallies(tab)
+}
+
+pub fn tab_to(tab: BrowserTab, target: Str) {
+  for _ in 0..30 {
+    if not tab.is_focused(target) { tab.press("tab") }
+  }
+
+  expect tab.is_focused(target)
 }

@@ -1,0 +1,233 @@
+// Taking back a fill on the page: which flakes change, what's said of them, and how they're kept.
+import test_tabs { BrowserTab, css, wait }
+import ./flake { Flake }
+import ./viewer {
+  cured_count, cured_flakes, drag_through, fill, home_of, is_blue, is_red, open_with_fill, point_to,
+  poured, stored_flakes, tallies,
+}
+
+with test_tabs
+
+const pupil = (0.0, -0.86)
+const breast = (0.0, 0.15)
+
+// Presses these keys, and returns what the page then says.
+fn press(tab: BrowserTab, keys: Str) -> List<Text> {
+  tab.press(keys)
+  wait(300ms)
+  tallies(tab)
+}
+
+fn take_back(tab: BrowserTab) -> List<Text> {
+  tab.click("Take back")
+  wait(300ms)
+  tallies(tab)
+}
+
+fn reload(tab: BrowserTab) {
+  tab.reload()
+  wait(500ms)
+  tab.press("g")
+}
+
+// The button is disabled, and the keys don't even have a copy stored.
+fn expect_nothing_to_take_back(tab: BrowserTab) {
+  before = (tallies(tab), tab.stored_file("peacock"))
+  expect tab.is_disabled("Take back")
+  expect (press(tab, "ctrl+z"), tab.stored_file("peacock")) == before
+}
+
+fn is_body_red(tab: BrowserTab) -> Bool {
+  viewer.show(tab)
+  color = viewer.mean_color(tab, 0, 0)
+  color.r > color.b
+}
+
+test "a pupil that's taken back leaves every flake as it was poured, also after a reload" {
+  set_time_limit(15m)
+  tab = open_with_fill()
+  expect_nothing_to_take_back(tab)
+  expect fill(tab, [pupil]) == ["426 filled, 0 cured left"]
+  expect take_back(tab) == ["426 put back, 0 cured left"] and stored_flakes(tab) == poured()
+  reload(tab)
+  expect tab.browser_messages() == []
+  viewer.expect_nothing_filled(tab)
+}
+
+test "Command+Z goes back one fill, and no further" {
+  set_time_limit(15m)
+  tab = open_with_fill()
+  drag_through(tab, [breast])
+  red = stored_flakes(tab)
+  tab.type("My own color", "#0000ff")
+  drag_through(tab, [breast])
+  expect red.count(is_red) == 7161 and stored_flakes(tab).count(is_blue) == 7161
+  expect press(tab, "meta+z") == ["7,161 put back, 0 cured left"] and stored_flakes(tab) == red
+  expect press(tab, "meta+z") == ["7,161 put back, 0 cured left"] and stored_flakes(tab) == red
+  expect_nothing_to_take_back(tab)
+}
+
+test "after combing, the body's flakes stay where they are, and only turn if the fill turned them" {
+  set_time_limit(15m)
+  (tab, keeps_combing) = (open_with_fill(), each(true, false))
+  if not keeps_combing { tab.click("Keep the combing") }
+  drag_through(tab, [breast])
+  tab.click("Comb")
+  drag_through(tab, [(0.0, 0.3), (0.0, 0.0)])
+
+  // That stroke only just misses the flakes beside the body, so this one is on the top feather.
+  drag_through(tab, [(-0.1, -0.86), (0.1, -0.86)])
+  wait(2s)
+  (before, combed) = (poured(), stored_flakes(tab))
+  expect press(tab, "ctrl+z") == [] and stored_flakes(tab) == combed
+
+  // It's the switch as it was for the fill that counts.
+  for label in ["Fill", "Keep the combing"] { tab.click(label) }
+  expect take_back(tab) == ["7,161 put back, 0 cured left"]
+  var moved = 0, turned_outside = 0
+  for k, flake in stored_flakes(tab) {
+    if home_of(flake).part == :body {
+      lean = if keeps_combing { combed[k].lean } else { before[k].lean }
+      expect flake == Flake { ..before[k], spot: combed[k].spot, lean }
+      if flake.spot != before[k].spot { moved += 1 }
+    } else {
+      expect flake == combed[k]
+      if flake.lean != before[k].lean { turned_outside += 1 }
+    }
+  }
+
+  expect moved > 1000 and turned_outside > 1000
+}
+
+test "what's been cured since the fill stays as it is, and the rest is kept before the lamp goes on" {
+  set_time_limit(15m)
+  tab = open_with_fill()
+  tab.click("Keep the combing")
+  drag_through(tab, [breast])
+  tab.click("Lamp")
+  drag_through(tab, [breast])
+  red = stored_flakes(tab).filter(flake => flake.is_cured)
+  tab.click("Fill")
+  expect take_back(tab) == ["6,044 put back, 1,117 cured left"]
+  before = poured()
+  for k, flake in stored_flakes(tab) { expect flake.is_cured or flake == before[k] }
+  expect stored_flakes(tab).filter(is_red) == red and red.size == 1117
+
+  // The lamp is still down on the pupil when the page is left.
+  drag_through(tab, [pupil])
+  for keys in ["ctrl+z", "l"] { tab.press(keys) }
+  point_to(tab, pupil.0, pupil.1)
+  tab.pointer_down()
+  wait(500ms)
+  reload(tab)
+  tab.pointer_up()
+  expect cured_count(tab) == 1117 + 846 and cured_flakes(tab).filter(is_red) == red
+}
+
+test "a fill that's all been cured can't be taken back, and one that finds no wet flake doesn't count" {
+  set_time_limit(15m)
+  tab = open_with_fill()
+  drag_through(tab, [pupil])
+  tab.click("Lamp")
+  drag_through(tab, [pupil])
+  tab.click("Fill")
+  expect_nothing_to_take_back(tab)
+  expect fill(tab, [pupil]) == ["0 filled, 426 cured left"]
+  expect_nothing_to_take_back(tab)
+
+  before = stored_flakes(tab)
+  for place in [breast, pupil] { drag_through(tab, [place]) }
+  expect take_back(tab) == ["7,161 put back, 0 cured left"] and stored_flakes(tab) == before
+}
+
+test "Ctrl+Z only calls off a stroke that's held, and one off the peacock doesn't count" {
+  set_time_limit(15m)
+  tab = open_with_fill()
+  for place in [pupil, (1.25, -0.7)] { drag_through(tab, [place]) }
+  red = stored_flakes(tab)
+  point_to(tab, breast.0, breast.1)
+  tab.pointer_down()
+  expect press(tab, "ctrl+z") == []
+  tab.pointer_up()
+  wait(300ms)
+  expect tallies(tab) == [] and stored_flakes(tab) == red and red.count(is_red) == 426
+  expect press(tab, "ctrl+z") == ["426 put back, 0 cured left"] and stored_flakes(tab) == poured()
+}
+
+test "a fill can be taken back before it's been made, wherever the focus is" {
+  set_time_limit(15m)
+  tab = open_with_fill()
+  for target in [css("canvas"), "My own color", "Color", "Mix in the second color"] {
+    point_to(tab, breast.0, breast.1)
+    tab.pointer_down()
+    tab.pointer_up()
+    tab.focus(target)
+    expect press(tab, "ctrl+z") == ["7,161 put back, 0 cured left"]
+  }
+
+  // The button that has the focus is disabled by its own press, and the keys are still heard.
+  drag_through(tab, [breast])
+  expect take_back(tab) != [] and press(tab, "c") == [] and not tab.is_visible("Take back")
+  expect stored_flakes(tab) == poured()
+}
+
+test "taking back reaches another tab, and that one's work leaves nothing to take back" {
+  set_time_limit(15m)
+  (first, second) = (open_with_fill(), open_with_fill())
+  drag_through(first, [breast])
+  expect is_body_red(first) and is_body_red(second) and second.is_disabled("Take back")
+
+  // Keys that do nothing in the second tab don't take the turn from the first.
+  expect_nothing_to_take_back(second)
+  expect take_back(first) == ["7,161 put back, 0 cured left"]
+  expect not is_body_red(first) and not is_body_red(second)
+  reload(first)
+  expect not is_body_red(first) and stored_flakes(first) == poured()
+
+  drag_through(first, [breast])
+  second.click("Comb")
+  drag_through(second, [(0.0, -0.7), (0.0, -1.0)])
+  second.click("Fill")
+  wait(2s)
+  for tab in [first, second] {
+    expect_nothing_to_take_back(tab)
+    expect is_body_red(tab) and stored_flakes(tab).count(is_red) == 7161
+  }
+}
+
+test "nothing is taken back over a lamp that's still down in another tab" {
+  set_time_limit(15m)
+  (first, second) = (open_with_fill(), viewer.open_with_lamp())
+  drag_through(first, [breast])
+  point_to(second, breast.0, breast.1)
+  second.pointer_down()
+  wait(300ms)
+  first.press("ctrl+z")
+  wait(1s)
+  second.pointer_up()
+  expect_nothing_to_take_back(first)
+  expect cured_flakes(first).size == 1117 and stored_flakes(first).count(is_red) == 7161
+}
+
+test "there's nothing to take back after a reload, a new peacock or a lost GPU" {
+  set_time_limit(15m)
+  tab = open_with_fill()
+  drag_through(tab, [breast])
+  reload(tab)
+  expect is_body_red(tab)
+  expect_nothing_to_take_back(tab)
+
+  drag_through(tab, [pupil])
+  expect tab.is_enabled("Take back")
+  for label in ["New peacock", "Uncombed"] { tab.click(label) }
+  wait(300ms)
+  expect_nothing_to_take_back(tab)
+
+  drag_through(tab, [breast])
+  tab.lose_gpu(missing_for: 1s)
+  wait(200ms)
+  expect_nothing_to_take_back(tab)
+  wait(2500ms)
+  expect_nothing_to_take_back(tab)
+  expect is_body_red(tab)
+}
