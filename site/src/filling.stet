@@ -1,6 +1,7 @@
 // Fill's choices, which have a row of the bar while it's picked.
 import ./bench
 import ./dyes { Dye, Dyes, Name, Percent }
+import ./pointer
 
 pub view FillChoices() {
   fn mix_in(percent: Int) {
@@ -59,11 +60,17 @@ pub view FillChoices() {
 }
 
 view TakeBack() {
+  // A press anywhere on the bar calls off a stroke, so by the click it's too late to ask if one is
+  // held.
+  var found_a_stroke = false
+
   <button
     class="ghost"
     disabled={not bench.can_take_back}
     data-tip="Give the flakes of the last fill their old colors"
-    on.click={bench.ask(:take_back)}
+    on.pointerdown={@found_a_stroke = pointer.is_down}
+    on.keydown={@found_a_stroke = false}
+    on.click={if not replace(edit @found_a_stroke, false) { pointer.take_back() }}
   >
     "Take back"
   </button>

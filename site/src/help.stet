@@ -39,7 +39,7 @@ pub fn press_key(event: KeyEvent) {
   chosen = @listener.press(event, commands) else return
   match chosen {
     :pick(tool) => bench.pick(tool)
-    :take_back => if bench.kit.tool == :fill { bench.ask(:take_back) }
+    :take_back => if bench.kit.tool == :fill and not event.repeat { pointer.take_back() }
     :resize(by) => bench.resize_tool(bench.kit.size + by)
     :mask => bench.toggle_mask()
     :hold_light => bench.toggle_day()

@@ -15,6 +15,9 @@ const speed: F32 = 0.3
 var held = Set<Text>()
 var is_tool_down = false
 
+// Whether Ctrl or Command has ended a stroke of Fill, and both it and Space are still down.
+var has_interrupted_fill = false
+
 // Enter goes the way of the comb's arrow, so that a stroke can set any hour.
 fn heading_of(key: Str) -> Vec2? {
   match key {
@@ -29,7 +32,11 @@ fn heading_of(key: Str) -> Vec2? {
 
 pub fn press(event: KeyEvent) {
   // A Mac doesn't report a key that's let go while Command is down.
-  if event.ctrl or event.alt or event.meta { return let_go() }
+  if event.ctrl or event.alt or event.meta {
+    if @is_tool_down and bench.kit.tool == :fill { @has_interrupted_fill = true }
+    return drop_keys()
+  }
+
   if event.key != " " and heading_of(event.key) is none { return }
   event.prevent_default()
   if event.repeat { return }
@@ -47,12 +54,20 @@ pub fn press(event: KeyEvent) {
 
 pub fn lift(event: KeyEvent) {
   _ = @held.swap_remove(event.key)
+  if event.key == " " or not (event.ctrl or event.meta) { @has_interrupted_fill = false }
   if event.key == " " { lift_tool() }
   if event.key == "Tab" { steer(0) }
 }
 
 // A key that's let go while the focus is elsewhere is never reported.
 pub fn let_go() {
+  @has_interrupted_fill = false
+  drop_keys()
+}
+
+pub fn take_interruption() -> Bool { replace(edit @has_interrupted_fill, false) }
+
+fn drop_keys() {
   @held = Set()
   if @is_tool_down { pointer.call_off_fill() }
   lift_tool()

@@ -30,6 +30,8 @@ var grip: Grip? = none
 // The event that last set `at`.
 var last_event: PointerEvent? = none
 
+pub live is_down = @grip is not none
+
 // Where a press would be made now, or none if one has been and isn't over.
 pub live would_press = if @grip is none { @at } else { @waiting_press }
 
@@ -92,6 +94,16 @@ fn put_tool_down() {
 pub fn call_off_fill() {
   if bench.kit.tool == :fill { @waiting_press = none }
   bench.ask(:call_off_fill)
+}
+
+// The world calls off a stroke that's held, in place of taking back a fill. But it hasn't heard of
+// a finger's press that's held back, and Ctrl has already ended one that Space holds.
+pub fn take_back() {
+  if keys.take_interruption() or @waiting_press is not none {
+    call_off_fill()
+  } else {
+    bench.ask(:take_back)
+  }
 }
 
 // The pointer may be let go while the person is looking at another tab.

@@ -231,3 +231,70 @@ test "there's nothing to take back after a reload, a new peacock or a lost GPU" 
   expect_nothing_to_take_back(tab)
   expect is_body_red(tab)
 }
+
+type Hold = fresh_finger | finger | space
+type Asking = keys | button
+
+fn hold_on_body(tab: BrowserTab, hold: Hold) {
+  (x, y) = viewer.pixel_of(tab, breast.0, breast.1)
+  if hold == :space {
+    tab.point_at(css("canvas"), x, y)
+    tab.focus(css("canvas"))
+    tab.key_down("space")
+  } else {
+    tab.finger_down(css("canvas"), x, y)
+  }
+
+  // A finger's press is held back for a quarter of a second.
+  wait(if hold == :fresh_finger { 100ms } else { 500ms })
+}
+
+// Ctrl goes down before Z does, and both repeat.
+fn hold_ctrl_z(tab: BrowserTab) {
+  for key in ["ctrl", "z"] {
+    tab.key_down(key)
+    tab.key_repeat(key)
+  }
+
+  for key in ["z", "ctrl"] { tab.key_up(key) }
+}
+
+test "however a stroke is held, the keys and the button only call it off" {
+  set_time_limit(15m)
+  tab = open_with_fill()
+  drag_through(tab, [pupil])
+  red = stored_flakes(tab)
+  for hold in Hold.all {
+    for asking in Asking.all {
+      hold_on_body(tab, hold)
+      if asking == :keys { hold_ctrl_z(tab) } else { tab.click("Take back") }
+      if hold == :space { tab.key_up("space") } else { tab.finger_up() }
+      wait(300ms)
+      expect (hold, asking, tab.is_enabled("Take back")) == (hold, asking, true)
+      expect stored_flakes(tab) == red
+    }
+  }
+
+  tab.press_in("Take back", "enter")
+  wait(300ms)
+  expect tallies(tab) == ["426 put back, 0 cured left"]
+}
+
+test "once Ctrl has called off a stroke and been let go, the keys take back the last fill" {
+  set_time_limit(15m)
+  tab = open_with_fill()
+  drag_through(tab, [pupil])
+  hold_on_body(tab, :space)
+  tab.press("ctrl")
+  expect press(tab, "ctrl+z") == ["426 put back, 0 cured left"]
+}
+
+test "a press on the button calls off a stroke even while it's disabled" {
+  set_time_limit(15m)
+  tab = open_with_fill()
+  hold_on_body(tab, :finger)
+  (button, bar) = (tab.bounding_box("Take back"), tab.bounding_box(css(".bar")))
+  tab.finger_down(css(".bar"), button.x + 10, button.y - bar.y + 10, finger: 2)
+  for finger in [2, 1] { tab.finger_up(finger: finger) }
+  viewer.expect_nothing_filled(tab)
+}
