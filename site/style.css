@@ -71,6 +71,7 @@ canvas.on-light { cursor: grab; }
   .tools .segmented svg { display: none; }
   .tools .segmented button { padding-inline: 0.5rem; }
   .bar { padding-inline: 0.35rem; }
+  .choices button { padding-inline: 0.45rem; font-size: 0.875rem; }
   .groups { align-items: center; column-gap: 0.3rem; }
   .filled span { display: block; text-align: end; }
   .hint { height: 4.2em; }

@@ -32,7 +32,15 @@ test "the keys work the controls, and the help lists them" {
 
   tab.press("?")
   expect tab.has_text(css("dialog"), "One feather at a time")
-  for words in ["let go to fill them", "All alike", "Keep the combing", "Escape calls it off"] {
+  for words in [
+    "let go to fill them",
+    "All alike",
+    "Keep the combing",
+    "Escape calls it off",
+    "Take back gives",
+    "Ctrl+Z or Command+Z",
+    "Take back the last fill",
+  ] {
     expect tab.has_text(css("dialog"), words)
   }
 }

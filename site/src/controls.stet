@@ -146,7 +146,7 @@ view FreshGlaze() {
     data-tip="Start a new peacock"
     on.click={@is_choosing = true}
   >
-    <Icon name={icons.paint_bucket}/>
+    <Icon name={icons.file_plus}/>
     <span class="wide-only">"New"</span>
   </button>
   if @is_choosing {

@@ -15,6 +15,8 @@ test "Fill's choices only show while it's picked, and start as Painted with the 
   expect tab.texts(css("[aria-label=Color] option")).size == 14
   expect tab.attribute("Mix in the second color", "step") == "5"
   expect tab.has_text(css(".hint"), "let go to fill them")
+  expect tab.has_text(css(".hint"), "Take back undoes the last fill")
+    and tab.is_disabled("Take back")
   tab.press("l")
   expect not tab.is_visible("All alike")
 }

@@ -69,10 +69,13 @@ pub view Help() {
         "The magnet makes bands that ripple as the light moves. The lamp cures flakes for good, so that you can rework the rest. Cured flakes look violet while the comb, the magnet or the lamp is near."
       </p>
       <p>
-        "Fill puts fresh flakes in your own colors in place of the wet ones, and leaves those that are cured. Press on a pane or drag across several to mark them, and let go to fill them. There's no undo, but Escape calls it off before you let go."
+        "Fill puts fresh flakes in your own colors in place of the wet ones, and leaves those that are cured. Press on a pane or drag across several to mark them, and let go to fill them. Escape calls it off before you let go."
       </p>
       <p>
         "Choose a color by name, or press its swatch for any other. Painted is the color that a new peacock has at each place. You can mix in a second. All alike marks every pane of the same kind, such as every pupil. Keep the combing gives each fresh flake the old one's angle, and without it they lie almost flat."
+      </p>
+      <p>
+        "Take back gives the flakes of your last fill their old colors, and their old angles too if Keep the combing was off. Ctrl+Z or Command+Z does the same while Fill is picked. It still works after you've used the other tools, but leaves any flakes that you've cured since. It goes back one fill only, and not past a reload, a new peacock or work in another tab."
       </p>
       <p>
         "Drag the sun or the lantern to try your work. Scroll or pinch to look closer, and drag with Shift or two fingers to move about."

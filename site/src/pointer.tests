@@ -1,4 +1,5 @@
-// There's no undo, so a press that isn't meant for the tool must cure and fill nothing.
+// A cure can't be undone, nor can every fill, so a press that isn't meant for the tool must cure
+// and fill nothing.
 import shading { vec2 }
 import test_tabs { BrowserTab, css, wait }
 import ./flake { Flake }

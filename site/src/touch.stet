@@ -12,7 +12,7 @@ pub table Tool | label: Str | reach: F32 | hint: Str {
   comb         | "Comb"     | 0.085      | "Stroke the way the arrow points to flash now. On any feather, left is dawn, up is noon, right is dusk and down is midnight."
   magnet       | "Magnet"   | 0.27       | "Hold or drag the magnet to tip the flakes up in curved bands."
   lamp         | "Lamp"     | 0.07       | "The lamp cures the glaze for good. What it has shone on will never move again."
-  fill         | "Fill"     | 0          | "Press or drag over panes, and let go to fill them with fresh flakes. Cured ones stay. Escape calls it off."
+  fill         | "Fill"     | 0          | "Press or drag over panes, and let go to fill them. Cured flakes stay. Escape calls it off. Take back undoes the last fill."
 }
 
 // A tool's move in one step. If there's an `only_piece`, the rest of the peacock is masked off.
