@@ -6,7 +6,7 @@ html, body { height: 100%; overflow: hidden; background: #07090c; }
 
 main { position: fixed; inset: 0; display: grid; grid-template: minmax(0, 1fr) auto / minmax(0, 1fr); }
 
-.stage { position: relative; }
+.stage { position: relative; anchor-name: --stage; }
 canvas { position: absolute; inset: 0; width: 100%; height: 100%; touch-action: none; cursor: crosshair; }
 canvas:focus-visible { outline: 2px solid #d9a441; outline-offset: -2px; }
 canvas.on-light { cursor: grab; }
@@ -22,6 +22,23 @@ canvas.on-light { cursor: grab; }
 .news { position: absolute; top: 1rem; right: 1rem; display: grid; justify-items: end; pointer-events: none; }
 .news p { margin: 0 0 0.3rem; padding: 0.25rem 0.7rem; border-radius: 1rem; color: #d8cdb6; background: #07090cb0; }
 .news strong { color: #efd9a8; font-variant-numeric: tabular-nums; }
+
+/* Toasts lie over the foot of the stage, clear of the zoom buttons. Room of their own would resize
+   the canvas, which lifts the tool. A browser that can't anchor them has them at the top. */
+.toasts { --toasts-inset: 0.5rem auto auto 0.5rem; --gap-left: 0.5rem; --gap-right: 10rem; --gap-below: 0.5rem; }
+@supports (anchor-name: --stage) {
+  .toasts {
+    --toasts-inset: auto auto calc(anchor(--stage bottom) + var(--gap-below)) var(--gap-left);
+    max-width: min(20rem, 100vw - var(--gap-left) - var(--gap-right));
+    max-height: calc(anchor-size(--stage height) - var(--gap-below));
+    overflow-y: auto;
+  }
+}
+
+.toast { padding-block: 0.35rem; font-size: 0.8rem; line-height: 1.3; }
+
+/* A warning stays until it's dismissed, so it can wait while there's a dialog that it might cover. */
+:root:has(:modal) .toast[data-kind="warning"] { display: none; }
 
 .bar { padding: 0.55rem 0.75rem 0.45rem; background: #07090c; border-top: 1px solid #2a2417; }
 .groups { display: flex; flex-wrap: wrap; justify-content: center; gap: 0.4rem 2rem; }
@@ -73,6 +90,7 @@ canvas.on-light { cursor: grab; }
   .bar { padding-inline: 0.35rem; }
   .choices button { padding-inline: 0.45rem; font-size: 0.875rem; }
   .groups { align-items: center; column-gap: 0.3rem; }
+  .toasts { --gap-right: 0.5rem; --gap-below: 3.75rem; }
   .filled span { display: block; text-align: end; }
   .hint { height: 4.2em; }
 }
@@ -80,5 +98,6 @@ canvas.on-light { cursor: grab; }
 /* On a phone that's held sideways, a second row of choices would leave no room for the glass. */
 @media (min-width: 481px) and (max-height: 440px) {
   .choices { flex-wrap: nowrap; justify-content: safe center; column-gap: 0.5rem; overflow-x: auto; }
-  .choices .group { flex: none; }
+  .choices > * { flex: none; }
+  .toasts { --gap-left: 8.25rem; }
 }

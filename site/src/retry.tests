@@ -364,3 +364,39 @@ test "trying again never stores over anything that another tab has kept" {
   reload(first)
   expect first.browser_messages() == messages + ["Leave site?"]
 }
+
+// ## Where the warnings stand
+
+fn expect_controls_clear(tab: BrowserTab, width: Int, height: Int) {
+  tab.resize(width, height)
+  warned = tab.bounding_box(css(".toasts"))
+  expect 0 <= warned.x <= F64(width) - warned.width and warned.y >= 0 and warned.height > 30
+  expect not warned.overlaps(tab.bounding_box(css(".bar")))
+  for label in ["Zoom in", "Zoom out", "Show all"] {
+    expect (width, label, warned.overlaps(tab.bounding_box(label))) == (width, label, false)
+  }
+}
+
+test "one warning or two cover no control on any screen, and none in a dialog" {
+  set_time_limit(15m)
+  tab = viewer.open_with_fill(has_touch: each(false, true))
+  tab.set_storage_full(true)
+  tap(tab, breast)
+  for is_outdone in [false, true] {
+    if is_outdone {
+      tab.set_storage_full(false)
+      tab.store_file("peacock", "from a later version".bytes)
+      idle([tab], 6s)
+    }
+
+    expect tab.count(css(".toast")) == if is_outdone { 2 } else { 1 }
+    for (width, height) in [(1280, 720), (801, 600), (640, 360), (481, 640), (320, 568)] {
+      expect_controls_clear(tab, width, height)
+    }
+  }
+
+  for label in ["Take back", "Zoom in", "Show all", "New peacock"] { tab.click(label) }
+  expect warnings(tab) == 0
+  for label in ["Keep this one", "Help", "Close", "Artist", "Cancel"] { tab.click(label) }
+  expect warnings(tab) == 1
+}

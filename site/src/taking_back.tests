@@ -298,3 +298,23 @@ test "a press on the button calls off a stroke even while it's disabled" {
   for finger in [2, 1] { tab.finger_up(finger: finger) }
   viewer.expect_nothing_filled(tab)
 }
+
+test "with storage full, the keys alone reach Take back, and the result is kept once there's room" {
+  set_time_limit(15m)
+  tab = open_with_fill()
+  tab.set_storage_full(true)
+  for (width, height) in [(320, 568), (1280, 720)] {
+    drag_through(tab, [breast])
+    tab.resize(width, height)
+    viewer.tab_to(tab, "Take back")
+    expect press(tab, "enter") == ["7,161 put back, 0 cured left"] and viewer.warnings(tab) == 1
+    news = tab.bounding_box(css(".filled"))
+    expect 0 <= news.x <= F64(width) - news.width
+    expect not tab.bounding_boxes(css(".title, .toast")).any(box => box.overlaps(news))
+    tab.resize(720, 480)
+  }
+
+  tab.set_storage_full(false)
+  viewer.idle([tab], 10s)
+  expect viewer.warnings(tab) == 0 and stored_flakes(tab) == poured()
+}

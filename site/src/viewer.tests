@@ -6,9 +6,10 @@ import ./peacock
 import ./pour
 
 // Drawing in software is slow, so it's off except in `show`.
-pub fn open_first_visit(browser: Str = "tab") -> BrowserTab {
+pub fn open_first_visit(browser: Str = "tab", has_touch: Bool = false) -> BrowserTab {
   tab = open_blank_tab(browser: browser)
   tab.add_gpu()
+  if has_touch { tab.add_touch_screen() }
   tab.resize(720, 480)
   tab.set_frame_rate(10)
   tab.set_gpu_drawing(false)
@@ -18,11 +19,9 @@ pub fn open_first_visit(browser: Str = "tab") -> BrowserTab {
 }
 
 // The page with the artist sent away before she has begun.
-pub fn open_window(browser: Str = "tab") -> BrowserTab {
-  tab = open_first_visit(browser: browser)
-
-  // A warning that storage has failed lies over her button.
-  if warnings(tab) > 0 { tab.press_in("Artist", "enter") } else { tab.click("Artist") }
+pub fn open_window(browser: Str = "tab", has_touch: Bool = false) -> BrowserTab {
+  tab = open_first_visit(browser: browser, has_touch: has_touch)
+  tab.click("Artist")
   wait(100ms)
   expect tab.attribute("Artist", "aria-pressed") == "false"
   tab
@@ -35,8 +34,8 @@ pub fn open_with_lamp(browser: Str = "tab") -> BrowserTab {
 }
 
 // Fill is picked, with red chosen.
-pub fn open_with_fill(browser: Str = "tab") -> BrowserTab {
-  tab = open_window(browser: browser)
+pub fn open_with_fill(browser: Str = "tab", has_touch: Bool = false) -> BrowserTab {
+  tab = open_window(browser: browser, has_touch: has_touch)
   tab.click("Fill")
   tab.type("My own color", "#ff0000")
   tab
