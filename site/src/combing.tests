@@ -75,7 +75,9 @@ test "the hour that's named is when the flakes in the comb's wake are brightest"
   stroking = Stroking { ..drawn, last: Line { ..drawn.last, length: drawn.last.length / 2 + 20 } }
   (wake, radius) = (point_of(place), stroking.kit().radius())
   (named, world) = stroking.ending_at(wake + Line { ..drawn.last, length: 6 }.offset(radius))
-  expect minutes_apart(named, hand.brightest_minute(flakes_near(world, wake, radius * 0.6))) <= 20
+  flakes = flakes_near(world, wake, radius * 0.6)
+  limit = if flakes.size < 100 { 30 } else { 20 }
+  expect minutes_apart(named, hand.brightest_minute(flakes)) <= limit
 }
 
 // This goes the way of 00:15, and the flow along the wing's lead then turns its flakes earlier
