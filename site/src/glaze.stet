@@ -90,8 +90,18 @@ pub fn Glaze.count_marked(self, marks: Marks, is_cured: Bool) -> gpu.Value<u32> 
   })
 }
 
+// The prover knows nothing of a count that's made on the GPU, so this fetches a flag for each
+// flake.
 pub fn Glaze.has_wet_flakes(self, marks: Marks) -> Bool {
-  await @count_marked(marks, false).read() > 0
+  claim result == @would_fill_any(marks)
+
+  var are_wet = gpu.Buffer.filled(@flakes.size, false)
+  are_wet.each((k, edit is_wet) => {
+    flake = @flakes.items()[k]
+    is_wet = not flake.is_cured and marks.has(chart.pane_at(@panes.items(), flake.spot))
+  })
+
+  (await are_wet.read()).has(true)
 }
 
 pub spec fn Glaze.has_every_share(self) -> Bool {
@@ -134,13 +144,14 @@ pub spec fn keeps_every_color(before: Glaze, after: Glaze) -> Bool {
   every k, flake in before.flakes.items() { after.flakes.items().get(k)?.color == flake.color }
 }
 
-// Only the wet flakes of the marked panes differ. Each of those is still wet and in the same place,
-// and at the same angle if the combing is kept.
+// Only the wet flakes of the marked panes differ. Each of those is still wet, with the same serial
+// and in the same place, and at the same angle if the combing is kept.
 pub spec fn only_fills(before: Glaze, after: Glaze, marks: Marks, keeps_combing: Bool) -> Bool {
   every k, flake in before.flakes.items() {
     after.flakes.items().get(k) is some(now)
       and if before.would_fill(flake, marks) {
         not now.is_cured
+          and now.serial == flake.serial
           and now.spot == flake.spot
           and (now.lean == flake.lean or not keeps_combing)
       } else {
@@ -162,6 +173,17 @@ pub spec fn takes_back(before: Glaze, after: Glaze, past: PastFill) -> Bool {
         now == flake
       }
   }
+}
+
+// This is a record of the fill that was made in that glaze.
+pub spec fn PastFill.is_of(self, glaze: Glaze, marks: Marks, keeps_combing: Bool) -> Bool {
+  @found.items() == glaze.flakes.items()
+    and identical(@marks, marks)
+    and @keeps_combing == keeps_combing
+}
+
+pub spec fn Glaze.would_fill_any(self, marks: Marks) -> Bool {
+  any flake in @flakes.items() { @would_fill(flake, marks) }
 }
 
 spec fn Glaze.would_fill(self, flake: Flake, marks: Marks) -> Bool {

@@ -32,6 +32,7 @@ pub type Studio {
 pub fn Studio.new(panes: [Pane], flakes: [Flake]) -> Studio {
   require panes.size == chart.cell_count
   claim result.glaze.panes.items() == panes and result.glaze.flakes.items() == flakes
+  claim result.last_fill is none
 
   pushes = flakes.map(flake => Push { spot: flake.spot, lean: flake.lean })
   Studio {
@@ -47,6 +48,7 @@ pub fn Studio.is_still(self) -> Bool { @steps_to_settle == 0 }
 // Stops the flow, and leaves each flake where it is.
 pub fn Studio.make_still(edit self) {
   claim identical(@glaze, old @glaze) and @is_still()
+  claim identical(@last_fill, old @last_fill)
 
   @steps_to_settle = 0
   @flow.step(none, 0)
@@ -60,6 +62,7 @@ pub fn Studio.fill(edit self, fill: Fill) {
   claim cures_nothing(old @glaze, @glaze) and @is_still()
   claim Glaze.fill.calls.size == 1
   claim before Glaze.fill(_, marks, _, _) { identical(marks, fill.marks) }
+  claim notes_fill(old self, self, fill)
 
   @make_still()
   recipe = fill.recipe
@@ -68,6 +71,16 @@ pub fn Studio.fill(edit self, fill: Fill) {
   past = PastFill { found: @glaze.flakes, marks: fill.marks, keeps_combing: recipe.keeps_combing }
   @glaze.fill(fill.marks, fresh, recipe.keeps_combing)
   if await @glaze.has_wet_flakes(fill.marks) { @last_fill = past }
+}
+
+// A fill becomes the last one, unless it has filled nothing.
+pub spec fn notes_fill(before: Studio, after: Studio, fill: Fill) -> Bool {
+  if before.glaze.would_fill_any(fill.marks) {
+    after.last_fill is some(past)
+      and past.is_of(before.glaze, fill.marks, fill.recipe.keeps_combing)
+  } else {
+    identical(after.last_fill, before.last_fill)
+  }
 }
 
 // This stills the glaze as a fill does, if there's one to take back.
@@ -85,9 +98,26 @@ pub fn Studio.take_back(edit self) {
   @glaze.take_back(past)
 }
 
+// Taking back a fill straight away leaves the peacock exactly as it was.
+pub proof fn comes_back(before: Studio, fill: Fill, filled: Studio, after: Studio) {
+  require before.glaze.would_fill_any(fill.marks)
+  require keeps_every_count(before.glaze, filled.glaze) and notes_fill(before, filled, fill)
+  require only_fills(before.glaze, filled.glaze, fill.marks, fill.recipe.keeps_combing)
+  require keeps_every_count(filled.glaze, after.glaze)
+  require if filled.last_fill is some(past) { takes_back(filled.glaze, after.glaze, past) }
+  claim after.glaze.flakes.items() == before.glaze.flakes.items()
+}
+
 // Once all of a fill's flakes are cured, there's nothing to take back.
 pub fn Studio.forget_cured_fill(edit self) {
+  claim identical(self, Studio { ..old self, last_fill: @last_fill })
+  claim if (old self).has_wet_fill() { identical(self, old self) } else { @last_fill is none }
+
   if @last_fill is some(past) and not await @glaze.has_wet_flakes(past.marks) { @last_fill = none }
+}
+
+pub spec fn Studio.has_wet_fill(self) -> Bool {
+  @last_fill is some(past) and @glaze.would_fill_any(past.marks)
 }
 
 // Moves the work on by a sixtieth of a second.
@@ -95,6 +125,7 @@ pub fn Studio.step(edit self, touch: Touch?) {
   claim keeps_every_count(old @glaze, @glaze)
   claim keeps_what_is_cured(old @glaze, @glaze)
   claim keeps_every_color(old @glaze, @glaze)
+  claim identical(@last_fill, old @last_fill)
   claim if touch is none and old @is_still() { identical(self, old self) }
 
   // Only the lamp cures, and nothing moves while it shines.

@@ -10,7 +10,7 @@ import ./plane
 import ./recipe { Fill }
 import ./sky { Sky }
 import ./stroke { Kit, Stroke }
-import ./studio { Studio }
+import ./studio { Studio, notes_fill }
 import ./touch { Touch }
 
 pub const step_seconds = 1.0 / 60.0
@@ -130,6 +130,11 @@ pub fn World.obey(edit self, order: Order) {
   // A fill is only asked for by letting go, and never by letting go of the light.
   claim if order is not :lift or old @is_light_held { @fills_due() <= old @fills_due() }
 
+  // Nothing is taken back unless that's ordered, and not then if a stroke of Fill is held.
+  claim if order is not :take_back or old @is_fill_held() {
+    @take_backs_due() <= old @take_backs_due()
+  }
+
   claim if order is :move_light(_) { identical(self, World { ..old self, bearing: @bearing }) }
 
   // A press on the light holds it until the next lift, and all that drag leaves the work alone.
@@ -192,6 +197,10 @@ spec fn World.fills_due(self) -> Int {
     + (if @stroke?.is_fill_due() == true { 1 } else { 0 })
 }
 
+spec fn World.take_backs_due(self) -> Int {
+  @waiting.count(stroke => stroke.takes_back) + (if @stroke?.takes_back == true { 1 } else { 0 })
+}
+
 // A lift lets go of all that's in hand, so it would also end a stroke that the person was holding.
 spec fn World.is_for_light(self, order: Order) -> Bool {
   match order {
@@ -236,6 +245,7 @@ pub fn World.step(edit self, is_day_passing: Bool) {
     only_fills(old @studio.glaze, @studio.glaze, fill.marks, fill.recipe.keeps_combing)
       and @studio.is_still()
       and Studio.fill.calls.size == 1
+      and notes_fill(old @studio, @studio, fill)
   } else if old @will_take_back() {
     (old @studio).last_fill is some(past)
       and takes_back(old @studio.glaze, @studio.glaze, past)
@@ -243,6 +253,14 @@ pub fn World.step(edit self, is_day_passing: Bool) {
       and @studio.last_fill is none
   } else {
     keeps_every_color(old @studio.glaze, @studio.glaze)
+  }
+
+  // The last fill outlasts the other tools, for as long as its panes have a wet flake.
+  claim if old @next_fill() is none and not old @will_take_back() {
+    identical(@studio.last_fill, old @studio.last_fill)
+      or ((old @studio).last_fill is some(past)
+        and not @studio.glaze.would_fill_any(past.marks)
+        and @studio.last_fill is none)
   }
 
   claim before Studio.fill(_, fill) { identical(some(fill), (old self).next_fill()) }
