@@ -39,8 +39,8 @@ var latest: Kept? = none
 // The trail of the copy that this tab last fetched or stored. Anything more is another tab's work.
 var last_stored: Trail? = none
 
-// Whether the glaze has been stirred or filled, or has been shone on, since a copy was last asked
-// for.
+// Whether the glaze has been stirred or recolored, or has been shone on, since a copy was last
+// asked for.
 var is_stirred = false
 var is_shone_on = false
 
