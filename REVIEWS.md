@@ -45,3 +45,39 @@ I saw each of these. README.md allows the first five, and an owner might fairly 
 - **The artist comes back after a lost GPU, if nothing has been kept yet.** Send her away, comb the breast, and lose the GPU before it settles. The combing is gone, and she starts again unasked, on the routine that cures three eyes.
 - **A double click in New's dialog reaches the glass.** With Lamp picked, at 1280 by 720, a double click on Ripple pours a peacock and cures 887 of its flakes.
 - **Fill leaves no glass in a very low window.** The canvas is 34 pixels high at 480 by 270. At 320 by 256, which is a 1280 by 1024 window at 400% zoom, it has no height, and the bar is taller than the window.
+
+## 2027-01-09, a second look (0704ab5)
+
+The code is the same, so the bugs above still stand. I looked where that review didn't: at how the glaze moves, the named hour, the zoomed view and slow frames. I used test tabs, the world's own code on the CPU, and a real Chromium with a GPU drawn in software. The cases begin as above.
+
+These held in the real Chromium: a crash of its GPU process, Back to a cached page, a frozen tab, two windows side by side, storage that's blocked, choosing a color with no room to save it, letting go behind the help, and extra clicks on a disabled zoom button. Ctrl+Z worked from six of the controls, in capitals and in Cyrillic. GPU memory didn't grow over 24 rounds of filling, taking back and combing. Nothing was tried on a real GPU or touch screen, or in another browser.
+
+### Bugs, worst first
+
+1. **Combing the same place again leaves bare glass and heaps of flakes.**
+   - Input: set the comb to its largest size, 2.5. Stroke from (0, -0.05) down to (0, 0.35) ten times, taking half a second for each. Set the clock to midnight, and zoom in on the wings.
+   - Right: the flakes stay about as thick as they were poured. README.md says that "stirring leaves them evenly spread", and its test allows a quarter either way.
+   - Seen: bare bands run across the plain feathers beside the bird and along the wings, and are still there after a reload. In the stored copy, a circle of radius 0.02 at (0.22, 0.02) went from 90 flakes to 10, and one at (-0.11, 0.11) from 70 to 195. With the usual size, twenty strokes took one at (0.11, 0.17) from 73 to 30. On the CPU, scrubbing to and fro across the top eye did the same. Fill can't mend it, since fresh flakes lie where the old ones did.
+
+2. **When frames are slow, the lamp cuts across a curve, and cures what the hand went round.**
+   - Input: in a real Chromium at 520 by 400, which draws six frames a second here, pick Lamp. Draw a circle of radius 0.25 round (0, -0.5) in one second. I sent 60 moves by the DevTools protocol, without waiting for their replies.
+   - Right: nothing is cured within 0.1625 of the middle. README.md says that the lamp "follows the hand's path however late it is", and "cuts no corner by more than a quarter of its radius". That held for the same moves sent slowly, and at 60 frames a second with the drawing stubbed out.
+   - Seen: 564 flakes are cured inside that limit. Drawn in half a second, it's 2,253, and they reach to 0.02 from the middle.
+
+3. **Picking or leaving Fill while zoomed in moves the view to another place.**
+   - Input: on a touch screen of 390 by 664, pinch to about 11 times, with the top pupil in the middle of the canvas. Tap Fill.
+   - Right: the pupil is still there to be filled. README.md only says that the glass is "a little smaller", and zooming is how to hit an eye on a phone.
+   - Seen: the whole eye is off the top of the canvas, and two pupils of the next row show instead. At 844 by 390, the leftmost pupil jumps 285 pixels to the right.
+   - With the keys it cures the wrong place, as bug 3 above does with a mouse. At 1280 by 720, pick Fill, zoom right in, and hold the left arrow on the glass for 14 seconds. Press L, and then Space. The ring's middle is 200 pixels off the canvas, but 873 flakes are cured round a point on its edge.
+
+4. **Part of a steady stroke's wake is up to 35 minutes from the named hour.**
+   - Input: with the comb at size 2.5, stroke straight from (0.27, 0.545) to (-0.06, -0.027) in half a second, and let it settle. Take the flakes within 0.6 of the comb's radius of (0.1, 0.25), which is on that line. The tests take a circle of that size too, but only near a stroke's end.
+   - Right: they're brightest between 09:40 and 10:20, since the page says "Combed for 10:00". TICKET.md and README.md allow 20 minutes where there are 100 flakes or more.
+   - Seen: those 2,545 flakes are brightest at 10:35. At size 1.5, from (0.2, 0.425) to (0, 0.08), it's 1,149 flakes at 10:28. Each wake taken as a whole is within 13 minutes. It's rare away from the wings: of 240 strokes all over the glass, one missed the limit.
+
+### For the owner to decide
+
+- **"Touch the glass to take over" can cure for good.** Pick Lamp, call the artist, and tap the breast as the hint says. That cures 1,117 flakes.
+- **The lamp cures glass that's out of sight.** At 1280 by 720, zoom right in, and drag the lamp from the foot of the canvas down over the bar. It follows the pointer there, and cured 154 more flakes than when it stopped at the edge.
+- **The artist may not come when she's called.** Open a second window, and let her work there for four seconds. In the first, press Artist and "Let her". She stops in the second and doesn't start in the first, and nothing says why. Asking again works.
+- **The page doesn't notice that its copy has gone.** Cure the breast, and clear the site's data with the tab open. "Not kept" doesn't show, and the peacock is only stored again at the next stroke.
