@@ -1,0 +1,115 @@
+// The comb carries the flakes along, and leaves them about as evenly spread as they were poured.
+import shading { vec2 }
+import test_tabs { wait }
+import ./hand { Pace }
+import ./peacock
+import ./pour
+import ./stroke { Kit, Stroke }
+import ./studio { Studio }
+import ./viewer
+
+const breast = vec2(0, 0.15)
+const half_a_second: Pace = 30
+
+fn comb(edit studio: Studio, kit: Kit, from: Vec2, to: Vec2, pace: Pace) {
+  var stroke = Stroke(kit, from)
+  for k in 1..=pace {
+    stroke.aim_at(from.mix(to, F32(k) / F32(pace)))
+    studio.step(stroke.advance())
+  }
+
+  stroke.lift()
+  while not stroke.is_over() { studio.step(stroke.advance()) }
+}
+
+fn settled_flakes(edit studio: Studio) -> List<Flake> {
+  while not studio.is_still() { studio.step(none) }
+  studio.glaze.flakes.items()
+}
+
+fn count_around(flakes: [Flake], x: F32, y: F32) -> Int {
+  flakes.count(flake => (plane.point_of(flake.spot) - vec2(x, y)).length() < 0.03)
+}
+
+// Counts the flakes in each circle of radius 0.03 whose middle is at whole hundredths.
+fn counts_by_circle(flakes: [Flake]) -> Map<(Int, Int), Int> {
+  var counts = Map<(Int, Int), Int>()
+  for flake in flakes {
+    at = plane.point_of(flake.spot) * 100
+    (column, row) = (at.x.round().to_int_clamped(), at.y.round().to_int_clamped())
+    for x in column - 3..=column + 3 {
+      for y in row - 3..=row + 3 {
+        if (vec2(F32(x), F32(y)) - at).length() < 3 { counts.get_or_insert((x, y), 0) += 1 }
+      }
+    }
+  }
+
+  counts
+}
+
+// Each circle that was poured 100 flakes or more has from 60% to 160% of them.
+fn expect_evenly_spread(poured: [Flake], flakes: [Flake]) {
+  counts = counts_by_circle(flakes)
+  var least = 100.0, most = 100.0
+  for circle, count in counts_by_circle(poured) {
+    percent = F64(counts.get(circle) else 0) * 100.0 / F64(count)
+    if count >= 100 { (least, most) = (min(least, percent), max(most, percent)) }
+  }
+
+  expect 60.0 <= least and most <= 160.0
+}
+
+test "twenty strokes of the usual comb leave no bare glass on the top feather" {
+  set_time_limit(10m)
+  poured = viewer.poured()
+  var studio = Studio(peacock.panes(), poured)
+  for _ in 0..20 {
+    comb(edit studio, Kit {}, vec2(0, -0.68), vec2(0, -1), half_a_second)
+  }
+
+  flakes = settled_flakes(edit studio)
+  expect count_around(poured, 0.01, -0.67) == 140 and count_around(flakes, 0.01, -0.67) >= 84
+  expect_evenly_spread(poured, flakes)
+}
+
+test "one stroke carries half of the flakes at the breast by 0.02 or more" {
+  set_time_limit(2m)
+  poured = viewer.poured()
+  var studio = Studio(peacock.panes(), poured)
+  comb(edit studio, Kit {}, vec2(0, -0.05), vec2(0, 0.35), half_a_second)
+  var drifts = List<F32>()
+  for k, flake in settled_flakes(edit studio) {
+    start = plane.point_of(poured[k].spot)
+    if (start - breast).length() < 0.03 { drifts.push((plane.point_of(flake.spot) - start).y) }
+  }
+
+  expect drifts.count(drift => drift >= 0.02) * 2 >= drifts.size > 100
+}
+
+// This one is on the page, since a GPU's floats aren't the CPU's.
+test "the largest comb leaves no bare glass or heaps beside the bird" with test_tabs {
+  set_time_limit(15m)
+  (tab, poured) = (viewer.open_window(), viewer.poured())
+  tab.click("Hold the light still")
+  tab.type("Tool size", "2.5")
+  expect (count_around(poured, -0.21, 0.01), count_around(poured, 0.18, -0.04)) == (196, 163)
+  for _ in 0..2 {
+    for _ in 0..10 {
+      viewer.point_to(tab, 0, -0.05)
+      tab.pointer_down()
+      for k in 1..=5 {
+        viewer.point_to(tab, 0, F64(k) * 0.08 - 0.05)
+        wait(100ms)
+      }
+
+      tab.pointer_up()
+      wait(200ms)
+    }
+
+    wait(2s)
+    flakes = viewer.stored_flakes(tab)
+    expect count_around(flakes, -0.21, 0.01) >= 118 and count_around(flakes, 0.18, -0.04) <= 260
+    expect flakes != poured
+    expect_evenly_spread(poured, flakes)
+  }
+}
