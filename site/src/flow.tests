@@ -1,9 +1,11 @@
 // The comb carries the flakes along, and leaves them about as evenly spread as they were poured.
+import random
 import shading { vec2 }
 import test_tabs { wait }
 import ./hand { Pace }
 import ./peacock
 import ./pour
+import ./sky
 import ./stroke { Kit, Stroke }
 import ./studio { Studio }
 import ./viewer
@@ -84,6 +86,39 @@ test "one stroke carries half of the flakes at the breast by 0.02 or more" {
   }
 
   expect drifts.count(drift => drift >= 0.02) * 2 >= drifts.size > 100
+}
+
+// All the flakes of each pane that comes this near to a line, which is quicker than every pane's.
+fn panes_along(from: Vec2, to: Vec2, reach: F32) -> List<Flake> {
+  (panes, poured) = (peacock.panes(), viewer.poured())
+  near = poured.filter(it => {
+    plane.offset_from_line(plane.point_of(it.spot), from, to).length() < reach
+  })
+
+  reached = Set.of(near.map(flake => chart.pane_at(panes, flake.spot)))
+  poured.filter(flake => reached.has(chart.pane_at(panes, flake.spot)))
+}
+
+// A case takes seconds, so a few are drawn from seeds, and not the hundred of a generated test.
+test "twenty strokes anywhere, of any size, length and pace, leave the flakes evenly spread" {
+  set_time_limit(20m)
+  var rng = random.new(each(0..10))
+  kit = Kit { size: F32(3 + rng.below(23)) / 10, is_masked: rng.below(5) == 0 }
+  middle = hand.point_of(rng.below(pour.flake_count))
+  heading = plane.heading(sky.bearing_at(rng.below(sky.minutes_in_day)))
+  reach = heading * (F32(5 + rng.below(25)) / 100)
+  (pace, is_to_and_fro) = (1 + rng.below(40), rng.below(3) == 0)
+
+  poured = panes_along(middle - reach, middle + reach, kit.radius())
+  var studio = Studio(peacock.panes(), poured)
+  for k in 0..20 {
+    way = if is_to_and_fro and k % 2 == 1 { -reach } else { reach }
+    comb(edit studio, kit, middle - way, middle + way, pace)
+  }
+
+  flakes = settled_flakes(edit studio)
+  expect flakes.map(flake => flake.spot) != poured.map(flake => flake.spot)
+  expect_evenly_spread(poured, flakes)
 }
 
 // This one is on the page, since a GPU's floats aren't the CPU's.
