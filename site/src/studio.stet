@@ -169,7 +169,7 @@ fn Studio.stir(edit self, touch: Touch?) {
 
 fn propose(flake: Flake, pane: Pane, flow: Flow, touch: Touch?) -> Push {
   (point, slope) = (plane.point_of(flake.spot), leaning.slope_of(flake.lean))
-  drift = flow.drift(point)
+  drift = flow.drift(flake.spot)
   var turn = turn_with_flow(slope, drift)
   if touch is some(seen) {
     (goal, share) = seen.pull(point)
