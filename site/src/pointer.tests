@@ -6,15 +6,10 @@ import ./flake { Flake }
 import ./plane
 import ./viewer {
   cured_count, cured_flakes, drag_through, expect_nothing_filled, open_with_fill, open_with_lamp,
-  pixel_of, point_to, tallies,
+  pixel_of, point_to, tallies, touch_at,
 }
 
 with test_tabs
-
-fn touch_at(tab: BrowserTab, x: F64, y: F64) {
-  (column, row) = pixel_of(tab, x, y)
-  tab.finger_down(css("canvas"), column, row)
-}
 
 // Nothing is cured, though the lamp does work, and the next press cures its own circle alone.
 fn expect_nothing_cured(tab: BrowserTab) {

@@ -78,6 +78,11 @@ pub fn point_to(tab: BrowserTab, x: F64, y: F64) {
   tab.point_at(css("canvas"), column, row)
 }
 
+pub fn touch_at(tab: BrowserTab, x: F64, y: F64) {
+  (column, row) = pixel_of(tab, x, y)
+  tab.finger_down(css("canvas"), column, row)
+}
+
 // Presses at the first place, goes through the rest, and takes the pointer off the canvas.
 pub fn drag_through(tab: BrowserTab, places: [(F64, F64)]) {
   for k, (x, y) in places {
