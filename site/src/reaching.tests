@@ -1,5 +1,11 @@
 // Which presses take hold of the light, and which use the tool.
+import random
+import shading { Vec2, vec2 }
 import test_tabs { BrowserTab, css, wait }
+import ./chart
+import ./peacock
+import ./plane
+import ./sky
 import ./viewer {
   cured_count, cured_flakes, open_window, pixel_of, poured, stored_flakes, tallies, touch_at,
 }
@@ -65,4 +71,78 @@ test "a tap on a pane uses the tool, though it's only 22 pixels from the sun" {
   tab.finger_up()
   wait(300ms)
   expect tallies(tab) == ["2,253 filled, 0 cured left"]
+}
+
+// The ticket's rule, for a canvas with this many pixels to the fan's radius. It's none for a press
+// that's too near to a limit to call.
+fn should_take_hold(point: Vec2, light: Vec2, scale: F32) -> Bool? {
+  pixels = (point - light).length() * scale
+  is_on_pane = peacock.place_at(point).outline() != chart.no_pane
+  reach = if is_on_pane { 0.1 * scale } else { max(0.1 * scale, 30) }
+  if (pixels - reach).abs() < 1 { none } else { pixels < reach }
+}
+
+// Half of these are in the night's first or last half hour, when the lantern goes fastest.
+fn draw_minute(edit rng: random.Rng) -> Int {
+  match rng.below(4) {
+    0 => 19 * 60 + 10 + rng.below(30)
+    1 => 4 * 60 + 20 + rng.below(30)
+    2 => 7 * 60 + rng.below(10 * 60)
+    else => (20 * 60 + rng.below(8 * 60)) % sky.minutes_in_day
+  }
+}
+
+test "where the light is as a press lands decides whether it takes hold, however long it rests" {
+  set_time_limit(15m)
+  (tab, (width, height)) = (viewer.open_with_lamp(), each((390, 664), (844, 390), (1280, 600)))
+  tab.resize(width, height)
+  tab.type("Tool size", "0.3")
+  (box, zoom_buttons) = (tab.bounding_box(css("canvas")), tab.bounding_box("Zoom out"))
+  scale = F32(pixel_of(tab, 1, 0).0 - pixel_of(tab, 0, 0).0)
+  var rng = random.new(width), outcomes = List<Bool>()
+  while outcomes.size < 25 {
+    minute = draw_minute(edit rng)
+    light = sky.light_at(sky.bearing_at(minute))
+    point = light + plane.heading(F32(rng.float() * 6.283)) * (F32(rng.float()) * 50 / scale)
+    (x, y) = pixel_of(tab, F64(point.x), F64(point.y))
+    if not (0.0 < x < box.width and 0.0 < y < box.height) { continue }
+    if x > zoom_buttons.x - 90.0 and y > zoom_buttons.y - 10.0 { continue }
+    takes_hold = should_take_hold(point, light, scale) else continue
+    (is_finger, rest) = (rng.below(4) > 0, [0ms, 200ms, 400ms, 1s][rng.below(4)])
+
+    // The day is passing, and no frame comes between setting the clock and the press.
+    before = cured_count(tab)
+    tab.type("Time of day", "{minute}")
+    (column, row) = pixel_of(tab, 0.8, 0.01 + rng.float() * 0.02)
+    if is_finger {
+      tab.finger_down(css("canvas"), x, y)
+      wait(rest)
+      tab.finger_move(css("canvas"), column, row)
+    } else {
+      tab.point_at(css("canvas"), x, y)
+      tab.pointer_down()
+      wait(rest)
+      tab.point_at(css("canvas"), column, row)
+    }
+
+    wait(100ms)
+    has_followed = tab.texts(css("time")) == ["18:00"]
+    if is_finger { tab.finger_up() } else { tab.pointer_up() }
+    wait(600ms)
+    expect (minute, point, rest, has_followed) == (minute, point, rest, takes_hold)
+    if takes_hold { expect cured_count(tab) == before }
+    outcomes.push(takes_hold)
+  }
+
+  expect outcomes.has(true) and outcomes.has(false) and cured_count(tab) > 0
+}
+
+test "a finger that lands ahead of the lantern has the tool, though the lantern then reaches it" {
+  set_time_limit(15m)
+  tab = viewer.open_with_lamp()
+  tab.resize(1280, 600)
+  tab.type("Time of day", "{19 * 60 + 10}")
+  touch_at(tab, 1.58, 0.545)
+  wait(400ms)
+  expect slide_to(tab, 0, 0.15).starts_with("19:") and cured_count(tab) > 1000
 }
