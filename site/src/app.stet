@@ -276,7 +276,7 @@ fn take_stock(world: World) {
 
 fn draw(edit painter: Painter, canvas: HTMLCanvasElement, world: World) {
   pointer.follow_glass()
-  bench.follow(world, pointer.at)
+  bench.follow(world, pointer.at, pointer.pixel)
   graphics.resize_to_display(canvas)
   view = View(canvas.width, canvas.height, pointer.zoom)
   (cursor, marks) = (bench.cursor(world, pointer.at), bench.marks(world, pointer.would_press))

@@ -49,13 +49,13 @@ pub fn press(point: Vec2) {
 
 pub fn take_orders() -> List<Order> { replace(edit @orders, []) }
 
-pub fn follow(world: World, pointer: Vec2?) {
+pub fn follow(world: World, pointer: Vec2?, pixel: F32) {
   @minute = sky.minute_at(world.bearing)
   @can_take_back = world.can_take_back()
   @artist_stage = world.artist.map(artist => artist.stage())
   @is_on_light = (world.stroke is none or world.artist is not none)
     and pointer is some(point)
-    and world.is_on_light(point)
+    and world.is_on_light(point, pixel)
 
   // The tool in hand may not be the one that's picked, as when it's the artist's.
   if (world.cursor()?.tool else @kit.tool) != :comb { forget_hour() }

@@ -33,13 +33,13 @@ test "a straight stroke names the hour of its direction, whether it ends on the 
   set_time_limit(5m)
   (hour, heading) =
     each((9, vec2(-0.707, -0.707)), (12, vec2(0, -1)), (18, vec2(1, 0)), (0, vec2(0, 1)))
-  var world = world_around(leftmost_eye, heading, radius: 0.5)
+  var world = world_around(leftmost_eye, radius: 0.5)
   end = leftmost_eye + heading * each(0.05, 0.35)
   expect hours_named(edit world, [leftmost_eye - heading * 0.1, end]).last() == hour * 60
 }
 
 test "a stroke that's a hair short of straight down still names midnight" {
-  var world = world_around(breast, vec2(0, 1))
+  var world = world_around(breast)
   expect hours_named(edit world, [vec2(0, 0), vec2(each(-0.002, 0.002), 0.2)]).last() == 0
 }
 
@@ -59,7 +59,7 @@ fn Stroking.ending_at(self, end: Vec2) -> (Int, World) {
   radius = @kit().radius()
   var places: List<Vec2> = [end - @last.offset(radius), end]
   if @first is some(line) { places.insert(0, places[0] - line.offset(radius)) }
-  var world = world_around(end, -places[0])
+  var world = world_around(end)
   named = hours_named(edit world, places, kit: @kit(), pace: @pace).last() else panic("no hour")
   while not world.is_at_rest() { world.step(false) }
   (named, world)
@@ -104,7 +104,7 @@ test "after any stroke, the flakes under the comb are near their brightest at th
 }
 
 test "a nudge names the hour that it has brought the flakes to, and not its own" {
-  var world = world_around(breast, vec2(0, -1))
+  var world = world_around(breast)
   expect hours_named(edit world, [vec2(0, 0.3), vec2(0, 0)]).last() == 12 * 60
 
   // This brings them halfway from noon to dusk.
@@ -114,26 +114,26 @@ test "a nudge names the hour that it has brought the flakes to, and not its own"
 }
 
 test "a press that doesn't move names no hour, and changes no flake" {
-  var world = world_around(breast, vec2(0, 1))
+  var world = world_around(breast)
   before = flakes_near(world, breast, 1)
   expect hours_named(edit world, [breast, breast]) == []
   expect flakes_near(world, breast, 1) == before
 }
 
 test "the magnet and the lamp name no hour" {
-  var world = world_around(breast, vec2(0, 1))
+  var world = world_around(breast)
   expect hours_named(edit world, [breast, vec2(0, 0)], kit: Kit { tool: each(:magnet, :lamp) })
     == []
 }
 
 test "a stroke names nothing more once it has left the glass" {
-  var world = world_around(leftmost_eye, vec2(1, 0), radius: 0.5)
+  var world = world_around(leftmost_eye, radius: 0.5)
   expect hours_named(edit world, [leftmost_eye, vec2(-1.2, 0), vec2(-1.2, -0.3)]).last() == 6 * 60
   expect hours_named(edit world, [vec2(-1.2, -0.3), vec2(-1.2, 0.2)]) == []
 }
 
 test "a masked stroke names nothing more once it has left its feather" {
-  var world = world_around(leftmost_eye, vec2(1, 0), radius: 0.5)
+  var world = world_around(leftmost_eye, radius: 0.5)
   places = [leftmost_eye, vec2(-0.858, -0.3), vec2(-0.6, -0.3)]
   is_masked = each(true, false)
   named = hours_named(edit world, places, kit: Kit { is_masked })
@@ -141,7 +141,7 @@ test "a masked stroke names nothing more once it has left its feather" {
 }
 
 test "a stroke over cured glaze names no hour" {
-  var world = world_around(breast, vec2(0, 1))
+  var world = world_around(breast)
   _ = hours_named(edit world, [breast], kit: Kit { tool: :lamp, size: 2 })
   expect hours_named(edit world, [vec2(-0.05, 0.15), vec2(0.05, 0.15)]) == []
 }

@@ -28,12 +28,11 @@ fn is_near(flake: Flake, point: Vec2, radius: F32) -> Bool {
   (plane.point_of(flake.spot) - point).length() < radius
 }
 
-// This has only the flakes near a point, which is much quicker. The light is kept ahead of a stroke
-// with this heading, since a press on the light would drag it and comb nothing.
-pub fn world_around(point: Vec2, heading: Vec2, radius: F32 = 0.2) -> World {
+// This has only the flakes near a point, which is much quicker.
+pub fn world_around(point: Vec2, radius: F32 = 0.2) -> World {
   panes = peacock.panes()
   nearby = pour.flakes(panes, :display).filter(flake => is_near(flake, point, radius))
-  World(Studio(panes, nearby), plane.bearing_of(heading))
+  World(Studio(panes, nearby), 0)
 }
 
 pub fn flakes_near(world: World, point: Vec2, radius: F32) -> List<Flake> {

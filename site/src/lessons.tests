@@ -19,7 +19,7 @@ const leftmost_eye = vec2(-0.858, 0)
 
 // The flakes along the middle of a straight stroke through a point, once the glaze is still.
 fn combed_through(point: Vec2, heading: Vec2) -> List<Flake> {
-  var world = world_around(point, heading)
+  var world = world_around(point)
   world.obey(:press(point - heading * 0.15, Kit {}))
   world.obey(:drag(point + heading * 0.15))
   world.obey(:lift)
@@ -107,7 +107,7 @@ test "the gold ring shows when the flakes behind the comb will be brightest" (
   set_time_limit(5m)
   (breast, heading, kit) =
     (vec2(0, 0.15), plane.heading(sky.bearing_at(way)), Kit { size: F32(size) / 10 })
-  var world = world_around(breast, heading)
+  var world = world_around(breast)
   world.obey(:press(breast - heading * kit.radius(), kit))
   for k in 1..=pace + 10 {
     world.obey(:drag(breast + heading * (kit.radius() * (min(F32(k) / F32(pace), 1) * 1.3 - 1))))

@@ -19,7 +19,7 @@ var pointers = gestures.Pointers.new()
 var is_moving_view = false
 
 // A finger's press is held back until it moves, lifts or lingers. If a second finger comes first,
-// it's a pinch, which mustn't leave a cured spot behind.
+// it's a pinch, which mustn't leave a cured spot behind. The world hears at once where it landed.
 var waiting_press: Vec2? = none
 
 // The one pointer that has hold of the tool or the light. When it was last heard from, it was at
@@ -31,6 +31,9 @@ var grip: Grip? = none
 var last_event: PointerEvent? = none
 
 pub live is_down = @grip is not none
+
+// The size of a CSS pixel, in the plane's units.
+pub live pixel = view_of(@last_event else PointerEvent {}).pixel
 
 // Where a press would be made now, or none if one has been and isn't over.
 pub live would_press = if @grip is none { @at } else { @waiting_press }
@@ -76,6 +79,7 @@ pub fn press(event: PointerEvent) {
 
   go_to(event)
   (@waiting_press, @grip) = (point_of(event), grip_of(event))
+  bench.ask(:land(point_of(event), @pixel))
   if event.touch { linger() } else { put_tool_down() }
 }
 
@@ -132,6 +136,7 @@ pub fn move(event: PointerEvent) {
   if @grip is none { return }
   @grip = grip_of(event)
   if motion is not none { put_tool_down() }
+  if @waiting_press is not none { return }
   if bench.kit.tool == :fill {
     for point in points_on_the_way(event) { bench.ask(:drag(point)) }
   }

@@ -1,11 +1,13 @@
 // The work and the light together, and what a person can do to each.
 import shading { Vec2 }
 import ./artist { Artist }
+import ./chart
 import ./combing { Combing }
 import ./cursor { Cursor }
 import ./glaze { keeps_every_color, keeps_every_count, keeps_what_is_cured, only_fills, takes_back }
 import ./marks { Marks }
 import ./patterns { Pattern }
+import ./peacock
 import ./plane
 import ./recipe { Fill }
 import ./sky { Sky }
@@ -15,10 +17,15 @@ import ./touch { Touch }
 
 pub const step_seconds = 1.0 / 60.0
 
-// A press this near to the sun or the lantern takes hold of it.
+// A press this near to the middle of the sun or the lantern takes hold of it. So does one within
+// this many CSS pixels, unless it's on a pane.
 const light_reach: F32 = 0.1
+const finger_reach: F32 = 30
 
+// A pointer `land`s first, which settles whether it has the light. Its `press` may come a moment
+// later, when the light has moved on. `pixel` is a CSS pixel's size, in the plane's units.
 pub type Order =
+  | land(Vec2, pixel: F32)
   | press(Vec2, Kit)
   | drag(Vec2)
   | lift
@@ -104,10 +111,12 @@ fn leaves_a_fill(stroke: Stroke, finds_one: Bool) -> Bool {
   stroke.fill() is not none or (finds_one and not stroke.takes_back)
 }
 
-pub fn World.is_on_light(self, point: Vec2) -> Bool {
+pub fn World.is_on_light(self, point: Vec2, pixel: F32) -> Bool {
+  is_on_pane = peacock.place_at(point).outline() != chart.no_pane
+  reach = if is_on_pane { light_reach } else { max(light_reach, finger_reach * pixel) }
   @is_light_held
-    or (point - sky.light_at(@bearing)).length() < light_reach
-    or (sky.twilight_lantern_at(@bearing) is some(place) and (point - place).length() < light_reach)
+    or (point - sky.light_at(@bearing)).length() <= reach
+    or (sky.twilight_lantern_at(@bearing) is some(place) and (point - place).length() <= reach)
 }
 
 pub fn World.is_curing(self) -> Bool { @stroke?.kit.tool == :lamp }
@@ -119,11 +128,11 @@ pub fn World.obey(edit self, order: Order) {
   claim identical(@studio, old @studio)
   claim @fresh_pattern == if order is :pour(pattern) { some(pattern) } else { old @fresh_pattern }
 
-  // Work only begins with a press away from the light, when the artist is called, or when a fill is
-  // taken back.
+  // Work only begins with a press that hasn't got the light, when the artist is called, or when a
+  // fill is taken back.
   claim if old @is_at_rest() and not @is_at_rest() {
     order is :call_artist
-      or (order is :press(point, _) and not (old self).is_on_light(point))
+      or (order is :press(_, _) and not old @is_light_held)
       or (order is :take_back and @studio.last_fill is not none)
   }
 
@@ -137,9 +146,10 @@ pub fn World.obey(edit self, order: Order) {
 
   claim if order is :move_light(_) { identical(self, World { ..old self, bearing: @bearing }) }
 
-  // A press on the light holds it until the next lift, and all that drag leaves the work alone.
+  // A pointer that lands on the light holds it until the next lift, and neither its press nor its
+  // drag touches the work.
   claim @is_light_held == match order {
-    :press(point, _) => (old self).is_on_light(point)
+    :land(point, pixel) => (old self).is_on_light(point, pixel)
     :lift => false
     else => old @is_light_held
   }
@@ -147,8 +157,8 @@ pub fn World.obey(edit self, order: Order) {
   claim if (old self).is_for_light(order) { have_same_work(self, old self) }
 
   match order {
-    :press(point, _) if @is_on_light(point) => @is_light_held = true
-    :press(point, kit) => @begin(Stroke(kit, point))
+    :land(point, pixel) => @is_light_held = @is_on_light(point, pixel)
+    :press(point, kit) => if not @is_light_held { @begin(Stroke(kit, point)) }
     :drag(point) if @is_light_held => @bearing = plane.bearing_of(point)
     :drag(point) => if edit @last_begun() is some(stroke) { stroke.aim_at(point) }
     :lift => {
@@ -204,9 +214,8 @@ spec fn World.take_backs_due(self) -> Int {
 // A lift lets go of all that's in hand, so it would also end a stroke that the person was holding.
 spec fn World.is_for_light(self, order: Order) -> Bool {
   match order {
-    :move_light(_) => true
-    :press(point, _) => @is_on_light(point)
-    :drag(_) => @is_light_held
+    :move_light(_) | :land(_, _) => true
+    :press(_, _) | :drag(_) => @is_light_held
     :lift =>
       @is_light_held and (@artist is not none or (@waiting.last() else @stroke)?.is_held != true)
     :call_off_fill | :take_back | :call_artist | :dismiss_artist | :pour(_) => false

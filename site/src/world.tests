@@ -7,6 +7,10 @@ import ./recipe { Recipe }
 import ./touch { Tool }
 import ./chart
 
+// The world begins at noon, and a pixel is as large as in a desktop's window.
+const sun = vec2(0, -1.125)
+const pixel: F32 = 0.003
+
 // A tenth of the flakes are enough here.
 fn new_world() -> World {
   panes = peacock.panes()
@@ -19,7 +23,8 @@ test "dragging the sun over the peacock moves the light and leaves the flakes al
   var world = new_world()
   before = flakes_of(world)
   for order in [
-    Order.press(vec2(0.03, -1.1), Kit {}),
+    Order.land(vec2(0.03, -1.1), pixel),
+    :press(vec2(0.03, -1.1), Kit {}),
     :drag(vec2(0.5, -0.5)),
     :drag(vec2(0.5, 0)),
   ] {
@@ -50,7 +55,12 @@ test "at every minute, a drag from any part of the sun or the lantern moves it a
     bearing = sky.bearing_at(minute)
     for place in lights_in(Sky(bearing, 0)).flat_map(light => offsets.map(it => light + it)) {
       for tool in Tool.all {
-        for order in [Order.move_light(bearing), :press(place, Kit { tool }), :drag(vec2(0.6, 0))] {
+        for order in [
+          Order.move_light(bearing),
+          :land(place, pixel),
+          :press(place, Kit { tool }),
+          :drag(vec2(0.6, 0)),
+        ] {
           world.obey(order)
         }
 
@@ -98,7 +108,8 @@ test "the artist works on while the sun is dragged, and gives way to a press on 
   for k in 0..180 {
     if k == 160 {
       for order in [
-        Order.press(vec2(0, -1.125), Kit {}),
+        Order.land(sun, pixel),
+        :press(sun, Kit {}),
         :drag(vec2(1, 0)),
         :lift,
         :drag(vec2(0, 0)),
@@ -126,7 +137,12 @@ test "a flick goes on to its end while the sun is dragged" {
     undisturbed.obey(order)
   }
 
-  for order in [Order.press(vec2(0, -1.125), Kit { tool: :lamp }), :drag(vec2(0.5, 0)), :lift] {
+  for order in [
+    Order.land(sun, pixel),
+    :press(sun, Kit { tool: :lamp }),
+    :drag(vec2(0.5, 0)),
+    :lift,
+  ] {
     world.obey(order)
     world.step(true)
     undisturbed.step(false)
@@ -245,7 +261,7 @@ test "nothing is filled before the stroke is let go, or if anything else ends it
   ending = each(
     Order.call_off_fill,
     Order.press(vec2(1.5, -1), red_fill),
-    Order.press(vec2(0, -1.125), red_fill),
+    Order.land(sun, pixel),
     Order.call_artist,
   )
 
