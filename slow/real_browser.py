@@ -1,6 +1,6 @@
 #!/usr/bin/env python3
 """Tries what a page test can't stage: a killed browser, a hung tab, a real quota, a refused lock,
-and moves that the browser has joined.
+moves that the browser has joined, and a button whose release the page never hears of.
 
 Run it from the project's top. It takes over a minute, and needs `chromium` and a free port 8080.
 """
@@ -84,10 +84,10 @@ class Page:
     def cured_count(self):
         return int(re.search(r"([\d,]+) cured", self.text())[1].replace(",", ""))
 
-    def mouse(self, event, place):
+    def mouse(self, event, place, button="left", **held):
         self.call(
             "Input.dispatchMouseEvent",
-            type=event, x=place[0], y=place[1], button="left", clickCount=1,
+            type=event, x=place[0], y=place[1], button=button, clickCount=1, **held,
         )
 
     def tap(self, place):
@@ -205,6 +205,25 @@ def a_fill_follows_moves_that_were_joined(profile):
         assert "3,178 filled" in page.text(), page.text()
 
 
+def expect_the_lamp_to_be_let_go(profile, let_go):
+    """`let_go` returns the buttons that are still down."""
+    with page_with_lamp(profile) as page:
+        page.mouse("mousePressed", BREAST)
+        time.sleep(3)
+        buttons = let_go(page)
+        for place in [LEFT_FEATHER, RIGHT_FEATHER]:
+            page.mouse("mouseMoved", place, button="none", buttons=buttons)
+            time.sleep(1)
+        wait_until("the lamp to be lifted", lambda: page.cured_count() > 0, seconds=10)
+        assert page.cured_count() == 1107, page.cured_count()
+        page.tap(RIGHT_FEATHER)
+        wait_until("the next click to cure", lambda: page.cured_count() > 1107)
+
+
+def a_mouse_with_no_button_down_has_no_lamp(profile):
+    expect_the_lamp_to_be_let_go(profile, lambda page: 0)
+
+
 def is_served():
     with contextlib.suppress(OSError), urllib.request.urlopen(ADDRESS):
         return True
@@ -215,7 +234,7 @@ with running(["stet", "run"], stdout=subprocess.DEVNULL):
     for test in [
         a_killed_browser_keeps_a_lamp_stroke, a_hung_tab_is_reported_and_nothing_is_saved_up,
         work_is_kept_once_the_quota_has_room, work_is_kept_once_the_lock_is_granted,
-        a_fill_follows_moves_that_were_joined,
+        a_fill_follows_moves_that_were_joined, a_mouse_with_no_button_down_has_no_lamp,
     ]:
         with tempfile.TemporaryDirectory(ignore_cleanup_errors=True) as folder:
             test(folder)
