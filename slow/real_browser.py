@@ -7,6 +7,7 @@ Run it from the project's top. It takes over a minute, and needs `chromium` and 
 import contextlib
 import fcntl
 import json
+import math
 import os
 import re
 import signal
@@ -23,7 +24,7 @@ SOFTWARE_GPU = [
 ]
 
 # Places in the window, in pixels.
-BREAST, LEFT_FEATHER, RIGHT_FEATHER = (260, 190), (200, 120), (320, 120)
+BREAST, LEFT_FEATHER, RIGHT_FEATHER, WALL = (260, 190), (200, 120), (320, 120), (500, 20)
 
 
 def wait_until(what, is_so, seconds=60):
@@ -83,6 +84,18 @@ class Page:
 
     def cured_count(self):
         return int(re.search(r"([\d,]+) cured", self.text())[1].replace(",", ""))
+
+    def clock(self):
+        return self.run("document.querySelector('time').innerText")
+
+    def pixel_of(self, x, y):
+        """Where a place is in the window, given in radii of the fan from its hub."""
+        width, height = map(float, self.run("""{
+          const box = document.querySelector("canvas").getBoundingClientRect();
+          `${box.width} ${box.height}`
+        }""").split())
+        scale = min(width / 2.56, height / 1.92)
+        return width / 2 + x * scale, height / 2 + (y + 0.31) * scale
 
     def mouse(self, event, place, button="left", **held):
         self.call(
@@ -182,14 +195,7 @@ def a_fill_follows_moves_that_were_joined(profile):
     with page_with_lamp(profile) as page:
         page.call("Input.dispatchKeyEvent", type="keyDown", key="g")
         wait_until("Fill's choices", lambda: "All alike" in page.text())
-        width, height = page.run("""{
-          const box = document.querySelector("canvas").getBoundingClientRect();
-          `${box.width} ${box.height}`
-        }""").split()
-        scale = min(float(width) / 2.56, float(height) / 1.92)
-        pupil, vane = [
-            (float(width) / 2, float(height) / 2 + (y + 0.31) * scale) for y in (-0.86, -0.98)
-        ]
+        pupil, vane = page.pixel_of(0, -0.86), page.pixel_of(0, -0.98)
 
         # The pointer goes up to the vane and back to the pupil in one event.
         page.mouse("mousePressed", pupil)
@@ -214,7 +220,10 @@ def expect_the_lamp_to_be_let_go(profile, let_go):
         for place in [LEFT_FEATHER, RIGHT_FEATHER]:
             page.mouse("mouseMoved", place, button="none", buttons=buttons)
             time.sleep(1)
-        wait_until("the lamp to be lifted", lambda: page.cured_count() > 0, seconds=10)
+
+        # The count only catches up when a stroke ends, and this one cures nothing.
+        page.tap(WALL)
+        time.sleep(5)
         assert page.cured_count() == 1107, page.cured_count()
         page.tap(RIGHT_FEATHER)
         wait_until("the next click to cure", lambda: page.cured_count() > 1107)
@@ -222,6 +231,45 @@ def expect_the_lamp_to_be_let_go(profile, let_go):
 
 def a_mouse_with_no_button_down_has_no_lamp(profile):
     expect_the_lamp_to_be_let_go(profile, lambda page: 0)
+
+
+def nor_has_one_with_only_its_other_button_down(profile):
+    def swap_buttons(page):
+        page.mouse("mousePressed", BREAST, button="right", buttons=3)
+        page.mouse("mouseReleased", BREAST, buttons=2)
+        return 2
+
+    expect_the_lamp_to_be_let_go(profile, swap_buttons)
+
+
+def nor_has_one_that_was_let_go_in_another_tab(profile):
+    def look_away(page):
+        other = page.call("Target.createTarget", url="about:blank")
+        wait_until("the tab to be hidden", lambda: page.run("document.hidden"))
+        page.call("Target.closeTarget", **other)
+        page.call("Page.bringToFront")
+        wait_until("the tab to be shown", lambda: not page.run("document.hidden"))
+        return 0
+
+    expect_the_lamp_to_be_let_go(profile, look_away)
+
+
+def a_mouse_with_no_button_down_fills_nothing_and_leaves_the_sun(profile):
+    with page_with_lamp(profile) as page:
+        for key in "pg":
+            page.call("Input.dispatchKeyEvent", type="keyDown", key=key)
+        wait_until("Fill's choices", lambda: "All alike" in page.text())
+        time.sleep(1)
+        clock = page.clock()
+        bearing = (int(clock[:2]) + int(clock[3:]) / 60 - 12) * math.pi / 12
+        for place in [(0, 0.15), (1.16 * math.sin(bearing), -1.16 * math.cos(bearing))]:
+            page.mouse("mousePressed", page.pixel_of(*place))
+            time.sleep(1)
+            page.mouse("mouseMoved", page.pixel_of(0.6, -0.3), button="none")
+            time.sleep(2)
+            assert " filled" not in page.text() and page.clock() == clock, page.text()
+        page.tap(page.pixel_of(0, 0.15))
+        wait_until("the next click to fill", lambda: "7,161 filled" in page.text())
 
 
 def is_served():
@@ -235,6 +283,8 @@ with running(["stet", "run"], stdout=subprocess.DEVNULL):
         a_killed_browser_keeps_a_lamp_stroke, a_hung_tab_is_reported_and_nothing_is_saved_up,
         work_is_kept_once_the_quota_has_room, work_is_kept_once_the_lock_is_granted,
         a_fill_follows_moves_that_were_joined, a_mouse_with_no_button_down_has_no_lamp,
+        nor_has_one_with_only_its_other_button_down, nor_has_one_that_was_let_go_in_another_tab,
+        a_mouse_with_no_button_down_fills_nothing_and_leaves_the_sun,
     ]:
         with tempfile.TemporaryDirectory(ignore_cleanup_errors=True) as folder:
             test(folder)
