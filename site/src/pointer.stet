@@ -111,19 +111,48 @@ pub fn take_back() {
 }
 
 // The pointer may be let go while the person is looking at another tab.
-task call_off_when_hidden {
+task let_go_when_hidden {
   run while not tab.visible
 
-  call_off_fill()
+  keys.let_go()
+  let_go()
+  (@pointers, @is_moving_view) = (gestures.Pointers.new(), false)
 }
 
-fn drop_tool() {
+// Lets go of the tool or the light. What's been drawn is still made, unless it's a fill.
+fn let_go() {
   call_off_fill()
-  (@at, @waiting_press, @grip) = (none, none, none)
+  (@waiting_press, @grip) = (none, none)
   bench.ask(:lift)
 }
 
+fn drop_tool() {
+  let_go()
+  @at = none
+}
+
+// A mouse or a pen sends no `pointerup` if it's let go elsewhere, or while another button is down.
+fn notice_release(event: PointerEvent) {
+  if event.touch or (@grip?.id != event.id and not @is_moving_view) { return }
+  buttons = raw_event(event)?.buttons else return
+  if buttons & main_button == 0 and @grip is not none { let_go() }
+  if buttons == 0 { forget(event) }
+}
+
+// Its bit among the buttons that are down.
+const main_button = 1
+
+fn raw_event(event: PointerEvent) -> browser.PointerEvent? {
+  browser.event_of(event.handle)?.as<browser.PointerEvent>()
+}
+
+fn forget(event: PointerEvent) {
+  @pointers.cancel(event)
+  if @pointers.count() == 0 { @is_moving_view = false }
+}
+
 pub fn move(event: PointerEvent) {
+  notice_release(event)
   motion = @pointers.move(event)
   if @is_moving_view {
     if motion is some(seen) { move_view(seen, event) }
@@ -147,7 +176,7 @@ pub fn move(event: PointerEvent) {
 // A browser joins the moves that come between two frames, and a straight line in their place might
 // cross other panes. An older one doesn't say what it has joined.
 fn points_on_the_way(event: PointerEvent) -> List<Vec2> {
-  raw = browser.event_of(event.handle)?.as<browser.PointerEvent>() else return []
+  raw = raw_event(event) else return []
   joined = raw.get_coalesced_events() catch _ { return [] }
   (left, top) = (event.client_x - event.x, event.client_y - event.y)
   joined.map(part => {
@@ -166,9 +195,8 @@ pub fn lift(event: PointerEvent) {
 }
 
 pub fn cancel(event: PointerEvent) {
-  @pointers.cancel(event)
+  forget(event)
   drop_tool()
-  if @pointers.count() == 0 { @is_moving_view = false }
 }
 
 // A tool that's down stays with the pointer that has it.
