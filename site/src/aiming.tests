@@ -1,0 +1,136 @@
+// Fill's choices take room from the canvas. That mustn't move the glass from where the person is
+// aiming, or part a tool's ring from where it works.
+import shading { Vec2, vec2 }
+import test_tabs { BrowserTab, css, wait }
+import ./plane
+import ./viewer { cured_count, open_window, pixel_of, point_to, stored_flakes, tallies }
+
+with test_tabs
+
+const most_zoom = 12.0
+
+// The light is held at dawn, when the glass is dim enough for a ring to stand out.
+fn open_sized(width: Int, height: Int, tool: Str) -> BrowserTab {
+  tab = open_window()
+  tab.resize(width, height)
+  for label in [tool, "Hold the light still"] { tab.click(label) }
+  tab.type("Time of day", "270")
+  wait(100ms)
+  tab
+}
+
+fn middle_of(tab: BrowserTab) -> (F64, F64) { pixel_of(tab, 0, -0.31) }
+
+// How many pixels there are to the fan's radius.
+fn scale_of(tab: BrowserTab, zoom: F64) -> F64 {
+  (pixel_of(tab, 1, 0).0 - pixel_of(tab, 0, 0).0) * zoom
+}
+
+// From the whole view, zooms in and drags a place to the middle of the canvas.
+fn zoom_in_on(tab: BrowserTab, place: Vec2, zoom: F64) {
+  var reached = 1.0
+  while reached < zoom {
+    tab.click("Zoom in")
+    reached *= 2.0
+  }
+
+  // The pointer can't leave the window, so it takes several drags.
+  ((x, y), way) = (middle_of(tab), (vec2(0, -0.31) - place) * F32(scale_of(tab, zoom)))
+  drags = (way.length() / 100).to_int_clamped() + 1
+  tab.key_down("shift")
+  for _ in 0..drags {
+    tab.point_at(css("canvas"), x, y)
+    tab.pointer_down()
+    tab.point_at(css("canvas"), x + F64(way.x) / F64(drags), y + F64(way.y) / F64(drags))
+    tab.pointer_up()
+  }
+
+  tab.key_up("shift")
+}
+
+fn click(tab: BrowserTab) {
+  tab.pointer_down()
+  tab.pointer_up()
+  wait(300ms)
+}
+
+fn click_middle(tab: BrowserTab) {
+  point_to(tab, 0, -0.31)
+  click(tab)
+}
+
+// Whether a pale ring of this radius is drawn round a pixel, wherever it's on the canvas.
+fn has_ring(tab: BrowserTab, middle: (F64, F64), radius: F64) -> Bool {
+  viewer.show(tab)
+  box = tab.bounding_box(css("canvas"))
+  var looks = 0
+  for k in 0..8 {
+    heading = plane.heading(F32(k) * 0.785 + 0.3)
+    pixels = [-1.0, 0.0, 1.0].map(out => {
+      (middle.0 + F64(heading.x) * (radius + out), middle.1 + F64(heading.y) * (radius + out))
+    })
+
+    if not pixels.all(((x, y)) => 0.0 < x < box.width - 1.0 and 0.0 < y < box.height - 1.0) {
+      continue
+    }
+
+    colors = pixels.map(((x, y)) => tab.color_at(css("canvas"), x, y))
+    if not colors.any(color => min(color.r, min(color.g, color.b)) > 120) { return false }
+    looks += 1
+  }
+
+  looks >= 2
+}
+
+fn cured_points(tab: BrowserTab) -> List<Vec2> {
+  stored_flakes(tab).filter(flake => flake.is_cured).map(flake => plane.point_of(flake.spot))
+}
+
+test "on a phone, the pupil that's zoomed in on stays in the middle when Fill is picked and left" {
+  set_time_limit(15m)
+  tab = open_sized(390, 664, "Comb")
+  zoom_in_on(tab, vec2(0, -0.86), most_zoom)
+  tab.click("Fill")
+  click_middle(tab)
+  expect tallies(tab) == ["426 filled, 0 cured left"]
+
+  for label in ["Comb", "Lamp"] { tab.click(label) }
+  click_middle(tab)
+  expect cured_count(tab) > 800
+  expect cured_points(tab).all(point => (point - vec2(0, -0.86)).length() < 0.073)
+}
+
+test "going from Fill to Lamp with the mouse still, a click cures what's inside the ring" {
+  set_time_limit(15m)
+  tab = open_sized(1280, 720, "Fill")
+  (x, y) = pixel_of(tab, 0, 0.15)
+  point_to(tab, 0, 0.15)
+  click(tab)
+  tab.press("l")
+  expect has_ring(tab, (x, y), 0.07 * scale_of(tab, 1))
+  click(tab)
+  under_mouse = vec2(0, F32((y - pixel_of(tab, 0, 0).1) / scale_of(tab, 1)))
+  expect cured_count(tab) > 1000
+  expect cured_points(tab).all(point => (point - under_mouse).length() < 0.072)
+}
+
+test "going from Fill to Lamp with the keys at the canvas's edge, Space cures what's inside the ring" {
+  set_time_limit(15m)
+  tab = open_sized(1280, 720, "Fill")
+  while tab.is_enabled("Zoom in") { tab.click("Zoom in") }
+  tab.focus(css("canvas"))
+  tab.key_down("left")
+  wait(14s)
+  tab.key_up("left")
+  tab.press("l")
+  edge = (0.5, middle_of(tab).1)
+  expect has_ring(tab, edge, 0.07 * scale_of(tab, most_zoom))
+  tab.press("space")
+  wait(300ms)
+  cured = cured_count(tab)
+
+  // A click in the ring's middle finds next to nothing left to cure.
+  tab.point_at(css("canvas"), edge.0, edge.1)
+  click(tab)
+  expect cured > 500 and cured_count(tab) - cured < 10
+}
