@@ -1,8 +1,10 @@
 // Fill's choices take room from the canvas. That mustn't move the glass from where the person is
 // aiming, or part a tool's ring from where it works.
+import random
 import shading { Vec2, vec2 }
 import test_tabs { BrowserTab, css, wait }
 import ./plane
+import ./touch { Tool }
 import ./viewer { cured_count, open_window, pixel_of, point_to, stored_flakes, tallies }
 
 with test_tabs
@@ -36,7 +38,7 @@ fn zoom_in_on(tab: BrowserTab, place: Vec2, zoom: F64) {
 
   // The pointer can't leave the window, so it takes several drags.
   ((x, y), way) = (middle_of(tab), (vec2(0, -0.31) - place) * F32(scale_of(tab, zoom)))
-  drags = (way.length() / 100).to_int_clamped() + 1
+  drags = (way.length() / F32(min(x, y) - 10.0)).to_int_clamped() + 1
   tab.key_down("shift")
   for _ in 0..drags {
     tab.point_at(css("canvas"), x, y)
@@ -65,7 +67,8 @@ fn has_ring(tab: BrowserTab, middle: (F64, F64), radius: F64) -> Bool {
   box = tab.bounding_box(css("canvas"))
   var looks = 0
   for k in 0..8 {
-    heading = plane.heading(F32(k) * 0.785 + 0.3)
+    // At this hour the comb's arrow lies between two of these.
+    heading = plane.heading(F32(k) * 0.785)
     pixels = [-1.0, 0.0, 1.0].map(out => {
       (middle.0 + F64(heading.x) * (radius + out), middle.1 + F64(heading.y) * (radius + out))
     })
@@ -133,4 +136,75 @@ test "going from Fill to Lamp with the keys at the canvas's edge, Space cures wh
   tab.point_at(css("canvas"), edge.0, edge.1)
   click(tab)
   expect cured > 500 and cured_count(tab) - cured < 10
+}
+
+fn mean_of(points: [Vec2]) -> Vec2 {
+  vec2(points.sum(point => point.x), points.sum(point => point.y)) / F32(points.size)
+}
+
+test "at any zoom, on any screen, the middle stays on the same place as Fill is picked or left" {
+  set_time_limit(15m)
+  (width, height) = each((390, 664), (844, 390), (1280, 720))
+  tab = open_sized(width, height, "Lamp")
+  tab.type("Tool size", "0.3")
+  var rng = random.new(width), pupils = List<Vec2>()
+  for is_picked in [true, false, true, false] {
+    // The outer feathers are 15 degrees apart, and each round takes one from its own three.
+    degrees = (pupils.size * 3 + rng.below(3) - 6) * 15
+    pupil = plane.heading(F32(degrees).to_radians()) * 0.845
+    tab.click(if is_picked { "Lamp" } else { "Fill" })
+    zoom_in_on(tab, pupil, [4.0, 8.0, most_zoom][rng.below(3)])
+    if is_picked {
+      tab.click("Fill")
+      click_middle(tab)
+      expect (degrees, tallies(tab)[0].starts_with("4")) == (degrees, true)
+    }
+
+    tab.click("Lamp")
+    click_middle(tab)
+    tab.click("Show all")
+    pupils.push(pupil)
+  }
+
+  cured = cured_points(tab)
+  for pupil in pupils {
+    spot = cured.filter(point => (point - pupil).length() < 0.1)
+    expect spot.size > 50 and (mean_of(spot) - pupil).length() < 0.005
+  }
+}
+
+// What can move the glass, or the canvas, under a mouse that's still.
+type Upset = leaving_fill | zoom_button | resize | canvas_grows | view_drag
+
+test "whatever moves the glass under a still mouse, each tool's ring is round the mouse" {
+  set_time_limit(15m)
+  tab = open_sized(720, 480, "Comb")
+  for tool in [Tool.comb, :magnet, :lamp] {
+    key = tool.name.first_bytes(1)
+    tab.press(key)
+
+    // The last of Fill's choices cover this much of the canvas, and the pool is dark.
+    foot = tab.bounding_box(css("canvas")).height - 10.0
+    for upset in Upset.all {
+      (x, y) = if upset == :canvas_grows { (200.0, foot) } else { (200.0, 280.0) }
+      if upset is :leaving_fill | :canvas_grows { tab.press("g") }
+      tab.point_at(css("main"), x, y)
+      wait(100ms)
+      match upset {
+        :leaving_fill | :canvas_grows => tab.press(key)
+        :zoom_button => tab.press_in("Zoom in", "enter")
+        :resize => tab.resize(600, 480)
+        :view_drag => {
+          tab.key_down("shift")
+          click(tab)
+          tab.key_up("shift")
+        }
+      }
+
+      radius = F64(tool.reach) * scale_of(tab, if upset == :zoom_button { 2 } else { 1 })
+      expect (tool, upset, has_ring(tab, (x, y), radius)) == (tool, upset, true)
+      if upset == :zoom_button { tab.click("Show all") }
+      tab.resize(720, 480)
+    }
+  }
 }
