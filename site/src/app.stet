@@ -297,6 +297,7 @@ view Page() {
         on.pointermove={pointer.move(event)}
         on.pointerup={pointer.lift(event)}
         on.pointercancel={pointer.cancel(event)}
+        on.pointerenter={pointer.enter(event)}
         on.pointerleave={pointer.leave()}
         on.wheel={pointer.turn_wheel(event)}
         on.keydown={keys.press(event)}

@@ -4,14 +4,19 @@ import page
 import shading { Vec2, vec2 }
 import tab
 import extra/gestures { Motion }
-import extra/zoomable/zoom { Extent, Zoom }
+import extra/zoomable/zoom { Extent }
 import ./bench
 import ./keys
-import ./view { View }
+import ./view { Framing, View }
 
 // Where the pointer is, while it's over the canvas.
 pub var at: Vec2? = none
-pub var zoom = Zoom.new()
+
+var framing = Framing {}
+pub live zoom = @framing.zoom
+
+// The size of a CSS pixel, in the plane's units.
+pub live pixel = @framing.view().pixel
 
 var pointers = gestures.Pointers.new()
 
@@ -32,14 +37,14 @@ var last_event: PointerEvent? = none
 
 pub live is_down = @grip is not none
 
-// The size of a CSS pixel, in the plane's units.
-pub live pixel = view_of(@last_event else PointerEvent {}).pixel
-
 // Where a press would be made now, or none if one has been and isn't over.
 pub live would_press = if @grip is none { @at } else { @waiting_press }
 
-pub fn view_of(event: PointerEvent) -> View {
-  View(event.width.to_int_clamped(), event.height.to_int_clamped(), @zoom)
+// An event may come between a change in the canvas's size and the next frame.
+pub fn view_of(event: PointerEvent) -> View { framing_for(event.width, event.height).view() }
+
+fn framing_for(width: F64, height: F64) -> Framing {
+  @framing.resized(width.to_int_clamped(), height.to_int_clamped())
 }
 
 fn point_of(event: PointerEvent) -> Vec2 {
@@ -49,12 +54,15 @@ fn point_of(event: PointerEvent) -> Vec2 {
 
 fn go_to(event: PointerEvent) { (@at, @last_event) = (point_of(event), event) }
 
-// Picking Fill resizes the canvas, and moves the glass under a mouse that sends no event. What's
-// outlined has to be what its press would fill. The keys keep their place on the glass instead.
+// A zoom or a resize, as when Fill is picked or left, moves the glass under a mouse that sends no
+// event. The ring and the outline have to show where its press would work. The keys keep their
+// place on the glass instead, for as long as that's on the canvas.
 pub fn follow_glass() {
-  if bench.kit.tool != :fill or @at is none or @grip is not none { return }
-  if @last_event is some(event) and event.id != keys.id and page.rect("canvas") is some(box) {
-    @at = point_of(PointerEvent { ..event, width: box.width, height: box.height })
+  box = page.rect("canvas") else return
+  @framing = framing_for(box.width, box.height)
+  if @grip is none and @at is some(at) and @last_event is some(last) {
+    event = PointerEvent { ..last, width: box.width, height: box.height }
+    @at = view_of(event).nearest_to(if event.id == keys.id { at } else { point_of(event) })
   }
 }
 
@@ -79,7 +87,7 @@ pub fn press(event: PointerEvent) {
 
   go_to(event)
   (@waiting_press, @grip) = (point_of(event), grip_of(event))
-  bench.ask(:land(point_of(event), @pixel))
+  bench.ask(:land(point_of(event), view_of(event).pixel))
   if event.touch { linger() } else { put_tool_down() }
 }
 
@@ -186,7 +194,11 @@ fn points_on_the_way(event: PointerEvent) -> List<Vec2> {
 
 pub fn lift(event: PointerEvent) {
   @pointers.lift(event)
-  if @pointers.count() == 0 { @is_moving_view = false }
+  if @is_moving_view and @pointers.count() == 0 {
+    @is_moving_view = false
+    enter(event)
+  }
+
   if @grip?.id != event.id { return }
   if @grip?.has_slipped(event) == true { call_off_fill() }
   @grip = none
@@ -199,9 +211,14 @@ pub fn cancel(event: PointerEvent) {
   drop_tool()
 }
 
-// A tool that's down stays with the pointer that has it.
+// The canvas may grow to reach a mouse that's still.
+pub fn enter(event: PointerEvent) {
+  if @at is none and not @is_moving_view { go_to(event) }
+}
+
+// A tool that's down stays with the pointer that has it, and one that the keys aim stays with them.
 pub fn leave() {
-  if @grip is none { @at = none }
+  if @grip is none and @last_event?.id != keys.id { @at = none }
 }
 
 // ## The view
@@ -213,8 +230,9 @@ pub fn zoom_by(factor: F64) { follow(Motion { x: 0.5, y: 0.5, scale: factor }, 1
 fn move_view(motion: Motion, event: PointerEvent) { follow(motion, event.width, event.height) }
 
 fn follow(motion: Motion, width: F64, height: F64) {
+  follow_glass()
   before = @zoom
-  @zoom.follow(motion, Extent(width, width), Extent(height, height), most_zoom)
+  @framing.zoom.follow(motion, Extent(width, width), Extent(height, height), most_zoom)
   if @zoom != before { call_off_fill() }
 }
 

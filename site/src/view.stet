@@ -17,6 +17,21 @@ pub fn View.new(width: Int, height: Int, zoom: Zoom = Zoom.new()) -> View {
   View { camera: Camera2d { top_left: center - size / 2, size }, pixel: size.y / pixels.y }
 }
 
+// A zoom, and the size of the canvas that it's for. It has its middle as a share of all that the
+// canvas can show, which is another place on a canvas of another shape.
+pub data Framing { width: Int = 1, height: Int = 1, zoom: Zoom = Zoom.new() }
+
+pub fn Framing.view(self) -> View { View(@width, @height, @zoom) }
+
+// Keeps the same place in the middle, as far as the view's edges allow.
+pub fn Framing.resized(self, width: Int, height: Int) -> Framing {
+  if (width, height) == (@width, @height) { return self }
+  wanted = View(width, height).uv_of(@view().point_at(vec2(0.5, 0.5)))
+  margin = 0.5 / @zoom.scale
+  (x, y) = (F64(wanted.x).clamp(margin, 1.0 - margin), F64(wanted.y).clamp(margin, 1.0 - margin))
+  Framing { width, height, zoom: Zoom.new(scale: @zoom.scale, x: x, y: y) }
+}
+
 // `uv` runs from (0, 0) to (1, 1) across the canvas.
 pub fn View.point_at(self, uv: Vec2) -> Vec2 { @camera.top_left + uv * @camera.size }
 
@@ -42,4 +57,16 @@ test "the whole fan fits a canvas of any shape" {
   view = View(width, height)
   expect view.uv_of(vec2(-1, -1)).x > 0 and view.uv_of(vec2(-1, -1)).y > 0
   expect view.uv_of(vec2(1, 0.5)).x < 1 and view.uv_of(vec2(1, 0.5)).y < 1
+}
+
+test "a canvas that changes shape keeps its middle, unless it would then show what's beyond the edge" {
+  wide = Framing { width: 1600, height: 400, zoom: Zoom.new(scale: 4.0, x: 0.6, y: 0.2) }
+  expect (wide.view().point_at(vec2(0.5, 0.5)) - vec2(0.768, -0.886)).length() < 0.0001
+  expect (wide.resized(800, 600).view().point_at(vec2(0.5, 0.5)) - vec2(0.768, -0.886)).length()
+    < 0.0001
+
+  far_left = Framing { ..wide, zoom: Zoom.new(scale: 4.0, x: 0.125, y: 0.5) }
+  expect (far_left.resized(800, 600).view().point_at(vec2(0, 0.5)) - vec2(-1.28, -0.31)).length()
+    < 0.0001
+  expect Framing {}.resized(800, 600).zoom == Zoom.new()
 }
