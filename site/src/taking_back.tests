@@ -9,6 +9,7 @@ import ./viewer {
 with test_tabs
 
 const pupil = (0.0, -0.86)
+const vane = (0.0, -0.98)
 const breast = (0.0, 0.15)
 
 // Presses these keys, and returns what the page then says.
@@ -64,6 +65,37 @@ test "Command+Z goes back one fill, and no further" {
   expect red.count(is_red) == 7161 and stored_flakes(tab).count(is_blue) == 7161
   expect press(tab, "meta+z") == ["7,161 put back, 0 cured left"] and stored_flakes(tab) == red
   expect press(tab, "meta+z") == ["7,161 put back, 0 cured left"] and stored_flakes(tab) == red
+  expect_nothing_to_take_back(tab)
+}
+
+test "a double click is taken back as one fill, however long there is between its clicks" {
+  set_time_limit(15m)
+  tab = open_with_fill()
+  tab.click("All alike")
+  for (keeps_combing, pause) in [(true, 0s), (true, 10s), (false, 0s)] {
+    if not keeps_combing { tab.click("Keep the combing") }
+    point_to(tab, vane.0, vane.1)
+    if pause == 0s {
+      tab.double_click(css("canvas"))
+      wait(300ms)
+    } else {
+      drag_through(tab, [vane])
+      viewer.idle([tab], pause)
+      drag_through(tab, [vane])
+    }
+
+    expect tallies(tab) == ["59,169 filled, 0 cured left"]
+    expect press(tab, "ctrl+z") == ["59,169 put back, 0 cured left"]
+    expect stored_flakes(tab) == poured() and tab.is_disabled("Take back")
+  }
+}
+
+test "a fill that changes nothing leaves nothing to take back, though it says how many it filled" {
+  set_time_limit(15m)
+  tab = open_with_fill()
+  drag_through(tab, [breast])
+  reload(tab)
+  expect fill(tab, [breast]) == ["7,161 filled, 0 cured left"]
   expect_nothing_to_take_back(tab)
 }
 
