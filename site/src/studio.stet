@@ -73,9 +73,9 @@ pub fn Studio.fill(edit self, fill: Fill) {
   if await @glaze.has_wet_flakes(fill.marks) { @last_fill = past }
 }
 
-// A fill becomes the last one, unless it has filled nothing.
+// A fill becomes the last one, unless it has left every flake exactly as it was.
 pub spec fn notes_fill(before: Studio, after: Studio, fill: Fill) -> Bool {
-  if before.glaze.would_fill_any(fill.marks) {
+  if after.glaze.flakes.items() != before.glaze.flakes.items() {
     after.last_fill is some(past)
       and past.is_of(before.glaze, fill.marks, fill.recipe.keeps_combing)
   } else {
@@ -98,9 +98,9 @@ pub fn Studio.take_back(edit self) {
   @glaze.take_back(past)
 }
 
-// Taking back a fill straight away leaves the peacock exactly as it was.
+// Taking back a fill that changed anything, straight away, leaves the peacock exactly as it was.
 pub proof fn comes_back(before: Studio, fill: Fill, filled: Studio, after: Studio) {
-  require before.glaze.would_fill_any(fill.marks)
+  require filled.glaze.flakes.items() != before.glaze.flakes.items()
   require keeps_every_count(before.glaze, filled.glaze) and notes_fill(before, filled, fill)
   require only_fills(before.glaze, filled.glaze, fill.marks, fill.recipe.keeps_combing)
   require keeps_every_count(filled.glaze, after.glaze)

@@ -367,14 +367,12 @@ fn ask_for(edit world: World, deed: Deed) {
 data Model { replaced: Map<Int, Flake> = Map(), keeps_combing: Bool = true }
 
 fn Model.note_fill(edit self, flakes: [Flake], target: Target, keeps_combing: Bool) {
-  var replaced = Map<Int, Flake>()
+  (@replaced, @keeps_combing) = (Map(), keeps_combing)
   for k, flake in flakes {
     home = peacock.place_at(peacock.cell_center(flake.spot.cell()))
     is_marked = home.outline() == peacock.place_at(target.at).outline()
-    if is_marked and not flake.is_cured { replaced[k] = flake }
+    if is_marked and not flake.is_cured { @replaced[k] = flake }
   }
-
-  if replaced.size > 0 { (@replaced, @keeps_combing) = (replaced, keeps_combing) }
 }
 
 fn Model.take_back(edit self, edit flakes: [Flake]) {
@@ -395,12 +393,15 @@ fn expect_as_modeled(deeds: [Deed]) {
     }
 
     var flakes = flakes_of(patient)
-    if deed is :fill(target, _, keeps_combing) { model.note_fill(flakes, target, keeps_combing) }
     if deed is :take_back { model.take_back(edit flakes) }
     ask_for(edit hasty, deed)
     ask_for(edit patient, deed)
     finish(edit patient)
     if deed is :take_back { expect flakes_of(patient) == flakes }
+    if deed is :fill(target, _, keeps_combing) and flakes_of(patient) != flakes {
+      model.note_fill(flakes, target, keeps_combing)
+    }
+
     flakes = flakes_of(patient)
     expect patient.can_take_back() == model.replaced.any((k, _) => not flakes[k].is_cured)
   }
@@ -422,4 +423,21 @@ test "a fill that's cured whole doesn't give way to the one before, and an empty
   expect_as_modeled([body, pupil, :cure(:pupil), :comb(:body), :take_back, :comb(:body)])
   expect_as_modeled([:cure(:pupil), body, pupil, :comb(:body), :take_back, :take_back])
   expect_as_modeled([:cure(:pupil), pupil, :comb(:body), :take_back, :comb(:body)])
+}
+
+test "a fill that changes one flake counts, and one that changes none gives way to the one before" {
+  var world = new_world()
+  tap(edit world, breast, red_fill)
+  finish(edit world)
+  red = flakes_of(world)
+  var all_but_one = copy red
+  odd = red.find_where(flake => flake.color & 0xff_ff00 == 0) else panic("none is red")
+  all_but_one[odd].color = 0xffff_ffff
+  world.start_over(Studio(peacock.panes(), all_but_one))
+  for _ in 0..2 { tap(edit world, breast, red_fill) }
+  finish(edit world)
+  expect flakes_of(world) == red
+  world.obey(:take_back)
+  finish(edit world)
+  expect flakes_of(world) == all_but_one
 }
