@@ -104,6 +104,16 @@ pub fn Glaze.has_wet_flakes(self, marks: Marks) -> Bool {
   (await are_wet.read()).has(true)
 }
 
+// This fetches a flag for each flake too.
+pub fn Glaze.differs_from(self, others: gpu.Buffer<Flake>) -> Bool {
+  require others.size == @flakes.size
+  claim result == (@flakes.items() != others.items())
+
+  var changes = gpu.Buffer.filled(@flakes.size, false)
+  changes.each((k, edit differs) => { differs = @flakes.items()[k] != others.items()[k] })
+  (await changes.read()).has(true)
+}
+
 pub spec fn Glaze.has_every_share(self) -> Bool {
   pour.has_every_share(@flakes.items(), @panes.items())
 }

@@ -70,7 +70,7 @@ pub fn Studio.fill(edit self, fill: Fill) {
   fresh.each((k, edit offered) => { offered = recipe.fresh_for(@glaze.flakes.items()[k]) })
   past = PastFill { found: @glaze.flakes, marks: fill.marks, keeps_combing: recipe.keeps_combing }
   @glaze.fill(fill.marks, fresh, recipe.keeps_combing)
-  if await @glaze.has_wet_flakes(fill.marks) { @last_fill = past }
+  if await @glaze.differs_from(past.found) { @last_fill = past }
 }
 
 // A fill becomes the last one, unless it has left every flake exactly as it was.

@@ -366,12 +366,22 @@ fn ask_for(edit world: World, deed: Deed) {
 // The ticket's rules, flake by flake. `replaced` has the last fill's flakes as it found them.
 data Model { replaced: Map<Int, Flake> = Map(), keeps_combing: Bool = true }
 
-fn Model.note_fill(edit self, flakes: [Flake], target: Target, keeps_combing: Bool) {
-  (@replaced, @keeps_combing) = (Map(), keeps_combing)
+fn Model.note_fill(
+  edit self,
+  flakes: [Flake],
+  filled: [Flake],
+  target: Target,
+  keeps_combing: Bool,
+) {
+  var replaced = Map<Int, Flake>()
   for k, flake in flakes {
     home = peacock.place_at(peacock.cell_center(flake.spot.cell()))
     is_marked = home.outline() == peacock.place_at(target.at).outline()
-    if is_marked and not flake.is_cured { @replaced[k] = flake }
+    if is_marked and not flake.is_cured { replaced[k] = flake }
+  }
+
+  if replaced.any((k, flake) => filled[k] != flake) {
+    (@replaced, @keeps_combing) = (replaced, keeps_combing)
   }
 }
 
@@ -398,8 +408,8 @@ fn expect_as_modeled(deeds: [Deed]) {
     ask_for(edit patient, deed)
     finish(edit patient)
     if deed is :take_back { expect flakes_of(patient) == flakes }
-    if deed is :fill(target, _, keeps_combing) and flakes_of(patient) != flakes {
-      model.note_fill(flakes, target, keeps_combing)
+    if deed is :fill(target, _, keeps_combing) {
+      model.note_fill(flakes, flakes_of(patient), target, keeps_combing)
     }
 
     flakes = flakes_of(patient)
