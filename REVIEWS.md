@@ -1,5 +1,7 @@
 # Reviews
 
+Bugs 1 to 3 of the first review are fixed, with its double click that defeats Take back and the second half of its bug 4. So are bugs 1 and 3 of the second. README.md has the rest among its limits.
+
 ## 2027-01-09, after Take back (a43df1b)
 
 I read the code and its claims, and tried the page in test tabs and in a real Chromium, with a GPU drawn in software. I tried doing things twice, keys behind dialogs, two mouse buttons, fingers on a moving light, small screens, full storage, a failed read, a copy cut short and a killed browser. I also made 180 random moves in two tabs: all four tools, Ctrl+Z, reloads, hiding and lost GPUs. In the stored copies, no pane's count and no cured flake ever changed. Taking back 59,169 flakes after a drag of the sun was exact.
