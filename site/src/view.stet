@@ -17,21 +17,6 @@ pub fn View.new(width: Int, height: Int, zoom: Zoom = Zoom.new()) -> View {
   View { camera: Camera2d { top_left: center - size / 2, size }, pixel: size.y / pixels.y }
 }
 
-// A zoom, and the size of the canvas that it's for. It has its middle as a share of all that the
-// canvas can show, which is another place on a canvas of another shape.
-pub data Framing { width: Int = 1, height: Int = 1, zoom: Zoom = Zoom.new() }
-
-pub fn Framing.view(self) -> View { View(@width, @height, @zoom) }
-
-// Keeps the same place in the middle, as far as the view's edges allow.
-pub fn Framing.resized(self, width: Int, height: Int) -> Framing {
-  if (width, height) == (@width, @height) { return self }
-  wanted = View(width, height).uv_of(@view().point_at(vec2(0.5, 0.5)))
-  margin = 0.5 / @zoom.scale
-  (x, y) = (F64(wanted.x).clamp(margin, 1.0 - margin), F64(wanted.y).clamp(margin, 1.0 - margin))
-  Framing { width, height, zoom: Zoom.new(scale: @zoom.scale, x: x, y: y) }
-}
-
 // `uv` runs from (0, 0) to (1, 1) across the canvas.
 pub fn View.point_at(self, uv: Vec2) -> Vec2 { @camera.top_left + uv * @camera.size }
 
@@ -51,6 +36,21 @@ pub fn View.room_ahead(self, point: Vec2, heading: Vec2) -> F32 {
 
 // How much of a pixel a shape covers, when the pixel's center is this far inside it.
 pub fn View.coverage(self, inside: F32) -> F32 { saturate(inside / @pixel + 0.5) }
+
+// A zoom, and the size of the canvas that it's for. A zoom has its middle as a share of all that
+// the canvas can show, which is another place on a canvas of another shape.
+pub data Framing { width: Int = 1, height: Int = 1, zoom: Zoom = Zoom.new() }
+
+pub fn Framing.view(self) -> View { View(@width, @height, @zoom) }
+
+// Keeps the same place in the middle, as far as the view's edges allow.
+pub fn Framing.resized(self, width: Int, height: Int) -> Framing {
+  if (width, height) == (@width, @height) { return self }
+  wanted = View(width, height).uv_of(@view().point_at(vec2(0.5, 0.5)))
+  margin = 0.5 / @zoom.scale
+  (x, y) = (F64(wanted.x).clamp(margin, 1.0 - margin), F64(wanted.y).clamp(margin, 1.0 - margin))
+  Framing { width, height, zoom: Zoom.new(scale: @zoom.scale, x: x, y: y) }
+}
 
 test "the whole fan fits a canvas of any shape" {
   (width, height) = each((1600, 700), (390, 800))
