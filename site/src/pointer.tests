@@ -300,7 +300,8 @@ test "a drag from beside the sun fills nothing, and nor does one of the sun, or 
   tab.click("Hold the light still")
   tab.type("Time of day", "720")
   wait(100ms)
-  drag_through(tab, [(0.11, -1.125), (0.0, 0.15)])
+  scale = pixel_of(tab, 1, 0).0 - pixel_of(tab, 0, 0).0
+  drag_through(tab, [(32.0 / scale, -1.125), (0.0, 0.15)])
   expect tab.texts(css("time")) == ["12:00"]
   drag_through(tab, [(0.0, -1.125), (0.0, 0.15)])
   expect tab.texts(css("time")) == ["00:00"]
