@@ -1,5 +1,6 @@
 import extra/zoomable/zoom { Zoom }
 import ./hand { CombSize, Minute }
+import ./places { breast, leftmost_eye }
 import ./sky
 
 type Hundredths = Int where 0 <= it <= 100
@@ -15,7 +16,7 @@ test "the arrow is at the rim, and goes round it with the clock" {
     (18, vec2(1, 0)),
     (0, vec2(0, 1)),
   )
-  place = each(vec2(-0.858, 0), vec2(0, 0.15), vec2(0.743, -0.429))
+  place = each(leftmost_eye, breast, vec2(0.743, -0.429))
   arrow = on_rim(comb_at(place), sky.bearing_at(hour * 60), View(720, 400)) else panic("no arrow")
   expect (arrow.heading - way).length() < 0.001
   expect plane.offset_from_line(place + way * 0.085, arrow.at - way * (arrow.length / 2), arrow.at)

@@ -1,13 +1,12 @@
 import shading { rgb, vec2 }
 import test_tabs { BrowserTab, TestColor, css, wait }
+import ./hand { flakes_of, new_studio, poured }
 import ./marks { Marks }
-import ./pour
+import ./places { breast, top_pupil }
 import ./recipe { Fill, Recipe }
 import ./studio { Studio }
 import ./touch { Touch }
 import ./viewer { drag_through, open_with_fill, pixel_of, show }
-
-const pupil = vec2(0, -0.86)
 
 // Points all over the glass that shows, with the slivers and the gaps by the wires that no flake
 // lies in.
@@ -30,16 +29,16 @@ fn cure_at(edit studio: Studio, point: Vec2) {
 
 fn glass_colors(studio: Studio, points: [Vec2]) -> List<Rgb> {
   panes = peacock.panes()
-  backing = Backing(studio.glaze.flakes.items(), panes)
+  backing = Backing(flakes_of(studio), panes)
   points.map(point => backing.color_at(peacock.place_at(point), point, panes))
 }
 
 test "the glass is as painted however the flakes are smeared, and again after a Painted fill" {
   set_time_limit(2m)
-  (panes, points) = (peacock.panes(), glass_points())
-  var studio = Studio(panes, pour.flakes(panes, :display))
+  points = glass_points()
+  var studio = new_studio()
   for _ in 0..10 {
-    studio.step(Touch { tool: :comb, from: pupil, to: vec2(0, -0.5), radius: 0.2 })
+    studio.step(Touch { tool: :comb, from: top_pupil, to: vec2(0, -0.5), radius: 0.2 })
   }
 
   painted = points.map(point => colors.at(peacock.place_at(point), point))
@@ -50,16 +49,16 @@ test "the glass is as painted however the flakes are smeared, and again after a 
 
 test "the glass has a fill's color everywhere but behind what was cured, which stays as it was" {
   set_time_limit(2m)
-  (panes, points, breast) = (peacock.panes(), glass_points(), vec2(0, 0.15))
-  var studio = Studio(panes, pour.flakes(panes, :display))
-  cure_at(edit studio, pupil)
+  points = glass_points()
+  var studio = new_studio()
+  cure_at(edit studio, top_pupil)
   fill_all(edit studio, rgb(1, 0, 0))
   cure_at(edit studio, breast)
   before = glass_colors(studio, points)
   fill_all(edit studio, rgb(0, 0, 1))
   for k, color in glass_colors(studio, points) {
     point = points[k]
-    (to_pupil, to_breast) = ((point - pupil).length(), (point - breast).length())
+    (to_pupil, to_breast) = ((point - top_pupil).length(), (point - breast).length())
     if to_pupil < 0.064 { expect color == colors.at(peacock.place_at(point), point) }
     if to_breast < 0.064 { expect color == before[k] and color.r > 0.6 and color.b == 0 }
     if min(to_pupil, to_breast) > 0.078 { expect color.r == 0 and color.g == 0 and color.b > 0.6 }
@@ -134,6 +133,6 @@ test "once every vane is taken back, no red shows between their flakes" with tes
   tab.press("ctrl+z")
   wait(300ms)
   expect viewer.tallies(tab) == ["59,169 put back, 0 cured left"]
-  expect viewer.stored_flakes(tab) == viewer.poured()
+  expect viewer.stored_flakes(tab) == poured()
   expect colors_around(tab, 0, -0.98, 3).all(color => color.g > color.r)
 }

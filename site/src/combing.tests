@@ -1,12 +1,11 @@
 import shading { vec2 }
 import ./hand {
-  Anywhere, CombSize, Minute, Pace, flakes_near, minutes_apart, point_of, shine, world_around,
+  Anywhere, CombSize, Minute, Pace, brightest_minute, flakes_near, flakes_of, minutes_apart,
+  point_of, shine, world_around,
 }
+import ./places { breast, leftmost_eye }
 import ./stroke { Kit }
 import ./world { World }
-
-const breast = vec2(0, 0.15)
-const leftmost_eye = vec2(-0.858, 0)
 
 // Strokes through these places, and gives each hour that's named on the way.
 fn hours_named(edit world: World, places: [Vec2], kit: Kit = Kit {}, pace: Pace = 10) -> List<Int> {
@@ -75,9 +74,9 @@ test "the hour that's named is when the flakes in the comb's wake are brightest"
   stroking = Stroking { ..drawn, last: Line { ..drawn.last, length: drawn.last.length / 2 + 20 } }
   (wake, radius) = (point_of(place), stroking.kit().radius())
   (named, world) = stroking.ending_at(wake + Line { ..drawn.last, length: 6 }.offset(radius))
-  flakes = flakes_near(world, wake, radius * 0.6)
+  flakes = flakes_near(flakes_of(world.studio), wake, radius * 0.6)
   limit = if flakes.size < 100 { 30 } else { 20 }
-  expect minutes_apart(named, hand.brightest_minute(flakes)) <= limit
+  expect minutes_apart(named, brightest_minute(flakes)) <= limit
 }
 
 // This goes the way of 00:15, and the flow along the wing's lead then turns its flakes earlier
@@ -88,7 +87,10 @@ test "a stroke that's halfway between two ticks names the one that its flakes ar
   (wake, radius) = (point_of(22_497), stroking.kit().radius())
   (named, world) = stroking.ending_at(wake + Line { way: 15, length: 6 }.offset(radius))
   expect named == 10
-  expect minutes_apart(named, hand.brightest_minute(flakes_near(world, wake, radius * 0.6))) <= 20
+  expect minutes_apart(
+    named,
+    brightest_minute(flakes_near(flakes_of(world.studio), wake, radius * 0.6)),
+  ) <= 20
 }
 
 // A nudge or a sharp turn can leave the flakes facing several ways, and about as bright at hours
@@ -99,8 +101,8 @@ test "after any stroke, the flakes under the comb are near their brightest at th
 ) {
   set_time_limit(10m)
   (named, world) = stroking.ending_at(point_of(place))
-  flakes = flakes_near(world, point_of(place), stroking.kit().radius() * 0.64)
-  expect shine(flakes, named) * 100 >= shine(flakes, hand.brightest_minute(flakes)) * 90
+  flakes = flakes_near(flakes_of(world.studio), point_of(place), stroking.kit().radius() * 0.64)
+  expect shine(flakes, named) * 100 >= shine(flakes, brightest_minute(flakes)) * 90
 }
 
 test "a nudge names the hour that it has brought the flakes to, and not its own" {
@@ -110,14 +112,15 @@ test "a nudge names the hour that it has brought the flakes to, and not its own"
   // This brings them halfway from noon to dusk.
   named = hours_named(edit world, [breast, breast + vec2(0.013, 0)]).last() else panic("no hour")
   expect minutes_apart(named, 15 * 60) <= 20
-  expect minutes_apart(named, hand.brightest_minute(flakes_near(world, breast, 0.03))) <= 20
+  expect minutes_apart(named, brightest_minute(flakes_near(flakes_of(world.studio), breast, 0.03)))
+    <= 20
 }
 
 test "a press that doesn't move names no hour, and changes no flake" {
   var world = world_around(breast)
-  before = flakes_near(world, breast, 1)
+  before = flakes_near(flakes_of(world.studio), breast, 1)
   expect hours_named(edit world, [breast, breast]) == []
-  expect flakes_near(world, breast, 1) == before
+  expect flakes_near(flakes_of(world.studio), breast, 1) == before
 }
 
 test "the magnet and the lamp name no hour" {

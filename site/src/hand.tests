@@ -1,7 +1,8 @@
-// Helpers for the tests that draw strokes of the comb, and look at the flakes afterward.
+// Helpers for the tests that work the glaze with no page, and for any that look at flakes.
 import shading { Vec2 }
 import ./flake { Flake }
 import ./mirror
+import ./patterns { Pattern }
 import ./peacock
 import ./plane
 import ./pour
@@ -20,23 +21,38 @@ pub type CombSize = Int where 3 <= it <= 25
 // How many steps a hand takes over a straight line.
 pub type Pace = Int where 1 <= it <= 40
 
-pub fn point_of(place: Anywhere) -> Vec2 {
-  plane.point_of(pour.flakes(peacock.panes(), :display)[place].spot)
+pub fn point_of(place: Anywhere) -> Vec2 { plane.point_of(poured()[place].spot) }
+
+// The flakes of a new peacock.
+pub fn poured(pattern: Pattern = :display) -> List<Flake> { pour.flakes(peacock.panes(), pattern) }
+
+pub fn new_studio(pattern: Pattern = :display) -> Studio {
+  Studio(peacock.panes(), poured(pattern: pattern))
 }
 
-fn is_near(flake: Flake, point: Vec2, radius: F32) -> Bool {
+pub fn flakes_of(studio: Studio) -> List<Flake> { studio.glaze.flakes.items() }
+
+pub fn is_near(flake: Flake, point: Vec2, radius: F32) -> Bool {
   (plane.point_of(flake.spot) - point).length() < radius
 }
 
 // This has only the flakes near a point, which is much quicker.
 pub fn world_around(point: Vec2, radius: F32 = 0.2) -> World {
-  panes = peacock.panes()
-  nearby = pour.flakes(panes, :display).filter(flake => is_near(flake, point, radius))
-  World(Studio(panes, nearby), 0)
+  World(Studio(peacock.panes(), flakes_near(poured(), point, radius)), 0)
 }
 
-pub fn flakes_near(world: World, point: Vec2, radius: F32) -> List<Flake> {
-  world.studio.glaze.flakes.items().filter(flake => is_near(flake, point, radius))
+pub fn flakes_near(flakes: [Flake], point: Vec2, radius: F32) -> List<Flake> {
+  flakes.filter(flake => is_near(flake, point, radius))
+}
+
+pub fn home_of(flake: Flake) -> peacock.Place {
+  peacock.place_at(peacock.cell_center(flake.spot.cell()))
+}
+
+pub fn is_red(flake: Flake) -> Bool { flake.color & 0xff >= 217 and flake.color & 0xff_ff00 == 0 }
+
+pub fn is_blue(flake: Flake) -> Bool {
+  (flake.color >> 16) & 0xff >= 217 and flake.color & 0xffff == 0
 }
 
 pub fn percent_flashing(flakes: [Flake], minute: Int) -> Int {

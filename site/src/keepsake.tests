@@ -1,6 +1,7 @@
 import codec
 import shading { vec2 }
 import ./peacock
+import ./places { breast }
 import ./plane
 
 test "any flake comes back exactly as it was" (flake: Flake) {
@@ -21,7 +22,7 @@ test "a whole peacock comes back, and a damaged one is refused" {
 
 test "a copy with all of its flakes in one pane is refused" {
   panes = peacock.panes()
-  spot = plane.spot_of(vec2(0, 0.15))
+  spot = plane.spot_of(breast)
   heaped = pour.flakes(panes, :spiral).map(flake => Flake { ..flake, spot })
   expect decode(encode(heaped), panes) is none
 }

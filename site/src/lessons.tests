@@ -5,17 +5,16 @@ import ./arrow
 import ./cursor { Cursor }
 import ./flake { Flake }
 import ./hand {
-  Anywhere, CombSize, Minute, Pace, brightest_minute, flakes_near, minutes_apart, percent_flashing,
-  point_of, world_around,
+  Anywhere, CombSize, Minute, Pace, brightest_minute, flakes_near, flakes_of, minutes_apart,
+  percent_flashing, point_of, world_around,
 }
+import ./places { breast, leftmost_eye }
 import ./plane
 import ./routine { Stage }
 import ./sky
 import ./stroke { Kit }
 import ./touch { Tool }
 import ./view { View }
-
-const leftmost_eye = vec2(-0.858, 0)
 
 // The flakes along the middle of a straight stroke through a point, once the glaze is still.
 fn combed_through(point: Vec2, heading: Vec2) -> List<Flake> {
@@ -24,7 +23,7 @@ fn combed_through(point: Vec2, heading: Vec2) -> List<Flake> {
   world.obey(:drag(point + heading * 0.15))
   world.obey(:lift)
   while not world.is_at_rest() { world.step(false) }
-  flakes_near(world, point, 0.03)
+  flakes_near(flakes_of(world.studio), point, 0.03)
 }
 
 test "a stroke at the morning sun sets the leftmost eye for noon, so the hint doesn't ask for one" {
@@ -65,7 +64,7 @@ test "a stroke the way that the arrow points flashes now, anywhere on the glass"
 
 test "one direction lights the breast and the outer feathers alike" {
   (hour, heading) = each((9, vec2(-0.707, -0.707)), (12, vec2(0, -1)), (0, vec2(0, 1)))
-  place = each(leftmost_eye, vec2(0, 0.15), vec2(0.743, -0.429))
+  place = each(leftmost_eye, breast, vec2(0.743, -0.429))
   flakes = combed_through(place, heading)
   expect percent_flashing(flakes, hour * 60) >= 80
   expect minutes_apart(brightest_minute(flakes), hour * 60) <= 20
@@ -105,8 +104,7 @@ test "the gold ring shows when the flakes behind the comb will be brightest" (
   pace: Pace,
 ) {
   set_time_limit(5m)
-  (breast, heading, kit) =
-    (vec2(0, 0.15), plane.heading(sky.bearing_at(way)), Kit { size: F32(size) / 10 })
+  (heading, kit) = (plane.heading(sky.bearing_at(way)), Kit { size: F32(size) / 10 })
   var world = world_around(breast)
   world.obey(:press(breast - heading * kit.radius(), kit))
   for k in 1..=pace + 10 {
@@ -116,5 +114,8 @@ test "the gold ring shows when the flakes behind the comb will be brightest" (
 
   cursor = world.cursor() else panic("the comb is down")
   ring = sky.minute_at(plane.bearing_of(cursor.heading))
-  expect minutes_apart(ring, brightest_minute(flakes_near(world, breast, kit.radius() * 0.4))) <= 20
+  expect minutes_apart(
+    ring,
+    brightest_minute(flakes_near(flakes_of(world.studio), breast, kit.radius() * 0.4)),
+  ) <= 20
 }

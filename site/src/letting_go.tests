@@ -2,10 +2,11 @@
 // it stays down, unheard of by the page. slow/real_browser.py does lose it.
 import shading { vec2 }
 import test_tabs { BrowserTab, css, wait }
+import ./hand { poured }
 import ./plane
 import ./touch { Tool }
 import ./viewer {
-  cured_count, cured_flakes, drag_through, open_with_lamp, pixel_of, point_to, poured,
+  cured_count, cured_flakes, drag_through, open_window, open_with_lamp, pixel_of, point_to,
   stored_flakes, tallies, touch_at,
 }
 
@@ -91,7 +92,7 @@ fn wander_off(tab: BrowserTab, holder: Holder) {
 
 test "once the tab's been hidden, no tool works beyond where it was held, whatever held it" {
   set_time_limit(15m)
-  (tab, before, tool) = (viewer.open_window(), poured(), each(Tool.all))
+  (tab, before, tool) = (open_window(), poured(), each(Tool.all))
   for holder in Holder.all {
     tab.click(tool.label)
     hold(tab, holder, 0, 0.15)

@@ -4,12 +4,12 @@ import test_tabs { BrowserTab, becomes_true, css, wait }
 import ./chart
 import ./colors
 import ./flake { Flake }
-import ./hand
+import ./hand { home_of, is_blue, is_red, percent_flashing, poured }
 import ./plane
 import ./pour
 import ./viewer {
-  cured_count, cured_flakes, drag_through, fill, home_of, is_blue, is_red, poured, open_window,
-  open_with_fill, point_to, stored_flakes, tallies,
+  cured_count, cured_flakes, drag_through, fill, idle, mean_color, open_window, open_with_fill,
+  point_to, show, stored_flakes, tallies,
 }
 
 with test_tabs
@@ -147,7 +147,7 @@ test "Painted makes a smeared feather sharp again, though it's still flowing, an
 
   expect feather.size == 3178 and smeared > 1500 and feather.all(is_as_painted)
   middle = feather.filter(flake => (plane.point_of(flake.spot).y + 0.86).abs() < 0.04)
-  expect hand.percent_flashing(middle, 18 * 60) > 80 and hand.percent_flashing(middle, 720) < 10
+  expect percent_flashing(middle, 18 * 60) > 80 and percent_flashing(middle, 720) < 10
 }
 
 test "what's cured just after a fill comes back in its new color, in every tab" {
@@ -164,8 +164,8 @@ test "what's cured just after a fill comes back in its new color, in every tab" 
   first.pointer_up()
   wait(1s)
   for tab in [first, second] {
-    viewer.show(tab)
-    color = viewer.mean_color(tab, 0, 0)
+    show(tab)
+    color = mean_color(tab, 0, 0)
     expect cured_count(tab) == 1117 and color.r > color.b + 40
   }
 
@@ -197,7 +197,7 @@ test "with full storage a color can still be chosen, and its fill is kept once t
   expect fill(tab, [breast]) == ["7,161 filled, 0 cured left"] and tab.is_visible("Not kept")
   tab.lose_gpu(missing_for: 1s)
   tab.set_storage_full(false)
-  viewer.idle([tab], 10s)
+  idle([tab], 10s)
   expect not tab.is_visible("Not kept") and cured_flakes(tab) == []
   expect stored_flakes(tab).count(is_blue) == 7161
 }

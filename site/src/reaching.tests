@@ -3,11 +3,13 @@ import random
 import shading { Vec2, vec2 }
 import test_tabs { BrowserTab, css, wait }
 import ./chart
+import ./hand { poured }
 import ./peacock
 import ./plane
 import ./sky
 import ./viewer {
-  cured_count, cured_flakes, open_window, pixel_of, poured, stored_flakes, tallies, touch_at,
+  cured_count, cured_flakes, open_window, open_with_lamp, pixel_of, stored_flakes, tallies,
+  touch_at,
 }
 
 with test_tabs
@@ -94,7 +96,7 @@ fn draw_minute(edit rng: random.Rng) -> Int {
 
 test "where the light is as a press lands decides whether it takes hold, however long it rests" {
   set_time_limit(15m)
-  (tab, (width, height)) = (viewer.open_with_lamp(), each((390, 664), (844, 390), (1280, 600)))
+  (tab, (width, height)) = (open_with_lamp(), each((390, 664), (844, 390), (1280, 600)))
   tab.resize(width, height)
   tab.type("Tool size", "0.3")
   (box, zoom_buttons) = (tab.bounding_box(css("canvas")), tab.bounding_box("Zoom out"))
@@ -139,7 +141,7 @@ test "where the light is as a press lands decides whether it takes hold, however
 
 test "a finger that lands ahead of the lantern has the tool, though the lantern then reaches it" {
   set_time_limit(15m)
-  tab = viewer.open_with_lamp()
+  tab = open_with_lamp()
   tab.resize(1280, 600)
   tab.type("Time of day", "{19 * 60 + 10}")
   touch_at(tab, 1.58, 0.545)

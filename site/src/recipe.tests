@@ -1,18 +1,11 @@
 import shading { Vec2, rgb, vec2 }
 import ./chart
-import ./studio { Studio }
+import ./hand { flakes_of, home_of, new_studio, poured }
+import ./places { breast, top_pupil, wall }
 import ./touch { Touch }
 
 const red = rgb(1, 0, 0)
 const blue = rgb(0, 0, 1)
-const breast = vec2(0, 0.15)
-
-fn new_studio() -> Studio {
-  panes = peacock.panes()
-  Studio(panes, pour.flakes(panes, :display))
-}
-
-fn flakes_of(studio: Studio) -> List<Flake> { studio.glaze.flakes.items() }
 
 fn marks_at(point: Vec2) -> Marks { Marks.of([peacock.place_at(point).outline()]) }
 
@@ -33,8 +26,7 @@ test "a fill gives the wet flakes of an outline's panes its color, and touches n
 
   var met = Set<u32>(), shades = Set<u32>(), cured = 0
   for k, flake in flakes_of(studio) {
-    home = peacock.place_at(peacock.cell_center(flake.spot.cell()))
-    is_marked = home.piece == peacock.place_at(at).piece
+    is_marked = home_of(flake).piece == peacock.place_at(at).piece
     if is_marked { met.add(chart.pane_at(panes, flake.spot)) }
     if is_marked and flake.is_cured { cured += 1 }
     if is_marked and not flake.is_cured {
@@ -52,7 +44,7 @@ test "the painted colors with no combing make an Uncombed peacock, whatever was 
   var studio = new_studio()
   studio.fill(Fill { marks: every_pane(), recipe: Recipe { first: red } })
   studio.fill(Fill { marks: every_pane(), recipe: Recipe { keeps_combing: false } })
-  expect flakes_of(studio) == pour.flakes(peacock.panes(), :uncombed)
+  expect flakes_of(studio) == poured(pattern: :uncombed)
 }
 
 test "the second color takes its share all over a pane, and no flake is a blend" {
@@ -82,7 +74,7 @@ test "a fill stills the flow, and the next touch doesn't set it going again" {
   before = flakes_of(studio)
   studio.fill(Fill { marks: marks_at(breast), recipe: Recipe { first: red } })
   expect studio.is_still()
-  studio.step(Touch { tool: :comb, from: vec2(1.5, -1), to: vec2(1.5, -1), radius: 0.085 })
+  studio.step(Touch { tool: :comb, from: wall, to: wall, radius: 0.085 })
   expect flakes_of(studio).map(it => (it.spot, it.lean)) == before.map(it => (it.spot, it.lean))
 }
 
@@ -104,7 +96,7 @@ test "taking back a fill straight away leaves every flake as it was, even one of
 
 test "taking back stills the flow, and leaves what's been cured since and what wasn't filled" {
   var studio = new_studio()
-  (poured, keeps_combing) = (flakes_of(studio), each(true, false))
+  (before, keeps_combing) = (flakes_of(studio), each(true, false))
   studio.fill(Fill { marks: marks_at(breast), recipe: Recipe { first: red, keeps_combing } })
   studio.step(Touch { tool: :lamp, from: breast, to: breast, radius: 0.07 })
   studio.step(Touch { tool: :comb, from: vec2(0.1, 0.3), to: vec2(0.1, 0), radius: 0.2 })
@@ -115,8 +107,8 @@ test "taking back stills the flow, and leaves what's been cured since and what w
   var put_back = 0
   for k, flake in flakes_of(studio) {
     if is_shade(combed[k], 0) and not combed[k].is_cured {
-      lean = if keeps_combing { combed[k].lean } else { poured[k].lean }
-      expect flake == Flake { ..poured[k], spot: combed[k].spot, lean }
+      lean = if keeps_combing { combed[k].lean } else { before[k].lean }
+      expect flake == Flake { ..before[k], spot: combed[k].spot, lean }
       put_back += 1
     } else {
       expect flake == combed[k]
@@ -128,12 +120,11 @@ test "taking back stills the flow, and leaves what's been cured since and what w
 
 test "a fill of panes that are all cured doesn't count" {
   var studio = new_studio()
-  pupil = vec2(0, -0.86)
-  studio.step(Touch { tool: :lamp, from: pupil, to: pupil, radius: 0.07 })
+  studio.step(Touch { tool: :lamp, from: top_pupil, to: top_pupil, radius: 0.07 })
   before = flakes_of(studio)
-  studio.fill(Fill { marks: marks_at(pupil), recipe: Recipe { first: red } })
+  studio.fill(Fill { marks: marks_at(top_pupil), recipe: Recipe { first: red } })
   expect studio.last_fill is none
-  for at in [breast, pupil] {
+  for at in [breast, top_pupil] {
     studio.fill(Fill { marks: marks_at(at), recipe: Recipe { first: red } })
   }
 

@@ -1,4 +1,5 @@
-import ./hand
+import ./hand { Anywhere, CombSize, Minute, point_of }
+import ./places { breast, top_pupil, wall }
 import ./sky
 
 test "a flick reaches its end, and a masked one keeps to the first feather that it meets" {
@@ -8,7 +9,7 @@ test "a flick reaches its end, and a masked one keeps to the first feather that 
   while not stroke.is_over() { touches.push(stroke.advance()) }
 
   expect stroke.at.y.is_near(-0.4, 0.002) and stroke.heading().y > 0.9
-  expect touches.last()?.only_piece == peacock.place_at(vec2(0, -0.86)).piece
+  expect touches.last()?.only_piece == peacock.place_at(top_pupil).piece
 }
 
 fn last_touch(from: Vec2, to: Vec2) -> Touch {
@@ -22,7 +23,7 @@ fn last_touch(from: Vec2, to: Vec2) -> Touch {
 }
 
 test "a masked flick that's past the top feather in one step still keeps to it" {
-  top_feather = peacock.place_at(vec2(0, -0.86)).piece
+  top_feather = peacock.place_at(top_pupil).piece
   expect last_touch(vec2(0, -1.1), vec2(0.3, 0.4)).only_piece == top_feather
 }
 
@@ -30,7 +31,7 @@ test "a masked flick that's past the top feather in one step still keeps to it" 
 const graze: F32 = 0.008
 
 test "a masked stroke from the sky crosses no other feather before its own" (
-  way: hand.Minute,
+  way: Minute,
   across: i8,
   down: i8,
 ) {
@@ -45,7 +46,7 @@ test "a masked stroke from the sky crosses no other feather before its own" (
 }
 
 // The place that's passed on the way is just as far to one side as the tool may miss it by.
-test "a stroke ends, even if it only just passes a place" (size: hand.CombSize, x: i8, y: i8) {
+test "a stroke ends, even if it only just passes a place" (size: CombSize, x: i8, y: i8) {
   kit = Kit { tool: :lamp, size: F32(size) / 10 }
   end = vec2(F32(x), F32(y)) / 128
   var stroke = Stroke(kit, end - vec2(0.5, 0))
@@ -66,14 +67,14 @@ fn marked_by(kit: Kit, points: [Vec2]) -> List<u32> {
 }
 
 test "Fill marks all the glass that its tip crosses in one move, and no more, at any size" (
-  start: hand.Anywhere,
+  start: Anywhere,
   across: i8,
   down: i8,
-  size: hand.CombSize,
+  size: CombSize,
   is_masked: Bool,
 ) {
   set_time_limit(5m)
-  (from, to) = (hand.point_of(start), vec2(F32(across), F32(down)) / 100)
+  (from, to) = (point_of(start), vec2(F32(across), F32(down)) / 100)
   marked = marked_by(Kit { size: F32(size) / 10, is_masked }, [from, to])
   first = peacock.place_at(from)
   if first.outline() == chart.no_pane {
@@ -94,8 +95,8 @@ test "Fill marks all the glass that its tip crosses in one move, and no more, at
 }
 
 test "a press of Fill on the sky, the wall or the lead marks nothing, wherever it goes" {
-  from = each(vec2(0.11, -1.125), vec2(1.5, -1.1), vec2(0.122, 0.15))
-  expect marked_by(Kit { marks_alike: each(false, true) }, [from, vec2(0, 0.15)]) == []
+  from = each(vec2(0.11, -1.125), wall, vec2(0.122, 0.15))
+  expect marked_by(Kit { marks_alike: each(false, true) }, [from, breast]) == []
 }
 
 test "with All alike, each pane marks all of its own kind, unless there's a mask" {
@@ -117,5 +118,5 @@ test "with All alike, each pane marks all of its own kind, unless there's a mask
 }
 
 test "with All alike, a drag marks every pane of each kind that it crosses" {
-  expect marked_by(Kit { marks_alike: true }, [vec2(0, -0.86), vec2(0, -0.92)]).size == 39 * 2
+  expect marked_by(Kit { marks_alike: true }, [top_pupil, vec2(0, -0.92)]).size == 39 * 2
 }

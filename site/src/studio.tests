@@ -1,17 +1,8 @@
 import shading { vec2 }
-import ./mirror
-import ./patterns { Pattern }
+import ./hand { flakes_near, flakes_of, home_of, is_near, new_studio, percent_flashing }
 import ./peacock
-import ./sky { Sky }
+import ./places { breast, top_pupil, wall }
 import ./touch { Tool }
-
-// The middle of the bird's breast, which is the widest pane.
-const breast = vec2(0, 0.15)
-
-fn new_studio(pattern: Pattern) -> Studio {
-  panes = peacock.panes()
-  Studio(panes, pour.flakes(panes, pattern))
-}
 
 fn stroke(edit studio: Studio, tool: Tool, from: Vec2, to: Vec2, only_piece: u32? = none) {
   for k in 0..12 {
@@ -24,33 +15,21 @@ fn settle(edit studio: Studio) {
   for _ in 0..settling_steps { studio.step(none) }
 }
 
-fn flakes_of(studio: Studio) -> List<Flake> { studio.glaze.flakes.items() }
-
-fn is_near(flake: Flake, point: Vec2, radius: F32) -> Bool {
-  (plane.point_of(flake.spot) - point).length() < radius
-}
-
-// Of the flakes near a point, how many in a hundred flash at this hour.
-fn percent_flashing(studio: Studio, point: Vec2, hour: Int, radius: F32 = 0.03) -> Int {
-  light = Sky(sky.bearing_at(hour * 60), 0).catch_lean
-  near = flakes_of(studio).filter(flake => is_near(flake, point, radius))
-  near.count(flake => mirror.flash(flake.lean, light) > 0) * 100 / near.size
-}
-
 test "combed flakes flash at the hour of the stroke's direction, and not otherwise" {
   set_time_limit(5m)
   (hour, heading) = each((6, vec2(-1, 0)), (15, vec2(0.7, -0.7)), (0, vec2(0, 1)))
-  var studio = new_studio(:display)
+  var studio = new_studio()
   stroke(edit studio, :comb, breast - heading * 0.15, breast + heading * 0.15)
   settle(edit studio)
-  expect percent_flashing(studio, breast, hour) > 80
-  expect percent_flashing(studio, breast, hour + 6) < 10
-  expect percent_flashing(studio, breast, hour + 12) < 10
+  combed = flakes_near(flakes_of(studio), breast, 0.03)
+  expect percent_flashing(combed, hour * 60) > 80
+  expect percent_flashing(combed, (hour + 6) * 60) < 10
+  expect percent_flashing(combed, (hour + 12) * 60) < 10
 }
 
 test "the flakes drift with the comb and come back along the lead, and far ones stay put" {
   set_time_limit(5m)
-  var studio = new_studio(:display)
+  var studio = new_studio()
   before = flakes_of(studio)
   stroke(edit studio, :comb, breast + vec2(0, 0.1), breast - vec2(0, 0.1))
   settle(edit studio)
@@ -68,7 +47,7 @@ test "the flakes drift with the comb and come back along the lead, and far ones 
 }
 
 test "a comb that's held still does nothing" {
-  var studio = new_studio(:display)
+  var studio = new_studio()
   before = flakes_of(studio)
   stroke(edit studio, :comb, breast, breast)
   expect flakes_of(studio) == before
@@ -76,9 +55,9 @@ test "a comb that's held still does nothing" {
 
 test "with a mask, only one feather is combed" {
   set_time_limit(5m)
-  var studio = new_studio(:display)
+  var studio = new_studio()
   (before, panes) = (flakes_of(studio), peacock.panes())
-  piece = peacock.place_at(vec2(0, -0.86)).piece
+  piece = peacock.place_at(top_pupil).piece
   stroke(edit studio, :comb, vec2(-0.4, -0.8), vec2(0.4, -0.8), only_piece: piece)
   var changed = Set<u32>()
   for k, flake in flakes_of(studio) {
@@ -92,14 +71,13 @@ test "with a mask, only one feather is combed" {
 
 // The crest's stalks cut the feather behind it into several panes.
 test "a mask takes in all the panes of its feather" {
-  var studio = new_studio(:display)
+  var studio = new_studio()
   (panes, piece) = (peacock.panes(), peacock.place_at(vec2(0, -0.49)).piece)
   at = vec2(0, -0.43)
   studio.step(Touch { tool: :lamp, from: at, to: at, radius: 0.17, only_piece: piece })
   var cured_in = Set<Pane>()
   for flake in flakes_of(studio) {
-    place = peacock.place_at(peacock.cell_center(flake.spot.cell()))
-    expect flake.is_cured == (place.piece == piece)
+    expect flake.is_cured == (home_of(flake).piece == piece)
     if flake.is_cured { cured_in.add(chart.pane_at(panes, flake.spot)) }
   }
 
@@ -108,7 +86,7 @@ test "a mask takes in all the panes of its feather" {
 
 test "long stirring leaves the flakes evenly spread" {
   set_time_limit(5m)
-  var studio = new_studio(:display)
+  var studio = new_studio()
   for _ in 0..40 {
     stroke(edit studio, :comb, breast + vec2(0, 0.15), breast - vec2(0, 0.15))
   }
@@ -123,32 +101,34 @@ test "long stirring leaves the flakes evenly spread" {
 }
 
 test "the magnet tips flat flakes up in bands around it, and moves none" {
-  var studio = new_studio(:uncombed)
+  var studio = new_studio(pattern: :uncombed)
   before = flakes_of(studio)
   for _ in 0..3 { stroke(edit studio, :magnet, breast, breast) }
-  expect flakes_of(studio).map(flake => flake.spot) == before.map(flake => flake.spot)
+  flakes = flakes_of(studio)
+  expect flakes.map(flake => flake.spot) == before.map(flake => flake.spot)
 
   // One oval crosses the axes at these distances, and the next one in is dark.
   for offset in [vec2(0, 0.121), vec2(0, -0.121), vec2(0.147, 0), vec2(-0.147, 0)] {
-    expect percent_flashing(studio, breast + offset, 12, radius: 0.007) > 70
+    expect percent_flashing(flakes_near(flakes, breast + offset, 0.007), 12 * 60) > 70
   }
 
   for offset in [vec2(0, 0.032), vec2(0, -0.032), vec2(0.09, 0), vec2(-0.09, 0)] {
-    expect percent_flashing(studio, breast + offset, 12, radius: 0.007) < 15
+    expect percent_flashing(flakes_near(flakes, breast + offset, 0.007), 12 * 60) < 15
   }
 }
 
 test "a dragged magnet leaves bands along its path" {
-  var studio = new_studio(:uncombed)
+  var studio = new_studio(pattern: :uncombed)
   stroke(edit studio, :magnet, breast - vec2(0.3, 0), breast + vec2(0.3, 0))
+  flakes = flakes_of(studio)
   for x in [vec2(-0.06, 0), vec2(0, 0), vec2(0.06, 0)] {
-    expect percent_flashing(studio, breast + x + vec2(0, 0.121), 12, radius: 0.007) > 70
-    expect percent_flashing(studio, breast + x + vec2(0, 0.032), 12, radius: 0.007) < 15
+    expect percent_flashing(flakes_near(flakes, breast + x + vec2(0, 0.121), 0.007), 12 * 60) > 70
+    expect percent_flashing(flakes_near(flakes, breast + x + vec2(0, 0.032), 0.007), 12 * 60) < 15
   }
 }
 
 test "the lamp cures what it shines on and nothing else" {
-  var studio = new_studio(:display)
+  var studio = new_studio()
   before = flakes_of(studio)
   stroke(edit studio, :lamp, breast, breast)
   for k, flake in flakes_of(studio) {
@@ -157,17 +137,17 @@ test "the lamp cures what it shines on and nothing else" {
 }
 
 test "the lamp stills the flow, and the next touch doesn't set the old flow going again" {
-  var studio = new_studio(:display)
+  var studio = new_studio()
   stroke(edit studio, :comb, breast + vec2(0.15, 0), breast - vec2(0.15, 0))
   before = flakes_of(studio)
   studio.step(Touch { tool: :lamp, from: breast, to: breast, radius: 0.02 })
-  stroke(edit studio, :comb, vec2(1.5, -1), vec2(1.5, -1))
+  stroke(edit studio, :comb, wall, wall)
   expect flakes_of(studio).map(flake => Flake { ..flake, is_cured: false }) == before
 }
 
 test "a cured patch keeps its hour while the rest is reworked, and the glaze flows around it" {
   set_time_limit(5m)
-  var studio = new_studio(:display)
+  var studio = new_studio()
   stroke(edit studio, :comb, breast + vec2(0.15, 0), breast - vec2(0.15, 0))
   stroke(edit studio, :lamp, breast, breast)
   cured = flakes_of(studio).filter(flake => flake.is_cured)
@@ -179,10 +159,9 @@ test "a cured patch keeps its hour while the rest is reworked, and the glaze flo
     stroke(edit studio, :comb, breast + vec2(0, 0.15), breast - vec2(0, 0.25))
   }
 
-  expect flakes_of(studio)
-    .filter(flake => is_near(flake, breast, 0.06))
-    .all(flake => flake.is_cured)
+  expect flakes_near(flakes_of(studio), breast, 0.06).all(flake => flake.is_cured)
   expect flakes_of(studio).filter(flake => flake.is_cured) == cured
-  expect percent_flashing(studio, breast, 6) > 80
-  expect percent_flashing(studio, breast - vec2(0, 0.12), 12) > 80
+  expect percent_flashing(flakes_near(flakes_of(studio), breast, 0.03), 6 * 60) > 80
+  expect percent_flashing(flakes_near(flakes_of(studio), breast - vec2(0, 0.12), 0.03), 12 * 60)
+    > 80
 }

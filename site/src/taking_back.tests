@@ -1,9 +1,11 @@
 // Taking back a fill on the page: which flakes change, what's said of them, and how they're kept.
 import test_tabs { BrowserTab, css, wait }
 import ./flake { Flake }
+import ./hand { home_of, is_blue, is_red, poured }
 import ./viewer {
-  cured_count, cured_flakes, drag_through, fill, home_of, is_blue, is_red, open_with_fill, point_to,
-  poured, stored_flakes, tallies,
+  cured_count, cured_flakes, drag_through, expect_nothing_filled, fill, idle, mean_color,
+  open_with_fill, open_with_lamp, pixel_of, point_to, show, stored_flakes, tab_to, tallies,
+  warnings,
 }
 
 with test_tabs
@@ -39,8 +41,8 @@ fn expect_nothing_to_take_back(tab: BrowserTab) {
 }
 
 fn is_body_red(tab: BrowserTab) -> Bool {
-  viewer.show(tab)
-  color = viewer.mean_color(tab, 0, 0)
+  show(tab)
+  color = mean_color(tab, 0, 0)
   color.r > color.b
 }
 
@@ -52,7 +54,7 @@ test "a pupil that's taken back leaves every flake as it was poured, also after 
   expect take_back(tab) == ["426 put back, 0 cured left"] and stored_flakes(tab) == poured()
   reload(tab)
   expect tab.browser_messages() == []
-  viewer.expect_nothing_filled(tab)
+  expect_nothing_filled(tab)
 }
 
 test "Command+Z goes back one fill, and no further" {
@@ -80,7 +82,7 @@ test "a double click is taken back as one fill, however long there is between it
       wait(300ms)
     } else {
       drag_through(tab, [vane])
-      viewer.idle([tab], pause)
+      idle([tab], pause)
       drag_through(tab, [vane])
     }
 
@@ -229,7 +231,7 @@ test "taking back reaches another tab, and that one's work leaves nothing to tak
 
 test "nothing is taken back over a lamp that's still down in another tab" {
   set_time_limit(15m)
-  (first, second) = (open_with_fill(), viewer.open_with_lamp())
+  (first, second) = (open_with_fill(), open_with_lamp())
   drag_through(first, [breast])
   point_to(second, breast.0, breast.1)
   second.pointer_down()
@@ -268,7 +270,7 @@ type Hold = fresh_finger | finger | space
 type Asking = keys | button
 
 fn hold_on_body(tab: BrowserTab, hold: Hold) {
-  (x, y) = viewer.pixel_of(tab, breast.0, breast.1)
+  (x, y) = pixel_of(tab, breast.0, breast.1)
   if hold == :space {
     tab.point_at(css("canvas"), x, y)
     tab.focus(css("canvas"))
@@ -328,7 +330,7 @@ test "a press on the button calls off a stroke even while it's disabled" {
   (button, bar) = (tab.bounding_box("Take back"), tab.bounding_box(css(".bar")))
   tab.finger_down(css(".bar"), button.x + 10, button.y - bar.y + 10, finger: 2)
   for finger in [2, 1] { tab.finger_up(finger: finger) }
-  viewer.expect_nothing_filled(tab)
+  expect_nothing_filled(tab)
 }
 
 test "with storage full, the keys alone reach Take back, and the result is kept once there's room" {
@@ -338,8 +340,8 @@ test "with storage full, the keys alone reach Take back, and the result is kept 
   for (width, height) in [(320, 568), (1280, 720)] {
     drag_through(tab, [breast])
     tab.resize(width, height)
-    viewer.tab_to(tab, "Take back")
-    expect press(tab, "enter") == ["7,161 put back, 0 cured left"] and viewer.warnings(tab) == 1
+    tab_to(tab, "Take back")
+    expect press(tab, "enter") == ["7,161 put back, 0 cured left"] and warnings(tab) == 1
     news = tab.bounding_box(css(".filled"))
     expect 0 <= news.x <= F64(width) - news.width
     expect not tab.bounding_boxes(css(".title, .toast")).any(box => box.overlaps(news))
@@ -347,6 +349,6 @@ test "with storage full, the keys alone reach Take back, and the result is kept 
   }
 
   tab.set_storage_full(false)
-  viewer.idle([tab], 10s)
-  expect viewer.warnings(tab) == 0 and stored_flakes(tab) == poured()
+  idle([tab], 10s)
+  expect warnings(tab) == 0 and stored_flakes(tab) == poured()
 }

@@ -135,13 +135,13 @@ test "combing that hasn't come to rest is kept when its tab is hidden, or gives 
   (first, second) = (open_window(), open_window())
   expect cured_flakes(first) == []
   first.click("Comb")
-  poured = stored_flakes(first)
+  before = stored_flakes(first)
   drag_through(first, [(0.0, 0.3), (0.0, -0.1)])
-  expect stored_flakes(first) == poured
+  expect stored_flakes(first) == before
   first.hide()
   wait(200ms)
   combed = stored_flakes(second)
-  expect combed != poured
+  expect combed != before
 
   first.show()
   drag_through(first, [(0.4, -0.6), (0.7, -0.3)])

@@ -1,9 +1,9 @@
 // Helpers for the tests that look at the page. Places are in the plane's units, as in plane.stet.
 import test_tabs { BrowserTab, TestColor, css, open_blank_tab, wait }
 import ./flake { Flake }
+import ./hand { poured }
 import ./keepsake
 import ./peacock
-import ./pour
 
 // Drawing in software is slow, so it's off except in `show`.
 pub fn open_first_visit(browser: Str = "tab", has_touch: Bool = false) -> BrowserTab {
@@ -152,18 +152,6 @@ pub fn expect_nothing_filled(tab: BrowserTab) {
   expect tallies(tab) == [] and cured_flakes(tab) == []
   expect stored_flakes(tab) == poured()
   tab.click("Fill")
-}
-
-pub fn poured() -> List<Flake> { pour.flakes(peacock.panes(), :display) }
-
-pub fn is_red(flake: Flake) -> Bool { flake.color & 0xff >= 217 and flake.color & 0xff_ff00 == 0 }
-
-pub fn is_blue(flake: Flake) -> Bool {
-  (flake.color >> 16) & 0xff >= 217 and flake.color & 0xffff == 0
-}
-
-pub fn home_of(flake: Flake) -> peacock.Place {
-  peacock.place_at(peacock.cell_center(flake.spot.cell()))
 }
 
 // Makes a stroke, and returns what the page then says.

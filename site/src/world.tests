@@ -1,27 +1,21 @@
 import shading { rgb, vec2 }
 import ./flake { Flake }
-import ./hand
+import ./hand { CombSize, flakes_near, flakes_of, home_of, poured }
 import ./peacock
-import ./pour
+import ./places { breast, noon_sun, open_sky, top_pupil, wall }
 import ./recipe { Recipe }
 import ./touch { Tool }
 import ./chart
 
 // The world begins at noon, and a pixel is as large as in a desktop's window.
-const sun = vec2(0, -1.125)
 const pixel: F32 = 0.003
 
 // A tenth of the flakes are enough here.
-fn new_world() -> World {
-  panes = peacock.panes()
-  World(Studio(panes, pour.flakes(panes, :display)[..10_000]), 0)
-}
-
-fn flakes_of(world: World) -> List<Flake> { world.studio.glaze.flakes.items() }
+fn new_world() -> World { World(Studio(peacock.panes(), poured()[..10_000]), 0) }
 
 test "dragging the sun over the peacock moves the light and leaves the flakes alone" {
   var world = new_world()
-  before = flakes_of(world)
+  before = flakes_of(world.studio)
   for order in [
     Order.land(vec2(0.03, -1.1), pixel),
     :press(vec2(0.03, -1.1), Kit {}),
@@ -32,7 +26,7 @@ test "dragging the sun over the peacock moves the light and leaves the flakes al
     world.step(true)
   }
 
-  expect world.bearing.is_near(1.571, 0.001) and flakes_of(world) == before
+  expect world.bearing.is_near(1.571, 0.001) and flakes_of(world.studio) == before
   world.obey(:lift)
   world.step(true)
   expect world.bearing > 1.571
@@ -89,15 +83,16 @@ test "the same strokes leave the same flakes, whatever the light does meanwhile"
     }
   }
 
-  expect flakes_of(calm) == flakes_of(hectic) and flakes_of(calm) != flakes_of(new_world())
+  expect flakes_of(calm.studio) == flakes_of(hectic.studio)
+    and flakes_of(calm.studio) != flakes_of(new_world().studio)
 }
 
 test "a tap that's over before the next step still counts" {
   var world = new_world()
-  world.obey(:press(vec2(0, 0.15), Kit { tool: :lamp }))
+  world.obey(:press(breast, Kit { tool: :lamp }))
   world.obey(:lift)
   world.step(true)
-  expect flakes_of(world).any(flake => flake.is_cured) and world.stroke is none
+  expect flakes_of(world.studio).any(flake => flake.is_cured) and world.stroke is none
 }
 
 test "the artist works on while the sun is dragged, and gives way to a press on the glass" {
@@ -108,8 +103,8 @@ test "the artist works on while the sun is dragged, and gives way to a press on 
   for k in 0..180 {
     if k == 160 {
       for order in [
-        Order.land(sun, pixel),
-        :press(sun, Kit {}),
+        Order.land(noon_sun, pixel),
+        :press(noon_sun, Kit {}),
         :drag(vec2(1, 0)),
         :lift,
         :drag(vec2(0, 0)),
@@ -124,7 +119,7 @@ test "the artist works on while the sun is dragged, and gives way to a press on 
 
   expect world.bearing > 1.5
     and world.stroke is not none
-    and flakes_of(world) == flakes_of(undisturbed)
+    and flakes_of(world.studio) == flakes_of(undisturbed.studio)
   world.obey(:press(vec2(0, 0), Kit { tool: :magnet }))
   expect world.artist is none and world.stroke?.kit.tool == :magnet
 }
@@ -138,8 +133,8 @@ test "a flick goes on to its end while the sun is dragged" {
   }
 
   for order in [
-    Order.land(sun, pixel),
-    :press(sun, Kit { tool: :lamp }),
+    Order.land(noon_sun, pixel),
+    :press(noon_sun, Kit { tool: :lamp }),
     :drag(vec2(0.5, 0)),
     :lift,
   ] {
@@ -149,7 +144,7 @@ test "a flick goes on to its end while the sun is dragged" {
   }
 
   expect world.bearing > 1.5 and world.stroke is not none and world.stroke == undisturbed.stroke
-  expect flakes_of(world) == flakes_of(undisturbed)
+  expect flakes_of(world.studio) == flakes_of(undisturbed.studio)
 }
 
 test "the gold ring is at midnight while the comb goes slowly down" {
@@ -167,7 +162,7 @@ test "the gold ring is at midnight while the comb goes slowly down" {
 type Notch = Int where -5 <= it <= 5
 type Steps = Int where 0 <= it <= 3
 data Stop { x: Notch, y: Notch, nudge: Notch, steps: Steps }
-data Gesture { tool: Tool, size: hand.CombSize, first: Stop, rest: List<Stop> where it.size <= 6 }
+data Gesture { tool: Tool, size: CombSize, first: Stop, rest: List<Stop> where it.size <= 6 }
 type Gestures = List<Gesture> where it.size <= 3
 
 fn Stop.point(self) -> Vec2 {
@@ -224,7 +219,6 @@ test "the tools go where the hand went and nowhere else, however few steps they 
 
 // ## Fill
 
-const breast = vec2(0, 0.15)
 const red_fill = Kit { tool: :fill, recipe: Recipe { first: rgb(1, 0, 0) } }
 const blue_fill = Kit { tool: :fill, recipe: Recipe { first: rgb(0, 0, 1) } }
 
@@ -245,34 +239,34 @@ test "fills and strokes that pile up are made in order, as if each had been wait
   }
 
   finish(edit hasty)
-  expect flakes_of(hasty) == flakes_of(patient)
-  near = hand.flakes_near(hasty, breast, 0.11)
+  expect flakes_of(hasty.studio) == flakes_of(patient.studio)
+  near = flakes_near(flakes_of(hasty.studio), breast, 0.11)
   expect 100 < near.count(flake => flake.is_cured) < near.size - 100
   expect near.all(flake => flake.color & (if flake.is_cured { 0xff_ff00 } else { 0xffff }) == 0)
 }
 
 test "nothing is filled before the stroke is let go, or if anything else ends it" {
   var world = new_world()
-  before = flakes_of(world)
+  before = flakes_of(world.studio)
   world.obey(:press(breast, red_fill))
   for _ in 0..3 { world.step(false) }
-  expect flakes_of(world) == before and not world.is_at_rest()
+  expect flakes_of(world.studio) == before and not world.is_at_rest()
 
   ending = each(
     Order.call_off_fill,
-    Order.press(vec2(1.5, -1), red_fill),
-    Order.land(sun, pixel),
+    Order.press(wall, red_fill),
+    Order.land(noon_sun, pixel),
     Order.call_artist,
   )
 
   for order in [ending, :drag(breast), :lift, :dismiss_artist] { world.obey(order) }
   for _ in 0..3 { world.step(false) }
-  expect flakes_of(world) == before and world.is_at_rest()
+  expect flakes_of(world.studio) == before and world.is_at_rest()
 
   // It's too late once the stroke has been let go.
   for order in [Order.press(breast, red_fill), :lift, :call_off_fill] { world.obey(order) }
   world.step(false)
-  expect flakes_of(world) != before and world.is_at_rest()
+  expect flakes_of(world.studio) != before and world.is_at_rest()
 }
 
 test "calling off a fill does nothing to another tool" {
@@ -291,20 +285,20 @@ fn tap(edit world: World, point: Vec2, kit: Kit) {
 
 test "while a stroke of Fill is held, taking back only calls it off" {
   var world = new_world()
-  poured = flakes_of(world)
+  before = flakes_of(world.studio)
   tap(edit world, breast, red_fill)
   finish(edit world)
-  red = flakes_of(world)
-  for order in [Order.press(each(breast, vec2(1.25, -0.7)), blue_fill), :take_back, :lift] {
+  red = flakes_of(world.studio)
+  for order in [Order.press(each(breast, open_sky), blue_fill), :take_back, :lift] {
     world.obey(order)
   }
 
   finish(edit world)
-  expect flakes_of(world) == red and world.can_take_back()
+  expect flakes_of(world.studio) == red and world.can_take_back()
   world.obey(:take_back)
   expect not world.can_take_back() and world.cursor() is none
   finish(edit world)
-  expect flakes_of(world) == poured
+  expect flakes_of(world.studio) == before
 }
 
 test "taking back lifts another tool and sends away the artist, but not if there's no fill" {
@@ -319,11 +313,10 @@ test "taking back lifts another tool and sends away the artist, but not if there
 
 test "there's nothing to take back once the lamp has cured the last of a fill's flakes" {
   var world = new_world()
-  pupil = vec2(0, -0.86)
-  tap(edit world, pupil, red_fill)
+  tap(edit world, top_pupil, red_fill)
   for size in [F32(0.3), 1] {
     expect world.can_take_back()
-    tap(edit world, pupil, Kit { tool: :lamp, size })
+    tap(edit world, top_pupil, Kit { tool: :lamp, size })
     finish(edit world)
   }
 
@@ -332,9 +325,9 @@ test "there's nothing to take back once the lamp has cured the last of a fill's 
 
 // The lamp reaches all of the pupil, and part of the body.
 table Target | at: Vec2 {
-  pupil      | vec2(0, -0.86)
+  pupil      | top_pupil
   body       | breast
-  sky        | vec2(1.25, -0.7)
+  sky        | open_sky
 }
 
 type Deed =
@@ -375,8 +368,7 @@ fn Model.note_fill(
 ) {
   var replaced = Map<Int, Flake>()
   for k, flake in flakes {
-    home = peacock.place_at(peacock.cell_center(flake.spot.cell()))
-    is_marked = home.outline() == peacock.place_at(target.at).outline()
+    is_marked = home_of(flake).outline() == peacock.place_at(target.at).outline()
     if is_marked and not flake.is_cured { replaced[k] = flake }
   }
 
@@ -402,22 +394,22 @@ fn expect_as_modeled(deeds: [Deed]) {
       patient.step(false)
     }
 
-    var flakes = flakes_of(patient)
+    var flakes = flakes_of(patient.studio)
     if deed is :take_back { model.take_back(edit flakes) }
     ask_for(edit hasty, deed)
     ask_for(edit patient, deed)
     finish(edit patient)
-    if deed is :take_back { expect flakes_of(patient) == flakes }
+    if deed is :take_back { expect flakes_of(patient.studio) == flakes }
     if deed is :fill(target, _, keeps_combing) {
-      model.note_fill(flakes, flakes_of(patient), target, keeps_combing)
+      model.note_fill(flakes, flakes_of(patient.studio), target, keeps_combing)
     }
 
-    flakes = flakes_of(patient)
+    flakes = flakes_of(patient.studio)
     expect patient.can_take_back() == model.replaced.any((k, _) => not flakes[k].is_cured)
   }
 
   finish(edit hasty)
-  expect flakes_of(hasty) == flakes_of(patient)
+  expect flakes_of(hasty.studio) == flakes_of(patient.studio)
 }
 
 test "taking back matches a plain model, whether the strokes are waited for or pile up" (
@@ -439,15 +431,15 @@ test "a fill that changes one flake counts, and one that changes none gives way 
   var world = new_world()
   tap(edit world, breast, red_fill)
   finish(edit world)
-  red = flakes_of(world)
+  red = flakes_of(world.studio)
   var all_but_one = copy red
   odd = red.find_where(flake => flake.color & 0xff_ff00 == 0) else panic("none is red")
   all_but_one[odd].color = 0xffff_ffff
   world.start_over(Studio(peacock.panes(), all_but_one))
   for _ in 0..2 { tap(edit world, breast, red_fill) }
   finish(edit world)
-  expect flakes_of(world) == red
+  expect flakes_of(world.studio) == red
   world.obey(:take_back)
   finish(edit world)
-  expect flakes_of(world) == all_but_one
+  expect flakes_of(world.studio) == all_but_one
 }
