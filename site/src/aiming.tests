@@ -3,9 +3,10 @@
 import random
 import shading { Vec2, vec2 }
 import test_tabs { BrowserTab, css, wait }
+import ./places { breast, top_pupil, view_middle }
 import ./plane
 import ./touch { Tool }
-import ./viewer { cured_count, open_window, pixel_of, point_to, stored_flakes, tallies }
+import ./viewer { cured_count, open_window, pixel_of, point_to, show, stored_flakes, tallies }
 
 with test_tabs
 
@@ -21,11 +22,11 @@ fn open_sized(width: Int, height: Int, tool: Str) -> BrowserTab {
   tab
 }
 
-fn middle_of(tab: BrowserTab) -> (F64, F64) { pixel_of(tab, 0, -0.31) }
+fn middle_of(tab: BrowserTab) -> (F64, F64) { pixel_of(tab, view_middle) }
 
 // How many pixels there are to the fan's radius.
 fn scale_of(tab: BrowserTab, zoom: F64) -> F64 {
-  (pixel_of(tab, 1, 0).0 - pixel_of(tab, 0, 0).0) * zoom
+  (pixel_of(tab, vec2(1, 0)).0 - pixel_of(tab, vec2(0, 0)).0) * zoom
 }
 
 // From the whole view, zooms in and drags a place to the middle of the canvas.
@@ -37,7 +38,7 @@ fn zoom_in_on(tab: BrowserTab, place: Vec2, zoom: F64) {
   }
 
   // The pointer can't leave the window, so it takes several drags.
-  ((x, y), way) = (middle_of(tab), (vec2(0, -0.31) - place) * F32(scale_of(tab, zoom)))
+  ((x, y), way) = (middle_of(tab), (view_middle - place) * F32(scale_of(tab, zoom)))
   drags = (way.length() / F32(min(x, y) - 10.0)).to_int_clamped() + 1
   tab.key_down("shift")
   for _ in 0..drags {
@@ -57,13 +58,13 @@ fn click(tab: BrowserTab) {
 }
 
 fn click_middle(tab: BrowserTab) {
-  point_to(tab, 0, -0.31)
+  point_to(tab, view_middle)
   click(tab)
 }
 
 // Whether a pale ring of this radius is drawn round a pixel, wherever it's on the canvas.
 fn has_ring(tab: BrowserTab, middle: (F64, F64), radius: F64) -> Bool {
-  viewer.show(tab)
+  show(tab)
   box = tab.bounding_box(css("canvas"))
   var looks = 0
   for k in 0..8 {
@@ -92,7 +93,7 @@ fn cured_points(tab: BrowserTab) -> List<Vec2> {
 test "on a phone, the pupil that's zoomed in on stays in the middle when Fill is picked and left" {
   set_time_limit(15m)
   tab = open_sized(390, 664, "Comb")
-  zoom_in_on(tab, vec2(0, -0.86), most_zoom)
+  zoom_in_on(tab, top_pupil, most_zoom)
   tab.click("Fill")
   click_middle(tab)
   expect tallies(tab) == ["426 filled, 0 cured left"]
@@ -100,19 +101,19 @@ test "on a phone, the pupil that's zoomed in on stays in the middle when Fill is
   for label in ["Comb", "Lamp"] { tab.click(label) }
   click_middle(tab)
   expect cured_count(tab) > 800
-  expect cured_points(tab).all(point => (point - vec2(0, -0.86)).length() < 0.073)
+  expect cured_points(tab).all(point => (point - top_pupil).length() < 0.073)
 }
 
 test "going from Fill to Lamp with the mouse still, a click cures what's inside the ring" {
   set_time_limit(15m)
   tab = open_sized(1280, 720, "Fill")
-  (x, y) = pixel_of(tab, 0, 0.15)
-  point_to(tab, 0, 0.15)
+  (x, y) = pixel_of(tab, breast)
+  point_to(tab, breast)
   click(tab)
   tab.press("l")
   expect has_ring(tab, (x, y), 0.07 * scale_of(tab, 1))
   click(tab)
-  under_mouse = vec2(0, F32((y - pixel_of(tab, 0, 0).1) / scale_of(tab, 1)))
+  under_mouse = vec2(0, F32((y - pixel_of(tab, vec2(0, 0)).1) / scale_of(tab, 1)))
   expect cured_count(tab) > 1000
   expect cured_points(tab).all(point => (point - under_mouse).length() < 0.072)
 }

@@ -3,6 +3,7 @@ import test_tabs { becomes_true, css, wait }
 import ./chance
 import ./flake { Flake, Lean }
 import ./keepsake
+import ./places { breast, leftmost_eye, noon_sun, top_pupil, view_middle, wall }
 import ./plane
 import ./viewer {
   arrow_bearings, brightness, cured_count, drag_through, mean_color, named_hours, open_first_visit,
@@ -15,9 +16,12 @@ test "the peacock has a blue body and a green fan, and the rim of an eye is copp
   set_time_limit(15m)
   tab = open_window()
   show(tab)
-  (breast, vane, rim) =
-    (mean_color(tab, 0, 0.1), mean_color(tab, -0.36, 0), mean_color(tab, 0, -0.925))
-  expect breast.b > breast.g + 30 and breast.b > breast.r + 30
+  (body, vane, rim) = (
+    mean_color(tab, vec2(0, 0.1)),
+    mean_color(tab, vec2(-0.36, 0)),
+    mean_color(tab, vec2(0, -0.925)),
+  )
+  expect body.b > body.g + 30 and body.b > body.r + 30
   expect vane.g > vane.r and vane.g > vane.b + 10
   expect rim.r > rim.g > rim.b
 }
@@ -62,12 +66,16 @@ test "the sun is in a blue sky, over dark hills and a pool that mirrors the bird
   set_time_limit(15m)
   tab = open_window()
   show(tab)
-  (sun, air, hill) =
-    (mean_color(tab, -0.8, -0.84), mean_color(tab, 1.2, -0.02), mean_color(tab, 0.6, 0.39))
+  (sun, air, hill) = (
+    mean_color(tab, vec2(-0.8, -0.84)),
+    mean_color(tab, vec2(1.2, -0.02)),
+    mean_color(tab, vec2(0.6, 0.39)),
+  )
   expect sun.r > 250 and sun.g > 250
   expect air.b > air.g > air.r and air.b > 100
   expect hill.g > hill.r and hill.g < 70
-  (mirrored_bird, mirrored_fan) = (mean_color(tab, 0, 0.52), mean_color(tab, 0.22, 0.576))
+  (mirrored_bird, mirrored_fan) =
+    (mean_color(tab, vec2(0, 0.52)), mean_color(tab, vec2(0.22, 0.576)))
   expect mirrored_bird.b > mirrored_bird.g + 15 and mirrored_fan.g > mirrored_fan.b
 }
 
@@ -75,29 +83,29 @@ test "clouds drift over the sky, and the window has a colored border in a dark w
   set_time_limit(15m)
   tab = open_window()
   show(tab)
-  (cloud, tile) = (mean_color(tab, -1.1, -0.56), mean_color(tab, 1.494, 0))
+  (cloud, tile) = (mean_color(tab, vec2(-1.1, -0.56)), mean_color(tab, vec2(1.494, 0)))
   expect cloud.r > 110 and cloud.b - cloud.r < 40
-  expect tile.r > tile.b + 40 and brightness(tab, 1.7, -0.9) < 120
+  expect tile.r > tile.b + 40 and brightness(tab, vec2(1.7, -0.9)) < 120
 
   // A thin bar of lead crosses the clear sky here.
-  (x, y) = pixel_of(tab, 1.3, -0.171)
+  (x, y) = pixel_of(tab, vec2(1.3, -0.171))
   blues = [-2.0, -1.0, 0.0, 1.0, 2.0].map(down => tab.color_at(css("canvas"), x, y + down).b)
-  expect blues.any(blue => blue < mean_color(tab, 1.3, -0.1).b - 40)
+  expect blues.any(blue => blue < mean_color(tab, vec2(1.3, -0.1)).b - 40)
 
   wait(20s)
   show(tab)
-  expect mean_color(tab, -1.1, -0.56).r < cloud.r - 30
+  expect mean_color(tab, vec2(-1.1, -0.56)).r < cloud.r - 30
 }
 
 test "while the comb moves, a gold ring shows where the light will have to be" {
   set_time_limit(15m)
   tab = open_window()
-  point_to(tab, -0.3, -0.3)
+  point_to(tab, vec2(-0.3, -0.3))
   tab.pointer_down()
-  point_to(tab, 0.3, -0.3)
+  point_to(tab, vec2(0.3, -0.3))
   wait(200ms)
   show(tab)
-  (ring, middle) = (mean_color(tab, 1.2, -0.045), mean_color(tab, 1.2, 0))
+  (ring, middle) = (mean_color(tab, vec2(1.2, -0.045)), mean_color(tab, vec2(1.2, 0)))
   expect ring.r > middle.r + 40
 }
 
@@ -105,66 +113,66 @@ test "the arrow follows the clock round the waiting comb, by day and night, wher
   set_time_limit(15m)
   tab = open_window()
   tab.click("Hold the light still")
-  for (hour, x, y, degrees) in [
-    (9, -0.858, 0.0, 315), (12, 0.743, -0.429, 0), (6, 0.0, 0.15, 270), (12, 0.0, 0.15, 0),
-    (18, 0.0, 0.15, 90), (0, 0.0, 0.15, 180),
+  for (hour, place, degrees) in [
+    (9, leftmost_eye, 315), (12, vec2(0.743, -0.429), 0), (6, breast, 270), (12, breast, 0),
+    (18, breast, 90), (0, breast, 180),
   ] {
-    point_to(tab, x, y)
+    point_to(tab, place)
     show_at(tab, hour)
-    expect arrow_bearings(tab, x, y) == [degrees]
+    expect arrow_bearings(tab, place) == [degrees]
   }
 
   tab.press("l")
   show(tab)
-  expect arrow_bearings(tab, 0, 0.15) == []
+  expect arrow_bearings(tab, breast) == []
 }
 
 test "the arrow shows at the closest zoom, where the comb's rim is off the canvas" {
   set_time_limit(15m)
   tab = open_window()
   while tab.is_enabled("Zoom in") { tab.click("Zoom in") }
-  point_to(tab, 0, -0.31)
+  point_to(tab, view_middle)
   show_at(tab, 0)
   quarter = tab.bounding_box(css("canvas")).height / 4
-  expect arrow_bearings(tab, 0, -0.31, pixels: quarter) == [180]
+  expect arrow_bearings(tab, view_middle, pixels: quarter) == [180]
 }
 
 test "at 09:00 the leftmost eye is lit by a stroke along the arrow, and one straight up names noon" {
   set_time_limit(15m)
   tab = open_window()
   tab.click("Hold the light still")
-  drag_through(tab, [(-0.858, 0.12), (-0.858, -0.12)])
+  drag_through(tab, [vec2(-0.858, 0.12), vec2(-0.858, -0.12)])
   expect named_hours(tab) == ["12:00"]
   show_at(tab, 9)
-  dark = brightness(tab, -0.858, 0)
+  dark = brightness(tab, leftmost_eye)
   show_at(tab, 12)
-  expect brightness(tab, -0.858, 0) > dark + 100
+  expect brightness(tab, leftmost_eye) > dark + 100
 
-  drag_through(tab, [(-0.758, 0.1), (-0.958, -0.1)])
+  drag_through(tab, [vec2(-0.758, 0.1), vec2(-0.958, -0.1)])
   expect named_hours(tab) == ["09:00"]
   show_at(tab, 9)
-  expect brightness(tab, -0.858, 0) > dark + 100
+  expect brightness(tab, leftmost_eye) > dark + 100
 }
 
 test "the hour is named during a stroke, and stays until the comb next moves through the glaze" {
   set_time_limit(15m)
   tab = open_window()
-  drag_through(tab, [(0.0, 0.15)])
+  drag_through(tab, [breast])
   expect named_hours(tab) == []
 
-  point_to(tab, 0, 0)
+  point_to(tab, vec2(0, 0))
   tab.pointer_down()
-  point_to(tab, 0, 0.2)
+  point_to(tab, vec2(0, 0.2))
   wait(300ms)
   expect named_hours(tab) == ["00:00"]
-  point_to(tab, -0.3, 0.2)
+  point_to(tab, vec2(-0.3, 0.2))
   wait(300ms)
   tab.pointer_up()
   expect named_hours(tab) == ["06:00"]
 
   // A still press, a stroke through the sky, the clock and picking the comb again all leave it.
-  drag_through(tab, [(0.5, -0.5)])
-  drag_through(tab, [(1.3, -0.2), (1.3, -0.6)])
+  drag_through(tab, [vec2(0.5, -0.5)])
+  drag_through(tab, [vec2(1.3, -0.2), vec2(1.3, -0.6)])
   tab.type("Time of day", "720")
   tab.click("Comb")
   wait(200ms)
@@ -174,14 +182,14 @@ test "the hour is named during a stroke, and stays until the comb next moves thr
 test "the hour goes when another tool is picked, even in the middle of a stroke" {
   set_time_limit(15m)
   tab = open_window()
-  drag_through(tab, [(0.0, 0.0), (0.0, 0.2)])
+  drag_through(tab, [vec2(0, 0), vec2(0, 0.2)])
   expect named_hours(tab) == ["00:00"]
   for key in ["m", "c"] { tab.press(key) }
   expect named_hours(tab) == []
 
-  point_to(tab, 0, 0.2)
+  point_to(tab, vec2(0, 0.2))
   tab.pointer_down()
-  point_to(tab, 0, -0.2)
+  point_to(tab, vec2(0, -0.2))
   wait(100ms)
   tab.press("l")
   tab.pointer_up()
@@ -192,22 +200,22 @@ test "the hour goes when another tool is picked, even in the middle of a stroke"
 test "the hour goes with its peacock, or with the GPU in the middle of a stroke" {
   set_time_limit(15m)
   tab = open_window()
-  drag_through(tab, [(0.0, 0.0), (0.0, 0.2)])
+  drag_through(tab, [vec2(0, 0), vec2(0, 0.2)])
   expect named_hours(tab) == ["00:00"]
   for label in ["New peacock", "Uncombed"] { tab.click(label) }
   wait(200ms)
   expect named_hours(tab) == []
 
-  point_to(tab, 0, 0.2)
+  point_to(tab, vec2(0, 0.2))
   tab.pointer_down()
-  point_to(tab, 0, -0.2)
+  point_to(tab, vec2(0, -0.2))
   wait(200ms)
   expect named_hours(tab) == ["12:00"]
   tab.lose_gpu(missing_for: 1s)
   tab.pointer_up()
   wait(3s)
   expect named_hours(tab) == []
-  drag_through(tab, [(0.0, 0.0), (0.0, 0.2)])
+  drag_through(tab, [vec2(0, 0), vec2(0, 0.2)])
   expect named_hours(tab) == ["00:00"]
 }
 
@@ -217,40 +225,42 @@ test "on a phone, zoomed in on the head at 18:00, the arrow and the hour both sh
   tab.resize(360, 700)
   tab.click("Hold the light still")
   for _ in 0..2 { tab.click("Zoom in") }
-  drag_through(tab, [(-0.3, -0.31), (0.3, -0.31)])
+  drag_through(tab, [vec2(-0.3, -0.31), vec2(0.3, -0.31)])
   expect named_hours(tab) == ["18:00"]
   box = tab.bounding_box(css(".combed"))
   expect 0 <= box.x <= 360 - box.width and not box.overlaps(tab.bounding_box(css(".title")))
 
   // The arrow is there while the comb is down, too.
-  point_to(tab, 0, -0.31)
+  point_to(tab, view_middle)
   tab.pointer_down()
   show_at(tab, 18)
-  expect arrow_bearings(tab, 0, -0.31, pixels: 56.0) == [90]
+  expect arrow_bearings(tab, view_middle, pixels: 56.0) == [90]
 }
 
 test "two combed feathers light up in turn, each at the hour that it was combed for" {
   set_time_limit(15m)
   tab = open_window()
-  drag_through(tab, [(-0.62, 0.06), (-1.05, 0.06)])
-  drag_through(tab, [(0.62, 0.06), (1.05, 0.06)])
+  drag_through(tab, [vec2(-0.62, 0.06), vec2(-1.05, 0.06)])
+  drag_through(tab, [vec2(0.62, 0.06), vec2(1.05, 0.06)])
   show_at(tab, 6)
-  (left_at_dawn, right_at_dawn) = (brightness(tab, -0.76, 0.04), brightness(tab, 0.76, 0.04))
+  (left_at_dawn, right_at_dawn) =
+    (brightness(tab, vec2(-0.76, 0.04)), brightness(tab, vec2(0.76, 0.04)))
   show_at(tab, 18)
-  (left_at_dusk, right_at_dusk) = (brightness(tab, -0.76, 0.04), brightness(tab, 0.76, 0.04))
+  (left_at_dusk, right_at_dusk) =
+    (brightness(tab, vec2(-0.76, 0.04)), brightness(tab, vec2(0.76, 0.04)))
   expect left_at_dawn > left_at_dusk + 80 and right_at_dusk > right_at_dawn + 80
 }
 
 test "at night the sky is dark, and the lantern lights what was combed downward" {
   set_time_limit(15m)
   tab = open_window()
-  drag_through(tab, [(-0.08, 0.25), (-0.08, 0.0)])
-  drag_through(tab, [(0.08, 0.0), (0.08, 0.25)])
+  drag_through(tab, [vec2(-0.08, 0.25), vec2(-0.08, 0)])
+  drag_through(tab, [vec2(0.08, 0), vec2(0.08, 0.25)])
   show_at(tab, 0)
-  lantern = mean_color(tab, 0, 0.545)
+  lantern = mean_color(tab, vec2(0, 0.545))
   expect lantern.r > 240 and lantern.r > lantern.b
-  expect brightness(tab, -0.8, -0.84) < 150
-  expect mean_color(tab, 0.07, 0.13).b > mean_color(tab, -0.07, 0.13).b + 70
+  expect brightness(tab, vec2(-0.8, -0.84)) < 150
+  expect mean_color(tab, vec2(0.07, 0.13)).b > mean_color(tab, vec2(-0.07, 0.13)).b + 70
 }
 
 test "the magnet is drawn in hand, and leaves bright and dark bands" {
@@ -258,30 +268,30 @@ test "the magnet is drawn in hand, and leaves bright and dark bands" {
   tab = open_window()
   tab.click("Magnet")
   expect tab.has_text(css(".hint"), "curved bands")
-  drag_through(tab, [(0.0, 0.15), (0.0, 0.15)])
-  point_to(tab, 0.6, -0.4)
+  drag_through(tab, [breast, breast])
+  point_to(tab, vec2(0.6, -0.4))
   show_at(tab, 12)
-  pole = mean_color(tab, 0.57, -0.4)
+  pole = mean_color(tab, vec2(0.57, -0.4))
   expect pole.r > pole.g + 50
-  expect brightness(tab, 0, 0.271) > brightness(tab, 0, 0.182) + 60
-  expect brightness(tab, 0, 0.029) > brightness(tab, 0, 0.118) + 60
+  expect brightness(tab, vec2(0, 0.271)) > brightness(tab, vec2(0, 0.182)) + 60
+  expect brightness(tab, vec2(0, 0.029)) > brightness(tab, vec2(0, 0.118)) + 60
 }
 
 test "a cured patch goes on flashing after the rest is combed away, and the lamp shows it" {
   set_time_limit(15m)
   tab = open_window()
-  drag_through(tab, [(0.0, 0.3), (0.0, -0.1)])
+  drag_through(tab, [vec2(0, 0.3), vec2(0, -0.1)])
   tab.click("Lamp")
-  drag_through(tab, [(0.0, 0.05)])
+  drag_through(tab, [vec2(0, 0.05)])
   tab.click("Comb")
-  drag_through(tab, [(0.0, -0.1), (0.0, 0.35)])
+  drag_through(tab, [vec2(0, -0.1), vec2(0, 0.35)])
   show_at(tab, 12)
-  expect brightness(tab, 0, 0.05) > brightness(tab, 0, 0.2) + 100
+  expect brightness(tab, vec2(0, 0.05)) > brightness(tab, vec2(0, 0.2)) + 100
 
   tab.click("Lamp")
-  point_to(tab, 0.6, -0.4)
+  point_to(tab, vec2(0.6, -0.4))
   show_at(tab, 18)
-  expect mean_color(tab, 0, 0.05).r > mean_color(tab, 0, 0.14).r + 40
+  expect mean_color(tab, vec2(0, 0.05)).r > mean_color(tab, vec2(0, 0.14)).r + 40
 }
 
 test "the clock runs until it's held, and dragging the sun sets it" {
@@ -295,10 +305,10 @@ test "the clock runs until it's held, and dragging the sun sets it" {
   wait(2s)
   expect tab.texts(css("time")) == ["10:00"]
 
-  drag_through(tab, [(-0.56, -1.0), (0.51, -0.5)])
+  drag_through(tab, [vec2(-0.56, -1), vec2(0.51, -0.5)])
   expect tab.texts(css("time")) == ["15:00"]
   show(tab)
-  expect brightness(tab, 0.82, -0.81) > 700 and brightness(tab, -0.56, -1.0) < 500
+  expect brightness(tab, vec2(0.82, -0.81)) > 700 and brightness(tab, vec2(-0.56, -1)) < 500
 }
 
 test "zooming in enlarges the peacock about the middle, and the tools follow" {
@@ -308,14 +318,14 @@ test "zooming in enlarges the peacock about the middle, and the tools follow" {
   tab.click("Lamp")
 
   // The breast is now where the pool was, and the top eye is off the canvas.
-  drag_through(tab, [(0.0, 0.55)])
-  point_to(tab, 1, -1)
+  drag_through(tab, [vec2(0, 0.55)])
+  point_to(tab, vec2(1, -1))
   show_at(tab, 18)
-  (cured, wet) = (mean_color(tab, 0, 0.55), mean_color(tab, 0, 0.3))
+  (cured, wet) = (mean_color(tab, vec2(0, 0.55)), mean_color(tab, vec2(0, 0.3)))
   expect cured.r > wet.r + 40 and wet.b > wet.g + 30
 
   // The lead at the side of the breast is a dull bronze.
-  (x, y) = pixel_of(tab, -0.244, 0.61)
+  (x, y) = pixel_of(tab, vec2(-0.244, 0.61))
   lead = tab.color_at(css("canvas"), x, y)
   expect lead.b < lead.g < lead.r < 90
 }
@@ -324,7 +334,7 @@ test "a pinch zooms, and doesn't use the tool" {
   set_time_limit(15m)
   tab = open_window()
   tab.click("Lamp")
-  (x, y) = pixel_of(tab, 0, 0.1)
+  (x, y) = pixel_of(tab, vec2(0, 0.1))
   tab.finger_down(css("canvas"), x, y)
   wait(100ms)
   tab.finger_down(css("canvas"), x + 40, y, finger: 2)
@@ -346,12 +356,12 @@ test "the work outlasts a reload and the loss of the GPU, until a new peacock is
   set_time_limit(15m)
   tab = open_window()
   tab.click("Lamp")
-  drag_through(tab, [(0.0, 0.15)])
+  drag_through(tab, [breast])
   cured = cured_count(tab)
   expect 1000 < cured < 1160
 
   tab.lose_gpu(missing_for: 1s)
-  drag_through(tab, [(0.0, -0.86)])
+  drag_through(tab, [top_pupil])
   wait(3s)
   expect cured_count(tab) == cured
   tab.reload()
@@ -369,23 +379,23 @@ test "the work outlasts a reload and the loss of the GPU, until a new peacock is
 test "a day of moving light leaves every flake on the GPU as it was" {
   set_time_limit(15m)
   tab = open_window()
-  drag_through(tab, [(0.0, 0.3), (0.2, -0.5)])
+  drag_through(tab, [vec2(0, 0.3), vec2(0.2, -0.5)])
   wait(2s)
   before = tab.stored_file("peacock") else panic("the work wasn't kept")
   tab.store_file("peacock", none)
 
   tab.type("Time of day", "720")
-  drag_through(tab, [(0.0, -1.125), (0.5, -0.3), (0.0, 0.2), (-0.5, -0.3)])
+  drag_through(tab, [noon_sun, vec2(0.5, -0.3), vec2(0, 0.2), vec2(-0.5, -0.3)])
 
   // The comb waits over the glass meanwhile, and its arrow goes round.
-  point_to(tab, 0, 0.15)
+  point_to(tab, breast)
   for hour in 0..24 {
     tab.type("Time of day", "{hour * 60}")
     wait(500ms)
   }
 
   // A touch on the wall reaches no flake, and has the page keep them again.
-  drag_through(tab, [(1.5, -1.1)])
+  drag_through(tab, [wall])
   wait(2s)
   expect tab.stored_file("peacock")?.body == before.body
 }
@@ -406,11 +416,11 @@ test "on a first visit the artist comes with her comb, and a touch sends her awa
 
   // Her comb is about to go down at the left, and its brass spine is toward the tips.
   show(tab)
-  (x, y) = pixel_of(tab, -0.579, 0)
+  (x, y) = pixel_of(tab, vec2(-0.579, 0))
   spine = tab.color_at(css("canvas"), x, y)
   expect spine.r > 130 and spine.r > spine.b + 30
 
-  drag_through(tab, [(0.0, 0.15)])
+  drag_through(tab, [breast])
   expect tab.has_text(css(".hint"), "up is noon")
   wait(2s)
   tab.reload()
@@ -427,14 +437,14 @@ test "the tool's size and the mask limit what the lamp cures" {
   tab = open_window()
   tab.click("Lamp")
   tab.type("Tool size", "0.5")
-  drag_through(tab, [(0.0, 0.15)])
+  drag_through(tab, [breast])
   small = cured_count(tab)
   expect 240 < small < 320
 
   // This circle would cover 6,800 flakes, but the feather at its middle has under 2,500.
   tab.type("Tool size", "2.5")
   tab.click("One feather")
-  drag_through(tab, [(0.62, 0.07)])
+  drag_through(tab, [vec2(0.62, 0.07)])
   expect 800 < cured_count(tab) - small < 2500
 }
 
@@ -453,7 +463,7 @@ fn peacock_with_one_tipped_flake() -> List<u8> {
   for edit flake in flakes { flake.lean = Lean { x: 0, y: 0 } }
   var serial: u32 = 0
   while chance.share(serial, 7) < 0.99 { serial += 1 }
-  spot = plane.spot_of(vec2(0, 0.15))
+  spot = plane.spot_of(breast)
 
   // Only the first flakes throw stars, and the breast has to keep its count.
   in_breast = flakes.find_where(it => chart.pane_at(panes, it.spot) == chart.pane_at(panes, spot))
@@ -469,12 +479,12 @@ test "one flake among dark neighbors flashes at its own hour alone" {
   tab.reload()
   wait(300ms)
   show_at(tab, 12)
-  expect mean_color(tab, 0, 0.15).r > 150 and mean_color(tab, 0, 0.28).r < 70
+  expect mean_color(tab, breast).r > 150 and mean_color(tab, vec2(0, 0.28)).r < 70
 
   // The star's rays lie along and across the direction (0.96, 0.28).
-  expect mean_color(tab, 0.029, 0.158).r > mean_color(tab, 0.015, 0.177).r + 20
+  expect mean_color(tab, vec2(0.029, 0.158)).r > mean_color(tab, vec2(0.015, 0.177)).r + 20
   show_at(tab, 16)
-  expect mean_color(tab, 0, 0.15).r < 70
+  expect mean_color(tab, breast).r < 70
 }
 
 test "the artist's hours are named, and what she has cured is counted even if she's sent away" {

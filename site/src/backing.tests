@@ -2,11 +2,13 @@ import shading { rgb, vec2 }
 import test_tabs { BrowserTab, TestColor, css, wait }
 import ./hand { flakes_of, new_studio, poured }
 import ./marks { Marks }
-import ./places { breast, top_pupil }
+import ./places { breast, top_pupil, top_vane }
 import ./recipe { Fill, Recipe }
 import ./studio { Studio }
 import ./touch { Touch }
-import ./viewer { drag_through, open_with_fill, pixel_of, show }
+import ./viewer {
+  drag_through, fill, mean_color, open_with_fill, pixel_of, point_to, show, stored_flakes, tallies,
+}
 
 // Points all over the glass that shows, with the slivers and the gaps by the wires that no flake
 // lies in.
@@ -65,9 +67,9 @@ test "the glass has a fill's color everywhere but behind what was cured, which s
   }
 }
 
-fn colors_around(tab: BrowserTab, x: F64, y: F64, spacing: F64) -> List<TestColor> {
+fn colors_around(tab: BrowserTab, place: Vec2, spacing: F64) -> List<TestColor> {
   show(tab)
-  (column, row) = pixel_of(tab, x, y)
+  (column, row) = pixel_of(tab, place)
   List.filled_by(100, k => {
     (across, down) = (F64(k % 10 - 5) * spacing, F64(k / 10 - 5) * spacing)
     tab.color_at(css("canvas"), column + across, row + down)
@@ -75,9 +77,9 @@ fn colors_around(tab: BrowserTab, x: F64, y: F64, spacing: F64) -> List<TestColo
 }
 
 // The place stays where it is on the canvas.
-fn zoom_in_on(tab: BrowserTab, place: (F64, F64)) {
-  viewer.point_to(tab, place.0, place.1)
-  (x, y) = pixel_of(tab, place.0, place.1)
+fn zoom_in_on(tab: BrowserTab, place: Vec2) {
+  point_to(tab, place)
+  (x, y) = pixel_of(tab, place)
   tab.finger_down(css("canvas"), x - 4, y)
   tab.finger_down(css("canvas"), x + 4, y, finger: 2)
   tab.finger_move(css("canvas"), x - 60, y)
@@ -91,16 +93,16 @@ test "zoomed right in, no cobalt shows between red flakes, here or in another ta
   set_time_limit(15m)
   (first, second) = (open_with_fill(), open_with_fill())
   first.click("Keep the combing")
-  drag_through(first, [(0.0, 0.15)])
+  drag_through(first, [breast])
   wait(300ms)
   for tab in [first, second] {
-    zoom_in_on(tab, (0.0, 0.15))
-    expect colors_around(tab, 0, 0.15, 7).all(color => color.r > color.b * 3)
+    zoom_in_on(tab, breast)
+    expect colors_around(tab, breast, 7).all(color => color.r > color.b * 3)
   }
 
   for label in ["New peacock", "Uncombed"] { first.click(label) }
   wait(300ms)
-  expect colors_around(first, 0, 0.15, 7).all(color => color.b > color.r)
+  expect colors_around(first, breast, 7).all(color => color.b > color.r)
 }
 
 test "a cured disc looks as it did when the feather is filled round it" with test_tabs {
@@ -109,17 +111,17 @@ test "a cured disc looks as it did when the feather is filled round it" with tes
   tab.click("Hold the light still")
   tab.type("Time of day", "0")
   tab.click("Lamp")
-  drag_through(tab, [(0.0, -0.86)])
+  drag_through(tab, [top_pupil])
   tab.click("Fill")
-  before = colors_around(tab, 0, -0.86, 1.4)
-  drag_through(tab, [(0.0, -0.86), (0.0, -0.98)])
-  for k, color in colors_around(tab, 0, -0.86, 1.4) {
+  before = colors_around(tab, top_pupil, 1.4)
+  drag_through(tab, [top_pupil, top_vane])
+  for k, color in colors_around(tab, top_pupil, 1.4) {
     expect [color.r - before[k].r, color.g - before[k].g, color.b - before[k].b].all(
       change => change.abs() <= 8
     )
   }
 
-  around = viewer.mean_color(tab, 0, -0.97)
+  around = mean_color(tab, vec2(0, -0.97))
   expect around.r > around.g * 2
 }
 
@@ -127,12 +129,12 @@ test "once every vane is taken back, no red shows between their flakes" with tes
   set_time_limit(15m)
   tab = open_with_fill()
   for label in ["All alike", "Keep the combing"] { tab.click(label) }
-  expect viewer.fill(tab, [(0.0, -0.98)]) == ["59,169 filled, 0 cured left"]
-  zoom_in_on(tab, (0.0, -0.98))
-  expect colors_around(tab, 0, -0.98, 3).all(color => color.r > color.g)
+  expect fill(tab, [top_vane]) == ["59,169 filled, 0 cured left"]
+  zoom_in_on(tab, top_vane)
+  expect colors_around(tab, top_vane, 3).all(color => color.r > color.g)
   tab.press("ctrl+z")
   wait(300ms)
-  expect viewer.tallies(tab) == ["59,169 put back, 0 cured left"]
-  expect viewer.stored_flakes(tab) == poured()
-  expect colors_around(tab, 0, -0.98, 3).all(color => color.g > color.r)
+  expect tallies(tab) == ["59,169 put back, 0 cured left"]
+  expect stored_flakes(tab) == poured()
+  expect colors_around(tab, top_vane, 3).all(color => color.g > color.r)
 }

@@ -9,7 +9,7 @@ import ./pour
 import ./sky
 import ./stroke { Kit, Stroke }
 import ./studio { Studio }
-import ./viewer
+import ./viewer { open_window, point_to, stored_flakes }
 
 const half_a_second: Pace = 30
 
@@ -124,16 +124,16 @@ test "twenty strokes anywhere, of any size, length and pace, leave the flakes ev
 // This one is on the page, since a GPU's floats aren't the CPU's.
 test "the largest comb leaves no bare glass or heaps beside the bird" with test_tabs {
   set_time_limit(15m)
-  (tab, before) = (viewer.open_window(), poured())
+  (tab, before) = (open_window(), poured())
   tab.click("Hold the light still")
   tab.type("Tool size", "2.5")
   expect (count_around(before, -0.21, 0.01), count_around(before, 0.18, -0.04)) == (196, 163)
   for _ in 0..2 {
     for _ in 0..10 {
-      viewer.point_to(tab, 0, -0.05)
+      point_to(tab, vec2(0, -0.05))
       tab.pointer_down()
       for k in 1..=5 {
-        viewer.point_to(tab, 0, F64(k) * 0.08 - 0.05)
+        point_to(tab, vec2(0, F32(k) * 0.08 - 0.05))
         wait(100ms)
       }
 
@@ -142,7 +142,7 @@ test "the largest comb leaves no bare glass or heaps beside the bird" with test_
     }
 
     wait(2s)
-    flakes = viewer.stored_flakes(tab)
+    flakes = stored_flakes(tab)
     expect count_around(flakes, -0.21, 0.01) >= 118 and count_around(flakes, 0.18, -0.04) <= 260
     expect flakes != before
     expect_evenly_spread(before, flakes)

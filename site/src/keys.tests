@@ -1,13 +1,14 @@
 // All that a mouse can do to the glass, a keyboard can.
 import shading { Vec2, vec2 }
 import test_tabs { BrowserTab, css, wait }
+import ./places { breast, view_middle }
 import ./plane
-import ./viewer { cured_count, cured_flakes, named_hours, open_window, tab_to, tallies }
+import ./viewer {
+  cured_count, cured_flakes, expect_nothing_filled, named_hours, open_window, point_to,
+  stored_flakes, tab_to, tallies,
+}
 
 with test_tabs
-
-// The tool begins in the middle of the canvas.
-const middle = vec2(0, -0.31)
 
 fn open_on_glass(tool: Str) -> BrowserTab {
   tab = open_window()
@@ -36,7 +37,8 @@ test "the arrow keys move the lamp, and it only shines while Space is held" {
   hold(tab, ["space"], 200ms)
   hold(tab, ["up"], 500ms)
   points = cured_points(tab)
-  expect points.size > 800 and points.all(point => (point - middle - vec2(0.58, 0)).length() < 0.15)
+  expect points.size > 800
+    and points.all(point => (point - view_middle - vec2(0.58, 0)).length() < 0.15)
 }
 
 test "the keys comb for the hour of their direction, and Enter for the present one" {
@@ -56,7 +58,7 @@ test "a tool that the keys hold is lifted when the focus goes, and isn't moved b
   set_time_limit(15m)
   tab = open_on_glass("Lamp")
   tab.key_down("space")
-  viewer.point_to(tab, 0, 0.15)
+  point_to(tab, breast)
   tab.scroll_by(css("canvas"), 0, 300)
   tab.hover("Comb")
   hold(tab, ["up"], 100ms)
@@ -65,7 +67,7 @@ test "a tool that the keys hold is lifted when the focus goes, and isn't moved b
   tab.focus(css("canvas"))
   hold(tab, ["left"], 1s)
   points = cured_points(tab)
-  expect points.size > 500 and points.all(point => (point - middle).length() < 0.15)
+  expect points.size > 500 and points.all(point => (point - view_middle).length() < 0.15)
 }
 
 // At four times the size, the canvas reaches down to -0.07, and the breast is below that.
@@ -78,7 +80,7 @@ test "the keys reach what's off the canvas when it's zoomed in" {
   hold(tab, ["space"], 200ms)
   tab.click("Show all")
   points = cured_points(tab)
-  expect points.size > 1000 and points.all(point => (point - vec2(0, 0.15)).length() < 0.1)
+  expect points.size > 1000 and points.all(point => (point - breast).length() < 0.1)
 }
 
 test "Space cures nothing until the lamp can be seen" {
@@ -104,7 +106,7 @@ test "at 320 pixels wide, the keys alone choose a color and fill the body" {
   // The tip begins on the head.
   hold(tab, ["space"], 200ms)
   expect tallies(tab) == ["7,161 filled, 0 cured left"]
-  expect viewer.stored_flakes(tab).count(flake => flake.color & 0xffff == 0) == 7161
+  expect stored_flakes(tab).count(flake => flake.color & 0xffff == 0) == 7161
   news = tab.bounding_box(css(".filled"))
   expect 0 <= news.x <= 320 - news.width and not news.overlaps(tab.bounding_box(css(".title")))
 
@@ -133,5 +135,5 @@ test "a fill that Space holds is called off by Escape, a modifier, a resize or a
   }
 
   tab.resize(720, 480)
-  viewer.expect_nothing_filled(tab)
+  expect_nothing_filled(tab)
 }

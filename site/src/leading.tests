@@ -69,7 +69,7 @@ fn two_colored_peacock(panes: [Pane]) -> List<Flake> {
 }
 
 fn color_on_page(tab: BrowserTab, point: Vec2) -> TestColor {
-  (x, y) = pixel_of(tab, F64(point.x), F64(point.y))
+  (x, y) = pixel_of(tab, point)
   tab.color_at(css("canvas"), x, y)
 }
 

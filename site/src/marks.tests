@@ -5,6 +5,7 @@ import ./chart
 import ./colors
 import ./flake { Flake }
 import ./hand { home_of, is_blue, is_red, percent_flashing, poured }
+import ./places { breast, top_pupil, top_vane }
 import ./plane
 import ./pour
 import ./viewer {
@@ -13,10 +14,6 @@ import ./viewer {
 }
 
 with test_tabs
-
-const pupil = (0.0, -0.86)
-const vane = (0.0, -0.98)
-const breast = (0.0, 0.15)
 
 // The flakes that differ from those before, all of which have to be wet and in the same places.
 fn changed(before: [Flake], after: [Flake]) -> List<Flake> {
@@ -33,7 +30,7 @@ fn changed(before: [Flake], after: [Flake]) -> List<Flake> {
 test "a tap fills one pupil with shades of red, which outlast a reload" {
   set_time_limit(15m)
   tab = open_with_fill()
-  expect fill(tab, [pupil]) == ["426 filled, 0 cured left"]
+  expect fill(tab, [top_pupil]) == ["426 filled, 0 cured left"]
   (before, after) = (poured(), stored_flakes(tab))
   fresh = changed(before, after)
   expect fresh.size == 426 and fresh.all(flake => is_red(flake) and home_of(flake).part == :pupil)
@@ -44,7 +41,7 @@ test "a tap fills one pupil with shades of red, which outlast a reload" {
   wait(300ms)
   expect tab.browser_messages() == [] and tallies(tab) == []
   tab.press("g")
-  expect fill(tab, [(0.01, -0.43)]) == ["382 filled, 0 cured left"]
+  expect fill(tab, [vec2(0.01, -0.43)]) == ["382 filled, 0 cured left"]
   (behind_crest, panes) = (changed(after, stored_flakes(tab)), peacock.panes())
   expect behind_crest.size == 382 and behind_crest.all(is_red)
   expect Set.of(behind_crest.map(flake => chart.pane_at(panes, flake.spot))).size == 7
@@ -54,21 +51,22 @@ test "cured flakes are left in their old colors, and are counted" {
   set_time_limit(15m)
   tab = open_with_fill()
   tab.click("Lamp")
-  drag_through(tab, [pupil])
+  drag_through(tab, [top_pupil])
   before = stored_flakes(tab)
   tab.click("Fill")
-  expect cured_count(tab) == 846 and fill(tab, [pupil, vane]) == ["2,332 filled, 846 cured left"]
+  expect cured_count(tab) == 846
+    and fill(tab, [top_pupil, top_vane]) == ["2,332 filled, 846 cured left"]
   after = stored_flakes(tab)
   expect changed(before, after).size == 2332
-  expect fill(tab, [pupil]) == ["0 filled, 426 cured left"] and stored_flakes(tab) == after
+  expect fill(tab, [top_pupil]) == ["0 filled, 426 cured left"] and stored_flakes(tab) == after
 }
 
 test "one quick move fills three feathers when it's let go, or with One feather the first" {
   set_time_limit(15m)
   tab = open_with_fill()
-  point_to(tab, -0.22, -0.83)
+  point_to(tab, vec2(-0.22, -0.83))
   tab.pointer_down()
-  point_to(tab, 0.22, -0.83)
+  point_to(tab, vec2(0.22, -0.83))
   wait(2s)
   expect tallies(tab) == [] and tab.stored_file("peacock") is none
   tab.pointer_up()
@@ -78,7 +76,7 @@ test "one quick move fills three feathers when it's let go, or with One feather 
 
   tab.type("My own color", "#0000ff")
   tab.click("One feather")
-  expect fill(tab, [(-0.22, -0.83), (0.22, -0.83)]) == ["3,198 filled, 0 cured left"]
+  expect fill(tab, [vec2(-0.22, -0.83), vec2(0.22, -0.83)]) == ["3,198 filled, 0 cured left"]
   (fresh, left) = (changed(red, stored_flakes(tab)), peacock.place_at(vec2(-0.22, -0.83)).piece)
   expect fresh.size == 3198 and fresh.all(flake => is_blue(flake) and home_of(flake).piece == left)
 }
@@ -87,12 +85,12 @@ test "All alike fills every pupil, unless One feather is on too" {
   set_time_limit(15m)
   tab = open_with_fill()
   tab.click("All alike")
-  expect fill(tab, [pupil]) == ["9,556 filled, 0 cured left"]
+  expect fill(tab, [top_pupil]) == ["9,556 filled, 0 cured left"]
   homes = changed(poured(), stored_flakes(tab)).map(home_of)
   expect homes.size == 9556 and homes.all(home => home.part == :pupil)
   expect Set.of(homes.map(home => home.piece)).size == 39
   tab.click("One feather")
-  expect fill(tab, [pupil]) == ["426 filled, 0 cured left"]
+  expect fill(tab, [top_pupil]) == ["426 filled, 0 cured left"]
 }
 
 test "a quarter of blue is mixed into the body, whose flakes lie as if uncombed" {
@@ -131,12 +129,12 @@ fn is_as_painted(flake: Flake) -> Bool {
 test "Painted makes a smeared feather sharp again, though it's still flowing, and keeps its hour" {
   set_time_limit(15m)
   tab = open_window()
-  for _ in 0..5 { drag_through(tab, [(0.0, -0.7), (0.0, -1.0)]) }
-  for _ in 0..5 { drag_through(tab, [(-0.15, -0.86), (0.15, -0.86)]) }
+  for _ in 0..5 { drag_through(tab, [vec2(0, -0.7), vec2(0, -1)]) }
+  for _ in 0..5 { drag_through(tab, [vec2(-0.15, -0.86), vec2(0.15, -0.86)]) }
   tab.click("Fill")
-  expect fill(tab, [pupil, vane]) == ["3,178 filled, 0 cured left"]
+  expect fill(tab, [top_pupil, top_vane]) == ["3,178 filled, 0 cured left"]
   wait(2s)
-  top = peacock.place_at(vec2(0, -0.86)).piece
+  top = peacock.place_at(top_pupil).piece
   (flakes, before) = (stored_flakes(tab), poured())
   var feather = List<Flake>(), smeared = 0
   for k, flake in flakes {
@@ -153,11 +151,11 @@ test "Painted makes a smeared feather sharp again, though it's still flowing, an
 test "what's cured just after a fill comes back in its new color, in every tab" {
   set_time_limit(15m)
   (first, second) = (open_with_fill(), open_with_fill())
-  point_to(first, 0, 0.15)
+  point_to(first, breast)
   first.pointer_down()
   first.pointer_up()
   first.press("l")
-  point_to(first, 0, 0.15)
+  point_to(first, breast)
   first.pointer_down()
   wait(500ms)
   first.reload()
@@ -165,7 +163,7 @@ test "what's cured just after a fill comes back in its new color, in every tab" 
   wait(1s)
   for tab in [first, second] {
     show(tab)
-    color = mean_color(tab, 0, 0)
+    color = mean_color(tab, vec2(0, 0))
     expect cured_count(tab) == 1117 and color.r > color.b + 40
   }
 
@@ -179,11 +177,11 @@ test "what's cured just after a fill comes back in its new color, in every tab" 
 test "a fill is kept at once, though a comb goes on straight after it" {
   set_time_limit(15m)
   tab = open_with_fill()
-  point_to(tab, 0, 0.15)
+  point_to(tab, breast)
   tab.pointer_down()
   tab.pointer_up()
   tab.press("c")
-  point_to(tab, 0.6, -0.2)
+  point_to(tab, vec2(0.6, -0.2))
   tab.pointer_down()
   wait(300ms)
   expect stored_flakes(tab).count(is_red) == 7161
@@ -217,7 +215,7 @@ test "with All alike, one stroke through a pane of every kind fills the whole pe
   tab.click("All alike")
 
   // These are a jewel, the bird's eye, its beak and a wing.
-  bird = [(-0.016, -0.465), (0.026, -0.319), (0.09, -0.294), (0.15, 0.22)]
-  expect fill(tab, [vane, pupil] + bird) == ["100,000 filled, 0 cured left"]
+  bird = [vec2(-0.016, -0.465), vec2(0.026, -0.319), vec2(0.09, -0.294), vec2(0.15, 0.22)]
+  expect fill(tab, [top_vane, top_pupil] + bird) == ["100,000 filled, 0 cured left"]
   expect stored_flakes(tab).all(is_red)
 }

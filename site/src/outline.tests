@@ -1,19 +1,20 @@
 import shading { Vec2, vec2 }
 import test_tabs { BrowserTab, css, wait }
+import ./places { breast, top_pupil, top_vane }
 import ./plane
-import ./viewer { open_with_fill, pixel_of, point_to, show }
+import ./viewer { drag_through, open_with_fill, pixel_of, point_to, show, tallies }
 
 with test_tabs
 
 data Probe { name: Str, inside: Vec2 }
 
 const probes = [
-  Probe { name: "top pupil", inside: vec2(0, -0.86) },
-  Probe { name: "top vane", inside: vec2(0, -0.98) },
+  Probe { name: "top pupil", inside: top_pupil },
+  Probe { name: "top vane", inside: top_vane },
   Probe { name: "left vane", inside: vec2(-0.255, -0.947) },
   Probe { name: "right vane", inside: vec2(0.255, -0.947) },
   Probe { name: "far pupil", inside: vec2(-0.845, 0) },
-  Probe { name: "body", inside: vec2(0, 0.15) },
+  Probe { name: "body", inside: breast },
 ]
 
 // Going this way from inside a pane, the point that's half under its lead.
@@ -27,7 +28,7 @@ fn edge_from(inside: Vec2, heading: Vec2) -> Vec2 {
 }
 
 fn is_chalk(tab: BrowserTab, point: Vec2) -> Bool {
-  (x, y) = pixel_of(tab, F64(point.x), F64(point.y))
+  (x, y) = pixel_of(tab, point)
   color = tab.color_at(css("canvas"), x, y)
   150 < color.r < color.g < color.b < 235 and color.b - color.r < 25
 }
@@ -53,20 +54,20 @@ fn open_large() -> BrowserTab {
 test "the panes that a press would mark are outlined, and then those that are marked" {
   set_time_limit(15m)
   tab = open_large()
-  point_to(tab, 0, -0.86)
+  point_to(tab, top_pupil)
   expect outlined(tab) == ["top pupil"]
   tab.press_in("All alike", "enter")
   expect outlined(tab) == ["top pupil", "far pupil"]
   tab.press_in("All alike", "enter")
 
-  point_to(tab, -0.22, -0.83)
+  point_to(tab, vec2(-0.22, -0.83))
   tab.pointer_down()
-  point_to(tab, 0.22, -0.83)
+  point_to(tab, vec2(0.22, -0.83))
   expect outlined(tab) == ["top pupil", "top vane", "left vane", "right vane"]
 
   // Nothing more can be marked until the pointer is let go.
   tab.press("escape")
-  point_to(tab, 0, 0.15)
+  point_to(tab, breast)
   expect outlined(tab) == []
   tab.pointer_up()
   expect outlined(tab) == ["body"]
@@ -80,13 +81,13 @@ test "an outline hides none of the flakes beside it, and casts no glow on them" 
 
   // Flat red flakes have next to no green, and the outline has plenty.
   tab.click("Keep the combing")
-  viewer.drag_through(tab, [(0.0, 0.15)])
-  point_to(tab, 0, -0.1)
+  drag_through(tab, [breast])
+  point_to(tab, vec2(0, -0.1))
   expect outlined(tab) == ["body"]
   for k in 1..8 {
     heading = plane.heading(F32(k) * 0.785)
-    beside = edge_from(vec2(0, 0.15), heading) - heading * 0.008
-    (x, y) = pixel_of(tab, F64(beside.x), F64(beside.y))
+    beside = edge_from(breast, heading) - heading * 0.008
+    (x, y) = pixel_of(tab, beside)
     color = tab.color_at(css("canvas"), x, y)
     expect color.r > color.g * 2 and color.g < 50
   }
@@ -96,7 +97,7 @@ test "an outline hides none of the flakes beside it, and casts no glow on them" 
 test "what's outlined is what a press fills, though picking Fill has moved the glass" {
   set_time_limit(15m)
   tab = open_large()
-  (x, y) = pixel_of(tab, 0, 0.35)
+  (x, y) = pixel_of(tab, vec2(0, 0.35))
   tab.press("c")
   tab.point_at(css("canvas"), x, y)
   tab.press("g")
@@ -104,5 +105,5 @@ test "what's outlined is what a press fills, though picking Fill has moved the g
   tab.pointer_down()
   tab.pointer_up()
   wait(200ms)
-  expect viewer.tallies(tab) == []
+  expect tallies(tab) == []
 }

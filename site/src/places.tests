@@ -11,6 +11,9 @@ pub const top_vane = vec2(0, -0.98)
 pub const leftmost_eye = vec2(-0.858, 0)
 pub const noon_sun = vec2(0, -1.125)
 
+// This is in the middle of the canvas until the view is moved.
+pub const view_middle = vec2(0, -0.31)
+
 // No tool reaches a flake from these.
 pub const open_sky = vec2(1.25, -0.7)
 pub const wall = vec2(1.5, -1.1)

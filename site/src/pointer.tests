@@ -1,12 +1,14 @@
 // A cure can't be undone, nor can every fill, so a press that isn't meant for the tool must cure
 // and fill nothing.
-import shading { vec2 }
+import shading { Vec2, vec2 }
 import test_tabs { BrowserTab, css, wait }
 import ./flake { Flake }
+import ./hand { is_near }
+import ./places { breast, noon_sun, top_pupil, wall }
 import ./plane
 import ./viewer {
-  cured_count, cured_flakes, drag_through, expect_nothing_filled, open_with_fill, open_with_lamp,
-  pixel_of, point_to, tallies, touch_at,
+  cured_count, cured_flakes, drag_through, expect_nothing_filled, mean_color, open_with_fill,
+  open_with_lamp, pixel_of, point_to, show, stored_flakes, tallies, touch_at,
 }
 
 with test_tabs
@@ -15,7 +17,7 @@ with test_tabs
 fn expect_nothing_cured(tab: BrowserTab) {
   wait(500ms)
   expect cured_flakes(tab) == []
-  drag_through(tab, [(0.0, 0.15)])
+  drag_through(tab, [breast])
   expect 1000 < cured_count(tab) < 1160
 }
 
@@ -23,12 +25,12 @@ test "a drag with Shift cures nothing, even if Shift is let go on the way" {
   set_time_limit(15m)
   tab = open_with_lamp()
   tab.key_down("shift")
-  point_to(tab, 0, -0.86)
+  point_to(tab, top_pupil)
   tab.pointer_down()
-  point_to(tab, 0.3, -0.6)
+  point_to(tab, vec2(0.3, -0.6))
   wait(400ms)
   tab.key_up("shift")
-  point_to(tab, 0.6, -0.3)
+  point_to(tab, vec2(0.6, -0.3))
   wait(400ms)
   tab.pointer_up()
   expect_nothing_cured(tab)
@@ -37,7 +39,7 @@ test "a drag with Shift cures nothing, even if Shift is let go on the way" {
 test "a press of the right button cures nothing" {
   set_time_limit(15m)
   tab = open_with_lamp()
-  point_to(tab, 0, -0.86)
+  point_to(tab, top_pupil)
   tab.right_click(css("canvas"))
   expect_nothing_cured(tab)
 }
@@ -45,7 +47,7 @@ test "a press of the right button cures nothing" {
 test "a touch that's canceled before it has lingered cures nothing" {
   set_time_limit(15m)
   tab = open_with_lamp()
-  touch_at(tab, 0, -0.86)
+  touch_at(tab, top_pupil)
   wait(200ms)
   tab.cancel_touch()
   expect_nothing_cured(tab)
@@ -54,10 +56,10 @@ test "a touch that's canceled before it has lingered cures nothing" {
 test "a touch that's canceled later keeps what it has cured, and lifts the lamp" {
   set_time_limit(15m)
   tab = open_with_lamp()
-  touch_at(tab, 0, 0.15)
+  touch_at(tab, breast)
   wait(800ms)
   tab.cancel_touch()
-  point_to(tab, 0, -0.86)
+  point_to(tab, top_pupil)
   wait(500ms)
   expect 1000 < cured_count(tab) < 1160 and cured_flakes(tab).size == cured_count(tab)
 }
@@ -68,11 +70,11 @@ test "dragging the sun over the glass cures nothing, by mouse or by finger" {
   tab.click("Hold the light still")
   tab.type("Time of day", "720")
   wait(100ms)
-  drag_through(tab, [(0.0, -1.125), (0.0, -0.5), (0.5, 0.0)])
+  drag_through(tab, [noon_sun, vec2(0, -0.5), vec2(0.5, 0)])
   expect tab.texts(css("time")) == ["18:00"]
 
-  touch_at(tab, 1.2, 0)
-  (column, row) = pixel_of(tab, -0.5, -0.49)
+  touch_at(tab, vec2(1.2, 0))
+  (column, row) = pixel_of(tab, vec2(-0.5, -0.49))
   tab.finger_move(css("canvas"), column, row)
   wait(400ms)
   tab.finger_up()
@@ -88,8 +90,8 @@ test "dragging the lantern over the glass cures nothing, at midnight or any hour
   for hour in [0, 1, 2, 3, 4, 20, 21, 22, 23] {
     tab.type("Time of day", "{hour * 60}")
     wait(100ms)
-    across = F64(hour * -15).to_radians().tan() * 0.545
-    drag_through(tab, [(across, 0.545), (0.0, 0.15), (0.6, 0.0)])
+    across = F32(hour * -15).to_radians().tan() * 0.545
+    drag_through(tab, [vec2(across, 0.545), breast, vec2(0.6, 0)])
     expect (hour, tab.texts(css("time")), cured_count(tab)) == (hour, ["18:00"], 0)
   }
 
@@ -102,39 +104,39 @@ test "on a wide screen, the lantern that's lit as the sun sets can be dragged to
   tab.resize(1100, 480)
   tab.click("Hold the light still")
   tab.type("Time of day", "{19 * 60 + 5}")
-  viewer.show(tab)
-  expect viewer.mean_color(tab, 1.87, 0.545).r > 200
-  drag_through(tab, [(1.87, 0.545), (0.0, 0.15), (0.6, 0.0)])
+  show(tab)
+  expect mean_color(tab, vec2(1.87, 0.545)).r > 200
+  drag_through(tab, [vec2(1.87, 0.545), breast, vec2(0.6, 0)])
   expect cured_count(tab) == 0 and tab.texts(css("time")) == ["18:00"]
 }
 
-fn has_one_at(flakes: [Flake], x: F32, y: F32) -> Bool {
-  flakes.any(flake => (plane.point_of(flake.spot) - vec2(x, y)).length() < 0.03)
+fn has_one_at(flakes: [Flake], place: Vec2) -> Bool {
+  flakes.any(flake => is_near(flake, place, 0.03))
 }
 
 // No time passes for the page here, as when it's waiting for its turn or for the shelf.
 test "a lamp that's held up still cures each tap, and goes round a corner and not across it" {
   set_time_limit(15m)
   tab = open_with_lamp()
-  point_to(tab, 0, 0.15)
+  point_to(tab, breast)
   tab.pointer_down()
   tab.pointer_up()
-  point_to(tab, -0.6, -0.2)
+  point_to(tab, vec2(-0.6, -0.2))
   tab.pointer_down()
-  for (x, y) in [(0.0, -0.8), (0.6, -0.2)] { point_to(tab, x, y) }
+  for place in [vec2(0, -0.8), vec2(0.6, -0.2)] { point_to(tab, place) }
   tab.pointer_up()
   wait(1s)
   cured = cured_flakes(tab)
-  expect not has_one_at(cured, 0.3, -0.2)
-  expect has_one_at(cured, 0, -0.8) and has_one_at(cured, 0, 0.15)
+  expect not has_one_at(cured, vec2(0.3, -0.2))
+  expect has_one_at(cured, vec2(0, -0.8)) and has_one_at(cured, breast)
 }
 
 test "a mouse that passes over the glass doesn't carry off the lamp that a finger is holding" {
   set_time_limit(15m)
   tab = open_with_lamp()
-  touch_at(tab, 0, 0.15)
+  touch_at(tab, breast)
   wait(500ms)
-  point_to(tab, 0, -0.86)
+  point_to(tab, top_pupil)
   wait(500ms)
   tab.finger_up()
   expect 1000 < cured_flakes(tab).size < 1160
@@ -143,11 +145,11 @@ test "a mouse that passes over the glass doesn't carry off the lamp that a finge
 test "zooming while the lamp is down doesn't drag it across the glass" {
   set_time_limit(15m)
   tab = open_with_lamp()
-  point_to(tab, 0.6, -0.3)
+  point_to(tab, vec2(0.6, -0.3))
   tab.pointer_down()
   wait(300ms)
   tab.press_in("Zoom in", "enter")
-  point_to(tab, 0.61, -0.3)
+  point_to(tab, vec2(0.61, -0.3))
   wait(300ms)
   tab.pointer_up()
   expect 700 < cured_flakes(tab).size < 1300
@@ -157,7 +159,7 @@ type Distraction = hover | wheel_in | wheel_out | zoom_button | resize | clock |
 
 fn distract(tab: BrowserTab, distraction: Distraction) {
   match distraction {
-    :hover => point_to(tab, -0.5, -0.5)
+    :hover => point_to(tab, vec2(-0.5, -0.5))
     :wheel_in => tab.scroll_by(css("canvas"), 0, -300)
     :wheel_out => tab.scroll_by(css("canvas"), 0, 600)
     :zoom_button => tab.press_in("Zoom in", "enter")
@@ -174,7 +176,7 @@ test "a lamp that a finger holds in one place cures only there, whatever else go
   for distraction in Distraction.all {
     tab.resize(720, 480)
     for label in ["Zoom in", "Show all", "Zoom in"] { tab.click(label) }
-    (column, row) = pixel_of(tab, 0.6, -0.59)
+    (column, row) = pixel_of(tab, vec2(0.6, -0.59))
     tab.finger_down(css("canvas"), column, row)
     wait(400ms)
     distract(tab, distraction)
@@ -182,7 +184,7 @@ test "a lamp that a finger holds in one place cures only there, whatever else go
     wait(300ms)
     tab.finger_up()
     wait(300ms)
-    reaches = viewer.stored_flakes(tab)
+    reaches = stored_flakes(tab)
       .filter(flake => flake.is_cured)
       .map(flake => (plane.point_of(flake.spot) - vec2(0.3, -0.45)).length())
     expect (distraction, reaches.max()?.is_near(0.07, 0.005)) == (distraction, true)
@@ -247,7 +249,7 @@ test "nothing is filled if anything but letting go ends a finger's stroke, howev
     for interruption in Interruption.all {
       // So soon, it isn't yet any tool's stroke, and Fill is picked again before it is.
       if time == 100ms and interruption == :other_tool { continue }
-      touch_at(tab, 0, 0.15)
+      touch_at(tab, breast)
       wait(time)
       interrupt(tab, interruption)
       if interruption != :canceled_touch { tab.finger_up() }
@@ -258,7 +260,7 @@ test "nothing is filled if anything but letting go ends a finger's stroke, howev
   }
 
   expect_nothing_filled(tab)
-  touch_at(tab, 0, 0.15)
+  touch_at(tab, breast)
   tab.finger_up()
   wait(300ms)
   expect tallies(tab) == ["7,161 filled, 0 cured left"]
@@ -268,11 +270,11 @@ test "nor if anything else ends the mouse's stroke, though it moves on before it
   set_time_limit(15m)
   tab = open_with_fill()
   for interruption in [Interruption.escape, :escape_in_help, :wheel, :other_tool, :hidden] {
-    point_to(tab, 0, 0.15)
+    point_to(tab, breast)
     tab.pointer_down()
     wait(100ms)
     interrupt(tab, interruption)
-    point_to(tab, 0.3, -0.3)
+    point_to(tab, vec2(0.3, -0.3))
     tab.pointer_up()
     wait(300ms)
     expect (interruption, tallies(tab)) == (interruption, [])
@@ -285,11 +287,11 @@ test "nor if anything else ends the mouse's stroke, though it moves on before it
 test "nor if another tab does some work meanwhile, even one that had the last turn" {
   set_time_limit(15m)
   (first, second) = (open_with_fill(), open_with_lamp())
-  drag_through(second, [(1.5, -1.1)])
-  point_to(first, 0, 0.15)
+  drag_through(second, [wall])
+  point_to(first, breast)
   first.pointer_down()
   wait(300ms)
-  drag_through(second, [(1.5, -1.1)])
+  drag_through(second, [wall])
   first.pointer_up()
   expect_nothing_filled(first)
 }
@@ -300,13 +302,13 @@ test "a drag from beside the sun fills nothing, and nor does one of the sun, or 
   tab.click("Hold the light still")
   tab.type("Time of day", "720")
   wait(100ms)
-  scale = pixel_of(tab, 1, 0).0 - pixel_of(tab, 0, 0).0
-  drag_through(tab, [(32.0 / scale, -1.125), (0.0, 0.15)])
+  scale = pixel_of(tab, vec2(1, 0)).0 - pixel_of(tab, vec2(0, 0)).0
+  drag_through(tab, [noon_sun + vec2(F32(32.0 / scale), 0), breast])
   expect tab.texts(css("time")) == ["12:00"]
-  drag_through(tab, [(0.0, -1.125), (0.0, 0.15)])
+  drag_through(tab, [noon_sun, breast])
   expect tab.texts(css("time")) == ["00:00"]
   tab.key_down("shift")
-  drag_through(tab, [(0.0, 0.15), (0.3, -0.3)])
+  drag_through(tab, [breast, vec2(0.3, -0.3)])
   tab.key_up("shift")
   expect_nothing_filled(tab)
 }
@@ -314,7 +316,7 @@ test "a drag from beside the sun fills nothing, and nor does one of the sun, or 
 test "Escape doesn't lift the lamp" {
   set_time_limit(15m)
   tab = open_with_lamp()
-  touch_at(tab, 0, 0.15)
+  touch_at(tab, breast)
   tab.press("escape")
   wait(500ms)
   tab.finger_up()

@@ -5,6 +5,7 @@ import test_tabs { BrowserTab, css, wait }
 import ./chart
 import ./hand { poured }
 import ./peacock
+import ./places { breast, noon_sun, top_vane }
 import ./plane
 import ./sky
 import ./viewer {
@@ -15,8 +16,8 @@ import ./viewer {
 with test_tabs
 
 // Slides the finger to a place and lifts it. Returns what the clock showed just before that.
-fn slide_to(tab: BrowserTab, x: F64, y: F64) -> Text {
-  (column, row) = pixel_of(tab, x, y)
+fn slide_to(tab: BrowserTab, place: Vec2) -> Text {
+  (column, row) = pixel_of(tab, place)
   tab.finger_move(css("canvas"), column, row)
   wait(200ms)
   clock = tab.texts(css("time"))[0]
@@ -34,9 +35,9 @@ test "a finger that rests on the moving lantern has hold of it, and uses no tool
     tab.click(tool)
     tab.type("Time of day", "{19 * 60 + 10}")
     wait(20ms)
-    touch_at(tab, 1.73, 0.545)
+    touch_at(tab, vec2(1.73, 0.545))
     wait(rest)
-    expect (tool, rest, slide_to(tab, 0, 0.15), cured_count(tab)) == (tool, rest, "00:00", 0)
+    expect (tool, rest, slide_to(tab, breast), cured_count(tab)) == (tool, rest, "00:00", 0)
   }
 
   tab.set_frame_rate(10)
@@ -56,12 +57,12 @@ fn open_phone_at_noon(tool: Str) -> BrowserTab {
 test "on a phone, a finger within 30 pixels of the sun has hold of it, and one at 40 has the lamp" {
   set_time_limit(15m)
   tab = open_phone_at_noon("Lamp")
-  (column, row) = pixel_of(tab, 0, -1.125)
+  (column, row) = pixel_of(tab, noon_sun)
   for (pixels, clock) in [(17.0, "17:10"), (26.0, "17:10"), (40.0, "12:00")] {
     tab.type("Time of day", "720")
     wait(100ms)
     tab.finger_down(css("canvas"), column + pixels, row)
-    expect (pixels, slide_to(tab, 0.9, -0.2)) == (pixels, clock)
+    expect (pixels, slide_to(tab, vec2(0.9, -0.2))) == (pixels, clock)
     expect (cured_count(tab) > 0) == (pixels == 40.0)
   }
 }
@@ -69,7 +70,7 @@ test "on a phone, a finger within 30 pixels of the sun has hold of it, and one a
 test "a tap on a pane uses the tool, though it's only 22 pixels from the sun" {
   set_time_limit(15m)
   tab = open_phone_at_noon("Fill")
-  touch_at(tab, 0, -0.98)
+  touch_at(tab, top_vane)
   tab.finger_up()
   wait(300ms)
   expect tallies(tab) == ["2,253 filled, 0 cured left"]
@@ -100,13 +101,13 @@ test "where the light is as a press lands decides whether it takes hold, however
   tab.resize(width, height)
   tab.type("Tool size", "0.3")
   (box, zoom_buttons) = (tab.bounding_box(css("canvas")), tab.bounding_box("Zoom out"))
-  scale = F32(pixel_of(tab, 1, 0).0 - pixel_of(tab, 0, 0).0)
+  scale = F32(pixel_of(tab, vec2(1, 0)).0 - pixel_of(tab, vec2(0, 0)).0)
   var rng = random.new(width), outcomes = List<Bool>()
   while outcomes.size < 25 {
     minute = draw_minute(edit rng)
     light = sky.light_at(sky.bearing_at(minute))
     point = light + plane.heading(F32(rng.float() * 6.283)) * (F32(rng.float()) * 50 / scale)
-    (x, y) = pixel_of(tab, F64(point.x), F64(point.y))
+    (x, y) = pixel_of(tab, point)
     if not (0.0 < x < box.width and 0.0 < y < box.height) { continue }
     if x > zoom_buttons.x - 90.0 and y > zoom_buttons.y - 10.0 { continue }
     takes_hold = should_take_hold(point, light, scale) else continue
@@ -115,7 +116,7 @@ test "where the light is as a press lands decides whether it takes hold, however
     // The day is passing, and no frame comes between setting the clock and the press.
     before = cured_count(tab)
     tab.type("Time of day", "{minute}")
-    (column, row) = pixel_of(tab, 0.8, 0.01 + rng.float() * 0.02)
+    (column, row) = pixel_of(tab, vec2(0.8, F32(0.01 + rng.float() * 0.02)))
     if is_finger {
       tab.finger_down(css("canvas"), x, y)
       wait(rest)
@@ -144,7 +145,7 @@ test "a finger that lands ahead of the lantern has the tool, though the lantern 
   tab = open_with_lamp()
   tab.resize(1280, 600)
   tab.type("Time of day", "{19 * 60 + 10}")
-  touch_at(tab, 1.58, 0.545)
+  touch_at(tab, vec2(1.58, 0.545))
   wait(400ms)
-  expect slide_to(tab, 0, 0.15).starts_with("19:") and cured_count(tab) > 1000
+  expect slide_to(tab, breast).starts_with("19:") and cured_count(tab) > 1000
 }

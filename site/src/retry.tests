@@ -1,24 +1,23 @@
 // After storing has failed, the page tries again, and never at the cost of what's been kept.
-import shading { vec2 }
+import shading { Vec2, vec2 }
 import test_tabs { BrowserTab, becomes_true, css, wait }
-import ./hand
-import ./plane
+import ./hand { flakes_near, is_near, percent_flashing }
+import ./places { breast, top_pupil, wall }
 import ./shelf { StoredCopy }
 import ./viewer {
-  cured_count, cured_flakes, drag_through, idle, open_with_lamp, point_to, stored_flakes, warnings,
+  cured_count, cured_flakes, drag_through, idle, named_hours, open_first_visit, open_with_fill,
+  open_with_lamp, point_to, stored_flakes, warnings,
 }
 
 with test_tabs
 
-const top_eye = (0.0, -0.86)
-const right = (0.6, -0.2)
-const left = (-0.6, -0.2)
-const breast = (0.0, 0.15)
+const right = vec2(0.6, -0.2)
+const left = vec2(-0.6, -0.2)
 
-fn tap(tab: BrowserTab, place: (F64, F64)) { drag_through(tab, [place]) }
+fn tap(tab: BrowserTab, place: Vec2) { drag_through(tab, [place]) }
 
-fn hold(tab: BrowserTab, place: (F64, F64)) {
-  point_to(tab, place.0, place.1)
+fn hold(tab: BrowserTab, place: Vec2) {
+  point_to(tab, place)
   tab.pointer_down()
   wait(500ms)
 }
@@ -35,7 +34,7 @@ fn is_unkept(tab: BrowserTab) -> Bool {
 
 // The top eye is kept and the right isn't, and room has just been made.
 fn miss_one_tap(tab: BrowserTab) {
-  tap(tab, top_eye)
+  tap(tab, top_pupil)
   expect cured_count(tab) == 846 and warnings(tab) == 0 and not is_unkept(tab)
   tab.set_storage_full(true)
   tap(tab, right)
@@ -46,7 +45,7 @@ fn miss_one_tap(tab: BrowserTab) {
 test "once there's room, what was cured before and since is kept, each flake as it was" {
   set_time_limit(15m)
   calm = open_with_lamp(browser: "calm")
-  for place in [top_eye, right, breast] { tap(calm, place) }
+  for place in [top_pupil, right, breast] { tap(calm, place) }
   expected = cured_flakes(calm)
   calm.close()
 
@@ -83,7 +82,7 @@ test "a failure is shown for as long as it lasts, and only a new one is warned o
   set_time_limit(15m)
   tab = open_with_lamp()
   tab.set_storage_full(true)
-  tap(tab, top_eye)
+  tap(tab, top_pupil)
   tab.click("Dismiss")
   for step in ["Zoom in", "Show all"] {
     tab.click(step)
@@ -102,12 +101,12 @@ test "on a phone that's zoomed in, the words stand clear of the rest, just under
   set_time_limit(15m)
   tab = open_with_lamp()
   tab.set_storage_full(true)
-  tap(tab, top_eye)
+  tap(tab, top_pupil)
   tab.resize(360, 700)
   tab.press("c")
   tab.click("OK")
   for _ in 0..2 { tab.click("Zoom in") }
-  drag_through(tab, [(-0.3, -0.31), (0.3, -0.31)])
+  drag_through(tab, [vec2(-0.3, -0.31), vec2(0.3, -0.31)])
   (words, count) = (tab.bounding_box(css(".unkept")), tab.bounding_box(css(".title p")))
   expect is_unkept(tab) and warnings(tab) == 0 and 0 <= words.x <= 360 - words.width
   expect 0 <= words.y - (count.y + count.height) < 20
@@ -123,7 +122,7 @@ fn expect_all_kept(tab: BrowserTab) {
   (name, kept) = (tab.stored_file("peacock")?.name, stored_flakes(tab))
   expect kept.count(flake => flake.is_cured) == cured_count(tab) and not is_unkept(tab)
   tab.press("l")
-  tap(tab, (1.5, -1.1))
+  tap(tab, wall)
   expect tab.stored_file("peacock")?.name != name and stored_flakes(tab) == kept
   reload(tab)
   expect tab.browser_messages() == []
@@ -143,7 +142,7 @@ test "whatever went on while storage was full, it's all kept ten seconds after t
   )
 
   tab = open_with_lamp()
-  if start == :kept_work { tap(tab, top_eye) }
+  if start == :kept_work { tap(tab, top_pupil) }
   if start == :unreadable_copy { tab.store_file("peacock", "scraps".bytes) }
   old_name = tab.stored_file("peacock")?.name else ""
   tab.set_storage_full(true)
@@ -157,7 +156,7 @@ test "whatever went on while storage was full, it's all kept ten seconds after t
     :nothing => {}
     :combing => {
       tab.press("c")
-      drag_through(tab, [(0.0, 0.3), (0.0, 0.0)])
+      drag_through(tab, [vec2(0, 0.3), vec2(0, 0)])
       wait(2s)
     }
     :new_peacock => for label in ["New peacock", "Uncombed"] { tab.click(label) }
@@ -184,18 +183,17 @@ test "combing that hasn't come to rest is stored before the page says that the w
   miss_one_tap(tab)
   idle([tab], 3s)
   tab.press("c")
-  point_to(tab, 0, 0.3)
+  point_to(tab, vec2(0, 0.3))
   tab.pointer_down()
-  point_to(tab, 0, 0)
+  point_to(tab, vec2(0, 0))
   expect becomes_true(7s, () => not is_unkept(tab))
-  combed =
-    stored_flakes(tab).filter(flake => (plane.point_of(flake.spot) - vec2(0, 0.15)).length() < 0.03)
-  expect hand.percent_flashing(combed, 12 * 60) > 80
+  combed = flakes_near(stored_flakes(tab), breast, 0.03)
+  expect percent_flashing(combed, 12 * 60) > 80
 
   // The comb is still down.
-  point_to(tab, -0.3, 0)
+  point_to(tab, vec2(-0.3, 0))
   wait(300ms)
-  expect viewer.named_hours(tab) == ["06:00"]
+  expect named_hours(tab) == ["06:00"]
 }
 
 test "a retry needs no GPU" {
@@ -218,7 +216,7 @@ FlakyDisk is StoredCopy {
 test "work is kept once a look that failed finds nothing stored" with StoredCopy = FlakyDisk {} {
   set_time_limit(15m)
   tab = open_with_lamp()
-  tap(tab, top_eye)
+  tap(tab, top_pupil)
   idle([tab], 10s)
   expect warnings(tab) == 1 and tab.stored_file("peacock") is none
   StoredCopy.is_down = false
@@ -253,7 +251,7 @@ test "one touch of a lamp that's still down in another tab is enough, and the la
   hold(second, left)
   idle([first, second], 6s)
   expect is_unkept(first) and times_told(first) == 1
-  point_to(second, 0, -0.2)
+  point_to(second, vec2(0, -0.2))
   wait(500ms)
   reload(second)
   expect cured_count(second) > 3000
@@ -263,10 +261,10 @@ test "a lamp that's held in one tab stays down while both of them try again" {
   set_time_limit(15m)
   (first, second) = (open_with_lamp(), open_with_lamp())
   first.set_storage_full(true)
-  tap(first, top_eye)
+  tap(first, top_pupil)
   hold(second, breast)
   idle([first, second], 25s)
-  point_to(second, left.0, left.1)
+  point_to(second, left)
   wait(1s)
   second.pointer_up()
   expect is_unkept(first) and is_unkept(second)
@@ -278,8 +276,8 @@ test "a lamp that's held in one tab stays down while both of them try again" {
   idle([second], 10s)
   cured = stored_flakes(second).filter(flake => flake.is_cured)
   for k in 0..=4 {
-    place = vec2(0, 0.15).mix(vec2(-0.6, -0.2), F32(k) / 4)
-    expect cured.any(flake => (plane.point_of(flake.spot) - place).length() < 0.03)
+    place = breast.mix(left, F32(k) / 4)
+    expect cured.any(flake => is_near(flake, place, 0.03))
   }
 }
 
@@ -287,7 +285,7 @@ test "a tab at rest lets another try again, and then takes up its work" {
   set_time_limit(15m)
   first = open_with_lamp()
   first.set_storage_full(true)
-  tap(first, top_eye)
+  tap(first, top_pupil)
 
   // The second tab takes the turn for its artist, and keeps nothing.
   second = open_with_lamp()
@@ -302,8 +300,8 @@ test "the artist works on while her own tab and another both try again" {
   set_time_limit(15m)
   first = open_with_lamp()
   first.set_storage_full(true)
-  tap(first, top_eye)
-  second = viewer.open_first_visit()
+  tap(first, top_pupil)
+  second = open_first_visit()
 
   // Hiding her tab has it try to keep her first stroke.
   wait(3s)
@@ -322,7 +320,7 @@ test "of three tabs that all have work to keep, one is kept and the others are t
   set_time_limit(15m)
   tabs = [open_with_lamp(), open_with_lamp(), open_with_lamp()]
   tabs[0].set_storage_full(true)
-  for k, place in [top_eye, right, breast] { tap(tabs[k], place) }
+  for k, place in [top_pupil, right, breast] { tap(tabs[k], place) }
 
   // They're all shown at one moment, with a retry overdue.
   for tab in tabs { tab.hide() }
@@ -379,7 +377,7 @@ fn expect_controls_clear(tab: BrowserTab, width: Int, height: Int) {
 
 test "one warning or two cover no control on any screen, and none in a dialog" {
   set_time_limit(15m)
-  tab = viewer.open_with_fill(has_touch: each(false, true))
+  tab = open_with_fill(has_touch: each(false, true))
   tab.set_storage_full(true)
   tap(tab, breast)
   for is_outdone in [false, true] {

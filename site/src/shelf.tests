@@ -2,12 +2,15 @@
 import shading { vec2 }
 import test_tabs { BrowserTab, becomes_true, css, wait }
 import ./flake { Flake }
-import ./hand
+import ./hand { flakes_near, percent_flashing }
 import ./peacock
+import ./places { breast, top_pupil, wall }
 import ./plane
 import ./pour
 import ./touch { Tool }
-import ./viewer { cured_count, cured_flakes, drag_through, open_window, point_to, warnings }
+import ./viewer {
+  cured_count, cured_flakes, drag_through, open_window, point_to, stored_flakes, warnings,
+}
 
 with test_tabs
 
@@ -25,17 +28,17 @@ fn suffer(tab: BrowserTab, mishap: Mishap) {
 
 fn hold_lamp_on_breast(tab: BrowserTab) {
   tab.click("Lamp")
-  point_to(tab, 0, 0.15)
+  point_to(tab, breast)
   tab.pointer_down()
   wait(500ms)
 }
 
 // The lamp goes down on glaze that's still flowing, and isn't lifted.
 fn comb_and_hold_lamp(tab: BrowserTab) {
-  drag_through(tab, [(0.0, 0.3), (0.0, 0.0)])
+  drag_through(tab, [vec2(0, 0.3), vec2(0, 0)])
   tab.press("l")
-  for k, (x, y) in [(0.0, 0.25), (0.0, 0.0), (0.4, -0.3), (0.0, -0.6)] {
-    point_to(tab, x, y)
+  for k, place in [vec2(0, 0.25), vec2(0, 0), vec2(0.4, -0.3), vec2(0, -0.6)] {
+    point_to(tab, place)
     if k == 0 { tab.pointer_down() }
     wait(1s)
   }
@@ -65,13 +68,13 @@ test "a lamp that has only just gone down is kept, through one mishap after anot
   set_time_limit(15m)
   (tab, calm) = (open_window(), open_window(browser: "calm"))
   expect cured_flakes(tab) == [] and cured_flakes(calm) == []
-  for (x, mishap) in [(0.4, Mishap.reload), (0.6, :lost_gpu), (0.8, :reload)] {
+  for (x, mishap) in [(F32(0.4), Mishap.reload), (0.6, :lost_gpu), (0.8, :reload)] {
     tab.click("Lamp")
-    point_to(tab, x, -0.2)
+    point_to(tab, vec2(x, -0.2))
     tab.pointer_down()
     wait(200ms)
     suffer(tab, mishap)
-    drag_through(calm, [(x, -0.2)])
+    drag_through(calm, [vec2(x, -0.2)])
     expect cured_count(tab) == cured_count(calm) > 0
   }
 }
@@ -96,15 +99,15 @@ test "with full storage the person is told once, and what's cured still outlasts
   set_time_limit(15m)
   tab = open_window()
   tab.click("Lamp")
-  drag_through(tab, [(0.0, -0.86)])
+  drag_through(tab, [top_pupil])
   (stored, stored_count) = (tab.stored_file(file_key), cured_count(tab))
   expect warnings(tab) == 0
 
   tab.set_storage_full(true)
-  for x in [0.6, -0.6] { drag_through(tab, [(x, -0.2)]) }
+  for x in [F32(0.6), -0.6] { drag_through(tab, [vec2(x, -0.2)]) }
   expect warnings(tab) == 1
   before = cured_count(tab)
-  point_to(tab, 0, 0.15)
+  point_to(tab, breast)
   tab.pointer_down()
   wait(300ms)
   suffer(tab, :lost_gpu)
@@ -121,7 +124,7 @@ test "the lamp works on a first visit though nothing can be stored" {
   tab = open_window()
   tab.set_storage_full(true)
   tab.click("Lamp")
-  drag_through(tab, [(0.0, 0.15)])
+  drag_through(tab, [breast])
   expect 1000 < cured_count(tab) < 1160 and warnings(tab) == 1
   expect tab.stored_file(file_key) is none
 }
@@ -129,7 +132,7 @@ test "the lamp works on a first visit though nothing can be stored" {
 test "a copy with all of its flakes in one pane is refused, and a whole peacock is poured" {
   set_time_limit(15m)
   tab = open_window()
-  spot = plane.spot_of(vec2(0, 0.15))
+  spot = plane.spot_of(breast)
   heaped = pour.flakes(peacock.panes(), :display).map(it => Flake { ..it, spot, is_cured: true })
   tab.store_file(file_key, keepsake.encode(heaped))
   tab.reload()
@@ -141,12 +144,12 @@ test "a copy that another tab stores, and this one can't read, is left alone" {
   set_time_limit(15m)
   tab = open_window()
   tab.click("Lamp")
-  drag_through(tab, [(0.0, -0.86)])
+  drag_through(tab, [top_pupil])
   before = cured_count(tab)
   tab.hide()
   tab.store_file(file_key, "from a later version".bytes)
   tab.show()
-  drag_through(tab, [(0.0, 0.15)])
+  drag_through(tab, [breast])
   expect warnings(tab) == 1 and 1000 < cured_count(tab) - before < 1160
   expect tab.stored_file(file_key)?.text() == "from a later version"
 }
@@ -162,7 +165,7 @@ test "a peacock that couldn't be fetched isn't replaced" with StoredCopy = BusyD
   tab = open_window()
   tab.store_file(file_key, "a peacock".bytes)
   tab.click("Lamp")
-  drag_through(tab, [(0.0, 0.15)])
+  drag_through(tab, [breast])
   expect 1000 < cured_count(tab) < 1160 and warnings(tab) == 1
   expect tab.stored_file(file_key)?.text() == "a peacock" and tab.stored(:unsent, trail_key) is none
 }
@@ -176,7 +179,7 @@ fn expect_to_outlast_a_visit(tab: BrowserTab, copy_bytes: [u8], is_full_at_first
   wait(300ms)
   tab.set_storage_full(false)
   tab.click("Lamp")
-  drag_through(tab, [(0.0, 0.15)])
+  drag_through(tab, [breast])
   expect 1000 < cured_count(tab) < 1160
   expect [file_key, "unread {name}"].any(key => tab.stored_file(key)?.body == copy_bytes)
 }
@@ -254,16 +257,14 @@ test "with no room for the trail, cures that came back after a lost GPU outlast 
 test "combing that never pauses is kept all the same, apart from its last ten seconds" {
   set_time_limit(15m)
   tab = open_window()
-  drag_through(tab, [(0.0, 0.3), (0.0, 0.0)])
+  drag_through(tab, [vec2(0, 0.3), vec2(0, 0)])
 
   // These strokes are on the wall, and only keep the glaze from coming to rest.
-  for _ in 0..15 { drag_through(tab, [(1.5, -1.1), (1.5, -1.0)]) }
+  for _ in 0..15 { drag_through(tab, [wall, vec2(1.5, -1)]) }
   tab.lose_gpu(missing_for: 1s)
   wait(2500ms)
   expect not tab.has_text(css(".hint"), "The artist") and cured_flakes(tab) == []
-  breast = viewer.stored_flakes(tab)
-    .filter(flake => (plane.point_of(flake.spot) - vec2(0, 0.15)).length() < 0.03)
-  expect hand.percent_flashing(breast, 12 * 60) > 80
+  expect percent_flashing(flakes_near(stored_flakes(tab), breast, 0.03), 12 * 60) > 80
 }
 
 test "the warning that nothing can be stored stays until it's dismissed" {
@@ -271,7 +272,7 @@ test "the warning that nothing can be stored stays until it's dismissed" {
   tab = open_window()
   tab.set_storage_full(true)
   tab.click("Lamp")
-  drag_through(tab, [(0.0, 0.15)])
+  drag_through(tab, [breast])
   wait(15s)
   expect warnings(tab) == 1
 }
@@ -286,9 +287,9 @@ test "whenever the page is left, either the work is kept or the browser asks fir
   tab = open_window()
   tab.set_storage_full(is_full)
   tab.click(tool.label)
-  point_to(tab, 0, 0.3)
+  point_to(tab, vec2(0, 0.3))
   tab.pointer_down()
-  point_to(tab, 0, 0)
+  point_to(tab, vec2(0, 0))
   wait(300ms)
   if phase != :held { tab.pointer_up() }
   if phase == :at_rest { wait(2s) }

@@ -1,7 +1,9 @@
 // Taking back a fill on the page: which flakes change, what's said of them, and how they're kept.
+import shading { vec2 }
 import test_tabs { BrowserTab, css, wait }
 import ./flake { Flake }
 import ./hand { home_of, is_blue, is_red, poured }
+import ./places { breast, open_sky, top_pupil, top_vane }
 import ./viewer {
   cured_count, cured_flakes, drag_through, expect_nothing_filled, fill, idle, mean_color,
   open_with_fill, open_with_lamp, pixel_of, point_to, show, stored_flakes, tab_to, tallies,
@@ -9,10 +11,6 @@ import ./viewer {
 }
 
 with test_tabs
-
-const pupil = (0.0, -0.86)
-const vane = (0.0, -0.98)
-const breast = (0.0, 0.15)
 
 // Presses these keys, and returns what the page then says.
 fn press(tab: BrowserTab, keys: Str) -> List<Text> {
@@ -42,7 +40,7 @@ fn expect_nothing_to_take_back(tab: BrowserTab) {
 
 fn is_body_red(tab: BrowserTab) -> Bool {
   show(tab)
-  color = mean_color(tab, 0, 0)
+  color = mean_color(tab, vec2(0, 0))
   color.r > color.b
 }
 
@@ -50,7 +48,7 @@ test "a pupil that's taken back leaves every flake as it was poured, also after 
   set_time_limit(15m)
   tab = open_with_fill()
   expect_nothing_to_take_back(tab)
-  expect fill(tab, [pupil]) == ["426 filled, 0 cured left"]
+  expect fill(tab, [top_pupil]) == ["426 filled, 0 cured left"]
   expect take_back(tab) == ["426 put back, 0 cured left"] and stored_flakes(tab) == poured()
   reload(tab)
   expect tab.browser_messages() == []
@@ -76,14 +74,14 @@ test "a double click is taken back as one fill, however long there is between it
   tab.click("All alike")
   for (keeps_combing, pause) in [(true, 0s), (true, 10s), (false, 0s)] {
     if not keeps_combing { tab.click("Keep the combing") }
-    point_to(tab, vane.0, vane.1)
+    point_to(tab, top_vane)
     if pause == 0s {
       tab.double_click(css("canvas"))
       wait(300ms)
     } else {
-      drag_through(tab, [vane])
+      drag_through(tab, [top_vane])
       idle([tab], pause)
-      drag_through(tab, [vane])
+      drag_through(tab, [top_vane])
     }
 
     expect tallies(tab) == ["59,169 filled, 0 cured left"]
@@ -107,10 +105,10 @@ test "after combing, the body's flakes stay where they are, and only turn if the
   if not keeps_combing { tab.click("Keep the combing") }
   drag_through(tab, [breast])
   tab.click("Comb")
-  drag_through(tab, [(0.0, 0.3), (0.0, 0.0)])
+  drag_through(tab, [vec2(0, 0.3), vec2(0, 0)])
 
   // That stroke only just misses the flakes beside the body, so this one is on the top feather.
-  drag_through(tab, [(-0.1, -0.86), (0.1, -0.86)])
+  drag_through(tab, [vec2(-0.1, -0.86), vec2(0.1, -0.86)])
   wait(2s)
   (before, combed) = (poured(), stored_flakes(tab))
   expect press(tab, "ctrl+z") == [] and stored_flakes(tab) == combed
@@ -148,9 +146,9 @@ test "what's been cured since the fill stays as it is, and the rest is kept befo
   expect stored_flakes(tab).filter(is_red) == red and red.size == 1117
 
   // The lamp is still down on the pupil when the page is left.
-  drag_through(tab, [pupil])
+  drag_through(tab, [top_pupil])
   for keys in ["ctrl+z", "l"] { tab.press(keys) }
-  point_to(tab, pupil.0, pupil.1)
+  point_to(tab, top_pupil)
   tab.pointer_down()
   wait(500ms)
   reload(tab)
@@ -161,25 +159,25 @@ test "what's been cured since the fill stays as it is, and the rest is kept befo
 test "a fill that's all been cured can't be taken back, and one that finds no wet flake doesn't count" {
   set_time_limit(15m)
   tab = open_with_fill()
-  drag_through(tab, [pupil])
+  drag_through(tab, [top_pupil])
   tab.click("Lamp")
-  drag_through(tab, [pupil])
+  drag_through(tab, [top_pupil])
   tab.click("Fill")
   expect_nothing_to_take_back(tab)
-  expect fill(tab, [pupil]) == ["0 filled, 426 cured left"]
+  expect fill(tab, [top_pupil]) == ["0 filled, 426 cured left"]
   expect_nothing_to_take_back(tab)
 
   before = stored_flakes(tab)
-  for place in [breast, pupil] { drag_through(tab, [place]) }
+  for place in [breast, top_pupil] { drag_through(tab, [place]) }
   expect take_back(tab) == ["7,161 put back, 0 cured left"] and stored_flakes(tab) == before
 }
 
 test "Ctrl+Z only calls off a stroke that's held, and one off the peacock doesn't count" {
   set_time_limit(15m)
   tab = open_with_fill()
-  for place in [pupil, (1.25, -0.7)] { drag_through(tab, [place]) }
+  for place in [top_pupil, open_sky] { drag_through(tab, [place]) }
   red = stored_flakes(tab)
-  point_to(tab, breast.0, breast.1)
+  point_to(tab, breast)
   tab.pointer_down()
   expect press(tab, "ctrl+z") == []
   tab.pointer_up()
@@ -192,7 +190,7 @@ test "a fill can be taken back before it's been made, wherever the focus is" {
   set_time_limit(15m)
   tab = open_with_fill()
   for target in [css("canvas"), "My own color", "Color", "Mix in the second color"] {
-    point_to(tab, breast.0, breast.1)
+    point_to(tab, breast)
     tab.pointer_down()
     tab.pointer_up()
     tab.focus(target)
@@ -220,7 +218,7 @@ test "taking back reaches another tab, and that one's work leaves nothing to tak
 
   drag_through(first, [breast])
   second.click("Comb")
-  drag_through(second, [(0.0, -0.7), (0.0, -1.0)])
+  drag_through(second, [vec2(0, -0.7), vec2(0, -1)])
   second.click("Fill")
   wait(2s)
   for tab in [first, second] {
@@ -233,7 +231,7 @@ test "nothing is taken back over a lamp that's still down in another tab" {
   set_time_limit(15m)
   (first, second) = (open_with_fill(), open_with_lamp())
   drag_through(first, [breast])
-  point_to(second, breast.0, breast.1)
+  point_to(second, breast)
   second.pointer_down()
   wait(300ms)
   first.press("ctrl+z")
@@ -251,7 +249,7 @@ test "there's nothing to take back after a reload, a new peacock or a lost GPU" 
   expect is_body_red(tab)
   expect_nothing_to_take_back(tab)
 
-  drag_through(tab, [pupil])
+  drag_through(tab, [top_pupil])
   expect tab.is_enabled("Take back")
   for label in ["New peacock", "Uncombed"] { tab.click(label) }
   wait(300ms)
@@ -270,7 +268,7 @@ type Hold = fresh_finger | finger | space
 type Asking = keys | button
 
 fn hold_on_body(tab: BrowserTab, hold: Hold) {
-  (x, y) = pixel_of(tab, breast.0, breast.1)
+  (x, y) = pixel_of(tab, breast)
   if hold == :space {
     tab.point_at(css("canvas"), x, y)
     tab.focus(css("canvas"))
@@ -296,7 +294,7 @@ fn hold_ctrl_z(tab: BrowserTab) {
 test "however a stroke is held, the keys and the button only call it off" {
   set_time_limit(15m)
   tab = open_with_fill()
-  drag_through(tab, [pupil])
+  drag_through(tab, [top_pupil])
   red = stored_flakes(tab)
   for hold in Hold.all {
     for asking in Asking.all {
@@ -317,7 +315,7 @@ test "however a stroke is held, the keys and the button only call it off" {
 test "once Ctrl has called off a stroke and been let go, the keys take back the last fill" {
   set_time_limit(15m)
   tab = open_with_fill()
-  drag_through(tab, [pupil])
+  drag_through(tab, [top_pupil])
   hold_on_body(tab, :space)
   tab.press("ctrl")
   expect press(tab, "ctrl+z") == ["426 put back, 0 cured left"]

@@ -1,22 +1,25 @@
 // Several tabs share one peacock, and none may move what another has cured.
+import shading { Vec2, vec2 }
 import test_tabs { BrowserTab, becomes_true, css, wait }
-import ./viewer {
-  cured_count, cured_flakes, drag_through, open_first_visit, open_window, point_to, stored_flakes,
-}
+import ./places { breast, noon_sun, top_pupil }
 import ./flake { Flake }
 import ./plane
+import ./viewer {
+  cured_count, cured_flakes, drag_through, named_hours, open_first_visit, open_window, point_to,
+  stored_flakes,
+}
 
 with test_tabs
 
 fn comb_the_breast(tab: BrowserTab) {
   tab.click("Comb")
-  drag_through(tab, [(0.0, 0.3), (0.0, -0.1)])
+  drag_through(tab, [vec2(0, 0.3), vec2(0, -0.1)])
   wait(2s)
 }
 
-fn hold_lamp(tab: BrowserTab, x: F64, y: F64) {
+fn hold_lamp(tab: BrowserTab, place: Vec2) {
   tab.click("Lamp")
-  point_to(tab, x, y)
+  point_to(tab, place)
   tab.pointer_down()
   wait(500ms)
 }
@@ -27,7 +30,7 @@ test "what's cured in one tab outlasts a comb stroke in another that was already
   set_time_limit(15m)
   (first, second) = (open_window(), open_window())
   first.click("Lamp")
-  drag_through(first, [(0.0, 0.15)])
+  drag_through(first, [breast])
   before = stored_flakes(first)
   cured = before.filter(flake => flake.is_cured)
   expect cured.size > 1000 and becomes_true(1s, () => cured_count(second) == cured.size)
@@ -44,14 +47,14 @@ type Ending = none_yet | hidden | closed | lost_gpu
 test "a lamp that's still down in one tab is respected by the next, whatever became of the first" {
   set_time_limit(15m)
   calm = open_window(browser: "calm")
-  hold_lamp(calm, 0, 0.15)
+  hold_lamp(calm, breast)
   calm.pointer_up()
   expected = cured_flakes(calm)
   calm.close()
 
   for ending in Ending.all {
     (first, second) = (open_window(browser: ending.name), open_window(browser: ending.name))
-    hold_lamp(first, 0, 0.15)
+    hold_lamp(first, breast)
     match ending {
       :none_yet => {}
       :hidden => first.hide()
@@ -77,7 +80,7 @@ test "three tabs that all press at once lose nothing that any of them has cured"
   for round in 0..3 {
     for k, tab in tabs {
       tab.click(if k == round { "Comb" } else { "Lamp" })
-      point_to(tab, F64(round) * 0.3 - 0.3, F64(k) * 0.05 - 0.6)
+      point_to(tab, vec2(F32(round) * 0.3 - 0.3, F32(k) * 0.05 - 0.6))
     }
 
     // They all press in one frame, and then a frame or two apart.
@@ -86,7 +89,7 @@ test "three tabs that all press at once lose nothing that any of them has cured"
       wait(100ms * round)
     }
 
-    for tab in tabs { point_to(tab, 0, -0.7) }
+    for tab in tabs { point_to(tab, vec2(0, -0.7)) }
     wait(300ms)
     for tab in tabs { tab.pointer_up() }
     wait(300ms)
@@ -104,13 +107,13 @@ test "three tabs that all press at once lose nothing that any of them has cured"
 test "a new peacock in one tab isn't undone by a stroke in another" {
   set_time_limit(15m)
   (first, second) = (open_window(), open_window())
-  hold_lamp(first, 0, 0.15)
+  hold_lamp(first, breast)
   first.pointer_up()
   first.hide()
   for label in ["New peacock", "Uncombed"] { second.click(label) }
   wait(500ms)
   first.show()
-  drag_through(first, [(0.0, -0.86)])
+  drag_through(first, [top_pupil])
   cured = cured_flakes(second)
   expect cured.size > 500 and cured.all(flake => plane.point_of(flake.spot).y < -0.7)
 }
@@ -123,11 +126,11 @@ test "the artist waits in a hidden tab, ignores the sun in another, and gives wa
   wait(300ms)
   first.show()
   second.type("Time of day", "720")
-  drag_through(second, [(0.0, -1.125), (0.5, -0.3)])
-  expect has_artist(first) and becomes_true(3s, () => viewer.named_hours(first) == ["06:00"])
+  drag_through(second, [noon_sun, vec2(0.5, -0.3)])
+  expect has_artist(first) and becomes_true(3s, () => named_hours(first) == ["06:00"])
 
-  drag_through(second, [(0.0, 0.0), (0.0, 0.2)])
-  expect not has_artist(first) and viewer.named_hours(second) == ["00:00"]
+  drag_through(second, [vec2(0, 0), vec2(0, 0.2)])
+  expect not has_artist(first) and named_hours(second) == ["00:00"]
 }
 
 test "combing that hasn't come to rest is kept when its tab is hidden, or gives way to another" {
@@ -136,7 +139,7 @@ test "combing that hasn't come to rest is kept when its tab is hidden, or gives 
   expect cured_flakes(first) == []
   first.click("Comb")
   before = stored_flakes(first)
-  drag_through(first, [(0.0, 0.3), (0.0, -0.1)])
+  drag_through(first, [vec2(0, 0.3), vec2(0, -0.1)])
   expect stored_flakes(first) == before
   first.hide()
   wait(200ms)
@@ -144,7 +147,7 @@ test "combing that hasn't come to rest is kept when its tab is hidden, or gives 
   expect combed != before
 
   first.show()
-  drag_through(first, [(0.4, -0.6), (0.7, -0.3)])
+  drag_through(first, [vec2(0.4, -0.6), vec2(0.7, -0.3)])
   expect stored_flakes(first) == combed and cured_flakes(second) == []
   expect stored_flakes(second).count(flake => flake.lean.x > 700 and flake.lean.y > 700)
     > combed.count(flake => flake.lean.x > 700 and flake.lean.y > 700) + 1000
@@ -159,7 +162,7 @@ test "a new peacock that was asked for with no GPU isn't poured over another tab
   wait(2500ms)
   second = open_window()
   second.click("Lamp")
-  drag_through(second, [(0.0, 0.15)])
+  drag_through(second, [breast])
   first.show()
   wait(1s)
   expect cured_count(first) == cured_count(second) and cured_flakes(first).size > 1000

@@ -1,9 +1,11 @@
 // Helpers for the tests that look at the page. Places are in the plane's units, as in plane.stet.
+import shading { Vec2 }
 import test_tabs { BrowserTab, TestColor, css, open_blank_tab, wait }
 import ./flake { Flake }
 import ./hand { poured }
 import ./keepsake
 import ./peacock
+import ./places { wall }
 
 // Drawing in software is slow, so it's off except in `show`.
 pub fn open_first_visit(browser: Str = "tab", has_touch: Bool = false) -> BrowserTab {
@@ -48,15 +50,15 @@ pub fn show(tab: BrowserTab) {
 }
 
 // This is worked out apart from view.stet, so that a mistake there shows.
-pub fn pixel_of(tab: BrowserTab, x: F64, y: F64) -> (F64, F64) {
+pub fn pixel_of(tab: BrowserTab, place: Vec2) -> (F64, F64) {
   box = tab.bounding_box(css("canvas"))
   scale = min(box.width / 2.56, box.height / 1.92)
-  (box.width / 2 + x * scale, box.height / 2 + (y + 0.31) * scale)
+  (box.width / 2 + F64(place.x) * scale, box.height / 2 + (F64(place.y) + 0.31) * scale)
 }
 
 // The mean of nine pixels, which evens out the glitter.
-pub fn mean_color(tab: BrowserTab, x: F64, y: F64) -> TestColor {
-  (column, row) = pixel_of(tab, x, y)
+pub fn mean_color(tab: BrowserTab, place: Vec2) -> TestColor {
+  (column, row) = pixel_of(tab, place)
   colors = List.filled_by(9, k => {
     tab.color_at(css("canvas"), column + F64(k % 3 - 1) * 2, row + F64(k / 3 - 1) * 2)
   })
@@ -68,25 +70,25 @@ pub fn mean_color(tab: BrowserTab, x: F64, y: F64) -> TestColor {
   }
 }
 
-pub fn brightness(tab: BrowserTab, x: F64, y: F64) -> Int {
-  color = mean_color(tab, x, y)
+pub fn brightness(tab: BrowserTab, place: Vec2) -> Int {
+  color = mean_color(tab, place)
   color.r + color.g + color.b
 }
 
-pub fn point_to(tab: BrowserTab, x: F64, y: F64) {
-  (column, row) = pixel_of(tab, x, y)
+pub fn point_to(tab: BrowserTab, place: Vec2) {
+  (column, row) = pixel_of(tab, place)
   tab.point_at(css("canvas"), column, row)
 }
 
-pub fn touch_at(tab: BrowserTab, x: F64, y: F64) {
-  (column, row) = pixel_of(tab, x, y)
+pub fn touch_at(tab: BrowserTab, place: Vec2) {
+  (column, row) = pixel_of(tab, place)
   tab.finger_down(css("canvas"), column, row)
 }
 
 // Presses at the first place, goes through the rest, and takes the pointer off the canvas.
-pub fn drag_through(tab: BrowserTab, places: [(F64, F64)]) {
-  for k, (x, y) in places {
-    point_to(tab, x, y)
+pub fn drag_through(tab: BrowserTab, path: [Vec2]) {
+  for k, place in path {
+    point_to(tab, place)
     if k == 0 { tab.pointer_down() }
     wait(300ms)
   }
@@ -116,8 +118,8 @@ pub fn cured_count(tab: BrowserTab) -> Int {
 
 // The bearings in degrees, out of eight, at which the arrow's yellow lies this many pixels from a
 // place on the canvas.
-pub fn arrow_bearings(tab: BrowserTab, x: F64, y: F64, pixels: F64 = 24.0) -> List<Int> {
-  (column, row) = pixel_of(tab, x, y)
+pub fn arrow_bearings(tab: BrowserTab, place: Vec2, pixels: F64 = 24.0) -> List<Int> {
+  (column, row) = pixel_of(tab, place)
   List.filled_by(8, k => k * 45).filter(degrees => {
     angle = F64(degrees).to_radians()
     color = tab.color_at(css("canvas"), column + angle.sin() * pixels, row - angle.cos() * pixels)
@@ -138,7 +140,7 @@ pub fn stored_flakes(tab: BrowserTab) -> List<Flake> {
 // The cured flakes on the tab's GPU. The lamp reaches none from the wall, and has them all kept.
 pub fn cured_flakes(tab: BrowserTab) -> List<Flake> {
   tab.click("Lamp")
-  drag_through(tab, [(1.5, -1.1)])
+  drag_through(tab, [wall])
   stored_flakes(tab).filter(flake => flake.is_cured)
 }
 
@@ -155,8 +157,8 @@ pub fn expect_nothing_filled(tab: BrowserTab) {
 }
 
 // Makes a stroke, and returns what the page then says.
-pub fn fill(tab: BrowserTab, places: [(F64, F64)]) -> List<Text> {
-  drag_through(tab, places)
+pub fn fill(tab: BrowserTab, path: [Vec2]) -> List<Text> {
+  drag_through(tab, path)
   tallies(tab)
 }
 
