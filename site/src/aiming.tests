@@ -3,10 +3,11 @@
 import random
 import shading { Vec2, vec2 }
 import test_tabs { BrowserTab, css, wait }
+import ./hand { flakes_near, is_near }
 import ./places { breast, top_pupil, view_middle }
 import ./plane
 import ./touch { Tool }
-import ./viewer { cured_count, open_window, pixel_of, point_to, show, stored_flakes, tallies }
+import ./viewer { cured_count, open_window, pixel_of, point_to, scale_of, show, stored_cured, tallies }
 
 with test_tabs
 
@@ -24,13 +25,8 @@ fn open_sized(width: Int, height: Int, tool: Str) -> BrowserTab {
 
 fn middle_of(tab: BrowserTab) -> (F64, F64) { pixel_of(tab, view_middle) }
 
-// How many pixels there are to the fan's radius.
-fn scale_of(tab: BrowserTab, zoom: F64) -> F64 {
-  (pixel_of(tab, vec2(1, 0)).0 - pixel_of(tab, vec2(0, 0)).0) * zoom
-}
-
 // From the whole view, zooms in and drags a place to the middle of the canvas.
-fn zoom_in_on(tab: BrowserTab, place: Vec2, zoom: F64) {
+fn zoom_and_center(tab: BrowserTab, place: Vec2, zoom: F64) {
   var reached = 1.0
   while reached < zoom {
     tab.click("Zoom in")
@@ -38,7 +34,7 @@ fn zoom_in_on(tab: BrowserTab, place: Vec2, zoom: F64) {
   }
 
   // The pointer can't leave the window, so it takes several drags.
-  ((x, y), way) = (middle_of(tab), (view_middle - place) * F32(scale_of(tab, zoom)))
+  ((x, y), way) = (middle_of(tab), (view_middle - place) * F32(scale_of(tab) * zoom))
   drags = (way.length() / F32(min(x, y) - 10.0)).to_int_clamped() + 1
   tab.key_down("shift")
   for _ in 0..drags {
@@ -86,14 +82,10 @@ fn has_ring(tab: BrowserTab, middle: (F64, F64), radius: F64) -> Bool {
   looks >= 2
 }
 
-fn cured_points(tab: BrowserTab) -> List<Vec2> {
-  stored_flakes(tab).filter(flake => flake.is_cured).map(flake => plane.point_of(flake.spot))
-}
-
 test "on a phone, the pupil that's zoomed in on stays in the middle when Fill is picked and left" {
   set_time_limit(15m)
   tab = open_sized(390, 664, "Comb")
-  zoom_in_on(tab, top_pupil, most_zoom)
+  zoom_and_center(tab, top_pupil, most_zoom)
   tab.click("Fill")
   click_middle(tab)
   expect tallies(tab) == ["426 filled, 0 cured left"]
@@ -101,7 +93,7 @@ test "on a phone, the pupil that's zoomed in on stays in the middle when Fill is
   for label in ["Comb", "Lamp"] { tab.click(label) }
   click_middle(tab)
   expect cured_count(tab) > 800
-  expect cured_points(tab).all(point => (point - top_pupil).length() < 0.073)
+  expect stored_cured(tab).all(flake => is_near(flake, top_pupil, 0.073))
 }
 
 test "going from Fill to Lamp with the mouse still, a click cures what's inside the ring" {
@@ -111,11 +103,11 @@ test "going from Fill to Lamp with the mouse still, a click cures what's inside 
   point_to(tab, breast)
   click(tab)
   tab.press("l")
-  expect has_ring(tab, (x, y), 0.07 * scale_of(tab, 1))
+  expect has_ring(tab, (x, y), 0.07 * scale_of(tab))
   click(tab)
-  under_mouse = vec2(0, F32((y - pixel_of(tab, vec2(0, 0)).1) / scale_of(tab, 1)))
+  under_mouse = vec2(0, F32((y - pixel_of(tab, vec2(0, 0)).1) / scale_of(tab)))
   expect cured_count(tab) > 1000
-  expect cured_points(tab).all(point => (point - under_mouse).length() < 0.072)
+  expect stored_cured(tab).all(flake => is_near(flake, under_mouse, 0.072))
 }
 
 test "going from Fill to Lamp with the keys at the canvas's edge, Space cures what's inside the ring" {
@@ -128,7 +120,7 @@ test "going from Fill to Lamp with the keys at the canvas's edge, Space cures wh
   tab.key_up("left")
   tab.press("l")
   edge = (0.5, middle_of(tab).1)
-  expect has_ring(tab, edge, 0.07 * scale_of(tab, most_zoom))
+  expect has_ring(tab, edge, 0.07 * most_zoom * scale_of(tab))
   tab.press("space")
   wait(300ms)
   cured = cured_count(tab)
@@ -154,7 +146,7 @@ test "at any zoom, on any screen, the middle stays on the same place as Fill is 
     degrees = (pupils.size * 3 + rng.below(3) - 6) * 15
     pupil = plane.heading(F32(degrees).to_radians()) * 0.845
     tab.click(if is_picked { "Lamp" } else { "Fill" })
-    zoom_in_on(tab, pupil, [4.0, 8.0, most_zoom][rng.below(3)])
+    zoom_and_center(tab, pupil, [4.0, 8.0, most_zoom][rng.below(3)])
     if is_picked {
       tab.click("Fill")
       click_middle(tab)
@@ -167,9 +159,9 @@ test "at any zoom, on any screen, the middle stays on the same place as Fill is 
     pupils.push(pupil)
   }
 
-  cured = cured_points(tab)
+  cured = stored_cured(tab)
   for pupil in pupils {
-    spot = cured.filter(point => (point - pupil).length() < 0.1)
+    spot = flakes_near(cured, pupil, 0.1).map(flake => plane.point_of(flake.spot))
     expect spot.size > 50 and (mean_of(spot) - pupil).length() < 0.005
   }
 }
@@ -202,7 +194,7 @@ test "whatever moves the glass under a still mouse, each tool's ring is round th
         }
       }
 
-      radius = F64(tool.reach) * scale_of(tab, if upset == :zoom_button { 2 } else { 1 })
+      radius = F64(tool.reach) * scale_of(tab) * (if upset == :zoom_button { 2.0 } else { 1.0 })
       expect (tool, upset, has_ring(tab, (x, y), radius)) == (tool, upset, true)
       if upset == :zoom_button { tab.click("Show all") }
       tab.resize(720, 480)

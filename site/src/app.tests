@@ -3,12 +3,9 @@ import test_tabs { becomes_true, css, wait }
 import ./chance
 import ./flake { Flake, Lean }
 import ./keepsake
-import ./places { breast, leftmost_eye, noon_sun, top_pupil, view_middle, wall }
+import ./places { breast, cured_by_breast_tap, leftmost_eye, noon_sun, top_pupil, view_middle, wall }
 import ./plane
-import ./viewer {
-  arrow_bearings, brightness, cured_count, drag_through, mean_color, named_hours, open_first_visit,
-  open_window, pixel_of, point_to, show, show_at,
-}
+import ./viewer { arrow_bearings, brightness, cured_count, drag_through, mean_color, named_hours, open_first_visit, open_window, pixel_of, point_to, show, show_at, tap }
 
 with test_tabs
 
@@ -157,7 +154,7 @@ test "at 09:00 the leftmost eye is lit by a stroke along the arrow, and one stra
 test "the hour is named during a stroke, and stays until the comb next moves through the glaze" {
   set_time_limit(15m)
   tab = open_window()
-  drag_through(tab, [breast])
+  tap(tab, breast)
   expect named_hours(tab) == []
 
   point_to(tab, vec2(0, 0))
@@ -171,7 +168,7 @@ test "the hour is named during a stroke, and stays until the comb next moves thr
   expect named_hours(tab) == ["06:00"]
 
   // A still press, a stroke through the sky, the clock and picking the comb again all leave it.
-  drag_through(tab, [vec2(0.5, -0.5)])
+  tap(tab, vec2(0.5, -0.5))
   drag_through(tab, [vec2(1.3, -0.2), vec2(1.3, -0.6)])
   tab.type("Time of day", "720")
   tab.click("Comb")
@@ -282,7 +279,7 @@ test "a cured patch goes on flashing after the rest is combed away, and the lamp
   tab = open_window()
   drag_through(tab, [vec2(0, 0.3), vec2(0, -0.1)])
   tab.click("Lamp")
-  drag_through(tab, [vec2(0, 0.05)])
+  tap(tab, vec2(0, 0.05))
   tab.click("Comb")
   drag_through(tab, [vec2(0, -0.1), vec2(0, 0.35)])
   show_at(tab, 12)
@@ -318,7 +315,7 @@ test "zooming in enlarges the peacock about the middle, and the tools follow" {
   tab.click("Lamp")
 
   // The breast is now where the pool was, and the top eye is off the canvas.
-  drag_through(tab, [vec2(0, 0.55)])
+  tap(tab, vec2(0, 0.55))
   point_to(tab, vec2(1, -1))
   show_at(tab, 18)
   (cured, wet) = (mean_color(tab, vec2(0, 0.55)), mean_color(tab, vec2(0, 0.3)))
@@ -351,17 +348,16 @@ test "a pinch zooms, and doesn't use the tool" {
   expect cured_count(tab) > 0
 }
 
-// The lamp's circle is 0.0154 of the 1.42 that the panes cover, which is about 1,080 flakes.
 test "the work outlasts a reload and the loss of the GPU, until a new peacock is poured" {
   set_time_limit(15m)
   tab = open_window()
   tab.click("Lamp")
-  drag_through(tab, [breast])
+  tap(tab, breast)
   cured = cured_count(tab)
-  expect 1000 < cured < 1160
+  expect cured == cured_by_breast_tap
 
   tab.lose_gpu(missing_for: 1s)
-  drag_through(tab, [top_pupil])
+  tap(tab, top_pupil)
   wait(3s)
   expect cured_count(tab) == cured
   tab.reload()
@@ -395,7 +391,7 @@ test "a day of moving light leaves every flake on the GPU as it was" {
   }
 
   // A touch on the wall reaches no flake, and has the page keep them again.
-  drag_through(tab, [wall])
+  tap(tab, wall)
   wait(2s)
   expect tab.stored_file("peacock")?.body == before.body
 }
@@ -420,7 +416,7 @@ test "on a first visit the artist comes with her comb, and a touch sends her awa
   spine = tab.color_at(css("canvas"), x, y)
   expect spine.r > 130 and spine.r > spine.b + 30
 
-  drag_through(tab, [breast])
+  tap(tab, breast)
   expect tab.has_text(css(".hint"), "up is noon")
   wait(2s)
   tab.reload()
@@ -437,14 +433,14 @@ test "the tool's size and the mask limit what the lamp cures" {
   tab = open_window()
   tab.click("Lamp")
   tab.type("Tool size", "0.5")
-  drag_through(tab, [breast])
+  tap(tab, breast)
   small = cured_count(tab)
   expect 240 < small < 320
 
   // This circle would cover 6,800 flakes, but the feather at its middle has under 2,500.
   tab.type("Tool size", "2.5")
   tab.click("One feather")
-  drag_through(tab, [vec2(0.62, 0.07)])
+  tap(tab, vec2(0.62, 0.07))
   expect 800 < cured_count(tab) - small < 2500
 }
 

@@ -6,9 +6,7 @@ import ./places { breast, top_pupil, top_vane }
 import ./recipe { Fill, Recipe }
 import ./studio { Studio }
 import ./touch { Touch }
-import ./viewer {
-  drag_through, fill, mean_color, open_with_fill, pixel_of, point_to, show, stored_flakes, tallies,
-}
+import ./viewer { drag_through, fill, mean_color, open_with_fill, pixel_of, point_to, show, stored_flakes, tallies, tap }
 
 // Points all over the glass that shows, with the slivers and the gaps by the wires that no flake
 // lies in.
@@ -77,7 +75,7 @@ fn colors_around(tab: BrowserTab, place: Vec2, spacing: F64) -> List<TestColor> 
 }
 
 // The place stays where it is on the canvas.
-fn zoom_in_on(tab: BrowserTab, place: Vec2) {
+fn pinch_right_in(tab: BrowserTab, place: Vec2) {
   point_to(tab, place)
   (x, y) = pixel_of(tab, place)
   tab.finger_down(css("canvas"), x - 4, y)
@@ -93,10 +91,10 @@ test "zoomed right in, no cobalt shows between red flakes, here or in another ta
   set_time_limit(15m)
   (first, second) = (open_with_fill(), open_with_fill())
   first.click("Keep the combing")
-  drag_through(first, [breast])
+  tap(first, breast)
   wait(300ms)
   for tab in [first, second] {
-    zoom_in_on(tab, breast)
+    pinch_right_in(tab, breast)
     expect colors_around(tab, breast, 7).all(color => color.r > color.b * 3)
   }
 
@@ -111,7 +109,7 @@ test "a cured disc looks as it did when the feather is filled round it" with tes
   tab.click("Hold the light still")
   tab.type("Time of day", "0")
   tab.click("Lamp")
-  drag_through(tab, [top_pupil])
+  tap(tab, top_pupil)
   tab.click("Fill")
   before = colors_around(tab, top_pupil, 1.4)
   drag_through(tab, [top_pupil, top_vane])
@@ -130,7 +128,7 @@ test "once every vane is taken back, no red shows between their flakes" with tes
   tab = open_with_fill()
   for label in ["All alike", "Keep the combing"] { tab.click(label) }
   expect fill(tab, [top_vane]) == ["59,169 filled, 0 cured left"]
-  zoom_in_on(tab, top_vane)
+  pinch_right_in(tab, top_vane)
   expect colors_around(tab, top_vane, 3).all(color => color.r > color.g)
   tab.press("ctrl+z")
   wait(300ms)

@@ -5,13 +5,10 @@ import ./chart
 import ./colors
 import ./flake { Flake }
 import ./hand { home_of, is_blue, is_red, percent_flashing, poured }
-import ./places { breast, top_pupil, top_vane }
+import ./places { breast, cured_by_breast_tap, cured_by_pupil_tap, top_pupil, top_vane }
 import ./plane
 import ./pour
-import ./viewer {
-  cured_count, cured_flakes, drag_through, fill, idle, mean_color, open_window, open_with_fill,
-  point_to, show, stored_flakes, tallies,
-}
+import ./viewer { cured_count, drag_through, fill, force_copy_and_read_cured, hold_down, idle, mean_color, open_window, open_with_fill, point_to, show, stored_flakes, tallies, tap }
 
 with test_tabs
 
@@ -51,10 +48,10 @@ test "cured flakes are left in their old colors, and are counted" {
   set_time_limit(15m)
   tab = open_with_fill()
   tab.click("Lamp")
-  drag_through(tab, [top_pupil])
+  tap(tab, top_pupil)
   before = stored_flakes(tab)
   tab.click("Fill")
-  expect cured_count(tab) == 846
+  expect cured_count(tab) == cured_by_pupil_tap
     and fill(tab, [top_pupil, top_vane]) == ["2,332 filled, 846 cured left"]
   after = stored_flakes(tab)
   expect changed(before, after).size == 2332
@@ -155,23 +152,21 @@ test "what's cured just after a fill comes back in its new color, in every tab" 
   first.pointer_down()
   first.pointer_up()
   first.press("l")
-  point_to(first, breast)
-  first.pointer_down()
-  wait(500ms)
+  hold_down(first, breast)
   first.reload()
   first.pointer_up()
   wait(1s)
   for tab in [first, second] {
     show(tab)
     color = mean_color(tab, vec2(0, 0))
-    expect cured_count(tab) == 1117 and color.r > color.b + 40
+    expect cured_count(tab) == cured_by_breast_tap and color.r > color.b + 40
   }
 
   second.type("My own color", "#0000ff")
   expect fill(second, [breast]) == ["6,044 filled, 1,117 cured left"]
   body = stored_flakes(second).filter(flake => home_of(flake).part == :body)
   expect body.all(flake => if flake.is_cured { is_red(flake) } else { is_blue(flake) })
-  expect cured_flakes(first) == body.filter(flake => flake.is_cured)
+  expect force_copy_and_read_cured(first) == body.filter(flake => flake.is_cured)
 }
 
 test "a fill is kept at once, though a comb goes on straight after it" {
@@ -196,7 +191,7 @@ test "with full storage a color can still be chosen, and its fill is kept once t
   tab.lose_gpu(missing_for: 1s)
   tab.set_storage_full(false)
   idle([tab], 10s)
-  expect not tab.is_visible("Not kept") and cured_flakes(tab) == []
+  expect not tab.is_visible("Not kept") and force_copy_and_read_cured(tab) == []
   expect stored_flakes(tab).count(is_blue) == 7161
 }
 

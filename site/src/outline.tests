@@ -2,7 +2,7 @@ import shading { Vec2, vec2 }
 import test_tabs { BrowserTab, css, wait }
 import ./places { breast, top_pupil, top_vane }
 import ./plane
-import ./viewer { drag_through, open_with_fill, pixel_of, point_to, show, tallies }
+import ./viewer { open_with_fill, pixel_of, point_to, show, tallies, tap }
 
 with test_tabs
 
@@ -81,7 +81,7 @@ test "an outline hides none of the flakes beside it, and casts no glow on them" 
 
   // Flat red flakes have next to no green, and the outline has plenty.
   tab.click("Keep the combing")
-  drag_through(tab, [breast])
+  tap(tab, breast)
   point_to(tab, vec2(0, -0.1))
   expect outlined(tab) == ["body"]
   for k in 1..8 {

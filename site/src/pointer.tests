@@ -4,21 +4,18 @@ import shading { Vec2, vec2 }
 import test_tabs { BrowserTab, css, wait }
 import ./flake { Flake }
 import ./hand { is_near }
-import ./places { breast, noon_sun, top_pupil, wall }
+import ./places { breast, cured_by_breast_tap, noon_sun, top_pupil, wall }
 import ./plane
-import ./viewer {
-  cured_count, cured_flakes, drag_through, expect_nothing_filled, mean_color, open_with_fill,
-  open_with_lamp, pixel_of, point_to, show, stored_flakes, tallies, touch_at,
-}
+import ./viewer { cured_count, drag_through, expect_nothing_filled, force_copy_and_read_cured, mean_color, open_with_fill, open_with_lamp, pixel_of, point_to, scale_of, show, stored_cured, tallies, tap, touch_at }
 
 with test_tabs
 
 // Nothing is cured, though the lamp does work, and the next press cures its own circle alone.
 fn expect_nothing_cured(tab: BrowserTab) {
   wait(500ms)
-  expect cured_flakes(tab) == []
-  drag_through(tab, [breast])
-  expect 1000 < cured_count(tab) < 1160
+  expect force_copy_and_read_cured(tab) == []
+  tap(tab, breast)
+  expect cured_count(tab) == cured_by_breast_tap
 }
 
 test "a drag with Shift cures nothing, even if Shift is let go on the way" {
@@ -61,7 +58,7 @@ test "a touch that's canceled later keeps what it has cured, and lifts the lamp"
   tab.cancel_touch()
   point_to(tab, top_pupil)
   wait(500ms)
-  expect 1000 < cured_count(tab) < 1160 and cured_flakes(tab).size == cured_count(tab)
+  expect cured_count(tab) == cured_by_breast_tap and force_copy_and_read_cured(tab).size == cured_count(tab)
 }
 
 test "dragging the sun over the glass cures nothing, by mouse or by finger" {
@@ -126,7 +123,7 @@ test "a lamp that's held up still cures each tap, and goes round a corner and no
   for place in [vec2(0, -0.8), vec2(0.6, -0.2)] { point_to(tab, place) }
   tab.pointer_up()
   wait(1s)
-  cured = cured_flakes(tab)
+  cured = force_copy_and_read_cured(tab)
   expect not has_one_at(cured, vec2(0.3, -0.2))
   expect has_one_at(cured, vec2(0, -0.8)) and has_one_at(cured, breast)
 }
@@ -139,7 +136,7 @@ test "a mouse that passes over the glass doesn't carry off the lamp that a finge
   point_to(tab, top_pupil)
   wait(500ms)
   tab.finger_up()
-  expect 1000 < cured_flakes(tab).size < 1160
+  expect force_copy_and_read_cured(tab).size == cured_by_breast_tap
 }
 
 test "zooming while the lamp is down doesn't drag it across the glass" {
@@ -152,7 +149,7 @@ test "zooming while the lamp is down doesn't drag it across the glass" {
   point_to(tab, vec2(0.61, -0.3))
   wait(300ms)
   tab.pointer_up()
-  expect 700 < cured_flakes(tab).size < 1300
+  expect 700 < force_copy_and_read_cured(tab).size < 1300
 }
 
 type Distraction = hover | wheel_in | wheel_out | zoom_button | resize | clock | other_tool
@@ -184,9 +181,7 @@ test "a lamp that a finger holds in one place cures only there, whatever else go
     wait(300ms)
     tab.finger_up()
     wait(300ms)
-    reaches = stored_flakes(tab)
-      .filter(flake => flake.is_cured)
-      .map(flake => (plane.point_of(flake.spot) - vec2(0.3, -0.45)).length())
+    reaches = stored_cured(tab).map(flake => (plane.point_of(flake.spot) - vec2(0.3, -0.45)).length())
     expect (distraction, reaches.max()?.is_near(0.07, 0.005)) == (distraction, true)
   }
 }
@@ -287,11 +282,11 @@ test "nor if anything else ends the mouse's stroke, though it moves on before it
 test "nor if another tab does some work meanwhile, even one that had the last turn" {
   set_time_limit(15m)
   (first, second) = (open_with_fill(), open_with_lamp())
-  drag_through(second, [wall])
+  tap(second, wall)
   point_to(first, breast)
   first.pointer_down()
   wait(300ms)
-  drag_through(second, [wall])
+  tap(second, wall)
   first.pointer_up()
   expect_nothing_filled(first)
 }
@@ -302,8 +297,7 @@ test "a drag from beside the sun fills nothing, and nor does one of the sun, or 
   tab.click("Hold the light still")
   tab.type("Time of day", "720")
   wait(100ms)
-  scale = pixel_of(tab, vec2(1, 0)).0 - pixel_of(tab, vec2(0, 0)).0
-  drag_through(tab, [noon_sun + vec2(F32(32.0 / scale), 0), breast])
+  drag_through(tab, [noon_sun + vec2(F32(32.0 / scale_of(tab)), 0), breast])
   expect tab.texts(css("time")) == ["12:00"]
   drag_through(tab, [noon_sun, breast])
   expect tab.texts(css("time")) == ["00:00"]
@@ -320,5 +314,5 @@ test "Escape doesn't lift the lamp" {
   tab.press("escape")
   wait(500ms)
   tab.finger_up()
-  expect cured_flakes(tab).size == 1117
+  expect force_copy_and_read_cured(tab).size == cured_by_breast_tap
 }

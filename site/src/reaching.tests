@@ -8,10 +8,7 @@ import ./peacock
 import ./places { breast, noon_sun, top_vane }
 import ./plane
 import ./sky
-import ./viewer {
-  cured_count, cured_flakes, open_window, open_with_lamp, pixel_of, stored_flakes, tallies,
-  touch_at,
-}
+import ./viewer { cured_count, force_copy_and_read_cured, open_window, open_with_lamp, pixel_of, scale_of, stored_flakes, tallies, touch_at }
 
 with test_tabs
 
@@ -42,7 +39,7 @@ test "a finger that rests on the moving lantern has hold of it, and uses no tool
 
   tab.set_frame_rate(10)
   tab.resize(720, 480)
-  expect cured_flakes(tab) == [] and stored_flakes(tab) == poured()
+  expect force_copy_and_read_cured(tab) == [] and stored_flakes(tab) == poured()
 }
 
 fn open_phone_at_noon(tool: Str) -> BrowserTab {
@@ -101,7 +98,7 @@ test "where the light is as a press lands decides whether it takes hold, however
   tab.resize(width, height)
   tab.type("Tool size", "0.3")
   (box, zoom_buttons) = (tab.bounding_box(css("canvas")), tab.bounding_box("Zoom out"))
-  scale = F32(pixel_of(tab, vec2(1, 0)).0 - pixel_of(tab, vec2(0, 0)).0)
+  scale = F32(scale_of(tab))
   var rng = random.new(width), outcomes = List<Bool>()
   while outcomes.size < 25 {
     minute = draw_minute(edit rng)

@@ -1,7 +1,7 @@
 import shading { Vec2, rgb, vec2 }
 import ./chart
 import ./hand { flakes_of, home_of, new_studio, poured }
-import ./places { breast, top_pupil, wall }
+import ./places { breast, cured_by_breast_tap, top_pupil, wall }
 import ./touch { Touch }
 
 const red = rgb(1, 0, 0)
@@ -115,7 +115,7 @@ test "taking back stills the flow, and leaves what's been cured since and what w
     }
   }
 
-  expect put_back == 7161 - 1117
+  expect put_back == 7161 - cured_by_breast_tap
 }
 
 test "a fill of panes that are all cured doesn't count" {

@@ -1,31 +1,15 @@
 // After storing has failed, the page tries again, and never at the cost of what's been kept.
-import shading { Vec2, vec2 }
+import shading { vec2 }
 import test_tabs { BrowserTab, becomes_true, css, wait }
 import ./hand { flakes_near, is_near, percent_flashing }
-import ./places { breast, top_pupil, wall }
+import ./places { breast, cured_by_breast_tap, cured_by_pupil_tap, top_pupil }
 import ./shelf { StoredCopy }
-import ./viewer {
-  cured_count, cured_flakes, drag_through, idle, named_hours, open_first_visit, open_with_fill,
-  open_with_lamp, point_to, stored_flakes, warnings,
-}
+import ./viewer { cured_count, drag_through, force_copy, force_copy_and_read_cured, hold_down, idle, named_hours, open_first_visit, open_with_fill, open_with_lamp, point_to, reload, stored_cured, stored_flakes, tap, warnings }
 
 with test_tabs
 
 const right = vec2(0.6, -0.2)
 const left = vec2(-0.6, -0.2)
-
-fn tap(tab: BrowserTab, place: Vec2) { drag_through(tab, [place]) }
-
-fn hold(tab: BrowserTab, place: Vec2) {
-  point_to(tab, place)
-  tab.pointer_down()
-  wait(500ms)
-}
-
-fn reload(tab: BrowserTab) {
-  tab.reload()
-  wait(500ms)
-}
 
 // A title that has faded away still counts as visible.
 fn is_unkept(tab: BrowserTab) -> Bool {
@@ -35,7 +19,7 @@ fn is_unkept(tab: BrowserTab) -> Bool {
 // The top eye is kept and the right isn't, and room has just been made.
 fn miss_one_tap(tab: BrowserTab) {
   tap(tab, top_pupil)
-  expect cured_count(tab) == 846 and warnings(tab) == 0 and not is_unkept(tab)
+  expect cured_count(tab) == cured_by_pupil_tap and warnings(tab) == 0 and not is_unkept(tab)
   tab.set_storage_full(true)
   tap(tab, right)
   expect cured_count(tab) == 1637 and warnings(tab) == 1 and is_unkept(tab)
@@ -46,7 +30,7 @@ test "once there's room, what was cured before and since is kept, each flake as 
   set_time_limit(15m)
   calm = open_with_lamp(browser: "calm")
   for place in [top_pupil, right, breast] { tap(calm, place) }
-  expected = cured_flakes(calm)
+  expected = force_copy_and_read_cured(calm)
   calm.close()
 
   tab = open_with_lamp()
@@ -55,7 +39,7 @@ test "once there's room, what was cured before and since is kept, each flake as 
   idle([tab], 12s)
   reload(tab)
   expect cured_count(tab) == 2754 and tab.browser_messages() == []
-  expect cured_flakes(tab) == expected
+  expect force_copy_and_read_cured(tab) == expected
 }
 
 test "once there's room, the work is kept though nothing is touched" {
@@ -73,7 +57,7 @@ test "once the work is kept again, so is each touch of the lamp" {
   tab = open_with_lamp()
   miss_one_tap(tab)
   idle([tab], 12s)
-  hold(tab, breast)
+  hold_down(tab, breast)
   reload(tab)
   expect cured_count(tab) == 2754
 }
@@ -121,8 +105,7 @@ test "on a phone that's zoomed in, the words stand clear of the rest, just under
 fn expect_all_kept(tab: BrowserTab) {
   (name, kept) = (tab.stored_file("peacock")?.name, stored_flakes(tab))
   expect kept.count(flake => flake.is_cured) == cured_count(tab) and not is_unkept(tab)
-  tab.press("l")
-  tap(tab, wall)
+  force_copy(tab)
   expect tab.stored_file("peacock")?.name != name and stored_flakes(tab) == kept
   reload(tab)
   expect tab.browser_messages() == []
@@ -202,7 +185,7 @@ test "a retry needs no GPU" {
   miss_one_tap(tab)
   tab.lose_gpu(missing_for: 1m)
   idle([tab], 10s)
-  expect not is_unkept(tab) and stored_flakes(tab).count(flake => flake.is_cured) == 1637
+  expect not is_unkept(tab) and stored_cured(tab).size == 1637
 }
 
 data FlakyDisk { is_down: Bool = true }
@@ -248,7 +231,7 @@ test "one touch of a lamp that's still down in another tab is enough, and the la
   set_time_limit(15m)
   (first, second) = (open_with_lamp(), open_with_lamp())
   miss_one_tap(first)
-  hold(second, left)
+  hold_down(second, left)
   idle([first, second], 6s)
   expect is_unkept(first) and times_told(first) == 1
   point_to(second, vec2(0, -0.2))
@@ -262,7 +245,7 @@ test "a lamp that's held in one tab stays down while both of them try again" {
   (first, second) = (open_with_lamp(), open_with_lamp())
   first.set_storage_full(true)
   tap(first, top_pupil)
-  hold(second, breast)
+  hold_down(second, breast)
   idle([first, second], 25s)
   point_to(second, left)
   wait(1s)
@@ -274,7 +257,7 @@ test "a lamp that's held in one tab stays down while both of them try again" {
   first.close()
   second.set_storage_full(false)
   idle([second], 10s)
-  cured = stored_flakes(second).filter(flake => flake.is_cured)
+  cured = stored_cured(second)
   for k in 0..=4 {
     place = breast.mix(left, F32(k) / 4)
     expect cured.any(flake => is_near(flake, place, 0.03))
@@ -291,7 +274,7 @@ test "a tab at rest lets another try again, and then takes up its work" {
   second = open_with_lamp()
   first.set_storage_full(false)
   idle([first, second], 10s)
-  expect not is_unkept(first) and cured_count(second) == 846
+  expect not is_unkept(first) and cured_count(second) == cured_by_pupil_tap
   tap(second, right)
   expect becomes_true(1s, () => cured_count(first) == 1637) and not is_unkept(second)
 }
@@ -313,7 +296,7 @@ test "the artist works on while her own tab and another both try again" {
   first.set_storage_full(false)
   idle([first, second], 10s)
   expect not is_unkept(second) and second.has_text(css(".hint"), "Touch the glass to take over")
-  expect is_unkept(first) and cured_count(first) == 846
+  expect is_unkept(first) and cured_count(first) == cured_by_pupil_tap
 }
 
 test "of three tabs that all have work to keep, one is kept and the others are told" {
@@ -328,8 +311,8 @@ test "of three tabs that all have work to keep, one is kept and the others are t
   tabs[0].set_storage_full(false)
   for tab in tabs { tab.show() }
   idle(tabs, 10s)
-  expect tabs.map(cured_count) == [846, 791, 1117] and tabs.count(is_unkept) == 2
-  kept = stored_flakes(tabs[0]).count(flake => flake.is_cured)
+  expect tabs.map(cured_count) == [cured_by_pupil_tap, 791, cured_by_breast_tap] and tabs.count(is_unkept) == 2
+  kept = stored_cured(tabs[0]).size
   for tab in tabs {
     expect is_unkept(tab) == (cured_count(tab) != kept) and is_unkept(tab) == (times_told(tab) == 1)
   }
@@ -343,7 +326,7 @@ test "trying again never stores over anything that another tab has kept" {
   miss_one_tap(first)
   match each(Rival.all) {
     :taps => tap(second, left)
-    :is_closed_with_lamp_down => hold(second, left)
+    :is_closed_with_lamp_down => hold_down(second, left)
     :pours => for label in ["New peacock", "Uncombed"] { second.click(label) }
     :has_later_version => second.store_file("peacock", "from a later version".bytes)
   }

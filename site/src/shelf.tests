@@ -4,12 +4,13 @@ import test_tabs { BrowserTab, becomes_true, css, wait }
 import ./flake { Flake }
 import ./hand { flakes_near, percent_flashing }
 import ./peacock
-import ./places { breast, top_pupil, wall }
+import ./places { breast, cured_by_breast_tap, top_pupil, wall }
 import ./plane
 import ./pour
 import ./touch { Tool }
 import ./viewer {
-  cured_count, cured_flakes, drag_through, open_window, point_to, stored_flakes, warnings,
+  cured_count, drag_through, force_copy_and_read_cured, hold_down, open_window, open_with_lamp,
+  point_to, stored_flakes, tap, warnings,
 }
 
 with test_tabs
@@ -24,13 +25,6 @@ fn suffer(tab: BrowserTab, mishap: Mishap) {
 
   tab.pointer_up()
   wait(2500ms)
-}
-
-fn hold_lamp_on_breast(tab: BrowserTab) {
-  tab.click("Lamp")
-  point_to(tab, breast)
-  tab.pointer_down()
-  wait(500ms)
 }
 
 // The lamp goes down on glaze that's still flowing, and isn't lifted.
@@ -49,7 +43,7 @@ test "a lamp stroke that's cut short after four seconds leaves the flakes that i
   calm = open_window(browser: "calm")
   comb_and_hold_lamp(calm)
   calm.pointer_up()
-  expected = cured_flakes(calm)
+  expected = force_copy_and_read_cured(calm)
   expect expected.size > 9000
   calm.close()
 
@@ -58,7 +52,7 @@ test "a lamp stroke that's cut short after four seconds leaves the flakes that i
     comb_and_hold_lamp(tab)
     suffer(tab, mishap)
     expect cured_count(tab) == expected.size
-    expect cured_flakes(tab) == expected
+    expect force_copy_and_read_cured(tab) == expected
     expect tab.stored(:unsent, trail_key) is none
     tab.close()
   }
@@ -67,22 +61,22 @@ test "a lamp stroke that's cut short after four seconds leaves the flakes that i
 test "a lamp that has only just gone down is kept, through one mishap after another" {
   set_time_limit(15m)
   (tab, calm) = (open_window(), open_window(browser: "calm"))
-  expect cured_flakes(tab) == [] and cured_flakes(calm) == []
+  expect force_copy_and_read_cured(tab) == [] and force_copy_and_read_cured(calm) == []
   for (x, mishap) in [(F32(0.4), Mishap.reload), (0.6, :lost_gpu), (0.8, :reload)] {
     tab.click("Lamp")
     point_to(tab, vec2(x, -0.2))
     tab.pointer_down()
     wait(200ms)
     suffer(tab, mishap)
-    drag_through(calm, [vec2(x, -0.2)])
+    tap(calm, vec2(x, -0.2))
     expect cured_count(tab) == cured_count(calm) > 0
   }
 }
 
 test "an old trail cures nothing in a new peacock" {
   set_time_limit(15m)
-  tab = open_window()
-  hold_lamp_on_breast(tab)
+  tab = open_with_lamp()
+  hold_down(tab, breast)
   old_trail = tab.stored(:unsent, trail_key) else panic("the lamp left no trail")
   tab.pointer_up()
   for label in ["New peacock", "Uncombed"] { tab.click(label) }
@@ -92,26 +86,26 @@ test "an old trail cures nothing in a new peacock" {
   tab.store(:unsent, trail_key, old_trail)
   tab.reload()
   wait(300ms)
-  expect cured_flakes(tab) == []
+  expect force_copy_and_read_cured(tab) == []
 }
 
 test "with full storage the person is told once, and what's cured still outlasts the GPU" {
   set_time_limit(15m)
   tab = open_window()
   tab.click("Lamp")
-  drag_through(tab, [top_pupil])
+  tap(tab, top_pupil)
   (stored, stored_count) = (tab.stored_file(file_key), cured_count(tab))
   expect warnings(tab) == 0
 
   tab.set_storage_full(true)
-  for x in [F32(0.6), -0.6] { drag_through(tab, [vec2(x, -0.2)]) }
+  for x in [F32(0.6), -0.6] { tap(tab, vec2(x, -0.2)) }
   expect warnings(tab) == 1
   before = cured_count(tab)
   point_to(tab, breast)
   tab.pointer_down()
   wait(300ms)
   suffer(tab, :lost_gpu)
-  expect before > stored_count and 1000 < cured_count(tab) - before < 1160
+  expect before > stored_count and cured_count(tab) - before == cured_by_breast_tap
 
   // The copy that was stored before is still whole.
   expect tab.stored_file(file_key) == stored
@@ -124,8 +118,8 @@ test "the lamp works on a first visit though nothing can be stored" {
   tab = open_window()
   tab.set_storage_full(true)
   tab.click("Lamp")
-  drag_through(tab, [breast])
-  expect 1000 < cured_count(tab) < 1160 and warnings(tab) == 1
+  tap(tab, breast)
+  expect cured_count(tab) == cured_by_breast_tap and warnings(tab) == 1
   expect tab.stored_file(file_key) is none
 }
 
@@ -137,20 +131,20 @@ test "a copy with all of its flakes in one pane is refused, and a whole peacock 
   tab.store_file(file_key, keepsake.encode(heaped))
   tab.reload()
   expect becomes_true(2s, () => tab.has_text(css("body"), "couldn't be read"))
-  expect cured_flakes(tab) == []
+  expect force_copy_and_read_cured(tab) == []
 }
 
 test "a copy that another tab stores, and this one can't read, is left alone" {
   set_time_limit(15m)
   tab = open_window()
   tab.click("Lamp")
-  drag_through(tab, [top_pupil])
+  tap(tab, top_pupil)
   before = cured_count(tab)
   tab.hide()
   tab.store_file(file_key, "from a later version".bytes)
   tab.show()
-  drag_through(tab, [breast])
-  expect warnings(tab) == 1 and 1000 < cured_count(tab) - before < 1160
+  tap(tab, breast)
+  expect warnings(tab) == 1 and cured_count(tab) - before == cured_by_breast_tap
   expect tab.stored_file(file_key)?.text() == "from a later version"
 }
 
@@ -165,8 +159,8 @@ test "a peacock that couldn't be fetched isn't replaced" with StoredCopy = BusyD
   tab = open_window()
   tab.store_file(file_key, "a peacock".bytes)
   tab.click("Lamp")
-  drag_through(tab, [breast])
-  expect 1000 < cured_count(tab) < 1160 and warnings(tab) == 1
+  tap(tab, breast)
+  expect cured_count(tab) == cured_by_breast_tap and warnings(tab) == 1
   expect tab.stored_file(file_key)?.text() == "a peacock" and tab.stored(:unsent, trail_key) is none
 }
 
@@ -179,8 +173,8 @@ fn expect_to_outlast_a_visit(tab: BrowserTab, copy_bytes: [u8], is_full_at_first
   wait(300ms)
   tab.set_storage_full(false)
   tab.click("Lamp")
-  drag_through(tab, [breast])
-  expect 1000 < cured_count(tab) < 1160
+  tap(tab, breast)
+  expect cured_count(tab) == cured_by_breast_tap
   expect [file_key, "unread {name}"].any(key => tab.stored_file(key)?.body == copy_bytes)
 }
 
@@ -211,47 +205,47 @@ test "no copy that's refused is lost, even if there's no room to set it aside" {
 // A browser that's killed may lose the last minute of what was stored in `:local`.
 test "a lamp stroke outlasts a crash of the browser" {
   set_time_limit(15m)
-  tab = open_window()
-  hold_lamp_on_breast(tab)
+  tab = open_with_lamp()
+  hold_down(tab, breast)
   for key in tab.stored_keys(:local) { tab.store(:local, key, none, is_heard: false) }
   suffer(tab, :reload)
-  expect 1000 < cured_count(tab) < 1160
+  expect cured_count(tab) == cured_by_breast_tap
 }
 
 test "a trail that's put back a moment after the page opens is shown" {
   set_time_limit(15m)
-  tab = open_window()
-  hold_lamp_on_breast(tab)
+  tab = open_with_lamp()
+  hold_down(tab, breast)
   text = tab.stored(:unsent, trail_key)
   tab.store(:unsent, trail_key, none)
   suffer(tab, :reload)
   expect cured_count(tab) == 0
   tab.store(:unsent, trail_key, text)
-  expect becomes_true(2s, () => 1000 < cured_count(tab) < 1160)
+  expect becomes_true(2s, () => cured_count(tab) == cured_by_breast_tap)
 }
 
 test "a trail that the last version of the page left is still followed" {
   set_time_limit(15m)
-  tab = open_window()
-  hold_lamp_on_breast(tab)
+  tab = open_with_lamp()
+  hold_down(tab, breast)
   tab.store(:local, trail_key, tab.stored(:unsent, trail_key))
   tab.store(:unsent, trail_key, none)
   suffer(tab, :reload)
-  expect 1000 < cured_count(tab) < 1160
+  expect cured_count(tab) == cured_by_breast_tap
 }
 
 // A site's texts share 5 MB, and its files have room of their own.
 test "with no room for the trail, cures that came back after a lost GPU outlast a reload too" {
   set_time_limit(15m)
-  tab = open_window()
+  tab = open_with_lamp()
   tab.store(:local, "filler", "x".repeat(5 * 1024 * 1024 - 20))
-  hold_lamp_on_breast(tab)
+  hold_down(tab, breast)
   expect tab.stored(:unsent, trail_key) is none
   suffer(tab, :lost_gpu)
-  expect 1000 < cured_count(tab) < 1160
+  expect cured_count(tab) == cured_by_breast_tap
   tab.reload()
   wait(300ms)
-  expect 1000 < cured_count(tab) < 1160
+  expect cured_count(tab) == cured_by_breast_tap
 }
 
 test "combing that never pauses is kept all the same, apart from its last ten seconds" {
@@ -263,7 +257,7 @@ test "combing that never pauses is kept all the same, apart from its last ten se
   for _ in 0..15 { drag_through(tab, [wall, vec2(1.5, -1)]) }
   tab.lose_gpu(missing_for: 1s)
   wait(2500ms)
-  expect not tab.has_text(css(".hint"), "The artist") and cured_flakes(tab) == []
+  expect not tab.has_text(css(".hint"), "The artist") and force_copy_and_read_cured(tab) == []
   expect percent_flashing(flakes_near(stored_flakes(tab), breast, 0.03), 12 * 60) > 80
 }
 
@@ -272,7 +266,7 @@ test "the warning that nothing can be stored stays until it's dismissed" {
   tab = open_window()
   tab.set_storage_full(true)
   tab.click("Lamp")
-  drag_through(tab, [breast])
+  tap(tab, breast)
   wait(15s)
   expect warnings(tab) == 1
 }

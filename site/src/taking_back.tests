@@ -3,12 +3,8 @@ import shading { vec2 }
 import test_tabs { BrowserTab, css, wait }
 import ./flake { Flake }
 import ./hand { home_of, is_blue, is_red, poured }
-import ./places { breast, open_sky, top_pupil, top_vane }
-import ./viewer {
-  cured_count, cured_flakes, drag_through, expect_nothing_filled, fill, idle, mean_color,
-  open_with_fill, open_with_lamp, pixel_of, point_to, show, stored_flakes, tab_to, tallies,
-  warnings,
-}
+import ./places { breast, cured_by_breast_tap, cured_by_pupil_tap, open_sky, top_pupil, top_vane }
+import ./viewer { Holder, cured_count, drag_through, expect_nothing_filled, fill, force_copy_and_read_cured, hold_down, idle, let_go, mean_color, open_with_fill, open_with_lamp, point_to, reload, show, stored_cured, stored_flakes, tab_to, tallies, tap, warnings }
 
 with test_tabs
 
@@ -25,9 +21,8 @@ fn take_back(tab: BrowserTab) -> List<Text> {
   tallies(tab)
 }
 
-fn reload(tab: BrowserTab) {
-  tab.reload()
-  wait(500ms)
+fn reload_and_pick_fill(tab: BrowserTab) {
+  reload(tab)
   tab.press("g")
 }
 
@@ -50,7 +45,7 @@ test "a pupil that's taken back leaves every flake as it was poured, also after 
   expect_nothing_to_take_back(tab)
   expect fill(tab, [top_pupil]) == ["426 filled, 0 cured left"]
   expect take_back(tab) == ["426 put back, 0 cured left"] and stored_flakes(tab) == poured()
-  reload(tab)
+  reload_and_pick_fill(tab)
   expect tab.browser_messages() == []
   expect_nothing_filled(tab)
 }
@@ -58,10 +53,10 @@ test "a pupil that's taken back leaves every flake as it was poured, also after 
 test "Command+Z goes back one fill, and no further" {
   set_time_limit(15m)
   tab = open_with_fill()
-  drag_through(tab, [breast])
+  tap(tab, breast)
   red = stored_flakes(tab)
   tab.type("My own color", "#0000ff")
-  drag_through(tab, [breast])
+  tap(tab, breast)
   expect red.count(is_red) == 7161 and stored_flakes(tab).count(is_blue) == 7161
   expect press(tab, "meta+z") == ["7,161 put back, 0 cured left"] and stored_flakes(tab) == red
   expect press(tab, "meta+z") == ["7,161 put back, 0 cured left"] and stored_flakes(tab) == red
@@ -79,9 +74,9 @@ test "a double click is taken back as one fill, however long there is between it
       tab.double_click(css("canvas"))
       wait(300ms)
     } else {
-      drag_through(tab, [top_vane])
+      tap(tab, top_vane)
       idle([tab], pause)
-      drag_through(tab, [top_vane])
+      tap(tab, top_vane)
     }
 
     expect tallies(tab) == ["59,169 filled, 0 cured left"]
@@ -93,8 +88,8 @@ test "a double click is taken back as one fill, however long there is between it
 test "a fill that changes nothing leaves nothing to take back, though it says how many it filled" {
   set_time_limit(15m)
   tab = open_with_fill()
-  drag_through(tab, [breast])
-  reload(tab)
+  tap(tab, breast)
+  reload_and_pick_fill(tab)
   expect fill(tab, [breast]) == ["7,161 filled, 0 cured left"]
   expect_nothing_to_take_back(tab)
 }
@@ -103,7 +98,7 @@ test "after combing, the body's flakes stay where they are, and only turn if the
   set_time_limit(15m)
   (tab, keeps_combing) = (open_with_fill(), each(true, false))
   if not keeps_combing { tab.click("Keep the combing") }
-  drag_through(tab, [breast])
+  tap(tab, breast)
   tab.click("Comb")
   drag_through(tab, [vec2(0, 0.3), vec2(0, 0)])
 
@@ -135,47 +130,45 @@ test "what's been cured since the fill stays as it is, and the rest is kept befo
   set_time_limit(15m)
   tab = open_with_fill()
   tab.click("Keep the combing")
-  drag_through(tab, [breast])
+  tap(tab, breast)
   tab.click("Lamp")
-  drag_through(tab, [breast])
-  red = stored_flakes(tab).filter(flake => flake.is_cured)
+  tap(tab, breast)
+  red = stored_cured(tab)
   tab.click("Fill")
   expect take_back(tab) == ["6,044 put back, 1,117 cured left"]
   before = poured()
   for k, flake in stored_flakes(tab) { expect flake.is_cured or flake == before[k] }
-  expect stored_flakes(tab).filter(is_red) == red and red.size == 1117
+  expect stored_flakes(tab).filter(is_red) == red and red.size == cured_by_breast_tap
 
   // The lamp is still down on the pupil when the page is left.
-  drag_through(tab, [top_pupil])
+  tap(tab, top_pupil)
   for keys in ["ctrl+z", "l"] { tab.press(keys) }
-  point_to(tab, top_pupil)
-  tab.pointer_down()
-  wait(500ms)
-  reload(tab)
+  hold_down(tab, top_pupil)
+  reload_and_pick_fill(tab)
   tab.pointer_up()
-  expect cured_count(tab) == 1117 + 846 and cured_flakes(tab).filter(is_red) == red
+  expect cured_count(tab) == cured_by_breast_tap + cured_by_pupil_tap and force_copy_and_read_cured(tab).filter(is_red) == red
 }
 
 test "a fill that's all been cured can't be taken back, and one that finds no wet flake doesn't count" {
   set_time_limit(15m)
   tab = open_with_fill()
-  drag_through(tab, [top_pupil])
+  tap(tab, top_pupil)
   tab.click("Lamp")
-  drag_through(tab, [top_pupil])
+  tap(tab, top_pupil)
   tab.click("Fill")
   expect_nothing_to_take_back(tab)
   expect fill(tab, [top_pupil]) == ["0 filled, 426 cured left"]
   expect_nothing_to_take_back(tab)
 
   before = stored_flakes(tab)
-  for place in [breast, top_pupil] { drag_through(tab, [place]) }
+  for place in [breast, top_pupil] { tap(tab, place) }
   expect take_back(tab) == ["7,161 put back, 0 cured left"] and stored_flakes(tab) == before
 }
 
 test "Ctrl+Z only calls off a stroke that's held, and one off the peacock doesn't count" {
   set_time_limit(15m)
   tab = open_with_fill()
-  for place in [top_pupil, open_sky] { drag_through(tab, [place]) }
+  for place in [top_pupil, open_sky] { tap(tab, place) }
   red = stored_flakes(tab)
   point_to(tab, breast)
   tab.pointer_down()
@@ -198,7 +191,7 @@ test "a fill can be taken back before it's been made, wherever the focus is" {
   }
 
   // The button that has the focus is disabled by its own press, and the keys are still heard.
-  drag_through(tab, [breast])
+  tap(tab, breast)
   expect take_back(tab) != [] and press(tab, "c") == [] and not tab.is_visible("Take back")
   expect stored_flakes(tab) == poured()
 }
@@ -206,17 +199,17 @@ test "a fill can be taken back before it's been made, wherever the focus is" {
 test "taking back reaches another tab, and that one's work leaves nothing to take back" {
   set_time_limit(15m)
   (first, second) = (open_with_fill(), open_with_fill())
-  drag_through(first, [breast])
+  tap(first, breast)
   expect is_body_red(first) and is_body_red(second) and second.is_disabled("Take back")
 
   // Keys that do nothing in the second tab don't take the turn from the first.
   expect_nothing_to_take_back(second)
   expect take_back(first) == ["7,161 put back, 0 cured left"]
   expect not is_body_red(first) and not is_body_red(second)
-  reload(first)
+  reload_and_pick_fill(first)
   expect not is_body_red(first) and stored_flakes(first) == poured()
 
-  drag_through(first, [breast])
+  tap(first, breast)
   second.click("Comb")
   drag_through(second, [vec2(0, -0.7), vec2(0, -1)])
   second.click("Fill")
@@ -230,7 +223,7 @@ test "taking back reaches another tab, and that one's work leaves nothing to tak
 test "nothing is taken back over a lamp that's still down in another tab" {
   set_time_limit(15m)
   (first, second) = (open_with_fill(), open_with_lamp())
-  drag_through(first, [breast])
+  tap(first, breast)
   point_to(second, breast)
   second.pointer_down()
   wait(300ms)
@@ -238,24 +231,24 @@ test "nothing is taken back over a lamp that's still down in another tab" {
   wait(1s)
   second.pointer_up()
   expect_nothing_to_take_back(first)
-  expect cured_flakes(first).size == 1117 and stored_flakes(first).count(is_red) == 7161
+  expect force_copy_and_read_cured(first).size == cured_by_breast_tap and stored_flakes(first).count(is_red) == 7161
 }
 
 test "there's nothing to take back after a reload, a new peacock or a lost GPU" {
   set_time_limit(15m)
   tab = open_with_fill()
-  drag_through(tab, [breast])
-  reload(tab)
+  tap(tab, breast)
+  reload_and_pick_fill(tab)
   expect is_body_red(tab)
   expect_nothing_to_take_back(tab)
 
-  drag_through(tab, [top_pupil])
+  tap(tab, top_pupil)
   expect tab.is_enabled("Take back")
   for label in ["New peacock", "Uncombed"] { tab.click(label) }
   wait(300ms)
   expect_nothing_to_take_back(tab)
 
-  drag_through(tab, [breast])
+  tap(tab, breast)
   tab.lose_gpu(missing_for: 1s)
   wait(200ms)
   expect_nothing_to_take_back(tab)
@@ -264,22 +257,7 @@ test "there's nothing to take back after a reload, a new peacock or a lost GPU" 
   expect is_body_red(tab)
 }
 
-type Hold = fresh_finger | finger | space
 type Asking = keys | button
-
-fn hold_on_body(tab: BrowserTab, hold: Hold) {
-  (x, y) = pixel_of(tab, breast)
-  if hold == :space {
-    tab.point_at(css("canvas"), x, y)
-    tab.focus(css("canvas"))
-    tab.key_down("space")
-  } else {
-    tab.finger_down(css("canvas"), x, y)
-  }
-
-  // A finger's press is held back for a quarter of a second.
-  wait(if hold == :fresh_finger { 100ms } else { 500ms })
-}
 
 // Ctrl goes down before Z does, and both repeat.
 fn hold_ctrl_z(tab: BrowserTab) {
@@ -294,15 +272,15 @@ fn hold_ctrl_z(tab: BrowserTab) {
 test "however a stroke is held, the keys and the button only call it off" {
   set_time_limit(15m)
   tab = open_with_fill()
-  drag_through(tab, [top_pupil])
+  tap(tab, top_pupil)
   red = stored_flakes(tab)
-  for hold in Hold.all {
+  for holder in [Holder.fresh_finger, :finger, :space] {
     for asking in Asking.all {
-      hold_on_body(tab, hold)
+      hold_down(tab, breast, holder: holder)
       if asking == :keys { hold_ctrl_z(tab) } else { tab.click("Take back") }
-      if hold == :space { tab.key_up("space") } else { tab.finger_up() }
+      let_go(tab, holder)
       wait(300ms)
-      expect (hold, asking, tab.is_enabled("Take back")) == (hold, asking, true)
+      expect (holder, asking, tab.is_enabled("Take back")) == (holder, asking, true)
       expect stored_flakes(tab) == red
     }
   }
@@ -315,8 +293,8 @@ test "however a stroke is held, the keys and the button only call it off" {
 test "once Ctrl has called off a stroke and been let go, the keys take back the last fill" {
   set_time_limit(15m)
   tab = open_with_fill()
-  drag_through(tab, [top_pupil])
-  hold_on_body(tab, :space)
+  tap(tab, top_pupil)
+  hold_down(tab, breast, holder: :space)
   tab.press("ctrl")
   expect press(tab, "ctrl+z") == ["426 put back, 0 cured left"]
 }
@@ -324,7 +302,7 @@ test "once Ctrl has called off a stroke and been let go, the keys take back the 
 test "a press on the button calls off a stroke even while it's disabled" {
   set_time_limit(15m)
   tab = open_with_fill()
-  hold_on_body(tab, :finger)
+  hold_down(tab, breast, holder: :finger)
   (button, bar) = (tab.bounding_box("Take back"), tab.bounding_box(css(".bar")))
   tab.finger_down(css(".bar"), button.x + 10, button.y - bar.y + 10, finger: 2)
   for finger in [2, 1] { tab.finger_up(finger: finger) }
@@ -336,7 +314,7 @@ test "with storage full, the keys alone reach Take back, and the result is kept 
   tab = open_with_fill()
   tab.set_storage_full(true)
   for (width, height) in [(320, 568), (1280, 720)] {
-    drag_through(tab, [breast])
+    tap(tab, breast)
     tab.resize(width, height)
     tab_to(tab, "Take back")
     expect press(tab, "enter") == ["7,161 put back, 0 cured left"] and warnings(tab) == 1

@@ -1,13 +1,10 @@
 // Several tabs share one peacock, and none may move what another has cured.
-import shading { Vec2, vec2 }
+import shading { vec2 }
 import test_tabs { BrowserTab, becomes_true, css, wait }
-import ./places { breast, noon_sun, top_pupil }
 import ./flake { Flake }
+import ./places { breast, noon_sun, top_pupil }
 import ./plane
-import ./viewer {
-  cured_count, cured_flakes, drag_through, named_hours, open_first_visit, open_window, point_to,
-  stored_flakes,
-}
+import ./viewer { cured_count, drag_through, force_copy_and_read_cured, hold_down, named_hours, open_first_visit, open_window, point_to, stored_flakes, tap }
 
 with test_tabs
 
@@ -17,20 +14,13 @@ fn comb_the_breast(tab: BrowserTab) {
   wait(2s)
 }
 
-fn hold_lamp(tab: BrowserTab, place: Vec2) {
-  tab.click("Lamp")
-  point_to(tab, place)
-  tab.pointer_down()
-  wait(500ms)
-}
-
 fn has_artist(tab: BrowserTab) -> Bool { tab.has_text(css(".hint"), "The artist combs") }
 
 test "what's cured in one tab outlasts a comb stroke in another that was already open" {
   set_time_limit(15m)
   (first, second) = (open_window(), open_window())
   first.click("Lamp")
-  drag_through(first, [breast])
+  tap(first, breast)
   before = stored_flakes(first)
   cured = before.filter(flake => flake.is_cured)
   expect cured.size > 1000 and becomes_true(1s, () => cured_count(second) == cured.size)
@@ -39,7 +29,7 @@ test "what's cured in one tab outlasts a comb stroke in another that was already
   expect stored_flakes(second) != before
   first.reload()
   wait(300ms)
-  expect cured_count(first) == cured.size and cured_flakes(first) == cured
+  expect cured_count(first) == cured.size and force_copy_and_read_cured(first) == cured
 }
 
 type Ending = none_yet | hidden | closed | lost_gpu
@@ -47,14 +37,16 @@ type Ending = none_yet | hidden | closed | lost_gpu
 test "a lamp that's still down in one tab is respected by the next, whatever became of the first" {
   set_time_limit(15m)
   calm = open_window(browser: "calm")
-  hold_lamp(calm, breast)
+  calm.click("Lamp")
+  hold_down(calm, breast)
   calm.pointer_up()
-  expected = cured_flakes(calm)
+  expected = force_copy_and_read_cured(calm)
   calm.close()
 
   for ending in Ending.all {
     (first, second) = (open_window(browser: ending.name), open_window(browser: ending.name))
-    hold_lamp(first, breast)
+    first.click("Lamp")
+    hold_down(first, breast)
     match ending {
       :none_yet => {}
       :hidden => first.hide()
@@ -67,7 +59,7 @@ test "a lamp that's still down in one tab is respected by the next, whatever bec
     }
 
     comb_the_breast(second)
-    expect cured_count(second) == expected.size > 1000 and cured_flakes(second) == expected
+    expect cured_count(second) == expected.size > 1000 and force_copy_and_read_cured(second) == expected
     if ending != :closed { first.close() }
     second.close()
   }
@@ -94,27 +86,28 @@ test "three tabs that all press at once lose nothing that any of them has cured"
     for tab in tabs { tab.pointer_up() }
     wait(300ms)
     counts = tabs.map(cured_count)
-    now = cured_flakes(tabs[round])
+    now = force_copy_and_read_cured(tabs[round])
     kept = Set.of(now)
     expect cured.all(flake => kept.has(flake)) and counts.all(count => count <= now.size)
     cured = now
   }
 
   expect cured.size > 1000
-  for tab in tabs { expect cured_flakes(tab) == cured }
+  for tab in tabs { expect force_copy_and_read_cured(tab) == cured }
 }
 
 test "a new peacock in one tab isn't undone by a stroke in another" {
   set_time_limit(15m)
   (first, second) = (open_window(), open_window())
-  hold_lamp(first, breast)
+  first.click("Lamp")
+  hold_down(first, breast)
   first.pointer_up()
   first.hide()
   for label in ["New peacock", "Uncombed"] { second.click(label) }
   wait(500ms)
   first.show()
-  drag_through(first, [top_pupil])
-  cured = cured_flakes(second)
+  tap(first, top_pupil)
+  cured = force_copy_and_read_cured(second)
   expect cured.size > 500 and cured.all(flake => plane.point_of(flake.spot).y < -0.7)
 }
 
@@ -136,7 +129,7 @@ test "the artist waits in a hidden tab, ignores the sun in another, and gives wa
 test "combing that hasn't come to rest is kept when its tab is hidden, or gives way to another" {
   set_time_limit(15m)
   (first, second) = (open_window(), open_window())
-  expect cured_flakes(first) == []
+  expect force_copy_and_read_cured(first) == []
   first.click("Comb")
   before = stored_flakes(first)
   drag_through(first, [vec2(0, 0.3), vec2(0, -0.1)])
@@ -148,7 +141,7 @@ test "combing that hasn't come to rest is kept when its tab is hidden, or gives 
 
   first.show()
   drag_through(first, [vec2(0.4, -0.6), vec2(0.7, -0.3)])
-  expect stored_flakes(first) == combed and cured_flakes(second) == []
+  expect stored_flakes(first) == combed and force_copy_and_read_cured(second) == []
   expect stored_flakes(second).count(flake => flake.lean.x > 700 and flake.lean.y > 700)
     > combed.count(flake => flake.lean.x > 700 and flake.lean.y > 700) + 1000
 }
@@ -162,8 +155,8 @@ test "a new peacock that was asked for with no GPU isn't poured over another tab
   wait(2500ms)
   second = open_window()
   second.click("Lamp")
-  drag_through(second, [breast])
+  tap(second, breast)
   first.show()
   wait(1s)
-  expect cured_count(first) == cured_count(second) and cured_flakes(first).size > 1000
+  expect cured_count(first) == cured_count(second) and force_copy_and_read_cured(first).size > 1000
 }

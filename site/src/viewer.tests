@@ -1,5 +1,5 @@
 // Helpers for the tests that look at the page. Places are in the plane's units, as in plane.stet.
-import shading { Vec2 }
+import shading { Vec2, vec2 }
 import test_tabs { BrowserTab, TestColor, css, open_blank_tab, wait }
 import ./flake { Flake }
 import ./hand { poured }
@@ -56,6 +56,9 @@ pub fn pixel_of(tab: BrowserTab, place: Vec2) -> (F64, F64) {
   (box.width / 2 + F64(place.x) * scale, box.height / 2 + (F64(place.y) + 0.31) * scale)
 }
 
+// How many pixels there are to the fan's radius, before any zoom.
+pub fn scale_of(tab: BrowserTab) -> F64 { pixel_of(tab, vec2(1, 0)).0 - pixel_of(tab, vec2(0, 0)).0 }
+
 // The mean of nine pixels, which evens out the glitter.
 pub fn mean_color(tab: BrowserTab, place: Vec2) -> TestColor {
   (column, row) = pixel_of(tab, place)
@@ -98,6 +101,44 @@ pub fn drag_through(tab: BrowserTab, path: [Vec2]) {
   wait(100ms)
 }
 
+pub fn tap(tab: BrowserTab, place: Vec2) { drag_through(tab, [place]) }
+
+// The page holds back a finger's press for a quarter of a second, and a fresh one's is still held
+// back.
+pub type Holder = mouse | finger | fresh_finger | space
+
+// Presses at a place, and doesn't let go.
+pub fn hold_down(tab: BrowserTab, place: Vec2, holder: Holder = :mouse) {
+  match holder {
+    :mouse => {
+      point_to(tab, place)
+      tab.pointer_down()
+    }
+    :finger | :fresh_finger => touch_at(tab, place)
+    :space => {
+      point_to(tab, place)
+      tab.focus(css("canvas"))
+      tab.key_down("space")
+    }
+  }
+
+  wait(if holder == :fresh_finger { 100ms } else { 500ms })
+}
+
+pub fn let_go(tab: BrowserTab, holder: Holder) {
+  match holder {
+    :mouse => tab.pointer_up()
+    :finger | :fresh_finger => tab.finger_up()
+    :space => tab.key_up("space")
+  }
+}
+
+// Waits until the kept peacock is back.
+pub fn reload(tab: BrowserTab) {
+  tab.reload()
+  wait(500ms)
+}
+
 // Few frames are drawn meanwhile, which is quicker, but too few for a tool to keep up.
 pub fn idle(tabs: [BrowserTab], time: Duration) {
   for tab in tabs { tab.set_frame_rate(1) }
@@ -137,11 +178,17 @@ pub fn stored_flakes(tab: BrowserTab) -> List<Flake> {
   keepsake.decode(file.body, peacock.panes()) else panic("it can't be read")
 }
 
-// The cured flakes on the tab's GPU. The lamp reaches none from the wall, and has them all kept.
-pub fn cured_flakes(tab: BrowserTab) -> List<Flake> {
+pub fn stored_cured(tab: BrowserTab) -> List<Flake> { stored_flakes(tab).filter(flake => flake.is_cured) }
+
+// Has the page store the flakes that are on its GPU, by picking the lamp and tapping the wall.
+pub fn force_copy(tab: BrowserTab) {
   tab.click("Lamp")
-  drag_through(tab, [wall])
-  stored_flakes(tab).filter(flake => flake.is_cured)
+  tap(tab, wall)
+}
+
+pub fn force_copy_and_read_cured(tab: BrowserTab) -> List<Flake> {
+  force_copy(tab)
+  stored_cured(tab)
 }
 
 pub fn warnings(tab: BrowserTab) -> Int {
@@ -151,7 +198,7 @@ pub fn warnings(tab: BrowserTab) -> Int {
 // The page has told of no fill, and the flakes on its GPU are those that were poured.
 pub fn expect_nothing_filled(tab: BrowserTab) {
   wait(300ms)
-  expect tallies(tab) == [] and cured_flakes(tab) == []
+  expect tallies(tab) == [] and force_copy_and_read_cured(tab) == []
   expect stored_flakes(tab) == poured()
   tab.click("Fill")
 }
