@@ -6,7 +6,10 @@ import ./places { breast, top_pupil, top_vane }
 import ./recipe { Fill, Recipe }
 import ./studio { Studio }
 import ./touch { Touch }
-import ./viewer { drag_through, fill, mean_color, open_with_fill, pixel_of, point_to, show, stored_flakes, tallies, tap }
+import ./viewer {
+  drag_through, fill, mean_color, open_with_fill, pixel_of, point_to, show, stored_flakes, tallies,
+  tap,
+}
 
 // Points all over the glass that shows, with the slivers and the gaps by the wires that no flake
 // lies in.

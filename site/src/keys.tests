@@ -3,7 +3,10 @@ import shading { vec2 }
 import test_tabs { BrowserTab, css, wait }
 import ./hand { is_near }
 import ./places { breast, view_middle }
-import ./viewer { cured_count, expect_nothing_filled, force_copy_and_read_cured, named_hours, open_window, point_to, stored_flakes, tab_to, tallies }
+import ./viewer {
+  cured_count, expect_nothing_filled, force_copy_and_read_cured, named_hours, open_window, point_to,
+  stored_flakes, tab_to, tallies,
+}
 
 with test_tabs
 
@@ -30,8 +33,7 @@ test "the arrow keys move the lamp, and it only shines while Space is held" {
   hold_keys(tab, ["space"], 200ms)
   hold_keys(tab, ["up"], 500ms)
   cured = force_copy_and_read_cured(tab)
-  expect cured.size > 800
-    and cured.all(flake => is_near(flake, view_middle + vec2(0.58, 0), 0.15))
+  expect cured.size > 800 and cured.all(flake => is_near(flake, view_middle + vec2(0.58, 0), 0.15))
 }
 
 test "the keys comb for the hour of their direction, and Enter for the present one" {

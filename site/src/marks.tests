@@ -8,7 +8,10 @@ import ./hand { home_of, is_blue, is_red, percent_flashing, poured }
 import ./places { breast, cured_by_breast_tap, cured_by_pupil_tap, top_pupil, top_vane }
 import ./plane
 import ./pour
-import ./viewer { cured_count, drag_through, fill, force_copy_and_read_cured, hold_down, idle, mean_color, open_window, open_with_fill, point_to, show, stored_flakes, tallies, tap }
+import ./viewer {
+  cured_count, drag_through, fill, force_copy_and_read_cured, hold_down, idle, mean_color,
+  open_window, open_with_fill, point_to, show, stored_flakes, tallies, tap,
+}
 
 with test_tabs
 

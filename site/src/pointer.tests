@@ -4,19 +4,14 @@ import shading { Vec2, vec2 }
 import test_tabs { BrowserTab, css, wait }
 import ./flake { Flake }
 import ./hand { is_near }
-import ./places { breast, cured_by_breast_tap, noon_sun, top_pupil, wall }
+import ./places { breast, cured_by_breast_tap, top_pupil, wall }
 import ./plane
-import ./viewer { cured_count, drag_through, expect_nothing_filled, force_copy_and_read_cured, mean_color, open_with_fill, open_with_lamp, pixel_of, point_to, scale_of, show, stored_cured, tallies, tap, touch_at }
+import ./viewer {
+  cured_count, expect_nothing_cured, expect_nothing_filled, force_copy_and_read_cured,
+  open_with_fill, open_with_lamp, pixel_of, point_to, stored_cured, tallies, tap, touch_at,
+}
 
 with test_tabs
-
-// Nothing is cured, though the lamp does work, and the next press cures its own circle alone.
-fn expect_nothing_cured(tab: BrowserTab) {
-  wait(500ms)
-  expect force_copy_and_read_cured(tab) == []
-  tap(tab, breast)
-  expect cured_count(tab) == cured_by_breast_tap
-}
 
 test "a drag with Shift cures nothing, even if Shift is let go on the way" {
   set_time_limit(15m)
@@ -58,53 +53,8 @@ test "a touch that's canceled later keeps what it has cured, and lifts the lamp"
   tab.cancel_touch()
   point_to(tab, top_pupil)
   wait(500ms)
-  expect cured_count(tab) == cured_by_breast_tap and force_copy_and_read_cured(tab).size == cured_count(tab)
-}
-
-test "dragging the sun over the glass cures nothing, by mouse or by finger" {
-  set_time_limit(15m)
-  tab = open_with_lamp()
-  tab.click("Hold the light still")
-  tab.type("Time of day", "720")
-  wait(100ms)
-  drag_through(tab, [noon_sun, vec2(0, -0.5), vec2(0.5, 0)])
-  expect tab.texts(css("time")) == ["18:00"]
-
-  touch_at(tab, vec2(1.2, 0))
-  (column, row) = pixel_of(tab, vec2(-0.5, -0.49))
-  tab.finger_move(css("canvas"), column, row)
-  wait(400ms)
-  tab.finger_up()
-  expect tab.texts(css("time")) == ["08:50"]
-  expect_nothing_cured(tab)
-}
-
-// The lantern floats along one line of the pool, as far across as its bearing takes it.
-test "dragging the lantern over the glass cures nothing, at midnight or any hour of the night" {
-  set_time_limit(15m)
-  tab = open_with_lamp()
-  tab.click("Hold the light still")
-  for hour in [0, 1, 2, 3, 4, 20, 21, 22, 23] {
-    tab.type("Time of day", "{hour * 60}")
-    wait(100ms)
-    across = F32(hour * -15).to_radians().tan() * 0.545
-    drag_through(tab, [vec2(across, 0.545), breast, vec2(0.6, 0)])
-    expect (hour, tab.texts(css("time")), cured_count(tab)) == (hour, ["18:00"], 0)
-  }
-
-  expect_nothing_cured(tab)
-}
-
-test "on a wide screen, the lantern that's lit as the sun sets can be dragged too" {
-  set_time_limit(15m)
-  tab = open_with_lamp()
-  tab.resize(1100, 480)
-  tab.click("Hold the light still")
-  tab.type("Time of day", "{19 * 60 + 5}")
-  show(tab)
-  expect mean_color(tab, vec2(1.87, 0.545)).r > 200
-  drag_through(tab, [vec2(1.87, 0.545), breast, vec2(0.6, 0)])
-  expect cured_count(tab) == 0 and tab.texts(css("time")) == ["18:00"]
+  expect cured_count(tab) == cured_by_breast_tap
+    and force_copy_and_read_cured(tab).size == cured_count(tab)
 }
 
 fn has_one_at(flakes: [Flake], place: Vec2) -> Bool {
@@ -181,7 +131,8 @@ test "a lamp that a finger holds in one place cures only there, whatever else go
     wait(300ms)
     tab.finger_up()
     wait(300ms)
-    reaches = stored_cured(tab).map(flake => (plane.point_of(flake.spot) - vec2(0.3, -0.45)).length())
+    reaches =
+      stored_cured(tab).map(flake => (plane.point_of(flake.spot) - vec2(0.3, -0.45)).length())
     expect (distraction, reaches.max()?.is_near(0.07, 0.005)) == (distraction, true)
   }
 }
@@ -289,22 +240,6 @@ test "nor if another tab does some work meanwhile, even one that had the last tu
   tap(second, wall)
   first.pointer_up()
   expect_nothing_filled(first)
-}
-
-test "a drag from beside the sun fills nothing, and nor does one of the sun, or with Shift" {
-  set_time_limit(15m)
-  tab = open_with_fill()
-  tab.click("Hold the light still")
-  tab.type("Time of day", "720")
-  wait(100ms)
-  drag_through(tab, [noon_sun + vec2(F32(32.0 / scale_of(tab)), 0), breast])
-  expect tab.texts(css("time")) == ["12:00"]
-  drag_through(tab, [noon_sun, breast])
-  expect tab.texts(css("time")) == ["00:00"]
-  tab.key_down("shift")
-  drag_through(tab, [breast, vec2(0.3, -0.3)])
-  tab.key_up("shift")
-  expect_nothing_filled(tab)
 }
 
 test "Escape doesn't lift the lamp" {

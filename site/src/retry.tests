@@ -4,7 +4,11 @@ import test_tabs { BrowserTab, becomes_true, css, wait }
 import ./hand { flakes_near, is_near, percent_flashing }
 import ./places { breast, cured_by_breast_tap, cured_by_pupil_tap, top_pupil }
 import ./shelf { StoredCopy }
-import ./viewer { cured_count, drag_through, force_copy, force_copy_and_read_cured, hold_down, idle, named_hours, open_first_visit, open_with_fill, open_with_lamp, point_to, reload, stored_cured, stored_flakes, tap, warnings }
+import ./viewer {
+  cured_count, drag_through, force_copy, force_copy_and_read_cured, hold_down, idle, named_hours,
+  open_first_visit, open_with_fill, open_with_lamp, point_to, reload, stored_cured, stored_flakes,
+  tap, warnings,
+}
 
 with test_tabs
 
@@ -311,7 +315,8 @@ test "of three tabs that all have work to keep, one is kept and the others are t
   tabs[0].set_storage_full(false)
   for tab in tabs { tab.show() }
   idle(tabs, 10s)
-  expect tabs.map(cured_count) == [cured_by_pupil_tap, 791, cured_by_breast_tap] and tabs.count(is_unkept) == 2
+  expect tabs.map(cured_count) == [cured_by_pupil_tap, 791, cured_by_breast_tap]
+    and tabs.count(is_unkept) == 2
   kept = stored_cured(tabs[0]).size
   for tab in tabs {
     expect is_unkept(tab) == (cured_count(tab) != kept) and is_unkept(tab) == (times_told(tab) == 1)

@@ -15,6 +15,30 @@ import ./viewer {
 
 with test_tabs
 
+test "the work outlasts a reload and the loss of the GPU, until a new peacock is poured" {
+  set_time_limit(15m)
+  tab = open_window()
+  tab.click("Lamp")
+  tap(tab, breast)
+  cured = cured_count(tab)
+  expect cured == cured_by_breast_tap
+
+  tab.lose_gpu(missing_for: 1s)
+  tap(tab, top_pupil)
+  wait(3s)
+  expect cured_count(tab) == cured
+  tab.reload()
+  expect becomes_true(2s, () => cured_count(tab) == cured)
+
+  tab.click("New peacock")
+  tab.click("Keep this one")
+  wait(200ms)
+  expect cured_count(tab) == cured
+  tab.click("New peacock")
+  tab.click("Uncombed")
+  expect becomes_true(2s, () => cured_count(tab) == 0)
+}
+
 type Mishap = lost_gpu | reload
 
 fn suffer(tab: BrowserTab, mishap: Mishap) {
@@ -121,6 +145,14 @@ test "the lamp works on a first visit though nothing can be stored" {
   tap(tab, breast)
   expect cured_count(tab) == cured_by_breast_tap and warnings(tab) == 1
   expect tab.stored_file(file_key) is none
+}
+
+test "a peacock that can't be read is replaced, and the person is told" {
+  set_time_limit(15m)
+  tab = open_window()
+  tab.store_file(file_key, "scraps".bytes)
+  tab.reload()
+  expect becomes_true(2s, () => tab.has_text(css("body"), "couldn't be read"))
 }
 
 test "a copy with all of its flakes in one pane is refused, and a whole peacock is poured" {

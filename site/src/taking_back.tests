@@ -4,7 +4,11 @@ import test_tabs { BrowserTab, css, wait }
 import ./flake { Flake }
 import ./hand { home_of, is_blue, is_red, poured }
 import ./places { breast, cured_by_breast_tap, cured_by_pupil_tap, open_sky, top_pupil, top_vane }
-import ./viewer { Holder, cured_count, drag_through, expect_nothing_filled, fill, force_copy_and_read_cured, hold_down, idle, let_go, mean_color, open_with_fill, open_with_lamp, point_to, reload, show, stored_cured, stored_flakes, tab_to, tallies, tap, warnings }
+import ./viewer {
+  Holder, cured_count, drag_through, expect_nothing_filled, fill, force_copy_and_read_cured,
+  hold_down, idle, let_go, mean_color, open_with_fill, open_with_lamp, point_to, reload, show,
+  stored_cured, stored_flakes, tab_to, tallies, tap, warnings,
+}
 
 with test_tabs
 
@@ -146,7 +150,8 @@ test "what's been cured since the fill stays as it is, and the rest is kept befo
   hold_down(tab, top_pupil)
   reload_and_pick_fill(tab)
   tab.pointer_up()
-  expect cured_count(tab) == cured_by_breast_tap + cured_by_pupil_tap and force_copy_and_read_cured(tab).filter(is_red) == red
+  expect cured_count(tab) == cured_by_breast_tap + cured_by_pupil_tap
+    and force_copy_and_read_cured(tab).filter(is_red) == red
 }
 
 test "a fill that's all been cured can't be taken back, and one that finds no wet flake doesn't count" {
@@ -231,7 +236,8 @@ test "nothing is taken back over a lamp that's still down in another tab" {
   wait(1s)
   second.pointer_up()
   expect_nothing_to_take_back(first)
-  expect force_copy_and_read_cured(first).size == cured_by_breast_tap and stored_flakes(first).count(is_red) == 7161
+  expect force_copy_and_read_cured(first).size == cured_by_breast_tap
+    and stored_flakes(first).count(is_red) == 7161
 }
 
 test "there's nothing to take back after a reload, a new peacock or a lost GPU" {

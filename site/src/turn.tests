@@ -4,7 +4,10 @@ import test_tabs { BrowserTab, becomes_true, css, wait }
 import ./flake { Flake }
 import ./places { breast, noon_sun, top_pupil }
 import ./plane
-import ./viewer { cured_count, drag_through, force_copy_and_read_cured, hold_down, named_hours, open_first_visit, open_window, point_to, stored_flakes, tap }
+import ./viewer {
+  cured_count, drag_through, force_copy_and_read_cured, hold_down, named_hours, open_first_visit,
+  open_window, point_to, stored_flakes, tap,
+}
 
 with test_tabs
 
@@ -59,7 +62,8 @@ test "a lamp that's still down in one tab is respected by the next, whatever bec
     }
 
     comb_the_breast(second)
-    expect cured_count(second) == expected.size > 1000 and force_copy_and_read_cured(second) == expected
+    expect cured_count(second) == expected.size > 1000
+      and force_copy_and_read_cured(second) == expected
     if ending != :closed { first.close() }
     second.close()
   }

@@ -5,7 +5,7 @@ import ./flake { Flake }
 import ./hand { poured }
 import ./keepsake
 import ./peacock
-import ./places { wall }
+import ./places { breast, cured_by_breast_tap, wall }
 
 // Drawing in software is slow, so it's off except in `show`.
 pub fn open_first_visit(browser: Str = "tab", has_touch: Bool = false) -> BrowserTab {
@@ -57,7 +57,9 @@ pub fn pixel_of(tab: BrowserTab, place: Vec2) -> (F64, F64) {
 }
 
 // How many pixels there are to the fan's radius, before any zoom.
-pub fn scale_of(tab: BrowserTab) -> F64 { pixel_of(tab, vec2(1, 0)).0 - pixel_of(tab, vec2(0, 0)).0 }
+pub fn scale_of(tab: BrowserTab) -> F64 {
+  pixel_of(tab, vec2(1, 0)).0 - pixel_of(tab, vec2(0, 0)).0
+}
 
 // The mean of nine pixels, which evens out the glitter.
 pub fn mean_color(tab: BrowserTab, place: Vec2) -> TestColor {
@@ -178,7 +180,9 @@ pub fn stored_flakes(tab: BrowserTab) -> List<Flake> {
   keepsake.decode(file.body, peacock.panes()) else panic("it can't be read")
 }
 
-pub fn stored_cured(tab: BrowserTab) -> List<Flake> { stored_flakes(tab).filter(flake => flake.is_cured) }
+pub fn stored_cured(tab: BrowserTab) -> List<Flake> {
+  stored_flakes(tab).filter(flake => flake.is_cured)
+}
 
 // Has the page store the flakes that are on its GPU, by picking the lamp and tapping the wall.
 pub fn force_copy(tab: BrowserTab) {
@@ -215,4 +219,12 @@ pub fn tab_to(tab: BrowserTab, target: Str) {
   }
 
   expect tab.is_focused(target)
+}
+
+// Nothing is cured, though the lamp does work, and the next press cures its own circle alone.
+pub fn expect_nothing_cured(tab: BrowserTab) {
+  wait(500ms)
+  expect force_copy_and_read_cured(tab) == []
+  tap(tab, breast)
+  expect cured_count(tab) == cured_by_breast_tap
 }

@@ -1,16 +1,125 @@
-// Which presses take hold of the light, and which use the tool.
+// Moving the light, by the clock or by a drag, never disturbs the work.
 import random
 import shading { Vec2, vec2 }
 import test_tabs { BrowserTab, css, wait }
 import ./chart
 import ./hand { poured }
 import ./peacock
-import ./places { breast, noon_sun, top_vane }
+import ./places { breast, noon_sun, top_vane, wall }
 import ./plane
 import ./sky
-import ./viewer { cured_count, force_copy_and_read_cured, open_window, open_with_lamp, pixel_of, scale_of, stored_flakes, tallies, touch_at }
+import ./viewer {
+  brightness, cured_count, drag_through, expect_nothing_cured, expect_nothing_filled,
+  force_copy_and_read_cured, mean_color, open_window, open_with_fill, open_with_lamp, pixel_of,
+  point_to, scale_of, show, stored_flakes, tallies, tap, touch_at,
+}
 
 with test_tabs
+
+test "the clock runs until it's held, and dragging the sun sets it" {
+  set_time_limit(15m)
+  tab = open_window()
+  expect tab.texts(css("time")) == ["09:00"]
+
+  // An hour takes 4.5 seconds, and 0.3 have gone.
+  wait(4600ms)
+  tab.click("Hold the light still")
+  wait(2s)
+  expect tab.texts(css("time")) == ["10:00"]
+
+  drag_through(tab, [vec2(-0.56, -1), vec2(0.51, -0.5)])
+  expect tab.texts(css("time")) == ["15:00"]
+  show(tab)
+  expect brightness(tab, vec2(0.82, -0.81)) > 700 and brightness(tab, vec2(-0.56, -1)) < 500
+}
+
+test "a day of moving light leaves every flake on the GPU as it was" {
+  set_time_limit(15m)
+  tab = open_window()
+  drag_through(tab, [vec2(0, 0.3), vec2(0.2, -0.5)])
+  wait(2s)
+  before = tab.stored_file("peacock") else panic("the work wasn't kept")
+  tab.store_file("peacock", none)
+
+  tab.type("Time of day", "720")
+  drag_through(tab, [noon_sun, vec2(0.5, -0.3), vec2(0, 0.2), vec2(-0.5, -0.3)])
+
+  // The comb waits over the glass meanwhile, and its arrow goes round.
+  point_to(tab, breast)
+  for hour in 0..24 {
+    tab.type("Time of day", "{hour * 60}")
+    wait(500ms)
+  }
+
+  // A touch on the wall reaches no flake, and has the page keep them again.
+  tap(tab, wall)
+  wait(2s)
+  expect tab.stored_file("peacock")?.body == before.body
+}
+
+test "dragging the sun over the glass cures nothing, by mouse or by finger" {
+  set_time_limit(15m)
+  tab = open_with_lamp()
+  tab.click("Hold the light still")
+  tab.type("Time of day", "720")
+  wait(100ms)
+  drag_through(tab, [noon_sun, vec2(0, -0.5), vec2(0.5, 0)])
+  expect tab.texts(css("time")) == ["18:00"]
+
+  touch_at(tab, vec2(1.2, 0))
+  (column, row) = pixel_of(tab, vec2(-0.5, -0.49))
+  tab.finger_move(css("canvas"), column, row)
+  wait(400ms)
+  tab.finger_up()
+  expect tab.texts(css("time")) == ["08:50"]
+  expect_nothing_cured(tab)
+}
+
+// The lantern floats along one line of the pool, as far across as its bearing takes it.
+test "dragging the lantern over the glass cures nothing, at midnight or any hour of the night" {
+  set_time_limit(15m)
+  tab = open_with_lamp()
+  tab.click("Hold the light still")
+  for hour in [0, 1, 2, 3, 4, 20, 21, 22, 23] {
+    tab.type("Time of day", "{hour * 60}")
+    wait(100ms)
+    across = F32(hour * -15).to_radians().tan() * 0.545
+    drag_through(tab, [vec2(across, 0.545), breast, vec2(0.6, 0)])
+    expect (hour, tab.texts(css("time")), cured_count(tab)) == (hour, ["18:00"], 0)
+  }
+
+  expect_nothing_cured(tab)
+}
+
+test "on a wide screen, the lantern that's lit as the sun sets can be dragged too" {
+  set_time_limit(15m)
+  tab = open_with_lamp()
+  tab.resize(1100, 480)
+  tab.click("Hold the light still")
+  tab.type("Time of day", "{19 * 60 + 5}")
+  show(tab)
+  expect mean_color(tab, vec2(1.87, 0.545)).r > 200
+  drag_through(tab, [vec2(1.87, 0.545), breast, vec2(0.6, 0)])
+  expect cured_count(tab) == 0 and tab.texts(css("time")) == ["18:00"]
+}
+
+test "a drag from beside the sun fills nothing, and nor does one of the sun, or with Shift" {
+  set_time_limit(15m)
+  tab = open_with_fill()
+  tab.click("Hold the light still")
+  tab.type("Time of day", "720")
+  wait(100ms)
+  drag_through(tab, [noon_sun + vec2(F32(32.0 / scale_of(tab)), 0), breast])
+  expect tab.texts(css("time")) == ["12:00"]
+  drag_through(tab, [noon_sun, breast])
+  expect tab.texts(css("time")) == ["00:00"]
+  tab.key_down("shift")
+  drag_through(tab, [breast, vec2(0.3, -0.3)])
+  tab.key_up("shift")
+  expect_nothing_filled(tab)
+}
+
+// ## Which presses take hold of the light, and which use the tool
 
 // Slides the finger to a place and lifts it. Returns what the clock showed just before that.
 fn slide_to(tab: BrowserTab, place: Vec2) -> Text {
