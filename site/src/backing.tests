@@ -1,7 +1,6 @@
-import shading { rgb, vec2 }
+import shading { vec2 }
 import test_tabs { BrowserTab, TestColor, css, wait }
-import ./hand { flakes_of, new_studio, poured }
-import ./marks { Marks }
+import ./hand { blue, every_pane, flakes_of, new_studio, poured, red }
 import ./places { breast, top_pupil, top_vane }
 import ./recipe { Fill, Recipe }
 import ./studio { Studio }
@@ -23,7 +22,7 @@ fn glass_points() -> List<Vec2> {
 }
 
 fn fill_all(edit studio: Studio, first: Rgb?) {
-  studio.fill(Fill { marks: Marks.of(peacock.panes()), recipe: Recipe { first } })
+  studio.fill(Fill { marks: every_pane(), recipe: Recipe { first } })
 }
 
 fn cure_at(edit studio: Studio, point: Vec2) {
@@ -46,7 +45,7 @@ test "the glass is as painted however the flakes are smeared, and again after a 
 
   painted = points.map(point => colors.at(peacock.place_at(point), point))
   expect glass_colors(studio, points) == painted
-  for color in [some(rgb(1, 0, 0)), none] { fill_all(edit studio, color) }
+  for color in [some(red), none] { fill_all(edit studio, color) }
   expect glass_colors(studio, points) == painted
 }
 
@@ -55,10 +54,10 @@ test "the glass has a fill's color everywhere but behind what was cured, which s
   points = glass_points()
   var studio = new_studio()
   cure_at(edit studio, top_pupil)
-  fill_all(edit studio, rgb(1, 0, 0))
+  fill_all(edit studio, red)
   cure_at(edit studio, breast)
   before = glass_colors(studio, points)
-  fill_all(edit studio, rgb(0, 0, 1))
+  fill_all(edit studio, blue)
   for k, color in glass_colors(studio, points) {
     point = points[k]
     (to_pupil, to_breast) = ((point - top_pupil).length(), (point - breast).length())

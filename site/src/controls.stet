@@ -2,7 +2,7 @@
 import icons { Icon }
 import widgets/dialog
 import ./bench
-import ./filling { FillChoices }
+import ./fill_choices { FillChoices }
 import ./help { Help }
 import ./patterns { Pattern }
 import ./pointer

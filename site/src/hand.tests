@@ -1,6 +1,7 @@
 // Helpers for the tests that work the glaze with no page, and for any that look at flakes.
-import shading { Vec2 }
+import shading { Vec2, rgb }
 import ./flake { Flake }
+import ./marks { Marks }
 import ./mirror
 import ./patterns { Pattern }
 import ./peacock
@@ -9,6 +10,9 @@ import ./pour
 import ./sky { Sky }
 import ./studio { Studio }
 import ./world { World }
+
+pub const red = rgb(1, 0, 0)
+pub const blue = rgb(0, 0, 1)
 
 // Any place on the glass, as the number of a flake that's poured there.
 pub type Anywhere = Int where 0 <= it < pour.flake_count
@@ -45,6 +49,10 @@ pub fn flakes_near(flakes: [Flake], point: Vec2, radius: F32) -> List<Flake> {
   flakes.filter(flake => is_near(flake, point, radius))
 }
 
+pub fn marks_at(point: Vec2) -> Marks { Marks.of([peacock.place_at(point).outline()]) }
+
+pub fn every_pane() -> Marks { Marks.of(peacock.panes()) }
+
 pub fn home_of(flake: Flake) -> peacock.Place {
   peacock.place_at(peacock.cell_center(flake.spot.cell()))
 }
@@ -53,6 +61,12 @@ pub fn is_red(flake: Flake) -> Bool { flake.color & 0xff >= 217 and flake.color 
 
 pub fn is_blue(flake: Flake) -> Bool {
   (flake.color >> 16) & 0xff >= 217 and flake.color & 0xffff == 0
+}
+
+// sRGB has 218 for seven tenths of full brightness.
+pub fn is_shade(flake: Flake, channel: u32) -> Bool {
+  level = (flake.color >> (channel * 8)) & 0xff
+  level >= 218 and (flake.color & 0xff_ffff) == level << (channel * 8)
 }
 
 pub fn percent_flashing(flakes: [Flake], minute: Int) -> Int {

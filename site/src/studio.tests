@@ -1,7 +1,11 @@
 import shading { vec2 }
-import ./hand { flakes_near, flakes_of, home_of, is_near, new_studio, percent_flashing }
+import ./hand {
+  blue, every_pane, flakes_near, flakes_of, home_of, is_near, is_shade, marks_at, new_studio,
+  percent_flashing, red,
+}
 import ./peacock
-import ./places { breast, top_pupil, wall }
+import ./places { breast, cured_by_breast_tap, top_pupil, wall }
+import ./recipe { Recipe }
 import ./touch { Tool }
 
 fn stroke(edit studio: Studio, tool: Tool, from: Vec2, to: Vec2, only_piece: u32? = none) {
@@ -164,4 +168,68 @@ test "a cured patch keeps its hour while the rest is reworked, and the glaze flo
   expect percent_flashing(flakes_near(flakes_of(studio), breast, 0.03), 6 * 60) > 80
   expect percent_flashing(flakes_near(flakes_of(studio), breast - vec2(0, 0.12), 0.03), 12 * 60)
     > 80
+}
+
+// ## Filling, and taking a fill back
+
+test "a fill stills the flow, and the next touch doesn't set it going again" {
+  var studio = new_studio()
+  studio.step(Touch { tool: :comb, from: breast, to: breast + vec2(0, 0.05), radius: 0.085 })
+  before = flakes_of(studio)
+  studio.fill(Fill { marks: marks_at(breast), recipe: Recipe { first: red } })
+  expect studio.is_still()
+  studio.step(Touch { tool: :comb, from: wall, to: wall, radius: 0.085 })
+  expect flakes_of(studio).map(it => (it.spot, it.lean)) == before.map(it => (it.spot, it.lean))
+}
+
+test "taking back a fill straight away leaves every flake as it was, even one of an earlier fill" {
+  var studio = new_studio()
+  studio.fill(Fill { marks: marks_at(breast), recipe: Recipe { first: blue } })
+  studio.step(Touch { tool: :lamp, from: breast, to: breast, radius: 0.04 })
+  before = flakes_of(studio)
+  recipe = Recipe { first: red, keeps_combing: each(true, false) }
+  studio.fill(Fill { marks: every_pane(), recipe })
+  expect flakes_of(studio) != before
+  for _ in 0..2 {
+    studio.take_back()
+    expect flakes_of(studio) == before and studio.last_fill is none
+  }
+}
+
+test "taking back stills the flow, and leaves what's been cured since and what wasn't filled" {
+  var studio = new_studio()
+  (before, keeps_combing) = (flakes_of(studio), each(true, false))
+  studio.fill(Fill { marks: marks_at(breast), recipe: Recipe { first: red, keeps_combing } })
+  studio.step(Touch { tool: :lamp, from: breast, to: breast, radius: 0.07 })
+  studio.step(Touch { tool: :comb, from: vec2(0.1, 0.3), to: vec2(0.1, 0), radius: 0.2 })
+  combed = flakes_of(studio)
+  studio.take_back()
+  expect studio.is_still()
+
+  var put_back = 0
+  for k, flake in flakes_of(studio) {
+    if is_shade(combed[k], 0) and not combed[k].is_cured {
+      lean = if keeps_combing { combed[k].lean } else { before[k].lean }
+      expect flake == Flake { ..before[k], spot: combed[k].spot, lean }
+      put_back += 1
+    } else {
+      expect flake == combed[k]
+    }
+  }
+
+  expect put_back == 7161 - cured_by_breast_tap
+}
+
+test "a fill of panes that are all cured doesn't count" {
+  var studio = new_studio()
+  studio.step(Touch { tool: :lamp, from: top_pupil, to: top_pupil, radius: 0.07 })
+  before = flakes_of(studio)
+  studio.fill(Fill { marks: marks_at(top_pupil), recipe: Recipe { first: red } })
+  expect studio.last_fill is none
+  for at in [breast, top_pupil] {
+    studio.fill(Fill { marks: marks_at(at), recipe: Recipe { first: red } })
+  }
+
+  studio.take_back()
+  expect flakes_of(studio) == before
 }
