@@ -26,6 +26,9 @@ SOFTWARE_GPU = [
 # Places in the window, in pixels.
 BREAST, LEFT_FEATHER, RIGHT_FEATHER, WALL = (260, 190), (200, 120), (320, 120), (500, 20)
 
+# How many flakes one tap of the lamp cures at BREAST.
+CURED_BY_BREAST_TAP = 1107
+
 
 def wait_until(what, is_so, seconds=60):
     end = time.monotonic() + seconds
@@ -224,16 +227,16 @@ def expect_the_lamp_to_be_let_go(profile, let_go):
         # The count only catches up when a stroke ends, and this one cures nothing.
         page.tap(WALL)
         time.sleep(5)
-        assert page.cured_count() == 1107, page.cured_count()
+        assert page.cured_count() == CURED_BY_BREAST_TAP, page.cured_count()
         page.tap(RIGHT_FEATHER)
-        wait_until("the next click to cure", lambda: page.cured_count() > 1107)
+        wait_until("the next click to cure", lambda: page.cured_count() > CURED_BY_BREAST_TAP)
 
 
 def a_mouse_with_no_button_down_has_no_lamp(profile):
     expect_the_lamp_to_be_let_go(profile, lambda page: 0)
 
 
-def nor_has_one_with_only_its_other_button_down(profile):
+def a_mouse_with_only_its_other_button_down_has_no_lamp(profile):
     def swap_buttons(page):
         page.mouse("mousePressed", BREAST, button="right", buttons=3)
         page.mouse("mouseReleased", BREAST, buttons=2)
@@ -242,7 +245,7 @@ def nor_has_one_with_only_its_other_button_down(profile):
     expect_the_lamp_to_be_let_go(profile, swap_buttons)
 
 
-def nor_has_one_that_was_let_go_in_another_tab(profile):
+def a_mouse_that_was_let_go_in_another_tab_has_no_lamp(profile):
     def look_away(page):
         other = page.call("Target.createTarget", url="about:blank")
         wait_until("the tab to be hidden", lambda: page.run("document.hidden"))
@@ -283,7 +286,8 @@ with running(["stet", "run"], stdout=subprocess.DEVNULL):
         a_killed_browser_keeps_a_lamp_stroke, a_hung_tab_is_reported_and_nothing_is_saved_up,
         work_is_kept_once_the_quota_has_room, work_is_kept_once_the_lock_is_granted,
         a_fill_follows_moves_that_were_joined, a_mouse_with_no_button_down_has_no_lamp,
-        nor_has_one_with_only_its_other_button_down, nor_has_one_that_was_let_go_in_another_tab,
+        a_mouse_with_only_its_other_button_down_has_no_lamp,
+        a_mouse_that_was_let_go_in_another_tab_has_no_lamp,
         a_mouse_with_no_button_down_fills_nothing_and_leaves_the_sun,
     ]:
         with tempfile.TemporaryDirectory(ignore_cleanup_errors=True) as folder:

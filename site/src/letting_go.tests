@@ -90,7 +90,7 @@ test "once the tab's been hidden, no tool works beyond where it was held, whatev
   }
 }
 
-test "nor does the light follow, and the day goes on" {
+test "once the tab's been hidden, the light doesn't follow whatever held it, and the day goes on" {
   set_time_limit(15m)
   tab = open_with_lamp()
   for holder in Holder.all {

@@ -182,8 +182,8 @@ test "a tap on a pane uses the tool, though it's only 22 pixels from the sun" {
   expect tallies(tab) == ["2,253 filled, 0 cured left"]
 }
 
-// The ticket's rule, for a canvas with this many pixels to the fan's radius. It's none for a press
-// that's too near to a limit to call.
+// The rule as README.md gives it, for a canvas with this many pixels to the fan's radius. It's none
+// for a press that's too near to a limit to call.
 fn should_take_hold(point: Vec2, light: Vec2, scale: F32) -> Bool? {
   pixels = (point - light).length() * scale
   is_on_pane = peacock.place_at(point).outline() != chart.no_pane

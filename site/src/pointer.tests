@@ -212,7 +212,7 @@ test "nothing is filled if anything but letting go ends a finger's stroke, howev
   expect tallies(tab) == ["7,161 filled, 0 cured left"]
 }
 
-test "nor if anything else ends the mouse's stroke, though it moves on before it's let go" {
+test "nothing is filled if anything but letting go ends the mouse's stroke, though it then moves on" {
   set_time_limit(15m)
   tab = open_with_fill()
   for interruption in [Interruption.escape, :escape_in_help, :wheel, :other_tool, :hidden] {
@@ -230,7 +230,7 @@ test "nor if anything else ends the mouse's stroke, though it moves on before it
   expect_nothing_filled(tab)
 }
 
-test "nor if another tab does some work meanwhile, even one that had the last turn" {
+test "nothing is filled if another tab works during the stroke, even one that had the last turn" {
   set_time_limit(15m)
   (first, second) = (open_with_fill(), open_with_lamp())
   tap(second, wall)

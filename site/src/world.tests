@@ -356,7 +356,7 @@ fn ask_for(edit world: World, deed: Deed) {
   }
 }
 
-// The ticket's rules, flake by flake. `replaced` has the last fill's flakes as it found them.
+// The rules of taking back, flake by flake. `replaced` has the last fill's flakes as it found them.
 data Model { replaced: Map<Int, Flake> = Map(), keeps_combing: Bool = true }
 
 fn Model.note_fill(
