@@ -7,9 +7,7 @@ import ./hand { flakes_near, is_near }
 import ./places { breast, top_pupil, view_middle }
 import ./plane
 import ./touch { Tool }
-import ./viewer {
-  cured_count, open_window, pixel_of, point_to, scale_of, show, stored_cured, tallies,
-}
+import ./viewer { cured_count, open_window, pixel_of, point_to, scale_of, show, stored_cured, tallies }
 
 with test_tabs
 
@@ -96,6 +94,16 @@ test "on a phone, the pupil that's zoomed in on stays in the middle when Fill is
   click_middle(tab)
   expect cured_count(tab) > 800
   expect stored_cured(tab).all(flake => is_near(flake, top_pupil, 0.073))
+}
+
+test "the pupil that's zoomed in on stays in the middle when a phone is turned sideways" {
+  set_time_limit(15m)
+  tab = open_sized(390, 664, "Comb")
+  zoom_and_center(tab, top_pupil, most_zoom)
+  tab.resize(844, 390)
+  tab.click("Fill")
+  click_middle(tab)
+  expect tallies(tab) == ["426 filled, 0 cured left"]
 }
 
 test "going from Fill to Lamp with the mouse still, a click cures what's inside the ring" {

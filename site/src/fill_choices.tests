@@ -1,10 +1,13 @@
-import test_tabs { BrowserTab, css, open_blank_tab, open_tab }
+import test_tabs { BrowserTab, css, open_blank_tab, open_tab, wait }
+import ./viewer { open_window, reload }
 
 with test_tabs
 
 fn choices(tab: BrowserTab) -> List<Text> {
   ["Color", "Second color", "Mix in the second color"].map(label => tab.value(label))
 }
+
+fn switches_on(tab: BrowserTab) -> List<Text> { tab.texts(css(".choices [aria-pressed=true]")) }
 
 test "Fill's choices only show while it's picked, and start as Painted with the combing kept" {
   tab = open_tab("/")
@@ -34,6 +37,21 @@ test "the two colors and their mix outlast a reload, and one's own color a look 
 
   for name in ["Painted", "Teal", "My own"] { tab.type("Color", name) }
   expect tab.value("My own color") == "#ff0000"
+}
+
+test "tabs share the colors, but the two switches start afresh in another tab or after a reload" {
+  set_time_limit(15m)
+  (first, second) = (open_window(), open_window())
+  for tab in [first, second] { tab.click("Fill") }
+  first.type("Color", "Gold")
+  for label in ["All alike", "Keep the combing"] { first.click(label) }
+  wait(100ms)
+  expect switches_on(first) == ["All alike"]
+  expect second.value("Color") == "gold" and switches_on(second) == ["Keep the combing"]
+
+  reload(first)
+  first.click("Fill")
+  expect first.value("Color") == "gold" and switches_on(first) == ["Keep the combing"]
 }
 
 test "saved choices that can't be read give way to Painted" {

@@ -5,8 +5,8 @@ import ./chart
 import ./colors
 import ./flake { Flake }
 import ./hand { home_of, is_blue, is_red, percent_flashing, poured }
-import ./places { breast, cured_by_breast_tap, cured_by_pupil_tap, top_pupil, top_vane }
 import ./peacock
+import ./places { breast, cured_by_breast_tap, cured_by_pupil_tap, top_pupil, top_vane }
 import ./plane
 import ./pour
 import ./viewer {
@@ -111,6 +111,16 @@ test "a quarter of blue is mixed into the body, whose flakes lie as if uncombed"
     lean = uncombed.get(flake.spot) else panic("no flake was poured there")
     expect (flake.lean.x - lean.x).abs() <= 2 and (flake.lean.y - lean.y).abs() <= 2
   }
+}
+
+test "with the mix at 100%, every fresh flake takes the second color" {
+  set_time_limit(15m)
+  tab = open_with_fill()
+  tab.type("My own second color", "#0000ff")
+  tab.type("Mix in the second color", "100")
+  expect fill(tab, [breast]) == ["7,161 filled, 0 cured left"]
+  fresh = changed(poured(), stored_flakes(tab))
+  expect fresh.size == 7161 and fresh.all(is_blue)
 }
 
 // Whether a flake has the color that a new peacock has where it lies. The GPU's sines may put the

@@ -8,11 +8,7 @@ import ./peacock
 import ./places { breast, noon_sun, top_vane, wall }
 import ./plane
 import ./sky
-import ./viewer {
-  brightness, cured_count, drag_through, expect_nothing_cured, expect_nothing_filled,
-  force_copy_and_read_cured, mean_color, open_window, open_with_fill, open_with_lamp, pixel_of,
-  point_to, scale_of, show, stored_flakes, tallies, tap, touch_at,
-}
+import ./viewer { brightness, cured_count, drag_through, expect_nothing_cured, expect_nothing_filled, force_copy, force_copy_and_read_cured, mean_color, open_window, open_with_fill, open_with_lamp, pixel_of, point_to, scale_of, show, stored_flakes, tallies, tap, touch_at }
 
 with test_tabs
 
@@ -31,6 +27,21 @@ test "the clock runs until it's held, and dragging the sun sets it" {
   expect tab.texts(css("time")) == ["15:00"]
   show(tab)
   expect brightness(tab, vec2(0.82, -0.81)) > 700 and brightness(tab, vec2(-0.56, -1)) < 500
+}
+
+test "the comma and period keys take the clock past midnight both ways, and change no flake" {
+  set_time_limit(15m)
+  tab = open_window()
+  tab.click("Hold the light still")
+  tab.type("Time of day", "10")
+  for (key, clock) in [(",", "23:50"), (".", "00:10"), (".", "00:30")] {
+    tab.press(key)
+    wait(200ms)
+    expect tab.texts(css("time")) == [clock]
+  }
+
+  force_copy(tab)
+  expect stored_flakes(tab) == poured()
 }
 
 test "a day of moving light leaves every flake on the GPU as it was" {

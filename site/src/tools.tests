@@ -2,9 +2,7 @@
 import shading { vec2 }
 import test_tabs { css }
 import ./places { breast }
-import ./viewer {
-  brightness, cured_count, drag_through, mean_color, open_window, point_to, show_at, tap,
-}
+import ./viewer { brightness, cured_count, drag_through, mean_color, open_window, open_with_lamp, point_to, show_at, tap }
 
 with test_tabs
 
@@ -67,4 +65,15 @@ test "the tool's size and the mask limit what the lamp cures" {
   tab.click("One feather")
   tap(tab, vec2(0.62, 0.07))
   expect 800 < cured_count(tab) - small < 2500
+}
+
+test "the keys take the lamp down to its smallest size and up to its largest, and no further" {
+  set_time_limit(15m)
+  tab = open_with_lamp()
+  for (key, presses, size, cured) in [("[", 10, 0.3, 101), ("]", 15, 2.5, 6393)] {
+    for _ in 0..presses { tab.press(key) }
+    expect tab.value("Tool size").to_float()?.is_near(size, 0.001) == true
+    tap(tab, breast)
+    expect cured_count(tab) == cured
+  }
 }
