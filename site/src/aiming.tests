@@ -7,7 +7,9 @@ import ./hand { flakes_near, is_near }
 import ./places { breast, top_pupil, view_middle }
 import ./plane
 import ./touch { Tool }
-import ./viewer { cured_count, open_window, pixel_of, point_to, scale_of, show, stored_cured, tallies }
+import ./viewer {
+  cured_count, open_window, pixel_of, point_to, scale_of, show, stored_cured, tallies,
+}
 
 with test_tabs
 

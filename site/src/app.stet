@@ -12,6 +12,7 @@ import ./bench
 import ./chart { Pane }
 import ./controls { Controls, clock_face }
 import ./help
+import ./job { Act }
 import ./keys
 import ./peacock
 import ./picture { Painter, Sight }
@@ -215,16 +216,14 @@ fn pour_if_asked(edit world: World, panes: [Pane]) -> Bool {
 }
 
 // Tells the shelf what the next step will do, and returns false if that has to wait.
-fn prepare_step(world: World) -> Bool {
+fn prepare_step(world: World, act: Act) -> Bool {
   if world.is_at_rest() { return true }
   if not turn.is_ours() { return false }
-  touch = world.next_touch()
-  if touch is some(lamp) and lamp.tool == :lamp {
-    return shelf.keep_ahead(lamp, world.studio.glaze)
+  match act {
+    :touch(lamp) if lamp.tool == :lamp => return shelf.keep_ahead(lamp, world.studio.glaze)
+    :touch(_) | :fill(_) | :take_back(_) => shelf.note_stirring()
+    :nothing => if not world.studio.is_still() { shelf.note_stirring() }
   }
-
-  is_recoloring = world.next_fill() is not none or world.will_take_back()
-  if touch is not none or is_recoloring or not world.studio.is_still() { shelf.note_stirring() }
 
   true
 }
@@ -236,7 +235,7 @@ fn step(edit world: World) -> Bool {
   claim before shelf.keep(_) { last turn.is_ours returned true }
 
   claim before World.step(stepped, _) {
-    if stepped.next_touch() is some(touch) and touch.tool == :lamp {
+    if stepped.next_act() is :touch(touch) and touch.tool == :lamp {
       last shelf.keep_ahead(lamp, _) returned true and identical(lamp, touch)
     }
   }
@@ -244,24 +243,23 @@ fn step(edit world: World) -> Bool {
   // A fill, or taking one back, is kept at once, and the shelf knows that its last copy won't do
   // for the lamp.
   claim before World.step(stepped, _) {
-    if stepped.next_fill() is not none or stepped.will_take_back() { shelf.note_stirring called }
+    if stepped.next_act().is_recoloring() { shelf.note_stirring called }
   }
 
-  claim if result and ((old world).next_fill() is not none or (old world).will_take_back()) {
-    take_stock called
-  }
+  claim if result and (old world).next_act().is_recoloring() { take_stock called }
 
-  if not prepare_step(world) { return false }
-  (was_curing, fill) = (world.is_curing(), world.next_fill())
-  taken_back = if world.will_take_back() { world.studio.last_fill?.marks } else { none }
+  (act, was_curing) = (world.next_act(), world.is_curing())
+  if not prepare_step(world, act) { return false }
   await world.step(bench.is_day_passing)
-  if world.combing is some(move) { bench.name_hour(move.sample(world.studio.glaze)) }
-  if fill is some(made) { bench.count_change(:fill, world.studio.glaze, made.marks) }
-  if taken_back is some(marks) { bench.count_change(:take_back, world.studio.glaze, marks) }
-  if fill is not none or taken_back is not none or (was_curing and not world.is_curing()) {
-    take_stock(world)
+  glaze = world.studio.glaze
+  match act {
+    :touch(_) => if world.combing is some(move) { bench.name_hour(move.sample(glaze)) }
+    :fill(fill) => bench.count_change(:fill, glaze, fill.marks)
+    :take_back(marks) => bench.count_change(:take_back, glaze, marks)
+    :nothing => {}
   }
 
+  if act.is_recoloring() or (was_curing and not world.is_curing()) { take_stock(world) }
   true
 }
 

@@ -53,7 +53,7 @@ pub fn follow(world: World, pointer: Vec2?, pixel: F32) {
   @minute = sky.minute_at(world.bearing)
   @can_take_back = world.can_take_back()
   @artist_stage = world.artist.map(artist => artist.stage())
-  @is_on_light = (world.stroke is none or world.artist is not none)
+  @is_on_light = (world.jobs.is_empty() or world.artist is not none)
     and pointer is some(point)
     and world.is_on_light(point, pixel)
 

@@ -19,7 +19,7 @@ fn hours_named(edit world: World, places: [Vec2], kit: Kit = Kit {}, pace: Pace 
   }
 
   world.obey(:lift)
-  while world.stroke is not none { step_and_note(edit world, edit named) }
+  while not world.jobs.is_empty() { step_and_note(edit world, edit named) }
   named
 }
 

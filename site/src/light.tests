@@ -8,7 +8,11 @@ import ./peacock
 import ./places { breast, noon_sun, top_vane, wall }
 import ./plane
 import ./sky
-import ./viewer { brightness, cured_count, drag_through, expect_nothing_cured, expect_nothing_filled, force_copy, force_copy_and_read_cured, mean_color, open_window, open_with_fill, open_with_lamp, pixel_of, point_to, scale_of, show, stored_flakes, tallies, tap, touch_at }
+import ./viewer {
+  brightness, cured_count, drag_through, expect_nothing_cured, expect_nothing_filled, force_copy,
+  force_copy_and_read_cured, mean_color, open_window, open_with_fill, open_with_lamp, pixel_of,
+  point_to, scale_of, show, stored_flakes, tallies, tap, touch_at,
+}
 
 with test_tabs
 

@@ -23,8 +23,7 @@ pub fn Kit.radius(self) -> F32 { @tool.reach * @size }
 // the hand has been to and the tool hasn't yet passed, and ends where the hand is. `course` is the
 // way that the tool has been going lately. That starts from nothing, and comes round just as a
 // combed flake does. Only a stroke of Fill has `marks`, if it began on a pane and hasn't been
-// called off. One that `takes_back` the last fill isn't drawn by any hand, and is only a stroke so
-// that it has a place in their order.
+// called off.
 pub type Stroke {
   pub readonly kit: Kit,
   pub readonly at: Vec2,
@@ -33,10 +32,8 @@ pub type Stroke {
   piece: u32,
   pub readonly is_held: Bool = true,
   pub readonly marks: Marks? = none,
-  pub readonly takes_back: Bool = false,
 }
   claim @marks is none or @kit.tool == :fill
-  claim if @takes_back { @kit.tool == :fill and @marks is none and not @is_held }
 
 // In each step, the tool makes up this share of the way that it's behind.
 const keenness: F32 = 0.3
@@ -146,11 +143,6 @@ pub fn Stroke.call_off_fill(edit self) {
   claim if @kit.tool != :fill { identical(self, old self) }
 
   if @kit.tool == :fill and @is_held { (@marks, @is_held) = (none, false) }
-}
-
-pub fn Stroke.taking_back() -> Stroke {
-  (kit, at) = (Kit { tool: :fill }, Vec2.zero())
-  Stroke { kit, at, route: [at], piece: peacock.no_piece, is_held: false, takes_back: true }
 }
 
 pub spec fn Stroke.is_fill_due(self) -> Bool { @marks is not none and not @is_held }

@@ -2,7 +2,10 @@
 import shading { vec2 }
 import test_tabs { css }
 import ./places { breast }
-import ./viewer { brightness, cured_count, drag_through, mean_color, open_window, open_with_lamp, point_to, show_at, tap }
+import ./viewer {
+  brightness, cured_count, drag_through, mean_color, open_window, open_with_lamp, point_to, show_at,
+  tap,
+}
 
 with test_tabs
 

@@ -5,15 +5,14 @@ import ./chart
 import ./combing { Combing }
 import ./cursor { Cursor }
 import ./glaze { keeps_every_color, keeps_every_count, keeps_what_is_cured, only_fills, takes_back }
+import ./job { Act, Job, Move, next_move }
 import ./marks { Marks }
 import ./patterns { Pattern }
 import ./peacock
 import ./plane
-import ./recipe { Fill }
 import ./sky { Sky }
 import ./stroke { Kit, Stroke }
 import ./studio { Studio, notes_fill }
-import ./touch { Touch }
 
 pub const step_seconds = 1.0 / 60.0
 
@@ -36,14 +35,12 @@ pub type Order =
   | dismiss_artist
   | pour(Pattern)
 
-// `waiting` has the strokes that were begun before this one was over, in order. `combing` is the
-// move that a comb made in the last step, if one did. `fresh_pattern` is that of a new peacock
-// that's been asked for, and is yet to be poured. `edition` goes up whenever the flakes' colors may
-// have changed.
+// `jobs` are done in order, and the first is under way. `combing` is the move that a comb made in
+// the last step, if one did. `fresh_pattern` is that of a new peacock that's been asked for, and is
+// yet to be poured. `edition` goes up whenever the flakes' colors may have changed.
 pub type World {
   pub readonly studio: Studio,
-  pub readonly stroke: Stroke? = none,
-  waiting: List<Stroke> = [],
+  pub readonly jobs: List<Job> = [],
   pub readonly artist: Artist? = none,
   pub readonly combing: Combing? = none,
   pub readonly fresh_pattern: Pattern? = none,
@@ -52,7 +49,7 @@ pub type World {
   is_light_held: Bool = false,
   time: F64 = 0.0,
 }
-  claim @waiting.is_empty() or (@stroke is not none and @artist is none)
+  claim if @artist is not none { @jobs is [] | [:stroke(_)] }
 
 pub fn World.new(take studio: Studio, bearing: F32) -> World {
   claim identical(result.studio, studio) and result.has_no_plans()
@@ -62,18 +59,18 @@ pub fn World.new(take studio: Studio, bearing: F32) -> World {
 
 // Nothing more will be done to the glaze until the next order.
 spec fn World.has_no_plans(self) -> Bool {
-  @stroke is none and @artist is none and @fresh_pattern is none
+  @jobs.is_empty() and @artist is none and @fresh_pattern is none
 }
 
 // Sets this peacock aside for another, under the same sky.
 pub fn World.start_over(edit self, take studio: Studio) {
   claim identical(@studio, studio) and @has_no_plans()
 
-  (@studio, @stroke, @waiting, @artist, @fresh_pattern) = (studio, none, [], none, none)
+  (@studio, @jobs, @artist, @fresh_pattern) = (studio, [], none, none)
   @edition += 1
 }
 
-// Goes on with the same stroke, if there is one, on the glaze as another tab has left it.
+// Goes on with the same jobs on the glaze as another tab has left it.
 pub fn World.take_up(edit self, take studio: Studio) {
   (@studio, @edition) = (studio, @edition + 1)
 }
@@ -82,33 +79,30 @@ pub fn World.take_up(edit self, take studio: Studio) {
 pub fn World.stop_work(edit self) {
   claim identical(@studio.glaze, old @studio.glaze) and @is_at_rest() and @has_no_plans()
 
-  (@stroke, @waiting, @artist, @fresh_pattern) = (none, [], none, none)
+  (@jobs, @artist, @fresh_pattern) = ([], none, none)
   @studio.make_still()
 }
 
 pub fn World.sky(self) -> Sky { Sky(@bearing, F32(@time)) }
 
+// The stroke that's under way, if any.
+pub fn World.stroke(self) -> read Stroke? { @jobs.first()?.as_stroke() }
+
 // The tool that's in the glaze or in the artist's hand, if any.
 pub fn World.cursor(self) -> Cursor? {
-  stroke = @stroke else return @artist.map(artist => artist.cursor())
-  if stroke.takes_back { return none }
+  stroke = @stroke() else return @artist.map(artist => artist.cursor())
   (tool, radius) = (stroke.kit.tool, stroke.kit.radius())
   Cursor { tool, at: stroke.at, radius, heading: stroke.heading(), is_down: true }
 }
 
 // The panes that the latest stroke has marked, until they're filled.
-pub fn World.marks(self) -> Marks? { (@waiting.last() else @stroke)?.marks }
+pub fn World.marks(self) -> Marks? { @jobs.last()?.as_stroke()?.marks }
 
 // Whether there will be a fill to take back, once the strokes that have been let go are made.
 pub fn World.can_take_back(self) -> Bool {
   var can = @studio.last_fill is not none
-  if @stroke is some(first) { can = leaves_a_fill(first, can) }
-  for stroke in @waiting { can = leaves_a_fill(stroke, can) }
+  for job in @jobs { can = job.leaves_a_fill(can) }
   can
-}
-
-fn leaves_a_fill(stroke: Stroke, finds_one: Bool) -> Bool {
-  stroke.fill() is not none or (finds_one and not stroke.takes_back)
 }
 
 pub fn World.is_on_light(self, point: Vec2, pixel: F32) -> Bool {
@@ -119,10 +113,12 @@ pub fn World.is_on_light(self, point: Vec2, pixel: F32) -> Bool {
     or (sky.twilight_lantern_at(@bearing) is some(place) and (point - place).length() <= reach)
 }
 
-pub fn World.is_curing(self) -> Bool { @stroke?.kit.tool == :lamp }
+pub fn World.is_curing(self) -> Bool { @stroke()?.kit.tool == :lamp }
 
 // Nobody is working on the glaze, and it has stopped flowing.
-pub fn World.is_at_rest(self) -> Bool { @stroke is none and @artist is none and @studio.is_still() }
+pub fn World.is_at_rest(self) -> Bool {
+  @jobs.is_empty() and @artist is none and @studio.is_still()
+}
 
 pub fn World.obey(edit self, order: Order) {
   claim identical(@studio, old @studio)
@@ -158,7 +154,7 @@ pub fn World.obey(edit self, order: Order) {
 
   match order {
     :land(point, pixel) => @is_light_held = @is_on_light(point, pixel)
-    :press(point, kit) => if not @is_light_held { @begin(Stroke(kit, point)) }
+    :press(point, kit) => if not @is_light_held { @begin(:stroke(Stroke(kit, point))) }
     :drag(point) if @is_light_held => @bearing = plane.bearing_of(point)
     :drag(point) => if edit @last_begun() is some(stroke) { stroke.aim_at(point) }
     :lift => {
@@ -168,23 +164,27 @@ pub fn World.obey(edit self, order: Order) {
     }
     :call_off_fill => @call_off_fill()
     :take_back if @is_fill_held() => @call_off_fill()
-    :take_back => if @can_take_back() { @begin(Stroke.taking_back()) }
+    :take_back => if @can_take_back() { @begin(:take_back) }
     :move_light(bearing) => @bearing = bearing
-    :call_artist => (@stroke, @waiting, @artist) = (none, [], Artist())
-    :dismiss_artist => if @artist is not none { (@stroke, @artist) = (none, none) }
+    :call_artist => (@jobs, @artist) = ([], Artist())
+    :dismiss_artist => @dismiss_artist()
     :pour(pattern) => @fresh_pattern = pattern
   }
 }
 
 // The artist gives way at once, but the person's own strokes are each made in full.
-fn World.begin(edit self, take stroke: Stroke) {
+fn World.begin(edit self, take job: Job) {
+  @dismiss_artist()
   if edit @last_begun() is some(earlier) {
     earlier.call_off_fill()
     earlier.lift()
-    @waiting.push(stroke)
-  } else {
-    (@stroke, @artist) = (stroke, none)
   }
+
+  @jobs.push(job)
+}
+
+fn World.dismiss_artist(edit self) {
+  if @artist is not none { (@jobs, @artist) = ([], none) }
 }
 
 fn World.call_off_fill(edit self) {
@@ -195,29 +195,24 @@ fn World.is_fill_held(self) -> Bool {
   @last_begun() is some(stroke) and stroke.kit.tool == :fill and stroke.is_held
 }
 
-// The person's latest stroke, which is the only one that they may still be holding.
+// The person's latest job, if it's a stroke. It's the only one that they may still be holding.
 fn World.last_begun(self) -> edit Stroke? {
-  if @artist is not none { return none }
-  if not @waiting.is_empty() { return @waiting[@waiting.size - 1] }
-  if edit @stroke is some(only) { only } else { none }
+  if @artist is not none or @jobs.is_empty() { return none }
+  if edit @jobs[@jobs.size - 1] is :stroke(stroke) { stroke } else { none }
 }
 
 spec fn World.fills_due(self) -> Int {
-  @waiting.count(stroke => stroke.is_fill_due())
-    + (if @stroke?.is_fill_due() == true { 1 } else { 0 })
+  @jobs.count(job => job is :stroke(stroke) and stroke.is_fill_due())
 }
 
-spec fn World.take_backs_due(self) -> Int {
-  @waiting.count(stroke => stroke.takes_back) + (if @stroke?.takes_back == true { 1 } else { 0 })
-}
+spec fn World.take_backs_due(self) -> Int { @jobs.count(job => job is :take_back) }
 
 // A lift lets go of all that's in hand, so it would also end a stroke that the person was holding.
 spec fn World.is_for_light(self, order: Order) -> Bool {
   match order {
     :move_light(_) | :land(_, _) => true
     :press(_, _) | :drag(_) => @is_light_held
-    :lift =>
-      @is_light_held and (@artist is not none or (@waiting.last() else @stroke)?.is_held != true)
+    :lift => @is_light_held and (@artist is not none or @jobs.last()?.as_stroke()?.is_held != true)
     :call_off_fill | :take_back | :call_artist | :dismiss_artist | :pour(_) => false
   }
 }
@@ -232,16 +227,8 @@ spec fn have_same_work(one: World, other: World) -> Bool {
   })
 }
 
-// The touch that the next step will make, if any.
-pub fn World.next_touch(self) -> Touch? { next_move(@stroke, @waiting, @artist).touch }
-
-// The fill that the next step will make, if any. It then makes no touch.
-pub fn World.next_fill(self) -> Fill? { next_move(@stroke, @waiting, @artist).fill }
-
-// Whether the next step will take back the last fill. It then makes no touch, and no fill.
-pub fn World.will_take_back(self) -> Bool {
-  @studio.last_fill is not none and next_move(@stroke, @waiting, @artist).takes_back
-}
+// What the next step will do to the glaze.
+pub fn World.next_act(self) -> Act { next_move(@jobs, @artist, @studio.last_fill).act }
 
 pub fn World.step(edit self, is_day_passing: Bool) {
   claim keeps_every_count(old @studio.glaze, @studio.glaze)
@@ -250,13 +237,15 @@ pub fn World.step(edit self, is_day_passing: Bool) {
 
   // Only a fill, or taking one back, changes a color. Each is done whole in one step, which does
   // nothing else to the glaze.
-  claim if old @next_fill() is some(fill) {
+  spec next = (old self).next_act()
+  claim if next is :fill(fill) {
     only_fills(old @studio.glaze, @studio.glaze, fill.marks, fill.recipe.keeps_combing)
       and @studio.is_still()
       and Studio.fill.calls.size == 1
       and notes_fill(old @studio, @studio, fill)
-  } else if old @will_take_back() {
+  } else if next is :take_back(marks) {
     (old @studio).last_fill is some(past)
+      and identical(past.marks, marks)
       and takes_back(old @studio.glaze, @studio.glaze, past)
       and @studio.is_still()
       and @studio.last_fill is none
@@ -265,69 +254,35 @@ pub fn World.step(edit self, is_day_passing: Bool) {
   }
 
   // The last fill outlasts the other tools, for as long as its panes have a wet flake.
-  claim if old @next_fill() is none and not old @will_take_back() {
+  claim if not next.is_recoloring() {
     identical(@studio.last_fill, old @studio.last_fill)
       or ((old @studio).last_fill is some(past)
         and not @studio.glaze.would_fill_any(past.marks)
         and @studio.last_fill is none)
   }
 
-  claim before Studio.fill(_, fill) { identical(some(fill), (old self).next_fill()) }
+  claim before Studio.fill(_, fill) { next is :fill(asked) and identical(asked, fill) }
 
-  // The stroke and the artist go on in the same way under any sky. The studio, which knows nothing
-  // of the light, takes one step, with the touch that they make.
-  spec hands = next_move(old @stroke, old @waiting, old @artist)
-  claim identical((@stroke, @waiting, @artist), (hands.stroke, hands.waiting, hands.artist))
-  claim before Studio.step(_, touch) { identical(touch, (old self).next_touch()) }
+  // The jobs and the artist go on in the same way under any sky. The studio, which knows nothing of
+  // the light, takes one step, with the touch that they make.
+  spec hands = next_move(old @jobs, old @artist, old @studio.last_fill)
+  claim identical((@jobs, @artist), (hands.jobs, hands.artist))
+  claim before Studio.step(_, touch) { identical(touch, next.as_touch()) }
   claim Studio.step.calls.size == 1 and @is_light_held == old @is_light_held
   claim @fresh_pattern == old @fresh_pattern
 
   @time += step_seconds
   if is_day_passing and not @is_light_held { @bearing = sky.later(@bearing, step_seconds) }
-  is_taking_back = @will_take_back()
-  Move { stroke, waiting, artist, touch, combing, fill, .. } = next_move(@stroke, @waiting, @artist)
-  (@stroke, @waiting, @artist, @combing) = (stroke, waiting, artist, combing)
-  if fill is some(asked) {
-    await @studio.fill(asked)
-    @edition += 1
-  } else if is_taking_back {
-    @studio.take_back()
-    @edition += 1
+  Move { act, combing, jobs, artist } = next_move(@jobs, @artist, @studio.last_fill)
+  (@jobs, @artist, @combing) = (jobs, artist, combing)
+  match act {
+    :fill(fill) => await @studio.fill(fill)
+    :take_back(_) => @studio.take_back()
+    :touch(_) | :nothing => {}
   }
 
+  if act.is_recoloring() { @edition += 1 }
+  touch = act.as_touch()
   @studio.step(touch)
   if touch?.tool == :lamp and not @is_curing() { await @studio.forget_cured_fill() }
-}
-
-// What's done to the glaze in one step, and the strokes and the artist after it.
-data Move {
-  stroke: Stroke? = none,
-  waiting: List<Stroke> = [],
-  artist: Artist?,
-  touch: Touch? = none,
-  combing: Combing? = none,
-  fill: Fill? = none,
-  takes_back: Bool = false,
-}
-
-fn next_move(take stroke: Stroke?, take waiting: List<Stroke>, take artist: Artist?) -> Move {
-  if edit artist is some(working) and not working.step(edit stroke) { artist = none }
-  var going = stroke else return Move { artist }
-  var move = Move { waiting, artist }
-  if going.kit.tool == :fill {
-    (move.fill, move.takes_back) = (going.fill(), going.takes_back)
-  } else {
-    touch = going.advance()
-    move.touch = touch
-    is_combing = touch.tool == :comb and touch.to != touch.from
-    if is_combing { move.combing = Combing { touch, course: going.course } }
-  }
-
-  if not going.is_over() {
-    move.stroke = going
-  } else if not move.waiting.is_empty() {
-    move.stroke = move.waiting.remove(0)
-  }
-
-  move
 }

@@ -4,7 +4,7 @@ import ./hand { CombSize, flakes_near, flakes_of, home_of, poured }
 import ./peacock
 import ./places { breast, noon_sun, open_sky, top_pupil, wall }
 import ./recipe { Recipe }
-import ./touch { Tool }
+import ./touch { Tool, Touch }
 import ./chart
 
 // The world begins at noon, and a pixel is as large as in a desktop's window.
@@ -92,7 +92,7 @@ test "a tap that's over before the next step still counts" {
   world.obey(:press(breast, Kit { tool: :lamp }))
   world.obey(:lift)
   world.step(true)
-  expect flakes_of(world.studio).any(flake => flake.is_cured) and world.stroke is none
+  expect flakes_of(world.studio).any(flake => flake.is_cured) and world.jobs.is_empty()
 }
 
 test "the artist works on while the sun is dragged, and gives way to a press on the glass" {
@@ -118,10 +118,10 @@ test "the artist works on while the sun is dragged, and gives way to a press on 
   }
 
   expect world.bearing > 1.5
-    and world.stroke is not none
+    and world.stroke() is not none
     and flakes_of(world.studio) == flakes_of(undisturbed.studio)
   world.obey(:press(vec2(0, 0), Kit { tool: :magnet }))
-  expect world.artist is none and world.stroke?.kit.tool == :magnet
+  expect world.artist is none and world.stroke()?.kit.tool == :magnet
 }
 
 test "a flick goes on to its end while the sun is dragged" {
@@ -143,7 +143,7 @@ test "a flick goes on to its end while the sun is dragged" {
     undisturbed.step(false)
   }
 
-  expect world.bearing > 1.5 and world.stroke is not none and world.stroke == undisturbed.stroke
+  expect world.bearing > 1.5 and world.stroke() is not none and world.jobs == undisturbed.jobs
   expect flakes_of(world.studio) == flakes_of(undisturbed.studio)
 }
 
@@ -180,7 +180,7 @@ fn Gesture.lines(self) -> List<Touch> {
 }
 
 fn step_noting(edit world: World, edit touches: List<Touch>) {
-  if world.next_touch() is some(touch) { touches.push(touch) }
+  if world.next_act() is :touch(touch) { touches.push(touch) }
   expect touches.size < 400
   world.step(false)
 }
@@ -209,7 +209,7 @@ test "the tools go where the hand went and nowhere else, however few steps they 
     world.obey(:lift)
   }
 
-  while world.stroke is not none { step_noting(edit world, edit touches) }
+  while not world.jobs.is_empty() { step_noting(edit world, edit touches) }
 
   // Fill makes no touches.
   drawn = gestures.filter(gesture => gesture.tool != :fill).flat_map(gesture => gesture.lines())
@@ -223,7 +223,7 @@ const red_fill = Kit { tool: :fill, recipe: Recipe { first: rgb(1, 0, 0) } }
 const blue_fill = Kit { tool: :fill, recipe: Recipe { first: rgb(0, 0, 1) } }
 
 fn finish(edit world: World) {
-  while world.stroke is not none { world.step(false) }
+  while not world.jobs.is_empty() { world.step(false) }
 }
 
 test "fills and strokes that pile up are made in order, as if each had been waited for" {
@@ -272,9 +272,9 @@ test "nothing is filled before the stroke is let go, or if anything else ends it
 test "calling off a fill does nothing to another tool" {
   var world = new_world()
   world.obey(:press(breast, Kit { tool: each(Tool.comb, Tool.magnet, Tool.lamp) }))
-  stroke = world.stroke
+  before = world.jobs
   world.obey(:call_off_fill)
-  expect world.stroke == stroke
+  expect world.jobs == before
 }
 
 // ## Taking back
