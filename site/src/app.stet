@@ -18,11 +18,13 @@ import ./peacock
 import ./picture { Painter, Sight }
 import ./pointer
 import ./pour
+import ./ring
 import ./shelf
 import ./sky
 import ./studio { Studio }
 import ./turn
 import ./view { View }
+import ./viewport
 import ./world { World, step_seconds }
 
 with shelf.StoredCopy = shelf.BrowserCopy {}
@@ -274,10 +276,10 @@ fn take_stock(world: World) {
 
 fn draw(edit painter: Painter, canvas: HTMLCanvasElement, world: World) {
   pointer.follow_glass()
-  bench.follow(world, pointer.at, pointer.pixel)
+  bench.follow(world, ring.at, viewport.pixel)
   graphics.resize_to_display(canvas)
-  view = View(canvas.width, canvas.height, pointer.zoom)
-  (cursor, marks) = (bench.cursor(world, pointer.at), bench.marks(world, pointer.would_press))
+  view = View(canvas.width, canvas.height, viewport.zoom)
+  (cursor, marks) = (bench.cursor(world, ring.at), bench.marks(world, pointer.would_press))
   sight = Sight { view, sky: world.sky(), cursor, marks }
   painter.draw(canvas, world.studio.glaze, sight)
 }
@@ -304,11 +306,11 @@ view Page() {
         on.contextmenu={event.prevent_default()}
       ></canvas>
       <buttons.Buttons
-        can_zoom_in={pointer.zoom.scale < pointer.most_zoom}
-        can_zoom_out={pointer.zoom.scale > 1.0}
+        can_zoom_in={viewport.zoom.scale < viewport.most_zoom}
+        can_zoom_out={viewport.zoom.scale > 1.0}
         on.zoom={pointer.zoom_by(value)}
       />
-      <header class="title" class.away={pointer.zoom.scale > 1.2 and shelf.can_store}>
+      <header class="title" class.away={viewport.zoom.scale > 1.2 and shelf.can_store}>
         <h1>"A Peacock" <br/> "of Flakes"</h1>
         <p>
           "{pour.flake_count.with_commas()} flakes" <br/> "{bench.cured_count.with_commas()} cured"

@@ -4,7 +4,9 @@ import shading { Vec2, vec2 }
 import ./bench
 import ./plane
 import ./pointer
+import ./ring
 import ./sky
+import ./viewport
 
 // No real pointer has this.
 pub const id = -1
@@ -42,7 +44,7 @@ pub fn press(event: KeyEvent) {
   if event.repeat { return }
 
   // The tool is never put down where it can't be seen.
-  if event.key == " " and pointer.at is not none {
+  if event.key == " " and ring.at is not none {
     pointer.press(event_at(Vec2.zero()) else return)
     @is_tool_down = true
     return
@@ -108,7 +110,7 @@ fn event_at(stride: Vec2) -> PointerEvent? {
   box = try page.rect("canvas")
   size = vec2(F32(box.width), F32(box.height))
   whole = PointerEvent { id, width: box.width, height: box.height }
-  uv = pointer.at.map(point => pointer.view_of(whole).uv_of(point)) else vec2(0.5, 0.5)
+  uv = ring.at.map(point => viewport.view_of(whole).uv_of(point)) else vec2(0.5, 0.5)
   from = (uv * size).max(Vec2.zero()).min(size)
   wanted = from + stride * min(size.x, size.y)
   to = wanted.max(Vec2.zero()).min(size)

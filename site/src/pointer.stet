@@ -1,22 +1,13 @@
 // The mouse, the pen and the fingers on the canvas. They work the tools, and move the view.
 import browser
 import page
-import shading { Vec2, vec2 }
+import shading { Vec2 }
 import tab
 import extra/gestures { Motion }
-import extra/zoomable/zoom { Extent }
 import ./bench
 import ./keys
-import ./view { Framing, View }
-
-// Where the pointer is, while it's over the canvas.
-pub var at: Vec2? = none
-
-var framing = Framing {}
-pub live zoom = @framing.zoom
-
-// The size of a CSS pixel, in the plane's units.
-pub live pixel = @framing.view().pixel
+import ./ring
+import ./viewport
 
 var pointers = gestures.Pointers.new()
 
@@ -32,48 +23,19 @@ var waiting_press: Vec2? = none
 data Grip { id: Int, x: F64, y: F64, point: Vec2 }
 var grip: Grip? = none
 
-// The event that last set `at`.
-var last_event: PointerEvent? = none
-
 pub live is_down = @grip is not none
 
 // Where a press would be made now, or none if one has been and isn't over.
-pub live would_press = if @grip is none { @at } else { @waiting_press }
-
-// An event may come between a change in the canvas's size and the next frame.
-pub fn view_of(event: PointerEvent) -> View { framing_for(event.width, event.height).view() }
-
-fn framing_for(width: F64, height: F64) -> Framing {
-  @framing.resized(width.to_int_clamped(), height.to_int_clamped())
-}
-
-fn point_of(event: PointerEvent) -> Vec2 {
-  uv = vec2(F32(event.x / max(event.width, 1.0)), F32(event.y / max(event.height, 1.0)))
-  view_of(event).point_at(uv)
-}
-
-fn go_to(event: PointerEvent) { (@at, @last_event) = (point_of(event), event) }
-
-// A zoom or a resize, as when Fill is picked or left, moves the glass under a mouse that sends no
-// event. The ring and the outline have to show where its press would work. The keys keep their
-// place on the glass instead, for as long as that's on the canvas.
-pub fn follow_glass() {
-  box = page.rect("canvas") else return
-  @framing = framing_for(box.width, box.height)
-  if @grip is none and @at is some(at) and @last_event is some(last) {
-    event = PointerEvent { ..last, width: box.width, height: box.height }
-    @at = view_of(event).nearest_to(if event.id == keys.id { at } else { point_of(event) })
-  }
-}
+pub live would_press = if @grip is none { ring.at } else { @waiting_press }
 
 fn grip_of(event: PointerEvent) -> Grip {
-  Grip { id: event.id, x: event.x, y: event.y, point: point_of(event) }
+  Grip { id: event.id, x: event.x, y: event.y, point: viewport.point_of(event) }
 }
 
 // Whether a zoom or a resize has moved the glass under the pointer since then.
 fn Grip.has_slipped(self, event: PointerEvent) -> Bool {
-  now_over = point_of(PointerEvent { ..event, x: @x, y: @y })
-  (now_over - @point).length() > view_of(event).pixel * 3
+  now_over = viewport.point_of(PointerEvent { ..event, x: @x, y: @y })
+  (now_over - @point).length() > viewport.view_of(event).pixel * 3
 }
 
 pub fn press(event: PointerEvent) {
@@ -85,9 +47,9 @@ pub fn press(event: PointerEvent) {
     return
   }
 
-  go_to(event)
-  (@waiting_press, @grip) = (point_of(event), grip_of(event))
-  bench.ask(:land(point_of(event), view_of(event).pixel))
+  ring.go_to(event)
+  (@waiting_press, @grip) = (viewport.point_of(event), grip_of(event))
+  bench.ask(:land(viewport.point_of(event), viewport.view_of(event).pixel))
   if event.touch { linger() } else { put_tool_down() }
 }
 
@@ -136,7 +98,7 @@ fn let_go() {
 
 fn drop_tool() {
   let_go()
-  @at = none
+  ring.hide()
 }
 
 // A mouse or a pen sends no `pointerup` if it's let go elsewhere, or while another button is down.
@@ -169,7 +131,7 @@ pub fn move(event: PointerEvent) {
 
   if @grip is some(held) and held.id != event.id { return }
   if @grip?.has_slipped(event) == true { drop_tool() }
-  go_to(event)
+  ring.go_to(event)
   if @grip is none { return }
   @grip = grip_of(event)
   if motion is not none { put_tool_down() }
@@ -178,7 +140,7 @@ pub fn move(event: PointerEvent) {
     for point in points_on_the_way(event) { bench.ask(:drag(point)) }
   }
 
-  bench.ask(:drag(point_of(event)))
+  bench.ask(:drag(viewport.point_of(event)))
 }
 
 // A browser joins the moves that come between two frames, and a straight line in their place might
@@ -188,7 +150,7 @@ fn points_on_the_way(event: PointerEvent) -> List<Vec2> {
   joined = raw.get_coalesced_events() catch _ { return [] }
   (left, top) = (event.client_x - event.x, event.client_y - event.y)
   joined.map(part => {
-    point_of(PointerEvent { ..event, x: part.client_x - left, y: part.client_y - top })
+    viewport.point_of(PointerEvent { ..event, x: part.client_x - left, y: part.client_y - top })
   })
 }
 
@@ -213,17 +175,22 @@ pub fn cancel(event: PointerEvent) {
 
 // The canvas may grow to reach a mouse that's still.
 pub fn enter(event: PointerEvent) {
-  if @at is none and not @is_moving_view { go_to(event) }
+  if ring.at is none and not @is_moving_view { ring.go_to(event) }
 }
 
 // A tool that's down stays with the pointer that has it, and one that the keys aim stays with them.
 pub fn leave() {
-  if @grip is none and @last_event?.id != keys.id { @at = none }
+  if @grip is none and not ring.is_aimed_by_keys { ring.hide() }
 }
 
 // ## The view
 
-pub const most_zoom = 12.0
+// No event tells of a change in the canvas's size, as when Fill is picked or left.
+pub fn follow_glass() {
+  box = page.rect("canvas") else return
+  viewport.resize(box.width, box.height)
+  if @grip is none { ring.follow_glass(box.width, box.height) }
+}
 
 pub fn zoom_by(factor: F64) { follow(Motion { x: 0.5, y: 0.5, scale: factor }, 1.0, 1.0) }
 
@@ -231,9 +198,7 @@ fn move_view(motion: Motion, event: PointerEvent) { follow(motion, event.width, 
 
 fn follow(motion: Motion, width: F64, height: F64) {
   follow_glass()
-  before = @zoom
-  @framing.zoom.follow(motion, Extent(width, width), Extent(height, height), most_zoom)
-  if @zoom != before { call_off_fill() }
+  if viewport.move(motion, width, height) { call_off_fill() }
 }
 
 // Shows what's beyond the edge that a pointer has run into by `dx` and `dy`.
@@ -244,5 +209,5 @@ pub fn push_view(event: PointerEvent) {
 pub fn turn_wheel(event: PointerEvent) {
   event.prevent_default()
   move_view(gestures.wheel(event, always_zooms: true), event)
-  if @grip is none { go_to(event) }
+  if @grip is none { ring.go_to(event) }
 }
