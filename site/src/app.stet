@@ -11,6 +11,7 @@ import ./backing { Backing }
 import ./bench
 import ./chart { Pane }
 import ./controls { Controls, clock_face }
+import ./grip
 import ./help
 import ./job { Act }
 import ./keys
@@ -279,7 +280,7 @@ fn draw(edit painter: Painter, canvas: HTMLCanvasElement, world: World) {
   bench.follow(world, ring.at, viewport.pixel)
   graphics.resize_to_display(canvas)
   view = View(canvas.width, canvas.height, viewport.zoom)
-  (cursor, marks) = (bench.cursor(world, ring.at), bench.marks(world, pointer.would_press))
+  (cursor, marks) = (bench.cursor(world, ring.at), bench.marks(world, grip.would_press))
   sight = Sight { view, sky: world.sky(), cursor, marks }
   painter.draw(canvas, world.studio.glaze, sight)
 }
@@ -302,7 +303,7 @@ view Page() {
         on.wheel={pointer.turn_wheel(event)}
         on.keydown={keys.press(event)}
         on.keyup={keys.lift(event)}
-        on.blur={keys.let_go()}
+        on.blur={keys.blur()}
         on.contextmenu={event.prevent_default()}
       ></canvas>
       <buttons.Buttons

@@ -3,15 +3,15 @@ import icons { Icon }
 import widgets/dialog
 import ./bench
 import ./fill_choices { FillChoices }
+import ./grip
 import ./help { Help }
 import ./patterns { Pattern }
-import ./pointer
 import ./sky
 import ./touch { Tool }
 
 pub view Controls() {
   // A second finger may land here, where the canvas doesn't hear of it.
-  <footer class="bar" on.pointerdown={pointer.call_off_fill()}>
+  <footer class="bar" on.pointerdown={grip.call_off_fill()}>
     if bench.kit.tool == :fill { <FillChoices/> }
     <div class="groups">
       <Tools/>

@@ -1,6 +1,7 @@
 // Fill's choices, which have a row of the bar while it's picked.
 import ./bench
 import ./dyes { Dye, Dyes, Name, Percent }
+import ./grip
 import ./pointer
 
 pub view FillChoices() {
@@ -68,7 +69,7 @@ view TakeBack() {
     class="ghost"
     disabled={not bench.can_take_back}
     data-tip="Give the flakes of the last fill their old colors"
-    on.pointerdown={@found_a_stroke = pointer.is_down}
+    on.pointerdown={@found_a_stroke = grip.is_held}
     on.keydown={@found_a_stroke = false}
     on.click={if not replace(edit @found_a_stroke, false) { pointer.take_back() }}
   >

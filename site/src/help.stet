@@ -3,6 +3,7 @@ import icons { Icon }
 import widgets/dialog
 import widgets/shortcuts { Command }
 import ./bench
+import ./grip
 import ./pointer
 import ./touch { Tool }
 
@@ -35,7 +36,7 @@ var is_open = false
 
 pub fn press_key(event: KeyEvent) {
   // This isn't a command, since it has to work whatever other keys are held.
-  if event.key == "Escape" { pointer.call_off_fill() }
+  if event.key == "Escape" { grip.call_off_fill() }
   chosen = @listener.press(event, commands) else return
   match chosen {
     :pick(tool) => bench.pick(tool)
@@ -46,7 +47,7 @@ pub fn press_key(event: KeyEvent) {
     :move_light(minutes) => bench.set_clock(bench.minute + minutes)
     :help => {
       // Escape would only close the help.
-      pointer.call_off_fill()
+      grip.call_off_fill()
       @is_open = true
     }
   }

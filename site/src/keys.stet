@@ -2,6 +2,7 @@
 import page
 import shading { Vec2, vec2 }
 import ./bench
+import ./grip
 import ./plane
 import ./pointer
 import ./ring
@@ -15,7 +16,7 @@ pub const id = -1
 const speed: F32 = 0.3
 
 var held = Set<Text>()
-var is_tool_down = false
+var is_space_down = false
 
 // Whether Ctrl or Command has ended a stroke of Fill, and both it and Space are still down.
 var has_interrupted_fill = false
@@ -35,8 +36,8 @@ fn heading_of(key: Str) -> Vec2? {
 pub fn press(event: KeyEvent) {
   // A Mac doesn't report a key that's let go while Command is down.
   if event.ctrl or event.alt or event.meta {
-    if @is_tool_down and bench.kit.tool == :fill { @has_interrupted_fill = true }
-    return drop_keys()
+    if @is_space_down and bench.kit.tool == :fill { @has_interrupted_fill = true }
+    return interrupt()
   }
 
   if event.key != " " and heading_of(event.key) is none { return }
@@ -46,7 +47,7 @@ pub fn press(event: KeyEvent) {
   // The tool is never put down where it can't be seen.
   if event.key == " " and ring.at is not none {
     pointer.press(event_at(Vec2.zero()) else return)
-    @is_tool_down = true
+    @is_space_down = true
     return
   }
 
@@ -57,26 +58,27 @@ pub fn press(event: KeyEvent) {
 pub fn lift(event: KeyEvent) {
   _ = @held.swap_remove(event.key)
   if event.key == " " or not (event.ctrl or event.meta) { @has_interrupted_fill = false }
-  if event.key == " " { lift_tool() }
+  if event.key == " " { release_space() }
   if event.key == "Tab" { steer(0) }
 }
 
 // A key that's let go while the focus is elsewhere is never reported.
-pub fn let_go() {
+pub fn blur() {
   @has_interrupted_fill = false
-  drop_keys()
+  interrupt()
 }
 
 pub fn take_interruption() -> Bool { replace(edit @has_interrupted_fill, false) }
 
-fn drop_keys() {
+// No key counts as held any more, and Space is lifted without filling.
+fn interrupt() {
   @held = Set()
-  if @is_tool_down { pointer.call_off_fill() }
-  lift_tool()
+  if @is_space_down { grip.call_off_fill() }
+  release_space()
 }
 
-fn lift_tool() {
-  if not replace(edit @is_tool_down, false) { return }
+fn release_space() {
+  if not replace(edit @is_space_down, false) { return }
   pointer.lift(event_at(Vec2.zero()) else PointerEvent { id })
 }
 
@@ -100,7 +102,7 @@ fn steer(seconds: F32) {
 
   stride = heading.normalize_or_zero() * (speed * seconds)
   event = event_at(stride) else return
-  if not @is_tool_down { pointer.push_view(event) }
+  if not @is_space_down { pointer.push_view(event) }
   pointer.move(event)
 }
 
