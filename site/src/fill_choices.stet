@@ -1,8 +1,7 @@
 // Fill's choices, which have a row of the bar while it's picked.
 import ./bench
 import ./dyes { Dye, Dyes, Name, Percent }
-import ./grip
-import ./pointer
+import ./taking_back { TakeBack }
 
 pub view FillChoices() {
   fn mix_in(percent: Int) {
@@ -58,23 +57,6 @@ pub view FillChoices() {
     </div>
     <TakeBack/>
   </div>
-}
-
-view TakeBack() {
-  // A press anywhere on the bar calls off a stroke, so by the click it's too late to ask if one is
-  // held.
-  var found_a_stroke = false
-
-  <button
-    class="ghost"
-    disabled={not bench.can_take_back}
-    data-tip="Give the flakes of the last fill their old colors"
-    on.pointerdown={@found_a_stroke = grip.is_held}
-    on.keydown={@found_a_stroke = false}
-    on.click={if not replace(edit @found_a_stroke, false) { pointer.take_back() }}
-  >
-    "Take back"
-  </button>
 }
 
 // The swatch shows the color that's chosen, and opens the browser's own picker.

@@ -4,7 +4,7 @@ import widgets/dialog
 import widgets/shortcuts { Command }
 import ./bench
 import ./grip
-import ./pointer
+import ./taking_back
 import ./touch { Tool }
 
 type Action =
@@ -40,7 +40,7 @@ pub fn press_key(event: KeyEvent) {
   chosen = @listener.press(event, commands) else return
   match chosen {
     :pick(tool) => bench.pick(tool)
-    :take_back => if bench.kit.tool == :fill and not event.repeat { pointer.take_back() }
+    :take_back => taking_back.press_keys(event)
     :resize(by) => bench.resize_tool(bench.kit.size + by)
     :mask => bench.toggle_mask()
     :hold_light => bench.toggle_day()

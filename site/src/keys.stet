@@ -7,6 +7,7 @@ import ./plane
 import ./pointer
 import ./ring
 import ./sky
+import ./taking_back
 import ./viewport
 
 // No real pointer has this.
@@ -17,9 +18,6 @@ const speed: F32 = 0.3
 
 var held = Set<Text>()
 var is_space_down = false
-
-// Whether Ctrl or Command has ended a stroke of Fill, and both it and Space are still down.
-var has_interrupted_fill = false
 
 // Enter goes the way of the comb's arrow, so that a stroke can set any hour.
 fn heading_of(key: Str) -> Vec2? {
@@ -36,7 +34,7 @@ fn heading_of(key: Str) -> Vec2? {
 pub fn press(event: KeyEvent) {
   // A Mac doesn't report a key that's let go while Command is down.
   if event.ctrl or event.alt or event.meta {
-    if @is_space_down and bench.kit.tool == :fill { @has_interrupted_fill = true }
+    if @is_space_down { taking_back.note_modifier() }
     return interrupt()
   }
 
@@ -57,18 +55,16 @@ pub fn press(event: KeyEvent) {
 
 pub fn lift(event: KeyEvent) {
   _ = @held.swap_remove(event.key)
-  if event.key == " " or not (event.ctrl or event.meta) { @has_interrupted_fill = false }
+  if event.key == " " or not (event.ctrl or event.meta) { taking_back.forget_modifier() }
   if event.key == " " { release_space() }
   if event.key == "Tab" { steer(0) }
 }
 
 // A key that's let go while the focus is elsewhere is never reported.
 pub fn blur() {
-  @has_interrupted_fill = false
+  taking_back.forget_modifier()
   interrupt()
 }
-
-pub fn take_interruption() -> Bool { replace(edit @has_interrupted_fill, false) }
 
 // No key counts as held any more, and Space is lifted without filling.
 fn interrupt() {

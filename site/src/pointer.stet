@@ -3,7 +3,6 @@
 import page
 import tab
 import extra/gestures { Motion }
-import ./bench
 import ./grip
 import ./keys
 import ./raw_pointer
@@ -90,16 +89,6 @@ pub fn enter(event: PointerEvent) {
 // A tool that's down stays with the pointer that has it, and one that the keys aim stays with them.
 pub fn leave() {
   if not grip.is_held and not ring.is_aimed_by_keys { ring.hide() }
-}
-
-// The world calls off a stroke that's held, in place of taking back a fill. But it hasn't heard of
-// a finger's press that's held back, and Ctrl has already ended one that Space holds.
-pub fn take_back() {
-  if keys.take_interruption() or grip.is_held_back {
-    grip.call_off_fill()
-  } else {
-    bench.ask(:take_back)
-  }
 }
 
 // ## The view
