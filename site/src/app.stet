@@ -8,6 +8,7 @@ import widgets/dialog
 import widgets/toasts
 import widgets/tooltips
 import ./backing { Backing }
+import ./backlog
 import ./bench
 import ./chart { Pane }
 import ./controls { Controls, clock_face }
@@ -22,6 +23,7 @@ import ./pour
 import ./ring
 import ./shelf
 import ./sky
+import ./staleness
 import ./studio { Studio }
 import ./turn
 import ./view { View }
@@ -118,7 +120,7 @@ fn run_frames(
       continue
     }
 
-    if shelf.may_be_stale and await take_up_newer(edit world, panes) {
+    if staleness.may_be_stale and await take_up_newer(edit world, panes) {
       bench.count_cured(world.studio.glaze.flakes)
 
       // The artist came unasked, and this is no longer a fresh peacock.
@@ -130,7 +132,7 @@ fn run_frames(
     unspent = min(unspent + (now - last_frame) / 1000.0, 6.25 * step_seconds)
     last_frame = now
     obey_orders(edit world)
-    has_work = not world.is_at_rest() or world.fresh_pattern is not none or shelf.is_behind
+    has_work = not world.is_at_rest() or world.fresh_pattern is not none or backlog.needs_a_copy
     if has_work { turn.ask() } else { turn.rest() }
     if pour_if_asked(edit world, panes) {
       bench.forget_work()
@@ -144,7 +146,7 @@ fn run_frames(
       unspent -= step_seconds
     }
 
-    if shelf.is_overdue or (world.is_at_rest() and shelf.is_behind) { take_stock(world) }
+    if backlog.is_overdue or (world.is_at_rest() and backlog.needs_a_copy) { take_stock(world) }
     if edition != world.edition {
       painter.set_backing(await backing_of(world, panes))
       edition = world.edition
@@ -193,7 +195,7 @@ fn give_way(edit world: World) {
     world.stop_work()
   }
 
-  if shelf.is_behind { take_stock(world) }
+  if backlog.needs_a_copy { take_stock(world) }
   turn.give_way()
 }
 
@@ -224,8 +226,8 @@ fn prepare_step(world: World, act: Act) -> Bool {
   if not turn.is_ours() { return false }
   match act {
     :touch(lamp) if lamp.tool == :lamp => return shelf.keep_ahead(lamp, world.studio.glaze)
-    :touch(_) | :fill(_) | :take_back(_) => shelf.note_stirring()
-    :nothing => if not world.studio.is_still() { shelf.note_stirring() }
+    :touch(_) | :fill(_) | :take_back(_) => backlog.note_rework()
+    :nothing => if not world.studio.is_still() { backlog.note_rework() }
   }
 
   true
@@ -246,7 +248,7 @@ fn step(edit world: World) -> Bool {
   // A fill, or taking one back, is kept at once, and the shelf knows that its last copy won't do
   // for the lamp.
   claim before World.step(stepped, _) {
-    if stepped.next_act().is_recoloring() { shelf.note_stirring called }
+    if stepped.next_act().is_recoloring() { backlog.note_rework called }
   }
 
   claim if result and (old world).next_act().is_recoloring() { take_stock called }

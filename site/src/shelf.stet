@@ -1,17 +1,18 @@
 // Keeps the work in the browser, so that it outlasts a reload or the loss of the GPU. What's kept
 // is a copy of the flakes and the lamp's trail since, so nothing is ever cured on the GPU alone.
 import page
-import storage
 import widgets/toasts
+import ./backlog
 import ./chart { Pane }
 import ./glaze { Glaze }
 import ./keepsake
+import ./staleness
 import ./studio { Studio }
 import ./touch { Touch }
 import ./trail { Trail }
 
-const file_key = "peacock"
-const trail_key = "lamp"
+pub const file_key = "peacock"
+pub const trail_key = "lamp"
 
 // Finds the stored copy. It's a port so that a test can have that fail.
 pub port StoredCopy {
@@ -39,24 +40,13 @@ var latest: Kept? = none
 // The trail of the copy that this tab last fetched or stored. Anything more is another tab's work.
 var last_stored: Trail? = none
 
-// Whether the glaze has been stirred or recolored, or has been shone on, since a copy was last
-// asked for.
-var is_stirred = false
-var is_shone_on = false
-
-// Work that never comes to rest is copied after this many steps, which is ten seconds.
-const most_steps_behind = 600
-var steps_behind = 0
-
-pub live is_behind = @is_stirred or @is_shone_on
-pub live is_overdue = @is_behind and @steps_behind >= most_steps_behind
 pub live is_busy = keep.running or store.running
 
 // Whether a copy has been taken that the browser didn't store.
 var has_missed_a_copy = false
 
 // Whether some work might be lost if the page were left now.
-pub live has_unstored_work = @is_behind or @is_busy or @has_missed_a_copy
+pub live has_unstored_work = backlog.needs_a_copy or @is_busy or @has_missed_a_copy
 
 // Once the browser's storage has failed, only `try_again` stores anything, so that a peacock that
 // this tab hasn't fetched isn't replaced. If that finds one, the tab is on its own for good.
@@ -66,48 +56,21 @@ var standing = Standing.in_step
 pub live can_store = @standing == :in_step
 pub live should_try_again = @standing == :failed
 
-// Whether another tab may have kept its work since this one looked. None can during this one's
-// turn.
-pub var may_be_stale = false
-var is_our_turn = false
-live other_tabs = storage.watch(file_key, on.outside_change: hear_of_change())
-live other_trails = storage.watch(trail_key, on.outside_change: hear_of_trail())
-
 // The name of a stored copy that couldn't be read, so that it's only reported once.
 var unreadable: Text? = none
 
 // Such a copy, while there's been no room to set it aside.
 var to_set_aside: Kept? = none
 
-fn hear_of_change() {
-  if not @is_our_turn { @may_be_stale = true }
-}
-
-// After a crash, the trail is put back a moment after the page opens. Another tab's lamp changes it
-// at every step, so this waits for a pause.
-action hear_of_trail() {
-  restart if running
-
-  await sleep(500ms)
-  hear_of_change()
-}
-
-// News from another tab may be late, or be missed, so each turn begins with a look.
-pub fn begin_turn() { (@is_our_turn, @may_be_stale) = (true, true) }
-
-pub fn end_turn() { @is_our_turn = false }
-
 // The work as it was last kept, or none on a first visit.
 pub fn fetch(panes: [Pane]) -> Studio? {
   require panes.size == chart.cell_count
   claim if result is some(studio) { studio.glaze.has_every_share() }
 
-  (@is_stirred, @is_shone_on) = (false, false)
+  backlog.note_loss()
   if await fetch_newer(panes) is some(studio) { return studio }
   kept = try @latest
-
-  // There may have been no room for all of the trail.
-  @is_shone_on = Trail.read(stored_trail(), kept.name) != kept.trail
+  if Trail.read(stored_trail(), kept.name) != kept.trail { backlog.note_unstored_trail() }
   rebuild(kept, panes)
 }
 
@@ -117,7 +80,7 @@ pub fn fetch_newer(panes: [Pane]) -> Studio? {
   claim if result is some(studio) { studio.glaze.has_every_share() }
 
   await until not @is_busy
-  @may_be_stale = false
+  staleness.note_look()
   if not @can_store { return none }
   kept = try await read_if_newer()
   if rebuild(kept, panes) is some(studio) {
@@ -192,15 +155,13 @@ fn read_if_newer() -> Kept? {
 
 fn has_got(stored: Trail) -> Bool { @last_stored?.has_all_of(stored) == true }
 
-pub fn note_stirring() { (@is_stirred, @steps_behind) = (true, @steps_behind + 1) }
-
 // Keeps a touch of the lamp before it's made. That takes a copy in which the flakes lie as they do
 // now, so until there is one this returns false, and the lamp has to wait.
 pub fn keep_ahead(lamp: Touch, glaze: Glaze) -> Bool {
   require lamp.tool == :lamp
 
   if @is_busy { return false }
-  if @is_stirred or @latest is none {
+  if backlog.is_reworked or @latest is none {
     keep(glaze)
     return false
   }
@@ -209,14 +170,14 @@ pub fn keep_ahead(lamp: Touch, glaze: Glaze) -> Bool {
   // still kept when it ends.
   if edit @latest is some(kept) and kept.trail.add(lamp) and @can_store { store_trail(kept.trail) }
 
-  (@is_shone_on, @steps_behind) = (true, @steps_behind + 1)
+  backlog.note_lamp()
   true
 }
 
 pub action keep(glaze: Glaze) {
   restart if running
 
-  (@is_stirred, @is_shone_on, @steps_behind) = (false, false, 0)
+  backlog.note_copy()
   (name, bytes) = (page.uuid(), keepsake.encode(await glaze.flakes.read()))
   store(file_of(name, bytes))
   @latest = Kept { name, bytes, trail: Trail(name) }
@@ -267,7 +228,7 @@ pub action try_again(has_lock: Bool) {
 
   if not @should_try_again or not await has_got_all_that_is_stored() { return }
   if not has_lock or not await set_aside() { return }
-  await copy_any_stirring()
+  await copy_any_rework()
   await store_latest()
 }
 
@@ -302,10 +263,10 @@ fn has_got_all_that_is_stored() -> Bool {
 }
 
 // The frame loop takes a copy that's overdue, unless it has stopped for want of a GPU.
-fn copy_any_stirring() {
-  if @is_stirred {
-    @steps_behind = most_steps_behind
-    await race(() => await until not @is_overdue, () => await sleep(1s))
+fn copy_any_rework() {
+  if backlog.is_reworked {
+    backlog.hurry()
+    await race(() => await until not backlog.is_overdue, () => await sleep(1s))
   }
 
   await until not @is_busy

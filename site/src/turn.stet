@@ -4,6 +4,7 @@ import browser
 import tab
 import widgets/toasts
 import ./shelf
+import ./staleness
 
 const name = "peacock"
 
@@ -25,7 +26,7 @@ pub var is_claimed = false
 pub live must_give_way = @is_claimed or (@is_wanted and not tab.visible)
 
 // Whether this tab may change the glaze: no other can, and it has the work that they left.
-pub fn is_ours() -> Bool { @is_wanted and @is_locked and not shelf.may_be_stale }
+pub fn is_ours() -> Bool { @is_wanted and @is_locked and not staleness.may_be_stale }
 
 // Listens for as long as the calling task lasts.
 pub fn listen() {
@@ -93,7 +94,7 @@ task give_up_waiting {
 // The lock isn't let go until the work is on disk.
 fn hold(has_lock: Bool) {
   @is_locked = true
-  shelf.begin_turn()
+  staleness.begin_turn()
   loop {
     await until @is_retry_due or not @is_wanted
     if not (@is_retry_due and has_lock) { break }
@@ -103,5 +104,5 @@ fn hold(has_lock: Bool) {
 
   @is_locked = false
   await until not shelf.is_busy
-  shelf.end_turn()
+  staleness.end_turn()
 }
