@@ -24,13 +24,14 @@ import ./ring
 import ./shelf
 import ./sky
 import ./staleness
+import ./stored
 import ./studio { Studio }
 import ./turn
 import ./view { View }
 import ./viewport
 import ./world { World, step_seconds }
 
-with shelf.StoredCopy = shelf.BrowserCopy {}
+with stored.StoredCopy = stored.BrowserCopy {}
 
 // Each pane has its exact count in whatever is drawn or kept, whether it was poured or fetched.
 claim before Painter.draw(_, _, glaze, _) { glaze.has_every_share() }

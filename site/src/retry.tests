@@ -3,7 +3,7 @@ import shading { vec2 }
 import test_tabs { BrowserTab, becomes_true, css, wait }
 import ./hand { flakes_near, is_near, percent_flashing }
 import ./places { breast, cured_by_breast_tap, cured_by_pupil_tap, top_pupil }
-import ./shelf { StoredCopy }
+import ./stored { StoredCopy }
 import ./viewer {
   cured_count, drag_through, force_copy, force_copy_and_read_cured, hold_down, idle, named_hours,
   open_first_visit, open_with_fill, open_with_lamp, point_to, reload, stored_cured, stored_flakes,

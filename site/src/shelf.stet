@@ -7,38 +7,13 @@ import ./chart { Pane }
 import ./glaze { Glaze }
 import ./keepsake
 import ./staleness
+import ./stored { Kept }
 import ./studio { Studio }
 import ./touch { Touch }
 import ./trail { Trail }
 
-pub const file_key = "peacock"
-pub const trail_key = "lamp"
-
-// Finds the stored copy. It's a port so that a test can have that fail.
-pub port StoredCopy {
-  find() within 1m -> found(File) | missing | failed
-}
-
-pub data BrowserCopy {}
-
-pub BrowserCopy is StoredCopy {
-  fn find(self) -> StoredCopy.find {
-    match await Storage.get_file(file_key) {
-      :found(file) => :found(file)
-      :missing => :missing
-      :failed(_) => :failed
-    }
-  }
-}
-
-// Each copy has a name of its own, which is stored as its file's.
-data Kept { name: Text, bytes: List<u8>, trail: Trail }
-
 // The last copy that was taken, which is at hand even if the browser won't store it.
 var latest: Kept? = none
-
-// The trail of the copy that this tab last fetched or stored. Anything more is another tab's work.
-var last_stored: Trail? = none
 
 pub live is_busy = keep.running or store.running
 
@@ -70,7 +45,7 @@ pub fn fetch(panes: [Pane]) -> Studio? {
   backlog.note_loss()
   if await fetch_newer(panes) is some(studio) { return studio }
   kept = try @latest
-  if Trail.read(stored_trail(), kept.name) != kept.trail { backlog.note_unstored_trail() }
+  if not stored.has_whole_trail(kept) { backlog.note_unstored_trail() }
   rebuild(kept, panes)
 }
 
@@ -84,13 +59,33 @@ pub fn fetch_newer(panes: [Pane]) -> Studio? {
   if not @can_store { return none }
   kept = try await read_if_newer()
   if rebuild(kept, panes) is some(studio) {
-    (@latest, @last_stored) = (kept, kept.trail)
+    stored.note_fetched(kept)
+    @latest = kept
     return studio
   }
 
-  if @latest is none { (@to_set_aside, @last_stored) = (kept, kept.trail) }
+  if @latest is none {
+    stored.note_fetched(kept)
+    @to_set_aside = kept
+  }
+
   if @latest is not none or not await set_aside() { note_failure() }
   @unreadable = kept.name
+  none
+}
+
+fn read_if_newer() -> Kept? {
+  match await stored.look() {
+    :nothing_new => return none
+    :newer(file, trail) => {
+      name = Files.name(file)
+      if @unreadable == name { return none }
+      if await Files.read_bytes(file) is some(bytes) { return Kept { name, bytes, trail } }
+    }
+    :failed => {}
+  }
+
+  note_failure()
   none
 }
 
@@ -98,17 +93,11 @@ pub fn fetch_newer(panes: [Pane]) -> Studio? {
 // may be able to read it.
 fn set_aside() -> Bool {
   kept = @to_set_aside else return true
-  if not await Storage.set_file("unread {kept.name}", file_of(kept.name, kept.bytes)) {
-    return false
-  }
+  if not await Storage.set_file("unread {kept.name}", kept.file()) { return false }
 
   @to_set_aside = none
   warn("Your last peacock couldn't be read, so this is a new one.")
   true
-}
-
-fn file_of(name: Str, bytes: [u8]) -> File {
-  Files.from_bytes(name, "application/octet-stream", bytes)
 }
 
 fn rebuild(kept: Kept, panes: [Pane]) -> Studio? {
@@ -125,36 +114,6 @@ fn rebuild(kept: Kept, panes: [Pane]) -> Studio? {
   studio
 }
 
-// The area `:unsent` outlasts a crash. An earlier version of the page left its trail in `:local`.
-fn stored_trail() -> Text {
-  Storage.get(:unsent, trail_key) else Storage.get(:local, trail_key) else ""
-}
-
-// The trail is read first, since another tab removes that after it has stored a copy.
-fn read_if_newer() -> Kept? {
-  text = stored_trail()
-  file = match await StoredCopy.find() {
-    :found(stored) => stored
-    :missing => return none
-    else => {
-      note_failure()
-      return none
-    }
-  }
-
-  name = Files.name(file)
-  trail = Trail.read(text, name)
-  if has_got(trail) or @unreadable == name { return none }
-  bytes = await Files.read_bytes(file) else {
-    note_failure()
-    return none
-  }
-
-  Kept { name, bytes, trail }
-}
-
-fn has_got(stored: Trail) -> Bool { @last_stored?.has_all_of(stored) == true }
-
 // Keeps a touch of the lamp before it's made. That takes a copy in which the flakes lie as they do
 // now, so until there is one this returns false, and the lamp has to wait.
 pub fn keep_ahead(lamp: Touch, glaze: Glaze) -> Bool {
@@ -168,7 +127,9 @@ pub fn keep_ahead(lamp: Touch, glaze: Glaze) -> Bool {
 
   // Text is stored at once, so this outlasts a reload. If there's no room for it, the stroke is
   // still kept when it ends.
-  if edit @latest is some(kept) and kept.trail.add(lamp) and @can_store { store_trail(kept.trail) }
+  if edit @latest is some(kept) and kept.trail.add(lamp) and @can_store {
+    stored.put_trail(kept.trail)
+  }
 
   backlog.note_lamp()
   true
@@ -179,25 +140,21 @@ pub action keep(glaze: Glaze) {
 
   backlog.note_copy()
   (name, bytes) = (page.uuid(), keepsake.encode(await glaze.flakes.read()))
-  store(file_of(name, bytes))
-  @latest = Kept { name, bytes, trail: Trail(name) }
+  kept = Kept { name, bytes, trail: Trail(name) }
+  store(kept.file())
+  @latest = kept
 }
 
 // The old trail only goes once the copy that takes its place is on disk.
 action store(file: File) {
   queue if running
 
-  if @can_store and await Storage.set_file(file_key, file) {
-    store_trail(Trail(Files.name(file)))
+  if @can_store and await stored.put_copy(file) {
+    stored.put_trail(Trail(Files.name(file)))
   } else {
     @has_missed_a_copy = true
     note_failure()
   }
-}
-
-fn store_trail(trail: Trail) {
-  _ = Storage.set(:unsent, trail_key, if trail.is_empty() { none } else { some(trail.text) })
-  @last_stored = trail
 }
 
 // ## After a failure
@@ -234,32 +191,24 @@ pub action try_again(has_lock: Bool) {
 
 // A later copy may be taken while one is being stored.
 fn store_latest() {
-  while @latest is some(kept) and kept.name != @last_stored?.copy_name() {
-    name = kept.name
-    if not await Storage.set_file(file_key, file_of(name, kept.bytes)) { return }
-    @last_stored = Trail(name)
+  while @latest is some(kept) and not stored.is_known_copy(kept) {
+    if not await stored.put_copy(kept.file()) { return }
   }
 
-  if @latest is some(kept) { store_trail(kept.trail) }
+  if @latest is some(kept) { stored.put_trail(kept.trail) }
   (@standing, @has_missed_a_copy) = (:in_step, false)
 }
 
 fn has_got_all_that_is_stored() -> Bool {
-  claim if result {
-    last StoredCopy.find returned :missing or last has_got returned true
+  claim if result { last stored.look returned :nothing_new }
+
+  found = await stored.look()
+  if found is :newer(_, _) {
+    @standing = :on_its_own
+    warn("Another tab has kept a different peacock, so this one won't be kept.")
   }
 
-  text = stored_trail()
-  file = match await StoredCopy.find() {
-    :found(stored) => stored
-    :missing => return true
-    else => return false
-  }
-
-  if has_got(Trail.read(text, Files.name(file))) { return true }
-  @standing = :on_its_own
-  warn("Another tab has kept a different peacock, so this one won't be kept.")
-  false
+  found is :nothing_new
 }
 
 // The frame loop takes a copy that's overdue, unless it has stopped for want of a GPU.

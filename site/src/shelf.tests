@@ -7,6 +7,7 @@ import ./peacock
 import ./places { breast, cured_by_breast_tap, top_pupil, wall }
 import ./plane
 import ./pour
+import ./stored { StoredCopy, file_key, trail_key }
 import ./touch { Tool }
 import ./viewer {
   cured_count, drag_through, force_copy_and_read_cured, hold_down, open_window, open_with_lamp,

@@ -1,6 +1,6 @@
 // Whether another tab may have kept its work since this one last looked.
 import storage
-import ./shelf { file_key, trail_key }
+import ./stored { file_key, trail_key }
 
 pub var may_be_stale = false
 
