@@ -20,6 +20,7 @@ import ./peacock
 import ./picture { Painter, Sight }
 import ./pointer
 import ./pour
+import ./retry
 import ./ring
 import ./shelf
 import ./sky
@@ -314,12 +315,12 @@ view Page() {
         can_zoom_out={viewport.zoom.scale > 1.0}
         on.zoom={pointer.zoom_by(value)}
       />
-      <header class="title" class.away={viewport.zoom.scale > 1.2 and shelf.can_store}>
+      <header class="title" class.away={viewport.zoom.scale > 1.2 and retry.can_store}>
         <h1>"A Peacock" <br/> "of Flakes"</h1>
         <p>
           "{pour.flake_count.with_commas()} flakes" <br/> "{bench.cured_count.with_commas()} cured"
         </p>
-        if not shelf.can_store { <strong class="badge unkept">"Not kept"</strong> }
+        if not retry.can_store { <strong class="badge unkept">"Not kept"</strong> }
       </header>
       <div class="news">
         <div role="status">

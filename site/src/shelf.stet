@@ -1,41 +1,28 @@
 // Keeps the work in the browser, so that it outlasts a reload or the loss of the GPU. What's kept
 // is a copy of the flakes and the lamp's trail since, so nothing is ever cured on the GPU alone.
+//
+// stored.stet has what's in the browser, backlog.stet what's yet to be copied, and staleness.stet
+// whether to look for another tab's work. unread.stet and retry.stet deal with what goes wrong.
 import page
-import widgets/toasts
 import ./backlog
 import ./chart { Pane }
 import ./glaze { Glaze }
 import ./keepsake
+import ./retry
 import ./staleness
 import ./stored { Kept }
 import ./studio { Studio }
 import ./touch { Touch }
 import ./trail { Trail }
+import ./unread
 
 // The last copy that was taken, which is at hand even if the browser won't store it.
-var latest: Kept? = none
+pub var latest: Kept? = none
 
 pub live is_busy = keep.running or store.running
 
-// Whether a copy has been taken that the browser didn't store.
-var has_missed_a_copy = false
-
 // Whether some work might be lost if the page were left now.
-pub live has_unstored_work = backlog.needs_a_copy or @is_busy or @has_missed_a_copy
-
-// Once the browser's storage has failed, only `try_again` stores anything, so that a peacock that
-// this tab hasn't fetched isn't replaced. If that finds one, the tab is on its own for good.
-type Standing = in_step | failed | on_its_own
-var standing = Standing.in_step
-
-pub live can_store = @standing == :in_step
-pub live should_try_again = @standing == :failed
-
-// The name of a stored copy that couldn't be read, so that it's only reported once.
-var unreadable: Text? = none
-
-// Such a copy, while there's been no room to set it aside.
-var to_set_aside: Kept? = none
+pub live has_unstored_work = backlog.needs_a_copy or @is_busy or retry.has_missed_a_copy
 
 // The work as it was last kept, or none on a first visit.
 pub fn fetch(panes: [Pane]) -> Studio? {
@@ -56,7 +43,7 @@ pub fn fetch_newer(panes: [Pane]) -> Studio? {
 
   await until not @is_busy
   staleness.note_look()
-  if not @can_store { return none }
+  if not retry.can_store { return none }
   kept = try await read_if_newer()
   if rebuild(kept, panes) is some(studio) {
     stored.note_fetched(kept)
@@ -64,14 +51,22 @@ pub fn fetch_newer(panes: [Pane]) -> Studio? {
     return studio
   }
 
+  await pass_over(kept)
+  none
+}
+
+// A copy that can't be read is set aside if this tab has no work yet. Otherwise it's another tab's,
+// and is left alone.
+fn pass_over(kept: Kept) {
   if @latest is none {
     stored.note_fetched(kept)
-    @to_set_aside = kept
+    unread.note_in_the_way(kept)
+    if not await unread.set_aside() { retry.note_failure() }
+  } else {
+    retry.note_failure()
   }
 
-  if @latest is not none or not await set_aside() { note_failure() }
-  @unreadable = kept.name
-  none
+  unread.note_name(kept.name)
 }
 
 fn read_if_newer() -> Kept? {
@@ -79,25 +74,14 @@ fn read_if_newer() -> Kept? {
     :nothing_new => return none
     :newer(file, trail) => {
       name = Files.name(file)
-      if @unreadable == name { return none }
+      if unread.name == name { return none }
       if await Files.read_bytes(file) is some(bytes) { return Kept { name, bytes, trail } }
     }
     :failed => {}
   }
 
-  note_failure()
+  retry.note_failure()
   none
-}
-
-// Returns false if a copy that couldn't be read is still in the way. Another version of the page
-// may be able to read it.
-fn set_aside() -> Bool {
-  kept = @to_set_aside else return true
-  if not await Storage.set_file("unread {kept.name}", kept.file()) { return false }
-
-  @to_set_aside = none
-  warn("Your last peacock couldn't be read, so this is a new one.")
-  true
 }
 
 fn rebuild(kept: Kept, panes: [Pane]) -> Studio? {
@@ -127,7 +111,7 @@ pub fn keep_ahead(lamp: Touch, glaze: Glaze) -> Bool {
 
   // Text is stored at once, so this outlasts a reload. If there's no room for it, the stroke is
   // still kept when it ends.
-  if edit @latest is some(kept) and kept.trail.add(lamp) and @can_store {
+  if edit @latest is some(kept) and kept.trail.add(lamp) and retry.can_store {
     stored.put_trail(kept.trail)
   }
 
@@ -149,77 +133,9 @@ pub action keep(glaze: Glaze) {
 action store(file: File) {
   queue if running
 
-  if @can_store and await stored.put_copy(file) {
+  if retry.can_store and await stored.put_copy(file) {
     stored.put_trail(Trail(Files.name(file)))
   } else {
-    @has_missed_a_copy = true
-    note_failure()
+    retry.note_missed_copy()
   }
 }
-
-// ## After a failure
-
-pub fn note_failure() {
-  if @can_store { @standing = :failed }
-}
-
-// Only a toast that has a button goes when its task stops.
-task warn_of_failure {
-  run while not @can_store
-
-  text = "This browser can't keep your work, so it will be lost when you leave."
-  _ = await toasts.show_with_button(text, "OK", kind: :warning, duration: 0s)
-}
-
-// Without the lock, this only looks for another tab's work. With it, the caller has to hold that
-// until this ends. The tools don't wait, so the work may go on meanwhile.
-pub action try_again(has_lock: Bool) {
-  queue if running
-
-  // Nothing is stored over work that this tab hasn't got, or a copy that hasn't been set aside.
-  claim before store_latest() {
-    has_lock and last has_got_all_that_is_stored returned true and last set_aside returned true
-  }
-
-  claim never uses Storage.set except [store_latest, set_aside]
-
-  if not @should_try_again or not await has_got_all_that_is_stored() { return }
-  if not has_lock or not await set_aside() { return }
-  await copy_any_rework()
-  await store_latest()
-}
-
-// A later copy may be taken while one is being stored.
-fn store_latest() {
-  while @latest is some(kept) and not stored.is_known_copy(kept) {
-    if not await stored.put_copy(kept.file()) { return }
-  }
-
-  if @latest is some(kept) { stored.put_trail(kept.trail) }
-  (@standing, @has_missed_a_copy) = (:in_step, false)
-}
-
-fn has_got_all_that_is_stored() -> Bool {
-  claim if result { last stored.look returned :nothing_new }
-
-  found = await stored.look()
-  if found is :newer(_, _) {
-    @standing = :on_its_own
-    warn("Another tab has kept a different peacock, so this one won't be kept.")
-  }
-
-  found is :nothing_new
-}
-
-// The frame loop takes a copy that's overdue, unless it has stopped for want of a GPU.
-fn copy_any_rework() {
-  if backlog.is_reworked {
-    backlog.hurry()
-    await race(() => await until not backlog.is_overdue, () => await sleep(1s))
-  }
-
-  await until not @is_busy
-}
-
-// It stays until it's dismissed, since the person may be looking elsewhere.
-fn warn(text: Str) { toasts.show(text, kind: :warning, duration: 0s) }

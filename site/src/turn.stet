@@ -3,6 +3,7 @@
 import browser
 import tab
 import widgets/toasts
+import ./retry
 import ./shelf
 import ./staleness
 
@@ -53,7 +54,7 @@ task lock {
     await until @is_wanted or @is_retry_due
     _ = await navigator.locks.request(name, _ => await hold(has_lock: true)) catch _ {
       // With no lock it isn't safe to store anything, so the tab goes on by itself until a retry.
-      shelf.note_failure()
+      retry.note_failure()
       @is_retry_due = false
       await hold(has_lock: false)
     }
@@ -61,8 +62,8 @@ task lock {
 }
 
 // A retry needs the lock too, but waits until the tab that has it is at rest.
-task retry {
-  run while shelf.should_try_again
+task schedule_retries {
+  run while retry.should_try_again
 
   channel = BroadcastChannel(retry_name)
   loop {
@@ -78,8 +79,8 @@ task retry {
 }
 
 fn try_again(has_lock: Bool) {
-  shelf.try_again(has_lock)
-  await until not shelf.try_again.running
+  retry.try_again(has_lock)
+  await until not retry.try_again.running
 }
 
 // Strokes that were made long after the hand drew them would be a surprise, and there's no undo.
