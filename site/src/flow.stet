@@ -11,12 +11,13 @@ import ./flake { Flake }
 import ./plane
 import ./touch { Touch, tooth_spacing }
 
-// Each cell of the flow covers four of the chart's.
-const columns = chart.columns / 2
-const rows = chart.rows / 2
-const cell_size = plane.chart_size.x / columns
+// The flow is kept at a grid of nodes. A cell is always one of the chart's, and there's a node in
+// the middle of each square of four.
+const node_columns = chart.columns / 2
+const node_rows = chart.rows / 2
+const node_spacing = plane.chart_size.x / node_columns
 
-// The glaze is slowed within this many cells of anything solid.
+// The glaze is slowed within this many nodes of anything solid.
 const shore_width = 3
 
 // The glaze is thick, so it follows a comb at a share of its speed, and only up to a limit. Speeds
@@ -24,50 +25,50 @@ const shore_width = 3
 const drag: F32 = 0.13
 const top_speed: F32 = 0.0014
 
-// `room` counts the cells to the nearest solid one, up to `shore_width`.
-data Cell { stream: F32 = 0, room: F32, pane: Pane }
+// `room` counts the nodes to the nearest solid one, up to `shore_width`.
+data Node { stream: F32 = 0, room: F32, pane: Pane }
 
-// Each step works out the new cells from the old, so the two grids take turns. `is_clear` says
-// whether the top left corner of each of the chart's cells is clear of the lead.
-pub type Flow { cells: Grid<Cell>, spare: Grid<Cell>, is_clear: Grid<Bool> }
+// Each step works out the new nodes from the old, so the two grids take turns. `is_clear` says
+// whether the top left corner of each cell is clear of the lead.
+pub type Flow { nodes: Grid<Node>, spare: Grid<Node>, is_clear: Grid<Bool> }
 
 pub fn Flow.new(panes: [Pane], flakes: [Flake]) -> Flow {
   require panes.size == chart.cell_count
 
-  var cells = List.filled_by(columns * rows, k => new_cell(panes, k % columns, k / columns))
+  var nodes = List.filled_by(node_columns * node_rows, k => new_node(panes, k % node_columns, k / node_columns))
   for flake in flakes {
-    if flake.is_cured { harden_around(edit cells, plane.point_of(flake.spot)) }
+    if flake.is_cured { harden_around(edit nodes, plane.point_of(flake.spot)) }
   }
 
-  var grid = Grid.filled(columns, rows, cells[0])
-  grid.cells = gpu.Buffer.of(cells)
+  var grid = Grid.filled(node_columns, node_rows, nodes[0])
+  grid.cells = gpu.Buffer.of(nodes)
   var is_clear = Grid.filled(chart.columns, chart.rows, false)
   is_clear.cells = gpu.Buffer.of(List.filled_by(chart.cell_count, k => is_corner_clear(panes, k)))
-  var flow = Flow { cells: grid, spare: grid, is_clear }
+  var flow = Flow { nodes: grid, spare: grid, is_clear }
 
-  // Each step carries `room` one cell further from what's solid.
+  // Each step carries `room` one node further from what's solid.
   for _ in 0..shore_width { flow.step(none, 0) }
   flow
 }
 
-// Some cells have no flake of their own, so this takes the nearest four, and leaves no holes.
-fn harden_around(edit cells: [Cell], point: Vec2) {
+// Some nodes have no flake near them, so this takes the nearest four, and leaves no holes.
+fn harden_around(edit nodes: [Node], point: Vec2) {
   (x, y) = square_around(point)
-  for cell in [y * columns + x, (y + 1) * columns + x] {
-    (cells[cell].room, cells[cell + 1].room) = (0, 0)
+  for node in [y * node_columns + x, (y + 1) * node_columns + x] {
+    (nodes[node].room, nodes[node + 1].room) = (0, 0)
   }
 }
 
-// The top left of the four cells whose centers surround a point.
+// The top left of the four nodes that surround a point.
 fn square_around(point: Vec2) -> (Size, Size) {
-  corner = ((point - plane.chart_corner) / cell_size - 0.5).map(floor)
-  (corner.x.to_int_clamped(0, columns - 2), corner.y.to_int_clamped(0, rows - 2))
+  corner = ((point - plane.chart_corner) / node_spacing - 0.5).map(floor)
+  (corner.x.to_int_clamped(0, node_columns - 2), corner.y.to_int_clamped(0, node_rows - 2))
 }
 
-fn new_cell(panes: [Pane], x: Int, y: Int) -> Cell {
+fn new_node(panes: [Pane], x: Int, y: Int) -> Node {
   first = y * 2 * chart.columns + x * 2
   is_clear = is_corner_clear(panes, first + chart.columns + 1)
-  Cell { room: if is_clear { shore_width } else { 0 }, pane: panes[first] }
+  Node { room: if is_clear { shore_width } else { 0 }, pane: panes[first] }
 }
 
 // Whether all four cells round this one's top left corner are glass.
@@ -78,28 +79,28 @@ fn is_corner_clear(panes: [Pane], cell: Int) -> Bool {
 
 // The flow spreads into the glaze around it, and only the share `kept` of it goes on.
 pub fn Flow.step(edit self, touch: Touch?, kept: F32) {
-  @spare.update((x, y, edit cell) => {
-    cell = spread(@cells, x, y, kept)
-    if touch is some(seen) { cell.feel(seen, center_of(x, y)) }
+  @spare.update((x, y, edit node) => {
+    node = spread(@nodes, x, y, kept)
+    if touch is some(seen) { node.feel(seen, place_of_node(x, y)) }
   })
 
-  swap(edit @cells, edit @spare)
+  swap(edit @nodes, edit @spare)
 }
 
-fn center_of(x: Int, y: Int) -> Vec2 {
-  plane.chart_corner + (vec2(F32(x), F32(y)) + 0.5) * cell_size
+fn place_of_node(x: Int, y: Int) -> Vec2 {
+  plane.chart_corner + (vec2(F32(x), F32(y)) + 0.5) * node_spacing
 }
 
-fn spread(cells: Grid<Cell>, x: Int, y: Int, kept: F32) -> Cell {
-  here = cells.at(x, y)
-  (left, right) = (cells.at(x -% 1, y), cells.at(x +% 1, y))
-  (above, below) = (cells.at(x, y -% 1), cells.at(x, y +% 1))
+fn spread(nodes: Grid<Node>, x: Int, y: Int, kept: F32) -> Node {
+  here = nodes.at(x, y)
+  (left, right) = (nodes.at(x -% 1, y), nodes.at(x +% 1, y))
+  (above, below) = (nodes.at(x, y -% 1), nodes.at(x, y +% 1))
   around = (left.stream + right.stream + above.stream + below.stream) / 4
   room = min(here.room, min(min(left.room, right.room), min(above.room, below.room)) + 1)
-  Cell { ..here, stream: if room == 0 { 0 } else { mix(here.stream, around, 0.5) * kept }, room }
+  Node { ..here, stream: if room == 0 { 0 } else { mix(here.stream, around, 0.5) * kept }, room }
 }
 
-fn Cell.feel(edit self, touch: Touch, point: Vec2) {
+fn Node.feel(edit self, touch: Touch, point: Vec2) {
   grip = touch.grip(point, @pane)
   match touch.tool {
     :comb =>
@@ -123,8 +124,8 @@ fn wake(touch: Touch, point: Vec2) -> F32 {
 // it's spinning round the very middle of an eddy.
 const most_crossings = 32
 
-// How far the glaze carries a flake in one step. It's followed through each of the chart's cells
-// in turn, since a straight step would cut across the contours wherever they bend.
+// How far the glaze carries a flake in one step. It's followed through each cell in turn, since a
+// straight step would cut across the contours wherever they bend.
 pub fn Flow.drift(self, spot: Spot) -> Vec2 {
   var x: i32 = spot.x / steps_per_cell, y: i32 = spot.y / steps_per_cell
   var at = (vec2(F32(spot.x % steps_per_cell), F32(spot.y % steps_per_cell)) + 0.5) / steps_per_cell
@@ -145,8 +146,8 @@ pub fn Flow.drift(self, spot: Spot) -> Vec2 {
   drift * plane.cell_size
 }
 
-// The flow along one axis of a cell of the chart, in cells and steps. Its speed rises by `gain` for
-// each cell that it goes, whatever the flow along the other axis does.
+// The flow along one axis of a cell, in cells and steps. Its speed rises by `gain` for each cell that it
+// goes, whatever the flow along the other axis does.
 data Current { speed: F32, gain: F32 }
 
 // The currents across and down, at a place in a cell.
@@ -160,15 +161,15 @@ fn Flow.currents_in(self, x: i32, y: i32, at: Vec2) -> (Current, Current) {
   )
 }
 
-// The stream function at the top left corner of one of the chart's cells, in those cells' units.
-// It's zero all round a cell of lead, which is finer than the flow's own cells can make it.
+// The stream function at the top left corner of a cell, in cells and steps. It's zero all round a
+// cell of lead, which is finer than the nodes can make it.
 fn Flow.stream_at(self, x: i32, y: i32) -> F32 {
   if not @is_clear.at(x, y) { return 0 }
   (left, right, top, bottom) = ((x -% 1) >> 1, x >> 1, (y -% 1) >> 1, y >> 1)
-  sum = @cells.at(left, top).stream
-    + @cells.at(right, top).stream
-    + @cells.at(left, bottom).stream
-    + @cells.at(right, bottom).stream
+  sum = @nodes.at(left, top).stream
+    + @nodes.at(right, top).stream
+    + @nodes.at(left, bottom).stream
+    + @nodes.at(right, bottom).stream
   sum / (4 * plane.cell_size * plane.cell_size)
 }
 

@@ -30,17 +30,17 @@ pub fn Glaze.push(edit self, pushes: gpu.Buffer<Push>) {
   @flakes.each((k, edit flake) => { flake = flake.pushed(pushes.items()[k], @panes.items()) })
 }
 
-// Cures each flake that's marked at the same position in the list.
-pub fn Glaze.cure(edit self, marks: gpu.Buffer<Bool>) {
-  require marks.size == @flakes.size
+// Cures each flake whose flag is set at the same position in the list.
+pub fn Glaze.cure(edit self, are_lit: gpu.Buffer<Bool>) {
+  require are_lit.size == @flakes.size
   claim keeps_every_count(old self, self)
   claim keeps_what_is_cured(old self, self)
   claim keeps_every_color(old self, self)
   claim every k, flake in (old @flakes).items() {
-    @flakes.items()[k] == Flake { ..flake, is_cured: flake.is_cured or marks.items()[k] }
+    @flakes.items()[k] == Flake { ..flake, is_cured: flake.is_cured or are_lit.items()[k] }
   }
 
-  @flakes.each((k, edit flake) => { flake.is_cured = flake.is_cured or marks.items()[k] })
+  @flakes.each((k, edit flake) => { flake.is_cured = flake.is_cured or are_lit.items()[k] })
 }
 
 // Replaces each wet flake of the marked panes with the fresh one at the same position in the list.

@@ -35,12 +35,12 @@ test "a flake that's pushed into the lead, or over it, slides along it" (x: u16)
   expect after_pushes(resting, [push]).spot == Spot { x: 2000, y: 900 }
 }
 
-test "a cured flake ignores every later push, and stays cured when it's no longer marked" (
+test "a cured flake ignores every later push, and stays cured when it's no longer lit" (
   pushes: List<Push>,
 ) {
   var glaze = Glaze.new(two_panes(), [resting])
   glaze.push(gpu.Buffer.of([Push { spot: resting.spot, lean: tipped }]))
-  for is_marked in [true, false] { glaze.cure(gpu.Buffer.of([is_marked])) }
+  for is_lit in [true, false] { glaze.cure(gpu.Buffer.of([is_lit])) }
   for push in pushes { glaze.push(gpu.Buffer.of([push])) }
   expect glaze.flakes.items()[0] == Flake { ..resting, lean: tipped, is_cured: true }
 }

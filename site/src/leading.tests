@@ -7,9 +7,7 @@ import ./plane
 import ./pour
 import ./viewer { open_window, pixel_of, show_at }
 
-// A cell is this wide, and its corners are 0.003 from its center.
-const cell_size = plane.chart_size.x / chart.columns
-
+// A cell's corners are 0.003 from its center.
 test "all the glass that's drawn is in a pane, and no pane crosses the middle of a lead" {
   set_time_limit(5m)
   for cell, pane in peacock.panes() {
@@ -17,7 +15,7 @@ test "all the glass that's drawn is in a pane, and no pane crosses the middle of
     if gap_to_lead(peacock.place_at(center), center) > lead_reach + 0.003 { expect pane != no_pane }
     if pane == no_pane { continue }
     for corner in [vec2(-1, -1), vec2(1, -1), vec2(-1, 1), vec2(1, 1)] {
-      point = center + corner * (cell_size / 2)
+      point = center + corner * (plane.cell_size / 2)
       expect gap_to_lead(peacock.place_at(point), point) > 0.001
       expect peacock.place_at(point).piece == peacock.piece_of(pane)
     }

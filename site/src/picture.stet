@@ -39,13 +39,13 @@ pub fn Painter.draw(edit self, canvas: HTMLCanvasElement, glaze: Glaze, sight: S
   })
 
   glow = draw_glow(edit frame, scene)
-  mark = if sight.cursor is some(cursor) { arrow.on_rim(cursor, sky.bearing, view) } else { none }
+  rim_arrow = if sight.cursor is some(cursor) { arrow.on_rim(cursor, sky.bearing, view) } else { none }
   frame.render_to_screen(black, (edit pass) => {
     pass.fill(pixel => {
       point = view.point_at(pixel.uv)
       var light = pool.over(scene, point, view, sky) + glow.sample(pixel.uv).rgb()
       if sight.cursor is some(cursor) { light = cursor.over(light, point, view) }
-      if mark is some(seen) { light = seen.over(light, point, view) }
+      if rim_arrow is some(seen) { light = seen.over(light, point, view) }
       develop(light)
     })
 

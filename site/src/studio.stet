@@ -17,16 +17,16 @@ import ./touch { Touch }
 // The glaze is quite still this many steps after the last touch.
 pub const settling_steps = 90
 
-// `last_fill` is the one that can be taken back. `pushes` and `marks` are only kept so that each
-// step needn't make new ones.
+// `last_fill` is the one that can be taken back. `pushes`, and the flags that say which flakes
+// `are_lit` by the lamp, are only kept so that each step needn't make new ones.
 pub type Studio {
   pub readonly glaze: Glaze,
   pub readonly last_fill: PastFill? = none,
   flow: Flow,
   pushes: gpu.Buffer<Push>,
-  marks: gpu.Buffer<Bool>,
+  are_lit: gpu.Buffer<Bool>,
   steps_to_settle: Int where 0 <= it <= settling_steps = 0,
-} where pushes.size == glaze.flakes.size and marks.size == glaze.flakes.size
+} where pushes.size == glaze.flakes.size and are_lit.size == glaze.flakes.size
   claim if @last_fill is some(past) { past.found.size == @glaze.flakes.size }
 
 pub fn Studio.new(panes: [Pane], flakes: [Flake]) -> Studio {
@@ -39,7 +39,7 @@ pub fn Studio.new(panes: [Pane], flakes: [Flake]) -> Studio {
     glaze: Glaze(panes, flakes),
     flow: Flow(panes, flakes),
     pushes: gpu.Buffer.of(pushes),
-    marks: gpu.Buffer.filled(flakes.size, false),
+    are_lit: gpu.Buffer.filled(flakes.size, false),
   }
 }
 
@@ -146,12 +146,12 @@ pub fn Studio.step(edit self, touch: Touch?) {
 fn Studio.shine(edit self, lamp: Touch) {
   @steps_to_settle = 0
   @flow.step(lamp, 0)
-  @marks.each((k, edit mark) => {
+  @are_lit.each((k, edit is_lit) => {
     spot = @glaze.flakes.items()[k].spot
-    mark = lamp.cures(plane.point_of(spot), chart.pane_at(@glaze.panes.items(), spot))
+    is_lit = lamp.cures(plane.point_of(spot), chart.pane_at(@glaze.panes.items(), spot))
   })
 
-  @glaze.cure(@marks)
+  @glaze.cure(@are_lit)
 }
 
 fn Studio.stir(edit self, touch: Touch?) {
