@@ -69,7 +69,7 @@ fn Backing.nearest(self, outline: u32, point: Vec2, panes: [Pane]) -> u32 {
       other = plane.moved(spot, shading.vec2(F32(across), F32(down)) * plane.cell_size)
       found = @by_cell.items()[other.cell()]
       if found == no_flake or peacock.outline_of(panes[other.cell()]) != outline { continue }
-      scatter = chance.offset(u32(other.cell()), 10) * (plane.cell_size * 0.4)
+      scatter = chance.offset(u32(other.cell()), :backing_scatter) * (plane.cell_size * 0.4)
       gap = (peacock.cell_center(other.cell()) + scatter - point).length()
       if gap < least { (color, least) = (found, gap) }
     }

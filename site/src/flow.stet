@@ -35,7 +35,10 @@ pub type Flow { nodes: Grid<Node>, spare: Grid<Node>, is_clear: Grid<Bool> }
 pub fn Flow.new(panes: [Pane], flakes: [Flake]) -> Flow {
   require panes.size == chart.cell_count
 
-  var nodes = List.filled_by(node_columns * node_rows, k => new_node(panes, k % node_columns, k / node_columns))
+  var nodes = List.filled_by(
+    node_columns * node_rows,
+    k => new_node(panes, k % node_columns, k / node_columns),
+  )
   for flake in flakes {
     if flake.is_cured { harden_around(edit nodes, plane.point_of(flake.spot)) }
   }
@@ -146,8 +149,8 @@ pub fn Flow.drift(self, spot: Spot) -> Vec2 {
   drift * plane.cell_size
 }
 
-// The flow along one axis of a cell, in cells and steps. Its speed rises by `gain` for each cell that it
-// goes, whatever the flow along the other axis does.
+// The flow along one axis of a cell, in cells and steps. Its speed rises by `gain` for each cell
+// that it goes, whatever the flow along the other axis does.
 data Current { speed: F32, gain: F32 }
 
 // The currents across and down, at a place in a cell.

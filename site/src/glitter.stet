@@ -51,7 +51,8 @@ expect [9, 10, 11].map(corner) == [vec2(1, 1), vec2(-1, 1), vec2(1, -1)]
 fn flake_corner(flake: Flake, color: Rgb, corner: Vec2, view: View) -> (Vec4, Facet) {
   slope = leaning.slope_of(flake.lean)
   foreshortening = 1 / (1 + slope.length_squared())
-  half_size = vec2(0.0038 * foreshortening, 0.0016) * (0.7 + chance.share(flake.serial, 6) * 0.45)
+  half_size =
+    vec2(0.0038 * foreshortening, 0.0016) * (0.7 + chance.share(flake.serial, :flake_size) * 0.45)
   offset = corner * (half_size + view.pixel / 2)
   point = plane.point_of(flake.spot) + offset.rotate((slope + vec2(0.0001, 0)).normalize_or_zero())
   (view.camera.project(point), Facet { color, offset, half_size })
@@ -90,7 +91,7 @@ fn flash_share(flake: Flake, sky: Sky) -> F32 {
   F32(mirror.flash(flake.lean, sky.catch_lean)) / mirror.full_flash
 }
 
-fn polish(flake: Flake) -> F32 { 0.6 + chance.share(flake.serial, 8).powi(3) * 1.6 }
+fn polish(flake: Flake) -> F32 { 0.6 + chance.share(flake.serial, :polish).powi(3) * 1.6 }
 
 fn tint(flake: Flake) -> Rgb { Rgba.from_packed(flake.color).rgb() }
 
@@ -115,7 +116,7 @@ pub fn draw_stars(edit pass: RenderPass, flakes: gpu.Buffer<Flake>, view: View, 
 fn star_corner(flake: Flake, corner: Vec2, view: View, sky: Sky) -> (Vec4, Star)? {
   strength = smoothstep(0.975, 1, flash_share(flake, sky))
   if strength == 0 { return none }
-  radius = strength * (0.016 + chance.share(flake.serial, 7).powi(6) * 0.065)
+  radius = strength * (0.016 + chance.share(flake.serial, :star_size).powi(6) * 0.065)
   point = plane.point_of(flake.spot) + corner.rotate(vec2(0.96, 0.28)) * radius
   color = sky.beam * (tint(flake) + 0.4) * (strength * 3)
   (view.camera.project(point), Star { color, offset: corner })

@@ -39,7 +39,12 @@ pub fn Painter.draw(edit self, canvas: HTMLCanvasElement, glaze: Glaze, sight: S
   })
 
   glow = draw_glow(edit frame, scene)
-  rim_arrow = if sight.cursor is some(cursor) { arrow.on_rim(cursor, sky.bearing, view) } else { none }
+  rim_arrow = if sight.cursor is some(cursor) {
+    arrow.on_rim(cursor, sky.bearing, view)
+  } else {
+    none
+  }
+
   frame.render_to_screen(black, (edit pass) => {
     pass.fill(pixel => {
       point = view.point_at(pixel.uv)

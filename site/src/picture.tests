@@ -80,7 +80,7 @@ fn peacock_with_one_tipped_flake() -> List<u8> {
   var flakes = poured(pattern: :uncombed)
   for edit flake in flakes { flake.lean = Lean { x: 0, y: 0 } }
   var serial: u32 = 0
-  while chance.share(serial, 7) < 0.99 { serial += 1 }
+  while chance.share(serial, :star_size) < 0.99 { serial += 1 }
   spot = plane.spot_of(breast)
 
   // Only the first flakes throw stars, and the breast has to keep its count.

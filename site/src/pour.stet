@@ -110,8 +110,8 @@ fn new_flake(serial: u32, cell: Int, pattern: Pattern) -> Flake {
   claim result.spot.cell() == cell
 
   spot = Spot {
-    x: somewhere_in(cell % chart.columns, chance.share(serial, 1)),
-    y: somewhere_in(cell / chart.columns, chance.share(serial, 2)),
+    x: somewhere_in(cell % chart.columns, chance.share(serial, :place_across)),
+    y: somewhere_in(cell / chart.columns, chance.share(serial, :place_down)),
   }
 
   point = plane.point_of(spot)
@@ -122,7 +122,7 @@ fn new_flake(serial: u32, cell: Int, pattern: Pattern) -> Flake {
 
 // Each flake has a shade of its own.
 pub fn shaded(color: Rgb, serial: u32) -> u32 {
-  (color * (0.7 + chance.share(serial, 3) * 0.3)).opaque().to_packed()
+  (color * (0.7 + chance.share(serial, :shade) * 0.3)).opaque().to_packed()
 }
 
 pub fn lean_in(pattern: Pattern, place: Place, point: Vec2, serial: u32) -> Lean {
@@ -137,5 +137,6 @@ fn somewhere_in(column_or_row: Int, share: F32) -> i32 {
 // No flake settles at quite the slope of its neighbors, and a few are far out. That's what makes
 // the glaze glitter.
 pub fn waywardness(serial: u32) -> Vec2 {
-  chance.offset(serial, 4) * (0.06 + chance.share(serial, 5).powi(12) * 0.45)
+  chance.offset(serial, :stray_heading)
+    * (0.06 + chance.share(serial, :stray_amount).powi(12) * 0.45)
 }

@@ -25,7 +25,7 @@ pub data Fill { marks: Marks, recipe: Recipe }
 pub fn Recipe.fresh_for(self, flake: Flake) -> Fresh {
   point = plane.point_of(flake.spot)
   place = peacock.place_at(point)
-  chosen = if chance.share(flake.serial, 9) < @second_share { @second } else { @first }
+  chosen = if chance.share(flake.serial, :second_color) < @second_share { @second } else { @first }
   color = pour.shaded(chosen else colors.at(place, point), flake.serial)
   Fresh {
     color: if chosen is none { color } else { backing.as_chosen(color) },
