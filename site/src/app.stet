@@ -13,7 +13,7 @@ import ./bench
 import ./chart { Pane }
 import ./controls { Controls, clock_face }
 import ./grip
-import ./help
+import ./hotkeys
 import ./job { Act }
 import ./keys
 import ./peacock
@@ -290,7 +290,7 @@ fn draw(edit painter: Painter, canvas: HTMLCanvasElement, world: World) {
 }
 
 view Page() {
-  <main class="dark" on.keydown={help.press_key(event)}>
+  <main class="dark" on.keydown={hotkeys.press(event)}>
     <div class="stage">
       <canvas
         role="application"

@@ -1,60 +1,15 @@
-// The keyboard's shortcuts, and the sheet that explains the window and lists them.
+// The sheet that explains the window, and lists the shortcuts.
 import icons { Icon }
 import widgets/dialog
-import widgets/shortcuts { Command }
-import ./bench
-import ./grip
-import ./taking_back
-import ./touch { Tool }
+import widgets/shortcuts
+import ./hotkeys
 
-type Action =
-  | pick(Tool)
-  | resize(by: F32)
-  | take_back
-  | mask
-  | hold_light
-  | move_light(minutes: Int)
-  | help
-
-const commands: List<Command<Action>> = [
-  Command { id: :pick(:comb), label: "Comb", keys: "c" },
-  Command { id: :pick(:magnet), label: "Magnet", keys: "m" },
-  Command { id: :pick(:lamp), label: "Lamp", keys: "l" },
-  Command { id: :pick(:fill), label: "Fill", keys: "g" },
-  Command { id: :take_back, label: "Take back the last fill, while Fill is picked", keys: "mod+z" },
-  Command { id: :resize(-0.2), label: "Smaller tool", keys: "[" },
-  Command { id: :resize(0.2), label: "Larger tool", keys: "]" },
-  Command { id: :mask, label: "One feather at a time", keys: "f" },
-  Command { id: :hold_light, label: "Hold or release the light", keys: "p" },
-  Command { id: :move_light(-20), label: "Earlier", keys: "," },
-  Command { id: :move_light(20), label: "Later", keys: "." },
-  Command { id: :help, label: "Help", keys: "?" },
-]
-
-var listener = shortcuts.Listener()
 var is_open = false
 
-pub fn press_key(event: KeyEvent) {
-  // This isn't a command, since it has to work whatever other keys are held.
-  if event.key == "Escape" { grip.call_off_fill() }
-  chosen = @listener.press(event, commands) else return
-  match chosen {
-    :pick(tool) => bench.pick(tool)
-    :take_back => taking_back.press_keys(event)
-    :resize(by) => bench.resize_tool(bench.kit.size + by)
-    :mask => bench.toggle_mask()
-    :hold_light => bench.toggle_day()
-    :move_light(minutes) => bench.set_clock(bench.minute + minutes)
-    :help => {
-      // Escape would only close the help.
-      grip.call_off_fill()
-      @is_open = true
-    }
-  }
-}
+pub fn open() { @is_open = true }
 
 pub view Help() {
-  <button class="ghost icon" aria-label="Help" data-tip="Help" on.click={@is_open = true}>
+  <button class="ghost icon" aria-label="Help" data-tip="Help" on.click={open()}>
     <Icon name={icons.circle_question_mark}/>
   </button>
   if @is_open {
@@ -84,7 +39,7 @@ pub view Help() {
       <p>
         "With a keyboard, Tab to the glass. The arrow keys move the tool, Enter moves it the way of the yellow arrow, and Space holds it down."
       </p>
-      <shortcuts.Sheet commands={commands}/>
+      <shortcuts.Sheet commands={hotkeys.commands}/>
       <button on.click={@is_open = false}>"Close"</button>
     </dialog.Dialog>
   }
