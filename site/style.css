@@ -37,8 +37,9 @@ canvas.on-light { cursor: grab; }
 
 .toast { padding-block: 0.35rem; font-size: 0.8rem; line-height: 1.3; }
 
-/* A warning stays until it's dismissed, so it can wait while there's a dialog that it might cover. */
-:root:has(:modal) .toast[data-kind="warning"] { display: none; }
+/* A warning stays until it's dismissed, so it can wait while there's a dialog that it might cover.
+   The toasts move into a dialog for as long as it's open. */
+:modal .toast[data-kind="warning"] { display: none; }
 
 .bar { padding: 0.55rem 0.75rem 0.45rem; background: #07090c; border-top: 1px solid #2a2417; }
 .groups { display: flex; flex-wrap: wrap; justify-content: center; gap: 0.4rem 2rem; }

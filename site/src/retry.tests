@@ -6,8 +6,8 @@ import ./places { breast, cured_by_breast_tap, cured_by_pupil_tap, top_pupil }
 import ./stored { StoredCopy }
 import ./viewer {
   cured_count, drag_through, force_copy, force_copy_and_read_cured, hold_down, idle, named_hours,
-  open_first_visit, open_with_fill, open_with_lamp, point_to, reload, stored_cured, stored_flakes,
-  tap, warnings,
+  open_first_visit, open_window, open_with_fill, open_with_lamp, point_to, reload, stored_cured,
+  stored_flakes, tap, warnings,
 }
 
 with test_tabs
@@ -384,5 +384,20 @@ test "one warning or two cover no control on any screen, and none in a dialog" {
   for label in ["Take back", "Zoom in", "Show all", "New peacock"] { tab.click(label) }
   expect warnings(tab) == 0
   for label in ["Keep this one", "Help", "Close", "Artist", "Cancel"] { tab.click(label) }
+  expect warnings(tab) == 1
+}
+
+test "a warning that comes while a dialog is open waits until that's closed" {
+  set_time_limit(15m)
+  tab = open_window()
+  tab.set_storage_full(true)
+
+  // The copy is only taken once the glaze has come to rest.
+  drag_through(tab, [vec2(0, 0.3), vec2(0, 0)])
+  tab.click("Help")
+  expect not is_unkept(tab)
+  always(() => warnings(tab) == 0, () => wait(2s))
+  expect is_unkept(tab)
+  tab.click("Close")
   expect warnings(tab) == 1
 }
