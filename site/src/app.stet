@@ -250,10 +250,10 @@ fn step(edit world: World) -> Bool {
   // A fill, or taking one back, is kept at once, and the shelf knows that its last copy won't do
   // for the lamp.
   claim before World.step(stepped, _) {
-    if stepped.next_act().is_recoloring() { backlog.note_rework called }
+    if stepped.next_act() is :fill(_) | :take_back(_) { backlog.note_rework called }
   }
 
-  claim if result and (old world).next_act().is_recoloring() { take_stock called }
+  claim if result and (old world).next_act() is :fill(_) | :take_back(_) { take_stock called }
 
   (act, was_curing) = (world.next_act(), world.is_curing())
   if not prepare_step(world, act) { return false }

@@ -25,10 +25,6 @@ pub fn Job.leaves_a_fill(self, finds_one: Bool) -> Bool {
 // What's done to the glaze in one step. Taking back has the panes of the fill that it undoes.
 pub type Act = nothing | touch(Touch) | fill(Fill) | take_back(Marks)
 
-pub fn Act.as_touch(self) -> Touch? {
-  if self is :touch(touch) { touch } else { none }
-}
-
 pub fn Act.is_recoloring(self) -> Bool { self is :fill(_) | :take_back(_) }
 
 // One step's act, and the jobs and the artist after it. `combing` is set if it moves a comb.

@@ -212,7 +212,8 @@ spec fn World.is_for_light(self, order: Order) -> Bool {
   match order {
     :move_light(_) | :land(_, _) => true
     :press(_, _) | :drag(_) => @is_light_held
-    :lift => @is_light_held and (@artist is not none or @jobs.last()?.as_stroke()?.is_held != true)
+    :lift => @is_light_held
+      and (@artist is not none or not (@jobs.last() is some(:stroke(stroke)) and stroke.is_held))
     :call_off_fill | :take_back | :call_artist | :dismiss_artist | :pour(_) => false
   }
 }
@@ -254,7 +255,7 @@ pub fn World.step(edit self, is_day_passing: Bool) {
   }
 
   // The last fill outlasts the other tools, for as long as its panes have a wet flake.
-  claim if not next.is_recoloring() {
+  claim if next is :touch(_) | :nothing {
     identical(@studio.last_fill, old @studio.last_fill)
       or ((old @studio).last_fill is some(past)
         and not @studio.glaze.would_fill_any(past.marks)
@@ -267,7 +268,10 @@ pub fn World.step(edit self, is_day_passing: Bool) {
   // the light, takes one step, with the touch that they make.
   spec hands = next_move(old @jobs, old @artist, old @studio.last_fill)
   claim identical((@jobs, @artist), (hands.jobs, hands.artist))
-  claim before Studio.step(_, touch) { identical(touch, next.as_touch()) }
+  claim before Studio.step(_, touch) {
+    if next is :touch(made) { identical(touch, some(made)) } else { touch is none }
+  }
+
   claim Studio.step.calls.size == 1 and @is_light_held == old @is_light_held
   claim @fresh_pattern == old @fresh_pattern
 
@@ -282,7 +286,7 @@ pub fn World.step(edit self, is_day_passing: Bool) {
   }
 
   if act.is_recoloring() { @edition += 1 }
-  touch = act.as_touch()
+  touch = if act is :touch(made) { some(made) } else { none }
   @studio.step(touch)
   if touch?.tool == :lamp and not @is_curing() { await @studio.forget_cured_fill() }
 }
