@@ -37,8 +37,7 @@ pub fn Backing.new(flakes: [Flake], panes: [Pane]) -> Backing {
   Backing { by_cell: gpu.Buffer.of(by_cell), by_outline: gpu.Buffer.of(by_outline) }
 }
 
-// A flake in a chosen color has this bit of its alpha cleared. Nothing else reads the alpha, so
-// flakes are kept just as they were before there was Fill.
+// A flake in a chosen color has this bit of its alpha cleared. Nothing else reads the alpha.
 const painted_bit: u32 = 1 << 24
 
 pub fn as_chosen(color: u32) -> u32 { color & ~painted_bit }

@@ -106,7 +106,7 @@ test "a quarter of blue is mixed into the body, whose flakes lie as if uncombed"
   expect 22 * 7161 <= fresh.count(is_blue) * 100 <= 28 * 7161
 
   // The GPU rounds a little differently. A full slope is 4,096.
-  uncombed = Map.of(pour.flakes(peacock.panes(), :uncombed), flake => (flake.spot, flake.lean))
+  uncombed = Map.of(poured(pattern: :uncombed), flake => (flake.spot, flake.lean))
   for flake in fresh {
     lean = uncombed.get(flake.spot) else panic("no flake was poured there")
     expect (flake.lean.x - lean.x).abs() <= 2 and (flake.lean.y - lean.y).abs() <= 2

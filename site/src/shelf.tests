@@ -2,11 +2,9 @@
 import shading { vec2 }
 import test_tabs { BrowserTab, becomes_true, css, wait }
 import ./flake { Flake }
-import ./hand { flakes_near, percent_flashing }
-import ./peacock
+import ./hand { flakes_near, percent_flashing, poured }
 import ./places { breast, cured_by_breast_tap, top_pupil, wall }
 import ./plane
-import ./pour
 import ./stored { StoredCopy, file_key, trail_key }
 import ./touch { Tool }
 import ./viewer {
@@ -160,7 +158,7 @@ test "a copy with all of its flakes in one pane is refused, and a whole peacock 
   set_time_limit(15m)
   tab = open_window()
   spot = plane.spot_of(breast)
-  heaped = pour.flakes(peacock.panes(), :display).map(it => Flake { ..it, spot, is_cured: true })
+  heaped = poured().map(it => Flake { ..it, spot, is_cured: true })
   tab.store_file(file_key, keepsake.encode(heaped))
   tab.reload()
   expect becomes_true(2s, () => tab.has_text(css("body"), "couldn't be read"))
@@ -213,7 +211,7 @@ fn expect_to_outlast_a_visit(tab: BrowserTab, copy_bytes: [u8], is_full_at_first
 
 test "a peacock from a later version of the page isn't destroyed by this one" {
   set_time_limit(15m)
-  var later = keepsake.encode(pour.flakes(peacock.panes(), :spiral))
+  var later = keepsake.encode(poured(pattern: :spiral))
   later[0] += 1
   expect_to_outlast_a_visit(open_window(), later)
 }
@@ -222,7 +220,7 @@ type Damage = empty | cut_short | flake_astray
 
 test "no copy that's refused is lost, even if there's no room to set it aside" {
   set_time_limit(15m)
-  var flakes = pour.flakes(peacock.panes(), :spiral)
+  var flakes = poured(pattern: :spiral)
   damage = each(Damage.all)
   if damage == :flake_astray { flakes[0].spot = plane.spot_of(vec2(1, -1)) }
   var bytes = keepsake.encode(flakes)
